@@ -1,0 +1,60 @@
+// Trees for the tests, either written out or generated.
+import random
+import ./file_tree { Id, Kind, Tree, root }
+import ./routes { Route }
+
+// Each line is "folder/", "file" or "link -> target". Folders on the way are made as needed.
+pub fn tree_of(lines: [Str]) -> Tree {
+  var tree = Tree()
+  for line in lines {
+    (path, target) = line.cut_text(" -> ")
+    parts = path.split('/').list()
+    var at = root
+    for name in parts[..parts.size - 1] {
+      at = tree.child(at, name) else tree.add(at, name, :folder) else panic("the name is free")
+    }
+
+    name = parts[parts.size - 1]
+    kind: Kind = if target is some(text) { :link(Route(text)) } else { :file }
+    if not name.is_empty() { _ = tree.add(at, name, kind) }
+  }
+
+  tree
+}
+
+pub fn id_of(tree: Tree, path: Str) -> Id {
+  for id in 0..tree.entries.size {
+    if tree.path(id) == path { return id }
+  }
+
+  panic("the tree has no {path}")
+}
+
+// Three names are few enough that targets often collide, loop and cross each other.
+const names: List<Text> = ["a", "b", "c"]
+
+pub fn tangled_tree(seed: u64) -> Tree {
+  var dice = random.new(seed), tree = Tree(), folders: List<Id> = [root]
+  for _ in 0..30 {
+    folder = folders[dice.below(folders.size)]
+    kind: Kind = match dice.below(7) {
+      0 | 1 | 2 => :folder
+      3 => :file
+      else => :link(Route(tangled_target(edit dice, tree)))
+    }
+
+    if tree.add(folder, names[dice.below(3)], kind) is some(id) and tree.is_folder(id) {
+      folders.push(id)
+    }
+  }
+
+  tree
+}
+
+fn tangled_target(edit dice: random.Rng, tree: Tree) -> Text {
+  words = names + ["..", "..", "."]
+  var parts = List<Text>()
+  if dice.below(3) == 0 { parts.push(tree.path(dice.below(tree.entries.size))) }
+  while parts.is_empty() or dice.below(2) == 0 { parts.push(words[dice.below(words.size)]) }
+  parts.join("/") + if dice.below(8) == 0 { "/" } else { "" }
+}

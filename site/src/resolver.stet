@@ -1,0 +1,172 @@
+// Resolves a path piece by piece, and keeps each step so that the page can explain it.
+import ./file_tree { Id, Tree, root }
+import ./linux { look_up, max_links, read_link }
+import ./routes { Piece }
+
+part resolver_proofs
+
+pub type Outcome =
+  | arrives(Id)
+  | missing(folder: Id, name: Text)
+  | not_a_folder(Id)
+  | loops(link: Id)
+  | too_many_links
+
+pub type Action =
+  | walk(Piece)  // A piece that isn't a link.
+  | follow       // A link is met, and its target comes next.
+  | finish(Id)   // That link's target has been walked to its end.
+  | stop(Piece)  // The piece at which the trail gives out.
+
+// `at` is the entry that the step touches, and `open` has the links whose targets are being
+// walked, with the innermost last.
+pub data Step { action: Action, at: Id, open: List<Id> }
+
+pub data Trail { steps: List<Step>, links_met: Size, outcome: Outcome }
+
+pub fn Outcome.destination(self) -> Id? {
+  if self is :arrives(id) { id } else { none }
+}
+
+// Resolves a path from the root.
+pub fn resolve(tree: Tree, pieces: [Piece]) -> Trail {
+  claim look_up(tree, root, pieces, max_links)
+    == answer(result.outcome, max_links - result.links_met)
+  claim if result.outcome is :loops(link) { linux.is_endless(tree, link) }
+  claim terminates
+
+  var walker = Walker {}
+  outcome = walker.walk(tree, root, pieces, [])
+  Trail { steps: walker.steps, links_met: walker.links_met, outcome }
+}
+
+// Resolves one link, starting at the link itself.
+pub fn resolve_link(tree: Tree, link: Id) -> Trail {
+  require tree.is_link(link)
+  claim result.outcome.destination() == linux.leads_to(tree, link)
+  claim if result.outcome is :loops(looping) { linux.is_endless(tree, looping) }
+  claim if linux.is_endless(tree, link) { result.outcome is :loops(_) | :too_many_links }
+
+  var walker = Walker {}
+  outcome = walker.cross(tree, link, [])
+  Trail { steps: walker.steps, links_met: walker.links_met, outcome }
+}
+
+// What Linux answers for a walk with this outcome, if that leaves it this allowance.
+pub spec fn answer(outcome: Outcome, left: Int) -> linux.Answer {
+  if left < 0 { return :gives_up }
+  match outcome {
+    :arrives(id) => :found(id, left)
+    :missing(_, _) | :not_a_folder(_) => :dead_end
+    :loops(_) | :too_many_links => :gives_up
+  }
+}
+
+type Walker { steps: List<Step> = [], links_met: Size = 0 }
+
+fn Walker.walk(edit self, tree: Tree, start: Id, pieces: [Piece], open: [Id]) -> Outcome {
+  require tree.has(start) and @links_met <= max_links
+  claim @links_met >= old @links_met and is_sound(tree, result, @links_met, open)
+  claim every allowance: Size {
+    agrees(
+      tree,
+      result,
+      allowance - (@links_met - old @links_met),
+      look_up(tree, start, pieces, allowance),
+    )
+  }
+
+  decreases (max_links - @links_met, 2)
+
+  var at = start
+  for index, piece in pieces {
+    invariant tree.has(at) and old @links_met <= @links_met <= max_links
+    invariant every allowance: Size {
+      look_up(tree, start, pieces, allowance)
+        == look_up(tree, at, pieces[index..], allowance - (@links_met - old @links_met))
+    }
+
+    outcome = @step(tree, at, piece, open)
+    :arrives(next) = outcome else return outcome
+    at = next
+  }
+
+  :arrives(at)
+}
+
+fn Walker.step(edit self, tree: Tree, at: Id, piece: Piece, open: [Id]) -> Outcome {
+  require tree.has(at) and @links_met <= max_links
+  claim @links_met >= old @links_met and is_sound(tree, result, @links_met, open)
+  claim every allowance: Size {
+    agrees(
+      tree,
+      result,
+      allowance - (@links_met - old @links_met),
+      look_up(tree, at, [piece], allowance),
+    )
+  }
+
+  decreases (max_links - @links_met, 1)
+
+  if not tree.is_folder(at) {
+    @note(:stop(piece), at, open)
+    return :not_a_folder(at)
+  }
+
+  next = match piece {
+    :root => root
+    :here => at
+    :up => tree.parent(at)
+    :name(name) => tree.child(at, name) else {
+      @note(:stop(piece), at, open)
+      return :missing(at, name)
+    }
+  }
+
+  if tree.is_link(next) { return @cross(tree, next, open) }
+  @note(:walk(piece), next, open)
+  :arrives(next)
+}
+
+// A link loops if it's met while its own target is still being walked. Meeting it again after that
+// is harmless, so only the open links are looked at, and not all that have been seen.
+fn Walker.cross(edit self, tree: Tree, link: Id, open: [Id]) -> Outcome {
+  require tree.is_link(link) and @links_met <= max_links
+  claim @links_met >= old @links_met and is_sound(tree, result, @links_met, open)
+  claim every allowance: Size {
+    agrees(
+      tree,
+      result,
+      allowance - (@links_met - old @links_met),
+      read_link(tree, link, allowance),
+    )
+  }
+
+  decreases (max_links - @links_met, 0)
+
+  if open.has(link) {
+    @note(:stop(:name(tree.name(link))), link, open)
+    return :loops(link)
+  }
+
+  @links_met += 1
+  if @links_met > max_links {
+    @note(:stop(:name(tree.name(link))), link, open)
+    return :too_many_links
+  }
+
+  @note(:follow, link, open)
+  outcome = @walk(tree, tree.parent(link), tree.target(link).pieces, open + [link])
+  if outcome is :arrives(id) { @note(:finish(link), id, open) }
+  if outcome == :loops(link) {
+    prove every allowance: Size { read_link(tree, link, allowance) == :gives_up } by {
+      never_ends(tree, link, @links_met - old @links_met, allowance)
+    }
+  }
+
+  outcome
+}
+
+fn Walker.note(edit self, take action: Action, at: Id, open: [Id]) {
+  @steps.push(Step { action, at, open })
+}
