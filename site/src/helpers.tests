@@ -1,25 +1,22 @@
 // Trees for the tests, either written out or generated.
 import random
 import ./file_tree { Id, Kind, Tree, root }
+import ./listing
 import ./routes { Route }
 
-// Each line is "folder/", "file" or "link -> target". Folders on the way are made as needed.
-pub fn tree_of(lines: [Str]) -> Tree {
-  var tree = Tree()
-  for line in lines {
-    (path, target) = line.cut_text(" -> ")
-    parts = path.split('/').list()
-    var at = root
-    for name in parts[..parts.size - 1] {
-      at = tree.child(at, name) else tree.add(at, name, :folder) else panic("the name is free")
-    }
+pub fn tree_of(lines: [Str]) -> Tree { listing.read(lines.join("\n")).tree }
 
-    name = parts[parts.size - 1]
-    kind: Kind = if target is some(text) { :link(Route(text)) } else { :file }
-    if not name.is_empty() { _ = tree.add(at, name, kind) }
+pub fn lines_of(tree: Tree) -> List<Text> {
+  var lines = List<Text>()
+  for id in 1..tree.entries.size {
+    lines.push(match tree.entries[id].kind {
+      :folder => "{tree.path(id)}/"
+      :file => tree.path(id)
+      :link(target) => "{tree.path(id)} -> {target.text}"
+    })
   }
 
-  tree
+  lines.sorted()
 }
 
 pub fn id_of(tree: Tree, path: Str) -> Id {

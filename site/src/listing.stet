@@ -1,0 +1,85 @@
+// Builds a tree from a pasted listing. A line that can't be used is left out and reported.
+import ./file_tree { Id, Kind, Tree, root }
+import ./formats { Shape }
+import ./routes { Route }
+
+pub data Problem { key line: Size, message: Text }
+pub data Reading { tree: Tree, problems: List<Problem> }
+
+type Item { line: Size, names: List<Text>, shape: Shape }
+type Unusable { message: Text }
+
+pub fn read(text: Str) -> Reading {
+  var items = List<Item>(), problems = List<Problem>()
+  for index, line in formats.read_lines(text.lines()) {
+    match line {
+      :item(path, shape) => items.push(Item { line: index + 1, names: names_in(path), shape })
+      :filler => continue
+    }
+  }
+
+  // Bare paths go last, and the deepest first, so that a folder's contents show it to be a folder.
+  items.sort_by(item => if item.shape is :bare {
+    (1, -item.names.size)
+  } else {
+    (0, Int(item.names.size))
+  })
+
+  var tree = Tree()
+  for item in items {
+    place(edit tree, item) catch e {
+      problems.push(Problem { line: item.line, message: e.message })
+    }
+  }
+
+  Reading { tree, problems: problems.sorted_by(problem => problem.line) }
+}
+
+fn names_in(path: Str) -> List<Text> {
+  var names = List<Text>()
+  for name in path.split('/') {
+    if name != "" and name != "." { names.push(name) }
+  }
+
+  names
+}
+
+fn place(edit tree: Tree, item: Item) {
+  if item.names.has("..") {
+    fail Unusable { message: "Only a link's target can have “..” in it." }
+  }
+
+  if item.shape is :link("") { fail Unusable { message: "This link has no target." } }
+  name = item.names.last() else {
+    if item.shape is :link(_) { fail Unusable { message: "The root can't be a link." } }
+    return
+  }
+
+  folder = make_folders(edit tree, item.names[..item.names.size - 1])
+  kind: Kind = match item.shape {
+    :folder => :folder
+    :bare => :file
+    :link(target) => :link(Route(target))
+  }
+
+  id = find_or_add(edit tree, folder, name, kind)
+  if item.shape is not :bare and tree.entries[id].kind != kind {
+    fail Unusable { message: "{tree.path(id)} is already listed as something else." }
+  }
+}
+
+fn make_folders(edit tree: Tree, names: [Text]) -> Id {
+  var folder = root
+  for name in names {
+    folder = find_or_add(edit tree, folder, name, :folder)
+    if not tree.is_folder(folder) {
+      fail Unusable { message: "{tree.path(folder)} is a link, so list this where it really is." }
+    }
+  }
+
+  folder
+}
+
+fn find_or_add(edit tree: Tree, folder: Id, name: Str, kind: Kind) -> Id {
+  tree.child(folder, name) else tree.add(folder, name, kind) else panic("the name is free")
+}
