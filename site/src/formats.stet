@@ -1,15 +1,24 @@
-// Picks the path and the target out of each line of a listing.
+// Picks the path and the target out of each line of a listing, whichever tool wrote it.
 
 // A `bare` path is a file, unless another line shows that it's a folder or a link.
 pub type Shape = folder | bare | link(target: Text)
-pub type Line = item(path: Text, shape: Shape) | filler
+pub type Line = item(path: Text, shape: Shape) | filler | unreadable
 
 // Gives one answer for each line.
-pub fn read_lines(lines: [Str]) -> List<Line> { lines.map(plain_line) }
+pub fn read_lines(lines: [Str]) -> List<Line> {
+  if lines.any(line => branch(line) is not none) { return read_drawn_tree(lines) }
+  if lines.any(line => long_line(line) is not none) { return read_long_listing(lines) }
+  lines.map(plain_line)
+}
 
+// A comment is passed over, and so is a shell's prompt that was copied with the listing.
 fn plain_line(line: Str) -> Line {
   text = line.trim()
-  if text.is_empty() or text.starts_with("#") { :filler } else { item(text) }
+  if text.is_empty() or text.starts_with("#") or text.starts_with("$ ") {
+    :filler
+  } else {
+    item(text)
+  }
 }
 
 fn item(text: Str) -> Line {
@@ -19,4 +28,138 @@ fn item(text: Str) -> Line {
   }
 
   :item(text, if text.ends_with("/") { :folder } else { :bare })
+}
+
+// The output of `tree`, where each level is four characters further in than its folder.
+fn read_drawn_tree(lines: [Str]) -> List<Line> {
+  var read = List<Line>(), above = List<Text>()
+  for line in lines {
+    (depth, text) = branch(line) else (0, line)
+    answer = if depth > 0 {
+      item(text)
+    } else if is_tally(text) {
+      Line.filler
+    } else {
+      plain_line(text)
+    }
+
+    if answer is :item(name, shape) {
+      above.truncate(depth)
+      while above.size < depth { above.push("") }
+      above.push(name)
+      read.push(:item(above.join("/"), shape))
+    } else {
+      read.push(answer)
+    }
+  }
+
+  read
+}
+
+const branch_marks: List<Text> = ["├── ", "└── ", "|-- ", "`-- "]
+
+// Returns the depth of a line that `tree` drew, and what comes after the drawing.
+fn branch(line: Str) -> (Int, Str)? {
+  for mark in branch_marks {
+    if line.cut_text(mark) is (indent, some(text)) {
+      return (indent.char_count() / 4 + 1, text.trim())
+    }
+  }
+
+  none
+}
+
+// `tree` ends with a line such as "3 directories, 5 files".
+fn is_tally(line: Str) -> Bool {
+  [count, noun, ..] = line.words().list() else return false
+  is_number(count) and noun.starts_with("director")
+}
+
+// The output of `ls -lR`, `find -ls`, `tar -tv`, `dpkg -c` or `rpm -qlv`.
+fn read_long_listing(lines: [Str]) -> List<Line> {
+  var read = List<Line>(), folder = ""
+  for line in lines {
+    text = line.trim()
+    if long_line(text) is some(:item(path, shape)) {
+      read.push(if path == ".." { :filler } else { :item("{folder}/{path}", shape) })
+    } else if plain_line(text) is :filler or text.starts_with("total ") {
+      read.push(:filler)
+    } else if text.strip_suffix(":") is some(heading) {
+      folder = unquote(heading)
+      read.push(:filler)
+    } else {
+      read.push(:unreadable)
+    }
+  }
+
+  read
+}
+
+fn long_line(line: Str) -> Line? {
+  if line.trim().starts_with("#") { return none }
+  words = line.words().list()
+  mode_at = try words.find_where(is_mode)
+  text = after_words(line, mode_at + try date_end(words[mode_at..]))
+  if text.is_empty() { return none }
+  match words[mode_at][0] {
+    'd' => :item(unquote(text), :folder)
+    'l' => {
+      (path, target) = text.cut_text(" -> ")
+      :item(unquote(path), :link(unquote(target else "")))
+    }
+    'h' => :item(unquote(text.cut_text(" link to ").0), :bare)
+    else => :item(unquote(text), :bare)
+  }
+}
+
+fn is_mode(word: Str) -> Bool {
+  10 <= word.size <= 11
+    and "-dlhcbps".has(word[0])
+    and word.bytes[1..10].all(c => "-rwxsStT".has(c))
+}
+
+// Counts the words from the mode to the end of the date, which is a time of day or a year. A size
+// can look like a year, but always comes before the seventh word.
+fn date_end(words: [Str]) -> Int? {
+  for index, word in words {
+    if index >= 6 and word.size == 4 and is_number(word) { return index + 1 }
+    if word.cut(':') is (hour, some(rest)) and is_number(hour) {
+      has_zone = rest.has('.') and words.get(index + 1) is some(zone) and zone[0] is '+' | '-'
+      return index + if has_zone { 2 } else { 1 }
+    }
+  }
+
+  none
+}
+
+fn is_number(word: Str) -> Bool { word.parse_digits(10) is not none }
+
+fn after_words(line: Str, count: Int) -> Str {
+  var rest = line.trim()
+  for word in line.words().list()[..count] { rest = rest[word.size..].trim() }
+  rest
+}
+
+// `ls` puts quotes round an awkward name, while `find` and `tar` use backslashes.
+fn unquote(text: Str) -> Text {
+  if text.size > 2 and text[0] is '\'' | '"' and text[text.size - 1] == text[0] {
+    return text[1..text.size - 1].replace(`'\''`, "'")
+  }
+
+  var bytes = List<u8>(), at = 0
+  while at < text.size {
+    (byte, size) = escape(text.bytes[at..]) else (text[at], 1)
+    bytes.push(byte)
+    at += size
+  }
+
+  bytes.utf8_lossy()
+}
+
+// Returns the byte that an escape stands for, and the escape's size.
+fn escape(bytes: [u8]) -> (u8, Int)? {
+  ['\\', next, ..] = bytes else return none
+  if next is ' ' | '\\' | '"' { return (next, 2) }
+  if bytes.size < 4 { return none }
+  (try u8.of(try bytes[1..4].parse_digits(8)), 4)
 }

@@ -15,6 +15,10 @@ pub fn read(text: Str) -> Reading {
     match line {
       :item(path, shape) => items.push(Item { line: index + 1, names: names_in(path), shape })
       :filler => continue
+      :unreadable => problems.push(Problem {
+        line: index + 1,
+        message: "This isn't in the same format as the other lines.",
+      })
     }
   }
 

@@ -34,3 +34,40 @@ test "a tree that's written out reads back the same, in either order" (seed: u64
 }
 
 test "any text can be read" (text: Text) { expect read(text).problems.size <= text.lines().size }
+
+test "ls -lR is read, with its headings, quotes and kinds of date" {
+  lines = [
+    "$ ls -laR",
+    "./usr/lib:",
+    "total 8",
+    "drwxr-xr-x. 2 root root 4096 Jan  8 07:05 .",
+    "drwxr-xr-x. 2 root root 4096 Jan  8 07:05 ..",
+    "drwxr-xr-x  2 1000   20 4096 Mar  1  2019 2019",
+    "crw-rw-rw-  1 root root 1, 3 Mar  1  2019 null",
+    "lrwxrwxrwx  1 root root    9 2026-01-08 07:05:01.000000000 +0100 'my  z.so' -> 'z 1.so'",
+  ]
+  expect entries(lines.join("\n"))
+    == ["/usr/", "/usr/lib/", "/usr/lib/2019/", "/usr/lib/my  z.so -> z 1.so", "/usr/lib/null"]
+}
+
+test "tar -tv and find -ls are read, with their escapes" {
+  lines = [
+    "drwxr-xr-x root/root         0 2026-01-08 07:05 ./",
+    "lrwxrwxrwx root/root         0 2026-01-08 07:05 ./sh -> dash",
+    "hrwxr-xr-x root/root         0 2026-01-08 07:05 ./gunzip link to ./gzip",
+    `  1234  4 -rw-r--r--   1 root root  12 Jan  8 07:05 ./caf\303\251\ menu`,
+  ]
+  expect entries(lines.join("\n")) == ["/café menu", "/gunzip", "/sh -> dash"]
+}
+
+test "a stray line in a long listing is reported" {
+  reading =
+    read("-rw-r--r-- 1 a a 1 Jan 8 07:05 x\nls: cannot open directory 'y': Permission denied")
+  expect lines_of(reading.tree) == ["/x"] and reading.problems.map(problem => problem.line) == [2]
+}
+
+test "the output of tree is read" {
+  lines = ["/opt", "├── app", "│   └── run -> ../tool", "└── tool", "", "2 directories, 2 files"]
+  expect entries(lines.join("\n")) == ["/opt/", "/opt/app/", "/opt/app/run -> ../tool", "/opt/tool"]
+  expect entries("|-- a\n|   `-- b\n`-- c") == ["/a/", "/a/b", "/c"]
+}
