@@ -8,13 +8,21 @@ pub const root: Id = 0
 pub type Kind = folder | file | link(Route)
 pub data Entry { folder: Id, name: Text, kind: Kind }
 
-pub type Tree { pub readonly entries: List<Entry>, ids: Map<(Id, Text), Id> }
+pub type Tree {
+  pub readonly entries: List<Entry>,
+  ids: Map<(Id, Text), Id>,
+  // For each entry, the entries on the way down from the root, ending with itself.
+  lineages: List<List<Id>>,
+}
   // The root is its own parent.
   claim @entries.size > 0 and @entries[root].folder == root
   // Everything is held by a real folder, and never by a link or a file.
   claim every entry in @entries {
     entry.folder < @entries.size and @entries[entry.folder].kind is :folder
   }
+  // Everything hangs from the root, so no folder is ever inside itself.
+  claim @lineages.size == @entries.size and @lineages[root].is_empty()
+  claim every id in 1..@entries.size { @lineages[id] == @lineages[@entries[id].folder] + [id] }
   // A name in a folder finds the one entry that has that name there.
   claim every place, id in @ids {
     0 < id < @entries.size and place == (@entries[id].folder, @entries[id].name)
@@ -22,7 +30,7 @@ pub type Tree { pub readonly entries: List<Entry>, ids: Map<(Id, Text), Id> }
   claim every id in 1..@entries.size { @ids.get((@entries[id].folder, @entries[id].name)) == id }
 
 pub fn Tree.new() -> Tree {
-  Tree { entries: [Entry { folder: root, name: "/", kind: :folder }], ids: Map() }
+  Tree { entries: [Entry { folder: root, name: "/", kind: :folder }], ids: Map(), lineages: [[]] }
 }
 
 pub fn Tree.has(self, id: Id) -> Bool { id < @entries.size }
@@ -57,19 +65,8 @@ pub fn Tree.links(self) -> List<Id> {
   links
 }
 
-// The entries on the way down to this one, ending with it. The root is left out.
-pub fn Tree.lineage(self, id: Id) -> List<Id> {
-  var lineage = List<Id>(), at = id
-  while at != root {
-    lineage.push(at)
-    at = @parent(at)
-  }
-
-  lineage.reversed()
-}
-
 // Where the entry really is: an absolute path that crosses no link.
-pub fn Tree.path(self, id: Id) -> Text { "/" + @lineage(id).map(step => @name(step)).join("/") }
+pub fn Tree.path(self, id: Id) -> Text { "/" + @lineages[id].map(step => @name(step)).join("/") }
 
 // Returns none if the folder already has something of that name.
 pub fn Tree.add(edit self, folder: Id, name: Str, take kind: Kind) -> Id? {
@@ -82,6 +79,35 @@ pub fn Tree.add(edit self, folder: Id, name: Str, take kind: Kind) -> Id? {
   if @ids.has((folder, name)) { return none }
   id = @entries.size
   @entries.push(Entry { folder, name, kind })
+  @lineages.push(@lineages[folder] + [id])
   @ids[(folder, name)] = id
   id
+}
+
+// Whether `id` is this folder, or is anywhere below it.
+pub fn Tree.holds(self, folder: Id, id: Id) -> Bool { @lineages[id].starts_with(@lineages[folder]) }
+
+// Whatever the entry holds goes with it, and no link's target is touched.
+pub fn Tree.rename(edit self, id: Id, folder: Id, name: Str) {
+  require @has(id) and @is_folder(folder) and not @holds(id, folder)
+  require @child(folder, name) is none
+  claim @entries.size == old @entries.size
+  claim @entries[id] == Entry { folder, name, kind: old @entries[id].kind }
+  claim every other, entry in old @entries { other == id or @entries[other] == entry }
+
+  (was, now) = (@lineages[id], @lineages[folder] + [id])
+  @lineages = @lineages.map(way => if way.starts_with(was) { now + way[was.size..] } else { way })
+  _ = @ids.swap_remove((@entries[id].folder, @entries[id].name))
+  @entries[id].folder = folder
+  @entries[id].name = name
+  @ids[(folder, name)] = id
+}
+
+// A relative path from a folder to an entry, which crosses no link.
+pub fn Tree.path_from(self, folder: Id, id: Id) -> Text {
+  (start, end) = (@lineages[folder], @lineages[id])
+  var shared = 0
+  while shared < min(start.size, end.size) and start[shared] == end[shared] { shared += 1 }
+  parts = start[shared..].map(_ => "..") + end[shared..].map(step => @name(step))
+  if parts.is_empty() { "." } else { parts.join("/") }
 }

@@ -52,6 +52,14 @@ pub fn resolve_link(tree: Tree, link: Id) -> Trail {
   Trail { steps: walker.steps, links_met: walker.links_met, outcome }
 }
 
+// Finds the entry that a path names. As with `lstat`, a link at the very end isn't followed.
+pub fn locate(tree: Tree, pieces: [Piece]) -> Outcome {
+  some(:name(name)) = pieces.last() else return resolve(tree, pieces).outcome
+  outcome = resolve(tree, pieces[..pieces.size - 1] + [Piece.here]).outcome
+  :arrives(folder) = outcome else return outcome
+  if tree.child(folder, name) is some(id) { :arrives(id) } else { :missing(folder, name) }
+}
+
 // What Linux answers for a walk with this outcome, if that leaves it this allowance.
 pub spec fn answer(outcome: Outcome, left: Int) -> linux.Answer {
   if left < 0 { return :gives_up }

@@ -1,0 +1,80 @@
+// Reads a move as `mv` would, and makes it. Unlike `mv`, it never replaces anything.
+import ./file_tree { Id, Tree, root }
+import ./resolver { Outcome }
+import ./routes { Piece, Route }
+
+// The entry goes into `folder`, by way of any folders that have to be made there first.
+pub data Move { entry: Id, folder: Id, new_folders: List<Text> = [], name: Text }
+
+pub type Refusal =
+  | no_source(Outcome)
+  | is_root
+  | no_destination(Outcome)
+  | into_itself
+  | already_there
+  | taken(Id)
+
+pub fn read(tree: Tree, from: Str, to: Str) -> Move fails Refusal {
+  source = resolver.locate(tree, Route(from).pieces)
+  :arrives(entry) = source else fail Refusal.no_source(source)
+  if entry == root { fail Refusal.is_root }
+
+  move = read_destination(tree, entry, Route(to).pieces)
+  if from == to { fail Refusal.already_there }
+
+  if tree.holds(entry, move.folder) { fail Refusal.into_itself }
+  if tree.child(move.folder, move.new_folders.first() else move.name) is some(other) {
+    fail if other == entry { Refusal.already_there } else { Refusal.taken(other) }
+  }
+
+  move
+}
+
+// An existing folder takes the entry under its own name. Anything else ends with the new name.
+fn read_destination(tree: Tree, entry: Id, pieces: [Piece]) -> Move fails Refusal {
+  (folder, known) = deepest_folder(tree, pieces)
+  var names = List<Text>()
+  for piece in pieces[known..] {
+    match piece {
+      :name(name) => names.push(name)
+      :here => continue
+      :up | :root => fail Refusal.no_destination(resolver.resolve(tree, pieces).outcome)
+    }
+  }
+
+  new_name = if pieces.last() is some(:name(_)) { names.pop() } else { none }
+  Move { entry, folder, new_folders: names, name: new_name else tree.name(entry) }
+}
+
+// The last folder that a path gets to, and how many of its pieces that takes.
+fn deepest_folder(tree: Tree, pieces: [Piece]) -> (Id, Size) {
+  for count in reverse 1..pieces.size + 1 {
+    if resolver.resolve(tree, pieces[..count]).outcome is :arrives(id) and tree.is_folder(id) {
+      return (id, count)
+    }
+  }
+
+  (root, 0)
+}
+
+// With `leaves_link`, a link to the new place is put where the entry was.
+pub fn Move.apply(self, before: Tree, leaves_link: Bool) -> Tree {
+  // A move loses nothing, and changes nothing but the place of the entry that's moved.
+  claim result.entries.size >= before.entries.size
+  claim every id, entry in before.entries {
+    result.entries[id].kind == entry.kind and (id == @entry or result.entries[id] == entry)
+  }
+
+  var tree = before, folder = @folder
+  for name in @new_folders {
+    folder = tree.add(folder, name, :folder) else panic("`read` found the name to be free")
+  }
+
+  tree.rename(@entry, folder, @name)
+  if leaves_link {
+    old_folder = before.parent(@entry)
+    _ = tree.add(old_folder, before.name(@entry), :link(Route(tree.path_from(old_folder, @entry))))
+  }
+
+  tree
+}
