@@ -103,6 +103,15 @@ pub fn Tree.rename(edit self, id: Id, folder: Id, name: Str) {
   @ids[(folder, name)] = id
 }
 
+pub fn Tree.retarget(edit self, link: Id, target: Route) {
+  require @is_link(link)
+  claim @entries.size == old @entries.size
+  claim @entries[link] == Entry { ..old @entries[link], kind: :link(target) }
+  claim every other, entry in old @entries { other == link or @entries[other] == entry }
+
+  @entries[link].kind = :link(target)
+}
+
 // A relative path from a folder to an entry, which crosses no link.
 pub fn Tree.path_from(self, folder: Id, id: Id) -> Text {
   (start, end) = (@lineages[folder], @lineages[id])

@@ -2,6 +2,7 @@
 import random
 import ./file_tree { Id, Kind, Tree, root }
 import ./listing
+import ./moves { Move }
 import ./routes { Route }
 
 pub fn tree_of(lines: [Str]) -> Tree { listing.read(lines.join("\n")).tree }
@@ -54,4 +55,15 @@ fn tangled_target(edit dice: random.Rng, tree: Tree) -> Text {
   if dice.below(3) == 0 { parts.push(tree.path(dice.below(tree.entries.size))) }
   while parts.is_empty() or dice.below(2) == 0 { parts.push(words[dice.below(words.size)]) }
   parts.join("/") + if dice.below(8) == 0 { "/" } else { "" }
+}
+
+// A move of each entry to somewhere, apart from those that are refused.
+pub fn some_moves(tree: Tree, seed: u64) -> List<Move> {
+  var dice = random.new(seed), found = List<Move>()
+  for id in 1..tree.entries.size {
+    to = tree.path(dice.below(tree.entries.size)) + ["", "/a", "/b/c", "/new"][dice.below(4)]
+    found.push(moves.read(tree, tree.path(id), to) catch _ { continue })
+  }
+
+  found
 }

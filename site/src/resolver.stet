@@ -52,6 +52,12 @@ pub fn resolve_link(tree: Tree, link: Id) -> Trail {
   Trail { steps: walker.steps, links_met: walker.links_met, outcome }
 }
 
+pub fn destination(tree: Tree, link: Id) -> Id? {
+  claim result == linux.leads_to(tree, link)
+
+  if tree.is_link(link) { resolve_link(tree, link).outcome.destination() } else { none }
+}
+
 // Finds the entry that a path names. As with `lstat`, a link at the very end isn't followed.
 pub fn locate(tree: Tree, pieces: [Piece]) -> Outcome {
   some(:name(name)) = pieces.last() else return resolve(tree, pieces).outcome

@@ -1,0 +1,56 @@
+import ./helpers { lines_of, some_moves, tangled_tree, tree_of }
+import ./moves
+
+fn repairs_for(lines: [Str], from: Str, to: Str, leaves_link: Bool = false) -> List<Text> {
+  before = tree_of(lines)
+  moved = moves.read(before, from, to).apply(before, leaves_link)
+  lines_of(repair(before, moved)).filter(line => not lines_of(moved).has(line))
+}
+
+test "a relative target stays relative, and an absolute one absolute" {
+  lines = ["a/file", "a/out -> ../keep", "keep", "b/near -> ../a/file", "b/far -> /a/file"]
+  expect repairs_for(lines, "/a", "/x/y")
+    == ["/b/far -> /x/y/file", "/b/near -> ../x/y/file", "/x/y/out -> ../../keep"]
+}
+
+test "a link that another repair brings back is left alone" {
+  lines = ["z.so -> z.so.1", "z.so.1 -> z.so.1.3", "z.so.1.3"]
+  expect repairs_for(lines, "/z.so.1.3", "/lib/") == ["/z.so.1 -> lib/z.so.1.3"]
+}
+
+test "a repair still goes through the links that the old target named" {
+  lines = [
+    "app/2.4/bin/run",
+    "app/current -> 2.4",
+    "run -> /app/current/bin/run",
+    "now -> app/current/",
+  ]
+  expect repairs_for(lines, "/app", "/opt")
+    == ["/now -> opt/current", "/run -> /opt/current/bin/run"]
+  expect repairs_for(lines, "/app/2.4/bin", "/app/2.4/exec") == ["/run -> /app/current/exec/run"]
+  expect repairs_for(lines, "/app/2.4/bin", "/") == ["/run -> /bin/run"]
+}
+
+test "a link that was already broken isn't touched" {
+  expect repairs_for(["a/gone -> ../nothing", "a/loop -> loop"], "/a", "/x/y") == []
+}
+
+test "a link that's left behind can put a chain over the limit, which is repaired too" {
+  lines = List.filled_by(40, n => "{n + 1} -> {n}") + ["0"]
+  expect repairs_for(lines.map(line => line[..]), "/0", "/zero", leaves_link: true)
+    == ["/40 -> zero"]
+}
+
+test "after any move, every link that worked reaches the same entry" (
+  seed: u64,
+  leaves_link: Bool,
+) {
+  before = tangled_tree(seed)
+  for move in some_moves(before, seed) {
+    repaired = repair(before, move.apply(before, leaves_link))
+    for link in before.links() {
+      if destination(before, link) is some(goal) { expect destination(repaired, link) == goal }
+      expect repaired.target(link).is_absolute() == before.target(link).is_absolute()
+    }
+  }
+}
