@@ -1,0 +1,95 @@
+// What a move would do to each link.
+import ./file_tree { Id, Tree }
+import ./linux { leads_to }
+import ./moves { Move }
+import ./repairs
+import ./resolver { destination, resolve_link }
+
+pub type Fate = breaks | redirected | revived | unharmed
+
+pub type Preview {
+  pub readonly move: Move,
+  pub readonly before: Tree,
+  pub readonly moved: Tree,
+  pub readonly repaired: Tree,
+}
+  // With the repairs, every link that led somewhere before the move leads to that very entry.
+  claim every link in 0..@before.entries.size {
+    leads_to(@before, link) is none or leads_to(@repaired, link) == leads_to(@before, link)
+  }
+  claim repairs.differ_only_in_targets(@moved, @repaired)
+
+pub fn Preview.new(before: Tree, move: Move, leaves_link: Bool) -> Preview {
+  moved = move.apply(before, leaves_link)
+  repaired = repairs.repair(before, moved)
+  Preview { move, before, moved, repaired }
+}
+
+pub data Effect { key link: Id, fate: Fate }
+
+// The links that the move matters to, with the worst first.
+pub fn Preview.effects(self) -> List<Effect> {
+  // No link changes where it leads without being listed.
+  claim every link in 0..@before.entries.size {
+    if @before.is_link(link) and @fate(link) is some(fate) { result.has(Effect { link, fate }) }
+  }
+
+  claim every effect in result {
+    @before.is_link(effect.link) and @fate(effect.link) == effect.fate
+  }
+
+  var effects = List<Effect>()
+  for link in 0..@before.entries.size {
+    if @before.is_link(link) and @fate(link) is some(fate) { effects.push(Effect { link, fate }) }
+  }
+
+  effects.sort_by(effect => (Int(effect.fate), @before.path(effect.link)))
+  effects
+}
+
+// Returns none for a link that the move has nothing to do with.
+fn Preview.fate(self, link: Id) -> Fate? {
+  spec was = leads_to(@before, link)
+  spec now = leads_to(@moved, link)
+  claim (result == :breaks) == (was is not none and now is none)
+  claim (result == :redirected) == (was is not none and now is not none and now != was)
+  claim if result == :unharmed or result is none { now == was }
+
+  match (destination(@before, link), destination(@moved, link)) {
+    (some(_), none) => :breaks
+    (some(goal), some(end)) if goal != end => :redirected
+    (some(_), some(_)) => if @is_involved(link) { :unharmed } else { none }
+    (none, some(_)) => :revived
+    (none, none) => if destination(@repaired, link) is none { none } else { :revived }
+  }
+}
+
+fn Preview.is_involved(self, link: Id) -> Bool {
+  @new_target(link) is not none
+    or resolve_link(@before, link).steps.any(step => @before.holds(@move.entry, step.at))
+}
+
+pub fn Preview.new_target(self, link: Id) -> Text? {
+  target = @repaired.target(link)
+  if target == @moved.target(link) { none } else { target.text }
+}
+
+pub fn Preview.repaired_links(self) -> List<Id> {
+  links = @moved.links().filter(link => @new_target(link) is not none)
+  links.sorted_by(link => @moved.path(link))
+}
+
+// The other repaired links that this one goes through.
+pub fn Preview.relies_on(self, link: Id) -> List<Id> {
+  var others = List<Id>()
+  for step in resolve_link(@repaired, link).steps {
+    if step.action is not :follow or step.at == link or others.has(step.at) { continue }
+    if @new_target(step.at) is not none { others.push(step.at) }
+  }
+
+  others
+}
+
+pub fn Preview.link_left_behind(self) -> Id? {
+  @moved.child(@before.parent(@move.entry), @before.name(@move.entry))
+}
