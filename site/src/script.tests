@@ -1,0 +1,16 @@
+import ./helpers { tree_of }
+import ./moves
+
+test "the commands make the folders, move, leave a link and then repair" {
+  tree = tree_of(["my app/conf -> ../$conf", "$conf"])
+  preview = Preview(tree, moves.read(tree, "/my app", "/opt/app"), true)
+  lines = commands(preview, true)
+  expect lines == [
+    "test ! -e ./opt/app -a ! -L ./opt/app",
+    "mkdir -p ./opt",
+    "mv -T './my app' ./opt/app",
+    "ln -sfT -- opt/app './my app'",
+    "ln -sfT -- '../../$conf' ./opt/app/conf",
+  ]
+  expect commands(preview, false) == lines[..4]
+}

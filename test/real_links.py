@@ -1,0 +1,117 @@
+#!/usr/bin/env python3
+"""Compares the page's rules with the real kernel, on random trees of real links.
+
+Each tree is listed by a real tool. The page has to say where every link ends, and its script for a
+move has to leave every link that worked at the same inode.
+"""
+import errno
+import json
+import os
+import random
+import shlex
+import subprocess
+import tempfile
+
+TREES = 600
+NAMES = ["my lib", "it's", "-café"]
+LISTERS = [
+    'ls -laR "$0"',
+    'ls -lR --full-time --quoting-style=shell "$0"',
+    'find "$0" -ls',
+    'tar -cPf - "$0" | tar -tvPf -',
+    r"""find "$0" -type l -printf '%p -> %l\n' -o -type d -printf '%p/\n' -o -print""",
+]
+dice = random.Random(1)
+
+
+def grow_tree(top):
+    """Fills a folder at random, and returns the paths in it."""
+    os.makedirs(top)
+    folders, paths = [top], []
+    for _ in range(40):
+        folder = dice.choice(folders)
+        path = os.path.join(folder, dice.choice(NAMES))
+        if os.path.lexists(path):
+            continue
+        kind = dice.randrange(7) if paths else 0
+        if kind < 3:
+            os.mkdir(path)
+            folders.append(path)
+        elif kind == 3:
+            open(path, "w").close()
+        else:
+            os.symlink(random_target(folder, paths), path)
+        paths.append(path)
+    return paths
+
+
+def random_target(folder, paths):
+    aim = dice.choice(paths)
+    parts = [dice.choice([aim, os.path.relpath(aim, folder), dice.choice(NAMES)])]
+    while dice.random() < 0.3:
+        parts.append(dice.choice(NAMES + ["..", ".", ""]))
+    return "/".join(parts)
+
+
+def make_question(top, paths):
+    places = [path for path in paths if os.path.realpath(path).startswith(top + "/")]
+    return {
+        "listing": subprocess.check_output(["sh", "-c", dice.choice(LISTERS), top], text=True),
+        "from": dice.choice(paths),
+        "to": dice.choice(places) + dice.choice(["", "/new", "/new/deeper/"]),
+        "leaves_link": dice.random() < 0.3,
+    }
+
+
+def ending(link):
+    try:
+        os.stat(link)
+    except OSError as error:
+        return errno.errorcode[error.errno]
+    return os.path.realpath(link)
+
+
+def working_links(top):
+    """Gives the inode that each link reaches, by the link's path."""
+    paths = [os.path.join(at, name) for at, folders, files in os.walk(top) for name in folders + files]
+    return {path: os.stat(path).st_ino for path in paths if os.path.islink(path) and os.path.exists(path)}
+
+
+def check_script(top, script):
+    """Runs the script, and returns how many links it wrote."""
+    commands = [shlex.split(line) for line in script.split("\n\n")[1].splitlines()]
+    source, place = next(words[-2:] for words in commands if words[0] == "mv")
+    for path in [source] + [words[-1] for words in commands]:
+        assert path.startswith(f".{top}/"), f"the script would reach outside the tree:\n{script}"
+
+    before = working_links(top)
+    subprocess.run(["sh", "-c", script], env={**os.environ, "ROOT": "/"}, check=True)
+    after = working_links(top)
+    for link, inode in before.items():
+        now_at = (link + "/").replace(source[1:] + "/", place[1:] + "/")[:-1]
+        assert after.get(now_at) == inode, f"{link} went astray after:\n{script}"
+    return sum(words[0] == "ln" for words in commands)
+
+
+def main(scratch):
+    tops = [f"{scratch}/{number}/top" for number in range(TREES)]
+    trees = [grow_tree(top) for top in tops]
+    questions = [make_question(top, paths) for top, paths in zip(tops, trees)]
+    output = subprocess.check_output(
+        ["stet", "run", "support/answer.stet"], input=json.dumps(questions), text=True
+    )
+
+    links_read = links_written = 0
+    for top, paths, question, answer in zip(tops, trees, questions, json.loads(output), strict=True):
+        endings = {path: ending(path) for path in paths if os.path.islink(path)}
+        assert answer["endings"] == endings, f"{question['listing']}\n{answer['endings']}\n{endings}"
+        links_read += len(endings)
+        if answer["script"]:
+            links_written += check_script(top, answer["script"])
+
+    assert links_written > TREES / 4, "too few of the moves were made to show anything"
+    print(f"{links_read} links were resolved, and {links_written} were written.")
+
+
+with tempfile.TemporaryDirectory() as folder:
+    main(os.path.realpath(folder))
