@@ -1,0 +1,16 @@
+import ./listing
+import ./moves
+import ./resolver
+import ./routes { Route }
+
+test "every example reads cleanly, and each of its ideas can be tried" {
+  for example in all {
+    reading = listing.read(example.listing)
+    expect reading.problems == []
+    for idea in example.paths {
+      expect resolver.locate(reading.tree, Route(idea.path).pieces) is :arrives(_)
+    }
+
+    for idea in example.moves { _ = moves.read(reading.tree, idea.from, idea.to) }
+  }
+}

@@ -1,0 +1,102 @@
+// The whole tree, down the side of the page.
+import extra/tree_view
+import extra/viewers/trees
+import ./entry_views { KindIcon }
+import ./file_tree { Id, Tree, root }
+import ./survey { Survey }
+import ./workspace
+
+type Filter = everything | links | broken | loops
+
+pub view TreePane() {
+  var filter = Filter.everything
+  live shown = entries_for(workspace.tree, workspace.links, @filter)
+  live outline = outline_of(workspace.tree, @shown)
+  live selected = workspace.centered.map(id => workspace.tree.path(id))
+  live rows = tree_view.tree(
+    @outline,
+    selected: @selected,
+    selects_branches: true,
+    on.select: workspace.follow(value),
+  )
+
+  <nav class="tree-pane" aria-label="File tree">
+    <div class="segmented" role="group" aria-label="Show">
+      for choice in Filter.all {
+        <button class="small" aria-pressed={@filter == choice} on.click={@filter = choice}>
+          {filter_label(workspace.links, choice)}
+        </button>
+      }
+    </div>
+    <tree_view.Rows tree={@rows} label="Files" class="rows">
+      view row(it) {
+        <tree_view.TreeRow tree={@rows} row={it}><Row path={it.id}/></tree_view.TreeRow>
+      }
+    </tree_view.Rows>
+    if @shown.size == 1 {
+      <p class="hint">"There's nothing of that kind in this tree."</p>
+    }
+  </nav>
+}
+
+view Row(path: Str) {
+  id = workspace.entry_at(path) else return
+  entry = workspace.tree.entries[id]
+
+  <span class="entry">
+    <KindIcon kind={entry.kind}/>
+    <span class="name" title={path}>{entry.name}</span>
+    if entry.kind is :link(target) {
+      <span class="target" title={target.text}>"→ {target.text}"</span>
+    }
+    if workspace.links.health(id) is some(health) and health != :works {
+      <span class="badge {health.tone}">{health.label}</span>
+    }
+  </span>
+}
+
+fn filter_label(links: Survey, filter: Filter) -> Text {
+  match filter {
+    :everything => "All"
+    :links => links.trails.size.with_noun("link", "links")
+    :broken => "{links.count(:broken).with_commas()} broken"
+    :loops => "{links.count(:loops).with_commas()} looping"
+  }
+}
+
+// The entries that pass the filter, with the folders above them.
+fn entries_for(tree: Tree, links: Survey, filter: Filter) -> List<Id> {
+  var shown = Set.of([root])
+  for id in 0..tree.entries.size {
+    passes = match filter {
+      :everything => true
+      :links => tree.is_link(id)
+      :broken => links.health(id) == :broken
+      :loops => links.health(id) == :loops
+    }
+
+    var at: Id = id
+    while passes and not shown.has(at) {
+      shown.add(at)
+      at = tree.parent(at)
+    }
+  }
+
+  shown.keys().sorted_by(id => tree.name(id))
+}
+
+// A tree with more entries than this starts with its folders closed.
+const most_to_unfold = 150
+
+fn outline_of(tree: Tree, shown: [Id]) -> trees.Tree {
+  trees.from_records(
+    shown,
+    id => trees.Item {
+      id: tree.path(id),
+      label: tree.name(id),
+      is_branch: tree.is_folder(id),
+      starts_open: id == root or shown.size <= most_to_unfold,
+    },
+    id => if id == root { none } else { tree.path(tree.parent(id)) },
+  )
+}

@@ -1,0 +1,19 @@
+// What the page knows: the listing, and the path that's being followed in it.
+import ./examples
+import ./file_tree { Id }
+import ./listing
+import ./resolver
+import ./routes { Route }
+import ./survey { Survey }
+
+pub var path = examples.desktop.paths[0].path
+
+pub live tree = listing.read(examples.desktop.listing).tree
+pub live links = Survey(@tree)
+pub live route = Route(@path.trim())
+pub live trail = resolver.resolve(@tree, @route.pieces)
+pub live centered = resolver.locate(@tree, @route.pieces).destination()
+
+pub fn follow(text: Str) { @path = text }
+pub fn center(id: Id) { follow(@tree.path(id)) }
+pub fn entry_at(text: Str) -> Id? { resolver.locate(@tree, Route(text).pieces).destination() }
