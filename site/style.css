@@ -8,6 +8,10 @@
   --good: light-dark(#15733f, #5fd08d);
   --bad: light-dark(#c0262d, #ff8b86);
   --odd: light-dark(#9a5b00, #f2b84b);
+  --line-1: light-dark(#4b4fd6, #a3a7ff);
+  --line-2: light-dark(#08727f, #55cfdc);
+  --line-3: light-dark(#a8308f, #f296dd);
+  --line-4: light-dark(#5c6f0a, #bdd25c);
 }
 
 .is-works { --tone: var(--good); }
@@ -44,3 +48,27 @@
 }
 
 .details { container-type: inline-size; max-width: 84rem; margin-inline: auto; padding: 0.5rem 1.5rem 3rem; }
+
+.section-head { display: flex; align-items: center; gap: 0.35rem; min-height: 2.9rem; }
+.section-head h3 { margin: 0 0.3rem 0 0; font-size: 1rem; }
+
+/* A piece of a path has the color of the link that brought it in. */
+.lane-0 { --lane: light-dark(#55524c, #b9b4aa); }
+.lane-1 { --lane: var(--line-1); }
+.lane-2 { --lane: var(--line-2); }
+.lane-3 { --lane: var(--line-3); }
+.lane-4 { --lane: var(--line-4); }
+.next-1 { --next: var(--line-1); }
+.next-2 { --next: var(--line-2); }
+.next-3 { --next: var(--line-3); }
+.next-4 { --next: var(--line-4); }
+
+code { padding: 0; border: 0; background: none; font: 0.8rem / 1.5 var(--font-mono); overflow-wrap: anywhere; }
+
+.piece {
+  padding: 0.05rem 0.4rem;
+  border-radius: 0.3rem;
+  background: color-mix(in srgb, var(--lane) 12%, transparent);
+  color: var(--lane);
+  font-weight: 600;
+}

@@ -1,4 +1,4 @@
-import test_tabs { css, open_tab }
+import test_tabs { css, open_tab, wait }
 
 with test_tabs
 
@@ -21,4 +21,42 @@ test "the tree counts its links, and can show just those that are in trouble" {
   expect tab.texts(css(".tree-pane .name")) == ["/", "usr", "lib", "libGL.so", "libGL.so.1"]
   expect tab.texts(css(".tree-pane .target")) == ["→ libGL.so.1", "→ /lib/libGL.so"]
   expect tab.texts(css(".tree-pane .badge")) == ["loops", "loops"]
+}
+
+test "the trail has each piece, and where it gets to" {
+  tab = open_tab("/")
+  expect tab.texts(css(".trail .piece")).join(" ")
+    == "/ bin usr bin aurora .. .. opt aurora current 128.0 aurora-bin"
+  expect tab.texts(css(".trail .walk .place")) == [
+    "/", "/usr", "/usr/bin", "/usr", "/", "/opt", "/opt/aurora", "/opt/aurora/128.0",
+    "/opt/aurora/128.0/aurora-bin",
+  ]
+  expect tab.texts(css(".trail .lane-2 .piece")) == ["128.0"]
+  expect tab.texts(css(".trail .follow .why"))[1]
+    == "A relative link, so it's read from /usr/bin, the folder that holds it."
+}
+
+test "stepping puts a link's target in front of what's left to walk" {
+  tab = open_tab("/")
+  expect tab.is_disabled("Previous step")
+  for _ in 0..3 { tab.click("Next step") }
+  expect tab.texts(css(".readout code")) == ["/usr", "bin", "aurora"]
+  tab.click("Previous step")
+  expect tab.texts(css(".readout code")) == ["/", "usr", "bin", "aurora"]
+  expect tab.texts(css("[aria-current=step] .piece")) == ["bin"]
+}
+
+test "playing stops at the end, at a step by hand, and at a new path" {
+  tab = open_tab("/")
+  tab.click("Play")
+  wait(20s)
+  expect tab.is_visible("Step 15 of 15") and tab.is_disabled("Next step")
+  tab.click("Play")
+  tab.click("Next step")
+  wait(3s)
+  expect tab.is_visible("Step 2 of 15")
+  tab.click("Play")
+  tab.click(css(`.name[title="/usr/bin"]`))
+  wait(3s)
+  expect tab.is_visible("3 steps") and tab.is_visible("Play")
 }

@@ -1,10 +1,17 @@
 // Where one path leads.
 import ./survey { health_of }
+import ./trail_player { TrailPlayer }
 import ./words
 import ./workspace
 
 pub view FollowPanel() {
   <Verdict/>
+  <TrailPlayer
+    key={workspace.path}
+    tree={workspace.tree}
+    route={workspace.route}
+    trail={workspace.trail}
+  />
 }
 
 view Verdict() {

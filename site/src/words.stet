@@ -1,7 +1,8 @@
 // The sentences that explain what the resolver did.
-import ./file_tree { Id, Tree }
+import ./file_tree { Id, Tree, root }
 import ./linux { max_links }
-import ./resolver { Outcome, Trail }
+import ./resolver { Outcome, Step, Trail }
+import ./routes { Piece }
 
 pub fn kind_noun(tree: Tree, id: Id) -> Str {
   match tree.entries[id].kind {
@@ -30,5 +31,49 @@ pub fn verdict(tree: Tree, trail: Trail) -> Text {
     :missing(_, _) | :not_a_folder(_) => "Comes to a dead end"
     :loops(_) => "Goes round in a loop"
     :too_many_links => "Crosses too many links"
+  }
+}
+
+pub fn explain(tree: Tree, trail: Trail, index: Size) -> Text {
+  (step, earlier) = (trail.steps[index], trail.steps[..index])
+  match step.action {
+    :walk(piece) => explain_walk(tree, step, piece, earlier)
+    :follow => explain_link(tree, step.at, earlier)
+    :finish(link) => "That's where {tree.name(link)} leads."
+    :stop(_) => explain_stop(tree, trail.outcome)
+  }
+}
+
+fn explain_walk(tree: Tree, step: Step, piece: Piece, earlier: [Step]) -> Str {
+  match piece {
+    :root => if step.open.is_empty() { "Start at the root." } else { "Jump to the root." }
+    :here => "Stay in this folder."
+    :up if standing_after(tree, earlier) == root => "The root is its own parent."
+    :up if earlier.last()?.action is some(:finish(_)) =>
+      "Go up from where the link led, not back over it."
+    :up => "Go up."
+    :name(_) => if tree.is_folder(step.at) { "Go in." } else { "A file." }
+  }
+}
+
+fn standing_after(tree: Tree, steps: [Step]) -> Id {
+  last = steps.last() else return root
+  if last.action is :follow { tree.parent(last.at) } else { last.at }
+}
+
+fn explain_link(tree: Tree, link: Id, earlier: [Step]) -> Text {
+  if earlier.any(step => step.action == :finish(link)) {
+    "The same link again. It's no loop, since the earlier crossing is over."
+  } else if tree.target(link).is_absolute() {
+    "An absolute link, so it's read from the root."
+  } else {
+    "A relative link, so it's read from {tree.path(tree.parent(link))}, the folder that holds it."
+  }
+}
+
+fn explain_stop(tree: Tree, outcome: Outcome) -> Text {
+  match outcome {
+    :loops(link) => "A loop: this is {tree.path(link)} again, and it's still being followed."
+    else => ending(tree, outcome)
   }
 }
