@@ -72,3 +72,6 @@ code { padding: 0; border: 0; background: none; font: 0.8rem / 1.5 var(--font-mo
   color: var(--lane);
   font-weight: 600;
 }
+
+.ideas { display: flex; flex-wrap: wrap; align-items: center; gap: 0.35rem; margin-top: 0.6rem; }
+.ideas button { border-radius: 1rem; font-weight: 400; }

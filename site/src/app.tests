@@ -60,3 +60,26 @@ test "playing stops at the end, at a step by hand, and at a new path" {
   wait(3s)
   expect tab.is_visible("3 steps") and tab.is_visible("Play")
 }
+
+test "a link that's crossed twice resolves, and a loop is reported" {
+  tab = open_tab("/")
+  tab.click("One link, crossed twice")
+  expect tab.texts(css(".verdict > *")) == ["Leads, in 2 hops, to the file", "/usr/bin/vim"]
+  expect tab.is_visible("The same link again. It's no loop, since the earlier crossing is over.")
+  tab.click("A loop")
+  expect tab.texts(css(".verdict > *"))
+    == ["Goes round in a loop", "/usr/lib/libGL.so leads back to itself"]
+  expect tab.texts(css(".trail .stop .piece")) == ["libGL.so"]
+}
+
+test "a path can be typed, completed or left blank" {
+  tab = open_tab("/")
+  tab.type("Path", " /bin/.. ")
+  expect tab.texts(css(".verdict h2")) == ["/usr"]
+  expect tab.is_visible("Go up from where the link led, not back over it.")
+  tab.type("Path", "/bin/ed")
+  tab.click(css("[role=option]"))
+  expect tab.value("Path") == "/bin/editor" and tab.texts(css(".verdict h2")) == ["/usr/bin/vim"]
+  tab.type("Path", "")
+  expect tab.is_visible("Type a path, or pick anything in the tree.")
+}

@@ -1,3 +1,5 @@
+.question { display: grid; grid-template-columns: minmax(0, 1fr); gap: 1.1rem; margin-bottom: 1rem; }
+
 .verdict { min-width: 0; padding-inline-start: 0.9rem; border-inline-start: 4px solid var(--tone); }
 .verdict p { margin: 0; color: var(--tone); font-weight: 600; }
 .verdict h2 { margin: 0.15rem 0 0; font-size: 1.35rem; overflow-wrap: anywhere; }

@@ -3,9 +3,46 @@ import ./survey { health_of }
 import ./trail_player { TrailPlayer }
 import ./words
 import ./workspace
+import ./path_field
 
 pub view FollowPanel() {
-  <Verdict/>
+  <div class="question">
+    <div>
+      <path_field.PathField
+        label="Path"
+        placeholder="/usr/bin/editor"
+        text={workspace.path}
+        on.change={workspace.follow(value)}
+      />
+      <Ideas/>
+    </div>
+    if not workspace.path.is_blank() { <Verdict/> }
+  </div>
+  if workspace.path.is_blank() {
+    <p class="empty">"Type a path, or pick anything in the tree."</p>
+  } else {
+    <Answer/>
+  }
+}
+
+view Ideas() {
+  example = workspace.example else return
+
+  <div class="ideas">
+    <span class="hint">"Try"</span>
+    for idea in example.paths {
+      <button
+        class="small"
+        aria-pressed={workspace.path == idea.path}
+        on.click={workspace.follow(idea.path)}
+      >
+        {idea.label}
+      </button>
+    }
+  </div>
+}
+
+view Answer() {
   <TrailPlayer
     key={workspace.path}
     tree={workspace.tree}

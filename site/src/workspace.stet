@@ -9,11 +9,17 @@ import ./survey { Survey }
 pub var path = examples.desktop.paths[0].path
 
 pub live tree = listing.read(examples.desktop.listing).tree
+pub live example: examples.Example? = examples.desktop
 pub live links = Survey(@tree)
-pub live route = Route(@path.trim())
+pub live route = Route(tidy(@path))
 pub live trail = resolver.resolve(@tree, @route.pieces)
 pub live centered = resolver.locate(@tree, @route.pieces).destination()
 
 pub fn follow(text: Str) { @path = text }
 pub fn center(id: Id) { follow(@tree.path(id)) }
 pub fn entry_at(text: Str) -> Id? { resolver.locate(@tree, Route(text).pieces).destination() }
+
+// Spaces round a path are dropped, unless they really are part of a name.
+pub fn tidy(text: Str) -> Text {
+  if entry_at(text) is none { text.trim() } else { text }
+}
