@@ -83,3 +83,18 @@ test "a path can be typed, completed or left blank" {
   tab.type("Path", "")
   expect tab.is_visible("Type a path, or pick anything in the tree.")
 }
+
+test "every link through the centered entry is listed, and can be centered in turn" {
+  tab = open_tab("/")
+  expect tab.texts(css(".visitors header > *")) == ["Links through /usr/bin/aurora", "4"]
+  expect tab.texts(css(".visitors .entry-button")) == [
+    "/etc/alternatives/x-www-browser", "/home/ada/Desktop/Browser", "/usr/bin/help-browser",
+    "/usr/bin/x-www-browser",
+  ]
+  tab.click(css(".visitors .entry-button", text: "/usr/bin/help-browser"))
+  expect tab.value("Path") == "/usr/bin/help-browser"
+  expect tab.is_visible("No other link comes this way.")
+  tab.type("Path", "/usr/lib/libz.so.1.3")
+  expect tab.texts(css(".visitors .target")) == ["→ /lib/libz.so.1", "→ libz.so.1", "→ libz.so.1.3"]
+  expect tab.texts(css(".visitors .visit")) == ["Ends here", "Ends here", "Ends here"]
+}

@@ -1,14 +1,15 @@
 // Where one path leads.
 import ./survey { health_of }
 import ./trail_player { TrailPlayer }
+import ./visitor_table { VisitorTable }
 import ./words
 import ./workspace
-import ./path_field
+import ./path_field { PathField }
 
 pub view FollowPanel() {
   <div class="question">
     <div>
-      <path_field.PathField
+      <PathField
         label="Path"
         placeholder="/usr/bin/editor"
         text={workspace.path}
@@ -43,12 +44,15 @@ view Ideas() {
 }
 
 view Answer() {
-  <TrailPlayer
-    key={workspace.path}
-    tree={workspace.tree}
-    route={workspace.route}
-    trail={workspace.trail}
-  />
+  <div class="answer">
+    <TrailPlayer
+      key={workspace.path}
+      tree={workspace.tree}
+      route={workspace.route}
+      trail={workspace.trail}
+    />
+    if workspace.centered is some(entry) { <VisitorTable key={entry} entry={entry}/> }
+  </div>
 }
 
 view Verdict() {

@@ -1,6 +1,6 @@
 // The trail of every link in a tree, worked out once for all the views that ask about them.
 import ./file_tree { Id, Tree }
-import ./resolver { Outcome, Trail }
+import ./resolver { Outcome, Step, Trail }
 
 pub table Health | label: Str | tone: Literal {
   works          | "works"    | "success"
@@ -28,4 +28,38 @@ pub fn Survey.health(self, id: Id) -> Health? { health_of((try @trails.get(id)).
 
 pub fn Survey.count(self, health: Health) -> Int {
   @trails.count((_, trail) => health_of(trail.outcome) == health)
+}
+
+pub table Visit | label: Str {
+  ends          | "Ends here"
+  passes        | "Passes through"
+  starts        | "Starts here"
+}
+
+// `via` is the next link on the way, unless this one's own target gets to the entry.
+pub data Visitor { link: Id, visit: Visit, via: Id? }
+
+// Every other link whose trail touches this entry, whether or not it gets to its end.
+pub fn Survey.visitors(self, tree: Tree, entry: Id) -> List<Visitor> {
+  var found = List<Visitor>()
+  for link, trail in @trails {
+    if link != entry and visit_by(tree, link, trail, entry) is some(visitor) { found.push(visitor) }
+  }
+
+  found.sorted_by(visitor => (Int(visitor.visit), tree.path(visitor.link)))
+}
+
+fn visit_by(tree: Tree, link: Id, trail: Trail, entry: Id) -> Visitor? {
+  if trail.steps.first_where(step => touches(tree, step, entry)) is some(first) {
+    visit: Visit = if trail.outcome == :arrives(entry) { :ends } else { :passes }
+    return Visitor { link, visit, via: first.open.get(1) }
+  }
+
+  if tree.parent(link) != entry or tree.target(link).is_absolute() { return none }
+  Visitor { link, visit: :starts, via: none }
+}
+
+// A trail that stops for want of a name is still in the folder where it already was.
+fn touches(tree: Tree, step: Step, entry: Id) -> Bool {
+  step.at == entry and (step.action is not :stop(_) or tree.is_link(entry))
 }

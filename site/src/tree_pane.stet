@@ -1,7 +1,7 @@
 // The whole tree, down the side of the page.
 import extra/tree_view
 import extra/viewers/trees
-import ./entry_views { KindIcon }
+import ./entry_views { HealthBadge, KindIcon }
 import ./file_tree { Id, Tree, root }
 import ./survey { Survey }
 import ./workspace
@@ -49,9 +49,7 @@ view Row(path: Str) {
     if entry.kind is :link(target) {
       <span class="target" title={target.text}>"→ {target.text}"</span>
     }
-    if workspace.links.health(id) is some(health) and health != :works {
-      <span class="badge {health.tone}">{health.label}</span>
-    }
+    <HealthBadge id={id}/>
   </span>
 }
 

@@ -14,6 +14,7 @@ pub live links = Survey(@tree)
 pub live route = Route(tidy(@path))
 pub live trail = resolver.resolve(@tree, @route.pieces)
 pub live centered = resolver.locate(@tree, @route.pieces).destination()
+pub live visitors = if @centered is some(entry) { @links.visitors(@tree, entry) } else { [] }
 
 pub fn follow(text: Str) { @path = text }
 pub fn center(id: Id) { follow(@tree.path(id)) }
