@@ -98,3 +98,21 @@ test "every link through the centered entry is listed, and can be centered in tu
   expect tab.texts(css(".visitors .target")) == ["→ /lib/libz.so.1", "→ libz.so.1", "→ libz.so.1.3"]
   expect tab.texts(css(".visitors .visit")) == ["Ends here", "Ends here", "Ends here"]
 }
+
+test "the map wires each link to the next one on its way" {
+  tab = open_tab("/")
+  tab.type("Path", "/usr/bin/editor")
+  expect tab.texts(css(".map strong")) == ["editor", "Notes", "editor", "vim"]
+  expect tab.texts(css(".map small"))
+    == ["in /usr/bin", "in /home/ada/Desktop", "in /etc/alternatives", "in /usr/bin"]
+
+  // Notes is level with the center, which goes up to the alternative, and that down to vim.
+  wires = [1, 2, 3].map(n => tab.attribute(css(".board > svg > :nth-child({n})"), "d") else "")
+  expect wires
+    == ["M80 55 C88 55 88 55 96 55 H100", "M180 55 C188 55 188 23 196 23 H200", "M240 46 V64"]
+  expect tab.count(css(".map .dashed")) == 0
+  tab.click(css(".map .ending"))
+  expect tab.value("Path") == "/usr/bin/vim"
+  tab.type("Path", "/bin")
+  expect tab.count(css(".map .dashed")) == 1
+}

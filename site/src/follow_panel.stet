@@ -4,6 +4,7 @@ import ./trail_player { TrailPlayer }
 import ./visitor_table { VisitorTable }
 import ./words
 import ./workspace
+import ./map_view { MapView }
 import ./path_field { PathField }
 
 pub view FollowPanel() {
@@ -44,6 +45,7 @@ view Ideas() {
 }
 
 view Answer() {
+  if workspace.centered is some(entry) { <MapView center={entry}/> }
   <div class="answer">
     <TrailPlayer
       key={workspace.path}

@@ -26,6 +26,11 @@ pub fn Survey.new(tree: Tree) -> Survey {
 // Returns none for anything that isn't a link.
 pub fn Survey.health(self, id: Id) -> Health? { health_of((try @trails.get(id)).outcome) }
 
+// Anything that isn't a link leads to itself.
+pub fn Survey.destination(self, id: Id) -> Id? {
+  if @trails.get(id) is some(trail) { trail.outcome.destination() } else { id }
+}
+
 pub fn Survey.count(self, health: Health) -> Int {
   @trails.count((_, trail) => health_of(trail.outcome) == health)
 }
