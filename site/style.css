@@ -14,9 +14,10 @@
   --line-4: light-dark(#5c6f0a, #bdd25c);
 }
 
-.is-works { --tone: var(--good); }
-.is-broken { --tone: var(--bad); }
-.is-loops { --tone: var(--odd); }
+.is-works, .fate-unharmed { --tone: var(--good); }
+.is-broken, .fate-breaks { --tone: var(--bad); }
+.is-loops, .fate-redirected { --tone: var(--odd); }
+.fate-revived { --tone: var(--primary-text); }
 
 .kind-folder { flex: none; color: light-dark(#a9791c, #d8b064); }
 .kind-file { flex: none; color: var(--muted-foreground); }
@@ -75,3 +76,4 @@ code { padding: 0; border: 0; background: none; font: 0.8rem / 1.5 var(--font-mo
 
 .ideas { display: flex; flex-wrap: wrap; align-items: center; gap: 0.35rem; margin-top: 0.6rem; }
 .ideas button { border-radius: 1rem; font-weight: 400; }
+.ideas [aria-pressed="true"] { background: color-mix(in srgb, var(--primary) 14%, transparent); color: var(--primary-text); }

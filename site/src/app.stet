@@ -1,7 +1,10 @@
 import icons { Icon }
 import extra/panes { Pane, Panes }
+import widgets/tabs
 import ./follow_panel { FollowPanel }
+import ./move_panel { MovePanel }
 import ./tree_pane { TreePane }
+import ./workspace { Mode }
 
 const layout = [
   Pane { label: "Tree", size: 370, least: 280 },
@@ -17,8 +20,28 @@ view Page() {
     </header>
     <Panes panes={layout} class="frame">
       view pane(index) {
-        if index == 0 { <TreePane/> } else { <main class="details"><FollowPanel/></main> }
+        if index == 0 { <TreePane/> } else { <Details/> }
       }
     </Panes>
   </div>
+}
+
+view Details() {
+  <main class="details">
+    <tabs.Tabs
+      id="modes"
+      aria-label="What to do"
+      items={Mode.all}
+      selected={workspace.mode}
+      on.select={workspace.show(value)}
+    >
+      view label(mode) { {mode.label} }
+    </tabs.Tabs>
+    <tabs.Panel id="modes">
+      match workspace.mode {
+        :follow => <FollowPanel/>
+        :move => <MovePanel/>
+      }
+    </tabs.Panel>
+  </main>
 }

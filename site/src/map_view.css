@@ -22,6 +22,7 @@ path.dashed { stroke-dasharray: 4 4; }
 .face {
   display: flex;
   align-items: center;
+  justify-content: start;
   gap: 0.55rem;
   width: 100%;
   height: 100%;

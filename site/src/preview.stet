@@ -5,7 +5,12 @@ import ./moves { Move }
 import ./repairs
 import ./resolver { destination, resolve_link }
 
-pub type Fate = breaks | redirected | revived | unharmed
+pub table Fate | label: Str        | tone: Literal {
+  breaks       | "Breaks"          | "danger"
+  redirected   | "Lands elsewhere" | "warning"
+  revived      | "Starts working"  | "primary"
+  unharmed     | "Unharmed"        | "success"
+}
 
 pub type Preview {
   pub readonly move: Move,

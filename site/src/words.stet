@@ -1,6 +1,7 @@
-// The sentences that explain what the resolver did.
+// The sentences that explain trails and refusals.
 import ./file_tree { Id, Tree, root }
 import ./linux { max_links }
+import ./moves { Refusal }
 import ./resolver { Outcome, Step, Trail }
 import ./routes { Piece }
 
@@ -75,5 +76,16 @@ fn explain_stop(tree: Tree, outcome: Outcome) -> Text {
   match outcome {
     :loops(link) => "A loop: this is {tree.path(link)} again, and it's still being followed."
     else => ending(tree, outcome)
+  }
+}
+
+pub fn refusal(tree: Tree, reason: Refusal) -> Text {
+  match reason {
+    :no_source(outcome) => "There's nothing there to move. {ending(tree, outcome)}."
+    :is_root => "The root can't be moved."
+    :no_destination(outcome) => "That destination can't be reached. {ending(tree, outcome)}."
+    :into_itself => "A folder can't be moved into itself."
+    :already_there => "It's already there."
+    :taken(id) => "The {kind_noun(tree, id)} {tree.path(id)} is in the way, and a move here never replaces or merges anything."
   }
 }

@@ -1,0 +1,32 @@
+// The move that's being tried. Nothing here changes the tree.
+import ./file_tree { Tree }
+import ./moves { Refusal }
+import ./preview { Preview }
+import ./workspace
+
+pub type Attempt = unfinished | refused(Refusal) | ready(Preview)
+
+pub var from = ""
+pub var to = ""
+pub var leaves_link = false
+
+pub live attempt =
+  attempt_move(workspace.tree, workspace.tidy(@from), workspace.tidy(@to), @leaves_link)
+
+pub live effects = if @attempt is :ready(ready) { ready.effects() } else { [] }
+pub live fates = Map.of(@effects, effect => (effect.link, effect.fate))
+
+pub fn set_from(text: Str) { @from = text }
+pub fn set_to(text: Str) { @to = text }
+pub fn set_leaves_link(is_on: Bool) { @leaves_link = is_on }
+
+pub fn start(source: Str, destination: Str) {
+  (@from, @to, @leaves_link) = (source, destination, false)
+  workspace.show(:move)
+}
+
+fn attempt_move(tree: Tree, source: Str, destination: Str, with_link: Bool) -> Attempt {
+  if source.is_blank() or destination.is_blank() { return :unfinished }
+  move = moves.read(tree, source, destination) catch refusal { return :refused(refusal) }
+  :ready(Preview(tree, move, with_link))
+}

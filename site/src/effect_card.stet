@@ -1,0 +1,91 @@
+// One link that a move matters to: where it led, where it would lead, and how to repair it.
+import ./file_tree { Id, Tree }
+import ./preview { Effect, Preview }
+import ./resolver { resolve_link }
+import ./trail_view { TrailView }
+import ./words
+
+pub view EffectCard(preview: Preview, effect: Effect) {
+  var shows_trails = false
+  live old_path = preview.before.path(effect.link)
+  live new_path = preview.moved.path(effect.link)
+
+  <article class="effect fate-{effect.fate.name}">
+    <header>
+      <span class="badge {effect.fate.tone}">{effect.fate.label}</span>
+      <h4><code>{@old_path}</code></h4>
+      if @new_path != @old_path {
+        <span class="hint">"moves to " <code>{@new_path}</code></span>
+      }
+      <button
+        class="small ghost end"
+        aria-label="Trails of {@old_path}"
+        aria-expanded={@shows_trails}
+        on.click={@shows_trails = not @shows_trails}
+      >
+        if @shows_trails { "Hide trails" } else { "Show trails" }
+      </button>
+    </header>
+    <div class="stages">
+      <Stage
+        class="before"
+        title="Before"
+        tree={preview.before}
+        link={effect.link}
+        shows_trail={@shows_trails}
+      />
+      <Stage
+        class="after"
+        title="After the move"
+        tree={preview.moved}
+        link={effect.link}
+        shows_trail={@shows_trails}
+      />
+      if preview.new_target(effect.link) is not none
+          or not preview.relies_on(effect.link).is_empty() {
+        <Stage
+          class="repaired"
+          title="With the repairs"
+          tree={preview.repaired}
+          link={effect.link}
+          shows_trail={@shows_trails}
+        />
+      }
+    </div>
+    <Repair preview={preview} link={effect.link}/>
+  </article>
+}
+
+view Stage(title: Str, tree: Tree, link: Id, shows_trail: Bool, ...div) {
+  live trail = resolve_link(tree, link)
+
+  <div ...>
+    <h5>{title}</h5>
+    <p class.is-path={@trail.outcome is :arrives(_)}>{words.ending(tree, @trail.outcome)}</p>
+    if shows_trail {
+      <div class="steps"><TrailView tree={tree} trail={@trail}/></div>
+    }
+  </div>
+}
+
+view Repair(preview: Preview, link: Id) {
+  others = preview.relies_on(link).map(other => preview.before.path(other)).join(" and ")
+
+  if preview.new_target(link) is some(target) {
+    <p class="repair">
+      <strong>"New target"</strong>
+      <ins><code>{target}</code></ins>
+      <span class="hint">
+        "in place of " <del><code>{preview.before.target(link).text}</code></del>
+      </span>
+      if not others.is_empty() {
+        <span class="needs">"It also needs the repair to {others}."</span>
+      }
+    </p>
+  } else if not others.is_empty() {
+    <p class="repair">
+      <strong>"Same target"</strong>
+      <span class="needs">"It goes by way of the repair to {others}."</span>
+    </p>
+  }
+}
