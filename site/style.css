@@ -77,3 +77,4 @@ code { padding: 0; border: 0; background: none; font: 0.8rem / 1.5 var(--font-mo
 .ideas { display: flex; flex-wrap: wrap; align-items: center; gap: 0.35rem; margin-top: 0.6rem; }
 .ideas button { border-radius: 1rem; font-weight: 400; }
 .ideas [aria-pressed="true"] { background: color-mix(in srgb, var(--primary) 14%, transparent); color: var(--primary-text); }
+[role="tabpanel"] { padding-top: 1.1rem; }

@@ -10,8 +10,8 @@ test "a move shows which links break or land elsewhere, and their new targets" {
   expect tab.texts(css(".plan")) == ["The folder /opt/aurora would become /usr/lib/aurora."]
   expect tab.texts(css(".tally dd")) == ["7", "1", "0", "2"]
   expect tab.texts(css(".effect ins")) == [
-    "../../../share/hunspell", "../lib/aurora/current/aurora-bin",
-    "/usr/lib/aurora/current/icon.png", "../../../../opt/openssl/libssl.so",
+    "../../../../opt/openssl/libssl.so", "../../../share/hunspell",
+    "../lib/aurora/current/aurora-bin", "/usr/lib/aurora/current/icon.png",
   ]
   expect tab.texts(css(".effect.fate-redirected header code"))
     == ["/opt/aurora/128.0/libssl.so", "/usr/lib/aurora/128.0/libssl.so"]

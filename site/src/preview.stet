@@ -48,8 +48,19 @@ pub fn Preview.effects(self) -> List<Effect> {
     if @before.is_link(link) and @fate(link) is some(fate) { effects.push(Effect { link, fate }) }
   }
 
-  effects.sort_by(effect => (Int(effect.fate), @before.path(effect.link)))
+  effects.sort_by(effect => @rank(effect))
   effects
+}
+
+// A link that lands elsewhere comes first, since nothing else would ever warn of it. Next come the
+// links that get a new target, ahead of those that only suffer through them.
+fn Preview.rank(self, effect: Effect) -> (Bool, Bool, Int, Text) {
+  (
+    effect.fate != :redirected,
+    @new_target(effect.link) is none,
+    Int(effect.fate),
+    @before.path(effect.link),
+  )
 }
 
 // Returns none for a link that the move has nothing to do with.

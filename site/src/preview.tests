@@ -22,8 +22,8 @@ test "each link gets its fate, and those that aren't involved are left out" {
   preview = preview_of(lines, "/a/bin", "/b")
   expect preview.effects().map(effect => "{preview.before.path(effect.link)} {effect.fate.name}")
     == [
-      "/a/bin/lost breaks",
       "/a/bin/swapped redirected",
+      "/a/bin/lost breaks",
       "/hopeful revived",
       "/a/bin/inner unharmed",
     ]
