@@ -2,6 +2,7 @@ import icons { Icon }
 import extra/panes { Pane, Panes }
 import widgets/tabs
 import ./follow_panel { FollowPanel }
+import ./history_panel { HistoryPanel }
 import ./move_panel { MovePanel }
 import ./tree_pane { TreePane }
 import ./workspace { Mode }
@@ -35,12 +36,18 @@ view Details() {
       selected={workspace.mode}
       on.select={workspace.show(value)}
     >
-      view label(mode) { {mode.label} }
+      view label(mode) {
+        {mode.label}
+        if mode == :history and not workspace.past.made.is_empty() {
+          " ({workspace.past.made.size})"
+        }
+      }
     </tabs.Tabs>
     <tabs.Panel id="modes">
       match workspace.mode {
         :follow => <FollowPanel/>
         :move => <MovePanel/>
+        :history => <HistoryPanel/>
       }
     </tabs.Panel>
   </main>

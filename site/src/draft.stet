@@ -1,5 +1,6 @@
-// The move that's being tried. Nothing here changes the tree.
+// The move that's being tried. The tree doesn't change until it's made.
 import ./file_tree { Tree }
+import ./history { Request }
 import ./moves { Refusal }
 import ./preview { Preview }
 import ./workspace
@@ -24,6 +25,21 @@ pub fn start(source: Str, destination: Str) {
   (@from, @to, @leaves_link) = (source, destination, false)
   workspace.show(:move)
 }
+
+pub fn make(with_repairs: Bool) {
+  if @attempt is not :ready(_) { return }
+  workspace.make(Request {
+    from: workspace.tidy(@from),
+    to: workspace.tidy(@to),
+    leaves_link: @leaves_link,
+    with_repairs,
+  })
+
+  clear()
+  workspace.show(:history)
+}
+
+pub fn clear() { (@from, @to, @leaves_link) = ("", "", false) }
 
 fn attempt_move(tree: Tree, source: Str, destination: Str, with_link: Bool) -> Attempt {
   if source.is_blank() or destination.is_blank() { return :unfinished }

@@ -98,6 +98,20 @@ view Summary(preview: Preview) {
         </div>
       }
     </dl>
+    <Buttons repairs={preview.repaired_links().size}/>
+  </div>
+}
+
+view Buttons(repairs: Int) {
+  <div class="row">
+    if repairs == 0 {
+      <button class="primary" on.click={draft.make(true)}>"Make the move"</button>
+    } else {
+      <button on.click={draft.make(false)}>"Move without repairs"</button>
+      <button class="primary" on.click={draft.make(true)}>
+        "Move with {repairs.with_noun("repair", "repairs")}"
+      </button>
+    }
   </div>
 }
 

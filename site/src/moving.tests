@@ -59,3 +59,60 @@ test "a move that's half written or impossible gets a sentence, and no preview" 
   expect tab.texts(css(".alert")) == ["There's nothing there to move. There's no “nope” in /usr."]
   expect tab.count(css(".tally")) == 0
 }
+
+test "a move with its repairs leaves each link at the same file, and gives a script" {
+  tab = open_tab("/")
+  tab.type("Path", "/opt/aurora/128.0/libssl.so")
+  tab.click("Try a move")
+  tab.click("Bring the browser into /usr")
+  tab.double_click("Move with 4 repairs")
+  expect tab.texts(css(".made li > *")) == ["/opt/aurora → /usr/lib/aurora", "4 repairs"]
+  tab.click(css("button[aria-label^=Copy]"))
+  expect (tab.copied() else "").lines()[4..] == [
+    "test ! -e ./usr/lib/aurora -a ! -L ./usr/lib/aurora",
+    "mv -T ./opt/aurora ./usr/lib/aurora",
+    "ln -sfT -- ../lib/aurora/current/aurora-bin ./usr/bin/aurora",
+    "ln -sfT -- ../../../share/hunspell ./usr/lib/aurora/128.0/dictionaries",
+    "ln -sfT -- ../../../../opt/openssl/libssl.so ./usr/lib/aurora/128.0/libssl.so",
+    "ln -sfT -- /usr/lib/aurora/current/icon.png ./usr/share/pixmaps/aurora.png",
+  ]
+
+  tab.click("Follow a path")
+  expect tab.value("Path") == "/usr/lib/aurora/128.0/libssl.so"
+  expect tab.texts(css(".verdict h2")) == ["/opt/openssl/libssl.so.1.1"]
+  expect tab.is_visible("1 broken")
+}
+
+test "moves build on each other, outlast a reload, and are undone one at a time" {
+  tab = open_tab("/")
+  tab.click("Try a move")
+  tab.click("Bring the browser into /usr")
+  tab.click("Move without repairs")
+  expect tab.is_visible("8 broken")
+  tab.click("Try a move")
+  tab.click("Promote /var/run")
+  expect tab.texts(css(".tally dd")) == ["1", "0", "1", "0"]
+  tab.click("Move with 1 repair")
+
+  tab.reload()
+  tab.click("Moves made (2)")
+  expect tab.texts(css(".made .badge")) == ["8 links left astray", "1 repair"]
+  expect tab.is_visible("7 broken")
+  tab.click("Undo the last move")
+  expect tab.is_visible("8 broken")
+  tab.click("Undo the last move")
+  expect tab.is_visible("1 broken") and not tab.is_visible("Undo the last move")
+}
+
+test "two tabs don't disturb each other, and a reload brings back the latest work" {
+  (first, second) = (open_tab("/"), open_tab("/"))
+  first.click("Try a move")
+  first.click("Bring the browser into /usr")
+  second.click("Try a move")
+  second.click("Promote /var/run")
+  first.click("Move without repairs")
+  second.click("Move with 1 repair")
+  expect first.is_visible("8 broken") and second.is_visible("0 broken")
+  first.reload()
+  expect first.is_visible("0 broken")
+}

@@ -1,6 +1,9 @@
-// What the page knows: the listing, and the path that's being followed in it.
+// What the page knows: the listing, the moves made in it, and the path that's being followed.
+import json { Json }
+import storage
 import ./examples
 import ./file_tree { Id }
+import ./history { Request }
 import ./listing
 import ./resolver
 import ./routes { Route }
@@ -9,22 +12,63 @@ import ./survey { Survey }
 pub table Mode | label: Str {
   follow       | "Follow a path"
   move         | "Try a move"
+  history      | "Moves made"
 }
 
-pub var mode = Mode.follow
-pub var path = examples.desktop.paths[0].path
+pub data Work { listing: Text, moves: List<Request> = [] }
+pub Work is Json
 
-pub live tree = listing.read(examples.desktop.listing).tree
-pub live example: examples.Example? = examples.desktop
+// Each tab has its own work, which goes on even if it's too large for the browser to save.
+live saved = storage.slot("work", Work { listing: examples.desktop.listing })
+pub var work: Work = @saved.value
+
+pub live example = examples.all.first_where(it => it.listing == @work.listing)
+live listed: Text = @work.listing
+live original = listing.read(@listed).tree
+pub live past = history.replay(@original, @work.moves)
+pub live tree = @past.tree
 pub live links = Survey(@tree)
+
+pub var mode = Mode.follow
+pub var path: Text = first_path()
+
 pub live route = Route(tidy(@path))
 pub live trail = resolver.resolve(@tree, @route.pieces)
 pub live centered = resolver.locate(@tree, @route.pieces).destination()
 pub live visitors = if @centered is some(entry) { @links.visitors(@tree, entry) } else { [] }
 
 pub fn show(chosen: Mode) { @mode = chosen }
-pub fn follow(text: Str) { @path = text }
 pub fn center(id: Id) { follow(@tree.path(id)) }
+
+pub fn follow(text: Str) {
+  @path = text
+  @mode = :follow
+}
+
+pub fn make(request: Request) { set_moves(moves_made() + [request]) }
+
+pub fn undo() {
+  var moves = moves_made()
+  _ = moves.pop()
+  set_moves(moves)
+}
+
+fn moves_made() -> List<Request> { @work.moves[..@past.made.size] }
+
+// The centered entry stays centered, wherever it goes.
+fn set_moves(moves: [Request]) {
+  was_centered = copy @centered
+  @work.moves = moves
+  @saved.set(@work)
+  if was_centered is some(id) and @tree.has(id) and @centered != id { @path = @tree.path(id) }
+}
+
+// Something worth seeing: an example's first idea, or else the link with the longest chain.
+fn first_path() -> Text {
+  if @example is some(shown) and @work.moves.is_empty() { return shown.paths[0].path }
+  @tree.path(@links.longest_chain() else file_tree.root)
+}
+
 pub fn entry_at(text: Str) -> Id? { resolver.locate(@tree, Route(text).pieces).destination() }
 
 // Spaces round a path are dropped, unless they really are part of a name.

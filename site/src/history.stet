@@ -1,0 +1,41 @@
+// The moves that have been made. They're kept as they were asked for, and replayed on the listing.
+import json { Json }
+import ./file_tree { Tree }
+import ./moves
+import ./preview { Preview }
+import ./script
+
+pub data Request { from: Text, to: Text, leaves_link: Bool, with_repairs: Bool }
+pub Request is Json
+
+pub data Made { from: Text, to: Text, repaired: Int, left_astray: Int, commands: List<Text> }
+pub data History { tree: Tree, made: List<Made> }
+
+// It stops at a move that's refused, which only happens if what was saved has been tampered with.
+pub fn replay(start: Tree, requests: [Request]) -> History {
+  var history = History { tree: start, made: [] }
+  for request in requests {
+    move = moves.read(history.tree, request.from, request.to) catch _ { break }
+    preview = Preview(history.tree, move, request.leaves_link)
+    history.made.push(record(preview, request.with_repairs))
+    history.tree = if request.with_repairs { preview.repaired } else { preview.moved }
+  }
+
+  history
+}
+
+fn record(preview: Preview, with_repairs: Bool) -> Made {
+  Made {
+    from: preview.before.path(preview.move.entry),
+    to: preview.moved.path(preview.move.entry),
+    repaired: if with_repairs { preview.repaired_links().size } else { 0 },
+    left_astray: if with_repairs {
+      0
+    } else {
+      preview.effects().count(effect => effect.fate is :breaks | :redirected)
+    },
+    commands: script.commands(preview, with_repairs),
+  }
+}
+
+pub fn History.script(self) -> Text { script.write(@made.flat_map(made => made.commands)) }
