@@ -3,6 +3,7 @@ import extra/panes { Pane, Panes }
 import widgets/tabs
 import ./follow_panel { FollowPanel }
 import ./history_panel { HistoryPanel }
+import ./listing_dialog { ListingDialog }
 import ./move_panel { MovePanel }
 import ./tree_pane { TreePane }
 import ./workspace { Mode }
@@ -13,17 +14,26 @@ const layout = [
 ]
 
 view Page() {
+  var is_pasting = false
+  var pasted = ""
+
   <div class="app">
     <header class="top">
       <span class="logo"><Icon name={icons.corner_up_right}/></span>
       <h1>"Where This Shortcut Leads"</h1>
       <p class="muted wide-only">"Follow symbolic links, and try a move before you make it."</p>
+      <button class="primary end" on.click={@is_pasting = true}>
+        <Icon name={icons.clipboard_paste}/>"Paste a listing"
+      </button>
     </header>
     <Panes panes={layout} class="frame">
       view pane(index) {
-        if index == 0 { <TreePane/> } else { <Details/> }
+        if index == 0 { <TreePane key={workspace.work.listing}/> } else { <Details/> }
       }
     </Panes>
+    if @is_pasting {
+      <ListingDialog text={edit @pasted} on.close={@is_pasting = false}/>
+    }
   </div>
 }
 

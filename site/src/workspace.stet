@@ -45,6 +45,12 @@ pub fn follow(text: Str) {
   @mode = :follow
 }
 
+pub fn load(text: Str) {
+  @work = Work { listing: text }
+  @saved.set(@work)
+  follow(first_path())
+}
+
 pub fn make(request: Request) { set_moves(moves_made() + [request]) }
 
 pub fn undo() {

@@ -1,0 +1,84 @@
+// Where a listing is pasted. It's read as it's typed, and replaces the tree only when asked to.
+import extra/code_view
+import widgets/dialog
+import ./draft
+import ./examples
+import ./listing { Problem, Reading }
+import ./workspace
+
+const find_command = `find . -type l -printf '%p -> %l\n' -o -type d -printf '%p/\n' -o -print`
+const problems_shown = 4
+
+// The caller keeps the text, so that closing the dialog by accident doesn't lose it.
+pub view ListingDialog(edit text: Text, on.close) {
+  live reading = listing.read(@text)
+  live moves_made = workspace.past.made.size
+
+  fn explore() {
+    workspace.load(@text)
+    draft.clear()
+    @text = ""
+    on.close()
+  }
+
+  <dialog.Dialog class="listing" aria-label="Your listing" on.close={on.close()}>
+    <h2>"Your listing"</h2>
+    <Help/>
+    <code_view.CodeField
+      aria-label="Listing"
+      placeholder="usr/bin/vim\nusr/bin/vi -> vim\nvar/empty/"
+      autofocus
+      value={edit @text}
+    />
+    <div class="ideas">
+      <span class="hint">"Or start from"</span>
+      <button class="small" on.click={@text = workspace.work.listing}>"The current listing"</button>
+      for example in examples.all {
+        <button class="small" on.click={@text = example.listing}>{example.title}</button>
+      }
+    </div>
+    <Problems problems={@reading.problems}/>
+    if @moves_made > 0 {
+      <p class="alert">
+        "A new listing clears the {@moves_made.with_noun("move", "moves")} that you've made."
+      </p>
+    }
+    <footer class="row">
+      <span class="found" role="status">{tally(@reading)}</span>
+      <button on.click={on.close()}>"Cancel"</button>
+      <button class="primary" disabled={@reading.tree.entries.size == 1} on.click={explore()}>
+        "Explore it"
+      </button>
+    </footer>
+  </dialog.Dialog>
+}
+
+view Help() {
+  <p>
+    "Put a path on each line, with " <code>"link -> target"</code> " for a link. The output of "
+    <code>"ls -lAR"</code> ", " <code>"tree"</code> ", " <code>"tar -tv"</code> " or "
+    <code>"dpkg -c"</code> " works too, and so does this. Nothing leaves your browser."
+  </p>
+  <code_view.Code text={find_command} language="sh" line_numbers={false} wrap={true}/>
+}
+
+view Problems(problems: [Problem]) {
+  if problems.is_empty() { return }
+
+  <div class="alert warning problems">
+    <div>
+      <strong>"{problems.size.with_noun("line", "lines")} will be left out"</strong>
+      for problem in problems[..min(problems.size, problems_shown)] {
+        <p>"Line {problem.line}: {problem.message}"</p>
+      }
+    </div>
+  </div>
+}
+
+fn tally(reading: Reading) -> Text {
+  entries = reading.tree.entries[1..]
+  folders = entries.count(entry => entry.kind is :folder).with_noun("folder", "folders")
+  files = entries.count(entry => entry.kind is :file).with_noun("file", "files")
+  links = entries.count(entry => entry.kind is :link(_)).with_noun("link", "links")
+  "{folders}, {files} and {links}"
+}
