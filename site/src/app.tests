@@ -86,7 +86,7 @@ test "a path can be typed, completed or left blank" {
 
 test "every link through the centered entry is listed, and can be centered in turn" {
   tab = open_tab("/")
-  expect tab.texts(css(".visitors header > *")) == ["Links through /usr/bin/aurora", "4"]
+  expect tab.texts(css(".visitors h3, .visitors .count")) == ["Links through /usr/bin/aurora", "4"]
   expect tab.texts(css(".visitors .entry-button")) == [
     "/etc/alternatives/x-www-browser", "/home/ada/Desktop/Browser", "/usr/bin/help-browser",
     "/usr/bin/x-www-browser",

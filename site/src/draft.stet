@@ -11,6 +11,8 @@ pub var from = ""
 pub var to = ""
 pub var leaves_link = false
 
+pub live source = if @from.is_blank() { none } else { workspace.entry_at(workspace.tidy(@from)) }
+
 pub live attempt =
   attempt_move(workspace.tree, workspace.tidy(@from), workspace.tidy(@to), @leaves_link)
 
@@ -21,8 +23,8 @@ pub fn set_from(text: Str) { @from = text }
 pub fn set_to(text: Str) { @to = text }
 pub fn set_leaves_link(is_on: Bool) { @leaves_link = is_on }
 
-pub fn start(source: Str, destination: Str) {
-  (@from, @to, @leaves_link) = (source, destination, false)
+pub fn start(old_path: Str, new_path: Str) {
+  (@from, @to, @leaves_link) = (old_path, new_path, false)
   workspace.show(:move)
 }
 
@@ -41,8 +43,8 @@ pub fn make(with_repairs: Bool) {
 
 pub fn clear() { (@from, @to, @leaves_link) = ("", "", false) }
 
-fn attempt_move(tree: Tree, source: Str, destination: Str, with_link: Bool) -> Attempt {
-  if source.is_blank() or destination.is_blank() { return :unfinished }
-  move = moves.read(tree, source, destination) catch refusal { return :refused(refusal) }
+fn attempt_move(tree: Tree, old_path: Str, new_path: Str, with_link: Bool) -> Attempt {
+  if old_path.is_blank() or new_path.is_blank() { return :unfinished }
+  move = moves.read(tree, old_path, new_path) catch refusal { return :refused(refusal) }
   :ready(Preview(tree, move, with_link))
 }

@@ -116,3 +116,25 @@ test "two tabs don't disturb each other, and a reload brings back the latest wor
   first.reload()
   expect first.is_visible("0 broken")
 }
+
+test "dragging a row into a folder tries that move, and marks the links that it harms" {
+  tab = open_tab("/")
+  tab.resize(1400, 2200)
+  tab.drag(css(`.name[title="/var/run"]`), css(`.name[title="/usr/share/zoneinfo"]`))
+  expect tab.texts(css(".plan")) == ["The folder /var/run would become /usr/share/zoneinfo/run."]
+  expect tab.texts(css(`.name[title="/var/shm"] ~ .badge`)) == ["Breaks"]
+  expect tab.is_visible("Moves made") and tab.is_visible("1 broken")
+  tab.click("Follow a path")
+  expect tab.count(css(`.name[title="/var/shm"] ~ .badge`)) == 0
+}
+
+test "what to move can be the centered entry, or be picked in the tree" {
+  tab = open_tab("/")
+  tab.click("Move it…")
+  expect tab.value("Move") == "/usr/bin/aurora"
+  tab.click(css(`.name[title="/usr/bin/x-www-browser"]`))
+  tab.type("to", "/opt")
+  expect tab.texts(css(".tally dd")) == ["0", "0", "0", "1"]
+  tab.click("Make the move")
+  expect tab.texts(css(".made code")) == ["/usr/bin/x-www-browser → /opt/x-www-browser"]
+}

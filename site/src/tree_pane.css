@@ -15,4 +15,4 @@
 .entry { display: flex; align-items: center; gap: 0.4rem; min-width: 0; }
 .name, .target { font-family: var(--font-mono); font-size: 0.8rem; white-space: pre; }
 .target { overflow: hidden; text-overflow: ellipsis; color: var(--muted-foreground); font-size: 0.72rem; }
-.badge { flex: none; margin-inline-start: auto; }
+.entry :global(.badge) { flex: none; text-transform: lowercase; }

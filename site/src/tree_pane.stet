@@ -1,6 +1,8 @@
 // The whole tree, down the side of the page.
 import extra/tree_view
+import extra/tree_view/movable
 import extra/viewers/trees
+import ./draft
 import ./entry_views { HealthBadge, KindIcon }
 import ./file_tree { Id, Tree, root }
 import ./survey { Survey }
@@ -12,12 +14,17 @@ pub view TreePane() {
   var filter = Filter.everything
   live shown = entries_for(workspace.tree, workspace.links, @filter)
   live outline = outline_of(workspace.tree, @shown)
-  live selected = workspace.centered.map(id => workspace.tree.path(id))
+  live subject = if workspace.mode == :move { draft.source } else { workspace.centered }
+  live selected = @subject.map(id => workspace.tree.path(id))
   live rows = tree_view.tree(
     @outline,
     selected: @selected,
     selects_branches: true,
-    on.select: workspace.follow(value),
+    on.select: if workspace.mode == :move {
+      draft.set_from(value)
+    } else {
+      workspace.follow(value)
+    },
   )
 
   <nav class="tree-pane" aria-label="File tree">
@@ -28,14 +35,18 @@ pub view TreePane() {
         </button>
       }
     </div>
-    <tree_view.Rows tree={@rows} label="Files" class="rows">
-      view row(it) {
-        <tree_view.TreeRow tree={@rows} row={it}><Row path={it.id}/></tree_view.TreeRow>
-      }
-    </tree_view.Rows>
     if @shown.size == 1 {
       <p class="hint">"There's nothing of that kind in this tree."</p>
     }
+    <movable.Movable
+      tree={@rows}
+      label="Files"
+      class="rows"
+      on.move={draft.start(value.id, value.parent else "/")}
+    >
+      view text(row) { <Row path={row.id}/> }
+    </movable.Movable>
+    <p class="hint">"Drag anything into another folder to try that move."</p>
   </nav>
 }
 
@@ -49,7 +60,11 @@ view Row(path: Str) {
     if entry.kind is :link(target) {
       <span class="target" title={target.text}>"→ {target.text}"</span>
     }
-    <HealthBadge id={id}/>
+    if workspace.mode == :move and draft.fates.get(id) is some(fate) and fate != :unharmed {
+      <span class="badge {fate.tone}">{fate.label}</span>
+    } else {
+      <HealthBadge id={id}/>
+    }
   </span>
 }
 

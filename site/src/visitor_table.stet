@@ -1,6 +1,7 @@
 // Every link that passes through the centered entry.
 import fields
 import extra/data_table
+import ./draft
 import ./entry_views { EntryButton, HealthBadge }
 import ./file_tree { Id }
 import ./workspace
@@ -29,6 +30,9 @@ pub view VisitorTable(entry: Id) {
     <header class="section-head">
       <h3>"Links through {workspace.tree.path(entry)}"</h3>
       <span class="hint count">{@rows.size.with_commas()}</span>
+      <button class="small end" on.click={draft.start(workspace.tree.path(entry), "")}>
+        "Move it…"
+      </button>
     </header>
     if @rows.size > short_list {
       <data_table.Search table={@table} label="Search these links"/>
