@@ -78,3 +78,15 @@ code { padding: 0; border: 0; background: none; font: 0.8rem / 1.5 var(--font-mo
 .ideas button { border-radius: 1rem; font-weight: 400; }
 .ideas [aria-pressed="true"] { background: color-mix(in srgb, var(--primary) 14%, transparent); color: var(--primary-text); }
 [role="tabpanel"] { padding-top: 1.1rem; }
+
+.stacked { overflow-y: auto; }
+.folded-tree { margin: 0; padding: 0; border: 0; border-radius: 0; background: var(--side); }
+.folded-tree summary { padding: 0.6rem 0.9rem; }
+.folded-tree nav.tree-pane { height: 50dvh; }
+
+@media (max-width: 50rem) {
+  .top { padding-inline: 0.9rem; }
+  .top h1 { font-size: 1.05rem; line-height: 1.1; white-space: normal; }
+  .top p { display: none; }
+  .details { padding-inline: 0.9rem; }
+}

@@ -8,6 +8,8 @@ import ./move_panel { MovePanel }
 import ./tree_pane { TreePane }
 import ./workspace { Mode }
 
+const narrow_screen = "(max-width: 50rem)"
+
 const layout = [
   Pane { label: "Tree", size: 370, least: 280 },
   Pane { label: "Details", least: 320 },
@@ -26,15 +28,38 @@ view Page() {
         <Icon name={icons.clipboard_paste}/>"Paste a listing"
       </button>
     </header>
-    <Panes panes={layout} class="frame">
-      view pane(index) {
-        if index == 0 { <TreePane key={workspace.work.listing}/> } else { <Details/> }
-      }
-    </Panes>
+    <Frame/>
     if @is_pasting {
       <ListingDialog text={edit @pasted} on.close={@is_pasting = false}/>
     }
   </div>
+}
+
+// The tree goes beside the details, or is folded away above them if there's no room for that.
+view Frame() {
+  var is_narrow = Window.matches_media(narrow_screen)
+
+  task follow_window {
+    loop {
+      await Window.wait_for(["resize"])
+      @is_narrow = Window.matches_media(narrow_screen)
+    }
+  }
+
+  if @is_narrow {
+    <div class="stacked">
+      <details class="folded-tree">
+        <summary>"File tree"</summary><TreePane key={workspace.work.listing}/>
+      </details>
+      <Details/>
+    </div>
+  } else {
+    <Panes panes={layout}>
+      view pane(index) {
+        if index == 0 { <TreePane key={workspace.work.listing}/> } else { <Details/> }
+      }
+    </Panes>
+  }
 }
 
 view Details() {

@@ -116,3 +116,15 @@ test "the map wires each link to the next one on its way" {
   tab.type("Path", "/bin")
   expect tab.count(css(".map .dashed")) == 1
 }
+
+test "the page fits a phone, where the tree is folded away" {
+  tab = open_tab("/")
+  tab.resize(390, 800)
+  expect not tab.overflows_horizontally(css(".stacked")) and not tab.is_visible("27 links")
+  tab.click("File tree")
+  expect tab.is_visible("27 links")
+  tab.click("Try a move")
+  tab.click("Bring the browser into /usr")
+  tab.click("Trails of /usr/bin/aurora")
+  expect not tab.overflows_horizontally(css(".stacked"))
+}

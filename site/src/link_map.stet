@@ -16,6 +16,7 @@ pub data Card { subject: Subject, spot: Spot }
 // `goes_elsewhere` is for a link that comes this way, but doesn't end where the center does.
 pub data Wire { from: Spot, to: Spot, goes_elsewhere: Bool = false }
 
+// The center's card comes first.
 pub data LinkMap { cards: List<Card>, wires: List<Wire>, columns: Int, rows: Int, left_out: Int }
 
 pub fn lay_out(survey: Survey, center: Id, visitors: [Visitor]) -> LinkMap {

@@ -9,6 +9,8 @@ import ./workspace
 // The SVG stretches sideways with the page, so widths are in its own units and heights in pixels.
 const column_width = 100
 const card_width = 80
+const least_scale = 2
+const most_scale = 3
 const row_height = 64
 const card_height = 46
 
@@ -17,13 +19,21 @@ pub view MapView(center: Id) {
   live width = (@map.columns - 1) * column_width + card_width
   live height = (@map.rows - 1) * row_height + card_height
 
+  // A map that's wider than its frame opens at the center, with a little of what leads there.
+  task show_center {
+    restart on center
+
+    await next_draw()
+    Window.scroll("map-scroller", (left(@map.cards[0].spot) - card_width / 4) * least_scale, 0)
+  }
+
   <figure class="map" aria-label="Map of the links round {workspace.tree.path(center)}">
-    <div class="scroller">
+    <div class="scroller" id="map-scroller">
       <div
         class="board"
         style.height="{@height}px"
-        style.min-width="{@width * 2}px"
-        style.max-width="{@width * 3}px"
+        style.min-width="{@width * least_scale}px"
+        style.max-width="{@width * most_scale}px"
       >
         <svg viewBox="0 0 {@width} {@height}" preserveAspectRatio="none" aria-hidden="true">
           for index, wire in @map.wires key index {
