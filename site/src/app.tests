@@ -48,9 +48,11 @@ test "stepping puts a link's target in front of what's left to walk" {
 
 test "playing stops at the end, at a step by hand, and at a new path" {
   tab = open_tab("/")
+  tab.resize(1280, 700)
   tab.click("Play")
   wait(20s)
   expect tab.is_visible("Step 15 of 15") and tab.is_disabled("Next step")
+  expect tab.bounding_box(css("#current-step")).y < 700.0
   tab.click("Play")
   tab.click("Next step")
   wait(3s)

@@ -13,7 +13,12 @@ pub view KindIcon(kind: Kind) {
 
 // An entry's path, which centers it when it's clicked.
 pub view EntryButton(id: Id) {
-  <button class="link entry-button" on.click={workspace.center(id)}>
+  fn center() {
+    workspace.center(id)
+    Window.scroll_into_view("modes")
+  }
+
+  <button class="link entry-button" on.click={center()}>
     <code>{workspace.tree.path(id)}</code>
   </button>
 }

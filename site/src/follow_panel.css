@@ -1,13 +1,13 @@
-.question { display: grid; grid-template-columns: minmax(0, 1fr); gap: 1.1rem; margin-bottom: 1rem; }
+.question { display: grid; grid-template-columns: minmax(0, 1fr); gap: 1.1rem; }
 
 .verdict { min-width: 0; padding-inline-start: 0.9rem; border-inline-start: 4px solid var(--tone); }
 .verdict p { margin: 0; color: var(--tone); font-weight: 600; }
-.verdict h2 { margin: 0.15rem 0 0; font-size: 1.35rem; overflow-wrap: anywhere; }
+.verdict h2 { margin: 0.15rem 0 0; font-size: 1.15rem; overflow-wrap: anywhere; }
 .verdict.is-works h2 { font-family: var(--font-mono); }
 
 .answer { display: grid; grid-template-columns: minmax(0, 1fr); gap: 1.25rem 2rem; }
 
 @container (min-width: 52rem) {
   .question, .answer { grid-template-columns: minmax(0, 7fr) minmax(0, 5fr); column-gap: 2rem; }
-  .question { align-items: start; }
+  .question { align-items: center; }
 }

@@ -9,17 +9,15 @@ import ./path_field { PathField }
 
 pub view FollowPanel() {
   <div class="question">
-    <div>
-      <PathField
-        label="Path"
-        placeholder="/usr/bin/editor"
-        text={workspace.path}
-        on.change={workspace.follow(value)}
-      />
-      <Ideas/>
-    </div>
+    <PathField
+      label="Path"
+      placeholder="/usr/bin/editor"
+      text={workspace.path}
+      on.change={workspace.follow(value)}
+    />
     if not workspace.path.is_blank() { <Verdict/> }
   </div>
+  <Ideas/>
   if workspace.path.is_blank() {
     <p class="empty">"Type a path, or pick anything in the tree."</p>
   } else {

@@ -14,6 +14,11 @@ pub view ListingDialog(edit text: Text, on.close) {
   live reading = listing.read(@text)
   live moves_made = workspace.past.made.size
 
+  // The buttons that fill the field are hidden when they would wipe out someone's own text.
+  live is_replaceable = @text.is_blank()
+    or @text == workspace.work.listing
+    or examples.all.any(example => example.listing == @text)
+
   fn explore() {
     workspace.load(@text)
     draft.clear()
@@ -30,13 +35,17 @@ pub view ListingDialog(edit text: Text, on.close) {
       autofocus
       value={edit @text}
     />
-    <div class="ideas">
-      <span class="hint">"Or start from"</span>
-      <button class="small" on.click={@text = workspace.work.listing}>"The current listing"</button>
-      for example in examples.all {
-        <button class="small" on.click={@text = example.listing}>{example.title}</button>
-      }
-    </div>
+    if @is_replaceable {
+      <div class="ideas">
+        <span class="hint">"Or start from"</span>
+        <button class="small" on.click={@text = workspace.work.listing}>
+          "The current listing"
+        </button>
+        for example in examples.all {
+          <button class="small" on.click={@text = example.listing}>{example.title}</button>
+        }
+      </div>
+    }
     <Problems problems={@reading.problems}/>
     if @moves_made > 0 {
       <p class="alert">

@@ -1,6 +1,6 @@
 .map {
   --wire: light-dark(#8f92d9, #7477c4);
-  margin: 0 0 0.75rem;
+  margin: 1rem 0 0.75rem;
   border: 1px solid var(--border);
   border-radius: 0.8rem;
   background: radial-gradient(var(--border) 1px, transparent 1.2px) 0 0 / 16px 16px, var(--side);

@@ -25,7 +25,7 @@ test "closing the dialog changes nothing, and keeps what was typed" {
   tab.click("Cancel")
   expect tab.is_visible("27 links")
   tab.click("Paste a listing")
-  expect tab.value("Listing") == "a -> b"
+  expect tab.value("Listing") == "a -> b" and not tab.is_visible("Tangles and traps")
 }
 
 test "a new listing warns that it clears the moves, and does" {

@@ -27,6 +27,13 @@ pub view TrailPlayer(tree: Tree, route: Route, trail: Trail) {
     @is_playing = false
   }
 
+  task show_current_step {
+    restart on @taken
+
+    await next_draw()
+    if @taken > 0 { Window.scroll_into_view("current-step") }
+  }
+
   fn step_by(count: Int) {
     @is_playing = false
     @taken += count

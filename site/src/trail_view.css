@@ -1,5 +1,6 @@
 .trail { --lane-width: 1.15rem; --dot-at: 0.85rem; margin: 0; padding: 0; list-style: none; }
 li { display: flex; margin: 0; padding-inline: 0.25rem 0.5rem; border-radius: 0.4rem; transition: opacity 0.2s; }
+li { scroll-margin-block: 9rem 3rem; }
 li.ahead { opacity: 0.3; }
 li[aria-current="step"] { background: color-mix(in srgb, var(--primary) 11%, transparent); }
 

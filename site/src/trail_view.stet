@@ -19,6 +19,7 @@ pub view TrailView(tree: Tree, trail: Trail, taken: Int? = none) {
       <li
         class="{shape_of(step)} lane-{lane_color(step.open.size)} next-{lane_color(step.open.size + 1)}"
         class.ahead={taken is some(count) and index >= count}
+        id={if taken == index + 1 { "current-step" } else { none }}
         aria-current={if taken == index + 1 { "step" } else { "false" }}
       >
         <Track depth={step.open.size}/>
