@@ -22,3 +22,4 @@
 .tally dd { margin: 0; color: var(--tone); font-size: 1.9rem; font-weight: 700; line-height: 1.15; }
 .tally .zero dd { color: var(--muted-foreground); font-weight: 400; }
 .unharmed { margin-top: 1rem; }
+@container (max-width: 30rem) { .tally { display: grid; flex-basis: 100%; grid-template-columns: 1fr 1fr; } }
