@@ -21,10 +21,12 @@ fn plain_line(line: Str) -> Line {
   }
 }
 
+// People who write a listing by hand don't always draw the arrow as the tools do.
+const arrows: List<Text> = [" -> ", "->", "→"]
+
 fn item(text: Str) -> Line {
-  if text.strip_suffix(" ->") is some(path) { return :item(path, :link("")) }
-  if text.cut_text(" -> ") is (path, some(target)) {
-    return :item(path.trim(), :link(target.trim()))
+  for arrow in arrows {
+    if text.cut_text(arrow) is (path, some(target)) { return :item(path.trim(), :link(target.trim())) }
   }
 
   :item(text, if text.ends_with("/") { :folder } else { :bare })

@@ -12,6 +12,7 @@ test "a plain listing needn't name its folders, or come in order" {
   expect entries(text)
     == ["/my notes", "/tmp/", "/usr/", "/usr/bin/", "/usr/bin/vi -> vim", "/usr/bin/vim"]
   expect entries("a\na/b\na/b/c") == ["/a/", "/a/b/", "/a/b/c"]
+  expect entries("a->b\nc → d") == ["/a -> b", "/c -> d"]
   expect entries("") == []
 }
 
