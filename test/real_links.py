@@ -77,15 +77,22 @@ def working_links(top):
     return {path: os.stat(path).st_ino for path in paths if os.path.islink(path) and os.path.exists(path)}
 
 
+def run_script(script):
+    variables = {**os.environ, "ROOT": "/"}
+    return subprocess.run(["sh", "-c", script], env=variables, capture_output=True, text=True)
+
+
 def check_script(top, script):
-    """Runs the script, and returns how many links it wrote."""
+    """Runs the script, sees that it refuses to run again, and returns how many links it wrote."""
     commands = [shlex.split(line) for line in script.split("\n\n")[1].splitlines()]
     source, place = next(words[-2:] for words in commands if words[0] == "mv")
     for path in [source] + [words[-1] for words in commands]:
         assert path.startswith(f".{top}/"), f"the script would reach outside the tree:\n{script}"
 
     before = working_links(top)
-    subprocess.run(["sh", "-c", script], env={**os.environ, "ROOT": "/"}, check=True)
+    first, second = run_script(script), run_script(script)
+    assert first.returncode == 0, first.stderr
+    assert second.returncode == 1 and second.stderr == f"{place} is in the way\n", second.stderr
     after = working_links(top)
     for link, inode in before.items():
         now_at = (link + "/").replace(source[1:] + "/", place[1:] + "/")[:-1]

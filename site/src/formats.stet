@@ -26,7 +26,9 @@ const arrows: List<Text> = [" -> ", "->", "→"]
 
 fn item(text: Str) -> Line {
   for arrow in arrows {
-    if text.cut_text(arrow) is (path, some(target)) { return :item(path.trim(), :link(target.trim())) }
+    if text.cut_text(arrow) is (path, some(target)) {
+      return :item(path.trim(), :link(target.trim()))
+    }
   }
 
   :item(text, if text.ends_with("/") { :folder } else { :bare })

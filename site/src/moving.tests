@@ -68,8 +68,8 @@ test "a move with its repairs leaves each link at the same file, and gives a scr
   tab.double_click("Move with 4 repairs")
   expect tab.texts(css(".made li > *")) == ["/opt/aurora → /usr/lib/aurora", "4 repairs"]
   tab.click(css("button[aria-label^=Copy]"))
-  expect (tab.copied() else "").lines()[4..] == [
-    "test ! -e ./usr/lib/aurora -a ! -L ./usr/lib/aurora",
+  expect (tab.copied() else "").lines()[5..] == [
+    "vacant ./usr/lib/aurora",
     "mv -T ./opt/aurora ./usr/lib/aurora",
     "ln -sfT -- ../lib/aurora/current/aurora-bin ./usr/bin/aurora",
     "ln -sfT -- ../../../share/hunspell ./usr/lib/aurora/128.0/dictionaries",

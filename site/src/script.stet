@@ -3,8 +3,13 @@ import shlex { quote }
 import ./file_tree { Id, Tree }
 import ./preview { Preview }
 
-// Every path is below $ROOT, so a script that's run carelessly can't rearrange the host itself.
-const opening: List<Text> = ["#!/bin/sh", "set -eu", `cd "${ROOT:?set it to the top of the tree}"`]
+// ROOT has no default, so that a script that's run by accident changes nothing.
+const opening: List<Text> = [
+  "#!/bin/sh",
+  "set -eu",
+  `cd "${ROOT:?set it to the top of the tree}"`,
+  `vacant() { if [ -e "$1" ] || [ -L "$1" ]; then echo "$1 is in the way" >&2; exit 1; fi; }`,
+]
 
 pub fn write(commands: [Text]) -> Text { (opening + [""] + commands).join("\n") + "\n" }
 
@@ -13,7 +18,7 @@ pub fn commands(preview: Preview, with_repairs: Bool) -> List<Text> {
   place = operand(moved, move.entry)
 
   // The real tree may have more in it than the listing did, and `mv` would replace that.
-  var lines: List<Text> = ["test ! -e {place} -a ! -L {place}"]
+  var lines: List<Text> = ["vacant {place}"]
   if not move.new_folders.is_empty() {
     lines.push("mkdir -p {operand(moved, moved.parent(move.entry))}")
   }

@@ -6,7 +6,7 @@ test "the commands make the folders, move, leave a link and then repair" {
   preview = Preview(tree, moves.read(tree, "/my app", "/opt/app"), true)
   lines = commands(preview, true)
   expect lines == [
-    "test ! -e ./opt/app -a ! -L ./opt/app",
+    "vacant ./opt/app",
     "mkdir -p ./opt",
     "mv -T './my app' ./opt/app",
     "ln -sfT -- opt/app './my app'",
