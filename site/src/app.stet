@@ -28,7 +28,8 @@ view Page() {
         <Icon name={icons.clipboard_paste}/>"Paste a listing"
       </button>
     </header>
-    <Frame/>
+    // A new listing starts every view afresh, with no filter, search or half-played trail.
+    <Frame key={workspace.listings_loaded}/>
     if @is_pasting {
       <ListingDialog text={edit @pasted} on.close={@is_pasting = false}/>
     }
@@ -49,14 +50,14 @@ view Frame() {
   if @is_narrow {
     <div class="stacked">
       <details class="folded-tree">
-        <summary>"File tree"</summary><TreePane key={workspace.work.listing}/>
+        <summary>"File tree"</summary><TreePane/>
       </details>
       <Details/>
     </div>
   } else {
     <Panes panes={layout}>
       view pane(index) {
-        if index == 0 { <TreePane key={workspace.work.listing}/> } else { <Details/> }
+        if index == 0 { <TreePane/> } else { <Details/> }
       }
     </Panes>
   }

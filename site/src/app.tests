@@ -130,3 +130,8 @@ test "the page fits a phone, where the tree is folded away" {
   tab.click("Trails of /usr/bin/aurora")
   expect not tab.overflows_horizontally(css(".stacked"))
 }
+
+test "clicking and typing at random never panics" {
+  set_time_limit(2m)
+  open_tab("/").run_random_steps(80)
+}

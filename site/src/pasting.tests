@@ -1,5 +1,5 @@
 // Page tests of bringing a listing of one's own.
-import test_tabs { css, open_tab }
+import test_tabs { css, open_tab, wait }
 
 with test_tabs
 
@@ -51,4 +51,34 @@ test "a listing that the browser can't save can still be explored" {
   tab.type("Listing", "only/files")
   tab.click("Explore it")
   expect tab.is_visible("0 links") and tab.value("Path") == "/"
+}
+
+test "a half-played trail starts over with a new listing, even at the same path" {
+  tab = open_tab("/")
+  tab.click("Play")
+  wait(8s)
+  tab.click("Paste a listing")
+  tab.type("Listing", "bin/aurora -> .")
+  tab.click("Explore it")
+  expect tab.value("Path") == "/bin/aurora" and tab.is_visible("5 steps")
+}
+
+test "in a larger listing, every link can still be reached" {
+  set_time_limit(2m)
+  tab = open_tab("/")
+  tab.click("Paste a listing")
+  tab.paste("Listing", List.filled_by(1200, n => "p{n}/doc -> ../doc").join("\n") + "\ndoc")
+  tab.click("Explore it")
+  tab.type("Path", "/doc")
+  expect tab.texts(css(".visitors .count")) == ["1,200"]
+  expect tab.has_text(css(".map figcaption"), "The list below has 1,195 more links.")
+  tab.type("Search these links", "p777")
+  wait(1s)
+  expect tab.texts(css(".visitors .entry-button")) == ["/p777/doc"]
+
+  tab.click("Move it…")
+  tab.type("to", "/manual")
+  expect tab.texts(css(".tally dd")) == ["1,200", "0", "0", "0"]
+  tab.click("Show more (1,160 left)")
+  expect tab.count(css(".effect")) == 80
 }

@@ -21,6 +21,7 @@ pub Work is Json
 // Each tab has its own work, which goes on even if it's too large for the browser to save.
 live saved = storage.slot("work", Work { listing: examples.desktop.listing })
 pub var work: Work = @saved.value
+pub var listings_loaded = 0
 
 pub live example = examples.all.first_where(it => it.listing == @work.listing)
 live listed: Text = @work.listing
@@ -48,6 +49,7 @@ pub fn follow(text: Str) {
 pub fn load(text: Str) {
   @work = Work { listing: text }
   @saved.set(@work)
+  @listings_loaded += 1
   follow(first_path())
 }
 
