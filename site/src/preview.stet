@@ -25,6 +25,10 @@ pub type Preview {
   claim repairs.differ_only_in_targets(@moved, @repaired)
 
 pub fn Preview.new(before: Tree, move: Move, leaves_link: Bool) -> Preview {
+  claim identical(result.before, before)
+  claim result.moved.entries.size >= before.entries.size
+  claim every id, entry in before.entries { result.moved.entries[id].kind == entry.kind }
+
   moved = move.apply(before, leaves_link)
   repaired = repairs.repair(before, moved)
   Preview { move, before, moved, repaired }

@@ -33,6 +33,7 @@ pub fn resolve(tree: Tree, pieces: [Piece]) -> Trail {
   claim look_up(tree, root, pieces, max_links)
     == answer(result.outcome, max_links - result.links_met)
   claim if result.outcome is :loops(link) { linux.is_endless(tree, link) }
+  claim (result.outcome is :too_many_links) == (result.links_met > max_links)
   claim terminates
 
   var walker = Walker {}

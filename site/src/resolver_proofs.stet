@@ -15,7 +15,9 @@ spec fn agrees(tree: Tree, outcome: Outcome, left: Int, truth: linux.Answer) -> 
 spec fn is_sound(tree: Tree, outcome: Outcome, links_met: Int, open: [Id]) -> Bool {
   match outcome {
     :arrives(id) => tree.has(id) and links_met <= max_links
-    :loops(link) => tree.is_link(link) and (open.has(link) or linux.is_endless(tree, link))
+    :loops(link) => links_met <= max_links
+      and tree.is_link(link)
+      and (open.has(link) or linux.is_endless(tree, link))
     :too_many_links => links_met > max_links
     else => links_met <= max_links
   }
