@@ -69,7 +69,7 @@ view Report(preview: Preview) {
   <Summary preview={preview}/>
   if @changed.is_empty() {
     <p class="alert success">
-      "This move is safe for the links in the listing: each leads where it did."
+      "This move is safe for the links in the listing: none breaks or lands elsewhere."
     </p>
   }
   <Cards preview={preview} effects={@changed}/>

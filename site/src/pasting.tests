@@ -82,3 +82,16 @@ test "in a larger listing, every link can still be reached" {
   tab.click("Show more (1,160 left)")
   expect tab.count(css(".effect")) == 80
 }
+
+test "a filter opens the folders of a large tree, to show what it found" {
+  tab = open_tab("/")
+  tab.click("Paste a listing")
+  tab.paste(
+    "Listing",
+    List.filled_by(200, n => "d/{n}").join("\n") + "\na -> b\nb -> d\nd/bad -> x",
+  )
+  tab.click("Explore it")
+  expect tab.texts(css(".tree-pane .name")) == ["/", "a", "b", "d"]
+  tab.click("1 broken")
+  expect tab.texts(css(".tree-pane .name")) == ["/", "d", "bad"]
+}

@@ -12,20 +12,6 @@ type Filter = everything | links | broken | loops
 
 pub view TreePane() {
   var filter = Filter.everything
-  live shown = entries_for(workspace.tree, workspace.links, @filter)
-  live outline = outline_of(workspace.tree, @shown)
-  live subject = if workspace.mode == :move { draft.source } else { workspace.centered }
-  live selected = @subject.map(id => workspace.tree.path(id))
-  live rows = tree_view.tree(
-    @outline,
-    selected: @selected,
-    selects_branches: true,
-    on.select: if workspace.mode == :move {
-      draft.set_from(value)
-    } else {
-      workspace.follow(value)
-    },
-  )
 
   <nav class="tree-pane" aria-label="File tree">
     <div class="segmented" role="group" aria-label="Show">
@@ -35,19 +21,35 @@ pub view TreePane() {
         </button>
       }
     </div>
-    if @shown.size == 1 {
-      <p class="hint">"There's nothing of that kind in this tree."</p>
-    }
-    <movable.Movable
-      tree={@rows}
-      label="Files"
-      class="rows"
-      on.move={draft.start(value.id, value.parent else "/")}
-    >
-      view text(row) { <Row path={row.id}/> }
-    </movable.Movable>
+    // Each filter starts afresh, or what it finds could be hidden in folders that were closed.
+    <Rows key={@filter} filter={@filter}/>
     <p class="hint">"Drag anything into another folder to try that move."</p>
   </nav>
+}
+
+view Rows(filter: Filter) {
+  live shown = entries_for(workspace.tree, workspace.links, filter)
+  live outline = outline_of(workspace.tree, @shown)
+  live subject = if workspace.mode == :move { draft.source } else { workspace.centered }
+  live selected = @subject.map(id => workspace.tree.path(id))
+  live rows =
+    tree_view.tree(@outline, selected: @selected, selects_branches: true, on.select: pick(value))
+
+  if @shown.size == 1 {
+    <p class="hint">"There's nothing of that kind in this tree."</p>
+  }
+  <movable.Movable
+    tree={@rows}
+    label="Files"
+    class="rows"
+    on.move={draft.start(value.id, value.parent else "/")}
+  >
+    view text(row) { <Row path={row.id}/> }
+  </movable.Movable>
+}
+
+fn pick(path: Str) {
+  if workspace.mode == :move { draft.set_from(path) } else { workspace.follow(path) }
 }
 
 view Row(path: Str) {
