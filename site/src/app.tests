@@ -36,6 +36,19 @@ test "the trail has each piece, and where it gets to" {
     == "A relative link, so it's read from /usr/bin, the folder that holds it."
 }
 
+test "each hop shows its target, and where that's read from" {
+  tab = open_tab("/")
+  tab.type("Path", "/opt/aurora/current/libz.so")
+  expect tab.texts(css(".trail .hop"))
+    == ["current → 128.0", "libz.so → /lib/libz.so.1", "lib → usr/lib", "libz.so.1 → libz.so.1.3"]
+  expect tab.texts(css(".trail .follow .why")) == [
+    "A relative link, so it's read from /opt/aurora, the folder that holds it.",
+    "An absolute link, so it's read from the root.",
+    "A relative link, so it's read from /, the folder that holds it.",
+    "A relative link, so it's read from /usr/lib, the folder that holds it.",
+  ]
+}
+
 test "stepping puts a link's target in front of what's left to walk" {
   tab = open_tab("/")
   expect tab.is_disabled("Previous step")

@@ -9,6 +9,15 @@ test "a long chain and a wide fan are cut short, and say by how much" {
   expect map.cards.any(card => card.subject == :more_hops(5))
 }
 
+test "a link that comes by way of another is wired to that one" {
+  tree = tree_of(["far -> near", "near -> file", "file"])
+  (survey, center) = (Survey(tree), id_of(tree, "/file"))
+  map = lay_out(survey, center, survey.visitors(tree, center))
+  expect map.wires.map(wire => (wire.from.column, wire.to.column)) == [(0, 1), (1, 2)]
+  expect map.cards.first_where(card => card.spot.column == 0)?.subject
+    == :visitor(id_of(tree, "/far"))
+}
+
 test "cards stay on the map and apart, and each wire joins two of them" (seed: u64) {
   tree = tangled_tree(seed)
   survey = Survey(tree)

@@ -138,3 +138,15 @@ test "what to move can be the centered entry, or be picked in the tree" {
   tab.click("Make the move")
   expect tab.texts(css(".made code")) == ["/usr/bin/x-www-browser → /opt/x-www-browser"]
 }
+
+test "a move that leaves a link and skips the repairs does just that, and so does its script" {
+  tab = open_tab("/")
+  tab.click("Try a move")
+  tab.click("Bring the browser into /usr")
+  tab.click("Leave a link behind")
+  expect tab.texts(css(".effect del")) == ["../../openssl/libssl.so", "../../../usr/share/hunspell"]
+  tab.click("Move without repairs")
+  expect tab.is_visible("28 links") and tab.is_visible("2 links left astray")
+  tab.click(css("button[aria-label^=Copy]"))
+  expect (tab.copied() else "").lines()[7..] == ["ln -sfT -- ../usr/lib/aurora ./opt/aurora"]
+}
