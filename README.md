@@ -16,7 +16,7 @@ To work on it:
 
 ## The rules
 
-`site/src/linux.stet` defines, in about forty lines, how Linux resolves a path. The proofs are against that definition.
+`site/src/linux.stet` defines, in about forty lines, how Linux resolves a path. The proofs are against that definition, which shares only the tree and its simple lookups with the code.
 
 | Rule | How it's kept |
 |-|-|
