@@ -72,3 +72,35 @@ test "the output of tree is read" {
   expect entries(lines.join("\n")) == ["/opt/", "/opt/app/", "/opt/app/run -> ../tool", "/opt/tool"]
   expect entries("|-- a\n|   `-- b\n`-- c") == ["/a/", "/a/b", "/c"]
 }
+
+test "the marks of ls -F stand outside the quotes, and are no part of a name" {
+  lines = [
+    "-rw-r--r-- 1 root root 0 Jan  8 07:50 'a*'",
+    "-rwxr-xr-x 1 root root 0 Jan  8 07:50 'my run'*",
+    "prw-r--r-- 1 root root 0 Jan  8 07:50  p|",
+    "lrwxrwxrwx 1 root root 1 Jan  8 07:50  q -> p|",
+    "lrwxrwxrwx 1 root root 6 Jan  8 07:50  r -> 'my run'*",
+    "lrwxrwxrwx 1 root root 2 Jan  8 07:50  s -> 'a*'",
+  ]
+  expect entries(lines.join("\n"))
+    == ["/a*", "/my run", "/p", "/q -> p", "/r -> my run", "/s -> a*"]
+}
+
+test "plain listings, and those of tar and find, are never marked" {
+  lines = each(
+    ["d/", "d/x*"],
+    [
+      "drwxr-xr-x root/root 0 2027-01-08 07:05 ./d/",
+      "-rwxr-xr-x root/root 0 2027-01-08 07:05 ./d/x*",
+    ],
+    [
+      "drwxr-xr-x  0 root root 0 Jan  8 07:05 ./d/",
+      "-rwxr-xr-x  0 root root 0 Jan  8 07:05 ./d/x*",
+    ],
+    [
+      "71 4 drwxr-xr-x 2 root root 4096 Jan  8 07:05 d/",
+      "72 0 -rwxr-xr-x 1 root root 0 Jan  8 07:05 d/x*",
+    ],
+  )
+  expect entries(lines.join("\n")) == ["/d/", "/d/x*"]
+}

@@ -95,3 +95,51 @@ test "a filter opens the folders of a large tree, to show what it found" {
   tab.click("1 broken")
   expect tab.texts(css(".tree-pane .name")) == ["/", "d", "bad"]
 }
+
+test "a listing from ls -F gets a repair that reaches the real file" {
+  lines = [
+    "./opt/app:",
+    "drwxr-xr-x 2 root root 4096 Jan  8 07:50 ./",
+    "drwxr-xr-x 3 root root 4096 Jan  8 07:50 ../",
+    "-rwxr-xr-x 1 root root    0 Jan  8 07:50 run*",
+    "",
+    "./usr/bin:",
+    "lrwxrwxrwx 1 root root 17 Jan  8 07:50 app -> ../../opt/app/run*",
+    "lrwxrwxrwx 1 root root  3 Jan  8 07:50 start -> app*",
+  ]
+  tab = open_tab("/")
+  tab.click("Paste a listing")
+  tab.paste("Listing", lines.join("\n"))
+  expect tab.texts(css(".found")) == ["4 folders, 1 file and 2 links"]
+  expect tab.texts(css(".listing .alert")) == []
+  tab.click("Explore it")
+  expect tab.value("Path") == "/usr/bin/start"
+  expect tab.texts(css(".verdict > *")) == ["Leads, in 2 hops, to the file", "/opt/app/run"]
+
+  tab.click("Try a move")
+  tab.type("Move", "/opt/app")
+  tab.type("to", "/usr/lib/app")
+  expect tab.texts(css(".tally dd")) == ["2", "0", "0", "0"]
+  expect tab.texts(css(".effect ins")) == ["../lib/app/run"]
+  tab.click("Move with 1 repair")
+  tab.click(css("button[aria-label^=Copy]"))
+  expect (tab.copied() else "").lines().last() == "ln -sfT -- ../lib/app/run ./usr/bin/app"
+}
+
+test "a listing from tree -F has its empty folders, and no marks in its names" {
+  tab = open_tab("/")
+  tab.click("Paste a listing")
+  tab.paste("Listing", "./\n├── lib/\n├── lib64 -> lib/\n├── z -> z.so*\n└── z.so*")
+  expect tab.texts(css(".listing .alert")) == []
+  tab.click("Explore it")
+  tab.type("Path", "/lib64")
+  expect tab.texts(css(".verdict > *")) == ["Leads, in 1 hop, to the folder", "/lib"]
+  tab.type("Path", "/z")
+  expect tab.texts(css(".verdict > *")) == ["Leads, in 1 hop, to the file", "/z.so"]
+
+  tab.click("Try a move")
+  tab.type("Move", "/z.so")
+  tab.type("to", "/lib")
+  expect tab.texts(css(".effect.fate-breaks h4")) == ["/z"]
+  expect tab.texts(css(".effect ins")) == ["lib/z.so"]
+}
