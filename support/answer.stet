@@ -1,7 +1,7 @@
 // Gives the page's answers to test/real_links.py, as JSON.
 import io
 import json { Json }
-import /site/src/file_tree { Tree }
+import /site/src/file_tree { Kind, Tree }
 import /site/src/listing
 import /site/src/moves
 import /site/src/preview { Preview }
@@ -9,23 +9,45 @@ import /site/src/resolver
 import /site/src/script
 
 data Question is Json { listing: Text, from: Text, to: Text, leaves_link: Bool }
-data Answer is Json { endings: Map<Text, Text>, script: Text }
+
+data Answer is Json {
+  entries: Map<Text, Text>,
+  lines_left_out: Int,
+  endings: Map<Text, Text>,
+  script: Text,
+}
 
 fn main() {
   questions = json.decode<List<Question>>(io.read_stdin())
   Console.print(json.encode(questions.map(answer)))
 }
 
-// The script is empty if the move is refused.
 fn answer(question: Question) -> Answer {
-  tree = listing.read(question.listing).tree
-  endings = Map.of(tree.links(), link => (tree.path(link), ending(tree, link)))
-  move = moves.read(tree, question.from, question.to) catch _ {
-    return Answer { endings, script: "" }
-  }
+  reading = listing.read(question.listing)
+  tree = reading.tree
+  var entries = Map<Text, Text>()
+  for id, entry in tree.entries { entries[tree.path(id)] = description(entry.kind) }
 
-  preview = Preview(tree, move, question.leaves_link)
-  Answer { endings, script: script.write(script.commands(preview, true)) }
+  Answer {
+    entries,
+    lines_left_out: reading.problems.size,
+    endings: Map.of(tree.links(), link => (tree.path(link), ending(tree, link))),
+    script: script_for(tree, question),
+  }
+}
+
+// The script is empty if the move is refused.
+fn script_for(tree: Tree, question: Question) -> Text {
+  move = moves.read(tree, question.from, question.to) catch _ { return "" }
+  script.write(script.commands(Preview(tree, move, question.leaves_link), true))
+}
+
+fn description(kind: Kind) -> Text {
+  match kind {
+    :folder => "folder"
+    :file => "file"
+    :link(target) => "link to {target.text}"
+  }
 }
 
 fn ending(tree: Tree, link: Size) -> Text {

@@ -1,20 +1,28 @@
 #!/usr/bin/env python3
 """Compares the page's rules with the real kernel, on random trees of real links.
 
-Each tree is listed by a real tool. The page has to say where every link ends, and its script for a
-move has to leave every link that worked at the same inode.
+Each tree is listed by a real tool. The page has to find just what's on the disk and say where every
+link ends, and its script for a move has to leave every link that worked at the same inode.
 """
 import errno
 import json
 import os
 import random
 import shlex
+import stat
 import subprocess
 import tempfile
 
-TREES = 600
+TREES = 1000
 NAMES = ["my lib", "it's", "-café"]
-LISTERS = [
+FILE_MODES = [stat.S_IFREG | 0o644, stat.S_IFREG | 0o755, stat.S_IFREG | 0o610, stat.S_IFIFO | 0o644]
+MARKING_LISTERS = [
+    'ls -lAFR "$0"',
+    'ls -alFR --quoting-style=shell "$0"',
+    'ls -lisFR "$0"',
+]
+LISTERS = MARKING_LISTERS + [
+    'ls -lAR "$0"',
     'ls -laR "$0"',
     'ls -lR --full-time --quoting-style=shell "$0"',
     'find "$0" -ls',
@@ -38,7 +46,7 @@ def grow_tree(top):
             os.mkdir(path)
             folders.append(path)
         elif kind == 3:
-            open(path, "w").close()
+            os.mknod(path, dice.choice(FILE_MODES))
         else:
             os.symlink(random_target(folder, paths), path)
         paths.append(path)
@@ -53,14 +61,31 @@ def random_target(folder, paths):
     return "/".join(parts)
 
 
+def has_false_mark(path):
+    """Whether a target ends in a slash that -F adds no mark to, which README.md gives as a limit."""
+    return os.path.islink(path) and os.readlink(path).endswith("/") and not os.path.isdir(path)
+
+
 def make_question(top, paths):
+    lister = dice.choice(LISTERS)
+    if lister in MARKING_LISTERS:
+        for path in list(filter(has_false_mark, paths)):
+            os.unlink(path)
+            paths.remove(path)
+
     places = [path for path in paths if os.path.realpath(path).startswith(top + "/")]
     return {
-        "listing": subprocess.check_output(["sh", "-c", dice.choice(LISTERS), top], text=True),
+        "listing": subprocess.check_output(["sh", "-c", lister, top], text=True),
         "from": dice.choice(paths),
         "to": dice.choice(places) + dice.choice(["", "/new", "/new/deeper/"]),
         "leaves_link": dice.random() < 0.3,
     }
+
+
+def description(path):
+    if os.path.islink(path):
+        return f"link to {os.readlink(path)}"
+    return "folder" if os.path.isdir(path) else "file"
 
 
 def ending(link):
@@ -110,6 +135,9 @@ def main(scratch):
 
     links_read = links_written = 0
     for top, paths, question, answer in zip(tops, trees, questions, json.loads(output), strict=True):
+        found = {path: text for path, text in answer["entries"].items() if path.startswith(top + "/")}
+        assert found == {path: description(path) for path in paths}, f"{question['listing']}\n{found}"
+        assert answer["lines_left_out"] == 0, question["listing"]
         endings = {path: ending(path) for path in paths if os.path.islink(path)}
         assert answer["endings"] == endings, f"{question['listing']}\n{answer['endings']}\n{endings}"
         links_read += len(endings)

@@ -1,4 +1,5 @@
 import ./helpers { lines_of, tangled_tree }
+import ./resolver
 
 fn entries(text: Str) -> List<Text> {
   reading = read(text)
@@ -103,4 +104,36 @@ test "plain listings, and those of tar and find, are never marked" {
     ],
   )
   expect entries(lines.join("\n")) == ["/d/", "/d/x*"]
+}
+
+// What `tree` draws for a folder. With -F, every file here counts as executable.
+fn drawing(tree: Tree, folder: Id, indent: Str, with_marks: Bool) -> Text {
+  var text = ""
+  for id, entry in tree.entries {
+    if id == root or entry.folder != folder { continue }
+    end = if tree.is_link(id) { resolver.destination(tree, id) } else { some(id) }
+    text += "{indent}├── {entry.name}"
+    if entry.kind is :link(target) { text += " -> {target.text}" }
+    if with_marks and end is some(found) {
+      text += if tree.is_folder(found) { "/" } else { "*" }
+    }
+
+    text += "\n" + drawing(tree, id, indent + "│   ", with_marks)
+  }
+
+  text
+}
+
+test "a tree that's drawn by tree -F reads back the same" (seed: u64) {
+  // It's kept within the limits of README.md: it has a folder, and no slash that passes for a mark.
+  var tree = tangled_tree(seed)
+  _ = tree.add(root, "empty", :folder)
+  for link in tree.links() {
+    text = copy tree.target(link).text
+    if text.ends_with("/") and resolver.destination(tree, link) is none {
+      tree.retarget(link, Route(text + "."))
+    }
+  }
+
+  expect entries("./\n" + drawing(tree, root, "", true)) == lines_of(tree)
 }
