@@ -2,7 +2,7 @@
 
 A web page for exploring the symbolic links in a pretend file tree, and for trying a move before you make it. It has no server, and touches no real file. It's written in Stet, whose pages are experimental, and has only been tried in Chromium.
 
-- **Paste a listing,** or use one of the two examples. It reads lines such as `usr/bin/vi -> vim`, and the output of `ls -lAR`, `find -ls`, `tar -tv`, `dpkg -c` and plain `tree`.
+- **Paste a listing,** or use one of the two examples. It reads lines such as `usr/bin/vi -> vim`, and the output of `ls -lAR`, `find -ls`, `tar -tv`, `dpkg -c` and `tree`. `ls` and `tree` may have `-F`.
 - **Follow a path.** Type one, or click anything to center it. A map shows what leads there and where it goes next, and a list has every link that passes through it. The trail explains each piece of the path, and can be played a step at a time.
 - **Try a move.** Type it, or drag a row of the tree. You see which links would break, land elsewhere or start working, with new targets, and the trails before and after.
 - **Make it,** with or without the repairs. Moves build on each other, can be undone, and come out as a shell script.
@@ -27,7 +27,22 @@ To work on it:
 | No harm goes unreported. | **Proved** that a preview lists a link as breaking, or as landing elsewhere, exactly when it does. |
 | A move loses nothing. | **Proved** that every entry survives, that no other entry changes, that no folder ends up inside itself, and that no two entries share a name in a folder. That the entry lands where you asked is tested. |
 
-**Only tested:** reading listings, splitting a path into its pieces, the steps that a trail shows, which links pass through an entry, the map, the script, saving, and all that's drawn. So is the definition's likeness to Linux. `test/real_links.py` makes 600 random trees of real links, lists them with `ls`, `find` and `tar`, compares each link's ending with the kernel's, and then runs the page's scripts and compares inodes. The formats of `tree` and `dpkg` are tested on lines written by hand.
+**Only tested:** reading listings, splitting a path into its pieces, the steps that a trail shows, which links pass through an entry, the map, the script, saving, and all that's drawn. So is the definition's likeness to Linux. `test/real_links.py` makes 1,000 random trees of real links, lists them with `ls` (with `-F` and without), `find` and `tar`, compares what was read with the disk and each link's ending with the kernel's, and then runs the page's scripts and compares inodes. The real `tree` and `dpkg` aren't run, so their formats are tested on lines that the tests write.
+
+## Marks in a listing
+
+The marks that `-F` adds are no part of a name. A real name can end in one, so the page goes by this rule:
+
+- A listing from `ls -l` or `tree` is marked if any folder's own line ends in `/`. Headings and the top line of `tree` don't count. One from `ls -l` is also marked if an executable file's line ends in `*`.
+- In a marked listing, one final `/`, `*`, `|` or `=` is dropped from each name and each target, outside any quotes, unless that would leave nothing. Where a line shows a mode, its name loses only the mark that fits that mode. `./` and `../` are passed over.
+- Plain listings, `find -ls`, `tar -tv` and `dpkg -c` are never marked.
+
+The rule has limits, and `ls -lAR` without `-F` avoids all but the last:
+
+- A listing from `-F` that has no folder, and from `ls` no executable either, isn't seen to be marked. So its marks stay, as in a folder that holds only links, pipes and sockets.
+- In a marked listing, an unquoted target that really ends in one of the four loses it, unless `-F` put a mark after it. So does a name from `tree`. The broken link `a -> file/` is thus read as `a -> file`, which works.
+- The `@` that BSD's `ls -lF` puts after a link's name isn't dropped.
+- Without `-F`, an unquoted executable whose name really ends in `*` makes the whole listing pass for marked.
 
 ## What the brief left open
 

@@ -34,13 +34,22 @@ fn item(text: Str) -> Line {
   :item(text, if text.ends_with("/") { :folder } else { :bare })
 }
 
+// With -F, `ls` and `tree` put one of these after a folder, an executable, a pipe or a socket.
+const marks = "/*|="
+
+// A mark always follows something, so a lone `/` is the root.
+fn without_mark(text: Str) -> Str {
+  if text.size > 1 and marks.has(text[text.size - 1]) { text[..text.size - 1] } else { text }
+}
+
 // The output of `tree`, where each level is four characters further in than its folder.
 fn read_drawn_tree(lines: [Str]) -> List<Line> {
+  is_marked = lines.any(draws_marked_folder)
   var read = List<Line>(), above = List<Text>()
   for line in lines {
     (depth, text) = branch(line) else (0, line)
     answer = if depth > 0 {
-      item(text)
+      if is_marked { without_marks(item(text)) } else { item(text) }
     } else if is_tally(text) {
       Line.filler
     } else {
@@ -58,6 +67,18 @@ fn read_drawn_tree(lines: [Str]) -> List<Line> {
   }
 
   read
+}
+
+fn draws_marked_folder(line: Str) -> Bool {
+  branch(line) is some((_, text)) and item(text) is :item(_, :folder)
+}
+
+fn without_marks(line: Line) -> Line {
+  match line {
+    :item(name, :link(target)) => :item(without_mark(name), :link(without_mark(target)))
+    :item(name, shape) => :item(without_mark(name), shape)
+    else => line
+  }
 }
 
 const branch_marks: List<Text> = ["├── ", "└── ", "|-- ", "`-- "]
@@ -81,10 +102,14 @@ fn is_tally(line: Str) -> Bool {
 
 // The output of `ls -lR`, `find -ls`, `tar -tv`, `dpkg -c` or `rpm -qlv`.
 fn read_long_listing(lines: [Str]) -> List<Line> {
+  rows = lines.map(long_line)
+  is_marked = rows.any(row => row is some(it) and it.shows_marking())
+    and not rows.any(row => row is some(it) and it.is_from_find())
+
   var read = List<Line>(), folder = ""
-  for line in lines {
+  for index, line in lines {
     text = line.trim()
-    if long_line(text) is some(:item(path, shape)) {
+    if rows[index] is some(row) and row.item(is_marked) is :item(path, shape) {
       read.push(if path == ".." { :filler } else { :item("{folder}/{path}", shape) })
     } else if plain_line(text) is :filler or text.starts_with("total ") {
       read.push(:filler)
@@ -99,17 +124,48 @@ fn read_long_listing(lines: [Str]) -> List<Line> {
   read
 }
 
-fn long_line(line: Str) -> Line? {
+// A line of a long listing. Its text is all that comes after the date.
+type Row { words_before_mode: Size, mode: Str, has_link_count: Bool, text: Str }
+
+fn long_line(line: Str) -> Row? {
   if line.trim().starts_with("#") { return none }
   words = line.words().list()
   mode_at = try words.find_where(is_mode)
   text = after_words(line, mode_at + try date_end(words[mode_at..]))
   if text.is_empty() { return none }
-  match words[mode_at][0] {
+  has_link_count = words[mode_at + 1].parse_digits(10) is some(count) and count > 0
+  Row { words_before_mode: mode_at, mode: words[mode_at], has_link_count, text }
+}
+
+// `tar` puts a slash after a folder too, but has an owner or a 0 where `ls` counts hard links.
+fn Row.shows_marking(self) -> Bool {
+  @has_link_count and @fitting_mark() is "/" | "*" and @text.ends_with(@fitting_mark())
+}
+
+// `find -ls` has the same columns as `ls -lis`, but gives whole paths.
+fn Row.is_from_find(self) -> Bool {
+  @words_before_mode == 2 and @text.cut_text(" -> ").0.trim_suffix("/").has('/')
+}
+
+fn Row.fitting_mark(self) -> Str {
+  match @mode[0] {
+    'd' => "/"
+    'p' => "|"
+    's' => "="
+    '-' if @mode.bytes.any(c => c is 'x' | 's' | 't') => "*"
+    else => ""
+  }
+}
+
+// A mark stands outside any quotes, so it comes off first.
+fn Row.item(self, is_marked: Bool) -> Line {
+  text = if is_marked { @text.trim_suffix(@fitting_mark()) } else { @text }
+  match @mode[0] {
     'd' => :item(unquote(text), :folder)
     'l' => {
-      (path, target) = text.cut_text(" -> ")
-      :item(unquote(path), :link(unquote(target else "")))
+      (path, after_arrow) = text.cut_text(" -> ")
+      target = after_arrow else ""
+      :item(unquote(path), :link(unquote(if is_marked { without_mark(target) } else { target })))
     }
     'h' => :item(unquote(text.cut_text(" link to ").0), :bare)
     else => :item(unquote(text), :bare)

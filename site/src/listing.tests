@@ -106,6 +106,26 @@ test "plain listings, and those of tar and find, are never marked" {
   expect entries(lines.join("\n")) == ["/d/", "/d/x*"]
 }
 
+fn ls_entries(rows: [(Str, Str)]) -> List<Text> {
+  entries(rows.map(((mode, text)) => "{mode} 1 root root 0 Jan  8 07:50 {text}").join("\n"))
+}
+
+test "a name loses one mark, and only the one that fits its mode" {
+  expect ls_entries([
+    ("drwxr-xr-x", "a*/"), ("-rwxr-xr-x", "b**"), ("-rwxr-xr-x", "c="), ("-rwSr--r-T", "d*"),
+    ("-rwsr--r--", "e*"), ("srwxr-xr-x", "f=="), ("prwxr-xr-x", "g*"), ("lrwxrwxrwx", "h* -> f=="),
+    ("lrwxrwxrwx", "i -> /"),
+  ]) == ["/a*/", "/b*", "/c=", "/d*", "/e", "/f=", "/g*", "/h* -> f=", "/i -> /"]
+  expect entries("├── a*/\n├── b**\n├── c=\n└── d= -> e|") == ["/a*/", "/b*", "/c", "/d -> e"]
+}
+
+test "only a folder's own line marks a listing, or in ls an executable's" {
+  expect ls_entries([("-rw-r--r--", "a*"), ("lrwxrwxrwx", "b -> c/"), ("prw-r--r--", "p|")])
+    == ["/a*", "/b -> c/", "/p|"]
+  expect entries("d/:\nlrwxrwxrwx 1 a a 2 Jan 8 07:05 b -> a*") == ["/d/", "/d/b -> a*"]
+  expect entries("d/\n├── a*\n└── b -> c/") == ["/d/", "/d/a*", "/d/b -> c/"]
+}
+
 // What `tree` draws for a folder. With -F, every file here counts as executable.
 fn drawing(tree: Tree, folder: Id, indent: Str, with_marks: Bool) -> Text {
   var text = ""
