@@ -143,3 +143,15 @@ test "a listing from tree -F has its empty folders, and no marks in its names" {
   expect tab.texts(css(".effect.fate-breaks h4")) == ["/z"]
   expect tab.texts(css(".effect ins")) == ["lib/z.so"]
 }
+
+test "a listing from plain tree gets a note on empty folders, and can still be explored" {
+  tab = open_tab("/")
+  tab.click("Paste a listing")
+  tab.paste("Listing", ".\n├── lib\n├── lib64 -> lib/\n└── z.so")
+  expect tab.texts(css(".listing .alert")) == [
+    "Empty folders will be taken for files, since plain tree draws them alike. A listing from tree -F avoids that.",
+  ]
+  tab.click("Explore it")
+  tab.type("Path", "/lib")
+  expect tab.texts(css(".verdict > *")) == ["Goes straight to the file", "/lib"]
+}
