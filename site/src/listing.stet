@@ -4,7 +4,7 @@ import ./formats { Shape }
 import ./routes { Route }
 
 pub data Problem { key line: Size, message: Text }
-pub data Reading { tree: Tree, problems: List<Problem> }
+pub data Reading { tree: Tree, problems: List<Problem>, may_miss_folders: Bool = false }
 
 type Item { line: Size, names: List<Text>, shape: Shape }
 type Unusable { message: Text }

@@ -157,3 +157,16 @@ test "a tree that's drawn by tree -F reads back the same" (seed: u64) {
 
   expect entries("./\n" + drawing(tree, root, "", true)) == lines_of(tree)
 }
+
+test "a drawn tree loses no folder, unless the reading says that it may have" (
+  seed: u64,
+  with_marks: Bool,
+) {
+  tree = tangled_tree(seed)
+  reading = read(each(".\n", "./\n") + drawing(tree, root, "", with_marks))
+  folders = lines_of(tree).filter(is_folder_line)
+  expect reading.may_miss_folders or lines_of(reading.tree).filter(is_folder_line) == folders
+  expect reading.may_miss_folders == (not with_marks or folders.is_empty())
+}
+
+fn is_folder_line(line: Str) -> Bool { line.ends_with("/") and not line.contains(" -> ") }
