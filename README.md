@@ -44,6 +44,8 @@ The rule has limits, and `ls -lAR` without `-F` avoids all but the last:
 - The `@` that BSD's `ls -lF` puts after a link's name isn't dropped.
 - Without `-F`, an unquoted executable whose name really ends in `*` makes the whole listing pass for marked.
 
+Plain `tree` draws an empty folder just as it draws a file, so it's read as a file. The dialog says so of every unmarked `tree` listing, and `tree -F` avoids it.
+
 ## What the brief left open
 
 - **Repairs are a set.** A new target keeps going through the links that the old one named, such as `current -> 128.0`, and stays relative or absolute as it was. So one repair can need another, and its card then says which. A link that's brought back by another's repair is left alone, and so is one that was already broken.

@@ -6,9 +6,16 @@ pub type Line = item(path: Text, shape: Shape) | filler | unreadable
 
 // Gives one answer for each line.
 pub fn read_lines(lines: [Str]) -> List<Line> {
-  if lines.any(line => branch(line) is not none) { return read_drawn_tree(lines) }
+  if is_drawn_tree(lines) { return read_drawn_tree(lines) }
   if lines.any(line => long_line(line) is not none) { return read_long_listing(lines) }
   lines.map(plain_line)
+}
+
+fn is_drawn_tree(lines: [Str]) -> Bool { lines.any(line => branch(line) is not none) }
+
+// Without -F, `tree` draws an empty folder just as it draws a file.
+pub fn is_unmarked_tree(lines: [Str]) -> Bool {
+  is_drawn_tree(lines) and not lines.any(draws_marked_folder)
 }
 
 // A comment is passed over, and so is a shell's prompt that was copied with the listing.

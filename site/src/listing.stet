@@ -4,14 +4,15 @@ import ./formats { Shape }
 import ./routes { Route }
 
 pub data Problem { key line: Size, message: Text }
-pub data Reading { tree: Tree, problems: List<Problem>, may_miss_folders: Bool = false }
+pub data Reading { tree: Tree, problems: List<Problem>, may_miss_folders: Bool }
 
 type Item { line: Size, names: List<Text>, shape: Shape }
 type Unusable { message: Text }
 
 pub fn read(text: Str) -> Reading {
+  lines = text.lines()
   var items = List<Item>(), problems = List<Problem>()
-  for index, line in formats.read_lines(text.lines()) {
+  for index, line in formats.read_lines(lines) {
     match line {
       :item(path, shape) => items.push(Item { line: index + 1, names: names_in(path), shape })
       :filler => continue
@@ -36,7 +37,11 @@ pub fn read(text: Str) -> Reading {
     }
   }
 
-  Reading { tree, problems: problems.sorted_by(problem => problem.line) }
+  Reading {
+    tree,
+    problems: problems.sorted_by(problem => problem.line),
+    may_miss_folders: formats.is_unmarked_tree(lines),
+  }
 }
 
 fn names_in(path: Str) -> List<Text> {

@@ -85,6 +85,7 @@ test "the marks of ls -F stand outside the quotes, and are no part of a name" {
   ]
   expect entries(lines.join("\n"))
     == ["/a*", "/my run", "/p", "/q -> p", "/r -> my run", "/s -> a*"]
+  expect not read(lines.join("\n")).may_miss_folders
 }
 
 test "plain listings, and those of tar and find, are never marked" {
@@ -104,6 +105,7 @@ test "plain listings, and those of tar and find, are never marked" {
     ],
   )
   expect entries(lines.join("\n")) == ["/d/", "/d/x*"]
+  expect not read(lines.join("\n")).may_miss_folders
 }
 
 fn ls_entries(rows: [(Str, Str)]) -> List<Text> {

@@ -47,6 +47,14 @@ pub view ListingDialog(edit text: Text, on.close) {
       </div>
     }
     <Problems problems={@reading.problems}/>
+    if @reading.may_miss_folders {
+      <p class="alert warning" role="status">
+        <span>
+          "Empty folders will be taken for files, since plain " <code>"tree"</code>
+          " draws them alike. A listing from " <code>"tree -F"</code> " avoids that."
+        </span>
+      </p>
+    }
     if @moves_made > 0 {
       <p class="alert">
         "A new listing clears the {@moves_made.with_noun("move", "moves")} that you've made."
