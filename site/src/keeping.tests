@@ -1,4 +1,5 @@
 // Page tests of what a reload keeps, and of what the page says about that.
+import random
 import test_tabs { BrowserTab, css, open_tab }
 
 with test_tabs
@@ -39,5 +40,42 @@ test "a listing that's too large to keep says so in each tab, until work is kept
   explore(tab, "a -> b")
   expect notices(tab) == [] and not tab.screen().contains("saved")
   tab.reload()
-  expect tab.texts(css(".tree-pane .name")) == ["/", "a"] and notices(tab) == []
+  expect names(tab) == ["/", "a"] and notices(tab) == []
+}
+
+// Each listing here has one file, and each move adds to its name, so the names tell all the work.
+fn names(tab: BrowserTab) -> List<Text> { tab.texts(css(".tree-pane .name")) }
+
+type Step = explore | move | undo | fill_storage | free_storage | erase_storage | reload
+
+fn take_step(tab: BrowserTab, step: Step, listing: Str) {
+  match step {
+    :explore => explore(tab, listing)
+    :move => if names(tab) is [_, file] { make_move(tab, "/{file}", "/{file}x") }
+    :undo => {
+      tab.click(css("[role=tab]:last-child"))
+      if tab.is_visible("Undo the last move") { tab.click("Undo the last move") }
+    }
+    :fill_storage => tab.set_storage_full(true)
+    :free_storage => tab.set_storage_full(false)
+    :erase_storage => tab.store(:local, "work", none)
+    :reload => tab.reload()
+  }
+}
+
+test "in two tabs at once, each has a notice exactly when a reload would change its work" {
+  set_time_limit(4m)
+  var dice = random.new(each(1, 2, 3))
+  (tabs, witness) = ([open_tab("/"), open_tab("/")], open_tab("/"))
+  for tab in tabs { explore(tab, "a") }
+
+  var steps = Step.all[..] + Step.all + [:explore, :move, :move, :move, :undo]
+  dice.shuffle(edit steps)
+  for step in steps {
+    take_step(tabs[dice.below(2)], step, ["a", "b"][dice.below(2)])
+    witness.reload()
+    for tab in tabs {
+      expect notices(tab).is_empty() == (names(tab) == names(witness))
+    }
+  }
 }
