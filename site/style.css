@@ -24,7 +24,8 @@
 .kind-link { flex: none; color: var(--primary-text); }
 .hint { color: var(--muted-foreground); font-size: 0.82rem; }
 
-.app { display: grid; grid-template: auto minmax(0, 1fr) / minmax(0, 1fr); height: 100dvh; }
+.app { display: grid; grid-template: auto auto minmax(0, 1fr) / minmax(0, 1fr); height: 100dvh; }
+.unkept { max-width: none; margin: 0; border-radius: 0; }
 
 .top {
   display: flex;

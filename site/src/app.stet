@@ -28,12 +28,30 @@ view Page() {
         <Icon name={icons.clipboard_paste}/>"Paste a listing"
       </button>
     </header>
+    <div role="alert">
+      if not workspace.is_kept { <UnkeptNotice/> }
+    </div>
     // A new listing starts every view afresh, with no filter, search or half-played trail.
     <Frame key={workspace.listings_loaded}/>
     if @is_pasting {
       <ListingDialog text={edit @pasted} on.close={@is_pasting = false}/>
     }
   </div>
+}
+
+view UnkeptNotice() {
+  <p class="alert warning unkept">
+    <span>
+      <strong>
+        if workspace.is_listing_kept {
+          "Your latest changes to the moves aren't kept, so a reload will lose them."
+        } else {
+          "This listing isn't kept, so a reload will lose it and any moves made in it."
+        }
+      </strong>
+      " The browser couldn't store your work, or another of its tabs has saved over it."
+    </span>
+  </p>
 }
 
 // The tree goes beside the details, or is folded away above them if there's no room for that.

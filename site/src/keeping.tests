@@ -43,6 +43,33 @@ test "a listing that's too large to keep says so in each tab, until work is kept
   expect names(tab) == ["/", "a"] and notices(tab) == []
 }
 
+test "a move or an undo that isn't kept says so, until a later one is" {
+  moves_notice = "Your latest changes to the moves aren't kept, so a reload will lose them."
+  tab = open_tab("/")
+  tab.set_storage_full(true)
+  expect notices(tab) == []
+  make_move(tab, "/var/run", "/run")
+  expect notices(tab) == [moves_notice]
+  make_move(tab, "/opt", "/srv")
+  tab.click("Undo the last move")
+  expect notices(tab) == [moves_notice]
+
+  tab.set_storage_full(false)
+  make_move(tab, "/home", "/users")
+  expect notices(tab) == []
+  tab.reload()
+  expect tab.is_visible("Moves made (2)")
+}
+
+test "a tab that slept through another's save has the notice when it's shown again" {
+  tab = open_tab("/")
+  explore(tab, "a")
+  tab.hide()
+  tab.store(:local, "work", `{"listing":"b","moves":[]}`, is_heard: false)
+  tab.show()
+  expect notices(tab) == [listing_notice]
+}
+
 // Each listing here has one file, and each move adds to its name, so the names tell all the work.
 fn names(tab: BrowserTab) -> List<Text> { tab.texts(css(".tree-pane .name")) }
 

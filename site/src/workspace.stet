@@ -18,10 +18,26 @@ pub table Mode | label: Str {
 pub data Work { listing: Text, moves: List<Request> = [] }
 pub Work is Json
 
+const first_work = Work { listing: examples.desktop.listing }
+
 // Each tab has its own work, which goes on even if it's too large for the browser to save.
-live saved = storage.slot("work", Work { listing: examples.desktop.listing })
+live saved = storage.slot("work", first_work, shows_notice: false)
 pub var work: Work = @saved.value
 pub var listings_loaded = 0
+
+// What a reload would bring back, whichever tab saved it. A slot holds on to a value that it has
+// failed to save, so this is a second one, which is only ever read.
+live kept = storage.slot("work", first_work)
+pub live is_kept = @kept.value == @work
+pub live is_listing_kept = @kept.value.listing == @work.listing
+
+// A tab that the browser has put to sleep doesn't hear the others' saves.
+task catch_up {
+  loop {
+    await Window.wait_for(["visibilitychange"])
+    @kept.read_again()
+  }
+}
 
 pub live example = examples.all.first_where(it => it.listing == @work.listing)
 live listed: Text = @work.listing
