@@ -150,3 +150,25 @@ test "a move that leaves a link and skips the repairs does just that, and so doe
   tab.click(css("button[aria-label^=Copy]"))
   expect (tab.copied() else "").lines()[7..] == ["ln -sfT -- ../usr/lib/aurora ./opt/aurora"]
 }
+
+test "a source is refused if it's a link with a slash after it, or ends in a dot or two" {
+  tab = open_tab("/")
+  tab.click("Try a move")
+  tab.type("to", "/opt")
+  dots = "A path that ends in “.” or “..” can't be moved."
+  for (from, answer) in [
+    (
+      "/bin/",
+      "A link can't be moved with a slash after it. Write /bin for the link, or /usr/bin for the folder that it leads to.",
+    ),
+    ("/bin/vi/", "A link can't be moved with a slash after it. Write /usr/bin/vi for the link."),
+    ("/usr/bin/.", dots),
+    ("/usr/bin/..", dots),
+    ("/bin", "The link /bin would become /opt/bin."),
+    ("/usr/bin/", "The folder /usr/bin would become /opt/bin."),
+    ("/bin/vim", "The file /usr/bin/vim would become /opt/vim."),
+  ] {
+    tab.type("Move", from)
+    expect tab.texts(css(".plan, .alert.warning")) == [answer]
+  }
+}
