@@ -8,12 +8,19 @@ import /site/src/preview { Preview }
 import /site/src/resolver
 import /site/src/script
 
-data Question is Json { listing: Text, from: Text, to: Text, leaves_link: Bool }
+data Question is Json {
+  listing: Text,
+  sources: List<Text>,
+  from: Text,
+  to: Text,
+  leaves_link: Bool,
+}
 
 data Answer is Json {
   entries: Map<Text, Text>,
   lines_left_out: Int,
   endings: Map<Text, Text>,
+  entries_moved: List<Text?>,
   script: Text,
 }
 
@@ -32,8 +39,14 @@ fn answer(question: Question) -> Answer {
     entries,
     lines_left_out: reading.problems.size,
     endings: Map.of(tree.links(), link => (tree.path(link), ending(tree, link))),
+    entries_moved: question.sources.map(source => entry_moved(tree, source)),
     script: script_for(tree, question),
   }
+}
+
+fn entry_moved(tree: Tree, source: Str) -> Text? {
+  move = moves.read(tree, source, "/spare") catch _ { return none }
+  tree.path(move.entry)
 }
 
 // The script is empty if the move is refused.

@@ -2,7 +2,8 @@
 """Compares the page's rules with the real kernel, on random trees of real links.
 
 Each tree is listed by a real tool. The page has to find just what's on the disk and say where every
-link ends, and its script for a move has to leave every link that worked at the same inode.
+link ends. It has to take a source for the entry that the kernel would move, and its script for a
+move has to leave every link that worked at the same inode.
 """
 import errno
 import json
@@ -61,6 +62,11 @@ def random_target(folder, paths):
     return "/".join(parts)
 
 
+def random_source(paths):
+    more = dice.choices(NAMES + ["..", ".", "", ""], k=dice.randrange(3))
+    return "/".join([dice.choice(paths)] + more)
+
+
 def has_false_mark(path):
     """Whether a target ends in a slash that -F adds no mark to, which README.md gives as a limit."""
     return os.path.islink(path) and os.readlink(path).endswith("/") and not os.path.isdir(path)
@@ -76,6 +82,7 @@ def make_question(top, paths):
     places = [path for path in paths if os.path.realpath(path).startswith(top + "/")]
     return {
         "listing": subprocess.check_output(["sh", "-c", lister, top], text=True),
+        "sources": [random_source(paths) for _ in range(10)],
         "from": dice.choice(paths),
         "to": dice.choice(places) + dice.choice(["", "/new", "/new/deeper/"]),
         "leaves_link": dice.random() < 0.3,
@@ -94,6 +101,18 @@ def ending(link):
     except OSError as error:
         return errno.errorcode[error.errno]
     return os.path.realpath(link)
+
+
+def entry_moved(source, paths, spare):
+    """Has the kernel move a source and put it back. Gives the path that moved, if any did."""
+    # This is the call that mv makes. mv itself could go on to copy a folder from outside the tree.
+    try:
+        os.rename(source, spare)
+    except OSError:
+        return None
+    moved = min((path for path in paths if not os.path.lexists(path)), key=len)
+    os.rename(spare, moved)
+    return moved
 
 
 def working_links(top):
@@ -141,6 +160,9 @@ def main(scratch):
         endings = {path: ending(path) for path in paths if os.path.islink(path)}
         assert answer["endings"] == endings, f"{question['listing']}\n{answer['endings']}\n{endings}"
         links_read += len(endings)
+        for source, chosen in zip(question["sources"], answer["entries_moved"], strict=True):
+            moved = entry_moved(source, paths, f"{scratch}/spare")
+            assert chosen == moved, f"{source} moves {moved}, but the page would move {chosen}"
         if answer["script"]:
             links_written += check_script(top, answer["script"])
 
