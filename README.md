@@ -27,7 +27,7 @@ To work on it:
 | No harm goes unreported. | **Proved** that a preview lists a link as breaking, or as landing elsewhere, exactly when it does. |
 | A move loses nothing. | **Proved** that every entry survives, that no other entry changes, that no folder ends up inside itself, and that no two entries share a name in a folder. That the entry lands where you asked is tested. |
 
-**Only tested:** reading listings, splitting a path into its pieces, the steps that a trail shows, which links pass through an entry, the map, the script, saving, and all that's drawn. So is the definition's likeness to Linux. `test/real_links.py` makes 1,000 random trees of real links, lists them with `ls` (with `-F` and without), `find` and `tar`, compares what was read with the disk and each link's ending with the kernel's, and then runs the page's scripts and compares inodes. The real `tree` and `dpkg` aren't run, so their formats are tested on lines that the tests write.
+**Only tested:** reading listings, splitting a path into its pieces, the steps that a trail shows, which links pass through an entry, the map, the script, saving, and all that's drawn. So is the definition's likeness to Linux. `test/real_links.py` makes 1,000 random trees of real links, lists them with `ls` (with `-F` and without), `find` and `tar`, compares what was read with the disk and each link's ending with the kernel's, checks which entry a source moves against a real rename, and then runs the page's scripts and compares inodes. The real `tree` and `dpkg` aren't run, so their formats are tested on lines that the tests write.
 
 ## Marks in a listing
 
@@ -50,7 +50,7 @@ Plain `tree` draws an empty folder just as it draws a file, so it's read as a fi
 
 - **Repairs are a set.** A new target keeps going through the links that the old one named, such as `current -> 128.0`, and stays relative or absolute as it was. So one repair can need another, and its card then says which. A link that's brought back by another's repair is left alone, and so is one that was already broken.
 - **"The same file"** is the same entry, wherever it now is, as with an inode.
-- **A move is read as `mv` reads it,** but it makes any missing folders, and never replaces a file or merges two folders.
+- **A move is read as `mv` reads it,** but it makes any missing folders, and never replaces a file or merges two folders. Like `mv`, it refuses a source that ends in `.` or `..`, or is a link with a slash after it.
 - **The top of the listing is `/`,** so a link to something that isn't listed is broken. Permissions and mounts are ignored, and each hard link counts as a file of its own.
 - **More than 40 links in one path** count as broken, since Linux gives up there. That includes a loop which is too long to close within 40.
 - **The listing and its moves are kept in the browser.** It has room for about 5 MB, which is some 80,000 lines of `ls -lAR`. Each of its tabs works by itself, and a reload brings back the work that was saved last. Whenever that isn't the work on the screen, because there was no room or another tab has saved since, a notice at the top says that a reload will lose it. The work goes on, and each move, undo or new listing tries to save it again. The page can't know that a browser will be killed, which can lose the last minute's saves.

@@ -1,5 +1,5 @@
 // The move that's being tried. The tree doesn't change until it's made.
-import ./file_tree { Tree }
+import ./file_tree { Id, Tree }
 import ./history { Request }
 import ./moves { Refusal }
 import ./preview { Preview }
@@ -11,7 +11,7 @@ pub var from = ""
 pub var to = ""
 pub var leaves_link = false
 
-pub live source = if @from.is_blank() { none } else { workspace.entry_at(workspace.tidy(@from)) }
+pub live source = if @from.is_blank() { none } else { find_source(workspace.tree, workspace.tidy(@from)) }
 
 pub live attempt =
   attempt_move(workspace.tree, workspace.tidy(@from), workspace.tidy(@to), @leaves_link)
@@ -42,6 +42,8 @@ pub fn make(with_repairs: Bool) {
 }
 
 pub fn clear() { (@from, @to, @leaves_link) = ("", "", false) }
+
+fn find_source(tree: Tree, path: Str) -> Id? { moves.read_source(tree, path) catch _ { return none } }
 
 fn attempt_move(tree: Tree, old_path: Str, new_path: Str, with_link: Bool) -> Attempt {
   if old_path.is_blank() or new_path.is_blank() { return :unfinished }

@@ -1,8 +1,10 @@
 // The moves that have been made. They're kept as they were asked for, and replayed on the listing.
 import json { Json }
-import ./file_tree { Tree }
+import ./file_tree { Id, Tree }
 import ./moves
 import ./preview { Preview }
+import ./resolver
+import ./routes { Route }
 import ./script
 
 pub data Request { from: Text, to: Text, leaves_link: Bool, with_repairs: Bool }
@@ -15,13 +17,20 @@ pub data History { tree: Tree, made: List<Made> }
 pub fn replay(start: Tree, requests: [Request]) -> History {
   var history = History { tree: start, made: [] }
   for request in requests {
-    move = moves.read(history.tree, request.from, request.to) catch _ { break }
+    entry = saved_source(history.tree, request.from) else break
+    move = moves.of_entry(history.tree, entry, request.to) catch _ { break }
     preview = Preview(history.tree, move, request.leaves_link)
     history.made.push(record(preview, request.with_repairs))
     history.tree = if request.with_repairs { preview.repaired } else { preview.moved }
   }
 
   history
+}
+
+// Saved work can have a source such as `/bin/` or `/usr/bin/.`, which a new move can't. It goes on
+// meaning the folder that it moved.
+fn saved_source(tree: Tree, from: Str) -> Id? {
+  resolver.locate(tree, Route(from).pieces).destination()
 }
 
 fn record(preview: Preview, with_repairs: Bool) -> Made {

@@ -1,6 +1,9 @@
 // Page tests of what a reload keeps, and of what the page says about that.
+import json
 import random
-import test_tabs { BrowserTab, css, open_tab }
+import test_tabs { BrowserTab, css, open_blank_tab, open_tab }
+import ./history { Request }
+import ./workspace { Work }
 
 with test_tabs
 
@@ -68,6 +71,20 @@ test "a tab that slept through another's save has the notice when it's shown aga
   tab.store(:local, "work", `{"listing":"b","moves":[]}`, is_heard: false)
   tab.show()
   expect notices(tab) == [listing_notice]
+}
+
+fn open_saved(listing: Str, moves: [(Str, Str)]) -> BrowserTab {
+  requests = moves.map(((from, to)) => Request { from, to, leaves_link: false, with_repairs: true })
+  tab = open_blank_tab()
+  tab.store(:local, "work", json.encode(Work { listing, moves: requests }))
+  tab.visit("/")
+  tab.click(css("[role=tab]:last-child"))
+  tab
+}
+
+test "a saved move keeps its meaning, though its source would now be refused" {
+  tab = open_saved("bin -> usr/bin\nusr/bin/vim", [("/bin/", "/opt"), ("/opt/.", "/srv")])
+  expect tab.texts(css(".made code")) == ["/usr/bin → /opt", "/opt → /srv"]
 }
 
 // Each listing here has one file, and each move adds to its name, so the names tell all the work.

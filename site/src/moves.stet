@@ -8,6 +8,8 @@ pub data Move { entry: Id, folder: Id, new_folders: List<Text> = [], name: Text 
 
 pub type Refusal =
   | no_source(Outcome)
+  | slash_after_link(Id)
+  | ends_in_dots
   | is_root
   | no_destination(Outcome)
   | into_itself
@@ -15,13 +17,30 @@ pub type Refusal =
   | taken(Id)
 
 pub fn read(tree: Tree, from: Str, to: Str) -> Move fails Refusal {
+  entry = read_source(tree, from)
+  if from == to and entry != root { fail Refusal.already_there }
+  of_entry(tree, entry, to)
+}
+
+const slash = ascii_set("/")
+
+// It's the last name that moves. A slash after it asks for a folder, but doesn't follow a link.
+pub fn read_source(tree: Tree, from: Str) -> Id fails Refusal {
+  named = Route(from.trim_end_chars(slash)).pieces
+  if from.ends_with("/") and resolver.locate(tree, named) is :arrives(id) and tree.is_link(id) {
+    fail Refusal.slash_after_link(id)
+  }
+
   source = resolver.locate(tree, Route(from).pieces)
   :arrives(entry) = source else fail Refusal.no_source(source)
+  if named.last() is some(:here | :up) { fail Refusal.ends_in_dots }
+  entry
+}
+
+pub fn of_entry(tree: Tree, entry: Id, to: Str) -> Move fails Refusal {
   if entry == root { fail Refusal.is_root }
 
   move = read_destination(tree, entry, Route(to).pieces)
-  if from == to { fail Refusal.already_there }
-
   if tree.holds(entry, move.folder) { fail Refusal.into_itself }
   if tree.child(move.folder, move.new_folders.first() else move.name) is some(other) {
     fail if other == entry { Refusal.already_there } else { Refusal.taken(other) }

@@ -40,6 +40,22 @@ test "a move that would lose something, or makes no sense, is refused" {
   expect read(tree, "/app", "/gone/deeper") fails Refusal.taken(_)
 }
 
+test "a slash doesn't turn a link into its folder, and a source can't end in dots" {
+  tree = sample()
+  expect read(
+    tree,
+    each("/lib/", "lib//", "/gone/", "/app/../lib/"),
+    "/x",
+  ) fails Refusal.slash_after_link(_)
+  expect read(
+    tree,
+    each("/app/.", "/app/./", "/app/data/..", "/lib/.", "."),
+    "/x",
+  ) fails Refusal.ends_in_dots
+  expect read(tree, "/app/run/", "/x") fails Refusal.no_source(:not_a_folder(_))
+  expect lands_at(each("/usr/lib/", "/lib/../lib//"), "/app") == "/app/lib"
+}
+
 test "a link can be left behind" {
   tree = tree_of(["var/run/pid"])
   moved = read(tree, "/var/run", "/").apply(tree, true)

@@ -82,10 +82,21 @@ fn explain_stop(tree: Tree, outcome: Outcome) -> Text {
 pub fn refusal(tree: Tree, reason: Refusal) -> Text {
   match reason {
     :no_source(outcome) => "There's nothing there to move. {ending(tree, outcome)}."
+    :slash_after_link(link) => "A link can't be moved with a slash after it. {ways_to_name(tree, link)}."
+    :ends_in_dots => "A path that ends in “.” or “..” can't be moved."
     :is_root => "The root can't be moved."
     :no_destination(outcome) => "That destination can't be reached. {ending(tree, outcome)}."
     :into_itself => "A folder can't be moved into itself."
     :already_there => "It's already there."
     :taken(id) => "The {kind_noun(tree, id)} {tree.path(id)} is in the way, and a move here never replaces or merges anything."
+  }
+}
+
+fn ways_to_name(tree: Tree, link: Id) -> Text {
+  for_link = "Write {tree.path(link)} for the link"
+  if resolver.destination(tree, link) is some(end) and tree.is_folder(end) {
+    "{for_link}, or {tree.path(end)} for the folder that it leads to"
+  } else {
+    for_link
   }
 }
