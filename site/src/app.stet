@@ -28,9 +28,7 @@ view Page() {
         <Icon name={icons.clipboard_paste}/>"Paste a listing"
       </button>
     </header>
-    <div role="alert">
-      if not workspace.is_kept { <UnkeptNotice/> }
-    </div>
+    <UnkeptNotices/>
     // A new listing starts every view afresh, with no filter, search or half-played trail.
     <Frame key={workspace.listings_loaded}/>
     if @is_pasting {
@@ -39,19 +37,30 @@ view Page() {
   </div>
 }
 
-view UnkeptNotice() {
-  <p class="alert warning unkept">
-    <span>
-      <strong>
-        if workspace.is_listing_kept {
-          "Your latest changes to the moves aren't kept, so a reload will lose them."
-        } else {
-          "This listing isn't kept, so a reload will lose it and any moves made in it."
-        }
-      </strong>
-      " The browser couldn't store your work, or another of its tabs has saved over it."
-    </span>
-  </p>
+view UnkeptNotices() {
+  <div role="alert">
+    if not workspace.is_kept {
+      <p class="alert warning unkept">
+        <span>
+          <strong>
+            if workspace.is_listing_kept {
+              "Your latest changes to the moves aren't kept, so a reload will lose them."
+            } else {
+              "This listing isn't kept, so a reload will lose it and any moves made in it."
+            }
+          </strong>
+          " The browser couldn't store your work, or another of its tabs has saved over it."
+        </span>
+      </p>
+    }
+    if workspace.moves_left_out > 0 {
+      <p class="alert warning unkept">
+        <strong>
+          "{workspace.moves_left_out.with_noun("saved move", "saved moves")} couldn't be brought back."
+        </strong>
+      </p>
+    }
+  </div>
 }
 
 // The tree goes beside the details, or is folded away above them if there's no room for that.

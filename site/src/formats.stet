@@ -45,7 +45,7 @@ fn item(text: Str) -> Line {
 const marks = "/*|="
 
 // A mark always follows something, so a lone `/` is the root.
-fn without_mark(text: Str) -> Str {
+pub fn without_mark(text: Str) -> Str {
   if text.size > 1 and marks.has(text[text.size - 1]) { text[..text.size - 1] } else { text }
 }
 

@@ -1,6 +1,7 @@
 // The moves that have been made. They're kept as they were asked for, and replayed on the listing.
 import json { Json }
 import ./file_tree { Id, Tree }
+import ./formats
 import ./moves
 import ./preview { Preview }
 import ./resolver
@@ -13,7 +14,7 @@ pub Request is Json
 pub data Made { from: Text, to: Text, repaired: Int, left_astray: Int, commands: List<Text> }
 pub data History { tree: Tree, made: List<Made> }
 
-// It stops at a move that's refused, which only happens if what was saved has been tampered with.
+// It stops at a move that's refused, which only happens to work that another version saved.
 pub fn replay(start: Tree, requests: [Request]) -> History {
   var history = History { tree: start, made: [] }
   for request in requests {
@@ -27,10 +28,14 @@ pub fn replay(start: Tree, requests: [Request]) -> History {
   history
 }
 
-// Saved work can have a source such as `/bin/` or `/usr/bin/.`, which a new move can't. It goes on
-// meaning the folder that it moved.
+// Saved work can have sources that a new move can't, such as `/bin/` for the folder that a link
+// leads to, or `run*` with its listing's mark. Each goes on meaning the entry that it moved.
 fn saved_source(tree: Tree, from: Str) -> Id? {
-  resolver.locate(tree, Route(from).pieces).destination()
+  for path in [from, formats.without_mark(from)] {
+    if resolver.locate(tree, Route(path).pieces) is :arrives(id) { return id }
+  }
+
+  none
 }
 
 fn record(preview: Preview, with_repairs: Bool) -> Made {

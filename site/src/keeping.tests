@@ -87,6 +87,21 @@ test "a saved move keeps its meaning, though its source would now be refused" {
   expect tab.texts(css(".made code")) == ["/usr/bin → /opt", "/opt → /srv"]
 }
 
+const marked_listing = "├── d/\n├── f\n└── run*"
+
+test "a saved move keeps its meaning, though its source has a mark" {
+  tab = open_saved(marked_listing, [("/run*", "/d"), ("/d/run*", "/go")])
+  expect tab.texts(css(".made code")) == ["/run → /d/run", "/d/run → /go"] and notices(tab) == []
+}
+
+test "saved moves that can't be made any more don't go unmentioned" {
+  tab = open_saved(marked_listing, [("/d", "/e"), ("/f", "/run"), ("/e", "/g")])
+  expect tab.texts(css(".made code")) == ["/d → /e"]
+  expect notices(tab) == ["2 saved moves couldn't be brought back."]
+  make_move(tab, "/e", "/g")
+  expect notices(tab) == []
+}
+
 // Each listing here has one file, and each move adds to its name, so the names tell all the work.
 fn names(tab: BrowserTab) -> List<Text> { tab.texts(css(".tree-pane .name")) }
 

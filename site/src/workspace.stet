@@ -43,6 +43,7 @@ pub live example = examples.all.first_where(it => it.listing == @work.listing)
 live listed: Text = @work.listing
 live original = listing.read(@listed).tree
 pub live past = history.replay(@original, @work.moves)
+pub live moves_left_out = @work.moves.size - @past.made.size
 pub live tree = @past.tree
 pub live links = Survey(@tree)
 
