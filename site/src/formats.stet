@@ -146,7 +146,10 @@ fn long_line(line: Str) -> Row? {
 
 // `tar` puts a slash after a folder too, but has an owner or a 0 where `ls` counts hard links.
 fn Row.shows_marking(self) -> Bool {
-  @has_link_count and @fitting_mark() is "/" | "*" and @text.ends_with(@fitting_mark())
+  @has_link_count
+    and @text.size > 1
+    and @fitting_mark() is "/" | "*"
+    and @text.ends_with(@fitting_mark())
 }
 
 // `find -ls` has the same columns as `ls -lis`, but gives whole paths.

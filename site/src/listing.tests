@@ -124,6 +124,7 @@ test "a name loses one mark, and only the one that fits its mode" {
 test "only a folder's own line marks a listing, or in ls an executable's" {
   expect ls_entries([("-rw-r--r--", "a*"), ("lrwxrwxrwx", "b -> c/"), ("prw-r--r--", "p|")])
     == ["/a*", "/b -> c/", "/p|"]
+  expect ls_entries([("dr-xr-xr-x", "/"), ("lrwxrwxrwx", "/b -> c/")]) == ["/b -> c/"]
   expect entries("d/:\nlrwxrwxrwx 1 a a 2 Jan 8 07:05 b -> a*") == ["/d/", "/d/b -> a*"]
   expect entries("d/\n├── a*\n└── b -> c/") == ["/d/", "/d/a*", "/d/b -> c/"]
 }
