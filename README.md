@@ -27,7 +27,7 @@ To work on it:
 | No harm goes unreported. | **Proved** that a preview lists a link as breaking, or as landing elsewhere, exactly when it does. |
 | A move loses nothing. | **Proved** that every entry survives, that no other entry changes, that no folder ends up inside itself, and that no two entries share a name in a folder. That the entry lands where you asked is tested. |
 
-**Only tested:** reading listings, splitting a path into its pieces, the steps that a trail shows, which links pass through an entry, the map, the script, saving, and all that's drawn. So is the definition's likeness to Linux. `test/real_links.py` makes 1,000 random trees of real links, lists them with `ls` (with `-F` and without), `find` and `tar`, compares what was read with the disk and each link's ending with the kernel's, checks which entry a source moves against a real rename, and then runs the page's scripts and compares inodes. The real `tree` and `dpkg` aren't run, so their formats are tested on lines that the tests write.
+**Only tested:** reading listings, splitting a path into its pieces, which entry a source names, the steps that a trail shows, which links pass through an entry, the map, the script, saving and its notices, and all that's drawn. So is the definition's likeness to Linux. `test/real_links.py` makes 1,000 random trees of real links, lists them with `ls` (with `-F` and without), `find` and `tar`, compares what was read with the disk and each link's ending with the kernel's, checks which entry a source moves against a real rename, and then runs the page's scripts and compares inodes. The real `tree` and `dpkg` aren't run, so their formats are tested on lines that the tests write.
 
 ## Marks in a listing
 

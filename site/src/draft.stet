@@ -11,7 +11,7 @@ pub var from = ""
 pub var to = ""
 pub var leaves_link = false
 
-pub live source = if @from.is_blank() { none } else { find_source(workspace.tree, workspace.tidy(@from)) }
+pub live source = find_source(workspace.tree, workspace.tidy(@from))
 
 pub live attempt =
   attempt_move(workspace.tree, workspace.tidy(@from), workspace.tidy(@to), @leaves_link)
@@ -43,7 +43,10 @@ pub fn make(with_repairs: Bool) {
 
 pub fn clear() { (@from, @to, @leaves_link) = ("", "", false) }
 
-fn find_source(tree: Tree, path: Str) -> Id? { moves.read_source(tree, path) catch _ { return none } }
+fn find_source(tree: Tree, path: Str) -> Id? {
+  if path.is_blank() { return none }
+  moves.read_source(tree, path) catch _ { return none }
+}
 
 fn attempt_move(tree: Tree, old_path: Str, new_path: Str, with_link: Bool) -> Attempt {
   if old_path.is_blank() or new_path.is_blank() { return :unfinished }

@@ -171,4 +171,9 @@ test "a source is refused if it's a link with a slash after it, or ends in a dot
     tab.type("Move", from)
     expect tab.texts(css(".plan, .alert.warning")) == [answer]
   }
+
+  selected = css(".tree-pane [aria-selected=true] .name")
+  expect tab.texts(selected) == ["vim"]
+  tab.type("Move", "/bin/")
+  expect tab.texts(selected) == []
 }

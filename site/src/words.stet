@@ -82,7 +82,8 @@ fn explain_stop(tree: Tree, outcome: Outcome) -> Text {
 pub fn refusal(tree: Tree, reason: Refusal) -> Text {
   match reason {
     :no_source(outcome) => "There's nothing there to move. {ending(tree, outcome)}."
-    :slash_after_link(link) => "A link can't be moved with a slash after it. {ways_to_name(tree, link)}."
+    :slash_after_link(link) =>
+      "A link can't be moved with a slash after it. {ways_to_name(tree, link)}."
     :ends_in_dots => "A path that ends in “.” or “..” can't be moved."
     :is_root => "The root can't be moved."
     :no_destination(outcome) => "That destination can't be reached. {ending(tree, outcome)}."
