@@ -2,27 +2,24 @@
 import io
 import json { Json }
 import /site/src/file_tree { Kind, Tree }
+import /site/src/history { History, Made, Request }
 import /site/src/listing
 import /site/src/moves
-import /site/src/preview { Preview }
 import /site/src/resolver
-import /site/src/script
 
-data Question is Json {
-  listing: Text,
-  sources: List<Text>,
-  from: Text,
-  to: Text,
-  leaves_link: Bool,
-}
+data Question is Json { listing: Text, moves: List<Request>, sources: List<Text> }
 
+// It's about the tree as the moves leave it.
 data Answer is Json {
   entries: Map<Text, Text>,
   lines_left_out: Int,
   endings: Map<Text, Text>,
   entries_moved: List<Text?>,
+  made: List<Summary>,
   script: Text,
 }
+
+data Summary is Json { from: Text, to: Text, repaired: Int, left_astray: Int }
 
 fn main() {
   questions = json.decode<List<Question>>(io.read_stdin())
@@ -31,7 +28,8 @@ fn main() {
 
 fn answer(question: Question) -> Answer {
   reading = listing.read(question.listing)
-  tree = reading.tree
+  past = make_all(reading.tree, question.moves)
+  tree = past.tree
   var entries = Map<Text, Text>()
   for id, entry in tree.entries { entries[tree.path(id)] = description(entry.kind) }
 
@@ -40,8 +38,21 @@ fn answer(question: Question) -> Answer {
     lines_left_out: reading.problems.size,
     endings: Map.of(tree.links(), link => (tree.path(link), ending(tree, link))),
     entries_moved: question.sources.map(source => entry_moved(tree, source)),
-    script: script_for(tree, question),
+    made: past.made.map(summary),
+    script: past.script(),
   }
+}
+
+// As on the page, a move is made only if it can be previewed.
+fn make_all(start: Tree, requests: [Request]) -> History {
+  var accepted = List<Request>(), past = history.replay(start, [])
+  for request in requests {
+    _ = moves.read(past.tree, request.from, request.to) catch _ { continue }
+    accepted.push(request)
+    past = history.replay(start, accepted)
+  }
+
+  past
 }
 
 fn entry_moved(tree: Tree, source: Str) -> Text? {
@@ -49,10 +60,8 @@ fn entry_moved(tree: Tree, source: Str) -> Text? {
   tree.path(move.entry)
 }
 
-// The script is empty if the move is refused.
-fn script_for(tree: Tree, question: Question) -> Text {
-  move = moves.read(tree, question.from, question.to) catch _ { return "" }
-  script.write(script.commands(Preview(tree, move, question.leaves_link), true))
+fn summary(made: Made) -> Summary {
+  Summary { from: made.from, to: made.to, repaired: made.repaired, left_astray: made.left_astray }
 }
 
 fn description(kind: Kind) -> Text {

@@ -2,19 +2,22 @@
 """Compares the page's rules with the real kernel, on random trees of real links.
 
 Each tree is listed by a real tool. The page has to find just what's on the disk and say where every
-link ends. It has to take a source for the entry that the kernel would move, and its script for a
-move has to leave every link that worked at the same inode.
+link ends, and take a source for the entry that the kernel would move. Then it's asked for one move
+after another, with repairs or without. Each time, its script for all the moves so far is run on the
+tree as it was listed, and has to leave on the disk what was asked for, and what the page shows.
 """
 import errno
 import json
 import os
 import random
 import shlex
+import shutil
 import stat
 import subprocess
 import tempfile
 
 TREES = 1000
+TREES_BY_ROUND = [TREES, 300, 200, 100]  # Each round asks for one more move in this many.
 NAMES = ["my lib", "it's", "-café"]
 FILE_MODES = [stat.S_IFREG | 0o644, stat.S_IFREG | 0o755, stat.S_IFREG | 0o610, stat.S_IFIFO | 0o644]
 MARKING_LISTERS = [
@@ -30,6 +33,15 @@ LISTERS = MARKING_LISTERS + [
     'tar -cPf - "$0" | tar -tvPf -',
     r"""find "$0" -type l -printf '%p -> %l\n' -o -type d -printf '%p/\n' -o -print""",
 ]
+CASES = [
+    "links resolved",
+    "moves refused",
+    "scripts of several moves",
+    "links repaired",
+    "links left astray",
+    "links left behind",
+]
+tally = dict.fromkeys(CASES, 0)
 dice = random.Random(1)
 
 
@@ -72,21 +84,13 @@ def has_false_mark(path):
     return os.path.islink(path) and os.readlink(path).endswith("/") and not os.path.isdir(path)
 
 
-def make_question(top, paths):
+def list_tree(top, paths):
     lister = dice.choice(LISTERS)
     if lister in MARKING_LISTERS:
         for path in list(filter(has_false_mark, paths)):
             os.unlink(path)
             paths.remove(path)
-
-    places = [path for path in paths if os.path.realpath(path).startswith(top + "/")]
-    return {
-        "listing": subprocess.check_output(["sh", "-c", lister, top], text=True),
-        "sources": [random_source(paths) for _ in range(10)],
-        "from": dice.choice(paths),
-        "to": dice.choice(places) + dice.choice(["", "/new", "/new/deeper/"]),
-        "leaves_link": dice.random() < 0.3,
-    }
+    return subprocess.check_output(["sh", "-c", lister, top], text=True)
 
 
 def description(path):
@@ -115,59 +119,207 @@ def entry_moved(source, paths, spare):
     return moved
 
 
-def working_links(top):
-    """Gives the inode that each link reaches, by the link's path."""
-    paths = [os.path.join(at, name) for at, folders, files in os.walk(top) for name in folders + files]
-    return {path: os.stat(path).st_ino for path in paths if os.path.islink(path) and os.path.exists(path)}
+def paths_in(top):
+    """Folders come before what they hold."""
+    return sorted(os.path.join(at, name) for at, folders, files in os.walk(top) for name in folders + files)
 
 
-def run_script(script):
+def read_disk(top):
+    """Gives what each path is, and where each link ends."""
+    paths = paths_in(top)
+    endings = {path: ending(path) for path in paths if os.path.islink(path)}
+    return {path: description(path) for path in paths}, endings
+
+
+def landing(source, to):
+    """Where the disk says that a move would put its source, or None if it has to be refused."""
+    is_folder = os.path.isdir(to) or to.endswith("/")
+    folder, name = (to.rstrip("/"), os.path.basename(source)) if is_folder else os.path.split(to)
+    names = [name]
+    while not os.path.isdir(folder):
+        folder, name = os.path.split(folder)
+        names.insert(0, name)
+    place = os.path.join(os.path.realpath(folder), *names)
+    if to == source or place.startswith(source + "/") or os.path.lexists(f"{folder}/{names[0]}"):
+        return None
+    return place
+
+
+def carried(path, source, place):
+    """Where a path's entry is after a move."""
+    return place + path[len(source):] if (path + "/").startswith(source + "/") else path
+
+
+def run_script(script, top):
+    for line in script.split("\n\n")[1].splitlines():
+        words = shlex.split(line)
+        for path in words[-2:] if words[0] == "mv" else words[-1:]:
+            assert path.startswith(f".{top}/"), f"the script would reach outside the tree:\n{script}"
     variables = {**os.environ, "ROOT": "/"}
     return subprocess.run(["sh", "-c", script], env=variables, capture_output=True, text=True)
 
 
-def check_script(top, script):
-    """Runs the script, sees that it refuses to run again, and returns how many links it wrote."""
-    commands = [shlex.split(line) for line in script.split("\n\n")[1].splitlines()]
-    source, place = next(words[-2:] for words in commands if words[0] == "mv")
-    for path in [source] + [words[-1] for words in commands]:
-        assert path.startswith(f".{top}/"), f"the script would reach outside the tree:\n{script}"
+class RealTree:
+    """A random tree on the disk, and the moves that have been made in it."""
 
-    before = working_links(top)
-    first, second = run_script(script), run_script(script)
-    assert first.returncode == 0, first.stderr
-    assert second.returncode == 1 and second.stderr == f"{place} is in the way\n", second.stderr
-    after = working_links(top)
-    for link, inode in before.items():
-        now_at = (link + "/").replace(source[1:] + "/", place[1:] + "/")[:-1]
-        assert after.get(now_at) == inode, f"{link} went astray after:\n{script}"
-    return sum(words[0] == "ln" for words in commands)
+    def __init__(self, top):
+        paths = grow_tree(top)
+        self.top = top
+        self.listing = list_tree(top, paths)
+        self.listed, _ = read_disk(top)
+        self.sources = [random_source(paths) for _ in range(10)]
+        self.moves, self.renames = [], []
+
+    def question(self, more_moves=(), sources=()):
+        return {"listing": self.listing, "moves": [*self.moves, *more_moves], "sources": sources}
+
+    def random_move(self):
+        """Any move but one that a link would take out of the tree, where nothing may be touched."""
+        paths = paths_in(self.top)
+        source = dice.choice(paths)
+        more = dice.choice(["", "", "/new", "/new/deeper/", f"/{dice.choice(NAMES)}/new"])
+        to = dice.choice([self.top] + paths) + more
+        place = landing(source, to)
+        if place and not place.startswith(self.top + "/"):
+            return self.random_move()
+        if place is None and dice.random() < 0.8:  # Or else most moves would be refused.
+            return self.random_move()
+        leaves_link, with_repairs = dice.random() < 0.3, dice.random() < 0.6
+        return {"from": source, "to": to, "leaves_link": leaves_link, "with_repairs": with_repairs}
+
+    def check_shown(self, answer):
+        entries, endings = read_disk(self.top)
+        shown = {path: text for path, text in answer["entries"].items() if path.startswith(self.top + "/")}
+        context = self.listing + answer["script"]
+        assert shown == entries, f"{context}\n{shown}\n{entries}"
+        assert answer["endings"] == endings, f"{context}\n{answer['endings']}\n{endings}"
+        tally["links resolved"] += len(endings)
+
+    def check_reading(self, answer, spare):
+        self.check_shown(answer)
+        assert answer["lines_left_out"] == 0, self.listing
+        for source, chosen in zip(self.sources, answer["entries_moved"], strict=True):
+            moved = entry_moved(source, self.listed, spare)
+            assert chosen == moved, f"{source} moves {moved}, but the page would move {chosen}"
+
+    def restore(self):
+        shutil.rmtree(self.top)
+        os.mkdir(self.top)
+        for path, text in self.listed.items():
+            if text == "folder":
+                os.mkdir(path)
+            elif text == "file":
+                os.mknod(path)
+            else:
+                os.symlink(text.removeprefix("link to "), path)
+
+    def run_from_start(self, script):
+        """Runs a script on the tree as it was listed, and follows each file and folder by its inode."""
+        self.restore()
+        inodes = {path: os.lstat(path).st_ino for path in self.listed if not os.path.islink(path)}
+        run = run_script(script, self.top)
+        assert run.returncode == 0, script + run.stderr
+        for path, inode in inodes.items():
+            for source, place in self.renames:
+                path = carried(path, source, place)
+            assert os.lstat(path).st_ino == inode, f"{path} is another file after:\n{script}"
+
+    def check_move(self, move, answer):
+        source, place, script = move["from"], landing(move["from"], move["to"]), answer["script"]
+        context = f"{self.listing}{move}\n{script}"
+        assert len(answer["made"]) == len(self.moves) + (place is not None), f"{context}\n{place}"
+        if place is None:
+            tally["moves refused"] += 1
+            return
+
+        self.moves.append(move)
+        self.renames.append((source, place))
+        before = read_disk(self.top)
+        self.run_from_start(script)
+        if len(self.moves) == 1:
+            again = run_script(script, self.top)
+            assert (again.returncode, again.stderr) == (1, f".{place} is in the way\n"), again.stderr
+        else:
+            tally["scripts of several moves"] += 1
+
+        self.check_shown(answer)
+        retargeted, astray = changes(before, read_disk(self.top), move, place)
+        assert not (astray if move["with_repairs"] else retargeted), f"{context}\n{astray}\n{retargeted}"
+        summary = {"from": source, "to": place, "repaired": len(retargeted), "left_astray": len(astray)}
+        assert answer["made"][-1] == summary, f"{context}\n{answer['made'][-1]}\n{summary}"
+        tally["links repaired"] += len(retargeted)
+        tally["links left astray"] += len(astray)
+        tally["links left behind"] += move["leaves_link"]
+
+
+def changes(before, after, move, place):
+    """Gives the links that a move retargeted and that it sent astray. Any other change is a fault."""
+    (old_entries, old_endings), (entries, endings), source = before, after, move["from"]
+
+    def now(path):
+        return carried(path, source, place)
+
+    expected = {now(path) for path in old_entries} | {path for path in entries if place.startswith(path + "/")}
+    if move["leaves_link"]:
+        expected.add(source)
+        assert entries[source] == f"link to {os.path.relpath(place, os.path.dirname(source))}", move
+    assert set(entries) == expected, move
+
+    worked = [link for link, end in old_endings.items() if end.startswith("/")]
+    retargeted = [path for path, text in old_entries.items() if entries[now(path)] != text]
+    assert set(retargeted) <= set(worked), f"{move} changed something that wasn't a working link"
+    return retargeted, [link for link in worked if endings[now(link)] != now(old_endings[link])]
+
+
+def check_guards(scratch):
+    """A script changes nothing without ROOT, or if something that wasn't listed is in the way."""
+    move = {"from": "/file", "to": "/place", "leaves_link": False, "with_repairs": True}
+    [answer] = ask([{"listing": "file\nlink -> file", "moves": [move], "sources": []}])
+    top = f"{scratch}/guarded"
+    os.mkdir(top)
+    os.mknod(f"{top}/file")
+    os.symlink("file", f"{top}/link")
+
+    def changes_the_disk(folder, **variables):
+        before = read_disk(top)
+        command, variables = ["sh", "-c", answer["script"]], {"PATH": os.environ["PATH"], **variables}
+        run = subprocess.run(command, cwd=folder, env=variables, capture_output=True)
+        assert (run.returncode == 0) == (read_disk(top) != before), run.stderr
+        return run.returncode == 0
+
+    assert not changes_the_disk(top)
+    for put_in_the_way, remove in [(os.mknod, os.unlink), (os.mkdir, os.rmdir), (broken_link, os.unlink)]:
+        put_in_the_way(f"{top}/place")
+        assert not changes_the_disk(scratch, ROOT=top)
+        remove(f"{top}/place")
+    assert changes_the_disk(scratch, ROOT=top) and ending(f"{top}/link") == f"{top}/place"
+
+
+def broken_link(path):
+    os.symlink("nowhere", path)
+
+
+def ask(questions):
+    command = ["stet", "run", "support/answer.stet"]
+    return json.loads(subprocess.check_output(command, input=json.dumps(questions), text=True))
 
 
 def main(scratch):
-    tops = [f"{scratch}/{number}/top" for number in range(TREES)]
-    trees = [grow_tree(top) for top in tops]
-    questions = [make_question(top, paths) for top, paths in zip(tops, trees)]
-    output = subprocess.check_output(
-        ["stet", "run", "support/answer.stet"], input=json.dumps(questions), text=True
-    )
+    trees = [RealTree(f"{scratch}/{number}/top") for number in range(TREES)]
+    answers = ask([tree.question(sources=tree.sources) for tree in trees])
+    for tree, answer in zip(trees, answers, strict=True):
+        tree.check_reading(answer, f"{scratch}/spare")
 
-    links_read = links_written = 0
-    for top, paths, question, answer in zip(tops, trees, questions, json.loads(output), strict=True):
-        found = {path: text for path, text in answer["entries"].items() if path.startswith(top + "/")}
-        assert found == {path: description(path) for path in paths}, f"{question['listing']}\n{found}"
-        assert answer["lines_left_out"] == 0, question["listing"]
-        endings = {path: ending(path) for path in paths if os.path.islink(path)}
-        assert answer["endings"] == endings, f"{question['listing']}\n{answer['endings']}\n{endings}"
-        links_read += len(endings)
-        for source, chosen in zip(question["sources"], answer["entries_moved"], strict=True):
-            moved = entry_moved(source, paths, f"{scratch}/spare")
-            assert chosen == moved, f"{source} moves {moved}, but the page would move {chosen}"
-        if answer["script"]:
-            links_written += check_script(top, answer["script"])
+    for count in TREES_BY_ROUND:
+        trees = trees[:count]
+        moves = [tree.random_move() for tree in trees]
+        answers = ask([tree.question(more_moves=[move]) for tree, move in zip(trees, moves)])
+        for tree, move, answer in zip(trees, moves, answers, strict=True):
+            tree.check_move(move, answer)
 
-    assert links_written > TREES / 4, "too few of the moves were made to show anything"
-    print(f"{links_read} links were resolved, and {links_written} were written.")
+    check_guards(scratch)
+    print(", ".join(f"{count} {what}" for what, count in tally.items()))
+    assert min(tally.values()) > TREES / 4, "some kind of case came up too seldom to show anything"
 
 
 with tempfile.TemporaryDirectory() as folder:
