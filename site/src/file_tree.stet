@@ -1,6 +1,9 @@
 // The pretend file tree. An entry keeps its id when it's moved, as a real file keeps its inode, so
 // "the same file" means the same id, wherever that file now is.
-import ./routes { Route }
+import ./linux { enter, look_up }
+import ./routes { Piece, Route, is_name, meaning, pieces_of }
+
+part file_tree_proofs
 
 pub type Id = Size
 pub const root: Id = 0
@@ -28,6 +31,8 @@ pub type Tree {
     0 < id < @entries.size and place == (@entries[id].folder, @entries[id].name)
   }
   claim every id in 1..@entries.size { @ids.get((@entries[id].folder, @entries[id].name)) == id }
+  // Every name can be written in a path.
+  claim every id in 1..@entries.size { is_name(@entries[id].name) }
 
 pub fn Tree.new() -> Tree {
   Tree { entries: [Entry { folder: root, name: "/", kind: :folder }], ids: Map(), lineages: [[]] }
@@ -66,11 +71,26 @@ pub fn Tree.links(self) -> List<Id> {
 }
 
 // Where the entry really is: an absolute path that crosses no link.
-pub fn Tree.path(self, id: Id) -> Text { "/" + @lineages[id].map(step => @name(step)).join("/") }
+pub fn Tree.path(self, id: Id) -> Text {
+  require @has(id)
+  claim result.starts_with("/") and @goes_straight(root, result, id)
+
+  proof has_real_ancestors(self, id)
+  names = @lineages[id].map(step => @entries[step].name)
+  proof comes_from_root(self, id, names)
+  "/" + names.join("/")
+}
+
+// Linux takes this text from the folder to the entry, and crosses no link on the way.
+pub spec fn Tree.goes_straight(self, folder: Id, path: [u8], id: Id) -> Bool {
+  @has(folder) and every allowance: Size {
+    look_up(self, folder, pieces_of(path), allowance) == enter(self, id, allowance)
+  }
+}
 
 // Returns none if the folder already has something of that name.
 pub fn Tree.add(edit self, folder: Id, name: Str, take kind: Kind) -> Id? {
-  require @is_folder(folder)
+  require @is_folder(folder) and is_name(name)
   claim if result is none { identical(self, old self) }
   claim if result is some(id) {
     id == old @entries.size and @entries == old @entries + [Entry { folder, name, kind: old kind }]
@@ -90,7 +110,7 @@ pub fn Tree.holds(self, folder: Id, id: Id) -> Bool { @lineages[id].starts_with(
 // Whatever the entry holds goes with it, and no link's target is touched.
 pub fn Tree.rename(edit self, id: Id, folder: Id, name: Str) {
   require @has(id) and @is_folder(folder) and not @holds(id, folder)
-  require @child(folder, name) is none
+  require is_name(name) and @child(folder, name) is none
   claim @entries.size == old @entries.size
   claim @entries[id] == Entry { folder, name, kind: old @entries[id].kind }
   claim every other, entry in old @entries { other == id or @entries[other] == entry }
@@ -114,9 +134,21 @@ pub fn Tree.retarget(edit self, link: Id, target: Route) {
 
 // A relative path from a folder to an entry, which crosses no link.
 pub fn Tree.path_from(self, folder: Id, id: Id) -> Text {
+  require @is_folder(folder) and @has(id)
+  claim not result.is_empty() and not result.starts_with("/")
+  claim @goes_straight(folder, result, id)
+
   (start, end) = (@lineages[folder], @lineages[id])
   var shared = 0
-  while shared < min(start.size, end.size) and start[shared] == end[shared] { shared += 1 }
-  parts = start[shared..].map(_ => "..") + end[shared..].map(step => @name(step))
+  while shared < min(start.size, end.size) and start[shared] == end[shared] {
+    invariant 0 <= shared <= min(start.size, end.size)
+      and (shared == 0 or start[shared - 1] == end[shared - 1])
+
+    shared += 1
+  }
+
+  proof has_real_ancestors(self, id)
+  parts = start[shared..].map(_ => "..") + end[shared..].map(step => @entries[step].name)
+  proof goes_up_and_down(self, folder, id, shared, parts)
   if parts.is_empty() { "." } else { parts.join("/") }
 }

@@ -38,6 +38,11 @@ pub spec fn read_link(tree: Tree, link: Id, allowance: Int) -> Answer {
   look_up(tree, tree.entries[link].folder, tree.target(link).pieces, allowance - 1)
 }
 
+// The answer for a path that crosses no link on its way to this entry.
+pub spec fn enter(tree: Tree, id: Id, allowance: Int) -> Answer {
+  if tree.is_link(id) { read_link(tree, id, allowance) } else { :found(id, allowance) }
+}
+
 pub spec fn leads_to(tree: Tree, link: Id) -> Id? {
   if not tree.is_link(link) { return none }
   if read_link(tree, link, max_links) is :found(id, _) { id } else { none }

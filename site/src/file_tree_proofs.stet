@@ -1,0 +1,122 @@
+// Why the paths that a tree writes lead where they should.
+part of file_tree
+
+// The entry that's this many levels below the root, on the way to `id`.
+spec fn ancestor(tree: Tree, id: Id, depth: Int) -> Id {
+  require tree.has(id) and 0 <= depth <= tree.lineages[id].size
+
+  if depth == 0 { root } else { tree.lineages[id][depth - 1] }
+}
+
+proof fn is_held_by_ancestor(tree: Tree, id: Id, depth: Int) {
+  require tree.has(id) and 0 <= depth < tree.lineages[id].size
+
+  spec step = tree.lineages[id][depth]
+  claim 0 < step < tree.entries.size and tree.entries[step].folder == ancestor(tree, id, depth)
+
+  decreases tree.lineages[id].size
+
+  prove tree.lineages[id] == tree.lineages[tree.entries[id].folder] + [id]
+  if depth < tree.lineages[id].size - 1 {
+    is_held_by_ancestor(tree, tree.entries[id].folder, depth)
+  }
+}
+
+proof fn has_real_ancestors(tree: Tree, id: Id) {
+  require tree.has(id)
+  claim every depth, step in tree.lineages[id] { 0 < step < tree.entries.size } by {
+    is_held_by_ancestor(tree, id, depth)
+  }
+}
+
+spec fn are_names_below(tree: Tree, id: Id, depth: Int, words: [Text]) -> Bool {
+  tree.has(id)
+    and depth >= 0
+    and depth + words.size == tree.lineages[id].size
+    and every index, word in words {
+      step = tree.lineages[id][depth + index]
+      0 < step < tree.entries.size and word == tree.entries[step].name
+    }
+}
+
+spec fn pieces_in(words: [Text]) -> [Piece] { words.flat_map(word => meaning(word)) }
+
+proof fn goes_down(tree: Tree, id: Id, depth: Int, words: [Text], allowance: Size) {
+  require are_names_below(tree, id, depth, words)
+
+  spec top = ancestor(tree, id, depth)
+  claim tree.has(top)
+    and look_up(tree, top, pieces_in(words), allowance)
+      == if words.is_empty() { :found(id, allowance) } else { enter(tree, id, allowance) }
+
+  decreases words.size
+
+  if words.size > 0 {
+    is_held_by_ancestor(tree, id, depth)
+    step = tree.lineages[id][depth]
+    prove words[0] == tree.entries[step].name and is_name(words[0])
+    prove pieces_in(words) == [Piece.name(words[0])] + pieces_in(words[1..])
+    prove tree.child(top, words[0]) == step
+    goes_down(tree, id, depth + 1, words[1..], allowance)
+    if words.size > 1 { is_held_by_ancestor(tree, id, depth + 1) } else { prove step == id }
+  }
+}
+
+proof fn goes_up(tree: Tree, folder: Id, depth: Int, levels: Int, words: [Text], allowance: Size) {
+  require tree.is_folder(folder) and 0 <= levels <= depth <= tree.lineages[folder].size
+  require tree.is_folder(ancestor(tree, folder, depth))
+  require levels <= words.size and every index in 0..levels { words[index] == ".." }
+
+  spec top = ancestor(tree, folder, depth - levels)
+  claim tree.is_folder(top)
+    and look_up(tree, ancestor(tree, folder, depth), pieces_in(words), allowance)
+      == look_up(tree, top, pieces_in(words[levels..]), allowance)
+
+  decreases levels
+
+  if levels > 0 {
+    is_held_by_ancestor(tree, folder, depth - 1)
+    prove pieces_in(words) == [Piece.up] + pieces_in(words[1..])
+    goes_up(tree, folder, depth - 1, levels - 1, words[1..], allowance)
+    prove words[1..][levels - 1..] == words[levels..]
+  }
+}
+
+proof fn comes_from_root(tree: Tree, id: Id, words: [Text]) {
+  require are_names_below(tree, id, 0, words)
+  claim tree.goes_straight(root, "/" + words.join("/"), id)
+
+  routes.reads_back(words)
+  prove every allowance: Size {
+    look_up(tree, root, [Piece.root] + pieces_in(words), allowance) == enter(tree, id, allowance)
+  } by {
+    goes_down(tree, id, 0, words, allowance)
+  }
+}
+
+proof fn goes_up_and_down(tree: Tree, folder: Id, id: Id, shared: Int, words: [Text]) {
+  require tree.is_folder(folder)
+
+  spec depth = tree.lineages[folder].size
+  spec levels = depth - shared
+
+  require 0 <= levels <= words.size and every index in 0..levels { words[index] == ".." }
+  require are_names_below(tree, id, shared, words[levels..])
+  require ancestor(tree, folder, shared) == ancestor(tree, id, shared)
+
+  spec path = if words.is_empty() { "." } else { words.join("/") }
+  claim not path.is_empty() and not path.starts_with("/") and tree.goes_straight(folder, path, id)
+
+  prove every index in levels..words.size {
+    words[index] == words[levels..][index - levels] and is_name(words[index])
+  }
+
+  routes.reads_back(words)
+  prove pieces_of(".") == [Piece.here] by { parts_one(".", '/') }
+  prove every allowance: Size {
+    look_up(tree, folder, pieces_in(words), allowance) == enter(tree, id, allowance)
+  } by {
+    goes_up(tree, folder, depth, levels, words, allowance)
+    goes_down(tree, id, shared, words[levels..], allowance)
+  }
+}
