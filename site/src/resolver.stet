@@ -1,6 +1,7 @@
 // Resolves a path piece by piece, and keeps each step so that the page can explain it.
 import ./file_tree { Id, Tree, root }
 import ./linux { look_up, max_links, read_link }
+import ./linux_steps { comes_round, of_link, of_path, of_piece, trail_of, up_to_loop }
 import ./routes { Piece }
 
 part resolver_proofs
@@ -34,6 +35,7 @@ pub fn resolve(tree: Tree, pieces: [Piece]) -> Trail {
     == answer(result.outcome, max_links - result.links_met)
   claim if result.outcome is :loops(link) { linux.is_endless(tree, link) }
   claim (result.outcome is :too_many_links) == (result.links_met > max_links)
+  claim result.steps == up_to_loop(tree, of_path(tree, root, pieces, max_links, []))
   claim terminates
 
   var walker = Walker {}
@@ -47,6 +49,7 @@ pub fn resolve_link(tree: Tree, link: Id) -> Trail {
   claim result.outcome.destination() == linux.leads_to(tree, link)
   claim if result.outcome is :loops(looping) { linux.is_endless(tree, looping) }
   claim if linux.is_endless(tree, link) { result.outcome is :loops(_) | :too_many_links }
+  claim result.steps == trail_of(tree, link)
 
   var walker = Walker {}
   outcome = walker.cross(tree, link, [])
@@ -81,6 +84,9 @@ type Walker { steps: List<Step> = [], links_met: Size = 0 }
 
 fn Walker.walk(edit self, tree: Tree, start: Id, pieces: [Piece], open: [Id]) -> Outcome {
   require tree.has(start) and @links_met <= max_links
+  proved require open.size <= @links_met and not tree.is_link(start)
+  spec whole = of_path(tree, start, pieces, max_links - old @links_met, open)
+  claim adds(tree, old @steps, @steps, result, whole)
   claim @links_met >= old @links_met and is_sound(tree, result, @links_met, open)
   claim every allowance: Size {
     agrees(
@@ -94,6 +100,7 @@ fn Walker.walk(edit self, tree: Tree, start: Id, pieces: [Piece], open: [Id]) ->
   decreases (max_links - @links_met, 2)
 
   var at = start
+  spec var done: [Step] = []
   for index, piece in pieces {
     invariant tree.has(at) and old @links_met <= @links_met <= max_links
     invariant every allowance: Size {
@@ -101,8 +108,18 @@ fn Walker.walk(edit self, tree: Tree, start: Id, pieces: [Piece], open: [Id]) ->
         == look_up(tree, at, pieces[index..], allowance - (@links_met - old @links_met))
     }
 
+    invariant not tree.is_link(at) and @steps == old @steps + done and not has_loop(tree, done)
+    invariant whole == done + of_path(tree, at, pieces[index..], max_links - @links_met, open)
+
+    spec ahead = of_path(tree, at, pieces[index..], max_links - @links_met, open)
+    spec own = of_piece(tree, at, piece, max_links - @links_met, open)
+    prove ahead == own + ahead[own.size..]
+    proof cuts_joined(tree, own, ahead[own.size..])
+    proof cuts_joined(tree, done, ahead)
+    proof cuts_joined(tree, done, own)
     outcome = @step(tree, at, piece, open)
     :arrives(next) = outcome else return outcome
+    spec done = done + own
     at = next
   }
 
@@ -111,6 +128,9 @@ fn Walker.walk(edit self, tree: Tree, start: Id, pieces: [Piece], open: [Id]) ->
 
 fn Walker.step(edit self, tree: Tree, at: Id, piece: Piece, open: [Id]) -> Outcome {
   require tree.has(at) and @links_met <= max_links
+  proved require open.size <= @links_met and not tree.is_link(at)
+  spec whole = of_piece(tree, at, piece, max_links - old @links_met, open)
+  claim adds(tree, old @steps, @steps, result, whole)
   claim @links_met >= old @links_met and is_sound(tree, result, @links_met, open)
   claim every allowance: Size {
     agrees(
@@ -147,6 +167,9 @@ fn Walker.step(edit self, tree: Tree, at: Id, piece: Piece, open: [Id]) -> Outco
 // is harmless, so only the open links are looked at, and not all that have been seen.
 fn Walker.cross(edit self, tree: Tree, link: Id, open: [Id]) -> Outcome {
   require tree.is_link(link) and @links_met <= max_links
+  proved require open.size <= @links_met
+  spec whole = of_link(tree, link, max_links - old @links_met, open)
+  claim adds(tree, old @steps, @steps, result, whole)
   claim @links_met >= old @links_met and is_sound(tree, result, @links_met, open)
   claim every allowance: Size {
     agrees(
@@ -170,6 +193,16 @@ fn Walker.cross(edit self, tree: Tree, link: Id, open: [Id]) -> Outcome {
     return :too_many_links
   }
 
+  spec inner = of_path(
+    tree,
+    tree.entries[link].folder,
+    tree.target(link).pieces,
+    max_links - @links_met,
+    open + [link],
+  )
+  spec follow = [Step { action: :follow, at: link, open }]
+  proof cuts_joined(tree, follow, inner)
+  proof cuts_joined(tree, follow + inner, whole[inner.size + 1..])
   @note(:follow, link, open)
   outcome = @walk(tree, tree.parent(link), tree.target(link).pieces, open + [link])
   if outcome is :arrives(id) { @note(:finish(link), id, open) }

@@ -14,7 +14,7 @@ spec fn agrees(tree: Tree, outcome: Outcome, left: Int, truth: linux.Answer) -> 
 
 spec fn is_sound(tree: Tree, outcome: Outcome, links_met: Int, open: [Id]) -> Bool {
   match outcome {
-    :arrives(id) => tree.has(id) and links_met <= max_links
+    :arrives(id) => tree.has(id) and not tree.is_link(id) and links_met <= max_links
     :loops(link) => links_met <= max_links
       and tree.is_link(link)
       and (open.has(link) or linux.is_endless(tree, link))
@@ -34,4 +34,22 @@ proof fn never_ends(tree: Tree, link: Id, cost: Int, given: Size) {
   decreases given
 
   if given >= cost { never_ends(tree, link, cost, given - cost) }
+}
+
+// A part of a walk adds Linux's steps for that part, and loops just if those come round.
+spec fn adds(tree: Tree, before: [Step], after: [Step], outcome: Outcome, truth: [Step]) -> Bool {
+  after == before + up_to_loop(tree, truth) and (outcome is :loops(_)) == has_loop(tree, truth)
+}
+
+spec fn has_loop(tree: Tree, steps: [Step]) -> Bool { steps.any(step => comes_round(tree, step)) }
+
+proof fn cuts_joined(tree: Tree, first: [Step], second: [Step]) {
+  claim has_loop(tree, first + second) == (has_loop(tree, first) or has_loop(tree, second))
+  claim has_loop(tree, first) or up_to_loop(tree, first) == first
+  claim up_to_loop(tree, first + second)
+    == if has_loop(tree, first) {
+      up_to_loop(tree, first)
+    } else {
+      first + up_to_loop(tree, second)
+    }
 }
