@@ -105,7 +105,16 @@ pub fn Tree.add(edit self, folder: Id, name: Str, take kind: Kind) -> Id? {
 }
 
 // Whether `id` is this folder, or is anywhere below it.
-pub fn Tree.holds(self, folder: Id, id: Id) -> Bool { @lineages[id].starts_with(@lineages[folder]) }
+pub fn Tree.holds(self, folder: Id, id: Id) -> Bool {
+  require @has(folder) and @has(id)
+  claim if result { id == folder or @is_folder(folder) }
+
+  prove if @lineages[id].starts_with(@lineages[folder]) and @lineages[folder].size < @lineages[id].size { @is_folder(folder) } by {
+    is_held_by_ancestor(self, id, @lineages[folder].size)
+  }
+
+  @lineages[id].starts_with(@lineages[folder])
+}
 
 // Whatever the entry holds goes with it, and no link's target is touched.
 pub fn Tree.rename(edit self, id: Id, folder: Id, name: Str) {

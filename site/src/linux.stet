@@ -11,6 +11,7 @@ pub spec type Answer = found(id: Id, allowance: Int) | dead_end | gives_up
 pub spec fn look_up(tree: Tree, at: Id, pieces: [Piece], allowance: Int) -> Answer {
   require tree.has(at)
   claim if result is :found(id, left) { tree.has(id) and 0 <= left <= allowance }
+  claim if result is :found(id, _) { tree.is_link(at) or not tree.is_link(id) }
   decreases (max(allowance + 1, 0), pieces.size)
 
   if allowance < 0 { return :gives_up }

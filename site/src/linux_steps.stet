@@ -70,3 +70,15 @@ pub spec fn comes_round(tree: Tree, step: Step) -> Bool {
 pub spec fn trail_of(tree: Tree, link: Id) -> [Step] {
   if tree.is_link(link) { up_to_loop(tree, of_link(tree, link, max_links, [])) } else { [] }
 }
+
+pub proof fn starts_at_link(tree: Tree, link: Id) {
+  require tree.is_link(link)
+  spec steps = trail_of(tree, link)
+  claim every step in steps { tree.has(step.at) }
+  claim tree.target(link).pieces.is_empty() or steps.size > 1 and steps[1].open == [link] and steps[1].action is not :finish(_)
+
+  all = of_link(tree, link, max_links, [])
+  inner = of_path(tree, tree.entries[link].folder, tree.target(link).pieces, max_links - 1, [link])
+  prove not comes_round(tree, all[0])
+  prove inner.is_empty() or all.size > 1 and all[1] == inner[0]
+}

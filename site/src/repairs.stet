@@ -1,26 +1,47 @@
 // Finds new targets for the links that a move has sent astray.
 import ./file_tree { Id, Tree }
-import ./linux { leads_to }
+import ./linux { leads_to, look_up, max_links }
+import ./linux_steps
 import ./resolver { destination }
-import ./routes { Route }
+import ./routes { Piece, Route }
+
+part repairs_proofs
 
 // Returns `moved` with its links repaired.
 pub fn repair(before: Tree, moved: Tree) -> Tree {
+  proved require keeps_kinds(before, moved)
+
   // Every link that led somewhere before the move leads to that very entry, repaired or not.
   claim every link in 0..before.entries.size { not is_astray(before, result, link) }
   claim differ_only_in_targets(moved, result)
+  claim are_modest(before, moved, result)
+
+  // Such repairs are always found. The only recursion is the resolver's, which 40 links bound.
+  claim never panics except ["deep recursion"]
+  claim terminates
 
   // A link is repaired after those that it goes through, which often leaves nothing to do for it.
   var tree = moved
   for link in simplest_first(before) {
+    invariant differ_only_in_targets(moved, tree) and are_modest(before, moved, tree)
+
     if is_astray(before, tree, link) { tree.retarget(link, faithful_target(before, tree, link)) }
   }
 
   // A target that goes through other links can still fail, as when it's one link over the limit.
+  spec var unsettled: [Id] = before.links()
   while before.links().first_where(link => is_astray(before, tree, link)) is some(link) {
+    invariant differ_only_in_targets(moved, tree) and are_modest(before, moved, tree)
+    invariant every id in 0..before.entries.size {
+      unsettled.has(id) or is_settled(before, moved, tree, id)
+    }
+
+    decreases unsettled.size
+
     goal = destination(before, link) else panic("a link that's astray used to lead somewhere")
-    tree.retarget(link, Route(spell_like(before, tree, link, goal)))
-    if is_astray(before, tree, link) { panic("a path that crosses no link always arrives") }
+    proof settled_link_arrives(before, moved, tree, link)
+    tree.retarget(link, Route(spell_like(before, moved, link, goal)))
+    spec unsettled = unsettled.filter(id => id != link)
   }
 
   tree
@@ -42,6 +63,26 @@ pub spec fn differ_only_in_targets(moved: Tree, tree: Tree) -> Bool {
   }
 }
 
+pub spec fn keeps_kinds(before: Tree, moved: Tree) -> Bool {
+  moved.entries.size >= before.entries.size
+    and every id, entry in before.entries { moved.entries[id].kind == entry.kind }
+}
+
+// Only a link that used to work gets a new target, so one that was already broken is left alone.
+// The new target is absolute just if the old one was.
+pub spec fn are_modest(before: Tree, moved: Tree, tree: Tree) -> Bool {
+  tree.entries.size == moved.entries.size and every link, entry in moved.entries {
+    tree.entries[link] == entry
+      or leads_to(before, link) is not none
+        and tree.is_link(link)
+        and is_written_like(before.target(link), tree.target(link).text)
+  }
+}
+
+pub spec fn is_written_like(target: Route, text: [u8]) -> Bool {
+  text.starts_with("/") == target.is_absolute() and (target.pieces.is_empty() or text != "")
+}
+
 fn simplest_first(tree: Tree) -> List<Id> {
   counted = tree.links().map(link => (resolver.resolve_link(tree, link).links_met, link))
   counted.sorted().map(((_, link)) => link)
@@ -50,8 +91,19 @@ fn simplest_first(tree: Tree) -> List<Id> {
 // A target that still goes through the links that the old one named, wherever it can. Those are
 // there for a reason: a repair that skipped `current -> 2.4` would stay behind at the next upgrade.
 fn faithful_target(before: Tree, tree: Tree, link: Id) -> Route {
+  proved require before.is_link(link) and tree.entries.size >= before.entries.size
+  claim is_written_like(before.target(link), result.text)
+  claim never panics except ["deep recursion"]
+
   var text = "", reached: Id? = none
-  for stop in stops(before, link) {
+  for index, stop in stops(before, link) {
+    invariant if reached is some(folder) { before.has(folder) }
+    invariant if index == 0 {
+      text == "" and reached is none
+    } else {
+      text != "" and is_written_like(before.target(link), text)
+    }
+
     if reached == stop { continue }
     if reached is some(folder) and tree.holds(folder, stop) {
       text.add("/{tree.path_from(folder, stop)}")
@@ -67,6 +119,11 @@ fn faithful_target(before: Tree, tree: Tree, link: Id) -> Route {
 
 // The links that a link's target names on its way, and then whatever it names at its end.
 fn stops(tree: Tree, link: Id) -> List<Id> {
+  require tree.is_link(link)
+  claim every stop in result { tree.has(stop) }
+  claim tree.target(link).pieces.is_empty() or not result.is_empty()
+
+  proof linux_steps.starts_at_link(tree, link)
   own_steps = resolver.resolve_link(tree, link).steps
     .filter(step => step.open.size == 1 and step.action is not :finish(_))
   var found = List<Id>()
@@ -79,6 +136,10 @@ fn stops(tree: Tree, link: Id) -> List<Id> {
 
 // A path from a link to an entry, which is absolute only if the link's old target was.
 fn spell_like(before: Tree, tree: Tree, link: Id, entry: Id) -> Text {
+  require before.is_link(link) and tree.has(link) and tree.has(entry)
+  claim result != "" and is_written_like(before.target(link), result)
+  claim tree.goes_straight(tree.parent(link), result, entry)
+
   if before.target(link).is_absolute() {
     tree.path(entry)
   } else {

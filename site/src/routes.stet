@@ -44,7 +44,11 @@ pub fn Route.new(text: Str) -> Route {
   Route { text, pieces }
 }
 
-pub fn Route.is_absolute(self) -> Bool { @pieces.first() is some(:root) }
+pub fn Route.is_absolute(self) -> Bool {
+  claim result == @text.starts_with("/")
+
+  @pieces.first() is some(:root)
+}
 
 fn read_piece(part: Str) -> Piece {
   claim part.is_empty() or meaning(part) == [result]
