@@ -10,9 +10,7 @@ part repairs_proofs
 // Returns `moved` with its links repaired.
 pub fn repair(before: Tree, moved: Tree) -> Tree {
   proved require keeps_kinds(before, moved)
-
-  // Every link that led somewhere before the move leads to that very entry, repaired or not.
-  claim every link in 0..before.entries.size { not is_astray(before, result, link) }
+  claim has_none_astray(before, result)
   claim differ_only_in_targets(moved, result)
   claim are_modest(before, moved, result)
 
@@ -23,15 +21,36 @@ pub fn repair(before: Tree, moved: Tree) -> Tree {
   // A link is repaired after those that it goes through, which often leaves nothing to do for it.
   var tree = moved
   for link in simplest_first(before) {
-    invariant differ_only_in_targets(moved, tree) and are_modest(before, moved, tree)
+    invariant is_repairing(before, moved, tree)
 
     if is_astray(before, tree, link) { tree.retarget(link, faithful_target(before, tree, link)) }
   }
 
-  // A target that goes through other links can still fail, as when it's one link over the limit.
+  straighten(before, moved, edit tree)
+  if drop_needless(before, moved, edit tree) {
+    while drop_needless(before, moved, edit tree) {
+      invariant is_repairing(before, moved, tree)
+      decreases repair_count(moved, tree)
+    }
+
+    // A link with its old target back may take more hops, and so put another over the limit.
+    straighten(before, moved, edit tree)
+  }
+
+  tree
+}
+
+// A target that goes through other links can still fail, as when it's one link over the limit. So
+// each link that's still astray gets a path that crosses none.
+fn straighten(before: Tree, moved: Tree, edit tree: Tree) {
+  proved require is_repairing(before, moved, tree)
+  claim is_repairing(before, moved, tree)
+  claim has_none_astray(before, tree)
+  claim never panics except ["deep recursion"]
+
   spec var unsettled: [Id] = before.links()
   while before.links().first_where(link => is_astray(before, tree, link)) is some(link) {
-    invariant differ_only_in_targets(moved, tree) and are_modest(before, moved, tree)
+    invariant is_repairing(before, moved, tree)
     invariant every id in 0..before.entries.size {
       unsettled.has(id) or is_settled(before, moved, tree, id)
     }
@@ -43,14 +62,57 @@ pub fn repair(before: Tree, moved: Tree) -> Tree {
     tree.retarget(link, Route(spell_like(before, moved, link, goal)))
     spec unsettled = unsettled.filter(id => id != link)
   }
+}
 
-  tree
+// A repair can bring back a link that has already had its own. This gives each such link its old
+// target again, and returns whether there were any.
+fn drop_needless(before: Tree, moved: Tree, edit tree: Tree) -> Bool {
+  proved require is_repairing(before, moved, tree)
+  claim is_repairing(before, moved, tree)
+  claim if result {
+    repair_count(moved, tree) < repair_count(moved, old tree)
+  } else {
+    identical(tree, old tree)
+  }
+
+  claim never panics except ["deep recursion"]
+
+  var has_dropped = false
+  for link in before.links() {
+    invariant is_repairing(before, moved, tree)
+    invariant if has_dropped {
+      repair_count(moved, tree) < repair_count(moved, old tree)
+    } else {
+      identical(tree, old tree)
+    }
+
+    if tree.target(link) == moved.target(link) { continue }
+    spec with_repair = tree
+    new_target = copy tree.target(link)
+    tree.retarget(link, moved.target(link))
+    if destination(tree, link) is some(end) and end == destination(before, link) {
+      has_dropped = true
+      proof has_one_fewer(moved, with_repair, tree, link, moved.entries.size)
+    } else {
+      tree.retarget(link, new_target)
+      prove identical(tree, with_repair)
+    }
+  }
+
+  has_dropped
 }
 
 fn is_astray(before: Tree, tree: Tree, link: Id) -> Bool {
   claim result == (leads_to(before, link) is some(goal) and leads_to(tree, link) != goal)
 
   destination(before, link) is some(goal) and destination(tree, link) != goal
+}
+
+// Every link that led somewhere before the move leads to that very entry, repaired or not.
+pub spec fn has_none_astray(before: Tree, tree: Tree) -> Bool {
+  every link in 0..before.entries.size {
+    leads_to(before, link) is none or leads_to(tree, link) == leads_to(before, link)
+  }
 }
 
 pub spec fn differ_only_in_targets(moved: Tree, tree: Tree) -> Bool {

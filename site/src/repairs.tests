@@ -54,3 +54,22 @@ test "after any move, every link that worked reaches the same entry" (
     }
   }
 }
+
+// At first /b/b seems unharmed, as it happens to get home by way of /a/c. Repairing that harms it.
+test "a link is left alone even if the repair that brings it back is found late" {
+  lines = ["a/a -> c", "a/c -> /c/c/..", "b/b -> ../a", "c/a -> /b/b/a/c", "c/c -> ../b"]
+  expect repairs_for(lines, "/b", "/a", leaves_link: true) == ["/a/b/b -> ..", "/a/c -> /"]
+}
+
+test "no link gets a repair that it could do without" (seed: u64, leaves_link: Bool) {
+  before = tangled_tree(seed)
+  for move in some_moves(before, seed) {
+    moved = move.apply(before, leaves_link)
+    repaired = repair(before, moved)
+    for link in before.links() {
+      var without = copy repaired
+      without.retarget(link, moved.target(link))
+      expect is_astray(before, without, link) == (repaired.target(link) != moved.target(link))
+    }
+  }
+}

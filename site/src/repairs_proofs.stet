@@ -1,6 +1,33 @@
 // Why the search for repairs ends: a link that's been given a straight path never needs another.
 part of repairs
 
+spec fn is_repairing(before: Tree, moved: Tree, tree: Tree) -> Bool {
+  keeps_kinds(before, moved)
+    and differ_only_in_targets(moved, tree)
+    and are_modest(before, moved, tree)
+}
+
+spec fn repair_count(moved: Tree, tree: Tree) -> Int {
+  repairs_below(moved, tree, moved.entries.size)
+}
+
+spec fn repairs_below(moved: Tree, tree: Tree, end: Int) -> Int {
+  claim result >= 0
+
+  if end <= 0 { return 0 }
+  repairs_below(moved, tree, end - 1)
+    + if tree.entries.get(end - 1) == moved.entries.get(end - 1) { 0 } else { 1 }
+}
+
+proof fn has_one_fewer(moved: Tree, tree: Tree, without: Tree, link: Id, end: Size) {
+  require moved.has(link) and tree.has(link) and tree.entries[link] != moved.entries[link]
+  require without.entries == tree.entries.with_item_at(link, moved.entries[link])
+  claim repairs_below(moved, tree, end)
+    == repairs_below(moved, without, end) + if link < end { 1 } else { 0 }
+
+  if end > 0 { has_one_fewer(moved, tree, without, link, end - 1) }
+}
+
 spec fn is_settled(before: Tree, moved: Tree, tree: Tree, link: Id) -> Bool {
   goal = leads_to(before, link) else return true
   tree.is_link(link)
