@@ -49,6 +49,17 @@ pub spec fn leads_to(tree: Tree, link: Id) -> Id? {
   if read_link(tree, link, max_links) is :found(id, _) { id } else { none }
 }
 
+pub spec fn folder_at(tree: Tree, pieces: [Piece]) -> Id? {
+  :found(id, _) = look_up(tree, root, pieces, max_links) else return none
+  if tree.is_folder(id) { id } else { none }
+}
+
+// What `lstat` and `rename` take a path for: a link at the very end isn't followed.
+pub spec fn entry_at(tree: Tree, pieces: [Piece]) -> Id? {
+  some(:name(name)) = pieces.last() else return folder_at(tree, pieces)
+  tree.child(try folder_at(tree, pieces[..pieces.size - 1]), name)
+}
+
 // A true loop: no allowance is large enough to get to the end of this link.
 pub spec fn is_endless(tree: Tree, link: Id) -> Bool {
   tree.is_link(link) and every allowance: Size { read_link(tree, link, allowance) == :gives_up }

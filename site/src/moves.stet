@@ -1,7 +1,8 @@
 // Reads a move as `mv` would, and makes it. Unlike `mv`, it never replaces anything.
 import ./file_tree { Id, Tree, root }
+import ./linux { entry_at, folder_at }
 import ./resolver { Outcome }
-import ./routes { Piece, Route }
+import ./routes { Piece, Route, is_name, pieces_of }
 
 // The entry goes into `folder`, by way of any folders that have to be made there first.
 pub data Move { entry: Id, folder: Id, new_folders: List<Text> = [], name: Text }
@@ -16,7 +17,49 @@ pub type Refusal =
   | already_there
   | taken(Id)
 
+// The move replaces nothing, and puts no folder inside itself.
+pub spec fn Move.fits(self, tree: Tree) -> Bool {
+  @entry != root
+    and tree.has(@entry)
+    and tree.is_folder(@folder)
+    and not tree.holds(@entry, @folder)
+    and tree.child(@folder, @new_folders.first() else @name) is none
+    and is_name(@name)
+    and every name in @new_folders { is_name(name) }
+}
+
+// A destination is followed for as far as it leads to folders. The names after that are folders to
+// make, apart from one at the very end, which is the entry's new name.
+pub spec fn Move.goes_to(self, tree: Tree, to: [Piece]) -> Bool {
+  known = known_size(tree, to)
+  rest = to[known..]
+  tree.has(@entry)
+    and folder_at(tree, to[..known]) == @folder
+    and rest.all(piece => piece is :name(_) | :here)
+    and if rest.last() is some(:name(_)) {
+      @new_folders + [@name] == names_in(rest)
+    } else {
+      @new_folders == names_in(rest) and @name == tree.entries[@entry].name
+    }
+}
+
+pub spec fn known_size(tree: Tree, to: [Piece]) -> Int {
+  claim 0 <= result <= to.size
+
+  if to.is_empty() or folder_at(tree, to) is not none { return to.size }
+  known_size(tree, to[..to.size - 1])
+}
+
+pub spec fn names_in(pieces: [Piece]) -> [Text] { pieces.flat_map(name_in) }
+
+pub spec fn name_in(piece: Piece) -> [Text] {
+  if piece is :name(name) { [name] } else { [] }
+}
+
 pub fn read(tree: Tree, from: Str, to: Str) -> Move fails Refusal {
+  claim if succeeds { entry_at(tree, pieces_of(from)) == result.entry }
+  claim if succeeds { result.fits(tree) and result.goes_to(tree, pieces_of(to)) }
+
   entry = read_source(tree, from)
   if from == to and entry != root { fail Refusal.already_there }
   of_entry(tree, entry, to)
@@ -26,6 +69,10 @@ const slash = ascii_set("/")
 
 // It's the last name that moves. A slash after it asks for a folder, but doesn't follow a link.
 pub fn read_source(tree: Tree, from: Str) -> Id fails Refusal {
+  claim if succeeds {
+    tree.has(result) and entry_at(tree, pieces_of(from)) == result
+  }
+
   named = Route(from.trim_end_chars(slash)).pieces
   if from.ends_with("/") and resolver.locate(tree, named) is :arrives(id) and tree.is_link(id) {
     fail Refusal.slash_after_link(id)
@@ -38,6 +85,18 @@ pub fn read_source(tree: Tree, from: Str) -> Id fails Refusal {
 }
 
 pub fn of_entry(tree: Tree, entry: Id, to: Str) -> Move fails Refusal {
+  require tree.has(entry)
+  claim if succeeds {
+    result.entry == entry and result.fits(tree) and result.goes_to(tree, pieces_of(to))
+  }
+
+  // A destination is only refused if no move that fits goes there.
+  claim if fails {
+    every move: Move {
+      not (move.entry == entry and move.fits(tree) and move.goes_to(tree, pieces_of(to)))
+    }
+  }
+
   if entry == root { fail Refusal.is_root }
 
   move = read_destination(tree, entry, Route(to).pieces)
@@ -51,9 +110,25 @@ pub fn of_entry(tree: Tree, entry: Id, to: Str) -> Move fails Refusal {
 
 // An existing folder takes the entry under its own name. Anything else ends with the new name.
 fn read_destination(tree: Tree, entry: Id, pieces: [Piece]) -> Move fails Refusal {
+  proved require entry != root and tree.has(entry)
+  proved require every piece in pieces {
+    if piece is :name(name) { is_name(name) }
+  }
+
+  claim if succeeds { result.entry == entry and result.goes_to(tree, pieces) }
+  claim if succeeds {
+    is_name(result.name) and every name in result.new_folders { is_name(name) }
+  }
+
+  claim if fails {
+    pieces[known_size(tree, pieces)..].any(piece => piece is :up | :root)
+  }
+
   (folder, known) = deepest_folder(tree, pieces)
   var names = List<Text>()
-  for piece in pieces[known..] {
+  for index, piece in pieces[known..] {
+    invariant names == names_in(pieces[known..][..index]) and every name in names { is_name(name) }
+
     match piece {
       :name(name) => names.push(name)
       :here => continue
@@ -67,7 +142,11 @@ fn read_destination(tree: Tree, entry: Id, pieces: [Piece]) -> Move fails Refusa
 
 // The last folder that a path gets to, and how many of its pieces that takes.
 fn deepest_folder(tree: Tree, pieces: [Piece]) -> (Id, Size) {
+  claim result.1 == known_size(tree, pieces) and folder_at(tree, pieces[..result.1]) == result.0
+
   for count in reverse 1..pieces.size + 1 {
+    invariant known_size(tree, pieces) == known_size(tree, pieces[..count - 1])
+
     if resolver.resolve(tree, pieces[..count]).outcome is :arrives(id) and tree.is_folder(id) {
       return (id, count)
     }

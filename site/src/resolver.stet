@@ -64,7 +64,19 @@ pub fn destination(tree: Tree, link: Id) -> Id? {
 
 // Finds the entry that a path names. As with `lstat`, a link at the very end isn't followed.
 pub fn locate(tree: Tree, pieces: [Piece]) -> Outcome {
+  claim result.destination() == linux.entry_at(tree, pieces)
+
+  prove if pieces.size > 0
+      and pieces.last() is not some(:name(_))
+      and look_up(tree, root, pieces, max_links) is :found(id, _) {
+    tree.is_folder(id)
+  } by {
+    prove pieces == pieces[..pieces.size - 1] + [pieces[pieces.size - 1]]
+    goes_on(tree, root, pieces[..pieces.size - 1], pieces[pieces.size - 1], max_links)
+  }
+
   some(:name(name)) = pieces.last() else return resolve(tree, pieces).outcome
+  proof goes_on(tree, root, pieces[..pieces.size - 1], :here, max_links)
   outcome = resolve(tree, pieces[..pieces.size - 1] + [Piece.here]).outcome
   :arrives(folder) = outcome else return outcome
   if tree.child(folder, name) is some(id) { :arrives(id) } else { :missing(folder, name) }

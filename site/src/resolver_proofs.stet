@@ -53,3 +53,19 @@ proof fn cuts_joined(tree: Tree, first: [Step], second: [Step]) {
       first + up_to_loop(tree, second)
     }
 }
+
+// A path's last piece is read from wherever the others lead.
+proof fn goes_on(tree: Tree, at: Id, pieces: [Piece], last: Piece, allowance: Int) {
+  require tree.has(at)
+
+  spec so_far = look_up(tree, at, pieces, allowance)
+  claim look_up(tree, at, pieces + [last], allowance)
+    == if so_far is :found(id, left) { look_up(tree, id, [last], left) } else { so_far }
+
+  decreases pieces.size
+
+  if pieces.size > 0 and look_up(tree, at, [pieces[0]], allowance) is :found(next, left) {
+    prove (pieces + [last])[1..] == pieces[1..] + [last]
+    goes_on(tree, next, pieces[1..], last, left)
+  }
+}

@@ -8,6 +8,8 @@ pub type Route { pub readonly text: Text, pub readonly pieces: List<Piece> }
 
 // How Linux splits a path.
 pub spec fn pieces_of(text: [u8]) -> [Piece] {
+  claim every piece in result { if piece is :name(name) { is_name(name) } }
+
   start: [Piece] = if text.starts_with("/") { [:root] } else { [] }
   pieces = start + text.parts('/').flat_map(meaning)
   if text.ends_with("/") and pieces.last() is some(:name(_)) { pieces + [:here] } else { pieces }
