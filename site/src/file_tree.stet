@@ -147,17 +147,41 @@ pub fn Tree.path_from(self, folder: Id, id: Id) -> Text {
   claim not result.is_empty() and not result.starts_with("/")
   claim @goes_straight(folder, result, id)
 
+  (shared, words) = @way_from(folder, id)
+  proof goes_up_and_down(self, folder, id, shared, words)
+  relative_path(words)
+}
+
+// Adds a link whose target is such a path.
+pub fn Tree.add_link_to(edit self, id: Id, folder: Id, name: Str) {
+  require @has(id) and @is_folder(folder) and is_name(name) and @child(folder, name) is none
+  spec link = old @entries.size
+  claim @entries.size == link + 1 and every other, entry in old @entries { @entries[other] == entry }
+  claim @is_link(link) and @entries[link].folder == folder and @entries[link].name == name
+  claim not @target(link).text.starts_with("/") and @goes_straight(folder, @target(link).text, id)
+
+  (shared, words) = @way_from(folder, id)
+  _ = @add(folder, name, :link(Route(relative_path(words))))
+  proof goes_up_and_down(self, folder, id, shared, words)
+}
+
+// How many levels a folder and an entry share, and the words that lead from the one to the other.
+fn Tree.way_from(self, folder: Id, id: Id) -> (Int, List<Text>) {
+  require @is_folder(folder) and @has(id)
+  claim is_way(self, folder, id, result.0, result.1)
+
   (start, end) = (@lineages[folder], @lineages[id])
   var shared = 0
   while shared < min(start.size, end.size) and start[shared] == end[shared] {
     invariant 0 <= shared <= min(start.size, end.size)
-      and (shared == 0 or start[shared - 1] == end[shared - 1])
-
+    invariant shared == 0 or start[shared - 1] == end[shared - 1]
     shared += 1
   }
 
   proof has_real_ancestors(self, id)
-  parts = start[shared..].map(_ => "..") + end[shared..].map(step => @entries[step].name)
-  proof goes_up_and_down(self, folder, id, shared, parts)
-  if parts.is_empty() { "." } else { parts.join("/") }
+  (shared, start[shared..].map(_ => "..") + end[shared..].map(step => @entries[step].name))
+}
+
+fn relative_path(words: [Text]) -> Text {
+  if words.is_empty() { "." } else { words.join("/") }
 }

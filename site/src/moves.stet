@@ -155,8 +155,44 @@ fn deepest_folder(tree: Tree, pieces: [Piece]) -> (Id, Size) {
   (root, 0)
 }
 
+// `moved` is `before` with this move made, and with nothing else done to it.
+pub spec fn Move.gives(self, before: Tree, leaves_link: Bool, moved: Tree) -> Bool {
+  (old_size, made) = (before.entries.size, @new_folders.size)
+  before.has(@entry)
+    and moved.entries.size == old_size + made + (if leaves_link { 1 } else { 0 })
+    and every id, entry in before.entries {
+      moved.entries[id].kind == entry.kind and (id == @entry or moved.entries[id] == entry)
+    }
+    and every depth, name in @new_folders {
+      folder = moved.entries[old_size + depth]
+      folder.kind is :folder and folder.name == name and folder.folder == @holder(before, depth)
+    }
+    and moved.entries[@entry].name == @name
+    and moved.entries[@entry].folder == @holder(before, made)
+    and if leaves_link { @is_left_behind(before, moved, moved.entries.size - 1) }
+}
+
+// The folder that's reached once this many of the new ones have been made.
+pub spec fn Move.holder(self, before: Tree, depth: Int) -> Int {
+  if depth == 0 { @folder } else { before.entries.size + depth - 1 }
+}
+
+// This link is where the entry was, and its target is a relative path straight to that entry.
+pub spec fn Move.is_left_behind(self, before: Tree, moved: Tree, link: Id) -> Bool {
+  if not before.has(@entry) or not moved.is_link(link) { return false }
+  (was, now, target) = (before.entries[@entry], moved.entries[link], moved.target(link).text)
+  now.folder == was.folder
+    and now.name == was.name
+    and not target.starts_with("/")
+    and moved.goes_straight(was.folder, target, @entry)
+}
+
 // With `leaves_link`, a link to the new place is put where the entry was.
 pub fn Move.apply(self, before: Tree, leaves_link: Bool) -> Tree {
+  proved require @fits(before)
+  claim @gives(before, leaves_link, result)
+  claim never panics
+
   // A move loses nothing, and changes nothing but the place of the entry that's moved.
   claim result.entries.size >= before.entries.size
   claim every id, entry in before.entries {
@@ -164,14 +200,34 @@ pub fn Move.apply(self, before: Tree, leaves_link: Bool) -> Tree {
   }
 
   var tree = before, folder = @folder
-  for name in @new_folders {
+  for depth, name in @new_folders {
+    invariant tree.entries.size == before.entries.size + depth and folder == @holder(before, depth)
+    invariant every id, entry in before.entries { tree.entries[id] == entry }
+    invariant every above in 0..depth {
+      made = tree.entries[before.entries.size + above]
+      made.kind is :folder
+        and made.name == @new_folders[above]
+        and made.folder == @holder(before, above)
+    }
+
+    invariant tree.is_folder(folder) and not tree.holds(@entry, folder)
+    invariant depth == 0 or every entry in tree.entries { entry.folder != folder }
+
     folder = tree.add(folder, name, :folder) else panic("`read` found the name to be free")
   }
 
   tree.rename(@entry, folder, @name)
   if leaves_link {
-    old_folder = before.parent(@entry)
-    _ = tree.add(old_folder, before.name(@entry), :link(Route(tree.path_from(old_folder, @entry))))
+    was = before.entries[@entry]
+    prove before.child(was.folder, was.name) == @entry
+    prove every id in 1..tree.entries.size {
+      tree.entries[id].folder != was.folder or tree.entries[id].name != was.name
+    } by {
+      prove id < before.entries.size
+        or tree.entries[id].name == @new_folders[id - before.entries.size]
+    }
+
+    tree.add_link_to(@entry, was.folder, was.name)
   }
 
   tree

@@ -14,24 +14,32 @@ pub table Fate | label: Str        | tone: Literal {
 
 pub type Preview {
   pub readonly move: Move,
+  pub readonly leaves_link: Bool,
   pub readonly before: Tree,
   pub readonly moved: Tree,
   pub readonly repaired: Tree,
 }
+  claim @move.fits(@before) and @move.gives(@before, @leaves_link, @moved)
   // With the repairs, every link that led somewhere before the move leads to that very entry.
   claim every link in 0..@before.entries.size {
     leads_to(@before, link) is none or leads_to(@repaired, link) == leads_to(@before, link)
   }
   claim repairs.differ_only_in_targets(@moved, @repaired)
+  claim repairs.are_modest(@before, @moved, @repaired)
 
 pub fn Preview.new(before: Tree, move: Move, leaves_link: Bool) -> Preview {
+  proved require move.fits(before)
   claim identical(result.before, before)
+    and result.move == move
+    and result.leaves_link == leaves_link
   claim result.moved.entries.size >= before.entries.size
   claim every id, entry in before.entries { result.moved.entries[id].kind == entry.kind }
+  claim never panics except ["deep recursion"]
+  claim terminates
 
   moved = move.apply(before, leaves_link)
   repaired = repairs.repair(before, moved)
-  Preview { move, before, moved, repaired }
+  Preview { move, leaves_link, before, moved, repaired }
 }
 
 pub data Effect { key link: Id, fate: Fate }
@@ -111,5 +119,21 @@ pub fn Preview.relies_on(self, link: Id) -> List<Id> {
 }
 
 pub fn Preview.link_left_behind(self) -> Id? {
+  claim (result is not none) == @leaves_link
+  claim if result is some(link) { @move.is_left_behind(@before, @moved, link) }
+
+  // It ends at what was moved, with the repairs or without, unless that's a link and so leads on.
+  claim if result is some(link) and not @before.is_link(@move.entry) {
+    leads_to(@moved, link) == @move.entry and leads_to(@repaired, link) == @move.entry
+  }
+
+  spec last = @moved.entries.size - 1
+  prove if @leaves_link and not @before.is_link(@move.entry) {
+    leads_to(@moved, last) == @move.entry and leads_to(@repaired, last) == @move.entry
+  } by {
+    repairs.straight_link_arrives(@moved, @moved, last, @move.entry)
+    repairs.straight_link_arrives(@moved, @repaired, last, @move.entry)
+  }
+
   @moved.child(@before.parent(@move.entry), @before.name(@move.entry))
 }

@@ -41,10 +41,18 @@ proof fn settled_link_arrives(before: Tree, moved: Tree, tree: Tree, link: Id) {
   }
 
   if is_settled(before, moved, tree, link) and leads_to(before, link) is some(goal) {
-    (folder, pieces) = (tree.entries[link].folder, tree.target(link).pieces)
-    prove look_up(moved, folder, pieces, 0) == :found(goal, 0)
-    ignores_targets(moved, tree, folder, pieces, goal, max_links - 1)
+    straight_link_arrives(moved, tree, link, goal)
   }
+}
+
+pub proof fn straight_link_arrives(moved: Tree, tree: Tree, link: Id, goal: Id) {
+  require differ_only_in_targets(moved, tree) and tree.is_link(link) and not moved.is_link(goal)
+  require moved.goes_straight(tree.entries[link].folder, tree.target(link).text, goal)
+  claim leads_to(tree, link) == goal
+
+  (folder, pieces) = (tree.entries[link].folder, tree.target(link).pieces)
+  prove look_up(moved, folder, pieces, 0) == :found(goal, 0)
+  ignores_targets(moved, tree, folder, pieces, goal, max_links - 1)
 }
 
 // A path that arrives with no allowance crosses no link, so no target matters to it.
