@@ -7,8 +7,9 @@ import ./routes { Piece }
 
 pub spec fn of_path(tree: Tree, at: Id, pieces: [Piece], allowance: Int, open: [Id]) -> [Step] {
   require tree.has(at) and 0 <= allowance <= max_links - open.size
-  claim every step in result { tree.has(step.at) }
+  claim every step in result { is_real(tree, step) }
   claim pieces.is_empty() or starts_inside(result, open)
+  claim if not tree.is_link(at) and look_up(tree, at, pieces, allowance) is :found(_, _) { gets_through(tree, result) }
   decreases (allowance, pieces.size + 2)
 
   piece = pieces.first() else return []
@@ -19,8 +20,9 @@ pub spec fn of_path(tree: Tree, at: Id, pieces: [Piece], allowance: Int, open: [
 
 pub spec fn of_piece(tree: Tree, at: Id, piece: Piece, allowance: Int, open: [Id]) -> [Step] {
   require tree.has(at) and 0 <= allowance <= max_links - open.size
-  claim every step in result { tree.has(step.at) }
+  claim every step in result { is_real(tree, step) }
   claim starts_inside(result, open)
+  claim if look_up(tree, at, [piece], allowance) is :found(_, _) { gets_through(tree, result) }
   decreases (allowance, 1)
 
   next = named_by(tree, at, piece) else return [Step { action: :stop(piece), at, open }]
@@ -30,8 +32,9 @@ pub spec fn of_piece(tree: Tree, at: Id, piece: Piece, allowance: Int, open: [Id
 
 pub spec fn of_link(tree: Tree, link: Id, allowance: Int, open: [Id]) -> [Step] {
   require tree.is_link(link) and 0 <= allowance <= max_links - open.size
-  claim every step in result { tree.has(step.at) }
+  claim every step in result { is_real(tree, step) }
   claim starts_inside(result, open) and result[0].at == link
+  claim if read_link(tree, link, allowance) is :found(_, _) { gets_through(tree, result) }
   decreases (allowance, 0)
 
   entry = tree.entries[link]
@@ -52,8 +55,16 @@ pub spec fn named_by(tree: Tree, at: Id, piece: Piece) -> Id? {
   }
 }
 
+pub spec fn is_real(tree: Tree, step: Step) -> Bool {
+  tree.has(step.at) and (step.action is not :follow or tree.is_link(step.at))
+}
+
 pub spec fn starts_inside(steps: [Step], open: [Id]) -> Bool {
   steps.size > 0 and steps[0].open == open and steps[0].action is not :finish(_)
+}
+
+pub spec fn gets_through(tree: Tree, steps: [Step]) -> Bool {
+  every step in steps { step.action is not :stop(_) and (step.action is :follow) == tree.is_link(step.at) }
 }
 
 // Linux goes round a loop until its allowance runs out. A trail stops where it first comes round.
@@ -74,11 +85,60 @@ pub spec fn trail_of(tree: Tree, link: Id) -> [Step] {
 pub proof fn starts_at_link(tree: Tree, link: Id) {
   require tree.is_link(link)
   spec steps = trail_of(tree, link)
-  claim every step in steps { tree.has(step.at) }
+  claim every step in steps { is_real(tree, step) }
   claim tree.target(link).pieces.is_empty() or steps.size > 1 and steps[1].open == [link] and steps[1].action is not :finish(_)
 
   all = of_link(tree, link, max_links, [])
   inner = of_path(tree, tree.entries[link].folder, tree.target(link).pieces, max_links - 1, [link])
   prove not comes_round(tree, all[0])
   prove inner.is_empty() or all.size > 1 and all[1] == inner[0]
+}
+
+pub spec fn is_kept(tree: Tree, other: Tree, id: Id) -> Bool {
+  tree.has(id) and other.has(id) and other.entries[id] == tree.entries[id]
+}
+
+// The steps leave out nothing that matters. Whatever is done to the rest of a tree, a working link
+// goes on working, so long as the entries on its trail are kept, and the folder that it starts in.
+pub proof fn needs_only_its_steps(tree: Tree, other: Tree, link: Id) {
+  require leads_to(tree, link) is not none
+  require every step in of_link(tree, link, max_links, []) { is_kept(tree, other, step.at) }
+  spec entry = tree.entries[link]
+  require tree.target(link).is_absolute() or is_kept(tree, other, entry.folder)
+  claim leads_to(other, link) == leads_to(tree, link)
+
+  link_is_unchanged(tree, other, link, max_links, [])
+}
+
+proof fn link_is_unchanged(tree: Tree, other: Tree, link: Id, allowance: Int, open: [Id]) {
+  require tree.is_link(link) and 0 <= allowance <= max_links - open.size
+  require read_link(tree, link, allowance) is :found(_, _)
+  require every step in of_link(tree, link, allowance, open) { is_kept(tree, other, step.at) }
+  require tree.target(link).is_absolute() or is_kept(tree, other, tree.entries[link].folder)
+  claim other.is_link(link) and read_link(other, link, allowance) == read_link(tree, link, allowance)
+  claim read_link(tree, link, allowance) is :found(end, _) and is_kept(tree, other, end)
+  decreases (allowance, 0)
+
+  (folder, pieces) = (tree.entries[link].folder, tree.target(link).pieces)
+  steps = of_link(tree, link, allowance, open)
+  prove is_kept(tree, other, steps[0].at) and is_kept(tree, other, steps[steps.size - 1].at)
+  path_is_unchanged(tree, other, folder, pieces, allowance - 1, open + [link])
+}
+
+proof fn path_is_unchanged(tree: Tree, other: Tree, at: Id, pieces: [Piece], allowance: Int, open: [Id]) {
+  require tree.has(at) and 0 <= allowance <= max_links - open.size
+  require look_up(tree, at, pieces, allowance) is :found(_, _)
+  require every step in of_path(tree, at, pieces, allowance, open) { is_kept(tree, other, step.at) }
+  require is_kept(tree, other, at) or other.is_folder(at) and pieces.first() is some(:root)
+  claim look_up(other, at, pieces, allowance) == look_up(tree, at, pieces, allowance)
+  decreases (allowance, pieces.size + 1)
+
+  piece = pieces.first() else return
+  named = named_by(tree, at, piece) else return
+  prove every step in of_piece(tree, at, piece, allowance, open) { is_kept(tree, other, step.at) }
+  prove of_piece(tree, at, piece, allowance, open)[0].at == named
+  prove is_kept(tree, other, named) and named_by(other, at, piece) == named
+  if tree.is_link(named) { link_is_unchanged(tree, other, named, allowance, open) }
+  :found(next, left) = look_up(tree, at, [piece], allowance) else return
+  path_is_unchanged(tree, other, next, pieces[1..], left, open)
 }

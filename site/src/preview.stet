@@ -1,9 +1,10 @@
 // What a move would do to each link.
 import ./file_tree { Id, Tree }
 import ./linux { leads_to }
+import ./linux_steps { is_kept, trail_of }
 import ./moves { Move }
 import ./repairs
-import ./resolver { destination, resolve_link }
+import ./resolver { Step, destination, resolve_link }
 
 pub table Fate | label: Str        | tone: Literal {
   breaks       | "Breaks"          | "danger"
@@ -82,6 +83,11 @@ fn Preview.fate(self, link: Id) -> Fate? {
   claim (result == :breaks) == (was is not none and now is none)
   claim (result == :redirected) == (was is not none and now is not none and now != was)
   claim if result == :unharmed or result is none { now == was }
+  claim (result == :revived)
+    == (was is none and (now is not none or leads_to(@repaired, link) is not none))
+
+  // No link is repaired without being listed.
+  claim if @is_repaired(link) { result is not none }
 
   match (destination(@before, link), destination(@moved, link)) {
     (some(_), none) => :breaks
@@ -97,25 +103,77 @@ fn Preview.is_involved(self, link: Id) -> Bool {
     or resolve_link(@before, link).steps.any(step => @before.holds(@move.entry, step.at))
 }
 
+pub spec fn Preview.is_repaired(self, link: Id) -> Bool {
+  @moved.is_link(link) and not is_kept(@moved, @repaired, link)
+}
+
 pub fn Preview.new_target(self, link: Id) -> Text? {
+  require @moved.is_link(link)
+  claim (result is not none) == @is_repaired(link)
+  claim if result is some(text) { text == @repaired.target(link).text }
+
   target = @repaired.target(link)
   if target == @moved.target(link) { none } else { target.text }
 }
 
 pub fn Preview.repaired_links(self) -> List<Id> {
+  claim every link: Id { result.has(link) == @is_repaired(link) }
+
   links = @moved.links().filter(link => @new_target(link) is not none)
   links.sorted_by(link => @moved.path(link))
 }
 
 // The other repaired links that this one goes through.
 pub fn Preview.relies_on(self, link: Id) -> List<Id> {
+  require @repaired.is_link(link)
+  claim every other: Id {
+    result.has(other) == (other != link and @follows_repair(trail_of(@repaired, link), other))
+  }
+
+  // They're all that it needs: once those and its own are made, no other repair matters to it.
+  claim every tree: Tree {
+    if leads_to(@repaired, link) is not none and @has_repairs(tree, [link] + result) {
+      leads_to(tree, link) == leads_to(@repaired, link)
+    }
+  }
+
+  steps = resolve_link(@repaired, link).steps
   var others = List<Id>()
-  for step in resolve_link(@repaired, link).steps {
+  for index, step in steps {
+    invariant every other: Id {
+      others.has(other) == (other != link and @follows_repair(steps[..index], other))
+    }
+
     if step.action is not :follow or step.at == link or others.has(step.at) { continue }
     if @new_target(step.at) is not none { others.push(step.at) }
   }
 
+  prove every tree: Tree {
+    if leads_to(@repaired, link) is not none and @has_repairs(tree, [link] + others) {
+      leads_to(tree, link) == leads_to(@repaired, link)
+    }
+  } by {
+    prove linux_steps.gets_through(@repaired, steps)
+    prove every step in steps {
+      step.at == link or others.has(step.at) or not @is_repaired(step.at)
+    }
+
+    prove every step in steps { is_kept(@repaired, tree, step.at) }
+    linux_steps.needs_only_its_steps(@repaired, tree, link)
+  }
+
   others
+}
+
+pub spec fn Preview.follows_repair(self, steps: [Step], link: Id) -> Bool {
+  @is_repaired(link) and any step in steps { step.action is :follow and step.at == link }
+}
+
+// `tree` is the moved tree, with the repairs to these links, and perhaps with some of the others.
+pub spec fn Preview.has_repairs(self, tree: Tree, links: [Id]) -> Bool {
+  every id in 0..@moved.entries.size {
+    is_kept(@repaired, tree, id) or is_kept(@moved, tree, id) and not links.has(id)
+  }
 }
 
 pub fn Preview.link_left_behind(self) -> Id? {

@@ -49,11 +49,17 @@ pub fn resolve_link(tree: Tree, link: Id) -> Trail {
   claim result.outcome.destination() == linux.leads_to(tree, link)
   claim if result.outcome is :loops(looping) { linux.is_endless(tree, looping) }
   claim if linux.is_endless(tree, link) { result.outcome is :loops(_) | :too_many_links }
-  claim result.steps == trail_of(tree, link)
+  claim result.is_of(tree, link)
 
   var walker = Walker {}
   outcome = walker.cross(tree, link, [])
   Trail { steps: walker.steps, links_met: walker.links_met, outcome }
+}
+
+pub spec fn Trail.is_of(self, tree: Tree, link: Id) -> Bool {
+  tree.is_link(link) and @steps == trail_of(tree, link)
+    and @outcome.destination() == linux.leads_to(tree, link)
+    and (@outcome is :loops(_) or @steps == of_link(tree, link, max_links, []))
 }
 
 pub fn destination(tree: Tree, link: Id) -> Id? {
