@@ -1,5 +1,7 @@
 // The trail of every link in a tree, worked out once for all the views that ask about them.
 import ./file_tree { Id, Tree }
+import ./linux { leads_to }
+import ./linux_steps { is_kept, trail_of }
 import ./resolver { Outcome, Step, Trail }
 
 pub table Health | label: Str | tone: Literal {
@@ -20,7 +22,23 @@ pub fn health_of(outcome: Outcome) -> Health {
 pub type Survey { pub readonly trails: Map<Id, Trail> }
 
 pub fn Survey.new(tree: Tree) -> Survey {
-  Survey { trails: Map.of(tree.links(), link => (link, resolver.resolve_link(tree, link))) }
+  claim result.is_of(tree)
+
+  links = tree.links()
+  var trails = Map<Id, Trail>()
+  for index, link in links {
+    invariant every id: Id { trails.has(id) == links[..index].has(id) }
+    invariant every id, trail in trails { trail.is_of(tree, id) }
+
+    trails[link] = resolver.resolve_link(tree, link)
+  }
+
+  Survey { trails }
+}
+
+pub spec fn Survey.is_of(self, tree: Tree) -> Bool {
+  every id: Id { @trails.has(id) == tree.is_link(id) }
+    and every link, trail in @trails { trail.is_of(tree, link) }
 }
 
 // Returns none for anything that isn't a link.
@@ -48,15 +66,76 @@ pub data Visitor { link: Id, visit: Visit, via: Id? }
 
 // Every other link whose trail touches this entry, whether or not it gets to its end.
 pub fn Survey.visitors(self, tree: Tree, entry: Id) -> List<Visitor> {
+  claim if @is_of(tree) {
+    every link: Id { lists(result, link) == comes_by(tree, link, entry) }
+  }
+
+  claim if @is_of(tree) {
+    every visitor in result {
+      (visitor.visit == :ends) == (leads_to(tree, visitor.link) == entry)
+    }
+  }
+
   var found = List<Visitor>()
   for link, trail in @trails {
+    invariant if @is_of(tree) {
+      every id: Id {
+        lists(found, id) == (not _rest.has(id) and comes_by(tree, id, entry))
+      }
+    }
+
+    invariant if @is_of(tree) {
+      every visitor in found {
+        (visitor.visit == :ends) == (leads_to(tree, visitor.link) == entry)
+      }
+    }
+
     if link != entry and visit_by(tree, link, trail, entry) is some(visitor) { found.push(visitor) }
   }
 
   found.sorted_by(visitor => (Int(visitor.visit), tree.path(visitor.link)))
 }
 
+pub spec fn lists(visitors: [Visitor], link: Id) -> Bool {
+  any visitor in visitors { visitor.link == link }
+}
+
+// The link's trail comes to the entry, or its target is read from there.
+pub spec fn comes_by(tree: Tree, link: Id, entry: Id) -> Bool {
+  if link == entry or not tree.is_link(link) { return false }
+  if tree.entries[link].folder == entry and not tree.target(link).is_absolute() { return true }
+  any step in trail_of(tree, link) {
+    step.at == entry and (tree.is_link(entry) or step.action is not :stop(_))
+  }
+}
+
+// However an entry is moved, renamed or retargeted, no working link is harmed that doesn't come by.
+pub proof fn harms_only_visitors(tree: Tree, changed: Tree, entry: Id, link: Id) {
+  require every id in 0..tree.entries.size { id == entry or is_kept(tree, changed, id) }
+  require link != entry and leads_to(tree, link) is not none
+  require resolver.resolve_link(tree, link) returns _
+  claim comes_by(tree, link, entry) or leads_to(changed, link) == leads_to(tree, link)
+
+  if not comes_by(tree, link, entry) {
+    prove resolver.resolve_link(tree, link).is_of(tree, link)
+    prove linux_steps.gets_through(tree, trail_of(tree, link))
+    linux_steps.needs_only_its_steps(tree, changed, link)
+  }
+}
+
 fn visit_by(tree: Tree, link: Id, trail: Trail, entry: Id) -> Visitor? {
+  claim if trail.is_of(tree, link) and link != entry {
+    (result is not none) == comes_by(tree, link, entry)
+  }
+
+  claim if trail.is_of(tree, link) and result is some(visitor) {
+    visitor.link == link and (visitor.visit == :ends) == (leads_to(tree, link) == entry)
+  }
+
+  prove if trail.is_of(tree, link) and leads_to(tree, link) == entry {
+    trail.steps.size > 0 and touches(tree, trail.steps[trail.steps.size - 1], entry)
+  }
+
   if trail.steps.first_where(step => touches(tree, step, entry)) is some(first) {
     visit: Visit = if trail.outcome == :arrives(entry) { :ends } else { :passes }
     return Visitor { link, visit, via: first.open.get(1) }
