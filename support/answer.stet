@@ -47,7 +47,7 @@ fn answer(question: Question) -> Answer {
 fn make_all(start: Tree, requests: [Request]) -> History {
   var accepted = List<Request>(), past = history.replay(start, [])
   for request in requests {
-    _ = moves.read(past.tree, request.from, request.to) catch _ { continue }
+    _ = request.preview(past.tree) catch _ { continue }
     accepted.push(request)
     past = history.replay(start, accepted)
   }

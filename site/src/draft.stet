@@ -11,11 +11,16 @@ pub var from = ""
 pub var to = ""
 pub var leaves_link = false
 
-pub live source = find_source(workspace.tree, workspace.tidy(@from))
+// The one request that's both previewed and made.
+live request = Request {
+  from: workspace.tidy(@from),
+  to: workspace.tidy(@to),
+  leaves_link: @leaves_link,
+  with_repairs: true,
+}
 
-pub live attempt =
-  attempt_move(workspace.tree, workspace.tidy(@from), workspace.tidy(@to), @leaves_link)
-
+pub live source = find_source(workspace.tree, @request.from)
+pub live attempt = attempt_move(workspace.tree, @request)
 pub live effects = if @attempt is :ready(ready) { ready.effects() } else { [] }
 pub live fates = Map.of(@effects, effect => (effect.link, effect.fate))
 
@@ -30,13 +35,7 @@ pub fn start(old_path: Str, new_path: Str) {
 
 pub fn make(with_repairs: Bool) {
   if @attempt is not :ready(_) { return }
-  workspace.make(Request {
-    from: workspace.tidy(@from),
-    to: workspace.tidy(@to),
-    leaves_link: @leaves_link,
-    with_repairs,
-  })
-
+  workspace.make(Request { ..@request, with_repairs })
   clear()
   workspace.show(:history)
 }
@@ -48,8 +47,7 @@ fn find_source(tree: Tree, path: Str) -> Id? {
   moves.read_source(tree, path) catch _ { return none }
 }
 
-fn attempt_move(tree: Tree, old_path: Str, new_path: Str, with_link: Bool) -> Attempt {
-  if old_path.is_blank() or new_path.is_blank() { return :unfinished }
-  move = moves.read(tree, old_path, new_path) catch refusal { return :refused(refusal) }
-  :ready(Preview(tree, move, with_link))
+fn attempt_move(tree: Tree, asked: Request) -> Attempt {
+  if asked.from.is_blank() or asked.to.is_blank() { return :unfinished }
+  :ready(asked.preview(tree) catch refusal { return :refused(refusal) })
 }

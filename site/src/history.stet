@@ -2,7 +2,7 @@
 import json { Json }
 import ./file_tree { Id, Tree }
 import ./formats
-import ./moves
+import ./moves { Move, Refusal }
 import ./preview { Preview }
 import ./resolver
 import ./routes { Route }
@@ -11,21 +11,89 @@ import ./script
 pub data Request { from: Text, to: Text, leaves_link: Bool, with_repairs: Bool }
 pub Request is Json
 
+// What the page shows of a move that's being tried.
+pub fn Request.preview(self, tree: Tree) -> Preview fails Refusal {
+  Preview(tree, moves.read(tree, @from, @to), @leaves_link)
+}
+
 pub data Made { from: Text, to: Text, repaired: Int, left_astray: Int, commands: List<Text> }
 pub data History { tree: Tree, made: List<Made> }
 
 // It stops at a move that's refused, which only happens to work that another version saved.
 pub fn replay(start: Tree, requests: [Request]) -> History {
+  spec count = result.made.size
+  claim count <= requests.size and result.comes_of(start, requests[..count])
+  claim count == requests.size or make(result.tree, requests[count]) is none
+  claim count == requests.size or not (requests[count].preview(result.tree) returns _)
+
   var history = History { tree: start, made: [] }
-  for request in requests {
-    entry = saved_source(history.tree, request.from) else break
-    move = moves.of_entry(history.tree, entry, request.to) catch _ { break }
-    preview = Preview(history.tree, move, request.leaves_link)
-    history.made.push(record(preview, request.with_repairs))
-    history.tree = if request.with_repairs { preview.repaired } else { preview.moved }
+  for index, request in requests {
+    invariant history.made.size == index and history.comes_of(start, requests[..index])
+
+    (tree, made) = make(history.tree, request) else break
+    history.made.push(made)
+    history.tree = tree
   }
 
   history
+}
+
+// A request that's previewed after some moves, and then added to them, is never left out. It gives
+// the very tree that was previewed, and adds that preview's commands to the script.
+pub proof fn makes_what_was_previewed(start: Tree, requests: [Request]) {
+  require requests.size > 0
+  spec count = requests.size - 1
+  spec request = requests[count]
+  claim if replay(start, requests[..count]) returns past and past.made.size == count
+      and request.preview(past.tree) returns preview and replay(start, requests) returns now {
+    identical(now.tree, if request.with_repairs { preview.repaired } else { preview.moved })
+      and now.made == past.made + [record(preview, request.with_repairs)]
+  }
+
+  earlier = requests[..count]
+  if replay(start, earlier) returns past and past.made.size == count and replay(start, requests) returns now {
+    prove earlier[..count] == earlier and requests[..count + 1] == requests
+    if now.made.size < count {
+      starts_well(start, earlier, now.made.size + 1)
+      prove earlier[..now.made.size + 1][..now.made.size] == requests[..now.made.size]
+    }
+  }
+}
+
+pub spec fn History.comes_of(self, start: Tree, requests: [Request]) -> Bool {
+  make_all(start, requests) is some((tree, made)) and identical(@tree, tree) and @made == made
+}
+
+pub spec fn make_all(start: Tree, requests: [Request]) -> (Tree, [Made])? {
+  last = requests.last() else return (start, [])
+  (before, earlier) = try make_all(start, requests[..requests.size - 1])
+  (tree, made) = try make(before, last)
+  (tree, earlier + [made])
+}
+
+proof fn starts_well(start: Tree, requests: [Request], count: Int) {
+  require 0 <= count <= requests.size and make_all(start, requests) is not none
+  claim make_all(start, requests[..count]) is not none
+
+  if count < requests.size { starts_well(start, requests[..requests.size - 1], count) }
+}
+
+fn make(before: Tree, request: Request) -> (Tree, Made)? {
+  claim if request.preview(before) returns shown {
+    result is some((tree, made)) and made == record(shown, request.with_repairs)
+      and identical(tree, if request.with_repairs { shown.repaired } else { shown.moved })
+  }
+
+  preview = Preview(before, try saved_move(before, request), request.leaves_link)
+  made = record(preview, request.with_repairs)
+  (if request.with_repairs { preview.repaired } else { preview.moved }, made)
+}
+
+fn saved_move(tree: Tree, request: Request) -> Move? {
+  claim if result is some(move) { move.fits(tree) }
+  claim if moves.read(tree, request.from, request.to) returns move { result == move }
+
+  moves.of_entry(tree, try saved_source(tree, request.from), request.to) catch _ { return none }
 }
 
 // Saved work can have sources that a new move can't, such as `/bin/` for the folder that a link

@@ -1,5 +1,6 @@
 // Page tests of trying and making moves.
-import test_tabs { css, open_tab }
+import shlex { quote }
+import test_tabs { BrowserTab, css, open_tab }
 
 with test_tabs
 
@@ -176,4 +177,56 @@ test "a source is refused if it's a link with a slash after it, or ends in a dot
   expect tab.texts(selected) == ["vim"]
   tab.type("Move", "/bin/")
   expect tab.texts(selected) == []
+}
+
+fn open_listing(lines: [Str]) -> BrowserTab {
+  tab = open_tab("/")
+  tab.click("Paste a listing")
+  tab.paste("Listing", lines.join("\n"))
+  tab.click("Explore it")
+  tab.click("Try a move")
+  tab
+}
+
+test "a card names each repair that it needs, however deep, and no other" {
+  tab = open_listing([
+    "d/in -> ../lib",
+    "d/other -> ../lib",
+    "d/z",
+    "lib/z -> ../d/z",
+    "top -> d/in/z",
+    "way -> top",
+  ])
+  tab.type("Move", "/d")
+  tab.type("to", "/x/y")
+  expect tab.texts(css(".effect .needs")) == [
+    "It also needs the repair to /d/in and /lib/z.",
+    "It goes by way of the repair to /top and /d/in and /lib/z.",
+  ]
+}
+
+test "the move that's made is the one that was previewed, however it's spelled" {
+  set_time_limit(2m)
+  tab = open_listing(["d/run", "d/run*", "d/sub/", "to -> d", "one -> d/run", "two -> to/run*"])
+  for (from, to, source, place, targets) in [
+    ("  to/run*  ", " /to/sub ", "/d/run*", "/d/sub/run*", "to/sub/run*"),
+    ("/to/sub/../run", "to/sub/./new/", "/d/run", "/d/sub/new/run", "d/sub/new/run"),
+    ("/to//sub/", "/to/..", "/d/sub", "/sub", "sub/new/run sub/run*"),
+    ("/to", "/to/", "/to", "/d/to", "."),
+  ] {
+    tab.click("Try a move")
+    tab.type("Move", from)
+    tab.type("to", to)
+    expect tab.texts(css(".plan code")) == [source, place]
+    expect tab.texts(css(".effect ins")).join(" ") == targets
+    tab.click(css(".summary .primary"))
+    expect tab.texts(css(".made code")).last() == "{source} → {place}"
+
+    tab.click(css("button[aria-label^=Copy]"))
+    script = tab.copied() else ""
+    (_, some(repairs)) = script.cut_text("mv -T {quote(".{source}")} {quote(".{place}")}\n")
+      else panic("the script doesn't have the move")
+    written = repairs.lines().map(line => line.words().list()[3].replace("'", ""))
+    expect written.join(" ") == targets
+  }
 }
