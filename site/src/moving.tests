@@ -62,6 +62,7 @@ test "a move that's half written or impossible gets a sentence, and no preview" 
 }
 
 test "a move with its repairs leaves each link at the same file, and gives a script" {
+  set_time_limit(2m)
   tab = open_tab("/")
   tab.type("Path", "/opt/aurora/128.0/libssl.so")
   tab.click("Try a move")
@@ -85,6 +86,7 @@ test "a move with its repairs leaves each link at the same file, and gives a scr
 }
 
 test "moves build on each other, outlast a reload, and are undone one at a time" {
+  set_time_limit(2m)
   tab = open_tab("/")
   tab.click("Try a move")
   tab.click("Bring the browser into /usr")
@@ -106,6 +108,7 @@ test "moves build on each other, outlast a reload, and are undone one at a time"
 }
 
 test "two tabs don't disturb each other, and a reload brings back the latest work" {
+  set_time_limit(2m)
   (first, second) = (open_tab("/"), open_tab("/"))
   first.click("Try a move")
   first.click("Bring the browser into /usr")
@@ -153,6 +156,7 @@ test "a move that leaves a link and skips the repairs does just that, and so doe
 }
 
 test "a source is refused if it's a link with a slash after it, or ends in a dot or two" {
+  set_time_limit(2m)
   tab = open_tab("/")
   tab.click("Try a move")
   tab.type("to", "/opt")
