@@ -74,6 +74,8 @@ pub spec fn up_to_loop(tree: Tree, steps: [Step]) -> [Step] {
   steps[..index] + [Step { ..last, action: :stop(:name(tree.entries[last.at].name)) }]
 }
 
+pub spec fn has_loop(tree: Tree, steps: [Step]) -> Bool { steps.any(step => comes_round(tree, step)) }
+
 pub spec fn comes_round(tree: Tree, step: Step) -> Bool {
   tree.is_link(step.at) and step.open.has(step.at)
 }

@@ -1,7 +1,7 @@
 // Resolves a path piece by piece, and keeps each step so that the page can explain it.
 import ./file_tree { Id, Tree, root }
 import ./linux { look_up, max_links, read_link }
-import ./linux_steps { comes_round, of_link, of_path, of_piece, trail_of, up_to_loop }
+import ./linux_steps { has_loop, of_link, of_path, of_piece, trail_of, up_to_loop }
 import ./routes { Piece }
 
 part resolver_proofs
@@ -36,6 +36,7 @@ pub fn resolve(tree: Tree, pieces: [Piece]) -> Trail {
   claim if result.outcome is :loops(link) { linux.is_endless(tree, link) }
   claim (result.outcome is :too_many_links) == (result.links_met > max_links)
   claim result.steps == up_to_loop(tree, of_path(tree, root, pieces, max_links, []))
+  claim (result.outcome is :loops(_)) == has_loop(tree, of_path(tree, root, pieces, max_links, []))
   claim terminates
 
   var walker = Walker {}
@@ -49,6 +50,7 @@ pub fn resolve_link(tree: Tree, link: Id) -> Trail {
   claim result.outcome.destination() == linux.leads_to(tree, link)
   claim if result.outcome is :loops(looping) { linux.is_endless(tree, looping) }
   claim if linux.is_endless(tree, link) { result.outcome is :loops(_) | :too_many_links }
+  claim (result.outcome is :loops(_)) == has_loop(tree, of_link(tree, link, max_links, []))
   claim result.is_of(tree, link)
 
   var walker = Walker {}
@@ -57,7 +59,8 @@ pub fn resolve_link(tree: Tree, link: Id) -> Trail {
 }
 
 pub spec fn Trail.is_of(self, tree: Tree, link: Id) -> Bool {
-  tree.is_link(link) and @steps == trail_of(tree, link)
+  tree.is_link(link)
+    and @steps == trail_of(tree, link)
     and @outcome.destination() == linux.leads_to(tree, link)
     and (@outcome is :loops(_) or @steps == of_link(tree, link, max_links, []))
 }

@@ -41,8 +41,6 @@ spec fn adds(tree: Tree, before: [Step], after: [Step], outcome: Outcome, truth:
   after == before + up_to_loop(tree, truth) and (outcome is :loops(_)) == has_loop(tree, truth)
 }
 
-spec fn has_loop(tree: Tree, steps: [Step]) -> Bool { steps.any(step => comes_round(tree, step)) }
-
 proof fn cuts_joined(tree: Tree, first: [Step], second: [Step]) {
   claim has_loop(tree, first + second) == (has_loop(tree, first) or has_loop(tree, second))
   claim has_loop(tree, first) or up_to_loop(tree, first) == first
