@@ -109,11 +109,21 @@ pub fn Tree.holds(self, folder: Id, id: Id) -> Bool {
   require @has(folder) and @has(id)
   claim if result { id == folder or @is_folder(folder) }
 
-  prove if @lineages[id].starts_with(@lineages[folder]) and @lineages[folder].size < @lineages[id].size { @is_folder(folder) } by {
+  prove if @lineages[id].starts_with(@lineages[folder])
+      and @lineages[folder].size < @lineages[id].size {
+    @is_folder(folder)
+  } by {
     is_held_by_ancestor(self, id, @lineages[folder].size)
   }
 
   @lineages[id].starts_with(@lineages[folder])
+}
+
+// Both the code and the claims of a move ask `holds`, so it has a definition of its own.
+pub proof fn holds_goes_by_parents(tree: Tree, folder: Id, id: Id) {
+  require tree.has(folder) and tree.has(id)
+  claim tree.holds(folder, id)
+    == (id == folder or id != root and tree.holds(folder, tree.entries[id].folder))
 }
 
 // Whatever the entry holds goes with it, and no link's target is touched.
@@ -156,7 +166,8 @@ pub fn Tree.path_from(self, folder: Id, id: Id) -> Text {
 pub fn Tree.add_link_to(edit self, id: Id, folder: Id, name: Str) {
   require @has(id) and @is_folder(folder) and is_name(name) and @child(folder, name) is none
   spec link = old @entries.size
-  claim @entries.size == link + 1 and every other, entry in old @entries { @entries[other] == entry }
+  claim @entries.size == link + 1
+    and every other, entry in old @entries { @entries[other] == entry }
   claim @is_link(link) and @entries[link].folder == folder and @entries[link].name == name
   claim not @target(link).text.starts_with("/") and @goes_straight(folder, @target(link).text, id)
 
@@ -175,6 +186,7 @@ fn Tree.way_from(self, folder: Id, id: Id) -> (Int, List<Text>) {
   while shared < min(start.size, end.size) and start[shared] == end[shared] {
     invariant 0 <= shared <= min(start.size, end.size)
     invariant shared == 0 or start[shared - 1] == end[shared - 1]
+
     shared += 1
   }
 

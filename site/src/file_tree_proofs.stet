@@ -98,13 +98,15 @@ proof fn comes_from_root(tree: Tree, id: Id, words: [Text]) {
 spec fn is_way(tree: Tree, folder: Id, id: Id, shared: Int, words: [Text]) -> Bool {
   if not tree.is_folder(folder) { return false }
   levels = tree.lineages[folder].size - shared
-  0 <= levels <= words.size and every index in 0..levels { words[index] == ".." }
+  0 <= levels <= words.size
+    and every index in 0..levels { words[index] == ".." }
     and are_names_below(tree, id, shared, words[levels..])
     and ancestor(tree, folder, shared) == ancestor(tree, id, shared)
 }
 
 proof fn goes_up_and_down(tree: Tree, folder: Id, id: Id, shared: Int, words: [Text]) {
   require is_way(tree, folder, id, shared, words)
+
   spec depth = tree.lineages[folder].size
   spec levels = depth - shared
   spec path = if words.is_empty() { "." } else { words.join("/") }
