@@ -183,12 +183,7 @@ fn Tree.way_from(self, folder: Id, id: Id) -> (Int, List<Text>) {
 
   (start, end) = (@lineages[folder], @lineages[id])
   var shared = 0
-  while shared < min(start.size, end.size) and start[shared] == end[shared] {
-    invariant 0 <= shared <= min(start.size, end.size)
-    invariant shared == 0 or start[shared - 1] == end[shared - 1]
-
-    shared += 1
-  }
+  while shared < min(start.size, end.size) and start[shared] == end[shared] { shared += 1 }
 
   proof has_real_ancestors(self, id)
   (shared, start[shared..].map(_ => "..") + end[shared..].map(step => @entries[step].name))

@@ -16,7 +16,6 @@ proof fn is_held_by_ancestor(tree: Tree, id: Id, depth: Int) {
 
   decreases tree.lineages[id].size
 
-  prove tree.lineages[id] == tree.lineages[tree.entries[id].folder] + [id]
   if depth < tree.lineages[id].size - 1 {
     is_held_by_ancestor(tree, tree.entries[id].folder, depth)
   }
@@ -54,11 +53,10 @@ proof fn goes_down(tree: Tree, id: Id, depth: Int, words: [Text], allowance: Siz
   if words.size > 0 {
     is_held_by_ancestor(tree, id, depth)
     step = tree.lineages[id][depth]
-    prove words[0] == tree.entries[step].name and is_name(words[0])
     prove pieces_in(words) == [Piece.name(words[0])] + pieces_in(words[1..])
     prove tree.child(top, words[0]) == step
     goes_down(tree, id, depth + 1, words[1..], allowance)
-    if words.size > 1 { is_held_by_ancestor(tree, id, depth + 1) } else { prove step == id }
+    if words.size == 1 { prove step == id }
   }
 }
 
@@ -78,7 +76,6 @@ proof fn goes_up(tree: Tree, folder: Id, depth: Int, levels: Int, words: [Text],
     is_held_by_ancestor(tree, folder, depth - 1)
     prove pieces_in(words) == [Piece.up] + pieces_in(words[1..])
     goes_up(tree, folder, depth - 1, levels - 1, words[1..], allowance)
-    prove words[1..][levels - 1..] == words[levels..]
   }
 }
 
@@ -117,7 +114,7 @@ proof fn goes_up_and_down(tree: Tree, folder: Id, id: Id, shared: Int, words: [T
   }
 
   routes.reads_back(words)
-  prove pieces_of(".") == [Piece.here] by { parts_one(".", '/') }
+  prove pieces_of(".") == [Piece.here]
   prove every allowance: Size {
     look_up(tree, folder, pieces_in(words), allowance) == enter(tree, id, allowance)
   } by {

@@ -28,6 +28,7 @@ pub fn replay(start: Tree, requests: [Request]) -> History {
 
   var history = History { tree: start, made: [] }
   for index, request in requests {
+    // No request is skipped: the history is always that of all those before this one.
     invariant history.made.size == index and history.comes_of(start, requests[..index])
 
     (tree, made) = make(history.tree, request) else break
@@ -42,19 +43,24 @@ pub fn replay(start: Tree, requests: [Request]) -> History {
 // the very tree that was previewed, and adds that preview's commands to the script.
 pub proof fn makes_what_was_previewed(start: Tree, requests: [Request]) {
   require requests.size > 0
+
   spec count = requests.size - 1
   spec request = requests[count]
-  claim if replay(start, requests[..count]) returns past and past.made.size == count
-      and request.preview(past.tree) returns preview and replay(start, requests) returns now {
+  claim if replay(start, requests[..count]) returns past
+      and past.made.size == count
+      and request.preview(past.tree) returns preview
+      and replay(start, requests) returns now {
     identical(now.tree, if request.with_repairs { preview.repaired } else { preview.moved })
       and now.made == past.made + [record(preview, request.with_repairs)]
   }
 
   earlier = requests[..count]
-  if replay(start, earlier) returns past and past.made.size == count and replay(start, requests) returns now {
+  if replay(start, earlier) returns past
+      and past.made.size == count
+      and replay(start, requests) returns now {
     prove earlier[..count] == earlier and requests[..count + 1] == requests
     if now.made.size < count {
-      starts_well(start, earlier, now.made.size + 1)
+      makes_each_prefix(start, earlier, now.made.size + 1)
       prove earlier[..now.made.size + 1][..now.made.size] == requests[..now.made.size]
     }
   }
@@ -71,16 +77,19 @@ pub spec fn make_all(start: Tree, requests: [Request]) -> (Tree, [Made])? {
   (tree, earlier + [made])
 }
 
-proof fn starts_well(start: Tree, requests: [Request], count: Int) {
+proof fn makes_each_prefix(start: Tree, requests: [Request], count: Int) {
   require 0 <= count <= requests.size and make_all(start, requests) is not none
   claim make_all(start, requests[..count]) is not none
 
-  if count < requests.size { starts_well(start, requests[..requests.size - 1], count) }
+  if count < requests.size {
+    makes_each_prefix(start, requests[..requests.size - 1], count)
+  }
 }
 
 fn make(before: Tree, request: Request) -> (Tree, Made)? {
   claim if request.preview(before) returns shown {
-    result is some((tree, made)) and made == record(shown, request.with_repairs)
+    result is some((tree, made))
+      and made == record(shown, request.with_repairs)
       and identical(tree, if request.with_repairs { shown.repaired } else { shown.moved })
   }
 

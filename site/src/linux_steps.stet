@@ -9,7 +9,10 @@ pub spec fn of_path(tree: Tree, at: Id, pieces: [Piece], allowance: Int, open: [
   require tree.has(at) and 0 <= allowance <= max_links - open.size
   claim every step in result { is_real(tree, step) }
   claim pieces.is_empty() or starts_inside(result, open)
-  claim if not tree.is_link(at) and look_up(tree, at, pieces, allowance) is :found(_, _) { gets_through(tree, result) }
+  claim if not tree.is_link(at) and look_up(tree, at, pieces, allowance) is :found(_, _) {
+    gets_through(tree, result)
+  }
+
   decreases (allowance, pieces.size + 2)
 
   piece = pieces.first() else return []
@@ -38,7 +41,10 @@ pub spec fn of_link(tree: Tree, link: Id, allowance: Int, open: [Id]) -> [Step] 
   decreases (allowance, 0)
 
   entry = tree.entries[link]
-  if allowance == 0 { return [Step { action: :stop(:name(entry.name)), at: link, open }] }
+  if allowance == 0 {
+    return [Step { action: :stop(:name(entry.name)), at: link, open }]
+  }
+
   steps = [Step { action: :follow, at: link, open }]
     + of_path(tree, entry.folder, tree.target(link).pieces, allowance - 1, open + [link])
   :found(end, _) = read_link(tree, link, allowance) else return steps
@@ -64,7 +70,9 @@ pub spec fn starts_inside(steps: [Step], open: [Id]) -> Bool {
 }
 
 pub spec fn gets_through(tree: Tree, steps: [Step]) -> Bool {
-  every step in steps { step.action is not :stop(_) and (step.action is :follow) == tree.is_link(step.at) }
+  every step in steps {
+    step.action is not :stop(_) and (step.action is :follow) == tree.is_link(step.at)
+  }
 }
 
 // Linux goes round a loop until its allowance runs out. A trail stops where it first comes round.
@@ -74,7 +82,9 @@ pub spec fn up_to_loop(tree: Tree, steps: [Step]) -> [Step] {
   steps[..index] + [Step { ..last, action: :stop(:name(tree.entries[last.at].name)) }]
 }
 
-pub spec fn has_loop(tree: Tree, steps: [Step]) -> Bool { steps.any(step => comes_round(tree, step)) }
+pub spec fn has_loop(tree: Tree, steps: [Step]) -> Bool {
+  steps.any(step => comes_round(tree, step))
+}
 
 pub spec fn comes_round(tree: Tree, step: Step) -> Bool {
   tree.is_link(step.at) and step.open.has(step.at)
@@ -84,16 +94,13 @@ pub spec fn trail_of(tree: Tree, link: Id) -> [Step] {
   if tree.is_link(link) { up_to_loop(tree, of_link(tree, link, max_links, [])) } else { [] }
 }
 
-pub proof fn starts_at_link(tree: Tree, link: Id) {
+pub proof fn enters_its_target(tree: Tree, link: Id) {
   require tree.is_link(link)
+
   spec steps = trail_of(tree, link)
   claim every step in steps { is_real(tree, step) }
-  claim tree.target(link).pieces.is_empty() or steps.size > 1 and steps[1].open == [link] and steps[1].action is not :finish(_)
-
-  all = of_link(tree, link, max_links, [])
-  inner = of_path(tree, tree.entries[link].folder, tree.target(link).pieces, max_links - 1, [link])
-  prove not comes_round(tree, all[0])
-  prove inner.is_empty() or all.size > 1 and all[1] == inner[0]
+  claim tree.target(link).pieces.is_empty()
+    or steps.size > 1 and steps[1].open == [link] and steps[1].action is not :finish(_)
 }
 
 pub spec fn is_kept(tree: Tree, other: Tree, id: Id) -> Bool {
@@ -105,8 +112,11 @@ pub spec fn is_kept(tree: Tree, other: Tree, id: Id) -> Bool {
 pub proof fn needs_only_its_steps(tree: Tree, other: Tree, link: Id) {
   require leads_to(tree, link) is not none
   require every step in of_link(tree, link, max_links, []) { is_kept(tree, other, step.at) }
+
   spec entry = tree.entries[link]
+
   require tree.target(link).is_absolute() or is_kept(tree, other, entry.folder)
+
   claim leads_to(other, link) == leads_to(tree, link)
 
   link_is_unchanged(tree, other, link, max_links, [])
@@ -117,17 +127,23 @@ proof fn link_is_unchanged(tree: Tree, other: Tree, link: Id, allowance: Int, op
   require read_link(tree, link, allowance) is :found(_, _)
   require every step in of_link(tree, link, allowance, open) { is_kept(tree, other, step.at) }
   require tree.target(link).is_absolute() or is_kept(tree, other, tree.entries[link].folder)
-  claim other.is_link(link) and read_link(other, link, allowance) == read_link(tree, link, allowance)
+  claim other.is_link(link)
+    and read_link(other, link, allowance) == read_link(tree, link, allowance)
   claim read_link(tree, link, allowance) is :found(end, _) and is_kept(tree, other, end)
   decreases (allowance, 0)
 
   (folder, pieces) = (tree.entries[link].folder, tree.target(link).pieces)
-  steps = of_link(tree, link, allowance, open)
-  prove is_kept(tree, other, steps[0].at) and is_kept(tree, other, steps[steps.size - 1].at)
   path_is_unchanged(tree, other, folder, pieces, allowance - 1, open + [link])
 }
 
-proof fn path_is_unchanged(tree: Tree, other: Tree, at: Id, pieces: [Piece], allowance: Int, open: [Id]) {
+proof fn path_is_unchanged(
+  tree: Tree,
+  other: Tree,
+  at: Id,
+  pieces: [Piece],
+  allowance: Int,
+  open: [Id],
+) {
   require tree.has(at) and 0 <= allowance <= max_links - open.size
   require look_up(tree, at, pieces, allowance) is :found(_, _)
   require every step in of_path(tree, at, pieces, allowance, open) { is_kept(tree, other, step.at) }

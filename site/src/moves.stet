@@ -202,7 +202,6 @@ pub fn Move.apply(self, before: Tree, leaves_link: Bool) -> Tree {
   var tree = before, folder = @folder
   for depth, name in @new_folders {
     invariant tree.entries.size == before.entries.size + depth and folder == @holder(before, depth)
-    invariant every id, entry in before.entries { tree.entries[id] == entry }
     invariant every above in 0..depth {
       made = tree.entries[before.entries.size + above]
       made.kind is :folder
@@ -219,7 +218,6 @@ pub fn Move.apply(self, before: Tree, leaves_link: Bool) -> Tree {
   tree.rename(@entry, folder, @name)
   if leaves_link {
     was = before.entries[@entry]
-    prove before.child(was.folder, was.name) == @entry
     prove every id in 1..tree.entries.size {
       tree.entries[id].folder != was.folder or tree.entries[id].name != was.name
     } by {

@@ -21,15 +21,12 @@ pub fn repair(before: Tree, moved: Tree) -> Tree {
   // A link is repaired after those that it goes through, which often leaves nothing to do for it.
   var tree = moved
   for link in simplest_first(before) {
-    invariant is_repairing(before, moved, tree)
-
     if is_astray(before, tree, link) { tree.retarget(link, faithful_target(before, tree, link)) }
   }
 
   straighten(before, moved, edit tree)
   if drop_needless(before, moved, edit tree) {
     while drop_needless(before, moved, edit tree) {
-      invariant is_repairing(before, moved, tree)
       decreases repair_count(moved, tree)
     }
 
@@ -50,7 +47,6 @@ fn straighten(before: Tree, moved: Tree, edit tree: Tree) {
 
   spec var unsettled: [Id] = before.links()
   while before.links().first_where(link => is_astray(before, tree, link)) is some(link) {
-    invariant is_repairing(before, moved, tree)
     invariant every id in 0..before.entries.size {
       unsettled.has(id) or is_settled(before, moved, tree, id)
     }
@@ -80,11 +76,6 @@ fn drop_needless(before: Tree, moved: Tree, edit tree: Tree) -> Bool {
   var has_dropped = false
   for link in before.links() {
     invariant is_repairing(before, moved, tree)
-    invariant if has_dropped {
-      repair_count(moved, tree) < repair_count(moved, old tree)
-    } else {
-      identical(tree, old tree)
-    }
 
     if tree.target(link) == moved.target(link) { continue }
     spec with_repair = tree
@@ -185,7 +176,7 @@ fn stops(tree: Tree, link: Id) -> List<Id> {
   claim every stop in result { tree.has(stop) }
   claim tree.target(link).pieces.is_empty() or not result.is_empty()
 
-  proof linux_steps.starts_at_link(tree, link)
+  proof linux_steps.enters_its_target(tree, link)
   own_steps = resolver.resolve_link(tree, link).steps
     .filter(step => step.open.size == 1 and step.action is not :finish(_))
   var found = List<Id>()

@@ -51,7 +51,6 @@ pub proof fn straight_link_arrives(moved: Tree, tree: Tree, link: Id, goal: Id) 
   claim leads_to(tree, link) == goal
 
   (folder, pieces) = (tree.entries[link].folder, tree.target(link).pieces)
-  prove look_up(moved, folder, pieces, 0) == :found(goal, 0)
   ignores_targets(moved, tree, folder, pieces, goal, max_links - 1)
 }
 

@@ -80,7 +80,6 @@ pub fn locate(tree: Tree, pieces: [Piece]) -> Outcome {
       and look_up(tree, root, pieces, max_links) is :found(id, _) {
     tree.is_folder(id)
   } by {
-    prove pieces == pieces[..pieces.size - 1] + [pieces[pieces.size - 1]]
     goes_on(tree, root, pieces[..pieces.size - 1], pieces[pieces.size - 1], max_links)
   }
 
@@ -223,7 +222,6 @@ fn Walker.cross(edit self, tree: Tree, link: Id, open: [Id]) -> Outcome {
   )
   spec follow = [Step { action: :follow, at: link, open }]
   proof cuts_joined(tree, follow, inner)
-  proof cuts_joined(tree, follow + inner, whole[inner.size + 1..])
   @note(:follow, link, open)
   outcome = @walk(tree, tree.parent(link), tree.target(link).pieces, open + [link])
   if outcome is :arrives(id) { @note(:finish(link), id, open) }

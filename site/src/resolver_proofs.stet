@@ -63,7 +63,6 @@ proof fn goes_on(tree: Tree, at: Id, pieces: [Piece], last: Piece, allowance: In
   decreases pieces.size
 
   if pieces.size > 0 and look_up(tree, at, [pieces[0]], allowance) is :found(next, left) {
-    prove (pieces + [last])[1..] == pieces[1..] + [last]
     goes_on(tree, next, pieces[1..], last, left)
   }
 }

@@ -8,7 +8,9 @@ pub type Route { pub readonly text: Text, pub readonly pieces: List<Piece> }
 
 // How Linux splits a path.
 pub spec fn pieces_of(text: [u8]) -> [Piece] {
-  claim every piece in result { if piece is :name(name) { is_name(name) } }
+  claim every piece in result {
+    if piece is :name(name) { is_name(name) }
+  }
 
   start: [Piece] = if text.starts_with("/") { [:root] } else { [] }
   pieces = start + text.parts('/').flat_map(meaning)
@@ -36,7 +38,8 @@ pub fn Route.new(text: Str) -> Route {
   if text.starts_with("/") { pieces.push(:root) }
   spec start = pieces
   for part in text.split('/') {
-    invariant pieces + _rest.remaining().flat_map(meaning) == start + text.parts('/').flat_map(meaning)
+    invariant pieces + _rest.remaining().flat_map(meaning)
+      == start + text.parts('/').flat_map(meaning)
 
     if not part.is_empty() { pieces.push(read_piece(part)) }
   }
@@ -84,6 +87,7 @@ pub proof fn reads_back(words: [Text]) {
 
 proof fn splits_back(words: [Text]) {
   require every word in words { not word.is_empty() and not word.has('/') }
+
   spec text = words.join("/")
   claim text.parts('/').flat_map(meaning) == words.flat_map(word => meaning(word))
   claim text.is_empty() == words.is_empty()

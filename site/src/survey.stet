@@ -28,7 +28,6 @@ pub fn Survey.new(tree: Tree) -> Survey {
   var trails = Map<Id, Trail>()
   for index, link in links {
     invariant every id: Id { trails.has(id) == links[..index].has(id) }
-    invariant every id, trail in trails { trail.is_of(tree, id) }
 
     trails[link] = resolver.resolve_link(tree, link)
   }
@@ -118,7 +117,6 @@ pub proof fn harms_only_visitors(tree: Tree, changed: Tree, entry: Id, link: Id)
 
   if not comes_by(tree, link, entry) {
     prove resolver.resolve_link(tree, link).is_of(tree, link)
-    prove linux_steps.gets_through(tree, trail_of(tree, link))
     linux_steps.needs_only_its_steps(tree, changed, link)
   }
 }
@@ -130,10 +128,6 @@ fn visit_by(tree: Tree, link: Id, trail: Trail, entry: Id) -> Visitor? {
 
   claim if trail.is_of(tree, link) and result is some(visitor) {
     visitor.link == link and (visitor.visit == :ends) == (leads_to(tree, link) == entry)
-  }
-
-  prove if trail.is_of(tree, link) and leads_to(tree, link) == entry {
-    trail.steps.size > 0 and touches(tree, trail.steps[trail.steps.size - 1], entry)
   }
 
   if trail.steps.first_where(step => touches(tree, step, entry)) is some(first) {
