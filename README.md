@@ -16,18 +16,28 @@ To work on it:
 
 ## The rules
 
-`site/src/linux.stet` defines, in about forty lines, how Linux resolves a path. The proofs are against that definition, which shares only the tree and its simple lookups with the code.
+The proofs are against a definition of what Linux does. `pieces_of` in `routes.stet` splits a path, `linux.stet` says where it leads, and `linux_steps.stet` says by which steps. The definition shares only the tree and its simple lookups with the code. A target's pieces are proved to be those of its text, so all of this holds for the text that you copy.
 
-| Rule | How it's kept |
-|-|-|
-| A relative link is resolved from the folder that really holds it. | **Proved.** Every path and link ends where the definition says, or fails where it fails. |
-| A path that harmlessly crosses one link twice still resolves. | **Proved,** by the same claim, since the definition only counts links, up to Linux's 40. |
-| Loops are reported. | **Proved** that a link which is called a loop would never end, however many hops it was allowed, and that an endless link is always reported, as a loop or as having too many links. That a short loop gets the first of those names is tested. |
-| Every proposed repair reaches the same file as before the move. | **Checked on every call,** and proved of every preview that the page can hold: with the repairs made, each link that used to work reaches the very same entry, and the repairs change nothing but links' targets. That the search always finds such repairs is only tested. |
-| No harm goes unreported. | **Proved** that a preview lists a link as breaking, or as landing elsewhere, exactly when it does. |
-| A move loses nothing. | **Proved** that every entry survives, that no other entry changes, that no folder ends up inside itself, and that no two entries share a name in a folder. That the entry lands where you asked is tested. |
+| Rule | What's proved | Where the proof stops |
+|-|-|-|
+| A relative link is resolved from the folder that really holds it. | Every path and link ends where the definition says, or fails where it fails. | The reason that's given for a dead end is tested. |
+| A path that harmlessly crosses one link twice still resolves. | The same claim, since the definition only counts links, up to Linux's 40. | |
+| Loops are reported. | A trail is called a loop exactly when it meets a link that it's still following, before Linux would give up. That link would never end, however many hops it was allowed. An endless link is always reported, as a loop or as having too many links. | |
+| A trail explains each piece. | Its steps are just those of the definition, in order, up to where a loop first comes round. | Their sentences, and playing them back, are tested. |
+| An entry lists every link that passes through it. | The list has just the other links whose trails come to the entry or whose targets are read from it, and says "Ends here" of just those that do. Moving or retargeting the entry harms no other working link that's left off the list. | A looping link counts as far as its trail goes. Which of the other two labels a link gets, and the link that it comes by way of, are tested. |
+| A move does what you asked. | It takes the entry that the source names, and puts it where the destination says, in any new folders that this needs. Nothing else changes, but for a link that you asked to leave. Nothing is lost or replaced, and no folder ends up inside itself. A destination is refused only if no such move goes there, or if it's spelled just as the source is. | Which sources are refused, and the reason that's given for any refusal, are tested. |
+| A link left behind leads to what was moved. | It's there just when it's asked for, with a relative path straight to the entry. It ends at a moved file or folder, with the repairs or without. | If what was moved is a link, it leads on through that one, which may be broken. |
+| No harm goes unreported. | A preview lists a link as breaking, landing elsewhere or starting to work exactly when it does, and lists every link that's repaired. | Which other unharmed links are listed, and the order, are tested. |
+| Every proposed repair reaches the same file as before the move. | Repairs are found for every move that's accepted: the search ends, and can't panic, given memory and stack enough. With them, each link that used to work reaches the very same entry. They change nothing but links' targets, and each target stays relative or absolute. | That a new target still goes through the links that the old one named, and that no repair is needless, are tested. |
+| A link that was already broken is left alone. | Only a link that worked before the move ever gets a new target. | |
+| A card names the other repairs that it needs. | It names just the repaired links that its trail follows. If the link works with all the repairs, it reaches the same entry with only those and its own, whichever others are made. | |
+| The move that's made is the one that was previewed. | Added to the moves before it, it's never left out, gives the very tree that was previewed, and adds that preview's commands. | What those commands do is tested. |
 
-**Only tested:** reading listings, splitting a path into its pieces, which entry a source names, the steps that a trail shows, which links pass through an entry, the map, the script, saving and its notices, and all that's drawn. So is the definition's likeness to Linux. `test/real_links.py` makes 1,000 random trees of real links, lists them with `ls` (with `-F` and without), `find` and `tar`, compares what was read with the disk and each link's ending with the kernel's, checks which entry a source moves against a real rename, and then runs the page's scripts and compares inodes. The real `tree` and `dpkg` aren't run, so their formats are tested on lines that the tests write.
+**Only tested,** besides the last column: reading listings, the map, the script and the counts beside it, saving and its notices, moves that an earlier version saved, and all that's drawn. So is the wiring in `workspace` and `draft`, which hands the proved functions what you typed and the tree on the screen. So is the definition's likeness to Linux. No rule above rests on a check at run time.
+
+`test/real_links.py` makes 1,000 random trees of real links, and lists them with `ls` (with `-F` and without), `find` and `tar`. It compares what was read with the disk, each link's ending with the kernel's, and the entry that a source moves with a real rename. Then it asks for up to four moves in a row, with and without repairs and links left behind. After each, it runs the whole script on the tree as it was listed, and compares the disk with what was asked for and with what the page shows. The real `tree` and `dpkg` aren't run, so their formats are tested on lines that the tests write.
+
+A script is for running once. It stops where something is in the way, so one of a single move refuses to run again. One of several moves may repeat an earlier move before it stops.
 
 ## Marks in a listing
 
@@ -60,11 +70,11 @@ A listing of 27,000 lines took about a second to paste and another to open. A mo
 
 ## The code
 
-All of it is in `site/src`.
+All of it is in `site/src`. A file that ends in `_proofs` has the lemmas of the one that it's named for.
 
 | | Files |
 |-|-|
-| Resolving | `routes`, `file_tree`, `linux`, `resolver` |
+| Resolving | `routes`, `file_tree`, `linux`, `linux_steps`, `resolver` |
 | Listings | `formats`, `listing`, `examples` |
 | Moving | `moves`, `repairs`, `preview`, `history`, `script` |
 | Explaining | `survey`, `link_map`, `progress`, `completion`, `words` |
