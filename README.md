@@ -33,7 +33,9 @@ The proofs are against a definition of what Linux does. `pieces_of` in `routes.s
 | A card names the other repairs that it needs. | It names just the repaired links that its trail follows. If the link works with all the repairs, it reaches the same entry with only those and its own, whichever others are made. | |
 | The move that's made is the one that was previewed. | Added to the moves before it, it's never left out, gives the very tree that was previewed, and adds that preview's commands. | What those commands do is tested. |
 
-**Only tested,** besides the last column: reading listings, the map, the script and the counts beside it, saving and its notices, moves that an earlier version saved, and all that's drawn. So is the wiring in `workspace` and `draft`, which hands the proved functions what you typed and the tree on the screen. So is the definition's likeness to Linux. No rule above rests on a check at run time.
+**Only tested,** besides the last column: reading listings, the map, the script and the counts beside it, saving and its notices, moves that an earlier version saved, and all that's drawn. So is the wiring in `workspace` and `draft`, which hands the proved functions what you typed and the tree on the screen. So is the definition's likeness to Linux.
+
+**Checked at run time:** that each entry which a listing adds to the tree is in a folder, and has a name that a path can spell. The proofs start from such a tree.
 
 `test/real_links.py` makes 1,000 random trees of real links, and lists them with `ls` (with `-F` and without), `find` and `tar`. It compares what was read with the disk, each link's ending with the kernel's, and the entry that a source moves with a real rename. Then it asks for up to four moves in a row, with and without repairs and links left behind. After each, it runs the whole script on the tree as it was listed, and compares the disk with what was asked for and with what the page shows. The real `tree` and `dpkg` aren't run, so their formats are tested on lines that the tests write.
 

@@ -13,6 +13,12 @@ pub Request is Json
 
 // What the page shows of a move that's being tried.
 pub fn Request.preview(self, tree: Tree) -> Preview fails Refusal {
+  claim succeeds == (moves.read(tree, @from, @to) returns _)
+  claim if succeeds { result.move == moves.read(tree, @from, @to) }
+  claim if succeeds {
+    identical(result.before, tree) and result.leaves_link == @leaves_link
+  }
+
   Preview(tree, moves.read(tree, @from, @to), @leaves_link)
 }
 

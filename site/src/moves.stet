@@ -59,6 +59,9 @@ pub spec fn name_in(piece: Piece) -> [Text] {
 pub fn read(tree: Tree, from: Str, to: Str) -> Move fails Refusal {
   claim if succeeds { entry_at(tree, pieces_of(from)) == result.entry }
   claim if succeeds { result.fits(tree) and result.goes_to(tree, pieces_of(to)) }
+  claim if from != to and read_source(tree, from) returns source {
+    succeeds == (of_entry(tree, source, to) returns _)
+  }
 
   entry = read_source(tree, from)
   if from == to and entry != root { fail Refusal.already_there }
