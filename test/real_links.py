@@ -155,8 +155,12 @@ def run_script(script, top):
         words = shlex.split(line)
         for path in words[-2:] if words[0] == "mv" else words[-1:]:
             assert path.startswith(f".{top}/"), f"the script would reach outside the tree:\n{script}"
-    variables = {**os.environ, "ROOT": "/"}
-    return subprocess.run(["sh", "-c", script], env=variables, capture_output=True, text=True)
+    return run_in(top, script, ROOT="/")
+
+
+def run_in(folder, script, **variables):
+    variables = {"PATH": os.environ["PATH"], **variables}
+    return subprocess.run(["sh", "-c", script], cwd=folder, env=variables, capture_output=True, text=True)
 
 
 class RealTree:
@@ -282,8 +286,7 @@ def check_guards(scratch):
 
     def changes_the_disk(folder, **variables):
         before = read_disk(top)
-        command, variables = ["sh", "-c", answer["script"]], {"PATH": os.environ["PATH"], **variables}
-        run = subprocess.run(command, cwd=folder, env=variables, capture_output=True)
+        run = run_in(folder, answer["script"], **variables)
         assert (run.returncode == 0) == (read_disk(top) != before), run.stderr
         return run.returncode == 0
 
@@ -293,6 +296,38 @@ def check_guards(scratch):
         assert not changes_the_disk(scratch, ROOT=top)
         remove(f"{top}/place")
     assert changes_the_disk(scratch, ROOT=top) and ending(f"{top}/link") == f"{top}/place"
+
+
+def check_surprises(scratch):
+    """A script changes nothing if what it would touch isn't as it was listed."""
+    move = {"from": "/lib/file", "to": "/run/file", "leaves_link": False, "with_repairs": True}
+    [answer] = ask([{"listing": "lib/file\nlink -> lib/file", "moves": [move], "sources": []}])
+    as_listed = "mkdir -p outside top/lib; cd top; touch lib/file; ln -s lib/file link"
+    for surprise, complaint in [
+        ("rm link; echo precious > link", "./link isn't a link to lib/file"),
+        ("ln -sfT newer link", "./link isn't a link to lib/file"),
+        ("ln -s ../outside run", "./run is a link"),
+        ("mv lib ../outside; ln -s ../outside/lib lib", "./lib is a link"),
+        ("rm lib/file", "./lib/file is missing"),
+    ]:
+        folder = tempfile.mkdtemp(dir=scratch)
+        subprocess.run(["sh", "-ec", f"{as_listed}; {surprise}"], cwd=folder, check=True)
+        before = read_disk(folder)
+        run = run_in(folder, answer["script"], ROOT="top")
+        assert read_disk(folder) == before, f"the script went ahead after: {surprise}"
+        assert (run.returncode, run.stderr) == (1, complaint + "\n"), run.stderr
+
+
+def check_root(scratch):
+    """ROOT names the folder that it does for the kernel, whatever the shell's cd would make of it."""
+    move = {"from": "/file", "to": "/place", "leaves_link": False, "with_repairs": True}
+    [answer] = ask([{"listing": "file", "moves": [move], "sources": []}])
+    twins = "mkdir -p top other/top; touch top/file other/top/file; ln -s ../top other/link"
+    for variables in [{"ROOT": "top", "CDPATH": "other"}, {"ROOT": "other/link/../top"}]:
+        folder = tempfile.mkdtemp(dir=scratch)
+        subprocess.run(["sh", "-ec", twins], cwd=folder, check=True)
+        run_in(folder, answer["script"], **variables).check_returncode()
+        assert [os.listdir(f"{folder}/{top}") for top in ["top", "other/top"]] == [["place"], ["file"]], variables
 
 
 def broken_link(path):
@@ -318,6 +353,8 @@ def main(scratch):
             tree.check_move(move, answer)
 
     check_guards(scratch)
+    check_surprises(scratch)
+    check_root(scratch)
     print(", ".join(f"{count} {what}" for what, count in tally.items()))
     assert min(tally.values()) > TREES / 4, "some kind of case came up too seldom to show anything"
 
