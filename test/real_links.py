@@ -5,6 +5,7 @@ Each tree is listed by a real tool. The page has to find just what's on the disk
 link ends, and take a source for the entry that the kernel would move. Then it's asked for one move
 after another, with repairs or without. Each time, its script for all the moves so far is run on the
 tree as it was listed, and has to leave on the disk what was asked for, and what the page shows.
+The first move's script is also run on a tree that has changed since, where it has to do no harm.
 """
 import errno
 import json
@@ -37,6 +38,7 @@ CASES = [
     "links resolved",
     "moves refused",
     "scripts of several moves",
+    "scripts stopped",
     "links repaired",
     "links left astray",
     "links left behind",
@@ -150,11 +152,18 @@ def carried(path, source, place):
     return place + path[len(source):] if (path + "/").startswith(source + "/") else path
 
 
+def identities(top):
+    return {path: (os.lstat(path).st_ino, description(path)) for path in paths_in(top)}
+
+
+def operands(script):
+    commands = map(shlex.split, script.split("\n\n")[1].splitlines())
+    return [path for words in commands for path in (words[-2:] if words[0] == "mv" else words[-1:])]
+
+
 def run_script(script, top):
-    for line in script.split("\n\n")[1].splitlines():
-        words = shlex.split(line)
-        for path in words[-2:] if words[0] == "mv" else words[-1:]:
-            assert path.startswith(f".{top}/"), f"the script would reach outside the tree:\n{script}"
+    for path in operands(script):
+        assert path.startswith(f".{top}/"), f"the script would reach outside the tree:\n{script}"
     return run_in(top, script, ROOT="/")
 
 
@@ -228,6 +237,39 @@ class RealTree:
                 path = carried(path, source, place)
             assert os.lstat(path).st_ino == inode, f"{path} is another file after:\n{script}"
 
+    def disturb(self, script, outside):
+        """Changes the disk behind the listing's back, on the way to something that the script names."""
+        path = dice.choice(operands(script)).removeprefix(".")
+        while (above := os.path.dirname(path)) != self.top and (above not in self.listed or dice.random() < 0.3):
+            path = above
+        if self.listed.get(path) == "folder":
+            os.rename(path, outside)
+        else:
+            os.mkdir(outside)
+        if os.path.lexists(path):
+            os.unlink(path)
+        dice.choice([os.mknod, os.mkdir, lambda path: os.symlink(outside, path)])(path)
+
+    def check_disturbed(self, script):
+        """On any disk, a script of one move either changes nothing, or else keeps inside the tree
+        and replaces only links that are as they were listed."""
+        self.restore()
+        home = os.path.dirname(self.top)
+        self.disturb(script, outside := f"{home}/outside")
+        before = identities(home)
+        run = run_script(script, self.top)
+        after = identities(home)
+        if run.returncode:
+            assert after == before, f"a script stopped halfway: {run.stderr}\n{script}"
+            tally["scripts stopped"] += 1
+        for path in before.keys() | after.keys():
+            if path.startswith(outside):
+                assert before.get(path) == after.get(path), f"{path} is outside the tree:\n{script}"
+        for path, (inode, text) in before.items():
+            is_listed_link = text.startswith("link") and self.listed.get(path) == text
+            assert is_listed_link or (inode, text) in after.values(), f"{path} was lost:\n{script}"
+        shutil.rmtree(outside)
+
     def check_move(self, move, answer):
         source, place, script = move["from"], landing(move["from"], move["to"]), answer["script"]
         context = f"{self.listing}{move}\n{script}"
@@ -239,6 +281,8 @@ class RealTree:
         self.moves.append(move)
         self.renames.append((source, place))
         before = read_disk(self.top)
+        if len(self.moves) == 1:
+            self.check_disturbed(script)
         self.run_from_start(script)
         if len(self.moves) == 1:
             again = run_script(script, self.top)
