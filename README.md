@@ -39,7 +39,9 @@ The proofs are against a definition of what Linux does. `pieces_of` in `routes.s
 
 `test/real_links.py` makes 1,000 random trees of real links, and lists them with `ls` (with `-F` and without), `find` and `tar`. It compares what was read with the disk, each link's ending with the kernel's, and the entry that a source moves with a real rename. Then it asks for up to four moves in a row, with and without repairs and links left behind. After each, it runs the whole script on the tree as it was listed, and compares the disk with what was asked for and with what the page shows. The real `tree` and `dpkg` aren't run, so their formats are tested on lines that the tests write.
 
-A script is for running once. It stops where something is in the way, so one of a single move refuses to run again. One of several moves may repeat an earlier move before it stops.
+Before each move, a script checks what that move touches: the source is there, the destination is free, no folder on the way is a link, and each link to be moved or repaired has the target that the page showed. It stops if any of that is false, with the earlier moves made. It doesn't check the rest of the tree. The test also runs each first move's script on a tree that has changed since it was listed.
+
+A script is for running once. One of a single move refuses to run again. One of several can repeat a move that passes those checks again, as in a swap of two files that no link leads to.
 
 ## Marks in a listing
 

@@ -1,4 +1,4 @@
-// Trees for the tests, either written out or generated.
+// What the tests share, which is mostly trees, either written out or generated.
 import random
 import ./file_tree { Id, Kind, Tree, root }
 import ./listing
@@ -26,6 +26,12 @@ pub fn id_of(tree: Tree, path: Str) -> Id {
   }
 
   panic("the tree has no {path}")
+}
+
+// What a script does, after its opening lines.
+pub fn commands_in(script: Str) -> List<Text> {
+  (_, some(commands)) = script.cut_text("\n\n") else panic("this isn't a script: {script}")
+  commands.lines().map(line => "{line}")
 }
 
 // Three names are few enough that targets often collide, loop and cross each other.

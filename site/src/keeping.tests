@@ -2,6 +2,7 @@
 import json
 import random
 import test_tabs { BrowserTab, css, open_blank_tab, open_tab }
+import ./helpers { commands_in }
 import ./history { Request }
 import ./workspace { Work }
 
@@ -37,7 +38,8 @@ test "a listing that's too large to keep says so in each tab, until work is kept
 
   make_move(tab, "/f", "/g")
   tab.click(css("button[aria-label^=Copy]"))
-  expect (tab.copied() else "").lines()[6..] == ["mv -T ./f ./g", "ln -sfT -- g ./l"]
+  expect commands_in(tab.copied() else "")
+    == ["vacant ./g", "present ./f", "linked f ./l", "mv -T ./f ./g", "ln -sfT -- g ./l"]
   expect notices(tab) == [listing_notice]
 
   explore(tab, "a -> b")

@@ -1,6 +1,7 @@
 // Page tests of trying and making moves.
 import shlex { quote }
 import test_tabs { BrowserTab, css, open_tab }
+import ./helpers { commands_in }
 
 with test_tabs
 
@@ -70,8 +71,13 @@ test "a move with its repairs leaves each link at the same file, and gives a scr
   tab.double_click("Move with 4 repairs")
   expect tab.texts(css(".made li > *")) == ["/opt/aurora → /usr/lib/aurora", "4 repairs"]
   tab.click(css("button[aria-label^=Copy]"))
-  expect (tab.copied() else "").lines()[5..] == [
+  expect commands_in(tab.copied() else "") == [
     "vacant ./usr/lib/aurora",
+    "present ./opt/aurora",
+    "linked ../../opt/aurora/current/aurora-bin ./usr/bin/aurora",
+    "linked ../../../usr/share/hunspell ./opt/aurora/128.0/dictionaries",
+    "linked ../../openssl/libssl.so ./opt/aurora/128.0/libssl.so",
+    "linked /opt/aurora/current/icon.png ./usr/share/pixmaps/aurora.png",
     "mv -T ./opt/aurora ./usr/lib/aurora",
     "ln -sfT -- ../lib/aurora/current/aurora-bin ./usr/bin/aurora",
     "ln -sfT -- ../../../share/hunspell ./usr/lib/aurora/128.0/dictionaries",
@@ -152,7 +158,7 @@ test "a move that leaves a link and skips the repairs does just that, and so doe
   tab.click("Move without repairs")
   expect tab.is_visible("28 links") and tab.is_visible("2 links left astray")
   tab.click(css("button[aria-label^=Copy]"))
-  expect (tab.copied() else "").lines()[7..] == ["ln -sfT -- ../usr/lib/aurora ./opt/aurora"]
+  expect commands_in(tab.copied() else "")[3..] == ["ln -sfT -- ../usr/lib/aurora ./opt/aurora"]
 }
 
 test "a source is refused if it's a link with a slash after it, or ends in a dot or two" {
