@@ -240,3 +240,18 @@ test "the move that's made is the one that was previewed, however it's spelled" 
     expect written.join(" ") == targets
   }
 }
+
+test "a move isn't called safe if it changes where a link to something unlisted looks" {
+  tab = open_listing(["usr/lib/app/dict -> ../../share/hunspell", "usr/lib/app/sh -> /bin/sh"])
+  tab.type("Move", "/usr/lib/app")
+  tab.type("to", "/opt/app")
+  expect tab.texts(css(".alert.success")) == []
+  expect tab.texts(css(".tally dd")) == ["0", "0", "1", "0", "0"]
+  expect tab.texts(css(".effect .badge, .effect h4")) == ["May break", "/usr/lib/app/dict"]
+  expect tab.texts(css(".effect .stages p"))
+    == ["There's no “share” in /usr", "There's no “share” in /"]
+  expect tab.texts(css(".effect .repair strong")) == ["Check by hand"]
+
+  tab.type("to", "/usr/share/app")
+  expect tab.count(css(".alert.success")) == 1 and tab.count(css(".effect")) == 0
+}
