@@ -1,4 +1,4 @@
-import ./helpers { id_of, some_moves, tangled_tree, tree_of }
+import ./helpers { id_of, lines_of, some_moves, tangled_tree, tree_of }
 import ./routes { Route }
 
 fn preview_of(lines: [Str], from: Str, to: Str) -> Preview {
@@ -48,6 +48,36 @@ test "no link is repaired without being listed" (seed: u64, leaves_link: Bool) {
     if preview.link_left_behind() is some(link) {
       way = Route("{tree.path(tree.parent(move.entry))}/{preview.moved.target(link).text}")
       expect resolver.locate(preview.moved, way.pieces) == :arrives(move.entry)
+    }
+  }
+}
+
+// Whether a link's trail, once it has gone into this entry, stays there and meets no other link.
+fn ends_inside(tree: Tree, link: Id, entry: Id) -> Bool {
+  steps = resolve_link(tree, link).steps
+  start = steps.find_where(step => step.at == entry) else return false
+  steps[start..].all(step => tree.holds(entry, step.at) and step.action is not :follow)
+}
+
+test "harm to a link is reported even if the listing leaves out where it ends" (
+  seed: u64,
+  leaves_link: Bool,
+) {
+  disk = tangled_tree(seed)
+  for move in some_moves(disk, seed) {
+    moved = move.apply(disk, leaves_link)
+    harmed = disk.links()
+      .filter(link => destination(disk, link) is some(end) and destination(moved, link) != end)
+    for unlisted in 1..disk.entries.size {
+      if disk.holds(unlisted, move.entry) or disk.holds(unlisted, move.folder) { continue }
+      for link in harmed {
+        if disk.holds(unlisted, link) or not ends_inside(disk, link, unlisted) { continue }
+        lines = lines_of(disk).filter(line => not line.starts_with(disk.path(unlisted)))
+        listed = tree_of(lines.map(line => line[..]))
+        asked = moves.read(listed, disk.path(move.entry), moved.path(move.entry))
+        fate = Preview(listed, asked, leaves_link).fate(id_of(listed, disk.path(link)))
+        expect fate is not none and fate != :unharmed
+      }
     }
   }
 }
