@@ -27,7 +27,7 @@ The proofs are against a definition of what Linux does. `pieces_of` in `routes.s
 | An entry lists every link that passes through it. | The list has just the other links whose trails come to the entry or whose targets are read from it, and says "Ends here" of just those that do. Moving or retargeting the entry harms no other working link that's left off the list. | A looping link counts as far as its trail goes. Which of the other two labels a link gets, and the link that it comes by way of, are tested. |
 | A move does what you asked. | It takes the entry that the source names, and puts it where the destination says, in any new folders that this needs. Nothing else changes, but for a link that you asked to leave. Nothing is lost or replaced, and no folder ends up inside itself. A destination is refused only if no such move goes there, or if it's spelled just as the source is. | Which sources are refused, and the reason that's given for any refusal, are tested. |
 | A link left behind leads to what was moved. | It's there just when it's asked for, with a relative path straight to the entry. It ends at a moved file or folder, with the repairs or without. | If what was moved is a link, it leads on through that one, which may be broken. |
-| No harm goes unreported. | A preview lists a link as breaking, landing elsewhere or starting to work exactly when it does, and lists every link that's repaired. | Which other unharmed links are listed, and the order, are tested. |
+| No harm within the listing goes unreported. | A preview lists a link as breaking or landing elsewhere exactly when it does, and as starting to work exactly when the move or its repairs make it work. It lists every link that's repaired. | The listing is taken for the whole disk. Which links "may break", which other unharmed links are listed, and the order, are tested. |
 | Every proposed repair reaches the same file as before the move. | Repairs are found for every move that's accepted: the search ends, and can't panic, given memory and stack enough. With them, each link that used to work reaches the very same entry. They change nothing but links' targets, and each target stays relative or absolute. | That a new target still goes through the links that the old one named, and that no repair is needless, are tested. |
 | A link that was already broken is left alone. | Only a link that worked before the move ever gets a new target. | |
 | A card names the other repairs that it needs. | It names just the repaired links that its trail follows. If the link works with all the repairs, it reaches the same entry with only those and its own, whichever others are made. | |
@@ -66,6 +66,7 @@ Plain `tree` draws an empty folder just as it draws a file, so it's read as a fi
 - **"The same file"** is the same entry, wherever it now is, as with an inode.
 - **A move is read as `mv` reads it,** but it makes any missing folders, and never replaces a file or merges two folders. Like `mv`, it refuses a source that ends in `.` or `..`, or is a link with a slash after it.
 - **The top of the listing is `/`,** so a link to something that isn't listed is broken. Permissions and mounts are ignored, and each hard link counts as a file of its own.
+- **A link to something that isn't listed may work on the real disk,** as when it leads into another package. If a move changes where it looks, it's listed as "May break", and the move isn't called safe. It gets no repair. The page can't see where it would go after leaving the listing.
 - **More than 40 links in one path** count as broken, since Linux gives up there. That includes a loop which is too long to close within 40.
 - **The listing and its moves are kept in the browser.** It has room for about 5 MB, which is some 80,000 lines of `ls -lAR`. Each of its tabs works by itself, and a reload brings back the work that was saved last. Whenever that isn't the work on the screen, because there was no room or another tab has saved since, a notice at the top says that a reload will lose it. The work goes on, and each move, undo or new listing tries to save it again. The page can't know that a browser will be killed, which can lose the last minute's saves.
 - **Saved moves keep their meaning,** even with a source such as `/bin/` or `run*` that an earlier version allowed. If one can't be made any more, it's left out with those after it, and a notice says how many.

@@ -16,7 +16,7 @@
 
 .is-works, .fate-unharmed { --tone: var(--good); }
 .is-broken, .fate-breaks { --tone: var(--bad); }
-.is-loops, .fate-redirected { --tone: var(--odd); }
+.is-loops, .fate-redirected, .fate-may_break { --tone: var(--odd); }
 .fate-revived { --tone: var(--primary-text); }
 
 .kind-folder { flex: none; color: light-dark(#a9791c, #d8b064); }

@@ -53,6 +53,16 @@ pub view EffectCard(preview: Preview, effect: Effect) {
       }
     </div>
     <Repair preview={preview} link={effect.link}/>
+    if effect.fate == :may_break {
+      <p class="repair">
+        <strong>"Check by hand"</strong>
+        <span>
+          "Its target " <code>{preview.before.target(effect.link).text}</code>
+          " leads to something that isn't listed."
+          " If the real disk has that, this link may need a repair."
+        </span>
+      </p>
+    }
   </article>
 }
 

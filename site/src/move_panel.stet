@@ -93,6 +93,7 @@ view Summary(preview: Preview) {
     <dl class="tally">
       for fate in Fate.all {
         count = draft.effects.count(effect => effect.fate == fate)
+        if fate == :may_break and count == 0 { continue }
         <div class="fate-{fate.name}" class.zero={count == 0}>
           <dt>{fate.label}</dt><dd>{count.with_commas()}</dd>
         </div>

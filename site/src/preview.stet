@@ -3,12 +3,15 @@ import ./file_tree { Id, Tree }
 import ./linux { leads_to }
 import ./linux_steps { is_kept, trail_of }
 import ./moves { Move }
+import ./progress
 import ./repairs
 import ./resolver { Step, destination, resolve_link }
+import ./routes { Piece, Route }
 
 pub table Fate | label: Str        | tone: Literal {
   breaks       | "Breaks"          | "danger"
   redirected   | "Lands elsewhere" | "warning"
+  may_break    | "May break"       | "warning"
   revived      | "Starts working"  | "primary"
   unharmed     | "Unharmed"        | "success"
 }
@@ -82,6 +85,7 @@ fn Preview.fate(self, link: Id) -> Fate? {
   spec now = leads_to(@moved, link)
   claim (result == :breaks) == (was is not none and now is none)
   claim (result == :redirected) == (was is not none and now is not none and now != was)
+  claim if result == :may_break { was is none and now is none }
   claim if result == :unharmed or result is none { now == was }
   claim (result == :revived)
     == (was is none and (now is not none or leads_to(@repaired, link) is not none))
@@ -94,8 +98,25 @@ fn Preview.fate(self, link: Id) -> Fate? {
     (some(goal), some(end)) if goal != end => :redirected
     (some(_), some(_)) => if @is_involved(link) { :unharmed } else { none }
     (none, some(_)) => :revived
-    (none, none) => if destination(@repaired, link) is none { none } else { :revived }
+    (none, none) if destination(@repaired, link) is not none => :revived
+    (none, none) => if @seeks_elsewhere(link) { :may_break } else { none }
   }
+}
+
+// What a listing lacks may still be on the real disk, as when it's in another package. So a move
+// may harm a link that seems broken, if it changes where that link looks.
+fn Preview.seeks_elsewhere(self, link: Id) -> Bool {
+  was = @unlisted_goal(@before, link) else return false
+  @unlisted_goal(@moved, link) != was or @unlisted_goal(@repaired, link) != was
+}
+
+// The path that a link is after when it meets a name that isn't listed. Its folder is spelled as it
+// is after the move, so that the answers for different trees can be compared.
+fn Preview.unlisted_goal(self, tree: Tree, link: Id) -> List<Piece>? {
+  trail = resolve_link(tree, link)
+  :missing(folder, _) = trail.outcome else return none
+  waiting = progress.after(tree, [Piece.name(tree.name(link))], trail.steps).waiting
+  Route(@moved.path(folder)).pieces + waiting.map(item => item.piece)
 }
 
 fn Preview.is_involved(self, link: Id) -> Bool {

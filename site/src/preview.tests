@@ -1,5 +1,4 @@
 import ./helpers { id_of, lines_of, some_moves, tangled_tree, tree_of }
-import ./routes { Route }
 
 fn preview_of(lines: [Str], from: Str, to: Str) -> Preview {
   tree = tree_of(lines)
