@@ -62,6 +62,29 @@ test "tar -tv and find -ls are read, with their escapes" {
   expect entries(lines.join("\n")) == ["/café menu", "/gunzip", "/sh -> dash"]
 }
 
+const ls_link = "lrwxrwxrwx 1 root root 5 Jan  8 07:05"
+const find_link = "71 0 {ls_link}"
+const tar_link = "lrwxrwxrwx root/root 0 2027-01-08 07:05"
+
+test "an awkward name is read as its tool meant it" {
+  (start, text, entry) = each(
+    (ls_link, `l -> 'caf'$'\303\251'`, "/l -> café"),
+    (ls_link, `'a -> b' -> f`, "/a -> b -> f"),
+    (find_link, `./l -> a\tb\ `, "/l -> a\tb "),
+    (tar_link, `./l -> 'a\nb'`, "/l -> 'a\nb'"),
+    ("{tar_link}:01.5", "+a b -> f", "/+a b -> f"),
+  )
+  expect entries("{start} {text}") == [entry]
+}
+
+test "a name that isn't UTF-8 is reported, and not taken for another" {
+  line =
+    each("{find_link} " + `./l -> caf\351`, "{find_link} " + `./caf\351 -> f`, "l -> caf\u{fffd}")
+  reading = read(line)
+  expect lines_of(reading.tree) == []
+  expect reading.problems.map(problem => problem.message) == ["This has a name that isn't UTF-8."]
+}
+
 test "a stray line in a long listing is reported" {
   reading =
     read("-rw-r--r-- 1 a a 1 Jan 8 07:05 x\nls: cannot open directory 'y': Permission denied")
