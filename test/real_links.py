@@ -403,5 +403,6 @@ def main(scratch):
     assert min(tally.values()) > TREES / 4, "some kind of case came up too seldom to show anything"
 
 
-with tempfile.TemporaryDirectory() as folder:
-    main(os.path.realpath(folder))
+if __name__ == "__main__":
+    with tempfile.TemporaryDirectory() as folder:
+        main(os.path.realpath(folder))

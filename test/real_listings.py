@@ -1,0 +1,75 @@
+#!/usr/bin/env python3
+"""Lists random trees of awkward names with the real tools, and compares what's read with the disk."""
+import os
+import random
+import subprocess
+import tempfile
+
+from real_links import ask, read_disk
+
+TREES = 600
+PARTS = [*"aé→ \t\n\r\a\b\f\v\x1b\\'\"$#:+-", " -> ", "\\t", "\\040", os.fsdecode(b"\xe9")]
+
+# Each lister comes with the names that it can spell in only one way. README.md gives the others.
+LISTERS = {
+    'ls -lAR --quoting-style=shell-escape -- "$@"': lambda name: True,
+    'LC_ALL=C ls -lAR --quoting-style=shell-escape -- "$@"': lambda name: True,
+    'for name; do find "./$name" -ls; done': lambda name: not name.startswith("'"),
+    'tar --format=pax --no-unquote -cf - -- "$@" | tar --full-time -tvf -':
+        lambda name: name == name.strip(" ") and " -> " not in name,
+}
+dice = random.Random(1)
+
+
+def random_name(can_spell):
+    name = "".join(dice.choices(PARTS, k=dice.randint(1, 3)))
+    return name if can_spell(name) else random_name(can_spell)
+
+
+def grow_tree(top, can_spell):
+    folders = [top]
+    for _ in range(12):
+        path = os.path.join(dice.choice(folders), random_name(can_spell))
+        if os.path.lexists(path):
+            continue
+        kind = dice.choice(["folder", "file", "link"])
+        if kind == "folder":
+            os.mkdir(path)
+            folders.append(path)
+        elif kind == "file":
+            os.mknod(path)
+        else:
+            os.symlink(random_name(can_spell), path)
+
+
+def list_tree(top, lister, names):
+    variables = {"PATH": os.environ["PATH"], "LC_ALL": "C.UTF-8"}
+    return subprocess.check_output(["sh", "-c", lister, "sh", *names], cwd=top, env=variables).decode()
+
+
+def random_listing(top):
+    lister = dice.choice(list(LISTERS))
+    grow_tree(top, LISTERS[lister])
+    return list_tree(top, lister, ["."])
+
+
+def is_utf8(text):
+    return os.fsencode(text).decode(errors="replace") == text
+
+
+def check_reading(top, listing, answer):
+    """Every entry is read exactly, unless it isn't UTF-8. Then it's left out, and that's reported."""
+    on_disk = {path.removeprefix(top): text for path, text in read_disk(top)[0].items()}
+    readable = {path: text for path, text in on_disk.items() if is_utf8(path + text)}
+    misread = answer["entries"].items() ^ {"/": "folder", **readable}.items()
+    assert not misread, f"{misread}\n{listing}"
+    assert (answer["lines_left_out"] == 0) == (readable == on_disk), listing
+
+
+with tempfile.TemporaryDirectory() as scratch:
+    tops = [tempfile.mkdtemp(dir=scratch) for _ in range(TREES)]
+    listings = [random_listing(top) for top in tops]
+    answers = ask([{"listing": listing, "moves": [], "sources": []} for listing in listings])
+    for case in zip(tops, listings, answers, strict=True):
+        check_reading(*case)
+    print(sum(len(answer["entries"]) - 1 for answer in answers), "entries read")
