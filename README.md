@@ -37,7 +37,7 @@ The proofs are against a definition of what Linux does. `pieces_of` in `routes.s
 
 **Checked at run time:** that each entry which a listing adds to the tree is in a folder, and has a name that a path can spell. The proofs start from such a tree.
 
-`test/real_links.py` makes 1,000 random trees of real links, and lists them with `ls` (with `-F` and without), `find` and `tar`. It compares what was read with the disk, each link's ending with the kernel's, and the entry that a source moves with a real rename. Then it asks for up to four moves in a row, with and without repairs and links left behind. After each, it runs the whole script on the tree as it was listed, and compares the disk with what was asked for and with what the page shows. The real `tree` and `dpkg` aren't run, so their formats are tested on lines that the tests write.
+`test/real_links.py` makes 1,000 random trees of real links, and lists them with `ls` (with `-F` and without), `find` and `tar`. It compares what was read with the disk, each link's ending with the kernel's, and the entry that a source moves with a real rename. Then it asks for up to four moves in a row, with and without repairs and links left behind. After each, it runs the whole script on the tree as it was listed, and compares the disk with what was asked for and with what the page shows. `test/real_listings.py` compares what was read with the disk for 600 more trees, whose names are awkward. The real `tree` and `dpkg` aren't run, so their formats are tested on lines that the tests write.
 
 Before each move, a script checks what that move touches: the source is there, the destination is free, no folder on the way is a link, and each link to be moved or repaired has the target that the page showed. It stops if any of that is false, with the earlier moves made. It doesn't check the rest of the tree. The test also runs each first move's script on a tree that has changed since it was listed.
 
@@ -59,6 +59,15 @@ The rule has limits, and `ls -lAR` without `-F` avoids all but the last:
 - Without `-F`, an unquoted executable whose name really ends in `*` makes the whole listing pass for marked.
 
 Plain `tree` draws an empty folder just as it draws a file, so it's read as a file. The dialog says so of every unmarked `tree` listing, and `tree -F` avoids it.
+
+## Awkward names
+
+The quotes that `ls` uses in a terminal are read, and so are the backslashes of `find -ls` and `tar`. A line with a name that isn't UTF-8 is reported and left out. Some names look just like something else, and are misread with no warning. `ls -lAR --quoting-style=shell-escape` avoids all of these:
+
+- A space at either end of a name is dropped, and ` -> ` in a link's name is taken for its arrow, unless they're quoted or escaped.
+- In a plain listing, or one from `tree` or the dialog's `find` command, any name with `->` or `→` in it is taken for a link.
+- When `ls` writes to a file or a pipe, it doesn't quote. So a name that's really in quotes loses them, as such a target does from `find -ls`. One that really has `\\`, `\"`, `\ ` or an escape such as `\040` is read as `ls -b` would mean it.
+- The backslashes of `tree` are left as they are.
 
 ## What the brief left open
 

@@ -10,10 +10,16 @@ from real_links import ask, read_disk
 TREES = 600
 PARTS = [*"aé→ \t\n\r\a\b\f\v\x1b\\'\"$#:+-", " -> ", "\\t", "\\040", os.fsdecode(b"\xe9")]
 
+
+def ls_can_quote(name):
+    """ls drops a $ from a name that has an apostrophe, and an escape at each end. No shell reads that back."""
+    return "'" not in name or " " <= name[0] <= "~" or " " <= name[-1] <= "~"
+
+
 # Each lister comes with the names that it can spell in only one way. README.md gives the others.
 LISTERS = {
-    'ls -lAR --quoting-style=shell-escape -- "$@"': lambda name: True,
-    'LC_ALL=C ls -lAR --quoting-style=shell-escape -- "$@"': lambda name: True,
+    'ls -lAR --quoting-style=shell-escape -- "$@"': ls_can_quote,
+    'LC_ALL=C ls -lAR --quoting-style=shell-escape -- "$@"': ls_can_quote,
     'for name; do find "./$name" -ls; done': lambda name: not name.startswith("'"),
     'tar --format=pax --no-unquote -cf - -- "$@" | tar --full-time -tvf -':
         lambda name: name == name.strip(" ") and " -> " not in name,

@@ -1,4 +1,5 @@
 // Picks the path and the target out of each line of a listing, whichever tool wrote it.
+import ./quoting { read_quoted, unescape }
 
 // A `bare` path is a file, unless another line shows that it's a folder or a link.
 pub type Shape = folder | bare | link(target: Text)
@@ -132,7 +133,7 @@ fn read_long_listing(lines: [Str]) -> List<Line> {
 }
 
 // A line of a long listing. Its text is all that comes after the date.
-type Row { words_before_mode: Size, mode: Str, has_link_count: Bool, text: Str }
+type Row { words_before_mode: Size, mode: Str, is_from_tar: Bool, text: Str }
 
 fn long_line(line: Str) -> Row? {
   if line.trim().starts_with("#") { return none }
@@ -140,13 +141,15 @@ fn long_line(line: Str) -> Row? {
   mode_at = try words.find_where(is_mode)
   text = after_words(line, mode_at + try date_end(words[mode_at..]))
   if text.is_empty() { return none }
+
+  // `tar` has an owner or a 0 where the others count hard links.
   has_link_count = words[mode_at + 1].parse_digits(10) is some(count) and count > 0
-  Row { words_before_mode: mode_at, mode: words[mode_at], has_link_count, text }
+  Row { words_before_mode: mode_at, mode: words[mode_at], is_from_tar: not has_link_count, text }
 }
 
-// `tar` puts a slash after a folder too, but has an owner or a 0 where `ls` counts hard links.
+// `tar` puts a slash after a folder too.
 fn Row.shows_marking(self) -> Bool {
-  @has_link_count
+  not @is_from_tar
     and @text.size > 1
     and @fitting_mark() is "/" | "*"
     and @text.ends_with(@fitting_mark())
@@ -171,15 +174,34 @@ fn Row.fitting_mark(self) -> Str {
 fn Row.item(self, is_marked: Bool) -> Line {
   text = if is_marked { @text.trim_suffix(@fitting_mark()) } else { @text }
   match @mode[0] {
-    'd' => :item(unquote(text), :folder)
+    'd' => :item(@decode(text), :folder)
     'l' => {
-      (path, after_arrow) = text.cut_text(" -> ")
-      target = after_arrow else ""
-      :item(unquote(path), :link(unquote(if is_marked { without_mark(target) } else { target })))
+      (path, target) = @cut_at_arrow()
+      :item(@decode(path), :link(@decode(if is_marked { without_mark(target) } else { target })))
     }
-    'h' => :item(unquote(text.cut_text(" link to ").0), :bare)
-    else => :item(unquote(text), :bare)
+    'h' => :item(@decode(text.cut_text(" link to ").0), :bare)
+    else => :item(@decode(text), :bare)
   }
+}
+
+// An arrow inside quotes is part of the name.
+fn Row.cut_at_arrow(self) -> (Str, Str) {
+  if read_quoted(@text) is some((_, rest)) and rest.strip_prefix(" -> ") is some(target) {
+    return (@text.trim_suffix(rest), target)
+  }
+
+  (path, after_arrow) = @text.cut_text(" -> ")
+  (path, after_arrow else "")
+}
+
+// `tar` never quotes. Nor does `find`, but a row that looks like its may be from `ls -lis`.
+fn Row.decode(self, text: Str) -> Text {
+  if @is_from_tar { unescape(text) } else { unquote(text, has_letters: @is_from_find()) }
+}
+
+// `ls` quotes an awkward name in a terminal. Elsewhere it prints a name such as `dir\new` as it is.
+fn unquote(text: Str, has_letters: Bool = false) -> Text {
+  if read_quoted(text) is some((name, "")) { name } else { unescape(text, has_letters) }
 }
 
 fn is_mode(word: Str) -> Bool {
@@ -194,7 +216,7 @@ fn date_end(words: [Str]) -> Int? {
   for index, word in words {
     if index >= 6 and word.size == 4 and is_number(word) { return index + 1 }
     if word.cut(':') is (hour, some(rest)) and is_number(hour) {
-      has_zone = rest.has('.') and words.get(index + 1) is some(zone) and zone[0] is '+' | '-'
+      has_zone = rest.has('.') and words.get(index + 1) is some(zone) and is_zone(zone)
       return index + if has_zone { 2 } else { 1 }
     }
   }
@@ -202,34 +224,19 @@ fn date_end(words: [Str]) -> Int? {
   none
 }
 
+fn is_zone(word: Str) -> Bool { word.size == 5 and word[0] is '+' | '-' and is_number(word[1..]) }
+
 fn is_number(word: Str) -> Bool { word.parse_digits(10) is not none }
 
 fn after_words(line: Str, count: Int) -> Str {
-  var rest = line.trim()
-  for word in line.words().list()[..count] { rest = rest[word.size..].trim() }
-  rest
+  var rest = line.trim_start()
+  for word in line.words().list()[..count] { rest = rest[word.size..].trim_start() }
+  without_padding(rest)
 }
 
-// `ls` puts quotes round an awkward name, while `find` and `tar` use backslashes.
-fn unquote(text: Str) -> Text {
-  if text.size > 2 and text[0] is '\'' | '"' and text[text.size - 1] == text[0] {
-    return text[1..text.size - 1].replace(`'\''`, "'")
-  }
-
-  var bytes = List<u8>(), at = 0
-  while at < text.size {
-    (byte, size) = escape(text.bytes[at..]) else (text[at], 1)
-    bytes.push(byte)
-    at += size
-  }
-
-  bytes.utf8_lossy()
-}
-
-// Returns the byte that an escape stands for, and the escape's size.
-fn escape(bytes: [u8]) -> (u8, Int)? {
-  ['\\', next, ..] = bytes else return none
-  if next is ' ' | '\\' | '"' { return (next, 2) }
-  if bytes.size < 4 { return none }
-  (try u8.of(try bytes[1..4].parse_digits(8)), 4)
+// A terminal may pad a line with spaces, but one that `find` has escaped is part of the name.
+fn without_padding(text: Str) -> Str {
+  trimmed = text.trim_end()
+  is_escaped = trimmed.replace(`\\`, "").ends_with(`\`) and text.get(trimmed.size) == ' '
+  if is_escaped { text[..trimmed.size + 1] } else { trimmed }
 }

@@ -58,6 +58,10 @@ fn place(edit tree: Tree, item: Item) {
     fail Unusable { message: "Only a link's target can have “..” in it." }
   }
 
+  if item.names.any(is_garbled) or item.shape is :link(target) and is_garbled(target) {
+    fail Unusable { message: "This has a name that isn't UTF-8." }
+  }
+
   if item.shape is :link("") { fail Unusable { message: "This link has no target." } }
   name = item.names.last() else {
     if item.shape is :link(_) { fail Unusable { message: "The root can't be a link." } }
@@ -76,6 +80,9 @@ fn place(edit tree: Tree, item: Item) {
     fail Unusable { message: "{tree.path(id)} is already listed as something else." }
   }
 }
+
+// This character stands in for bytes that couldn't be read, whether here or before the paste.
+fn is_garbled(text: Str) -> Bool { text.contains("\u{fffd}") }
 
 fn make_folders(edit tree: Tree, names: [Text]) -> Id {
   var folder = root
