@@ -85,6 +85,27 @@ test "a name that isn't UTF-8 is reported, and not taken for another" {
   expect reading.problems.map(problem => problem.message) == ["This has a name that isn't UTF-8."]
 }
 
+test "a whole path that's added below ls -lR isn't put under its last heading" {
+  added = each("{ls_link} /bin -> usr", "{tar_link} bin -> usr", "{find_link} ./bin -> usr")
+  expect entries("/usr:\n{ls_link} l -> f\n{added}") == ["/bin -> usr", "/usr/", "/usr/l -> f"]
+}
+
+test "a heading names a folder, even if it's empty or looks like a comment or a total" {
+  name = each("#old", "total recall", "$ d")
+  expect entries("empty:\ntotal 0\n\n{name}:\ntotal 0\n# A comment:\n{ls_link} l -> f")
+    == ["/empty/", "/{name}/", "/{name}/l -> f"].sorted()
+}
+
+test "tar's hard link to a symbolic link is a symbolic link too" {
+  hard_link = "hrwxrwxrwx root/root 0 2027-01-08 07:05 ./d/m link to ./l"
+  expect entries("{tar_link} ./l -> f\n{hard_link}") == ["/d/", "/d/m -> f", "/l -> f"]
+}
+
+test "a branch in a name or a comment doesn't make a listing pass for tree's" {
+  expect entries("{ls_link} a |-- b -> f") == ["/a |-- b -> f"]
+  expect entries("f\n# └── gone") == ["/f"]
+}
+
 test "a stray line in a long listing is reported" {
   reading =
     read("-rw-r--r-- 1 a a 1 Jan 8 07:05 x\nls: cannot open directory 'y': Permission denied")
