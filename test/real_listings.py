@@ -8,7 +8,7 @@ import tempfile
 from real_links import ask, read_disk
 
 TREES = 600
-PARTS = [*"aé→ \t\n\r\a\b\f\v\x1b\\'\"$#:+-", " -> ", "\\t", "\\040", os.fsdecode(b"\xe9")]
+PARTS = [*"aé→ \t\n\r\a\b\f\v\x1b\\'\"$#:+-", " -> ", "|-- ", "total ", "\\t", "\\040", os.fsdecode(b"\xe9")]
 
 
 def ls_can_quote(name):
@@ -33,30 +33,40 @@ def random_name(can_spell):
 
 
 def grow_tree(top, can_spell):
-    folders = [top]
+    """Adds to a folder, and returns the new names in it."""
+    folders, others, old_names = [top], [], set(os.listdir(top))
     for _ in range(12):
         path = os.path.join(dice.choice(folders), random_name(can_spell))
-        if os.path.lexists(path):
+        if os.path.lexists(path) or not can_spell(os.path.relpath(path, top)):
             continue
-        kind = dice.choice(["folder", "file", "link"])
+        kind = dice.choice(["folder", "file", "link"] + ["hard link"] * bool(others))
         if kind == "folder":
             os.mkdir(path)
-            folders.append(path)
         elif kind == "file":
             os.mknod(path)
-        else:
+        elif kind == "link":
             os.symlink(random_name(can_spell), path)
+        else:
+            os.link(dice.choice(others), path, follow_symlinks=False)
+        (folders if kind == "folder" else others).append(path)
+    return sorted(set(os.listdir(top)) - old_names)
 
 
 def list_tree(top, lister, names):
     variables = {"PATH": os.environ["PATH"], "LC_ALL": "C.UTF-8"}
-    return subprocess.check_output(["sh", "-c", lister, "sh", *names], cwd=top, env=variables).decode()
+    output = subprocess.check_output(["sh", "-c", lister, "sh", *names], cwd=top, env=variables).decode()
+
+    # Only a prompt can show that a bare name from ls isn't under the heading above it.
+    return (f"$ {lister}\n" if "ls -lAR" in lister else "") + output
 
 
 def random_listing(top):
-    lister = dice.choice(list(LISTERS))
-    grow_tree(top, LISTERS[lister])
-    return list_tree(top, lister, ["."])
+    """A tree is listed whole, or else in parts that are pasted together, each by its own tool."""
+    listers, listing = dice.choices(list(LISTERS), k=dice.randint(1, 3)), ""
+    for lister in listers:
+        names = grow_tree(top, LISTERS[lister])
+        listing += list_tree(top, lister, ["."] if len(listers) == 1 else names)
+    return listing
 
 
 def is_utf8(text):
