@@ -22,12 +22,14 @@ pub fn is_unmarked_tree(lines: [Str]) -> Bool {
 // A comment is passed over, and so is a shell's prompt that was copied with the listing.
 fn plain_line(line: Str) -> Line {
   text = line.trim()
-  if text.is_empty() or text.starts_with("#") or text.starts_with("$ ") {
+  if text.is_empty() or text.starts_with("#") or is_prompt(text) {
     :filler
   } else {
     item(text)
   }
 }
+
+fn is_prompt(text: Str) -> Bool { text.starts_with("$ ") }
 
 // People who write a listing by hand don't always draw the arrow as the tools do.
 const arrows: List<Text> = [" -> ", "->", "→"]
@@ -94,12 +96,16 @@ const branch_marks: List<Text> = ["├── ", "└── ", "|-- ", "`-- "]
 // Returns the depth of a line that `tree` drew, and what comes after the drawing.
 fn branch(line: Str) -> (Int, Str)? {
   for mark in branch_marks {
-    if line.cut_text(mark) is (indent, some(text)) {
+    if line.cut_text(mark) is (indent, some(text)) and is_indent(indent) {
       return (indent.char_count() / 4 + 1, text.trim())
     }
   }
 
   none
+}
+
+fn is_indent(text: Str) -> Bool {
+  text.char_list().all(c => c is '│' | '|' | ' ' | '\t' | '\u{a0}')
 }
 
 // `tree` ends with a line such as "3 directories, 5 files".
@@ -114,23 +120,33 @@ fn read_long_listing(lines: [Str]) -> List<Line> {
   is_marked = rows.any(row => row is some(it) and it.shows_marking())
     and not rows.any(row => row is some(it) and it.is_from_find())
 
-  var read = List<Line>(), folder = ""
+  var read = List<Line>(), folder = "", archived = Map<Text, Shape>()
   for index, line in lines {
     text = line.trim()
-    if rows[index] is some(row) and row.item(is_marked) is :item(path, shape) {
-      read.push(if path == ".." { :filler } else { :item("{folder}/{path}", shape) })
-    } else if plain_line(text) is :filler or text.starts_with("total ") {
-      read.push(:filler)
-    } else if text.strip_suffix(":") is some(heading) {
-      folder = unquote(heading)
-      read.push(:filler)
+    if rows[index] is some(row) and row.item(is_marked, archived) is :item(path, shape) {
+      if row.is_from_tar { archived[path] = shape }
+      is_whole = row.is_from_tar or path.has('/')
+      whole_path = if is_whole { path } else { "{folder}/{path}" }
+      read.push(if path == ".." { :filler } else { :item(whole_path, shape) })
+    } else if heading(text, lines.get(index + 1) else "") is some(path) {
+      folder = path
+      read.push(:item(folder, :folder))
     } else {
-      read.push(:unreadable)
+      if is_prompt(text) { folder = "" }
+      read.push(if plain_line(text) is :filler or is_total(text) { :filler } else { :unreadable })
     }
   }
 
   read
 }
+
+// A heading can look like a comment, but `ls` follows it with a total.
+fn heading(text: Str, next_line: Str) -> Text? {
+  if plain_line(text) is :filler and not is_total(next_line.trim()) { return none }
+  unquote(try text.strip_suffix(":"))
+}
+
+fn is_total(text: Str) -> Bool { text.starts_with("total ") }
 
 // A line of a long listing. Its text is all that comes after the date.
 type Row { words_before_mode: Size, mode: Str, is_from_tar: Bool, text: Str }
@@ -171,7 +187,7 @@ fn Row.fitting_mark(self) -> Str {
 }
 
 // A mark stands outside any quotes, so it comes off first.
-fn Row.item(self, is_marked: Bool) -> Line {
+fn Row.item(self, is_marked: Bool, archived: Map<Text, Shape>) -> Line {
   text = if is_marked { @text.trim_suffix(@fitting_mark()) } else { @text }
   match @mode[0] {
     'd' => :item(@decode(text), :folder)
@@ -179,7 +195,11 @@ fn Row.item(self, is_marked: Bool) -> Line {
       (path, target) = @cut_at_arrow()
       :item(@decode(path), :link(@decode(if is_marked { without_mark(target) } else { target })))
     }
-    'h' => :item(@decode(text.cut_text(" link to ").0), :bare)
+    'h' => {
+      // A hard link is whatever its original is, which may be a symbolic link.
+      (path, original) = text.cut_text(" link to ")
+      :item(@decode(path), archived.get(@decode(original else "")) else :bare)
+    }
     else => :item(@decode(text), :bare)
   }
 }

@@ -115,6 +115,7 @@ test "a stray line in a long listing is reported" {
 test "the output of tree is read" {
   lines = ["/opt", "├── app", "│   └── run -> ../tool", "└── tool", "", "2 directories, 2 files"]
   expect entries(lines.join("\n")) == ["/opt/", "/opt/app/", "/opt/app/run -> ../tool", "/opt/tool"]
+  expect entries("├── a\n│\u{a0}\u{a0} └── b\n└── c") == ["/a/", "/a/b", "/c"]
   expect entries("|-- a\n|   `-- b\n`-- c") == ["/a/", "/a/b", "/c"]
 }
 
