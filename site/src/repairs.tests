@@ -31,6 +31,11 @@ test "a repair still goes through the links that the old target named" {
   expect repairs_for(lines, "/app/2.4/bin", "/") == ["/run -> /bin/run"]
 }
 
+test "a repair still goes through a link that the old target went up from" {
+  lines = ["2.4/bin/", "2.4/lib/z", "tools -> 2.4/bin", "z -> tools/../lib/z"]
+  expect repairs_for(lines, "/z", "/usr/") == ["/usr/z -> ../tools/../lib/z"]
+}
+
 test "a link that was already broken isn't touched" {
   expect repairs_for(["a/gone -> ../nothing", "a/loop -> loop"], "/a", "/x/y") == []
 }
