@@ -1,3 +1,5 @@
+import random
+import ./file_tree { root }
 import ./helpers { lines_of, some_moves, tangled_tree, tree_of }
 import ./moves
 
@@ -75,6 +77,46 @@ test "no link gets a repair that it could do without" (seed: u64, leaves_link: B
       var without = copy repaired
       without.retarget(link, moved.target(link))
       expect is_astray(before, without, link) == (repaired.target(link) != moved.target(link))
+    }
+  }
+}
+
+// A tangled tree has few targets that go on from a link and arrive, so this adds some.
+fn tree_with_detours(seed: u64) -> Tree {
+  var tree = tangled_tree(seed), dice = random.new(seed)
+  for link in tree.links() {
+    if destination(tree, link) is some(end) and tree.is_folder(end) {
+      onward = tree.path_from(end, dice.below(tree.entries.size))
+      _ = tree.add(root, "detour{link}", :link(Route(".{tree.path(link)}/{onward}")))
+    }
+  }
+
+  tree
+}
+
+// Where each beginning of a link's target gets to, without following a link at its very end.
+fn named_entries(tree: Tree, link: Id) -> List<Id> {
+  (start, pieces) = (Route(tree.path(tree.parent(link))).pieces, tree.target(link).pieces)
+  List
+    .filled_by(pieces.size, last => resolver.locate(tree, start + pieces[..last + 1]))
+    .map(outcome => outcome.destination() else panic("the link works"))
+}
+
+test "a repair names the same links, unless the move parts what the old target named" (
+  seed: u64,
+  leaves_link: Bool,
+) {
+  before = tree_with_detours(seed)
+  for move in some_moves(before, seed) {
+    repaired = repair(before, move.apply(before, leaves_link))
+    for link in before.links() {
+      if repaired.target(link) == before.target(link) { continue }
+      named = named_entries(before, link)
+      links = named.filter(id => before.is_link(id))
+      way = links + links.filter_map(id => destination(before, id)) + named[named.size - 1..]
+      moving = way.count(id => before.holds(move.entry, id))
+      if 0 < moving < way.size { continue }
+      expect named_entries(repaired, link).filter(id => repaired.is_link(id)) == links
     }
   }
 }
