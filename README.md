@@ -71,7 +71,7 @@ The quotes that `ls` uses in a terminal are read, and so are the backslashes of 
 
 ## What the brief left open
 
-- **Repairs are a set.** A new target keeps going through the links that the old one named, such as `current -> 128.0`, and stays relative or absolute as it was. So one repair can need another, and its card then says which. A link that's brought back by another's repair is left alone, and so is one that was already broken.
+- **Repairs are a set.** A new target keeps going through the links that the old one named, such as `current -> 128.0`, unless the move parts where one leads from what came after it, or they no longer get it there. It stays relative or absolute as it was. So one repair can need another, and its card then says which. A link that's brought back by another's repair is left alone, and so is one that was already broken.
 - **"The same file"** is the same entry, wherever it now is, as with an inode.
 - **A move is read as `mv` reads it,** but it makes any missing folders, and never replaces a file or merges two folders. Like `mv`, it refuses a source that ends in `.` or `..`, or is a link with a slash after it.
 - **The top of the listing is `/`,** so a link to something that isn't listed is broken. Permissions and mounts are ignored, and each hard link counts as an entry of its own.

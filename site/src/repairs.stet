@@ -158,7 +158,7 @@ fn faithful_target(before: Tree, tree: Tree, link: Id) -> Route {
     }
 
     if reached == stop { continue }
-    if reached is some(folder) and tree.holds(folder, stop) {
+    if reached is some(folder) and goes_on_from(before, tree, folder, stop) {
       text.add("/{tree.path_from(folder, stop)}")
     } else {
       text = spell_like(before, tree, link, stop)
@@ -168,6 +168,14 @@ fn faithful_target(before: Tree, tree: Tree, link: Id) -> Route {
   }
 
   Route(text)
+}
+
+// A new target climbs out of the folder that a link leads to only as the old one did.
+fn goes_on_from(before: Tree, tree: Tree, folder: Id, stop: Id) -> Bool {
+  tree.holds(folder, stop)
+    or before.is_folder(folder)
+      and tree.is_folder(folder)
+      and tree.path_from(folder, stop) == before.path_from(folder, stop)
 }
 
 // The links that a link's target names on its way, and then whatever it names at its end.
