@@ -14,6 +14,14 @@ To work on it:
     stet test --thorough --scripts   # needs Chromium, Python and GNU's tools
     stet release                     # writes the site to site/dist
 
+## Questions for the owner
+
+- **Should a link to something unlisted get a repair?** It only gets the warning "May break". A repair could keep it looking in the same place, but couldn't be shown to reach a file.
+- **Should a target that climbs above the top of the listing be flagged?** The top is `/`, which is its own parent. So in a listing made from inside `/opt/app`, `../lib` is taken for that folder's own `lib`, and the page's answers about that link are wrong for the real disk.
+- **Should a script leave a file in the tree, to show that it has run?** It leaves none, so a script that swaps two files swaps them back if it's run again, unless it also repairs a link.
+- **Should work outlast a killed browser?** A move that was made two seconds before Chromium was killed was lost, with no notice. Stet's `:unsent` storage would bring it back, but only after the page has opened on the older work, and what's saved today would have to move there.
+- **Should the dialog suggest `ls -lAR --quoting-style=shell-escape`?** It suggests a `find` command, whose listing is shorter, and so likelier to be kept. But that has the limits under "Awkward names".
+
 ## The rules
 
 The proofs are against a definition of what Linux does. `pieces_of` in `routes.stet` splits a path, `linux.stet` says where it leads, and `linux_steps.stet` says by which steps. The definition shares only the tree and its simple lookups with the code. A target's pieces are proved to be those of its text, so all of this holds for the text that you copy.
@@ -67,7 +75,7 @@ The quotes that `ls` uses in a terminal are read, and so are the backslashes of 
 - A space at either end of a name is dropped, and ` -> ` in a link's name is taken for its arrow, unless they're quoted or escaped.
 - In a plain listing, or one from `tree` or the dialog's `find` command, any name with `->` or `→` in it is taken for a link.
 - When `ls` writes to a file or a pipe, it doesn't quote. So a name that's really in quotes loses them, as such a target does from `find -ls`. One that really has `\\`, `\"`, `\ ` or an escape such as `\040` is read as `ls -b` would mean it.
-- The backslashes of `tree` are left as they are.
+- The backslashes of `tree` are left as they are, and its `[error opening dir]` passes for part of a name. `tree -f` gets its folders doubled. In a plain listing, an error from `find` passes for a path.
 
 ## What the brief left open
 
@@ -90,7 +98,7 @@ All of it is in `site/src`. A file that ends in `_proofs` has the lemmas of the 
 | | Files |
 |-|-|
 | Resolving | `routes`, `file_tree`, `linux`, `linux_steps`, `resolver` |
-| Listings | `formats`, `listing`, `examples` |
+| Listings | `formats`, `quoting`, `listing`, `examples` |
 | Moving | `moves`, `repairs`, `preview`, `history`, `script` |
 | Explaining | `survey`, `link_map`, `progress`, `completion`, `words` |
 | State | `workspace`, `draft` |
