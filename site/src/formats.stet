@@ -22,11 +22,7 @@ pub fn is_unmarked_tree(lines: [Str]) -> Bool {
 // A comment is passed over, and so is a shell's prompt that was copied with the listing.
 fn plain_line(line: Str) -> Line {
   text = line.trim()
-  if text.is_empty() or text.starts_with("#") or is_prompt(text) {
-    :filler
-  } else {
-    item(text)
-  }
+  if text.is_empty() or text.starts_with("#") or is_prompt(text) { :filler } else { item(text) }
 }
 
 fn is_prompt(text: Str) -> Bool { text.starts_with("$ ") }
@@ -244,7 +240,9 @@ fn date_end(words: [Str]) -> Int? {
   none
 }
 
-fn is_zone(word: Str) -> Bool { word.size == 5 and word[0] is '+' | '-' and is_number(word[1..]) }
+fn is_zone(word: Str) -> Bool {
+  word.size == 5 and word[0] is '+' | '-' and is_number(word[1..])
+}
 
 fn is_number(word: Str) -> Bool { word.parse_digits(10) is not none }
 
