@@ -16,11 +16,7 @@ To work on it:
 
 ## Questions for the owner
 
-- **Should a link to something unlisted get a repair?** It only gets the warning "May break". A repair could keep it looking in the same place, but couldn't be shown to reach a file.
 - **Should a target that climbs above the top of the listing be flagged?** The top is `/`, which is its own parent. So in a listing made from inside `/opt/app`, `../lib` is taken for that folder's own `lib`, and the page's answers about that link are wrong for the real disk.
-- **Should a script leave a file in the tree, to show that it has run?** It leaves none, so a script that swaps two files swaps them back if it's run again, unless it also repairs a link.
-- **Should work outlast a killed browser?** A move that was made two seconds before Chromium was killed was lost, with no notice. Stet's `:unsent` storage would bring it back, but only after the page has opened on the older work, and what's saved today would have to move there.
-- **Should the dialog suggest `ls -lAR --quoting-style=shell-escape`?** It suggests a `find` command, whose listing is shorter, and so likelier to be kept. But that has the limits under "Awkward names".
 
 ## The rules
 
@@ -49,7 +45,7 @@ The proofs are against a definition of what Linux does. `pieces_of` in `routes.s
 
 Before each move, a script checks what that move touches: the source is there, the destination is free, no folder on the way is a link, and each link to be moved or repaired has the target that the page showed. It stops if any of that is false, with the earlier moves made. It doesn't check the rest of the tree. The test also runs each first move's script on a tree that has changed since it was listed.
 
-A script is for running once. One of a single move refuses to run again. One of several can repeat a move that passes those checks again, as in a swap of two files that no link leads to.
+A script is for running once. One of a single move refuses to run again. One of several can repeat a move that passes those checks again, as in a swap of two files that no link leads to. It leaves no file to show that it has run, since that could end up in a package.
 
 ## Marks in a listing
 
@@ -61,7 +57,7 @@ The marks that `-F` adds are no part of a name. A real name can end in one, so t
 
 The rule has limits, and `ls -lAR` without `-F` avoids all but the last:
 
-- A listing from `-F` that has no folder, and from `ls` no executable either, isn't seen to be marked. So its marks stay, as in a folder that holds only links, pipes and sockets.
+- A listing from `-F` that has no folder, and from `ls` no executable either, isn't seen to be marked. So its marks stay, as in a folder that holds only links, pipes and sockets. The size column isn't used to tell.
 - In a marked listing, an unquoted target that really ends in one of the four loses it, unless `-F` put a mark after it. So does a name from `tree`. The broken link `a -> file/` is thus read as `a -> file`, which works.
 - The `@` that BSD's `ls -lF` puts after a link's name isn't dropped.
 - Without `-F`, an unquoted executable whose name really ends in `*` makes the whole listing pass for marked.
@@ -84,9 +80,9 @@ The quotes that `ls` uses in a terminal are read, and so are the backslashes of 
 - **A move is read as `mv` reads it,** but it makes any missing folders, and never replaces a file or merges two folders. Like `mv`, it refuses a source that ends in `.` or `..`, or is a link with a slash after it.
 - **The top of the listing is `/`,** so a link to something that isn't listed is broken. Permissions and mounts are ignored, and each hard link counts as an entry of its own.
 - **Long listings can be pasted one after another.** A name from `ls` with no slash goes under the heading above it, unless a prompt that starts with `$ ` comes between. The rule on marks goes by all the lines together.
-- **A link to something that isn't listed may work on the real disk,** as when it leads into another package. If a move changes where it looks, it's listed as "May break", and the move isn't called safe. It gets no repair. The page can't see where it would go after leaving the listing.
+- **A link to something that isn't listed may work on the real disk,** as when it leads into another package. If a move changes where it looks, it's listed as "May break", and the move isn't called safe. It gets no repair, since none could be shown to reach a file. The page can't see where it would go after leaving the listing.
 - **More than 40 links in one path** count as broken, since Linux gives up there. That includes a loop which is too long to close within 40.
-- **The listing and its moves are kept in the browser.** It has room for about 5 MB, which is some 80,000 lines of `ls -lAR`. Each of its tabs works by itself, and a reload brings back the work that was saved last. Whenever that isn't the work on the screen, because there was no room or another tab has saved since, a notice at the top says that a reload will lose it. The work goes on, and each move, undo or new listing tries to save it again. The page can't know that a browser will be killed, which can lose the last minute's saves.
+- **The listing and its moves are kept in the browser.** It has room for about 5 MB, which is some 80,000 lines of `ls -lAR`. Each of its tabs works by itself, and a reload brings back the work that was saved last. Whenever that isn't the work on the screen, because there was no room or another tab has saved since, a notice at the top says that a reload will lose it. The work goes on, and each move, undo or new listing tries to save it again. The page can't know that a browser will be killed, which can lose the last minute's saves with no notice.
 - **Saved moves keep their meaning,** even with a source such as `/bin/` or `run*` that an earlier version allowed. If one can't be made any more, it's left out with those after it, and a notice says how many.
 
 A listing of 27,000 lines took about a second to paste and another to open. A move that broke all of its 6,000 links took about a third of a second to preview, at each keystroke. Each move or undo replays all the moves before it, which took about four seconds for 40 moves in 60,000 lines.
