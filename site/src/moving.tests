@@ -255,3 +255,54 @@ test "a move isn't called safe if it changes where a link to something unlisted 
   tab.type("to", "/usr/share/app")
   expect tab.count(css(".alert.success")) == 1 and tab.count(css(".effect")) == 0
 }
+
+fn try_move(lines: [Str], from: Str, to: Str) -> BrowserTab {
+  tab = open_listing(lines)
+  tab.type("Move", from)
+  tab.type("to", to)
+  tab
+}
+
+test "a move isn't called safe if it moves a link that climbs out" {
+  tab = try_move(["./yaml2obj -> ../lib/llvm-14/bin/yaml2obj"], "/yaml2obj", "/llvm/")
+  expect tab.texts(css(".alert.success")) == []
+  expect tab.texts(css(".tally dd")) == ["0", "0", "1", "0", "0"]
+  expect tab.texts(css(".effect .badge, .effect h4, .effect ins")) == ["May break", "/yaml2obj"]
+  expect tab.texts(css(".tree-pane .badge")) == ["May break"]
+  expect tab.texts(css(".effect .repair > *")) == [
+    "Check by hand",
+    "Its trail climbs above the top of the listing, before the move or after it. Unless that top is the real root, this card may be wrong, and so may any repair.",
+  ]
+}
+
+test "a link may break if it only climbs out after the move" {
+  tab = try_move(["lib/x", "bin/l -> ../lib/x"], "/bin/l", "/l")
+  expect tab.texts(css(".effect .badge, .effect h4, .effect ins")) == ["May break", "/bin/l"]
+  expect tab.count(css(".effect .climbs-out")) == 1 and tab.count(css(".alert.success")) == 0
+}
+
+test "a link that breaks and climbs out keeps its label and its repair, and gets a warning" {
+  tab = try_move(["lib/", "shared -> ../lib"], "/lib", "/lib64")
+  expect tab.texts(css(".effect .badge, .effect h4, .effect ins")) == ["Breaks", "/shared", "lib64"]
+  expect tab.count(css(".effect .climbs-out")) == 1
+}
+
+test "a card gives both reasons if its link climbs out and would look for something else" {
+  tab = try_move(["far -> ../x"], "/far", "/a/b/")
+  expect tab.texts(css(".effect .badge")) == ["May break"]
+  expect tab.texts(css(".effect .repair strong")) == ["Check by hand", "Check by hand"]
+  expect tab.count(css(".effect .climbs-out")) == 1
+}
+
+test "a move is safe if it doesn't touch the link that climbs out" {
+  tab = try_move(["a", "far -> ../x"], "/a", "/b")
+  expect tab.count(css(".alert.success")) == 1 and tab.count(css(".effect")) == 0
+}
+
+test "a move in a folder that's listed by its whole path gets no warning" {
+  lines = ["/opt/app/lib/x", "/opt/app/bin/l -> ../lib/x"]
+  tab = try_move(lines, "/opt/app/bin/l", "/opt/app/l")
+  expect tab.texts(css(".effect .badge, .effect h4, .effect ins"))
+    == ["Breaks", "/opt/app/bin/l", "lib/x"]
+  expect tab.count(css(".climbs-out")) == 0
+}
