@@ -28,6 +28,14 @@ pub fn id_of(tree: Tree, path: Str) -> Id {
   panic("the tree has no {path}")
 }
 
+// A disk on which this tree is just the folder /top. The root has a copy of it, so that a link
+// which climbs out finds something there.
+pub fn disk_around(tree: Tree) -> Tree {
+  outside = lines_of(tree)
+  inside = outside.map(line => "/top" + line.replace(" -> /", " -> /top/"))
+  listing.read((outside + inside).join("\n")).tree
+}
+
 // What a script does, after its opening lines.
 pub fn commands_in(script: Str) -> List<Text> {
   (_, some(commands)) = script.cut_text("\n\n") else panic("this isn't a script: {script}")

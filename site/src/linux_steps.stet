@@ -30,7 +30,7 @@ pub spec fn of_piece(tree: Tree, at: Id, piece: Piece, allowance: Int, open: [Id
 
   next = named_by(tree, at, piece) else return [Step { action: :stop(piece), at, open }]
   if tree.is_link(next) { return of_link(tree, next, allowance, open) }
-  [Step { action: :walk(piece), at: next, open }]
+  [Step { action: :walk(piece), at: next, open, climbs_out: piece is :up and at == root }]
 }
 
 pub spec fn of_link(tree: Tree, link: Id, allowance: Int, open: [Id]) -> [Step] {
@@ -92,6 +92,10 @@ pub spec fn comes_round(tree: Tree, step: Step) -> Bool {
 
 pub spec fn trail_of(tree: Tree, link: Id) -> [Step] {
   if tree.is_link(link) { up_to_loop(tree, of_link(tree, link, max_links, [])) } else { [] }
+}
+
+pub spec fn climbs_out(tree: Tree, link: Id) -> Bool {
+  any step in trail_of(tree, link) { step.climbs_out }
 }
 
 pub proof fn enters_its_target(tree: Tree, link: Id) {

@@ -1,7 +1,7 @@
 // What a move would do to each link.
 import ./file_tree { Id, Tree }
 import ./linux { leads_to }
-import ./linux_steps { is_kept, trail_of }
+import ./linux_steps { climbs_out, is_kept, trail_of }
 import ./moves { Move }
 import ./progress
 import ./repairs
@@ -93,6 +93,9 @@ fn Preview.fate(self, link: Id) -> Fate? {
   // No link is repaired without being listed.
   claim if @is_repaired(link) { result is not none }
 
+  // Nor is one left out or called unharmed, if that's only true where the top is the real root.
+  claim if @touches_climber(link) { result is not none and result != :unharmed }
+
   match (destination(@before, link), destination(@moved, link)) {
     (some(_), none) => :breaks
     (some(goal), some(end)) if goal != end => :redirected
@@ -101,6 +104,21 @@ fn Preview.fate(self, link: Id) -> Fate? {
     (none, none) if destination(@repaired, link) is not none => :revived
     (none, none) => if @seeks_elsewhere(link) { :may_break } else { none }
   }
+}
+
+// The move touches this link, which climbs out before the move, or after it and its repairs.
+pub spec fn Preview.touches_climber(self, link: Id) -> Bool {
+  (@meets_moved(@before, link) or @meets_moved(@moved, link) or @meets_moved(@repaired, link))
+    and (climbs_out(@before, link) or climbs_out(@repaired, link))
+}
+
+// The link is moved, or its trail in this tree comes to something that is.
+pub spec fn Preview.meets_moved(self, tree: Tree, link: Id) -> Bool {
+  @is_moved(tree, link) or any step in trail_of(tree, link) { @is_moved(tree, step.at) }
+}
+
+pub spec fn Preview.is_moved(self, tree: Tree, id: Id) -> Bool {
+  tree.has(@move.entry) and tree.has(id) and tree.holds(@move.entry, id)
 }
 
 // What a listing lacks may still be on the real disk, as when it's in another package. So a move

@@ -1,4 +1,4 @@
-import ./helpers { id_of, lines_of, some_moves, tangled_tree, tree_of }
+import ./helpers { disk_around, id_of, lines_of, some_moves, tangled_tree, tree_of }
 
 fn preview_of(lines: [Str], from: Str, to: Str) -> Preview {
   tree = tree_of(lines)
@@ -76,6 +76,40 @@ test "harm to a link is reported even if the listing leaves out where it ends" (
         asked = moves.read(listed, disk.path(move.entry), moved.path(move.entry))
         fate = Preview(listed, asked, leaves_link).fate(id_of(listed, disk.path(link)))
         expect fate is not none and fate != :unharmed
+      }
+    }
+  }
+}
+
+// What the script would do to `disk_around(preview.before)`.
+fn made_on(disk: Tree, preview: Preview) -> Tree {
+  entry = preview.move.entry
+  move = moves.read(disk, "/top{preview.before.path(entry)}", "/top{preview.moved.path(entry)}")
+  var after = move.apply(disk, preview.leaves_link)
+  for link in preview.repaired_links() {
+    target = preview.repaired.target(link)
+    after.retarget(
+      id_of(disk, "/top{preview.before.path(link)}"),
+      if target.is_absolute() { Route("/top{target.text}") } else { target },
+    )
+  }
+
+  after
+}
+
+test "harm to a link is reported even if the top of the listing isn't the real root" (
+  seed: u64,
+  leaves_link: Bool,
+) {
+  listed = tangled_tree(seed)
+  disk = disk_around(listed)
+  for move in some_moves(listed, seed) {
+    preview = Preview(listed, move, leaves_link)
+    after = made_on(disk, preview)
+    for link in listed.links() {
+      real = id_of(disk, "/top{listed.path(link)}")
+      if destination(disk, real) is some(end) and destination(after, real) != end {
+        expect preview.fate(link) is some(fate) and fate != :unharmed
       }
     }
   }

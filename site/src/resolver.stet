@@ -20,8 +20,8 @@ pub type Action =
   | stop(Piece)  // The piece at which the trail gives out.
 
 // `at` is the entry that the step touches, and `open` has the links whose targets are being
-// walked, with the innermost last.
-pub data Step { action: Action, at: Id, open: List<Id> }
+// walked, with the innermost last. A step climbs out if it takes `..` while standing at the root.
+pub data Step { action: Action, at: Id, open: List<Id>, climbs_out: Bool = false }
 
 pub data Trail { steps: List<Step>, links_met: Size, outcome: Outcome }
 
@@ -179,7 +179,7 @@ fn Walker.step(edit self, tree: Tree, at: Id, piece: Piece, open: [Id]) -> Outco
   }
 
   if tree.is_link(next) { return @cross(tree, next, open) }
-  @note(:walk(piece), next, open)
+  @steps.push(Step { action: :walk(piece), at: next, open, climbs_out: piece is :up and at == root })
   :arrives(next)
 }
 
