@@ -14,10 +14,6 @@ To work on it:
     stet test --thorough --scripts   # needs Chromium, Python and GNU's tools
     stet release                     # writes the site to site/dist
 
-## Questions for the owner
-
-- **Should a target that climbs above the top of the listing be flagged?** The top is `/`, which is its own parent. So in a listing made from inside `/opt/app`, `../lib` is taken for that folder's own `lib`, and the page's answers about that link are wrong for the real disk.
-
 ## The rules
 
 The proofs are against a definition of what Linux does. `pieces_of` in `routes.stet` splits a path, `linux.stet` says where it leads, and `linux_steps.stet` says by which steps. The definition shares only the tree and its simple lookups with the code. A target's pieces are proved to be those of its text, so all of this holds for the text that you copy.
@@ -46,6 +42,20 @@ The proofs are against a definition of what Linux does. `pieces_of` in `routes.s
 Before each move, a script checks what that move touches: the source is there, the destination is free, no folder on the way is a link, and each link to be moved or repaired has the target that the page showed. It stops if any of that is false, with the earlier moves made. It doesn't check the rest of the tree. The test also runs each first move's script on a tree that has changed since it was listed.
 
 A script is for running once. One of a single move refuses to run again. One of several can repeat a move that passes those checks again, as in a swap of two files that no link leads to. It leaves no file to show that it has run, since that could end up in a package.
+
+## Links that climb out
+
+The top of a listing is `/`, which is its own parent, and a listing can't show whether that's the real root. In one that's made from inside `/opt/app`, `shared -> ../lib` is taken for that folder's own `lib`. Listing the folder by its whole path, as `find /opt/app …` does, avoids that. A script's `ROOT` is then `/`.
+
+A trail **climbs out** when it takes `..` while standing at `/`, in its own text or in the target of any link that it follows. That changes no ending, repair or command, but the page warns of it:
+
+- A move **touches** a link if it moves that link, or if the link's trail comes to something that's moved, before the move or after it, with the repairs or without. A touched link that climbs out, before the move or after the move and its repairs, is always in the preview, and its card says to check it by hand. It's "May break", unless it breaks, lands elsewhere or starts working. The move isn't called safe.
+
+The rule has limits:
+
+- A link can climb out and come back in by the top's real name, as `l -> ../app/lib` does in `/opt/app`. In the listing its trail never comes to `lib`, so a move of that doesn't touch it, and can be called safe.
+- A card doesn't warn of a link that would climb out only if the repairs were skipped. A move that has repairs is never called safe.
+- A link that's left behind has no card. It climbs out only by way of a moved link that does, whose card warns.
 
 ## Marks in a listing
 

@@ -53,16 +53,7 @@ pub view EffectCard(preview: Preview, effect: Effect) {
       }
     </div>
     <Repair preview={preview} link={effect.link}/>
-    if effect.fate == :may_break {
-      <p class="repair">
-        <strong>"Check by hand"</strong>
-        <span>
-          "Its target " <code>{preview.before.target(effect.link).text}</code>
-          " leads to something that isn't listed."
-          " If the real disk has that, this link may need a repair."
-        </span>
-      </p>
-    }
+    <Doubts preview={preview} effect={effect}/>
   </article>
 }
 
@@ -96,6 +87,28 @@ view Repair(preview: Preview, link: Id) {
     <p class="repair">
       <strong>"Same target"</strong>
       <span class="needs">"It goes by way of the repair to {others}."</span>
+    </p>
+  }
+}
+
+view Doubts(preview: Preview, effect: Effect) {
+  if effect.fate == :may_break and preview.seeks_elsewhere(effect.link) {
+    <p class="repair">
+      <strong>"Check by hand"</strong>
+      <span>
+        "Its target " <code>{preview.before.target(effect.link).text}</code>
+        " leads to something that isn't listed."
+        " If the real disk has that, this link may need a repair."
+      </span>
+    </p>
+  }
+  if preview.assumes_real_root(effect.link) {
+    <p class="repair climbs-out">
+      <strong>"Check by hand"</strong>
+      <span>
+        "Its trail climbs above the top of the listing, before the move or after it."
+        " Unless that top is the real root, this card may be wrong, and so may any repair."
+      </span>
     </p>
   }
 }

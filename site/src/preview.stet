@@ -85,7 +85,7 @@ fn Preview.fate(self, link: Id) -> Fate? {
   spec now = leads_to(@moved, link)
   claim (result == :breaks) == (was is not none and now is none)
   claim (result == :redirected) == (was is not none and now is not none and now != was)
-  claim if result == :may_break { was is none and now is none }
+  claim if result == :may_break { now == was and (was is none or @touches_climber(link)) }
   claim if result == :unharmed or result is none { now == was }
   claim (result == :revived)
     == (was is none and (now is not none or leads_to(@repaired, link) is not none))
@@ -99,11 +99,26 @@ fn Preview.fate(self, link: Id) -> Fate? {
   match (destination(@before, link), destination(@moved, link)) {
     (some(_), none) => :breaks
     (some(goal), some(end)) if goal != end => :redirected
-    (some(_), some(_)) => if @is_involved(link) { :unharmed } else { none }
     (none, some(_)) => :revived
     (none, none) if destination(@repaired, link) is not none => :revived
+    (_, _) if @assumes_real_root(link) => :may_break
+    (some(_), some(_)) => if @is_involved(link) { :unharmed } else { none }
     (none, none) => if @seeks_elsewhere(link) { :may_break } else { none }
   }
+}
+
+// Whether what the move does to this link depends on the listing's top being the real root.
+pub fn Preview.assumes_real_root(self, link: Id) -> Bool {
+  require @before.is_link(link)
+  claim result == @touches_climber(link)
+
+  (resolve_link(@before, link).climbs_out() or resolve_link(@repaired, link).climbs_out())
+    and (@is_touched(@before, link) or @is_touched(@moved, link) or @is_touched(@repaired, link))
+}
+
+// A trail starts at its own link, so this holds for a link that's moved.
+fn Preview.is_touched(self, tree: Tree, link: Id) -> Bool {
+  resolve_link(tree, link).steps.any(step => tree.holds(@move.entry, step.at))
 }
 
 // The move touches this link, which climbs out before the move, or after it and its repairs.
@@ -123,7 +138,7 @@ pub spec fn Preview.is_moved(self, tree: Tree, id: Id) -> Bool {
 
 // What a listing lacks may still be on the real disk, as when it's in another package. So a move
 // may harm a link that seems broken, if it changes where that link looks.
-fn Preview.seeks_elsewhere(self, link: Id) -> Bool {
+pub fn Preview.seeks_elsewhere(self, link: Id) -> Bool {
   was = @unlisted_goal(@before, link) else return false
   @unlisted_goal(@moved, link) != was or @unlisted_goal(@repaired, link) != was
 }
@@ -138,8 +153,7 @@ fn Preview.unlisted_goal(self, tree: Tree, link: Id) -> List<Piece>? {
 }
 
 fn Preview.is_involved(self, link: Id) -> Bool {
-  @new_target(link) is not none
-    or resolve_link(@before, link).steps.any(step => @before.holds(@move.entry, step.at))
+  @new_target(link) is not none or @is_touched(@before, link)
 }
 
 pub spec fn Preview.is_repaired(self, link: Id) -> Bool {

@@ -110,7 +110,32 @@ test "harm to a link is reported even if the top of the listing isn't the real r
       real = id_of(disk, "/top{listed.path(link)}")
       if destination(disk, real) is some(end) and destination(after, real) != end {
         expect preview.fate(link) is some(fate) and fate != :unharmed
+        expect preview.assumes_real_root(link)
       }
     }
   }
+}
+
+fn warned_of(lines: [Str], from: Str, to: Str) -> List<Text> {
+  preview = preview_of(lines, from, to)
+  preview.effects()
+    .filter(effect => preview.assumes_real_root(effect.link))
+    .map(effect => "{preview.before.path(effect.link)} {effect.fate.name}")
+}
+
+test "a link that climbs out is warned of, however the move touches it" {
+  // It's in the folder that's moved, or goes through what's moved, or comes to it only afterwards.
+  expect warned_of(["d/l -> /../x", "x"], "/d", "/e") == ["/d/l may_break"]
+  expect warned_of(["d/up -> ../..", "x", "l -> d/up/x"], "/d", "/e")
+    == ["/l breaks", "/d/up may_break"]
+  expect warned_of(["a", "l -> ../b"], "/a", "/b") == ["/l revived"]
+  expect warned_of(["a/", "l -> ../b/x"], "/a", "/b") == ["/l may_break"]
+
+  // It seems to loop, or to go on from a file.
+  expect warned_of(["d/l -> ../../loop", "loop -> loop"], "/d", "/e") == ["/d/l may_break"]
+  expect warned_of(["a", "l -> ../a/x"], "/a", "/b") == ["/l may_break"]
+}
+
+test "a link isn't warned of if it would only climb out for want of its repair" {
+  expect warned_of(["a/b/l -> ../x", "a/x"], "/a/b/l", "/l") == []
 }

@@ -29,6 +29,9 @@ pub fn Outcome.destination(self) -> Id? {
   if self is :arrives(id) { id } else { none }
 }
 
+// Where such a trail goes next is only right if the top of the listing is the real root.
+pub fn Trail.climbs_out(self) -> Bool { @steps.any(step => step.climbs_out) }
+
 // Resolves a path from the root.
 pub fn resolve(tree: Tree, pieces: [Piece]) -> Trail {
   claim look_up(tree, root, pieces, max_links)
@@ -179,7 +182,13 @@ fn Walker.step(edit self, tree: Tree, at: Id, piece: Piece, open: [Id]) -> Outco
   }
 
   if tree.is_link(next) { return @cross(tree, next, open) }
-  @steps.push(Step { action: :walk(piece), at: next, open, climbs_out: piece is :up and at == root })
+  @steps.push(Step {
+    action: :walk(piece),
+    at: next,
+    open,
+    climbs_out: piece is :up and at == root,
+  })
+
   :arrives(next)
 }
 

@@ -1,4 +1,4 @@
-import ./helpers { id_of, tangled_tree, tree_of }
+import ./helpers { disk_around, id_of, tangled_tree, tree_of }
 import ./routes { Route }
 
 fn ending(tree: Tree, path: Str) -> Text {
@@ -96,5 +96,15 @@ test "every link ends where a plain realpath says it does" (seed: u64) {
     found = resolve_link(tree, link).outcome.destination()
     expect found.map(id => tree.path(id)) == plain_realpath(tree, tree.path(link))
     expect found == resolve(tree, Route(tree.path(link)).pieces).outcome.destination()
+  }
+}
+
+test "a trail climbs out just if it would leave a top that's only a folder" (seed: u64) {
+  tree = tangled_tree(seed)
+  disk = disk_around(tree)
+  for link in tree.links() {
+    real_steps = resolve_link(disk, id_of(disk, "/top{tree.path(link)}")).steps
+    leaves = real_steps.any(step => step.action == :walk(:up) and step.at == root)
+    expect resolve_link(tree, link).climbs_out() == leaves
   }
 }
