@@ -27,7 +27,8 @@ The proofs are against a definition of what Linux does. `pieces_of` in `routes.s
 | An entry lists every link that passes through it. | The list has just the other links whose trails come to the entry or whose targets are read from it, and says "Ends here" of just those that do. Moving or retargeting the entry harms no other working link that's left off the list. | A looping link counts as far as its trail goes. Which of the other two labels a link gets, and the link that it comes by way of, are tested. |
 | A move does what you asked. | It takes the entry that the source names, and puts it where the destination says, in any new folders that this needs. Nothing else changes, but for a link that you asked to leave. Nothing is lost or replaced, and no folder ends up inside itself. A destination is refused only if no such move goes there, or if it's spelled just as the source is. | Which sources are refused, and the reason that's given for any refusal, are tested. |
 | A link left behind leads to what was moved. | It's there just when it's asked for, with a relative path straight to the entry. It ends at a moved file or folder, with the repairs or without. | If what was moved is a link, it leads on through that one, which may be broken. |
-| No harm within the listing goes unreported. | A preview lists a link as breaking or landing elsewhere exactly when it does, and as starting to work exactly when the move or its repairs make it work. It lists every link that's repaired. | The listing is taken for the whole disk. Which links "may break", which other unharmed links are listed, and the order, are tested. |
+| No harm within the listing goes unreported. | A preview lists a link as breaking or landing elsewhere exactly when it does, and as starting to work exactly when the move or its repairs make it work. It lists every link that's repaired. | The listing is taken for the whole disk. Which links to something unlisted "may break", which other unharmed links are listed, and the order, are tested. |
+| A move that touches a link which climbs out is never called safe. | A preview picks out just the touched links that climb out, before the move or after its repairs. It lists each, and never as unharmed, so the move doesn't count as safe. No other working link is labeled "May break". | That the page then shows the warning, and not the word "safe", is tested. So is that a trail climbs out just when it would leave a top that's only a folder. |
 | Every proposed repair reaches the same file as before the move. | Repairs are found for every move that's accepted: the search ends, and can't panic, given memory and stack enough. With them, each link that used to work reaches the very same entry. They change nothing but links' targets, and each target stays relative or absolute. | That a new target still goes through the links that the old one named, and that no repair is needless, are tested. |
 | A link that was already broken is left alone. | Only a link that worked before the move ever gets a new target. | |
 | A card names the other repairs that it needs. | It names just the repaired links that its trail follows. If the link works with all the repairs, it reaches the same entry with only those and its own, whichever others are made. | |

@@ -59,12 +59,8 @@ view Ideas() {
 }
 
 view Report(preview: Preview) {
-  live changed = draft.effects.filter(
-    effect => effect.fate != :unharmed or preview.new_target(effect.link) is not none
-  )
-  live unharmed = draft.effects.filter(
-    effect => effect.fate == :unharmed and preview.new_target(effect.link) is none
-  )
+  live changed = draft.effects.filter(effect => preview.needs_attention(effect))
+  live unharmed = draft.effects.filter(effect => not preview.needs_attention(effect))
 
   <Summary preview={preview}/>
   if @changed.is_empty() {

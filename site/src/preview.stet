@@ -68,6 +68,21 @@ pub fn Preview.effects(self) -> List<Effect> {
   effects
 }
 
+// A move is called safe if none of its effects needs attention.
+pub fn Preview.needs_attention(self, effect: Effect) -> Bool {
+  effect.fate != :unharmed or @new_target(effect.link) is not none
+}
+
+// A safe move has no repairs, so it's just as safe when it's made without them.
+pub proof fn safe_move_touches_no_climber(preview: Preview, link: Id) {
+  require preview.before.is_link(link)
+  claim if preview.fate(link) returns _
+      and preview.effects() returns effects
+      and not effects.any(effect => preview.needs_attention(effect)) {
+    not preview.touches_climber(link) and not preview.is_repaired(link)
+  }
+}
+
 // A link that lands elsewhere comes first, since nothing else would ever warn of it. Next come the
 // links that get a new target, ahead of those that only suffer through them.
 fn Preview.rank(self, effect: Effect) -> (Bool, Bool, Int, Text) {

@@ -139,3 +139,14 @@ test "a link that climbs out is warned of, however the move touches it" {
 test "a link isn't warned of if it would only climb out for want of its repair" {
   expect warned_of(["a/b/l -> ../x", "a/x"], "/a/b/l", "/l") == []
 }
+
+test "a link left behind climbs out only by way of a moved link that's warned of" (seed: u64) {
+  tree = tangled_tree(seed)
+  for move in some_moves(tree, seed) {
+    preview = Preview(tree, move, true)
+    link = preview.link_left_behind() else panic("a link was asked for")
+    if resolve_link(preview.repaired, link).climbs_out() {
+      expect tree.is_link(move.entry) and preview.assumes_real_root(move.entry)
+    }
+  }
+}
