@@ -50,6 +50,7 @@ The top of a listing is `/`, which is its own parent, and a listing can't show w
 
 A trail **climbs out** when it takes `..` while standing at `/`, in its own text or in the target of any link that it follows. That changes no ending, repair or command, but the page warns of it:
 
+- The trail has a short warning beside its verdict.
 - A move **touches** a link if it moves that link, or if the link's trail comes to something that's moved, before the move or after it, with the repairs or without. A touched link that climbs out, before the move or after the move and its repairs, is always in the preview, and its card says to check it by hand. It's "May break", unless it breaks, lands elsewhere or starts working. The move isn't called safe.
 
 The rule has limits:

@@ -61,5 +61,10 @@ view Verdict() {
   <div class="verdict is-{health_of(outcome).name}" role="status">
     <p>{words.verdict(workspace.tree, workspace.trail)}</p>
     <h2>{words.ending(workspace.tree, outcome)}</h2>
+    if workspace.trail.climbs_out() {
+      <p class="climbs-out">
+        "It climbs above the top of the listing, so this holds only if that's the real root."
+      </p>
+    }
   </div>
 }

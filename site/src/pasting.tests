@@ -1,5 +1,5 @@
 // Page tests of bringing a listing of one's own.
-import test_tabs { css, open_tab, wait }
+import test_tabs { BrowserTab, css, open_tab, wait }
 
 with test_tabs
 
@@ -154,4 +154,45 @@ test "a listing from plain tree gets a note on empty folders, and can still be e
   tab.click("Explore it")
   tab.type("Path", "/lib")
   expect tab.texts(css(".verdict > *")) == ["Goes straight to the file", "/lib"]
+}
+
+fn paste_listing(lines: [Str]) -> BrowserTab {
+  tab = open_tab("/")
+  tab.click("Paste a listing")
+  tab.paste("Listing", lines.join("\n"))
+  tab
+}
+
+const trail_warning =
+  "It climbs above the top of the listing, so this holds only if that's the real root."
+
+test "a link that climbs out ends inside the listing, with a warning" {
+  tab = paste_listing(["lib/", "shared -> ../lib"])
+  tab.click("Explore it")
+  tab.type("Path", "/shared")
+  expect tab.texts(css(".verdict > *")) == ["Leads, in 1 hop, to the folder", "/lib", trail_warning]
+  expect tab.texts(css(".trail .walk .why"))
+    == ["Start at the root.", "The root is its own parent.", "Go in."]
+}
+
+test "a trail climbs out in its own text, or in the target of any link that it follows" {
+  tab = paste_listing(["x", "up -> ..", "via -> up/x"])
+  tab.click("Explore it")
+  for path in ["/via", "/../x"] {
+    tab.type("Path", path)
+    expect tab.texts(css(".verdict > *"))[1..] == ["/x", trail_warning]
+  }
+
+  tab.type("Path", "/../y")
+  expect tab.texts(css(".verdict > *"))[1..] == ["There's no “y” in /", trail_warning]
+  tab.type("Path", "/x")
+  expect tab.texts(css(".verdict > *"))[1..] == ["/x"]
+}
+
+test "a link that goes no higher than the top gets no warning" {
+  top = each("", "/opt/app")
+  tab = paste_listing(["{top}/lib/x", "{top}/bin/l -> ../lib/x"])
+  tab.click("Explore it")
+  tab.type("Path", "{top}/bin/l")
+  expect tab.texts(css(".verdict > *")) == ["Leads, in 1 hop, to the file", "{top}/lib/x"]
 }

@@ -1,5 +1,5 @@
 // The sentences that explain trails and refusals.
-import ./file_tree { Id, Tree, root }
+import ./file_tree { Id, Tree }
 import ./linux { max_links }
 import ./moves { Refusal }
 import ./resolver { Outcome, Step, Trail }
@@ -49,17 +49,12 @@ fn explain_walk(tree: Tree, step: Step, piece: Piece, earlier: [Step]) -> Str {
   match piece {
     :root => if step.open.is_empty() { "Start at the root." } else { "Jump to the root." }
     :here => "Stay in this folder."
-    :up if standing_after(tree, earlier) == root => "The root is its own parent."
+    :up if step.climbs_out => "The root is its own parent."
     :up if earlier.last()?.action is some(:finish(_)) =>
       "Go up from where the link led, not back over it."
     :up => "Go up."
     :name(_) => if tree.is_folder(step.at) { "Go in." } else { "A file." }
   }
-}
-
-fn standing_after(tree: Tree, steps: [Step]) -> Id {
-  last = steps.last() else return root
-  if last.action is :follow { tree.parent(last.at) } else { last.at }
 }
 
 fn explain_link(tree: Tree, link: Id, earlier: [Step]) -> Text {
