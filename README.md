@@ -34,7 +34,7 @@ The proofs are against a definition of what Linux does. `pieces_of` in `routes.s
 | A card names the other repairs that it needs. | It names just the repaired links that its trail follows. If the link works with all the repairs, it reaches the same entry with only those and its own, whichever others are made. | |
 | The move that's made is the one that was previewed. | Added to the moves before it, it's never left out, gives the very tree that was previewed, and adds that preview's commands. | What those commands do is tested. |
 
-**Only tested,** besides the last column: reading listings, the map, the script and the counts beside it, saving and its notices, moves that an earlier version saved, and all that's drawn. So is the wiring in `workspace` and `draft`, which hands the proved functions what you typed and the tree on the screen. So is the definition's likeness to Linux.
+**Only tested,** besides the last column: reading listings, the dialog's count of links that climb out, the map, the script and the counts beside it, saving and its notices, moves that an earlier version saved, and all that's drawn. So is the wiring in `workspace` and `draft`, which hands the proved functions what you typed and the tree on the screen. So is the definition's likeness to Linux.
 
 **Checked at run time:** that each entry which a listing adds to the tree is in a folder, and has a name that a path can spell. The proofs start from such a tree.
 
@@ -50,6 +50,7 @@ The top of a listing is `/`, which is its own parent, and a listing can't show w
 
 A trail **climbs out** when it takes `..` while standing at `/`, in its own text or in the target of any link that it follows. That changes no ending, repair or command, but the page warns of it:
 
+- The dialog says how many links climb out, and that the answers for them hold only if the top is the real root. It advises a whole path, and the listing can still be explored.
 - The trail has a short warning beside its verdict.
 - A move **touches** a link if it moves that link, or if the link's trail comes to something that's moved, before the move or after it, with the repairs or without. A touched link that climbs out, before the move or after the move and its repairs, is always in the preview, and its card says to check it by hand. It's "May break", unless it breaks, lands elsewhere or starts working. The move isn't called safe.
 

@@ -4,6 +4,7 @@ import widgets/dialog
 import ./draft
 import ./examples
 import ./listing { Problem, Reading }
+import ./survey { Survey }
 import ./workspace
 
 const find_command = `find . -type l -printf '%p -> %l\n' -o -type d -printf '%p/\n' -o -print`
@@ -12,6 +13,7 @@ const problems_shown = 4
 // The caller keeps the text, so that closing the dialog by accident doesn't lose it.
 pub view ListingDialog(edit text: Text, on.close) {
   live reading = listing.read(@text)
+  live climbers = Survey(@reading.tree).climber_count()
   live moves_made = workspace.past.made.size
 
   // The buttons that fill the field are hidden when they would wipe out someone's own text.
@@ -55,6 +57,7 @@ pub view ListingDialog(edit text: Text, on.close) {
         </span>
       </p>
     }
+    <Climbers count={@climbers}/>
     if @moves_made > 0 {
       <p class="alert">
         "A new listing clears the {@moves_made.with_noun("move", "moves")} that you've made."
@@ -90,6 +93,18 @@ view Problems(problems: [Problem]) {
       }
     </div>
   </div>
+}
+
+view Climbers(count: Int) {
+  if count == 0 { return }
+
+  <p class="alert warning climbs-out" role="status">
+    <span>
+      "{count.with_noun("link climbs", "links climb")} above the top of this listing."
+      " The answers for {if count == 1 { "it" } else { "them" }} hold only if that top is the real root."
+      " List a folder by its whole path, as " <code>"find /opt/app …"</code> " does."
+    </span>
+  </p>
 }
 
 fn tally(reading: Reading) -> Text {

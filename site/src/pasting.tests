@@ -163,6 +163,22 @@ fn paste_listing(lines: [Str]) -> BrowserTab {
   tab
 }
 
+test "the dialog counts the links that climb out, and the listing can still be explored" {
+  tab = open_tab("/")
+  tab.click("Paste a listing")
+  for text in [
+    "./yaml2obj -> ../lib/llvm-14/bin/yaml2obj",
+    "a\nfar -> ../x",
+    "d/near -> ..\nfar -> ../..",
+  ] {
+    tab.type("Listing", text)
+    expect tab.texts(css(".listing .alert")) == [
+      "1 link climbs above the top of this listing. The answers for it hold only if that top is the real root. List a folder by its whole path, as find /opt/app … does.",
+    ]
+    expect not tab.is_disabled("Explore it")
+  }
+}
+
 const trail_warning =
   "It climbs above the top of the listing, so this holds only if that's the real root."
 
@@ -177,6 +193,9 @@ test "a link that climbs out ends inside the listing, with a warning" {
 
 test "a trail climbs out in its own text, or in the target of any link that it follows" {
   tab = paste_listing(["x", "up -> ..", "via -> up/x"])
+  expect tab.texts(css(".listing .alert")) == [
+    "2 links climb above the top of this listing. The answers for them hold only if that top is the real root. List a folder by its whole path, as find /opt/app … does.",
+  ]
   tab.click("Explore it")
   for path in ["/via", "/../x"] {
     tab.type("Path", path)
@@ -192,6 +211,7 @@ test "a trail climbs out in its own text, or in the target of any link that it f
 test "a link that goes no higher than the top gets no warning" {
   top = each("", "/opt/app")
   tab = paste_listing(["{top}/lib/x", "{top}/bin/l -> ../lib/x"])
+  expect tab.texts(css(".listing .alert")) == []
   tab.click("Explore it")
   tab.type("Path", "{top}/bin/l")
   expect tab.texts(css(".verdict > *")) == ["Leads, in 1 hop, to the file", "{top}/lib/x"]

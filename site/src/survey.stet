@@ -52,6 +52,8 @@ pub fn Survey.count(self, health: Health) -> Int {
   @trails.count((_, trail) => health_of(trail.outcome) == health)
 }
 
+pub fn Survey.climber_count(self) -> Int { @trails.count((_, trail) => trail.climbs_out()) }
+
 pub fn Survey.longest_chain(self) -> Id? { @trails.keys().max_by(link => @trails[link].links_met) }
 
 pub table Visit | label: Str {
