@@ -374,6 +374,20 @@ def check_root(scratch):
         assert [os.listdir(f"{folder}/{top}") for top in ["top", "other/top"]] == [["place"], ["file"]], variables
 
 
+def check_swap(scratch):
+    """Run once, a script that swaps two files does so, and leaves nothing else in the tree."""
+    steps = [("/a", "/t"), ("/b", "/a"), ("/t", "/b")]
+    moves = [{"from": source, "to": to, "leaves_link": False, "with_repairs": True} for source, to in steps]
+    [answer] = ask([{"listing": "a\nb", "moves": moves, "sources": []}])
+    top = tempfile.mkdtemp(dir=scratch)
+    a, b = f"{top}/a", f"{top}/b"
+    os.mknod(a)
+    os.mknod(b)
+    before = identities(top)
+    run_in(scratch, answer["script"], ROOT=top).check_returncode()
+    assert identities(top) == {a: before[b], b: before[a]}
+
+
 def broken_link(path):
     os.symlink("nowhere", path)
 
@@ -399,6 +413,7 @@ def main(scratch):
     check_guards(scratch)
     check_surprises(scratch)
     check_root(scratch)
+    check_swap(scratch)
     print(", ".join(f"{count} {what}" for what, count in tally.items()))
     assert min(tally.values()) > TREES / 4, "some kind of case came up too seldom to show anything"
 

@@ -17,6 +17,9 @@ pub view HistoryPanel() {
     </header>
     <MadeList/>
     <header class="section-head"><h3>"To make them for real"</h3></header>
+    <p class="once">
+      <strong>"Run this script only once."</strong>" A second run can undo or repeat its moves."
+    </p>
     <code_view.Code text={workspace.past.script()} title="moves.sh" wrap={true}/>
     <p class="hint">
       "Run it as " <code>"ROOT=path/to/the/tree sh moves.sh"</code>

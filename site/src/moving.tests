@@ -306,3 +306,19 @@ test "a move in a folder that's listed by its whole path gets no warning" {
     == ["Breaks", "/opt/app/bin/l", "lib/x"]
   expect tab.count(css(".climbs-out")) == 0
 }
+
+test "the page and the copied script both say to run it once" {
+  set_time_limit(2m)
+  tab = open_listing(["a", "b"])
+  for (from, to) in [("/a", "/t"), ("/b", "/a"), ("/t", "/b")] {
+    tab.click("Try a move")
+    tab.type("Move", from)
+    tab.type("to", to)
+    tab.click("Make the move")
+  }
+
+  advice = "Run this script only once. A second run can undo or repeat its moves."
+  expect tab.texts(css(".once")) == [advice]
+  tab.click(css("button[aria-label^=Copy]"))
+  expect (tab.copied() else "").starts_with("#!/bin/sh\n# {advice}\n")
+}

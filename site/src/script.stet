@@ -6,6 +6,7 @@ import ./preview { Preview }
 // ROOT has no default, so that a script that's run by accident changes nothing.
 const opening: List<Text> = [
   "#!/bin/sh",
+  "# Run this script only once. A second run can undo or repeat its moves.",
   "set -eu",
   `CDPATH= cd -P -- "${ROOT:?set it to the top of the tree}"`,
   `stop() { printf '%s\n' "$1" >&2; exit 1; }`,
