@@ -59,6 +59,7 @@ The rule has limits:
 - A link can climb out and come back in by the top's real name, as `l -> ../app/lib` does in `/opt/app`. In the listing its trail never comes to `lib`, so a move of that doesn't touch it, and can be called safe.
 - A card doesn't warn of a link that would climb out only if the repairs were skipped. A move that has repairs is never called safe.
 - A link that's left behind has no card. It climbs out only by way of a moved link that does, whose card warns.
+- Once a move is made, the list of moves and the script don't repeat its warnings.
 
 ## Marks in a listing
 
