@@ -61,6 +61,10 @@ pub fn Preview.effects(self) -> List<Effect> {
 
   var effects = List<Effect>()
   for link in 0..@before.entries.size {
+    invariant every id in 0..link {
+      if @before.is_link(id) and @fate(id) is some(fate) { effects.has(Effect { link: id, fate }) }
+    }
+
     if @before.is_link(link) and @fate(link) is some(fate) { effects.push(Effect { link, fate }) }
   }
 

@@ -140,6 +140,7 @@ fn Walker.walk(edit self, tree: Tree, start: Id, pieces: [Piece], open: [Id]) ->
     proof cuts_joined(tree, own, ahead[own.size..])
     proof cuts_joined(tree, done, ahead)
     proof cuts_joined(tree, done, own)
+    proof starts_off(tree, at, pieces[index..])
     outcome = @step(tree, at, piece, open)
     :arrives(next) = outcome else return outcome
     spec done = done + own

@@ -66,3 +66,13 @@ proof fn goes_on(tree: Tree, at: Id, pieces: [Piece], last: Piece, allowance: In
     goes_on(tree, next, pieces[1..], last, left)
   }
 }
+
+// The rest of a path is read from wherever its first piece leads.
+proof fn starts_off(tree: Tree, at: Id, pieces: [Piece]) {
+  require tree.has(at) and pieces.size > 0
+  claim every allowance: Int {
+    first = look_up(tree, at, [pieces[0]], allowance)
+    look_up(tree, at, pieces, allowance)
+      == if first is :found(id, left) { look_up(tree, id, pieces[1..], left) } else { first }
+  }
+}
