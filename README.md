@@ -5,6 +5,7 @@ A web page for exploring the symbolic links in a pretend file tree, and for tryi
 - **Paste a listing,** or use one of the two examples. It reads lines such as `usr/bin/vi -> vim`, and the output of `ls -lAR`, `find -ls`, `tar -tv`, `dpkg -c` and `tree`. `ls` and `tree` may have `-F`.
 - **Follow a path.** Type one, or click anything to center it. A map shows what leads there and where it goes next, and a list has every link that passes through it. The trail explains each piece of the path, and can be played a step at a time.
 - **Try a move.** Type it, or drag a row of the tree. You see which links would break, land elsewhere or start working, with new targets, and the trails before and after.
+- **Merge one folder into another,** as `/usr/sbin` into `/usr/bin`. You also see which links are dropped, or else the conflicts that stand in the way.
 - **Make it,** with or without the repairs. Moves build on each other, can be undone, and come out as a shell script.
 
 To work on it:
@@ -43,6 +44,34 @@ The proofs are against a definition of what Linux does. `pieces_of` in `routes.s
 Before each move, a script checks what that move touches: the source is there, the destination is free, no folder on the way is a link, and each link to be moved or repaired has the target that the page showed. It stops if any of that is false, with the earlier moves made. It doesn't check the rest of the tree. The test also runs each first move's script on a tree that has changed since it was listed.
 
 A script is for running once, as the page says beside it, and a comment at its top. One of a single move refuses to run again. One of several can repeat a move that passes those checks again, as in a swap of two files that no link leads to. It leaves no file to show that it has run, since that could end up in a package.
+
+## Merges
+
+With "Merge the folders" on, the source is read as for any move, and must be a real folder. The destination must lead to a folder that exists, perhaps through links, and mustn't be the source or inside it. The source may be inside the destination.
+
+Each entry of the source goes into the destination under its own name. Where both have a name, going by the tree before the merge:
+
+1. Two real folders are merged by these same rules.
+2. A link, on either side, that leads to the other side's file or folder is **dropped**. The real entry takes the name.
+3. Of two links that lead to the same entry, the source's is dropped. But if the destination's trail follows the source's link, the destination's is dropped instead.
+4. Anything else is a **conflict**. So, ahead of these rules, is an entry that would land on the source itself, or on a folder that holds it.
+
+With any conflict the merge can't be made. The page lists them in order of path, each with a button that starts an ordinary move to set the source's entry aside. After a merge the source is gone, and a link left behind goes straight to the destination. Two merged folders count as the same entry, so a link that reaches the merged one hasn't landed elsewhere. A merge is one move: one line in "Moves made", and one undo.
+
+These must always hold:
+
+- A merge loses and replaces nothing, on the page or on disk. Only the dropped links that the preview lists, and the emptied folders, go.
+- With the repairs, every link that worked and isn't dropped reaches the same file or folder as before. Without them, the preview lists each one that doesn't.
+- With the repairs, a dropped link's name in the destination leads where that link did.
+
+Before a merge changes anything, its script checks what it touches, as for any move. It also checks that each link to be dropped has the target that the page showed, that what takes its name is there, and that each folder to be emptied holds nothing unlisted, hidden names included. If not, it stops and names the path.
+
+Where the request for merges left room:
+
+- Two links that lead to two folders are a conflict even if those folders are being merged, as with `X11 -> .` on both sides. Before the merge, they aren't the same entry.
+- A dropped link has no card, unless it climbs out, or the link that takes its name does. Then it's "May break", and the merge isn't called safe, since the two may not lead to the same place on the real disk.
+- For climbing out, the source, all that's in it and each dropped link count as moved. The destination's own folders don't, though they're merged into.
+- Dragging a row, or any other button that starts a move, turns merging off, as it does "Leave a link behind".
 
 ## Links that climb out
 
@@ -91,7 +120,7 @@ The quotes that `ls` uses in a terminal are read, and so are the backslashes of 
 
 - **Repairs are a set.** A new target keeps going through the links that the old one named, such as `current -> 128.0`, unless the move parts where one leads from what came after it, or they no longer get it there. It stays relative or absolute as it was. So one repair can need another, and its card then says which. A link that's brought back by another's repair is left alone, and so is one that was already broken.
 - **"The same file"** is the same entry, wherever it now is, as with an inode.
-- **A move is read as `mv` reads it,** but it makes any missing folders, and never replaces a file or merges two folders. Like `mv`, it refuses a source that ends in `.` or `..`, or is a link with a slash after it.
+- **A move is read as `mv` reads it,** but it makes any missing folders, never replaces a file, and merges two folders only if it's asked to. Like `mv`, it refuses a source that ends in `.` or `..`, or is a link with a slash after it.
 - **The top of the listing is `/`,** so a link to something that isn't listed is broken. Permissions and mounts are ignored, and each hard link counts as an entry of its own.
 - **Long listings can be pasted one after another.** A name from `ls` with no slash goes under the heading above it, unless a prompt that starts with `$ ` comes between. The rule on marks goes by all the lines together.
 - **A link to something that isn't listed may work on the real disk,** as when it leads into another package. If a move changes where it looks, it's listed as "May break", and the move isn't called safe. It gets no repair, since none could be shown to reach a file. The page can't see where it would go after leaving the listing.
