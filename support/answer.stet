@@ -31,7 +31,9 @@ fn answer(question: Question) -> Answer {
   past = make_all(reading.tree, question.moves)
   tree = past.tree
   var entries = Map<Text, Text>()
-  for id, entry in tree.entries { entries[tree.path(id)] = description(entry.kind) }
+  for id, entry in tree.entries {
+    if tree.has(id) { entries[tree.path(id)] = description(entry.kind) }
+  }
 
   Answer {
     entries,

@@ -13,6 +13,7 @@ pub fn complete(tree: Tree, typed: Str) -> List<Text> {
 
   var offered = List<Text>()
   for entry in tree.entries[1..] {
+    if entry.heir is not none { continue }
     if entry.folder != folder or not entry.name.starts_with(partial) { continue }
     path = head + entry.name + if entry.kind is :folder { "/" } else { "" }
     if entry.name != partial { offered.push(path) }

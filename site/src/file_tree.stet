@@ -9,7 +9,10 @@ pub type Id = Size
 pub const root: Id = 0
 
 pub type Kind = folder | file | link(Route)
-pub data Entry { folder: Id, name: Text, kind: Kind }
+
+// An entry that a merge has removed keeps its number, so that no other id changes. Its heir is what
+// took its place.
+pub data Entry { folder: Id, name: Text, kind: Kind, heir: Id? = none }
 
 pub type Tree {
   pub readonly entries: List<Entry>,
@@ -21,16 +24,22 @@ pub type Tree {
   claim @entries.size > 0 and @entries[root].folder == root
   // Everything is held by a real folder, and never by a link or a file.
   claim every entry in @entries {
-    entry.folder < @entries.size and @entries[entry.folder].kind is :folder
+    entry.folder < @entries.size
+      and @entries[entry.folder].kind is :folder
+      and @entries[entry.folder].heir is none
   }
   // Everything hangs from the root, so no folder is ever inside itself.
   claim @lineages.size == @entries.size and @lineages[root].is_empty()
   claim every id in 1..@entries.size { @lineages[id] == @lineages[@entries[id].folder] + [id] }
-  // A name in a folder finds the one entry that has that name there.
+  // A name in a folder finds the one entry that has that name there, and never a removed one.
   claim every place, id in @ids {
-    0 < id < @entries.size and place == (@entries[id].folder, @entries[id].name)
+    0 < id < @entries.size
+      and @entries[id].heir is none
+      and place == (@entries[id].folder, @entries[id].name)
   }
-  claim every id in 1..@entries.size { @ids.get((@entries[id].folder, @entries[id].name)) == id }
+  claim every id in 1..@entries.size {
+    @entries[id].heir is not none or @ids.get((@entries[id].folder, @entries[id].name)) == id
+  }
   // Every name can be written in a path.
   claim every id in 1..@entries.size { is_name(@entries[id].name) }
 
@@ -38,11 +47,16 @@ pub fn Tree.new() -> Tree {
   Tree { entries: [Entry { folder: root, name: "/", kind: :folder }], ids: Map(), lineages: [[]] }
 }
 
-pub fn Tree.has(self, id: Id) -> Bool { id < @entries.size }
+pub fn Tree.has(self, id: Id) -> Bool { id < @entries.size and @entries[id].heir is none }
 pub fn Tree.name(self, id: Id) -> Str { @entries[id].name }
 pub fn Tree.parent(self, id: Id) -> Id { @entries[id].folder }
 pub fn Tree.is_folder(self, id: Id) -> Bool { @has(id) and @entries[id].kind is :folder }
 pub fn Tree.is_link(self, id: Id) -> Bool { @has(id) and @entries[id].kind is :link(_) }
+
+// What a merge put in this entry's place, or else the entry itself.
+pub fn Tree.successor(self, id: Id) -> Id {
+  if id < @entries.size and @entries[id].heir is some(heir) { heir } else { id }
+}
 
 pub fn Tree.target(self, link: Id) -> read Route {
   require @is_link(link)
@@ -53,7 +67,7 @@ pub fn Tree.target(self, link: Id) -> read Route {
 
 pub fn Tree.child(self, folder: Id, name: Str) -> Id? {
   claim every id in 1..@entries.size {
-    (result == id) == (@entries[id].folder == folder and @entries[id].name == name)
+    (result == id) == (@has(id) and @entries[id].folder == folder and @entries[id].name == name)
   }
 
   @ids.get((folder, name))
@@ -69,6 +83,9 @@ pub fn Tree.links(self) -> List<Id> {
 
   links
 }
+
+// The entries on the way down from the root, ending with this one.
+pub fn Tree.lineage(self, id: Id) -> [Id] { @lineages[id] }
 
 // Where the entry really is: an absolute path that crosses no link.
 pub fn Tree.path(self, id: Id) -> Text {
@@ -140,6 +157,67 @@ pub fn Tree.rename(edit self, id: Id, folder: Id, name: Str) {
   @entries[id].folder = folder
   @entries[id].name = name
   @ids[(folder, name)] = id
+}
+
+// Each key of `heirs` can give way to its value, and no two entries then have one name in a folder.
+pub spec fn Tree.can_merge(self, heirs: Map<Id, Id>) -> Bool {
+  every id, heir in heirs {
+    id != root and @has(id) and @has(heir) and not heirs.has(heir)
+  }
+    and every id, heir in heirs {
+      if @is_folder(id) {
+        @is_folder(heir) and every other, _ in heirs { not @holds(other, heir) }
+      }
+    }
+    and every first in 1..@entries.size {
+      every second in 1..first { not @collide(heirs, first, second) }
+    }
+}
+
+pub spec fn Tree.collide(self, heirs: Map<Id, Id>, first: Id, second: Id) -> Bool {
+  @has(first)
+    and @has(second)
+    and not heirs.has(first)
+    and not heirs.has(second)
+    and @entries[first].name == @entries[second].name
+    and heir_or_self(heirs, @entries[first].folder) == heir_or_self(heirs, @entries[second].folder)
+}
+
+pub fn heir_or_self(heirs: Map<Id, Id>, id: Id) -> Id { heirs.get(id) else id }
+
+// The keys of `heirs` are removed, and whatever a removed folder held goes into its heir. It's all
+// done at once, since a single `rename` takes as long as this.
+pub fn Tree.merged(self, heirs: Map<Id, Id>) -> Tree {
+  proved require @can_merge(heirs)
+  claim result.entries.size == @entries.size and result.has_merged(self, heirs)
+
+  var entries = @entries, ids = Map<(Id, Text), Id>(), lineages: List<List<Id>> = [[]]
+  for id in 1..@entries.size {
+    edit entry = entries[id]
+    lineages.push(@merged_lineage(heirs, entry.folder) + [id])
+    entry.folder = heir_or_self(heirs, entry.folder)
+    if heirs.get(id) is some(heir) { entry.heir = heir }
+    if entry.heir is none { ids[(entry.folder, entry.name)] = id }
+  }
+
+  Tree { entries, ids, lineages }
+}
+
+pub spec fn Tree.has_merged(self, before: Tree, heirs: Map<Id, Id>) -> Bool {
+  @entries.size >= before.entries.size and every id, was in before.entries {
+    now = @entries[id]
+    now.name == was.name
+      and now.kind == was.kind
+      and now.folder == heir_or_self(heirs, was.folder)
+      and now.heir == if heirs.has(id) { heirs.get(id) } else { was.heir }
+  }
+}
+
+// The way down to this folder, or to its heir, once the merge is made.
+fn Tree.merged_lineage(self, heirs: Map<Id, Id>, folder: Id) -> List<Id> {
+  way = @lineages[folder]
+  last = way.find_last_where(step => heirs.has(step)) else return way
+  @lineages[heirs[way[last]]] + way[last + 1..]
 }
 
 pub fn Tree.retarget(edit self, link: Id, target: Route) {

@@ -2,7 +2,9 @@
 import random
 import ./file_tree { Id, Kind, Tree, root }
 import ./listing
-import ./moves { Move }
+import ./merges { Merge }
+import ./moves { Move, Refusal }
+import ./resolver
 import ./routes { Route }
 
 pub fn tree_of(lines: [Str]) -> Tree { listing.read(lines.join("\n")).tree }
@@ -10,6 +12,7 @@ pub fn tree_of(lines: [Str]) -> Tree { listing.read(lines.join("\n")).tree }
 pub fn lines_of(tree: Tree) -> List<Text> {
   var lines = List<Text>()
   for id in 1..tree.entries.size {
+    if not tree.has(id) { continue }
     lines.push(match tree.entries[id].kind {
       :folder => "{tree.path(id)}/"
       :file => tree.path(id)
@@ -22,7 +25,7 @@ pub fn lines_of(tree: Tree) -> List<Text> {
 
 pub fn id_of(tree: Tree, path: Str) -> Id {
   for id in 0..tree.entries.size {
-    if tree.path(id) == path { return id }
+    if tree.has(id) and tree.path(id) == path { return id }
   }
 
   panic("the tree has no {path}")
@@ -77,6 +80,43 @@ pub fn some_moves(tree: Tree, seed: u64) -> List<Move> {
   for id in 1..tree.entries.size {
     to = tree.path(dice.below(tree.entries.size)) + ["", "/a", "/b/c", "/new"][dice.below(4)]
     found.push(moves.read(tree, tree.path(id), to) catch _ { continue })
+  }
+
+  found
+}
+
+// Two entries seldom lead to the same place by chance, so this gives some folders a link that's
+// named like an entry elsewhere, and leads to that entry or to where it ends.
+pub fn twinned_tree(seed: u64) -> Tree {
+  var tree = tangled_tree(seed), dice = random.new(seed)
+  for _ in 0..20 {
+    (folder, twin) = (dice.below(tree.entries.size), dice.below(tree.entries.size))
+    if twin == root or not tree.is_folder(folder) { continue }
+    goal = if dice.below(2) == 0 { twin } else { resolver.destination(tree, twin) else twin }
+    target = if dice.below(2) == 0 { tree.path(goal) } else { tree.path_from(folder, goal) }
+    _ = tree.add(folder, copy tree.name(twin), :link(Route(target)))
+  }
+
+  tree
+}
+
+// A merge of each folder into some other, in the tree that comes of setting its conflicts aside.
+pub fn some_merges(start: Tree, seed: u64) -> List<(Tree, Merge)> {
+  var dice = random.new(seed), found = List<(Tree, Merge)>()
+  folders = List.filled_by(start.entries.size, id => id).filter(id => start.is_folder(id))
+  for source in folders {
+    (from, to) = (start.path(source), start.path(folders[dice.below(folders.size)]))
+    var tree = start
+    loop {
+      merge = merges.read(tree, from, to) catch refusal {
+        :conflicts([first, ..]) = refusal else break
+        tree.rename(first.ours, root, "aside{first.ours}")
+        continue
+      }
+
+      found.push((tree, merge))
+      break
+    }
   }
 
   found

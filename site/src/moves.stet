@@ -16,6 +16,12 @@ pub type Refusal =
   | into_itself
   | already_there
   | taken(Id)
+  | source_not_a_folder(Id)  // The rest are only for a merge.
+  | merges_into_itself
+  | conflicts(List<Conflict>)
+
+// An entry of a merge's source, and the destination's entry that's in its way.
+pub data Conflict { ours: Id, theirs: Id }
 
 // The move replaces nothing, and puts no folder inside itself.
 pub spec fn Move.fits(self, tree: Tree) -> Bool {
@@ -172,7 +178,9 @@ pub spec fn Move.gives(self, before: Tree, leaves_link: Bool, moved: Tree) -> Bo
     }
     and moved.entries[@entry].name == @name
     and moved.entries[@entry].folder == @holder(before, made)
-    and if leaves_link { @is_left_behind(before, moved, moved.entries.size - 1) }
+    and if leaves_link {
+      is_left_behind(before, @entry, moved, moved.entries.size - 1, @entry)
+    }
 }
 
 // The folder that's reached once this many of the new ones have been made.
@@ -180,14 +188,14 @@ pub spec fn Move.holder(self, before: Tree, depth: Int) -> Int {
   if depth == 0 { @folder } else { before.entries.size + depth - 1 }
 }
 
-// This link is where the entry was, and its target is a relative path straight to that entry.
-pub spec fn Move.is_left_behind(self, before: Tree, moved: Tree, link: Id) -> Bool {
-  if not before.has(@entry) or not moved.is_link(link) { return false }
-  (was, now, target) = (before.entries[@entry], moved.entries[link], moved.target(link).text)
+// This link is where the entry was, and its target is a relative path straight to `goal`.
+pub spec fn is_left_behind(before: Tree, entry: Id, moved: Tree, link: Id, goal: Id) -> Bool {
+  if not before.has(entry) or not moved.is_link(link) { return false }
+  (was, now, target) = (before.entries[entry], moved.entries[link], moved.target(link).text)
   now.folder == was.folder
     and now.name == was.name
     and not target.starts_with("/")
-    and moved.goes_straight(was.folder, target, @entry)
+    and moved.goes_straight(was.folder, target, goal)
 }
 
 // With `leaves_link`, a link to the new place is put where the entry was.

@@ -250,7 +250,7 @@ pub spec fn Preview.has_repairs(self, tree: Tree, links: [Id]) -> Bool {
 
 pub fn Preview.link_left_behind(self) -> Id? {
   claim (result is not none) == @leaves_link
-  claim if result is some(link) { @move.is_left_behind(@before, @moved, link) }
+  claim if result is some(link) { moves.is_left_behind(@before, @move.entry, @moved, link, @move.entry) }
 
   // It ends at what was moved, with the repairs or without, unless that's a link and so leads on.
   claim if result is some(link) and not @before.is_link(@move.entry) {

@@ -84,7 +84,7 @@ fn entries_for(tree: Tree, links: Survey, filter: Filter) -> List<Id> {
   var shown = Set.of([root])
   for id in 0..tree.entries.size {
     passes = match filter {
-      :everything => true
+      :everything => tree.has(id)
       :links => tree.is_link(id)
       :broken => links.health(id) == :broken
       :loops => links.health(id) == :loops
