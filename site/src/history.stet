@@ -14,12 +14,12 @@ pub Request is Json
 // What the page shows of a move that's being tried.
 pub fn Request.preview(self, tree: Tree) -> Preview fails Refusal {
   claim succeeds == (moves.read(tree, @from, @to) returns _)
-  claim if succeeds { result.move == moves.read(tree, @from, @to) }
+  claim if succeeds { result.change == :move(moves.read(tree, @from, @to)) }
   claim if succeeds {
     identical(result.before, tree) and result.leaves_link == @leaves_link
   }
 
-  Preview(tree, moves.read(tree, @from, @to), @leaves_link)
+  Preview(tree, :move(moves.read(tree, @from, @to)), @leaves_link)
 }
 
 pub data Made { from: Text, to: Text, repaired: Int, left_astray: Int, commands: List<Text> }
@@ -99,7 +99,7 @@ fn make(before: Tree, request: Request) -> (Tree, Made)? {
       and identical(tree, if request.with_repairs { shown.repaired } else { shown.moved })
   }
 
-  preview = Preview(before, try saved_move(before, request), request.leaves_link)
+  preview = Preview(before, :move(try saved_move(before, request)), request.leaves_link)
   made = record(preview, request.with_repairs)
   (if request.with_repairs { preview.repaired } else { preview.moved }, made)
 }
@@ -123,8 +123,8 @@ fn saved_source(tree: Tree, from: Str) -> Id? {
 
 fn record(preview: Preview, with_repairs: Bool) -> Made {
   Made {
-    from: preview.before.path(preview.move.entry),
-    to: preview.moved.path(preview.move.entry),
+    from: preview.before.path(preview.change.source()),
+    to: preview.moved.path(preview.arrival()),
     repaired: if with_repairs { preview.repaired_links().size } else { 0 },
     left_astray: if with_repairs {
       0

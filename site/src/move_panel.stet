@@ -78,13 +78,13 @@ view Report(preview: Preview) {
 }
 
 view Summary(preview: Preview) {
-  entry = preview.move.entry
+  entry = preview.change.source()
 
   <div class="summary">
     <p class="plan" role="status">
       "The {words.kind_noun(preview.before, entry)} " <code>{preview.before.path(entry)}</code>
       " would become " <code>{preview.moved.path(entry)}</code>
-      if preview.move.new_folders.is_empty() { "." } else { ", in a new folder." }
+      if preview.change is :move(move) and not move.new_folders.is_empty() { ", in a new folder." } else { "." }
     </p>
     <dl class="tally">
       for fate in Fate.all {

@@ -2,9 +2,10 @@
 import ./file_tree { Id, Tree }
 import ./linux { leads_to }
 import ./linux_steps { climbs_out, is_kept, trail_of }
+import ./merges { Merge }
 import ./moves { Move }
 import ./progress
-import ./repairs
+import ./repairs { find_goal, goal_of }
 import ./resolver { Step, destination, resolve_link }
 import ./routes { Piece, Route }
 
@@ -16,35 +17,76 @@ pub table Fate | label: Str        | tone: Literal {
   unharmed     | "Unharmed"        | "success"
 }
 
+pub type Change = move(Move) | merge(Merge)
+
+pub fn Change.source(self) -> Id {
+  match self {
+    :move(move) => move.entry
+    :merge(merge) => merge.source
+  }
+}
+
+pub spec fn Change.fits(self, tree: Tree) -> Bool {
+  match self {
+    :move(move) => move.fits(tree)
+    :merge(merge) => merge.fits(tree)
+  }
+}
+
+pub spec fn Change.gives(self, before: Tree, leaves_link: Bool, moved: Tree) -> Bool {
+  match self {
+    :move(move) => move.gives(before, leaves_link, moved)
+    :merge(merge) => merge.gives(before, leaves_link, moved)
+  }
+}
+
 pub type Preview {
-  pub readonly move: Move,
+  pub readonly change: Change,
   pub readonly leaves_link: Bool,
   pub readonly before: Tree,
   pub readonly moved: Tree,
   pub readonly repaired: Tree,
 }
-  claim @move.fits(@before) and @move.gives(@before, @leaves_link, @moved)
-  // With the repairs, every link that led somewhere before the move leads to that very entry.
+  claim @change.fits(@before) and @change.gives(@before, @leaves_link, @moved)
+  claim repairs.keeps_kinds(@before, @moved)
+  // With the repairs, every link that led somewhere before the move leads to that very entry, or to
+  // the folder that it was merged into, unless a merge drops the link.
   claim every link in 0..@before.entries.size {
-    leads_to(@before, link) is none or leads_to(@repaired, link) == leads_to(@before, link)
+    if leads_to(@before, link) is some(end) and @moved.has(link) {
+      leads_to(@repaired, link) == @moved.successor(end)
+    }
   }
   claim repairs.differ_only_in_targets(@moved, @repaired)
   claim repairs.are_modest(@before, @moved, @repaired)
 
-pub fn Preview.new(before: Tree, move: Move, leaves_link: Bool) -> Preview {
-  proved require move.fits(before)
+pub fn Preview.new(before: Tree, change: Change, leaves_link: Bool) -> Preview {
+  proved require change.fits(before)
   claim identical(result.before, before)
-    and result.move == move
+    and identical(result.change, change)
     and result.leaves_link == leaves_link
   claim result.moved.entries.size >= before.entries.size
   claim every id, entry in before.entries { result.moved.entries[id].kind == entry.kind }
   claim never panics except ["deep recursion"]
   claim terminates
 
-  moved = move.apply(before, leaves_link)
+  // Only a merge removes anything, so after any other move each entry is its own successor.
+  claim if change is :move(_) {
+    every id in 0..before.entries.size { result.moved.entries[id].heir == before.entries[id].heir }
+  }
+
+  moved = match change {
+    :move(move) => move.apply(before, leaves_link)
+    :merge(merge) => merge.apply(before, leaves_link)
+  }
+
   repaired = repairs.repair(before, moved)
-  Preview { move, leaves_link, before, moved, repaired }
+  Preview { change, leaves_link, before, moved, repaired }
 }
+
+// What was moved, or else the folder that it was merged into.
+pub fn Preview.arrival(self) -> Id { @moved.successor(@change.source()) }
+
+pub fn Preview.is_dropped(self, link: Id) -> Bool { @before.is_link(link) and not @moved.has(link) }
 
 pub data Effect { key link: Id, fate: Fate }
 
@@ -100,7 +142,8 @@ fn Preview.rank(self, effect: Effect) -> (Bool, Bool, Int, Text) {
 
 // Returns none for a link that the move has nothing to do with.
 fn Preview.fate(self, link: Id) -> Fate? {
-  spec was = leads_to(@before, link)
+  require @before.is_link(link)
+  spec was = goal_of(@before, @moved, link)
   spec now = leads_to(@moved, link)
   claim (result == :breaks) == (was is not none and now is none)
   claim (result == :redirected) == (was is not none and now is not none and now != was)
@@ -115,7 +158,7 @@ fn Preview.fate(self, link: Id) -> Fate? {
   // Nor is one left out or called unharmed, if that's only true where the top is the real root.
   claim if @touches_climber(link) { result is not none and result != :unharmed }
 
-  match (destination(@before, link), destination(@moved, link)) {
+  match (find_goal(@before, @moved, link), destination(@moved, link)) {
     (some(_), none) => :breaks
     (some(goal), some(end)) if goal != end => :redirected
     (none, some(_)) => :revived
@@ -131,28 +174,37 @@ pub fn Preview.assumes_real_root(self, link: Id) -> Bool {
   require @before.is_link(link)
   claim result == @touches_climber(link)
 
-  (resolve_link(@before, link).climbs_out() or resolve_link(@repaired, link).climbs_out())
+  heir = @moved.successor(link)
+  climbs_after = @repaired.is_link(heir) and resolve_link(@repaired, heir).climbs_out()
+  (climbs_after or resolve_link(@before, link).climbs_out())
     and (@is_touched(@before, link) or @is_touched(@moved, link) or @is_touched(@repaired, link))
 }
 
 // A trail starts at its own link, so this holds for a link that's moved.
 fn Preview.is_touched(self, tree: Tree, link: Id) -> Bool {
-  resolve_link(tree, link).steps.any(step => tree.holds(@move.entry, step.at))
+  resolve_link(tree, link).steps.any(step => @carries(step.at))
 }
 
-// The move touches this link, which climbs out before the move, or after it and its repairs.
+fn Preview.carries(self, id: Id) -> Bool {
+  @before.has(id) and (@before.holds(@change.source(), id) or not @moved.has(id))
+}
+
+// The move touches this link, which climbs out before the move, or after it and its repairs. Once a
+// link is dropped, its name goes by the trail of its heir.
 pub spec fn Preview.touches_climber(self, link: Id) -> Bool {
   (@meets_moved(@before, link) or @meets_moved(@moved, link) or @meets_moved(@repaired, link))
-    and (climbs_out(@before, link) or climbs_out(@repaired, link))
+    and (climbs_out(@before, link) or climbs_out(@repaired, @moved.successor(link)))
 }
 
 // The link is moved, or its trail in this tree comes to something that is.
 pub spec fn Preview.meets_moved(self, tree: Tree, link: Id) -> Bool {
-  @is_moved(tree, link) or any step in trail_of(tree, link) { @is_moved(tree, step.at) }
+  @is_moved(link) or any step in trail_of(tree, link) { @is_moved(step.at) }
 }
 
-pub spec fn Preview.is_moved(self, tree: Tree, id: Id) -> Bool {
-  tree.has(@move.entry) and tree.has(id) and tree.holds(@move.entry, id)
+// It's the source, or is in the source, or is a dropped link.
+pub spec fn Preview.is_moved(self, id: Id) -> Bool {
+  source = @change.source()
+  @before.has(source) and @before.has(id) and @before.holds(source, id) or @is_dropped(id)
 }
 
 // What a listing lacks may still be on the real disk, as when it's in another package. So a move
@@ -168,7 +220,7 @@ fn Preview.unlisted_goal(self, tree: Tree, link: Id) -> List<Piece>? {
   trail = resolve_link(tree, link)
   :missing(folder, _) = trail.outcome else return none
   waiting = progress.after(tree, [Piece.name(tree.name(link))], trail.steps).waiting
-  Route(@moved.path(folder)).pieces + waiting.map(item => item.piece)
+  Route(@moved.path(@moved.successor(folder))).pieces + waiting.map(item => item.piece)
 }
 
 fn Preview.is_involved(self, link: Id) -> Bool {
@@ -180,10 +232,10 @@ pub spec fn Preview.is_repaired(self, link: Id) -> Bool {
 }
 
 pub fn Preview.new_target(self, link: Id) -> Text? {
-  require @moved.is_link(link)
   claim (result is not none) == @is_repaired(link)
   claim if result is some(text) { text == @repaired.target(link).text }
 
+  if not @moved.is_link(link) { return none }
   target = @repaired.target(link)
   if target == @moved.target(link) { none } else { target.text }
 }
@@ -249,21 +301,24 @@ pub spec fn Preview.has_repairs(self, tree: Tree, links: [Id]) -> Bool {
 }
 
 pub fn Preview.link_left_behind(self) -> Id? {
+  spec source = @change.source()
   claim (result is not none) == @leaves_link
-  claim if result is some(link) { moves.is_left_behind(@before, @move.entry, @moved, link, @move.entry) }
+  claim if result is some(link) {
+    moves.is_left_behind(@before, source, @moved, link, @arrival())
+  }
 
   // It ends at what was moved, with the repairs or without, unless that's a link and so leads on.
-  claim if result is some(link) and not @before.is_link(@move.entry) {
-    leads_to(@moved, link) == @move.entry and leads_to(@repaired, link) == @move.entry
+  claim if result is some(link) and not @before.is_link(source) {
+    leads_to(@moved, link) == @arrival() and leads_to(@repaired, link) == @arrival()
   }
 
   spec last = @moved.entries.size - 1
-  prove if @leaves_link and not @before.is_link(@move.entry) {
-    leads_to(@moved, last) == @move.entry and leads_to(@repaired, last) == @move.entry
+  prove if @leaves_link and not @before.is_link(source) {
+    leads_to(@moved, last) == @arrival() and leads_to(@repaired, last) == @arrival()
   } by {
-    repairs.straight_link_arrives(@moved, @moved, last, @move.entry)
-    repairs.straight_link_arrives(@moved, @repaired, last, @move.entry)
+    repairs.straight_link_arrives(@moved, @moved, last, @arrival())
+    repairs.straight_link_arrives(@moved, @repaired, last, @arrival())
   }
 
-  @moved.child(@before.parent(@move.entry), @before.name(@move.entry))
+  @moved.child(@before.parent(@change.source()), @before.name(@change.source()))
 }

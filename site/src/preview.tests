@@ -1,8 +1,10 @@
-import ./helpers { disk_around, id_of, lines_of, some_moves, tangled_tree, tree_of }
+import ./helpers {
+  disk_around, id_of, lines_of, some_merges, some_moves, tangled_tree, tree_of, twinned_tree,
+}
 
 fn preview_of(lines: [Str], from: Str, to: Str) -> Preview {
   tree = tree_of(lines)
-  Preview(tree, moves.read(tree, from, to), false)
+  Preview(tree, :move(moves.read(tree, from, to)), false)
 }
 
 test "each link gets its fate, and those that aren't involved are left out" {
@@ -40,7 +42,7 @@ test "a link names the repairs that it relies on" {
 test "no link is repaired without being listed" (seed: u64, leaves_link: Bool) {
   tree = tangled_tree(seed)
   for move in some_moves(tree, seed) {
-    preview = Preview(tree, move, leaves_link)
+    preview = Preview(tree, :move(move), leaves_link)
     listed = preview.effects().map(effect => effect.link)
     expect preview.repaired_links().all(link => listed.has(link))
     expect (preview.link_left_behind() is not none) == leaves_link
@@ -74,18 +76,34 @@ test "harm to a link is reported even if the listing leaves out where it ends" (
         lines = lines_of(disk).filter(line => not line.starts_with(disk.path(unlisted)))
         listed = tree_of(lines.map(line => line[..]))
         asked = moves.read(listed, disk.path(move.entry), moved.path(move.entry))
-        fate = Preview(listed, asked, leaves_link).fate(id_of(listed, disk.path(link)))
+        fate = Preview(listed, :move(asked), leaves_link).fate(id_of(listed, disk.path(link)))
         expect fate is not none and fate != :unharmed
       }
     }
   }
 }
 
+fn under_top(disk: Tree, listed: Tree, id: Id) -> Id {
+  id_of(disk, if id == file_tree.root { "/top" } else { "/top{listed.path(id)}" })
+}
+
 // What the script would do to `disk_around(preview.before)`.
 fn made_on(disk: Tree, preview: Preview) -> Tree {
-  entry = preview.move.entry
-  move = moves.read(disk, "/top{preview.before.path(entry)}", "/top{preview.moved.path(entry)}")
-  var after = move.apply(disk, preview.leaves_link)
+  (before, leaves_link) = (preview.before, preview.leaves_link)
+  from = "/top{before.path(preview.change.source())}"
+  to = "/top{preview.moved.path(preview.arrival())}"
+  var after = match preview.change {
+    :move(_) => moves.read(disk, from, to).apply(disk, leaves_link)
+    :merge(merge) => Merge {
+      source: under_top(disk, before, merge.source),
+      destination: under_top(disk, before, merge.destination),
+      heirs: Map.of(
+        merge.heirs.keys(),
+        id => (under_top(disk, before, id), under_top(disk, before, merge.heirs[id])),
+      ),
+    }.apply(disk, leaves_link)
+  }
+
   for link in preview.repaired_links() {
     target = preview.repaired.target(link)
     after.retarget(
@@ -104,7 +122,7 @@ test "harm to a link is reported even if the top of the listing isn't the real r
   listed = tangled_tree(seed)
   disk = disk_around(listed)
   for move in some_moves(listed, seed) {
-    preview = Preview(listed, move, leaves_link)
+    preview = Preview(listed, :move(move), leaves_link)
     after = made_on(disk, preview)
     for link in listed.links() {
       real = id_of(disk, "/top{listed.path(link)}")
@@ -143,10 +161,113 @@ test "a link isn't warned of if it would only climb out for want of its repair" 
 test "a link left behind climbs out only by way of a moved link that's warned of" (seed: u64) {
   tree = tangled_tree(seed)
   for move in some_moves(tree, seed) {
-    preview = Preview(tree, move, true)
+    preview = Preview(tree, :move(move), true)
     link = preview.link_left_behind() else panic("a link was asked for")
     if resolve_link(preview.repaired, link).climbs_out() {
       expect tree.is_link(move.entry) and preview.assumes_real_root(move.entry)
+    }
+  }
+}
+
+// Each listed link's path, fate and new target, and whether it's warned of for climbing out.
+fn merge_effects(lines: [Str], from: Str, to: Str, leaves_link: Bool = false) -> List<Text> {
+  tree = tree_of(lines)
+  preview = Preview(tree, :merge(merges.read(tree, from, to)), leaves_link)
+  preview.effects().map(effect => {
+    repair = preview.new_target(effect.link).map(target => " -> {target}") else ""
+    warning = if preview.assumes_real_root(effect.link) { " climbs" } else { "" }
+    "{tree.path(effect.link)} {effect.fate.name}{repair}{warning}"
+  })
+}
+
+test "reaching the merged folder isn't landing elsewhere" {
+  lines = ["a/doc/x", "b/doc/y", "b/doc/see -> x", "p -> a/doc", "q -> b/doc"]
+  expect merge_effects(lines, "/a", "/b") == ["/p breaks -> b/doc", "/b/doc/see revived"]
+  expect merge_effects(lines, "/a", "/b", leaves_link: true)
+    == ["/b/doc/see revived", "/p unharmed"]
+  expect merge_effects(["u/a/here -> .", "u/a/up -> ..", "b/"], "/u/a", "/b")
+    == ["/u/a/up redirected -> ../u", "/u/a/here unharmed"]
+}
+
+test "a repair names what takes the place of a dropped link" {
+  lines = ["2.4/run", "a/now -> /2.4", "b/now -> ../2.4", "run -> a/now/run"]
+  expect merge_effects(lines, "/a", "/b") == ["/run breaks -> b/now/run"]
+  expect merge_effects(["a/d -> ../b/d", "b/d/f", "l -> /a/d/f", "m -> a/d/"], "/a", "/b")
+    == ["/l breaks -> /b/d/f", "/m breaks -> b/d"]
+}
+
+test "two links that each went by way of the other's twin don't end up in a loop" {
+  lines = ["f", "a/x -> /f", "a/y -> /f", "b/x -> ../a/y", "b/y -> ../a/x"]
+  expect merge_effects(lines, "/a", "/b", leaves_link: true)
+    == ["/b/x breaks -> ../f", "/b/y breaks"]
+}
+
+test "a link to something unlisted in the source may break, unless a link is left" {
+  lines = ["a/d/", "b/d/", "l -> a/d/unlisted"]
+  expect merge_effects(lines, "/a", "/b") == ["/l may_break"]
+  expect merge_effects(lines, "/a", "/b", leaves_link: true) == []
+}
+
+test "a merge touches the source, all that's in it and each dropped link" {
+  expect merge_effects(["x", "a/", "b/c/l -> ../../x"], "/b/c", "/a") == ["/b/c/l may_break climbs"]
+  expect merge_effects(["a/", "b/", "l -> ../a", "m -> ../b"], "/a", "/b", leaves_link: true)
+    == ["/l may_break climbs"]
+  expect merge_effects(["v", "a/f -> /v", "b/f -> /a/f", "l -> ../b/f"], "/a", "/b")
+    == ["/l may_break climbs", "/a/f unharmed"]
+}
+
+test "a dropped link is warned of if it climbs out, or if the link that takes its name does" {
+  expect merge_effects(["a/f -> ../../b/f", "b/f"], "/a", "/b") == ["/a/f may_break climbs"]
+  expect merge_effects(["a/f", "b/f -> ../../a/f"], "/a", "/b") == ["/b/f may_break climbs"]
+  expect merge_effects(["x", "a/l -> /x", "b/l -> ../../x"], "/a", "/b")
+    == ["/a/l may_break climbs"]
+}
+
+// Where a path is after a merge, going only by how it's spelled.
+fn respelled(tree: Tree, merge: Merge, id: Id) -> Text {
+  rest = "{tree.path(id)}/".strip_prefix("{tree.path(merge.source)}/") else return tree.path(id)
+  "{tree.path(merge.destination)}/{rest}"
+}
+
+fn end_of(tree: Tree, path: Str) -> Id? {
+  resolver.resolve(tree, Route(path).pieces).outcome.destination()
+}
+
+test "after any merge, each link's name leads where the link did, or else the link is listed" (
+  seed: u64,
+  leaves_link: Bool,
+) {
+  for (tree, merge) in some_merges(twinned_tree(seed), seed) {
+    preview = Preview(tree, :merge(merge), leaves_link)
+    harmed = preview.effects().filter(effect => effect.fate is :breaks | :redirected)
+    for link in tree.links() {
+      end = destination(tree, link) else continue
+      name = respelled(tree, merge, link).trim_end_chars(ascii_set("/"))
+      goal = end_of(preview.moved, respelled(tree, merge, end).trim_end_chars(ascii_set("/")))
+      expect goal is not none and end_of(preview.repaired, name) == goal
+      if not merge.dropped_links(tree).has(link) {
+        expect harmed.any(effect => effect.link == link) == (end_of(preview.moved, name) != goal)
+      }
+    }
+  }
+}
+
+test "a merge's harm is reported even if the top of the listing isn't the real root" (
+  seed: u64,
+  leaves_link: Bool,
+) {
+  for (listed, merge) in some_merges(twinned_tree(seed), seed) {
+    (preview, disk) = (Preview(listed, :merge(merge), leaves_link), disk_around(listed))
+    after = made_on(disk, preview)
+    for link in listed.links() {
+      real = under_top(disk, listed, link)
+      end = destination(disk, real) else continue
+      heir = after.successor(real)
+      if (if after.is_link(heir) { destination(after, heir) } else { heir })
+          != after.successor(end) {
+        expect preview.fate(link) is some(fate) and fate != :unharmed
+        expect preview.assumes_real_root(link)
+      }
     }
   }
 }

@@ -53,7 +53,7 @@ fn straighten(before: Tree, moved: Tree, edit tree: Tree) {
 
     decreases unsettled.size
 
-    goal = destination(before, link) else panic("a link that's astray used to lead somewhere")
+    goal = find_goal(before, moved, link) else panic("a link that's astray used to lead somewhere")
     proof settled_link_arrives(before, moved, tree, link)
     tree.retarget(link, Route(spell_like(before, moved, link, goal)))
     spec unsettled = unsettled.filter(id => id != link)
@@ -77,11 +77,11 @@ fn drop_needless(before: Tree, moved: Tree, edit tree: Tree) -> Bool {
   for link in before.links() {
     invariant is_repairing(before, moved, tree)
 
-    if tree.target(link) == moved.target(link) { continue }
+    if not moved.has(link) or tree.target(link) == moved.target(link) { continue }
     spec with_repair = tree
     new_target = copy tree.target(link)
     tree.retarget(link, moved.target(link))
-    if destination(tree, link) is some(end) and end == destination(before, link) {
+    if destination(tree, link) is some(end) and end == find_goal(before, moved, link) {
       has_dropped = true
       proof has_one_fewer(moved, with_repair, tree, link, moved.entries.size)
     } else {
@@ -94,15 +94,27 @@ fn drop_needless(before: Tree, moved: Tree, edit tree: Tree) -> Bool {
 }
 
 fn is_astray(before: Tree, tree: Tree, link: Id) -> Bool {
-  claim result == (leads_to(before, link) is some(goal) and leads_to(tree, link) != goal)
+  claim result == (goal_of(before, tree, link) is some(goal) and leads_to(tree, link) != goal)
 
-  destination(before, link) is some(goal) and destination(tree, link) != goal
+  find_goal(before, tree, link) is some(goal) and destination(tree, link) != goal
+}
+
+// Where a link should lead after a move: where it did, or to the folder that this was merged into.
+// It's none if the link didn't work, or has been dropped.
+pub spec fn goal_of(before: Tree, moved: Tree, link: Id) -> Id? {
+  if moved.has(link) { moved.successor(try leads_to(before, link)) } else { none }
+}
+
+pub fn find_goal(before: Tree, moved: Tree, link: Id) -> Id? {
+  claim result == goal_of(before, moved, link)
+
+  if moved.has(link) { moved.successor(try destination(before, link)) } else { none }
 }
 
 // Every link that led somewhere before the move leads to that very entry, repaired or not.
 pub spec fn has_none_astray(before: Tree, tree: Tree) -> Bool {
   every link in 0..before.entries.size {
-    leads_to(before, link) is none or leads_to(tree, link) == leads_to(before, link)
+    goal_of(before, tree, link) is none or leads_to(tree, link) == goal_of(before, tree, link)
   }
 }
 
@@ -116,9 +128,15 @@ pub spec fn differ_only_in_targets(moved: Tree, tree: Tree) -> Bool {
   }
 }
 
+// Each entry is still there and of its kind, or else has an heir, which is a link only for a link.
 pub spec fn keeps_kinds(before: Tree, moved: Tree) -> Bool {
-  moved.entries.size >= before.entries.size
-    and every id, entry in before.entries { moved.entries[id].kind == entry.kind }
+  moved.entries.size >= before.entries.size and every id, entry in before.entries {
+    heir = moved.successor(id)
+    moved.entries[id].kind == entry.kind
+      and if before.has(id) {
+        moved.has(heir) and (before.is_link(id) or not moved.is_link(heir))
+      }
+  }
 }
 
 // Only a link that used to work gets a new target, so one that was already broken is left alone.
@@ -144,7 +162,7 @@ fn simplest_first(tree: Tree) -> List<Id> {
 // A target that still goes through the links that the old one named, wherever it can. Those are
 // there for a reason: a repair that skipped `current -> 2.4` would stay behind at the next upgrade.
 fn faithful_target(before: Tree, tree: Tree, link: Id) -> Route {
-  proved require before.is_link(link) and tree.entries.size >= before.entries.size
+  proved require before.is_link(link) and tree.has(link) and keeps_kinds(before, tree)
   claim is_written_like(before.target(link), result.text)
   claim never panics except ["deep recursion"]
 
@@ -157,11 +175,13 @@ fn faithful_target(before: Tree, tree: Tree, link: Id) -> Route {
       text != "" and is_written_like(before.target(link), text)
     }
 
-    if reached == stop { continue }
+    // What a merge has removed is replaced by its heir.
+    next = tree.successor(stop)
+    if reached is some(end) and tree.successor(end) == next { continue }
     if reached is some(folder) and goes_on_from(before, tree, folder, stop) {
-      text.add("/{tree.path_from(folder, stop)}")
+      text.add("/{tree.path_from(tree.successor(folder), next)}")
     } else {
-      text = spell_like(before, tree, link, stop)
+      text = spell_like(before, tree, link, next)
     }
 
     reached = destination(before, stop)
@@ -172,10 +192,11 @@ fn faithful_target(before: Tree, tree: Tree, link: Id) -> Route {
 
 // A new target climbs out of the folder that a link leads to only as the old one did.
 fn goes_on_from(before: Tree, tree: Tree, folder: Id, stop: Id) -> Bool {
-  tree.holds(folder, stop)
+  (from, to) = (tree.successor(folder), tree.successor(stop))
+  tree.holds(from, to)
     or before.is_folder(folder)
-      and tree.is_folder(folder)
-      and tree.path_from(folder, stop) == before.path_from(folder, stop)
+      and tree.is_folder(from)
+      and tree.path_from(from, to) == before.path_from(folder, stop)
 }
 
 // The links that a link's target names on its way, and then whatever it names at its end.

@@ -1,6 +1,6 @@
 import random
 import ./file_tree { root }
-import ./helpers { lines_of, some_moves, tangled_tree, tree_of }
+import ./helpers { lines_of, some_merges, some_moves, tangled_tree, tree_of, twinned_tree }
 import ./moves
 
 fn repairs_for(lines: [Str], from: Str, to: Str, leaves_link: Bool = false) -> List<Text> {
@@ -117,6 +117,18 @@ test "a repair names the same links, unless the move parts what the old target n
       moving = way.count(id => before.holds(move.entry, id))
       if 0 < moving < way.size { continue }
       expect named_entries(repaired, link).filter(id => repaired.is_link(id)) == links
+    }
+  }
+}
+
+test "no link gets a repair that it could do without after a merge" (seed: u64, leaves_link: Bool) {
+  for (before, merge) in some_merges(twinned_tree(seed), seed) {
+    moved = merge.apply(before, leaves_link)
+    repaired = repair(before, moved)
+    for link in before.links().filter(id => moved.has(id)) {
+      var without = copy repaired
+      without.retarget(link, moved.target(link))
+      expect is_astray(before, without, link) == (repaired.target(link) != moved.target(link))
     }
   }
 }

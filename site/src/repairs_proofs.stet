@@ -29,18 +29,18 @@ proof fn has_one_fewer(moved: Tree, tree: Tree, without: Tree, link: Id, end: Si
 }
 
 spec fn is_settled(before: Tree, moved: Tree, tree: Tree, link: Id) -> Bool {
-  goal = leads_to(before, link) else return true
+  goal = goal_of(before, moved, link) else return true
   tree.is_link(link)
     and moved.goes_straight(tree.entries[link].folder, tree.target(link).text, goal)
 }
 
 proof fn settled_link_arrives(before: Tree, moved: Tree, tree: Tree, link: Id) {
   require keeps_kinds(before, moved) and differ_only_in_targets(moved, tree)
-  claim if is_settled(before, moved, tree, link) and leads_to(before, link) is some(goal) {
+  claim if is_settled(before, moved, tree, link) and goal_of(before, moved, link) is some(goal) {
     leads_to(tree, link) == goal
   }
 
-  if is_settled(before, moved, tree, link) and leads_to(before, link) is some(goal) {
+  if is_settled(before, moved, tree, link) and goal_of(before, moved, link) is some(goal) {
     straight_link_arrives(moved, tree, link, goal)
   }
 }

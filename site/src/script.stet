@@ -27,7 +27,7 @@ pub fn commands(preview: Preview, with_repairs: Bool) -> List<Text> {
 // The real tree may differ from the listing, and `mv` and `ln` would replace what they found there,
 // or follow a link out of the tree. So all that a move touches is checked before any of it changes.
 fn checks(preview: Preview, repaired_links: [Id]) -> List<Text> {
-  entry = preview.move.entry
+  entry = preview.change.source()
   touched = [entry] + repaired_links.filter(link => link != entry)
   ["vacant {operand(preview.moved, entry)}"] + touched.map(id => entry_check(preview.before, id))
 }
@@ -37,7 +37,8 @@ fn entry_check(tree: Tree, id: Id) -> Text {
 }
 
 fn changes(preview: Preview, repaired_links: [Id]) -> List<Text> {
-  (move, moved) = (preview.move, preview.moved)
+  :move(move) = preview.change else panic("a merge can't be asked for yet")
+  moved = preview.moved
   var lines = List<Text>()
   if not move.new_folders.is_empty() {
     lines.push("mkdir -p {operand(moved, moved.parent(move.entry))}")

@@ -3,7 +3,7 @@ import ./moves
 
 test "the commands check the disk, make the folders, move, leave a link and then repair" {
   tree = tree_of(["my app/conf -> ../$conf", "$conf"])
-  preview = Preview(tree, moves.read(tree, "/my app", "/opt/app"), true)
+  preview = Preview(tree, :move(moves.read(tree, "/my app", "/opt/app")), true)
   lines = commands(preview, true)
   expect lines == [
     "vacant ./opt/app",
