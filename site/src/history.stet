@@ -2,27 +2,51 @@
 import json { Json }
 import ./file_tree { Id, Tree }
 import ./formats
+import ./merges
 import ./moves { Move, Refusal }
-import ./preview { Preview }
+import ./preview { Change, Preview }
 import ./resolver
 import ./routes { Route }
 import ./script
 
-pub data Request { from: Text, to: Text, leaves_link: Bool, with_repairs: Bool }
+pub data Request {
+  from: Text,
+  to: Text,
+  leaves_link: Bool,
+  with_repairs: Bool,
+  is_merge: Bool = false,
+}
+
 pub Request is Json
 
 // What the page shows of a move that's being tried.
 pub fn Request.preview(self, tree: Tree) -> Preview fails Refusal {
-  claim succeeds == (moves.read(tree, @from, @to) returns _)
-  claim if succeeds { result.change == :move(moves.read(tree, @from, @to)) }
+  claim succeeds == (@read(tree) returns _)
+  claim if succeeds { identical(result.change, @read(tree)) }
   claim if succeeds {
     identical(result.before, tree) and result.leaves_link == @leaves_link
   }
 
-  Preview(tree, :move(moves.read(tree, @from, @to)), @leaves_link)
+  Preview(tree, @read(tree), @leaves_link)
 }
 
-pub data Made { from: Text, to: Text, repaired: Int, left_astray: Int, commands: List<Text> }
+pub fn Request.read(self, tree: Tree) -> Change fails Refusal {
+  if @is_merge {
+    :merge(merges.read(tree, @from, @to))
+  } else {
+    :move(moves.read(tree, @from, @to))
+  }
+}
+
+pub data Made {
+  from: Text,
+  to: Text,
+  is_merge: Bool,
+  repaired: Int,
+  left_astray: Int,
+  commands: List<Text>,
+}
+
 pub data History { tree: Tree, made: List<Made> }
 
 // It stops at a move that's refused, which only happens to work that another version saved.
@@ -99,9 +123,17 @@ fn make(before: Tree, request: Request) -> (Tree, Made)? {
       and identical(tree, if request.with_repairs { shown.repaired } else { shown.moved })
   }
 
-  preview = Preview(before, :move(try saved_move(before, request)), request.leaves_link)
+  preview = Preview(before, try saved_change(before, request), request.leaves_link)
   made = record(preview, request.with_repairs)
   (if request.with_repairs { preview.repaired } else { preview.moved }, made)
+}
+
+fn saved_change(tree: Tree, request: Request) -> Change? {
+  claim if result is some(change) { change.fits(tree) }
+  claim if request.read(tree) returns change { result is some(same) and identical(same, change) }
+
+  if not request.is_merge { return :move(try saved_move(tree, request)) }
+  :merge(merges.read(tree, request.from, request.to) catch _ { return none })
 }
 
 fn saved_move(tree: Tree, request: Request) -> Move? {
@@ -125,6 +157,7 @@ fn record(preview: Preview, with_repairs: Bool) -> Made {
   Made {
     from: preview.before.path(preview.change.source()),
     to: preview.moved.path(preview.arrival()),
+    is_merge: preview.change is :merge(_),
     repaired: if with_repairs { preview.repaired_links().size } else { 0 },
     left_astray: if with_repairs {
       0
@@ -135,4 +168,6 @@ fn record(preview: Preview, with_repairs: Bool) -> Made {
   }
 }
 
-pub fn History.script(self) -> Text { script.write(@made.flat_map(made => made.commands)) }
+pub fn History.script(self) -> Text {
+  script.write(@made.flat_map(made => made.commands), @made.any(made => made.is_merge))
+}

@@ -84,7 +84,11 @@ view Summary(preview: Preview) {
     <p class="plan" role="status">
       "The {words.kind_noun(preview.before, entry)} " <code>{preview.before.path(entry)}</code>
       " would become " <code>{preview.moved.path(entry)}</code>
-      if preview.change is :move(move) and not move.new_folders.is_empty() { ", in a new folder." } else { "." }
+      if preview.change is :move(move) and not move.new_folders.is_empty() {
+        ", in a new folder."
+      } else {
+        "."
+      }
     </p>
     <dl class="tally">
       for fate in Fate.all {

@@ -1,6 +1,8 @@
 // Writes moves and their repairs as a shell script, for GNU coreutils.
 import shlex { quote }
 import ./file_tree { Id, Tree }
+import ./merges { Merge }
+import ./moves { Move }
 import ./preview { Preview }
 
 // ROOT has no default, so that a script that's run by accident changes nothing.
@@ -17,36 +19,82 @@ const opening: List<Text> = [
   `linked() { direct "${2%/*}"; [ "$(readlink -n "$2" && echo .)" = "$1." ] || stop "$2 isn't a link to $1"; }`,
 ]
 
-pub fn write(commands: [Text]) -> Text { (opening + [""] + commands).join("\n") + "\n" }
+// No name has a slash in it, so `only` is given a folder's names with a slash on each side.
+const for_merges: List<Text> = [
+  `folder() { present "$1"; [ -d "$1" ] || stop "$1 isn't a folder"; }`,
+  `listed() { case $2 in */"${1##*/}"/*) ;; *) [ ! -e "$1" ] && [ ! -L "$1" ] || stop "$1 isn't in the listing" ;; esac; }`,
+  `only() { folder "$1"; [ -r "$1" ] || stop "$1 can't be read"; for path in "$1"/* "$1"/.[!.]* "$1"/..?*; do listed "$path" "$2"; done; }`,
+]
 
-pub fn commands(preview: Preview, with_repairs: Bool) -> List<Text> {
-  repaired_links: List<Id> = if with_repairs { preview.repaired_links() } else { [] }
-  checks(preview, repaired_links) + changes(preview, repaired_links)
+pub fn write(commands: [Text], has_merge: Bool) -> Text {
+  (opening + (if has_merge { for_merges } else { [] }) + [""] + commands).join("\n") + "\n"
 }
 
 // The real tree may differ from the listing, and `mv` and `ln` would replace what they found there,
 // or follow a link out of the tree. So all that a move touches is checked before any of it changes.
-fn checks(preview: Preview, repaired_links: [Id]) -> List<Text> {
-  entry = preview.change.source()
-  touched = [entry] + repaired_links.filter(link => link != entry)
-  ["vacant {operand(preview.moved, entry)}"] + touched.map(id => entry_check(preview.before, id))
+pub fn commands(preview: Preview, with_repairs: Bool) -> List<Text> {
+  own = match preview.change {
+    :move(move) => move_part(preview, move)
+    :merge(merge) => merge_part(preview, merge)
+  }
+
+  repaired_links: List<Id> = if with_repairs { preview.repaired_links() } else { [] }
+  touched = Set.of(own.touched + repaired_links).keys()
+  var lines = own.checks + touched.map(id => entry_check(preview.before, id)) + own.changes
+  if preview.link_left_behind() is some(link) { lines.push(link_command(preview.moved, link)) }
+  lines + repaired_links.map(link => link_command(preview.repaired, link))
+}
+
+// What's particular to a move or to a merge. `touched` has the entries that must be as listed.
+type Part { checks: List<Text>, touched: List<Id>, changes: List<Text> }
+
+fn move_part(preview: Preview, move: Move) -> Part {
+  (entry, moved) = (move.entry, preview.moved)
+  var changes = List<Text>()
+  if not move.new_folders.is_empty() {
+    changes.push("mkdir -p {operand(moved, moved.parent(entry))}")
+  }
+
+  changes.push(move_command(preview, entry))
+  Part { checks: ["vacant {operand(moved, entry)}"], touched: [entry], changes }
+}
+
+// Only links are given to `rm`, and `rmdir` takes only an empty folder.
+fn merge_part(preview: Preview, merge: Merge) -> Part {
+  (before, moved) = (preview.before, preview.moved)
+  (folders, dropped) = (merge.merged_folders(before), merge.dropped_links(before))
+  entries = merge.moved_entries(before)
+  var names: Map<Id, Text> = Map.of(folders, folder => (folder, "/"))
+  for id in merge.emptied_entries(before) { names[before.parent(id)].add("{before.name(id)}/") }
+
+  var checks = List<Text>()
+  for folder in folders {
+    checks.push("only {operand(before, folder)} {quote(names[folder])}")
+    checks.push("folder {operand(before, merge.heirs[folder])}")
+  }
+
+  // An entry's place is either free, or held by a dropped link, which has its own check.
+  for id in entries {
+    if before.child(moved.parent(id), before.name(id)) is none {
+      checks.push("vacant {operand(moved, id)}")
+    }
+  }
+
+  Part {
+    checks,
+    touched: dropped.flat_map(link => [link, merge.heirs[link]]) + entries,
+    changes: dropped.map(link => "rm {operand(before, link)}")
+      + entries.map(id => move_command(preview, id))
+      + folders.reversed().map(folder => "rmdir {operand(before, folder)}"),
+  }
 }
 
 fn entry_check(tree: Tree, id: Id) -> Text {
   if tree.is_link(id) { "linked {link_operands(tree, id)}" } else { "present {operand(tree, id)}" }
 }
 
-fn changes(preview: Preview, repaired_links: [Id]) -> List<Text> {
-  :move(move) = preview.change else panic("a merge can't be asked for yet")
-  moved = preview.moved
-  var lines = List<Text>()
-  if not move.new_folders.is_empty() {
-    lines.push("mkdir -p {operand(moved, moved.parent(move.entry))}")
-  }
-
-  lines.push("mv -T {operand(preview.before, move.entry)} {operand(moved, move.entry)}")
-  if preview.link_left_behind() is some(link) { lines.push(link_command(moved, link)) }
-  lines + repaired_links.map(link => link_command(preview.repaired, link))
+fn move_command(preview: Preview, id: Id) -> Text {
+  "mv -T {operand(preview.before, id)} {operand(preview.moved, id)}"
 }
 
 fn link_command(tree: Tree, link: Id) -> Text { "ln -sfT -- {link_operands(tree, link)}" }

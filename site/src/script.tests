@@ -16,3 +16,36 @@ test "the commands check the disk, make the folders, move, leave a link and then
   ]
   expect commands(preview, false) == lines[..2] + lines[3..6]
 }
+
+test "a merge checks everything first, and then drops, moves and removes the emptied folders" {
+  tree = tree_of([
+    "bin/.my doc/a", "bin/ip -> ../usr/bin/ip", "bin/less", "bin/rc -> ../etc/rc", "etc/rc",
+    "usr/bin/.my doc/", "usr/bin/ip", "usr/bin/less -> /bin/less",
+  ])
+  preview = Preview(tree, :merge(merges.read(tree, "/bin", "/usr/bin")), true)
+  lines = commands(preview, true)
+  expect lines == [
+    "only ./bin '/.my doc/ip/less/rc/'",
+    "folder ./usr/bin",
+    "only './bin/.my doc' /a/",
+    "folder './usr/bin/.my doc'",
+    "vacant './usr/bin/.my doc/a'",
+    "vacant ./usr/bin/rc",
+    "linked ../usr/bin/ip ./bin/ip",
+    "present ./usr/bin/ip",
+    "linked /bin/less ./usr/bin/less",
+    "present ./bin/less",
+    "present './bin/.my doc/a'",
+    "linked ../etc/rc ./bin/rc",
+    "rm ./bin/ip",
+    "rm ./usr/bin/less",
+    "mv -T './bin/.my doc/a' './usr/bin/.my doc/a'",
+    "mv -T ./bin/less ./usr/bin/less",
+    "mv -T ./bin/rc ./usr/bin/rc",
+    "rmdir './bin/.my doc'",
+    "rmdir ./bin",
+    "ln -sfT -- usr/bin ./bin",
+    "ln -sfT -- ../../etc/rc ./usr/bin/rc",
+  ]
+  expect commands(preview, false) == lines[..lines.size - 1]
+}

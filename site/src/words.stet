@@ -85,9 +85,11 @@ pub fn refusal(tree: Tree, reason: Refusal) -> Text {
     :into_itself => "A folder can't be moved into itself."
     :already_there => "It's already there."
     :taken(id) => "The {kind_noun(tree, id)} {tree.path(id)} is in the way, and a move here never replaces or merges anything."
-    :source_not_a_folder(id) => "Only a real folder can be merged, and {tree.path(id)} is a {kind_noun(tree, id)}."
+    :source_not_a_folder(id) =>
+      "Only a real folder can be merged, and {tree.path(id)} is a {kind_noun(tree, id)}."
     :merges_into_itself => "A folder can't be merged into itself, or into one that's inside it."
-    :conflicts(all) => "This merge can't be made, because of {all.size.with_noun("conflict", "conflicts")}."
+    :conflicts(all) =>
+      "This merge can't be made, because of {all.size.with_noun("conflict", "conflicts")}."
   }
 }
 
