@@ -10,6 +10,7 @@ pub type Attempt = unfinished | refused(Refusal) | ready(Preview)
 pub var from = ""
 pub var to = ""
 pub var leaves_link = false
+pub var is_merge = false
 
 // The one request that's both previewed and made.
 live request = Request {
@@ -17,6 +18,7 @@ live request = Request {
   to: workspace.tidy(@to),
   leaves_link: @leaves_link,
   with_repairs: true,
+  is_merge: @is_merge,
 }
 
 pub live source = find_source(workspace.tree, @request.from)
@@ -27,9 +29,10 @@ pub live fates = Map.of(@effects, effect => (effect.link, effect.fate))
 pub fn set_from(text: Str) { @from = text }
 pub fn set_to(text: Str) { @to = text }
 pub fn set_leaves_link(is_on: Bool) { @leaves_link = is_on }
+pub fn set_is_merge(is_on: Bool) { @is_merge = is_on }
 
-pub fn start(old_path: Str, new_path: Str) {
-  (@from, @to, @leaves_link) = (old_path, new_path, false)
+pub fn start(old_path: Str, new_path: Str, as_merge: Bool = false) {
+  (@from, @to, @leaves_link, @is_merge) = (old_path, new_path, false, as_merge)
   workspace.show(:move)
 }
 
@@ -40,7 +43,7 @@ pub fn make(with_repairs: Bool) {
   workspace.show(:history)
 }
 
-pub fn clear() { (@from, @to, @leaves_link) = ("", "", false) }
+pub fn clear() { (@from, @to, @leaves_link, @is_merge) = ("", "", false, false) }
 
 fn find_source(tree: Tree, path: Str) -> Id? {
   if path.is_blank() { return none }

@@ -8,13 +8,17 @@ import ./words
 pub view EffectCard(preview: Preview, effect: Effect) {
   var shows_trails = false
   live old_path = preview.before.path(effect.link)
-  live new_path = preview.moved.path(effect.link)
+  live is_dropped = preview.is_dropped(effect.link)
+  live heir = preview.moved.successor(effect.link)
+  live new_path = preview.moved.path(@heir)
 
   <article class="effect fate-{effect.fate.name}">
     <header>
       <span class="badge {effect.fate.tone}">{effect.fate.label}</span>
       <h4><code>{@old_path}</code></h4>
-      if @new_path != @old_path {
+      if @is_dropped {
+        <span class="hint">"is dropped"</span>
+      } else if @new_path != @old_path {
         <span class="hint">"moves to " <code>{@new_path}</code></span>
       }
       <button
@@ -34,25 +38,35 @@ pub view EffectCard(preview: Preview, effect: Effect) {
         link={effect.link}
         shows_trail={@shows_trails}
       />
-      <Stage
-        class="after"
-        title="After the move"
-        tree={preview.moved}
-        link={effect.link}
-        shows_trail={@shows_trails}
-      />
-      if preview.new_target(effect.link) is not none
-          or not preview.relies_on(effect.link).is_empty() {
+      if not @is_dropped {
         <Stage
-          class="repaired"
-          title="With the repairs"
-          tree={preview.repaired}
+          class="after"
+          title="After the move"
+          tree={preview.moved}
           link={effect.link}
+          shows_trail={@shows_trails}
+        />
+        if preview.new_target(effect.link) is not none
+            or not preview.relies_on(effect.link).is_empty() {
+          <Stage
+            class="repaired"
+            title="With the repairs"
+            tree={preview.repaired}
+            link={effect.link}
+            shows_trail={@shows_trails}
+          />
+        }
+      } else if preview.repaired.is_link(@heir) {
+        <Stage
+          class="after"
+          title="The link that takes its name"
+          tree={preview.repaired}
+          link={@heir}
           shows_trail={@shows_trails}
         />
       }
     </div>
-    <Repair preview={preview} link={effect.link}/>
+    if not @is_dropped { <Repair preview={preview} link={effect.link}/> }
     <Doubts preview={preview} effect={effect}/>
   </article>
 }

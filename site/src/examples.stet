@@ -1,7 +1,7 @@
 // The listings that come with the page, each with some things to try on it.
 
 pub data PathIdea { key label: Text, path: Text }
-pub data MoveIdea { key label: Text, from: Text, to: Text }
+pub data MoveIdea { key label: Text, from: Text, to: Text, is_merge: Bool = false }
 pub data Example { key title: Text, listing: Text, paths: List<PathIdea>, moves: List<MoveIdea> }
 
 const desktop_listing: Str = embed "examples/desktop.txt"
@@ -24,6 +24,12 @@ pub const desktop = Example {
       to: "/usr/lib/libz.so.1.3.1",
     },
     MoveIdea { label: "Promote /var/run", from: "/var/run", to: "/run" },
+    MoveIdea {
+      label: "Merge the alternatives into /bin",
+      from: "/etc/alternatives",
+      to: "/bin",
+      is_merge: true,
+    },
   ],
 }
 

@@ -1,4 +1,5 @@
 import ./listing
+import ./merges
 import ./moves
 import ./resolver
 import ./routes { Route }
@@ -11,6 +12,12 @@ test "every example reads cleanly, and each of its ideas can be tried" {
       expect resolver.locate(reading.tree, Route(idea.path).pieces) is :arrives(_)
     }
 
-    for idea in example.moves { _ = moves.read(reading.tree, idea.from, idea.to) }
+    for idea in example.moves {
+      if idea.is_merge {
+        _ = merges.read(reading.tree, idea.from, idea.to)
+      } else {
+        _ = moves.read(reading.tree, idea.from, idea.to)
+      }
+    }
   }
 }

@@ -23,6 +23,7 @@ pub view HistoryPanel() {
     <code_view.Code text={workspace.past.script()} title="moves.sh" wrap={true}/>
     <p class="hint">
       "Run it as " <code>"ROOT=path/to/the/tree sh moves.sh"</code>
+      ". For a listing of the disk's own whole paths, " <code>"ROOT"</code> " is " <code>"/"</code>
       ". It needs GNU coreutils, and knows only of the links in the listing."
     </p>
   }
@@ -33,6 +34,7 @@ view MadeList() {
     for index, made in workspace.past.made key index {
       <li>
         <code>"{made.from} → {made.to}"</code>
+        if made.is_merge { <span class="badge primary">"Merge"</span> " " }
         if made.left_astray > 0 {
           <span class="badge danger">
             "{made.left_astray.with_noun("link", "links")} left astray"

@@ -1,6 +1,7 @@
 // Trying a move: the form, and what it would do to the links.
 import ./draft
 import ./effect_card { EffectCard }
+import ./merge_tables { Conflicts, MergeTables }
 import ./path_field { PathField }
 import ./preview { Effect, Fate, Preview }
 import ./words
@@ -10,33 +11,42 @@ pub view MovePanel() {
   <div class="fields">
     <PathField
       label="Move"
-      placeholder="a file, folder or link"
+      placeholder={if draft.is_merge { "a folder" } else { "a file, folder or link" }}
       text={draft.from}
       on.change={draft.set_from(value)}
     />
     <PathField
       label="to"
-      placeholder="a folder, or a new path"
+      placeholder={if draft.is_merge { "a folder that exists" } else { "a folder, or a new path" }}
       text={draft.to}
       on.change={draft.set_to(value)}
     />
-    <label>
-      <input
-        type="checkbox"
-        checked={draft.leaves_link}
-        on.change={draft.set_leaves_link(checked)}
-      />
-      "Leave a link behind"
-    </label>
+    <div class="row">
+      <label>
+        <input
+          type="checkbox"
+          checked={draft.leaves_link}
+          on.change={draft.set_leaves_link(checked)}
+        />
+        "Leave a link behind"
+      </label>
+      <label>
+        <input type="checkbox" checked={draft.is_merge} on.change={draft.set_is_merge(checked)}/>
+        "Merge the folders"
+      </label>
+    </div>
   </div>
   <Ideas/>
   match draft.attempt {
     :unfinished => <p class="empty">
       "Say what to move and where. Nothing changes until you make the move."
     </p>
-    :refused(refusal) => <p class="alert warning" role="status">
-      {words.refusal(workspace.tree, refusal)}
-    </p>
+    :refused(refusal) => {
+      <p class="alert warning" role="status">{words.refusal(workspace.tree, refusal)}</p>
+      if refusal is :conflicts(all) and draft.source is some(source) {
+        <Conflicts tree={workspace.tree} source={source} conflicts={all}/>
+      }
+    }
     :ready(ready) => <Report preview={ready}/>
   }
 }
@@ -49,8 +59,8 @@ view Ideas() {
     for idea in example.moves {
       <button
         class="small"
-        aria-pressed={draft.from == idea.from and draft.to == idea.to}
-        on.click={draft.start(idea.from, idea.to)}
+        aria-pressed={draft.from == idea.from and draft.to == idea.to and draft.is_merge == idea.is_merge}
+        on.click={draft.start(idea.from, idea.to, as_merge: idea.is_merge)}
       >
         {idea.label}
       </button>
@@ -62,12 +72,15 @@ view Report(preview: Preview) {
   live changed = draft.effects.filter(effect => preview.needs_attention(effect))
   live unharmed = draft.effects.filter(effect => not preview.needs_attention(effect))
 
+  noun = if preview.change is :merge(_) { "merge" } else { "move" }
+
   <Summary preview={preview}/>
   if @changed.is_empty() {
     <p class="alert success">
-      "This move is safe for the links in the listing: none breaks or lands elsewhere."
+      "This {noun} is safe for the links in the listing: none breaks or lands elsewhere."
     </p>
   }
+  if preview.change is :merge(merge) { <MergeTables tree={preview.before} merge={merge}/> }
   <Cards preview={preview} effects={@changed}/>
   if not @unharmed.is_empty() {
     <details class="unharmed">
@@ -83,11 +96,15 @@ view Summary(preview: Preview) {
   <div class="summary">
     <p class="plan" role="status">
       "The {words.kind_noun(preview.before, entry)} " <code>{preview.before.path(entry)}</code>
-      " would become " <code>{preview.moved.path(entry)}</code>
-      if preview.change is :move(move) and not move.new_folders.is_empty() {
-        ", in a new folder."
-      } else {
-        "."
+      match preview.change {
+        :move(move) => {
+          " would become " <code>{preview.moved.path(entry)}</code>
+          if move.new_folders.is_empty() { "." } else { ", in a new folder." }
+        }
+        :merge(merge) => {
+          " would be merged into " <code>{preview.before.path(merge.destination)}</code>
+          ", and {merge.moved_entries(preview.before).size.with_noun("entry", "entries")} would move."
+        }
       }
     </p>
     <dl class="tally">
@@ -99,18 +116,20 @@ view Summary(preview: Preview) {
         </div>
       }
     </dl>
-    <Buttons repairs={preview.repaired_links().size}/>
+    <Buttons repairs={preview.repaired_links().size} is_merge={preview.change is :merge(_)}/>
   </div>
 }
 
-view Buttons(repairs: Int) {
+view Buttons(repairs: Int, is_merge: Bool) {
+  verb = if is_merge { "Merge" } else { "Move" }
+
   <div class="row">
     if repairs == 0 {
-      <button class="primary" on.click={draft.make(true)}>"Make the move"</button>
+      <button class="primary" on.click={draft.make(true)}>"Make the {verb.lower_ascii()}"</button>
     } else {
-      <button on.click={draft.make(false)}>"Move without repairs"</button>
+      <button on.click={draft.make(false)}>"{verb} without repairs"</button>
       <button class="primary" on.click={draft.make(true)}>
-        "Move with {repairs.with_noun("repair", "repairs")}"
+        "{verb} with {repairs.with_noun("repair", "repairs")}"
       </button>
     }
   </div>

@@ -13,6 +13,10 @@ pub fn kind_noun(tree: Tree, id: Id) -> Str {
   }
 }
 
+pub fn description(tree: Tree, id: Id) -> Text {
+  if tree.is_link(id) { "link to {tree.target(id).text}" } else { kind_noun(tree, id) }
+}
+
 // The path that a trail arrives at, or else why it doesn't.
 pub fn ending(tree: Tree, outcome: Outcome) -> Text {
   match outcome {

@@ -85,7 +85,8 @@ fn set_moves(moves: [Request]) {
   was_centered = copy @centered
   @work.moves = moves
   @saved.set(@work)
-  if was_centered is some(id) and @tree.has(id) and @centered != id { @path = @tree.path(id) }
+  id = @tree.successor(was_centered else return)
+  if @tree.has(id) and @centered != id { @path = @tree.path(id) }
 }
 
 // Something worth seeing: an example's first idea, or else the link with the longest chain.
