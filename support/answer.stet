@@ -4,6 +4,7 @@ import json { Json }
 import /site/src/file_tree { Kind, Tree }
 import /site/src/history { History, Made, Request }
 import /site/src/listing
+import /site/src/merges
 import /site/src/moves
 import /site/src/resolver
 
@@ -17,6 +18,15 @@ data Answer is Json {
   entries_moved: List<Text?>,
   made: List<Summary>,
   script: Text,
+  last_merge: Plan?,
+}
+
+// What the page lists for a merge, whether or not it can be made.
+data Plan is Json {
+  conflicts: List<List<Text>> = [],
+  folders: List<List<Text>> = [],
+  dropped: List<List<Text>> = [],
+  moved: List<Text> = [],
 }
 
 data Summary is Json { from: Text, to: Text, repaired: Int, left_astray: Int }
@@ -42,8 +52,28 @@ fn answer(question: Question) -> Answer {
     entries_moved: question.sources.map(source => entry_moved(tree, source)),
     made: past.made.map(summary),
     script: past.script(),
+    last_merge: last_merge(reading.tree, question.moves),
   }
 }
+
+// Returns none unless the last request is a merge that's accepted, or is refused for conflicts.
+fn last_merge(start: Tree, requests: [Request]) -> Plan? {
+  request = try requests.last()
+  if not request.is_merge { return none }
+  tree = make_all(start, requests[..requests.size - 1]).tree
+  merge = merges.read(tree, request.from, request.to) catch refusal {
+    :conflicts(all) = refusal else return none
+    return Plan { conflicts: all.map(conflict => paths(tree, conflict.ours, conflict.theirs)) }
+  }
+
+  Plan {
+    folders: merge.merged_folders(tree).map(id => paths(tree, id, merge.heirs[id])),
+    dropped: merge.dropped_links(tree).map(id => paths(tree, id, merge.heirs[id])),
+    moved: merge.moved_entries(tree).map(id => tree.path(id)),
+  }
+}
+
+fn paths(tree: Tree, id: Size, other: Size) -> List<Text> { [tree.path(id), tree.path(other)] }
 
 // As on the page, a move is made only if it can be previewed.
 fn make_all(start: Tree, requests: [Request]) -> History {

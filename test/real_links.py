@@ -156,13 +156,16 @@ def identities(top):
     return {path: (os.lstat(path).st_ino, description(path)) for path in paths_in(top)}
 
 
-def operands(script):
-    commands = map(shlex.split, script.split("\n\n")[1].splitlines())
-    return [path for words in commands for path in (words[-2:] if words[0] == "mv" else words[-1:])]
+def operands(script, top):
+    """The paths that a script names, leaving out a merge's check that the top is a folder."""
+    lines = script.split("\n\n")[1].splitlines()
+    commands = [words for words in map(shlex.split, lines) if words != ["folder", f".{top}"]]
+    places = {"mv": slice(-2, None), "only": slice(1, 2)}
+    return [path for words in commands for path in words[places.get(words[0], slice(-1, None))]]
 
 
 def run_script(script, top):
-    for path in operands(script):
+    for path in operands(script, top):
         assert path.startswith(f".{top}/"), f"the script would reach outside the tree:\n{script}"
     return run_in(top, script, ROOT="/")
 
@@ -175,13 +178,13 @@ def run_in(folder, script, **variables):
 class RealTree:
     """A random tree on the disk, and the moves that have been made in it."""
 
-    def __init__(self, top):
-        paths = grow_tree(top)
+    def __init__(self, top, grow=grow_tree):
+        paths = grow(top)
         self.top = top
         self.listing = list_tree(top, paths)
         self.listed, _ = read_disk(top)
         self.sources = [random_source(paths) for _ in range(10)]
-        self.moves, self.renames = [], []
+        self.moves, self.renames = [], []  # A folder that a merge empties is renamed to None.
 
     def question(self, more_moves=(), sources=()):
         return {"listing": self.listing, "moves": [*self.moves, *more_moves], "sources": sources}
@@ -234,12 +237,13 @@ class RealTree:
         assert run.returncode == 0, script + run.stderr
         for path, inode in inodes.items():
             for source, place in self.renames:
-                path = carried(path, source, place)
-            assert os.lstat(path).st_ino == inode, f"{path} is another file after:\n{script}"
+                if path and (place or path == source):
+                    path = place and carried(path, source, place)
+            assert path is None or os.lstat(path).st_ino == inode, f"{path} is another file after:\n{script}"
 
     def disturb(self, script, outside):
         """Changes the disk behind the listing's back, on the way to something that the script names."""
-        path = dice.choice(operands(script)).removeprefix(".")
+        path = dice.choice(operands(script, self.top)).removeprefix(".")
         while (above := os.path.dirname(path)) != self.top and (above not in self.listed or dice.random() < 0.3):
             path = above
         if self.listed.get(path) == "folder":
@@ -250,9 +254,9 @@ class RealTree:
             os.unlink(path)
         dice.choice([os.mknod, os.mkdir, lambda path: os.symlink(outside, path)])(path)
 
-    def check_disturbed(self, script):
+    def check_disturbed(self, script, emptied=()):
         """On any disk, a script of one move either changes nothing, or else keeps inside the tree
-        and replaces only links that are as they were listed."""
+        and replaces only links that are as they were listed, and the folders that a merge empties."""
         self.restore()
         home = os.path.dirname(self.top)
         self.disturb(script, outside := f"{home}/outside")
@@ -267,7 +271,8 @@ class RealTree:
                 assert before.get(path) == after.get(path), f"{path} is outside the tree:\n{script}"
         for path, (inode, text) in before.items():
             is_listed_link = text.startswith("link") and self.listed.get(path) == text
-            assert is_listed_link or (inode, text) in after.values(), f"{path} was lost:\n{script}"
+            is_emptied = text == "folder" and path in emptied
+            assert is_listed_link or is_emptied or (inode, text) in after.values(), f"{path} was lost:\n{script}"
         shutil.rmtree(outside)
 
     def check_move(self, move, answer):
