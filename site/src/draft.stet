@@ -43,7 +43,9 @@ pub fn make(with_repairs: Bool) {
   workspace.show(:history)
 }
 
-pub fn clear() { (@from, @to, @leaves_link, @is_merge) = ("", "", false, false) }
+pub fn clear() {
+  (@from, @to, @leaves_link, @is_merge) = ("", "", false, false)
+}
 
 fn find_source(tree: Tree, path: Str) -> Id? {
   if path.is_blank() { return none }

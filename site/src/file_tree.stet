@@ -85,7 +85,23 @@ pub fn Tree.links(self) -> List<Id> {
 }
 
 // The entries on the way down from the root, ending with this one.
-pub fn Tree.lineage(self, id: Id) -> [Id] { @lineages[id] }
+pub fn Tree.lineage(self, id: Id) -> [Id] {
+  require @has(id)
+  claim (result.last() else root) == id
+  claim every depth, step in result {
+    step != root and @has(step) and @entries[step].folder == (result[..depth].last() else root)
+  } by {
+    is_held_by_ancestor(self, id, depth)
+  }
+
+  @lineages[id]
+}
+
+pub spec fn Tree.depth(self, id: Id) -> Int {
+  claim result >= 0
+
+  if @has(id) { @lineages[id].size } else { 0 }
+}
 
 // Where the entry really is: an absolute path that crosses no link.
 pub fn Tree.path(self, id: Id) -> Text {
@@ -191,16 +207,42 @@ pub fn Tree.merged(self, heirs: Map<Id, Id>) -> Tree {
   proved require @can_merge(heirs)
   claim result.entries.size == @entries.size and result.has_merged(self, heirs)
 
-  var entries = @entries, ids = Map<(Id, Text), Id>(), lineages: List<List<Id>> = [[]]
-  for id in 1..@entries.size {
-    edit entry = entries[id]
-    lineages.push(@merged_lineage(heirs, entry.folder) + [id])
-    entry.folder = heir_or_self(heirs, entry.folder)
-    if heirs.get(id) is some(heir) { entry.heir = heir }
-    if entry.heir is none { ids[(entry.folder, entry.name)] = id }
+  var entries = List<Entry>(), ids = Map<(Id, Text), Id>(), lineages = List<List<Id>>()
+  for id, was in @entries {
+    invariant entries.size == id and lineages.size == id
+    invariant every done in 0..id {
+      entries[done] == merged_entry(@entries[done], heirs, done)
+        and lineages[done]
+          == if done == root { [] } else { way_after(self, heirs, @entries[done].folder) + [done] }
+    }
+
+    invariant every place, done in ids {
+      0 < done < id
+        and entries[done].heir is none
+        and place == (entries[done].folder, entries[done].name)
+    }
+
+    invariant every done in 1..id {
+      entries[done].heir is not none or ids.get((entries[done].folder, entries[done].name)) == done
+    }
+
+    entry = merged_entry(was, heirs, id)
+    prove every done in 1..id { not @collide(heirs, id, done) }
+    if id != root and entry.heir is none { ids[(entry.folder, entry.name)] = id }
+    lineages.push(if id == root { [] } else { @merged_lineage(heirs, was.folder) + [id] })
+    entries.push(entry)
+  }
+
+  prove every id in 1..entries.size { lineages[id] == lineages[entries[id].folder] + [id] } by {
+    way_after_goes_by_parents(self, heirs, @entries[id].folder)
   }
 
   Tree { entries, ids, lineages }
+}
+
+fn merged_entry(was: Entry, heirs: Map<Id, Id>, id: Id) -> Entry {
+  heir = if heirs.has(id) { heirs.get(id) } else { was.heir }
+  Entry { ..was, folder: heir_or_self(heirs, was.folder), heir }
 }
 
 pub spec fn Tree.has_merged(self, before: Tree, heirs: Map<Id, Id>) -> Bool {
@@ -215,9 +257,18 @@ pub spec fn Tree.has_merged(self, before: Tree, heirs: Map<Id, Id>) -> Bool {
 
 // The way down to this folder, or to its heir, once the merge is made.
 fn Tree.merged_lineage(self, heirs: Map<Id, Id>, folder: Id) -> List<Id> {
-  way = @lineages[folder]
-  last = way.find_last_where(step => heirs.has(step)) else return way
-  @lineages[heirs[way[last]]] + way[last + 1..]
+  proved require @has(folder) and every id, heir in heirs { id != root and @has(heir) }
+  claim result == way_after(self, heirs, folder)
+
+  var way = List<Id>()
+  for depth, step in @lineages[folder] {
+    invariant way == way_after(self, heirs, ancestor(self, folder, depth))
+
+    proof is_held_by_ancestor(self, folder, depth)
+    if heirs.get(step) is some(heir) { way = @lineages[heir] } else { way.push(step) }
+  }
+
+  way
 }
 
 pub fn Tree.retarget(edit self, link: Id, target: Route) {

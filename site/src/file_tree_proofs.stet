@@ -12,7 +12,7 @@ proof fn is_held_by_ancestor(tree: Tree, id: Id, depth: Int) {
   require tree.has(id) and 0 <= depth < tree.lineages[id].size
 
   spec step = tree.lineages[id][depth]
-  claim 0 < step < tree.entries.size and tree.entries[step].folder == ancestor(tree, id, depth)
+  claim step != root and tree.has(step) and tree.entries[step].folder == ancestor(tree, id, depth)
 
   decreases tree.lineages[id].size
 
@@ -54,6 +54,7 @@ proof fn goes_down(tree: Tree, id: Id, depth: Int, words: [Text], allowance: Siz
     is_held_by_ancestor(tree, id, depth)
     step = tree.lineages[id][depth]
     prove pieces_in(words) == [Piece.name(words[0])] + pieces_in(words[1..])
+    prove tree.has(step) and tree.entries[step].name == words[0]
     prove tree.child(top, words[0]) == step
     goes_down(tree, id, depth + 1, words[1..], allowance)
     if words.size == 1 { prove step == id }
@@ -121,4 +122,32 @@ proof fn goes_up_and_down(tree: Tree, folder: Id, id: Id, shared: Int, words: [T
     goes_up(tree, folder, depth, levels, words, allowance)
     goes_down(tree, id, shared, words[levels..], allowance)
   }
+}
+
+// The way down to a folder, or to its heir, after a merge.
+spec fn way_after(tree: Tree, heirs: Map<Id, Id>, folder: Id) -> [Id] {
+  decreases tree.depth(folder)
+
+  if folder == root or not tree.has(folder) { return [] }
+  if heirs.get(folder) is some(heir) and tree.has(heir) { return tree.lineages[heir] }
+  way_after(tree, heirs, tree.entries[folder].folder) + [folder]
+}
+
+proof fn way_is_unchanged(tree: Tree, heirs: Map<Id, Id>, id: Id) {
+  require tree.has(id) and every other, _ in heirs { tree.has(other) and not tree.holds(other, id) }
+  claim way_after(tree, heirs, id) == tree.lineages[id]
+  decreases tree.depth(id)
+
+  if id != root { way_is_unchanged(tree, heirs, tree.entries[id].folder) }
+}
+
+proof fn way_after_goes_by_parents(tree: Tree, heirs: Map<Id, Id>, folder: Id) {
+  require tree.can_merge(heirs) and tree.is_folder(folder)
+
+  spec now = heir_or_self(heirs, folder)
+  claim tree.is_folder(now)
+    and way_after(tree, heirs, folder)
+      == if now == root { [] } else { way_after(tree, heirs, tree.entries[now].folder) + [now] }
+
+  if heirs.has(folder) { way_is_unchanged(tree, heirs, now) }
 }

@@ -30,9 +30,19 @@ pub view MergeTables(tree: Tree, merge: Merge) {
   live folders = merge.merged_folders(tree).map(id => pair_of(tree, id, merge.heirs[id]))
   live links = merge.dropped_links(tree).map(id => pair_of(tree, id, merge.heirs[id]))
 
-  <Pairs class="merged" title="Merged folders" headings={("Folder", "Merged into")} pairs={@folders}/>
+  <Pairs
+    class="merged"
+    title="Merged folders"
+    headings={("Folder", "Merged into")}
+    pairs={@folders}
+  />
   if not @links.is_empty() {
-    <Pairs class="dropped" title="Dropped links" headings={("Link", "What takes its name")} pairs={@links}/>
+    <Pairs
+      class="dropped"
+      title="Dropped links"
+      headings={("Link", "What takes its name")}
+      pairs={@links}
+    />
   }
 }
 
@@ -57,7 +67,13 @@ fn pair_of(tree: Tree, id: Id, other: Id) -> Pair {
   }
 }
 
-view Pairs(title: Str, headings: (Str, Str), pairs: List<Pair>, sets_aside: Bool = false, ...section) {
+view Pairs(
+  title: Str,
+  headings: (Str, Str),
+  pairs: List<Pair>,
+  sets_aside: Bool = false,
+  ...section,
+) {
   live columns = [
     data_table.column("path", headings.0, also_shows: ["what"]),
     data_table.column("other", headings.1, also_shows: ["other_what"]),
@@ -71,9 +87,17 @@ view Pairs(title: Str, headings: (Str, Str), pairs: List<Pair>, sets_aside: Bool
     <data_table.Table table={@table} label={title} cards={false}>
       view cell(pair, field) {
         match field {
-          "path" => <span class="side"><code>{pair.path}</code> " " <small>{pair.what}</small></span>
-          "other" => <span class="side"><code>{pair.other}</code> " " <small>{pair.other_what}</small></span>
-          else => <button class="small" aria-label="Set aside {pair.path}" on.click={draft.start(pair.path, "")}>
+          "path" => <span class="side">
+            <code>{pair.path}</code> " " <small>{pair.what}</small>
+          </span>
+          "other" => <span class="side">
+            <code>{pair.other}</code> " " <small>{pair.other_what}</small>
+          </span>
+          else => <button
+            class="small"
+            aria-label="Set aside {pair.path}"
+            on.click={draft.start(pair.path, "")}
+          >
             "Set aside…"
           </button>
         }

@@ -1,10 +1,12 @@
 // Reads a merge of one folder into another, and makes it.
-import ./file_tree { Id, Tree, root }
+import ./file_tree { Id, Tree, heir_or_self, root }
 import ./linux { entry_at, folder_at, leads_to }
 import ./linux_steps { trail_of }
 import ./moves { Conflict, Refusal }
 import ./resolver
 import ./routes { Route, pieces_of }
+
+part merges_proofs
 
 // `heirs` has each entry that goes, with what takes its place. For a folder that's the one that
 // it's merged into, and for a dropped link it's the other entry of that name.
@@ -28,6 +30,8 @@ pub spec fn ruling(tree: Tree, source: Id, ours: Id, theirs: Id) -> Ruling {
 
 // The entry on the destination's side whose name this one would take.
 pub spec fn counterpart(tree: Tree, source: Id, destination: Id, id: Id) -> Id? {
+  decreases tree.depth(id)
+
   if id == source { return destination }
   if id == root or not tree.has(id) { return none }
   entry = tree.entries[id]
@@ -72,7 +76,9 @@ pub fn read(tree: Tree, from: Str, to: Str) -> Merge fails Refusal {
   claim if moves.read_source(tree, from) returns source
       and folder_at(tree, pieces_of(to)) is some(destination)
       and is_allowed(tree, source, destination) {
-    succeeds == (settle(tree, source, destination).1.is_empty())
+    succeeds == every ours: Id {
+      every theirs: Id { not is_conflict(tree, source, destination, ours, theirs) }
+    }
   }
 
   source = moves.read_source(tree, from)
@@ -84,6 +90,7 @@ pub fn read(tree: Tree, from: Str, to: Str) -> Merge fails Refusal {
 
   (heirs, conflicts) = settle(tree, source, destination)
   if not conflicts.is_empty() {
+    prove is_conflict(tree, source, destination, conflicts[0].ours, conflicts[0].theirs)
     fail Refusal.conflicts(conflicts.sorted_by(conflict => tree.path(conflict.ours)))
   }
 
@@ -100,12 +107,37 @@ fn settle(tree: Tree, source: Id, destination: Id) -> (Map<Id, Id>, List<Conflic
 
   var heirs = Map<Id, Id>(), conflicts = List<Conflict>()
   for ours in 0..tree.entries.size {
+    invariant every conflict: Conflict {
+      conflicts.has(conflict)
+        == (conflict.ours < ours
+          and is_conflict(tree, source, destination, conflict.ours, conflict.theirs))
+    }
+
+    invariant every id, heir in heirs { gives_way(tree, source, destination, id, heir) }
+    invariant every id in 0..ours {
+      if counterpart(tree, source, destination, id) is some(other) {
+        match ruling(tree, source, id, other) {
+          :merge | :drop_ours => heirs.has(id)
+          :drop_theirs => heirs.has(other)
+          :conflict => not conflicts.is_empty()
+        }
+      }
+    }
+
     theirs = find_counterpart(tree, source, destination, ours) else continue
     match rule(tree, source, ours, theirs) {
       :merge | :drop_ours => heirs[ours] = theirs
       :drop_theirs => heirs[theirs] = ours
       :conflict => conflicts.push(Conflict { ours, theirs })
     }
+  }
+
+  prove every id: Id {
+    every heir: Id {
+      if gives_way(tree, source, destination, id, heir) { heirs.get(id) == heir }
+    }
+  } by {
+    has_one_heir(tree, source, destination, id, heir, heirs.get(id) else heir)
   }
 
   (heirs, conflicts)
@@ -117,7 +149,10 @@ fn find_counterpart(tree: Tree, source: Id, destination: Id, id: Id) -> Id? {
 
   if not tree.has(id) { return none }
   var found: Id? = none
-  for step in tree.lineage(id) {
+  way = tree.lineage(id)
+  for depth, step in way {
+    invariant found == counterpart(tree, source, destination, way[..depth].last() else root)
+
     found = if step == source {
       destination
     } else if found is some(into) and rule(tree, source, tree.parent(step), into) == :merge {
@@ -153,9 +188,35 @@ pub spec fn Merge.gives(self, before: Tree, leaves_link: Bool, merged: Tree) -> 
   size = before.entries.size
   merged.entries.size == size + (if leaves_link { 1 } else { 0 })
     and merged.has_merged(before, @heirs)
+    and merged.successor(@source) == @destination
+    and @loses_nothing(before, merged)
     and if leaves_link {
       moves.is_left_behind(before, @source, merged, size, @destination)
     }
+}
+
+pub spec fn Merge.loses_nothing(self, before: Tree, merged: Tree) -> Bool {
+  every id in 0..before.entries.size {
+    heir = merged.successor(id)
+    if before.has(id) and not merged.has(id) {
+      @heirs.get(id) == heir
+        and before.has(heir)
+        and merged.has(heir)
+        and @is_harmless(before, id, heir)
+    }
+  }
+}
+
+// What goes is a folder whose entries go into another, or a link whose name is taken by what it
+// led to, or by another link to that.
+pub spec fn Merge.is_harmless(self, tree: Tree, id: Id, heir: Id) -> Bool {
+  if tree.is_folder(id) { return tree.is_folder(heir) }
+  end = leads_to(tree, id) else return false
+  if not tree.has(heir) or heir == root { return false }
+  (link, other) = (tree.entries[id], tree.entries[heir])
+  (heir == end or leads_to(tree, heir) == end)
+    and other.name == link.name
+    and heir_or_self(@heirs, other.folder) == heir_or_self(@heirs, link.folder)
 }
 
 // With `leaves_link`, a link to the destination is put where the source was.
@@ -164,7 +225,12 @@ pub fn Merge.apply(self, before: Tree, leaves_link: Bool) -> Tree {
   claim @gives(before, leaves_link, result)
   claim never panics
 
+  // The source goes, and nothing does that would be missed.
+  claim not result.has(@source) and @loses_nothing(before, result)
+
+  proof can_be_made(before, self)
   var tree = before.merged(@heirs)
+  proof frees_the_name(before, self, tree)
   if leaves_link {
     tree.add_link_to(@destination, before.parent(@source), before.name(@source))
   }
@@ -174,11 +240,19 @@ pub fn Merge.apply(self, before: Tree, leaves_link: Bool) -> Tree {
 
 // The entries that go into another folder. One that's inside such an entry isn't counted.
 pub fn Merge.moved_entries(self, tree: Tree) -> List<Id> {
+  claim every id: Id {
+    result.has(id) == (tree.has(id) and @heirs.has(tree.entries[id].folder) and not @heirs.has(id))
+  }
+
   @emptied_entries(tree).filter(id => not @heirs.has(id))
 }
 
 // All that the merged folders hold on the source's side, in order of path.
 pub fn Merge.emptied_entries(self, tree: Tree) -> List<Id> {
+  claim every id: Id {
+    result.has(id) == (tree.has(id) and @heirs.has(tree.entries[id].folder))
+  }
+
   var found = List<Id>()
   for id, entry in tree.entries {
     if tree.has(id) and @heirs.has(entry.folder) { found.push(id) }

@@ -59,7 +59,9 @@ view Ideas() {
     for idea in example.moves {
       <button
         class="small"
-        aria-pressed={draft.from == idea.from and draft.to == idea.to and draft.is_merge == idea.is_merge}
+        aria-pressed={
+          draft.from == idea.from and draft.to == idea.to and draft.is_merge == idea.is_merge
+        }
         on.click={draft.start(idea.from, idea.to, as_merge: idea.is_merge)}
       >
         {idea.label}

@@ -176,6 +176,7 @@ pub spec fn Move.gives(self, before: Tree, leaves_link: Bool, moved: Tree) -> Bo
       folder = moved.entries[old_size + depth]
       folder.kind is :folder and folder.name == name and folder.folder == @holder(before, depth)
     }
+    and moved.has(@entry)
     and moved.entries[@entry].name == @name
     and moved.entries[@entry].folder == @holder(before, made)
     and if leaves_link {
@@ -230,7 +231,7 @@ pub fn Move.apply(self, before: Tree, leaves_link: Bool) -> Tree {
   if leaves_link {
     was = before.entries[@entry]
     prove every id in 1..tree.entries.size {
-      tree.entries[id].folder != was.folder or tree.entries[id].name != was.name
+      not tree.has(id) or tree.entries[id].folder != was.folder or tree.entries[id].name != was.name
     } by {
       prove id < before.entries.size
         or tree.entries[id].name == @new_folders[id - before.entries.size]

@@ -79,6 +79,7 @@ pub fn Preview.new(before: Tree, change: Change, leaves_link: Bool) -> Preview {
     :merge(merge) => merge.apply(before, leaves_link)
   }
 
+  prove repairs.keeps_kinds(before, moved) by { cases change }
   repaired = repairs.repair(before, moved)
   Preview { change, leaves_link, before, moved, repaired }
 }
@@ -87,6 +88,25 @@ pub fn Preview.new(before: Tree, change: Change, leaves_link: Bool) -> Preview {
 pub fn Preview.arrival(self) -> Id { @moved.successor(@change.source()) }
 
 pub fn Preview.is_dropped(self, link: Id) -> Bool { @before.is_link(link) and not @moved.has(link) }
+
+// With the repairs, a dropped link's name in the destination leads where that link did.
+pub proof fn dropped_name_leads_on(preview: Preview, link: Id) {
+  require preview.is_dropped(link)
+
+  spec was = preview.before.entries[link]
+  spec tree = preview.repaired
+  claim tree.child(preview.moved.successor(was.folder), was.name) is some(taker)
+    and leads_to(preview.before, link) is some(end)
+    and (if tree.is_link(taker) { leads_to(tree, taker) } else { taker })
+      == preview.moved.successor(end)
+
+  prove preview.change is :merge(_)
+  :merge(merge) = preview.change else return
+  heir = preview.moved.successor(link)
+  prove merge.is_harmless(preview.before, link, heir) and preview.moved.has(heir)
+  prove preview.moved.entries[heir].folder == preview.moved.successor(was.folder)
+  prove tree.child(preview.moved.successor(was.folder), was.name) == heir
+}
 
 pub data Effect { key link: Id, fate: Fate }
 
@@ -182,11 +202,16 @@ pub fn Preview.assumes_real_root(self, link: Id) -> Bool {
 
 // A trail starts at its own link, so this holds for a link that's moved.
 fn Preview.is_touched(self, tree: Tree, link: Id) -> Bool {
+  require tree.is_link(link)
+  claim result == @meets_moved(tree, link)
+
   resolve_link(tree, link).steps.any(step => @carries(step.at))
 }
 
 fn Preview.carries(self, id: Id) -> Bool {
-  @before.has(id) and (@before.holds(@change.source(), id) or not @moved.has(id))
+  claim result == @is_moved(id)
+
+  @before.has(id) and @before.holds(@change.source(), id) or @is_dropped(id)
 }
 
 // The move touches this link, which climbs out before the move, or after it and its repairs. Once a
@@ -313,6 +338,12 @@ pub fn Preview.link_left_behind(self) -> Id? {
   }
 
   spec last = @moved.entries.size - 1
+  prove if @leaves_link {
+    moves.is_left_behind(@before, source, @moved, last, @arrival())
+  } by {
+    cases @change
+  }
+
   prove if @leaves_link and not @before.is_link(source) {
     leads_to(@moved, last) == @arrival() and leads_to(@repaired, last) == @arrival()
   } by {
@@ -320,5 +351,5 @@ pub fn Preview.link_left_behind(self) -> Id? {
     repairs.straight_link_arrives(@moved, @repaired, last, @arrival())
   }
 
-  @moved.child(@before.parent(@change.source()), @before.name(@change.source()))
+  if @leaves_link { @moved.entries.size - 1 } else { none }
 }

@@ -21,6 +21,9 @@ pub fn repair(before: Tree, moved: Tree) -> Tree {
   // A link is repaired after those that it goes through, which often leaves nothing to do for it.
   var tree = moved
   for link in simplest_first(before) {
+    invariant is_repairing(before, moved, tree)
+
+    proof still_keeps_kinds(before, moved, tree)
     if is_astray(before, tree, link) { tree.retarget(link, faithful_target(before, tree, link)) }
   }
 
@@ -128,14 +131,18 @@ pub spec fn differ_only_in_targets(moved: Tree, tree: Tree) -> Bool {
   }
 }
 
-// Each entry is still there and of its kind, or else has an heir, which is a link only for a link.
 pub spec fn keeps_kinds(before: Tree, moved: Tree) -> Bool {
-  moved.entries.size >= before.entries.size and every id, entry in before.entries {
-    heir = moved.successor(id)
-    moved.entries[id].kind == entry.kind
-      and if before.has(id) {
-        moved.has(heir) and (before.is_link(id) or not moved.is_link(heir))
-      }
+  has_successors(before, moved)
+    and every id, entry in before.entries { moved.entries[id].kind == entry.kind }
+}
+
+// Each entry is still there, or else has an heir, which is a link only if the entry was.
+pub spec fn has_successors(before: Tree, tree: Tree) -> Bool {
+  tree.entries.size >= before.entries.size and every id in 0..before.entries.size {
+    heir = tree.successor(id)
+    if before.has(id) {
+      tree.has(heir) and (before.is_link(id) or not tree.is_link(heir))
+    }
   }
 }
 
@@ -162,7 +169,7 @@ fn simplest_first(tree: Tree) -> List<Id> {
 // A target that still goes through the links that the old one named, wherever it can. Those are
 // there for a reason: a repair that skipped `current -> 2.4` would stay behind at the next upgrade.
 fn faithful_target(before: Tree, tree: Tree, link: Id) -> Route {
-  proved require before.is_link(link) and tree.has(link) and keeps_kinds(before, tree)
+  proved require before.is_link(link) and tree.has(link) and has_successors(before, tree)
   claim is_written_like(before.target(link), result.text)
   claim never panics except ["deep recursion"]
 
