@@ -23,7 +23,9 @@ const opening: List<Text> = [
 const for_merges: List<Text> = [
   `folder() { present "$1"; [ -d "$1" ] || stop "$1 isn't a folder"; }`,
   `listed() { case $2 in */"${1##*/}"/*) ;; *) [ ! -e "$1" ] && [ ! -L "$1" ] || stop "$1 isn't in the listing" ;; esac; }`,
-  `only() { folder "$1"; [ -r "$1" ] || stop "$1 can't be read"; for path in "$1"/* "$1"/.[!.]* "$1"/..?*; do listed "$path" "$2"; done; }`,
+  `only() { folder "$1"; [ -r "$1" ] || stop "$1 can't be read"; for entry in "$1"/* "$1"/.[!.]* "$1"/..?*; do listed "$entry" "$2"; done; }`,
+  // The shell remembers where it found each tool, and a merge of /bin moves them.
+  `mv() { command mv "$@"; hash -r; }`,
 ]
 
 pub fn write(commands: [Text], has_merge: Bool) -> Text {
