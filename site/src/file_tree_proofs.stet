@@ -52,12 +52,8 @@ proof fn goes_down(tree: Tree, id: Id, depth: Int, words: [Text], allowance: Siz
 
   if words.size > 0 {
     is_held_by_ancestor(tree, id, depth)
-    step = tree.lineages[id][depth]
     prove pieces_in(words) == [Piece.name(words[0])] + pieces_in(words[1..])
-    prove tree.has(step) and tree.entries[step].name == words[0]
-    prove tree.child(top, words[0]) == step
     goes_down(tree, id, depth + 1, words[1..], allowance)
-    if words.size == 1 { prove step == id }
   }
 }
 

@@ -13,11 +13,8 @@ proof fn sides_are_apart(tree: Tree, source: Id, destination: Id, ours: Id, thei
 
   if ours != source {
     (folder, into) = (tree.entries[ours].folder, tree.entries[theirs].folder)
-    prove counterpart(tree, source, destination, folder) == into
     sides_are_apart(tree, source, destination, folder, into)
-    file_tree.holds_goes_by_parents(tree, source, ours)
     file_tree.holds_goes_by_parents(tree, source, theirs)
-    file_tree.holds_goes_by_parents(tree, destination, theirs)
   }
 }
 
@@ -40,7 +37,6 @@ proof fn pairs_one_to_one(
   if ours != source and other != source {
     (first, second) = (tree.entries[ours].folder, tree.entries[other].folder)
     pairs_one_to_one(tree, source, destination, first, second, tree.entries[theirs].folder)
-    prove tree.child(first, tree.entries[theirs].name) == ours
   }
 }
 
@@ -50,30 +46,21 @@ proof fn has_one_heir(tree: Tree, source: Id, destination: Id, id: Id, heir: Id,
   claim if gives_way(tree, source, destination, id, other) { other == heir }
   claim not gives_way(tree, source, destination, heir, other)
 
-  if counterpart(tree, source, destination, id) == heir {
-    sides_are_apart(tree, source, destination, id, heir)
-    if counterpart(tree, source, destination, other) == heir {
-      pairs_one_to_one(tree, source, destination, id, other, heir)
+  // Each entry is on just one side, and has just one partner on the other.
+  prove every ours: Id {
+    if counterpart(tree, source, destination, ours) is some(theirs) {
+      tree.has(ours)
+        and tree.holds(source, ours)
+        and tree.has(theirs)
+        and (ruling(tree, source, ours, theirs) == :conflict or not tree.holds(source, theirs))
+        and if counterpart(tree, source, destination, other) == theirs { ours == other }
     }
-  }
-
-  if counterpart(tree, source, destination, heir) == id {
-    sides_are_apart(tree, source, destination, heir, id)
-    if counterpart(tree, source, destination, other) == id {
-      pairs_one_to_one(tree, source, destination, heir, other, id)
+  } by {
+    theirs = counterpart(tree, source, destination, ours) else ours
+    sides_are_apart(tree, source, destination, ours, theirs)
+    if counterpart(tree, source, destination, other) == theirs {
+      pairs_one_to_one(tree, source, destination, ours, other, theirs)
     }
-  }
-
-  if counterpart(tree, source, destination, other) is some(theirs) {
-    sides_are_apart(tree, source, destination, other, theirs)
-  }
-
-  if counterpart(tree, source, destination, heir) is some(theirs) {
-    sides_are_apart(tree, source, destination, heir, theirs)
-  }
-
-  if counterpart(tree, source, destination, id) is some(theirs) {
-    sides_are_apart(tree, source, destination, id, theirs)
   }
 }
 
@@ -91,7 +78,6 @@ proof fn goes_harmlessly(tree: Tree, merge: Merge, id: Id, heir: Id) {
       and ruling(tree, source, id, heir) == :merge
   }
 
-  prove gives_way(tree, source, destination, id, heir)
   has_one_heir(tree, source, destination, id, heir, merge.heirs.get(heir) else heir)
   is_ours = counterpart(tree, source, destination, id) == heir
     and ruling(tree, source, id, heir) is :merge | :drop_ours
@@ -99,12 +85,7 @@ proof fn goes_harmlessly(tree: Tree, merge: Merge, id: Id, heir: Id) {
   sides_are_apart(tree, source, destination, ours, theirs)
   if ours != source {
     (folder, into) = (tree.entries[ours].folder, tree.entries[theirs].folder)
-    prove counterpart(tree, source, destination, folder) == into
-      and ruling(tree, source, folder, into) == :merge
-    prove gives_way(tree, source, destination, folder, into)
     has_one_heir(tree, source, destination, folder, into, merge.heirs.get(into) else into)
-    sides_are_apart(tree, source, destination, folder, into)
-    prove merge.heirs.get(folder) == into and not merge.heirs.has(into)
   }
 }
 
@@ -123,7 +104,6 @@ proof fn lands_on_nothing(tree: Tree, merge: Merge, ours: Id, theirs: Id) {
   (folder, into) = (tree.entries[ours].folder, tree.entries[theirs].folder)
   goes_harmlessly(tree, merge, folder, into)
   prove ours != source
-  prove tree.child(into, tree.entries[ours].name) == theirs
   prove counterpart(tree, source, destination, ours) == theirs
   prove not is_conflict(tree, source, destination, ours, theirs)
   prove gives_way(tree, source, destination, ours, theirs)
@@ -136,11 +116,9 @@ proof fn never_collide(tree: Tree, merge: Merge, first: Id, second: Id) {
 
   if tree.collide(merge.heirs, first, second) {
     (one, other) = (tree.entries[first].folder, tree.entries[second].folder)
-    prove tree.child(one, tree.entries[first].name) == first and one != other
     match (merge.heirs.get(one), merge.heirs.get(other)) {
       (some(into), some(_)) => {
         goes_harmlessly(tree, merge, one, into)
-        goes_harmlessly(tree, merge, other, into)
         pairs_one_to_one(tree, merge.source, merge.destination, one, other, into)
       }
       (some(_), none) => lands_on_nothing(tree, merge, first, second)
@@ -158,7 +136,6 @@ proof fn can_be_made(tree: Tree, merge: Merge) {
   claim every id, heir in heirs { merge.is_harmless(tree, id, heir) }
   claim tree.can_merge(heirs)
 
-  prove gives_way(tree, merge.source, merge.destination, merge.source, merge.destination)
   prove every id, heir in heirs {
     id != root
       and tree.has(id)
@@ -190,10 +167,6 @@ proof fn frees_the_name(tree: Tree, merge: Merge, merged: Tree) {
   if merge.heirs.get(was.folder) is some(heir) { goes_harmlessly(tree, merge, was.folder, heir) }
   if merged.child(was.folder, was.name) is some(id) {
     prove tree.has(id) and id != root and not merge.heirs.has(id)
-    if merge.heirs.has(tree.entries[id].folder) {
-      lands_on_nothing(tree, merge, id, merge.source)
-    } else {
-      prove tree.child(was.folder, was.name) == id
-    }
+    if merge.heirs.has(tree.entries[id].folder) { lands_on_nothing(tree, merge, id, merge.source) }
   }
 }

@@ -79,7 +79,6 @@ pub fn Preview.new(before: Tree, change: Change, leaves_link: Bool) -> Preview {
     :merge(merge) => merge.apply(before, leaves_link)
   }
 
-  prove repairs.keeps_kinds(before, moved) by { cases change }
   repaired = repairs.repair(before, moved)
   Preview { change, leaves_link, before, moved, repaired }
 }
@@ -104,8 +103,6 @@ pub proof fn dropped_name_leads_on(preview: Preview, link: Id) {
   :merge(merge) = preview.change else return
   heir = preview.moved.successor(link)
   prove merge.is_harmless(preview.before, link, heir) and preview.moved.has(heir)
-  prove preview.moved.entries[heir].folder == preview.moved.successor(was.folder)
-  prove tree.child(preview.moved.successor(was.folder), was.name) == heir
 }
 
 pub data Effect { key link: Id, fate: Fate }

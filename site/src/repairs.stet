@@ -23,7 +23,6 @@ pub fn repair(before: Tree, moved: Tree) -> Tree {
   for link in simplest_first(before) {
     invariant is_repairing(before, moved, tree)
 
-    proof still_keeps_kinds(before, moved, tree)
     if is_astray(before, tree, link) { tree.retarget(link, faithful_target(before, tree, link)) }
   }
 

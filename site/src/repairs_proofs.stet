@@ -73,8 +73,3 @@ proof fn ignores_targets(
     ignores_targets(moved, tree, next, pieces[1..], goal, allowance)
   }
 }
-
-proof fn still_keeps_kinds(before: Tree, moved: Tree, tree: Tree) {
-  require keeps_kinds(before, moved) and differ_only_in_targets(moved, tree)
-  claim has_successors(before, tree)
-}
