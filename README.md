@@ -17,7 +17,7 @@ To work on it:
 
 ## The rules
 
-The proofs are against a definition of what Linux does. `pieces_of` in `routes.stet` splits a path, `linux.stet` says where it leads, and `linux_steps.stet` says by which steps. The definition shares only the tree and its simple lookups with the code. A target's pieces are proved to be those of its text, so all of this holds for the text that you copy.
+The proofs are against a definition of what Linux does. `pieces_of` in `routes.stet` splits a path, `linux.stet` says where it leads, and `linux_steps.stet` says by which steps. The definition shares only the tree and its simple lookups with the code. Below, a move may be a merge, unless it's called ordinary. A target's pieces are proved to be those of its text, so all of this holds for the text that you copy.
 
 | Rule | What's proved | Where the proof stops |
 |-|-|-|
@@ -26,11 +26,14 @@ The proofs are against a definition of what Linux does. `pieces_of` in `routes.s
 | Loops are reported. | A trail is called a loop exactly when it meets a link that it's still following, before Linux would give up. That link would never end, however many hops it was allowed. An endless link is always reported, as a loop or as having too many links. | |
 | A trail explains each piece. | Its steps are just those of the definition, in order, up to where a loop first comes round. | Their sentences, and playing them back, are tested. |
 | An entry lists every link that passes through it. | The list has just the other links whose trails come to the entry or whose targets are read from it, and says "Ends here" of just those that do. Moving or retargeting the entry harms no other working link that's left off the list. | A looping link counts as far as its trail goes. Which of the other two labels a link gets, and the link that it comes by way of, are tested. |
-| A move does what you asked. | It takes the entry that the source names, and puts it where the destination says, in any new folders that this needs. Nothing else changes, but for a link that you asked to leave. Nothing is lost or replaced, and no folder ends up inside itself. A destination is refused only if no such move goes there, or if it's spelled just as the source is. | Which sources are refused, and the reason that's given for any refusal, are tested. |
-| A link left behind leads to what was moved. | It's there just when it's asked for, with a relative path straight to the entry. It ends at a moved file or folder, with the repairs or without. | If what was moved is a link, it leads on through that one, which may be broken. |
-| No harm within the listing goes unreported. | A preview lists a link as breaking or landing elsewhere exactly when it does, and as starting to work exactly when the move or its repairs make it work. It lists every link that's repaired. | The listing is taken for the whole disk. Which links to something unlisted "may break", which other unharmed links are listed, and the order, are tested. |
+| An ordinary move does what you asked. | It takes the entry that the source names, and puts it where the destination says, in any new folders that this needs. Nothing else changes, but for a link that you asked to leave. Nothing is lost or replaced, and no folder ends up inside itself. A destination is refused only if no such move goes there, or if it's spelled just as the source is. | Which sources are refused, and the reason that's given for any refusal, are tested. |
+| A merge follows its four rules. | It takes the folders that the two paths name. The folders that are merged and the links that are dropped are just those that the rules give, and it finds just the conflicts that they give. Two folders that may be merged are refused only for a conflict. | Which sources are refused, the reasons, and that the page lists the conflicts, in order, are tested. |
+| A merge loses and replaces nothing. | Only the listed folders and dropped links go, and the source is among them. Everything else keeps its name and kind, and its folder or the one that this was merged into. A dropped link's name is taken by what it led to, or by another link to that. | That's in the pretend tree. What the script does on a disk is tested. |
+| With the repairs, a dropped link's name leads where that link did. | The name is there in the merged folder, and is or leads to that very entry. | |
+| A link left behind leads to what was moved. | It's there just when it's asked for, with a relative path straight to the entry, or to a merge's destination. It ends at that file or folder, with the repairs or without. | If what was moved is a link, it leads on through that one, which may be broken. |
+| No harm within the listing goes unreported. | A preview lists a link as breaking or landing elsewhere exactly when it does, and as starting to work exactly when the move or its repairs make it work. It lists every link that's repaired. A link that a merge drops is in that merge's own list instead. | The listing is taken for the whole disk. Which links to something unlisted "may break", which other unharmed links are listed, and the order, are tested. |
 | A move that touches a link which climbs out is never called safe. | A preview picks out just the touched links that climb out, before the move or after its repairs. It lists each, and never as unharmed, so the move doesn't count as safe. No other working link is labeled "May break". | That the page then shows the warning, and not the word "safe", is tested. So is that a trail climbs out just when it would leave a top that's only a folder. |
-| Every proposed repair reaches the same file as before the move. | Repairs are found for every move that's accepted: the search ends, and can't panic, given memory and stack enough. With them, each link that used to work reaches the very same entry. They change nothing but links' targets, and each target stays relative or absolute. | That a new target still goes through the links that the old one named, and that no repair is needless, are tested. |
+| Every proposed repair reaches the same file as before the move. | Repairs are found for every move that's accepted: the search ends, and can't panic, given memory and stack enough. With them, each link that used to work, and isn't dropped, reaches the very same entry, or the folder that this was merged into. They change nothing but links' targets, and each target stays relative or absolute. | That a new target still goes through the links that the old one named, and that no repair is needless, are tested. |
 | A link that was already broken is left alone. | Only a link that worked before the move ever gets a new target. | |
 | A card names the other repairs that it needs. | It names just the repaired links that its trail follows. If the link works with all the repairs, it reaches the same entry with only those and its own, whichever others are made. | |
 | The move that's made is the one that was previewed. | Added to the moves before it, it's never left out, gives the very tree that was previewed, and adds that preview's commands. | What those commands do is tested. |
@@ -39,7 +42,7 @@ The proofs are against a definition of what Linux does. `pieces_of` in `routes.s
 
 **Checked at run time:** that each entry which a listing adds to the tree is in a folder, and has a name that a path can spell. The proofs start from such a tree.
 
-`test/real_links.py` makes 1,000 random trees of real links, and lists them with `ls` (with `-F` and without), `find` and `tar`. It compares what was read with the disk, each link's ending with the kernel's, and the entry that a source moves with a real rename. Then it asks for up to four moves in a row, with and without repairs and links left behind. After each, it runs the whole script on the tree as it was listed, and compares the disk with what was asked for and with what the page shows. `test/real_listings.py` compares what was read with the disk for 600 more trees, which have awkward names and hard links, and are often listed in parts. The real `tree` and `dpkg` aren't run, so their formats are tested on lines that the tests write.
+`test/real_links.py` makes 1,000 random trees of real links, and lists them with `ls` (with `-F` and without), `find` and `tar`. It compares what was read with the disk, each link's ending with the kernel's, and the entry that a source moves with a real rename. Then it asks for up to four moves in a row, with and without repairs and links left behind. After each, it runs the whole script on the tree as it was listed, and compares the disk with what was asked for and with what the page shows. `test/real_listings.py` compares what was read with the disk for 600 more trees, which have awkward names and hard links, and are often listed in parts. `test/real_merges.py` gives 400 more a merge, a move and another merge. It compares the conflicts, merged folders and dropped links with a plain model that asks the kernel, and runs the scripts, also on trees that have changed. The real `tree` and `dpkg` aren't run, so their formats are tested on lines that the tests write.
 
 Before each move, a script checks what that move touches: the source is there, the destination is free, no folder on the way is a link, and each link to be moved or repaired has the target that the page showed. It stops if any of that is false, with the earlier moves made. It doesn't check the rest of the tree. The test also runs each first move's script on a tree that has changed since it was listed.
 
@@ -65,6 +68,8 @@ These must always hold:
 - With the repairs, a dropped link's name in the destination leads where that link did.
 
 Before a merge changes anything, its script checks what it touches, as for any move. It also checks that each link to be dropped has the target that the page showed, that what takes its name is there, and that each folder to be emptied holds nothing unlisted, hidden names included. If not, it stops and names the path.
+
+The script moves one entry at a time, and goes on if that moves its own tools, as in a merge of `/bin`. It can't if it moves the libraries that they load, so merge a running system's `/lib` from outside that system.
 
 Where the request for merges left room:
 
@@ -119,7 +124,7 @@ The quotes that `ls` uses in a terminal are read, and so are the backslashes of 
 ## What the brief left open
 
 - **Repairs are a set.** A new target keeps going through the links that the old one named, such as `current -> 128.0`, unless the move parts where one leads from what came after it, or they no longer get it there. It stays relative or absolute as it was. So one repair can need another, and its card then says which. A link that's brought back by another's repair is left alone, and so is one that was already broken.
-- **"The same file"** is the same entry, wherever it now is, as with an inode.
+- **"The same file"** is the same entry, wherever it now is, as with an inode. A repair that named a dropped link names what took its place.
 - **A move is read as `mv` reads it,** but it makes any missing folders, never replaces a file, and merges two folders only if it's asked to. Like `mv`, it refuses a source that ends in `.` or `..`, or is a link with a slash after it.
 - **The top of the listing is `/`,** so a link to something that isn't listed is broken. Permissions and mounts are ignored, and each hard link counts as an entry of its own.
 - **Long listings can be pasted one after another.** A name from `ls` with no slash goes under the heading above it, unless a prompt that starts with `$ ` comes between. The rule on marks goes by all the lines together.
@@ -128,7 +133,7 @@ The quotes that `ls` uses in a terminal are read, and so are the backslashes of 
 - **The listing and its moves are kept in the browser.** It has room for about 5 MB, which is some 80,000 lines of `ls -lAR`. Each of its tabs works by itself, and a reload brings back the work that was saved last. Whenever that isn't the work on the screen, because there was no room or another tab has saved since, a notice at the top says that a reload will lose it. The work goes on, and each move, undo or new listing tries to save it again. The page can't know that a browser will be killed, which can lose the last minute's saves with no notice.
 - **Saved moves keep their meaning,** even with a source such as `/bin/` or `run*` that an earlier version allowed. If one can't be made any more, it's left out with those after it, and a notice says how many.
 
-A listing of 27,000 lines took about a second to paste and another to open. A move that broke all of its 6,000 links took about a third of a second to preview, at each keystroke. Each move or undo replays all the moves before it, which took about four seconds for 40 moves in 60,000 lines.
+A listing of 27,000 lines took about a second to paste and another to open. A move that broke all of its 6,000 links took about a third of a second to preview, at each keystroke. Each move or undo replays all the moves before it, which took about four seconds for 40 moves in 60,000 lines. In 80,000 lines, a merge of 42,000 entries with 10,000 repairs took about a second to preview, as did moving that folder. Its script ran for two and a half minutes. A third of that was the check for unlisted names, which grows with the square of one folder's size.
 
 ## The code
 
@@ -138,7 +143,7 @@ All of it is in `site/src`. A file that ends in `_proofs` has the lemmas of the 
 |-|-|
 | Resolving | `routes`, `file_tree`, `linux`, `linux_steps`, `resolver` |
 | Listings | `formats`, `quoting`, `listing`, `examples` |
-| Moving | `moves`, `repairs`, `preview`, `history`, `script` |
+| Moving | `moves`, `merges`, `repairs`, `preview`, `history`, `script` |
 | Explaining | `survey`, `link_map`, `progress`, `completion`, `words` |
 | State | `workspace`, `draft` |
 | Views | `app` and the rest |
