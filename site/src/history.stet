@@ -31,6 +31,15 @@ pub fn Request.preview(self, tree: Tree) -> Preview fails Refusal {
 }
 
 pub fn Request.read(self, tree: Tree) -> Change fails Refusal {
+  claim if succeeds { result.fits(tree) }
+  claim if @is_merge {
+    succeeds == (merges.read(tree, @from, @to) returns _)
+      and if succeeds { identical(result, :merge(merges.read(tree, @from, @to))) }
+  } else {
+    succeeds == (moves.read(tree, @from, @to) returns _)
+      and if succeeds { result == :move(moves.read(tree, @from, @to)) }
+  }
+
   if @is_merge {
     :merge(merges.read(tree, @from, @to))
   } else {
