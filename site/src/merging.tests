@@ -186,6 +186,14 @@ test "a merge isn't called safe if it drops a link on the word of a trail that c
   expect tab.texts(css(".effect header .hint")) == ["is dropped", "is dropped"]
   expect tab.texts(css(".effect h5")) == ["Before", "Before", "The link that takes its name"]
   expect tab.count(css(".effect .climbs-out")) == 2
+  expect tab.texts(css(".details h3"))
+    == ["Merged folders", "Dropped links", "Links that it affects"]
+
+  // The same link's card follows the choice, either way.
+  tab.click("Merge the folders")
+  expect tab.texts(css(".effect header .hint")).first() == "moves to /b/a/f"
+  tab.click("Merge the folders")
+  expect tab.texts(css(".effect header .hint")) == ["is dropped", "is dropped"]
 }
 
 test "an example has a merge, after which the merged folder is still centered" {

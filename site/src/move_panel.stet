@@ -82,7 +82,12 @@ view Report(preview: Preview) {
       "This {noun} is safe for the links in the listing: none breaks or lands elsewhere."
     </p>
   }
-  if preview.change is :merge(merge) { <MergeTables tree={preview.before} merge={merge}/> }
+  if preview.change is :merge(merge) {
+    <MergeTables tree={preview.before} merge={merge}/>
+    if not @changed.is_empty() {
+      <header class="section-head"><h3>"Links that it affects"</h3></header>
+    }
+  }
   <Cards preview={preview} effects={@changed}/>
   if not @unharmed.is_empty() {
     <details class="unharmed">
