@@ -6,7 +6,7 @@ A web page for exploring the symbolic links in a pretend file tree, and for tryi
 - **Follow a path.** Type one, or click anything to center it. A map shows what leads there and where it goes next, and a list has every link that passes through it. The trail explains each piece of the path, and can be played a step at a time.
 - **Try a move.** Type it, or drag a row of the tree. You see which links would break, land elsewhere or start working, with new targets, and the trails before and after.
 - **Merge one folder into another,** as `/usr/sbin` into `/usr/bin`. You also see which links are dropped, or else the conflicts that stand in the way.
-- **Make it,** with or without the repairs. Moves build on each other, can be undone, and come out as a shell script.
+- **Make it,** with all the repairs, some or none. Moves build on each other, can be undone, and come out as a shell script.
 
 To work on it:
 
@@ -69,7 +69,7 @@ These must always hold:
 
 Before a merge changes anything, its script checks what it touches, as for any move. It also checks that each link to be dropped has the target that the page showed, that what takes its name is there, and that each folder to be emptied holds nothing unlisted, hidden names included. If not, it stops and names the path.
 
-The script moves one entry at a time, and goes on if that moves its own tools, as in a merge of `/bin`. It can't if it moves the libraries that they load, so merge a running system's `/lib` from outside that system.
+The script moves one entry at a time, and goes on if that moves its own tools, as in a merge of `/bin`. It can't if it moves the libraries that they load, so a running system's `/lib` must be moved or merged from outside that system, as the hint under the script says.
 
 Where the request for merges left room:
 
@@ -77,6 +77,28 @@ Where the request for merges left room:
 - A dropped link has no card, unless it climbs out, or the link that takes its name does. Then it's "May break", and the merge isn't called safe, since the two may not lead to the same place on the real disk.
 - For climbing out, the source, all that's in it and each dropped link count as moved. The destination's own folders don't, though they're merged into.
 - Dragging a row, or any other button that starts a move, turns merging off, as it does "Leave a link behind".
+
+## Skipping a repair
+
+Each card that has a new target has a box, "Repair this link", which is ticked at first. Unticking it skips that repair, in a move or a merge. The link keeps its old target, and still moves if the move carries it. Its card keeps its label, and says that the repair is skipped.
+
+- The main button counts the repairs that will be made. With none left, only the button for moving without repairs remains. Skipping never gets a move called safe.
+- Changing either path, "Leave a link behind" or "Merge the folders" ticks every box again. So does any change to the tree, such as an undo.
+- A link is **left astray** if it worked, isn't dropped, and doesn't reach the same entry once the move is made. If a move makes repairs and also leaves links astray, its line in "Moves made" gives both counts.
+- What was skipped is saved with the move, as the links' paths. Later moves build on the result, and one undo takes back the whole move.
+- The script doesn't retarget a skipped link, and checks it only where the move without repairs would.
+
+These must always hold:
+
+- A skipped link keeps its old target, on the page and on disk.
+- The move that's made, its counts and its script are just what the preview showed when the button was pressed.
+
+Where the request for skipping left room:
+
+- The other repairs stay as they were proposed, and aren't worked out again to go round a skipped link. So a link that needs a skipped repair can be left astray too, even with its own repair made. It's then in both counts.
+- While anything is skipped, the preview says how many links will be left astray, and so does the card of each. A card's last trail is the one with the ticked repairs.
+- A card that has a box keeps its label whatever is ticked, even if that's "Unharmed" and the card goes on to say that it's left astray. Any other link is labeled by the move and the ticked repairs. So it "Breaks" if only that mix breaks it, and no longer "Starts working" if that took a skipped repair.
+- A button or a drag that starts a move ticks every box, even if the paths are the same.
 
 ## Links that climb out
 
@@ -91,7 +113,7 @@ A trail **climbs out** when it takes `..` while standing at `/`, in its own text
 The rule has limits:
 
 - A link can climb out and come back in by the top's real name, as `l -> ../app/lib` does in `/opt/app`. In the listing its trail never comes to `lib`, so a move of that doesn't touch it, and can be called safe.
-- A card doesn't warn of a link that would climb out only if the repairs were skipped. A move that has repairs is never called safe.
+- A card warns of a link that climbs out with all the repairs, or with the ticked ones. It doesn't warn of one that would climb out only after "Move without repairs", until every box is unticked. A card that has a box gains such a warning without a change of label. A move that has repairs is never called safe.
 - A link that's left behind has no card. It climbs out only by way of a moved link that does, whose card warns.
 - Once a move is made, the list of moves and the script don't repeat its warnings.
 
