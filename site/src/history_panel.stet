@@ -25,6 +25,8 @@ pub view HistoryPanel() {
       "Run it as " <code>"ROOT=path/to/the/tree sh moves.sh"</code>
       ". For a listing of the disk's own whole paths, " <code>"ROOT"</code> " is " <code>"/"</code>
       ". It needs GNU coreutils, and knows only of the links in the listing."
+      " A running system's libraries, such as " <code>"/lib"</code>
+      ", must be moved or merged from outside that system."
     </p>
   }
 }

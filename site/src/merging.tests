@@ -207,7 +207,7 @@ test "an example has a merge, after which the merged folder is still centered" {
     == ["/usr/bin/editor", "/usr/bin/x-www-browser"]
   tab.click("Make the merge")
   expect tab.texts(css(".details .hint")) == [
-    "Run it as ROOT=path/to/the/tree sh moves.sh. For a listing of the disk's own whole paths, ROOT is /. It needs GNU coreutils, and knows only of the links in the listing.",
+    "Run it as ROOT=path/to/the/tree sh moves.sh. For a listing of the disk's own whole paths, ROOT is /. It needs GNU coreutils, and knows only of the links in the listing. A running system's libraries, such as /lib, must be moved or merged from outside that system.",
   ]
   tab.click("Follow a path")
   expect tab.value("Path") == "/usr/bin"
