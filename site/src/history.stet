@@ -2,11 +2,12 @@
 import json { Json }
 import ./file_tree { Id, Tree }
 import ./formats
+import ./linux { entry_at }
 import ./merges
 import ./moves { Move, Refusal }
 import ./preview { Change, Preview }
 import ./resolver
-import ./routes { Route }
+import ./routes { Route, pieces_of }
 import ./script
 
 pub data Request {
@@ -15,6 +16,8 @@ pub data Request {
   leaves_link: Bool,
   with_repairs: Bool,
   is_merge: Bool = false,
+  // The links whose repairs are skipped, by their paths before the move.
+  skipped: List<Text> = [],
 }
 
 pub Request is Json
@@ -27,7 +30,17 @@ pub fn Request.preview(self, tree: Tree) -> Preview fails Refusal {
     identical(result.before, tree) and result.leaves_link == @leaves_link
   }
 
-  Preview(tree, @read(tree), @leaves_link)
+  claim if succeeds { result.skipped == @skipped_links(tree) }
+
+  Preview(tree, @read(tree), @leaves_link, skipped: @skipped_links(tree))
+}
+
+fn Request.skipped_links(self, tree: Tree) -> List<Id> {
+  claim every id: Id {
+    result.has(id) == (any path in @skipped { entry_at(tree, pieces_of(path)) == id })
+  }
+
+  @skipped.filter_map(path => resolver.locate(tree, Route(path).pieces).destination())
 }
 
 pub fn Request.read(self, tree: Tree) -> Change fails Refusal {
@@ -89,7 +102,7 @@ pub proof fn makes_what_was_previewed(start: Tree, requests: [Request]) {
       and past.made.size == count
       and request.preview(past.tree) returns preview
       and replay(start, requests) returns now {
-    identical(now.tree, if request.with_repairs { preview.repaired } else { preview.moved })
+    identical(now.tree, preview.after(request.with_repairs))
       and now.made == past.made + [record(preview, request.with_repairs)]
   }
 
@@ -129,12 +142,12 @@ fn make(before: Tree, request: Request) -> (Tree, Made)? {
   claim if request.preview(before) returns shown {
     result is some((tree, made))
       and made == record(shown, request.with_repairs)
-      and identical(tree, if request.with_repairs { shown.repaired } else { shown.moved })
+      and identical(tree, shown.after(request.with_repairs))
   }
 
-  preview = Preview(before, try saved_change(before, request), request.leaves_link)
-  made = record(preview, request.with_repairs)
-  (if request.with_repairs { preview.repaired } else { preview.moved }, made)
+  change = try saved_change(before, request)
+  preview = Preview(before, change, request.leaves_link, skipped: request.skipped_links(before))
+  (preview.after(request.with_repairs), record(preview, request.with_repairs))
 }
 
 fn saved_change(tree: Tree, request: Request) -> Change? {
@@ -167,12 +180,8 @@ fn record(preview: Preview, with_repairs: Bool) -> Made {
     from: preview.before.path(preview.change.source()),
     to: preview.moved.path(preview.arrival()),
     is_merge: preview.change is :merge(_),
-    repaired: if with_repairs { preview.repaired_links().size } else { 0 },
-    left_astray: if with_repairs {
-      0
-    } else {
-      preview.effects().count(effect => effect.fate is :breaks | :redirected)
-    },
+    repaired: preview.repairs_made(with_repairs).size,
+    left_astray: preview.links_left_astray(with_repairs).size,
     commands: script.commands(preview, with_repairs),
   }
 }

@@ -40,12 +40,15 @@ pub spec fn Change.gives(self, before: Tree, leaves_link: Bool, moved: Tree) -> 
   }
 }
 
+// `moved` has none of the repairs, `repaired` has them all, and `chosen` has all but the skipped.
 pub type Preview {
   pub readonly change: Change,
   pub readonly leaves_link: Bool,
+  pub readonly skipped: List<Id>,
   pub readonly before: Tree,
   pub readonly moved: Tree,
   pub readonly repaired: Tree,
+  pub readonly chosen: Tree,
 }
   claim @change.fits(@before) and @change.gives(@before, @leaves_link, @moved)
   claim repairs.keeps_kinds(@before, @moved)
@@ -58,12 +61,16 @@ pub type Preview {
   }
   claim repairs.differ_only_in_targets(@moved, @repaired)
   claim repairs.are_modest(@before, @moved, @repaired)
+  // A skipped link is as the move alone leaves it, and every other repair is made.
+  claim is_mix(@moved, @repaired, @skipped, @chosen)
+  claim if @skipped.is_empty() { identical(@chosen, @repaired) }
 
-pub fn Preview.new(before: Tree, change: Change, leaves_link: Bool) -> Preview {
+pub fn Preview.new(before: Tree, change: Change, leaves_link: Bool, skipped: [Id] = []) -> Preview {
   proved require change.fits(before)
   claim identical(result.before, before)
     and identical(result.change, change)
     and result.leaves_link == leaves_link
+    and result.skipped == skipped
   claim result.moved.entries.size >= before.entries.size
   claim every id, entry in before.entries { result.moved.entries[id].kind == entry.kind }
   claim never panics except ["deep recursion"]
@@ -80,7 +87,28 @@ pub fn Preview.new(before: Tree, change: Change, leaves_link: Bool) -> Preview {
   }
 
   repaired = repairs.repair(before, moved)
-  Preview { change, leaves_link, before, moved, repaired }
+  var chosen = repaired
+  for index, link in skipped {
+    invariant is_mix(moved, repaired, skipped[..index], chosen)
+    invariant index > 0 or identical(chosen, repaired)
+
+    if moved.is_link(link) { chosen.retarget(link, moved.target(link)) }
+  }
+
+  Preview { change, leaves_link, skipped, before, moved, repaired, chosen }
+}
+
+pub spec fn is_mix(moved: Tree, repaired: Tree, skipped: [Id], chosen: Tree) -> Bool {
+  chosen.entries.size == moved.entries.size
+    and repaired.entries.size == moved.entries.size
+    and every id, entry in chosen.entries {
+      entry == if skipped.has(id) { moved.entries[id] } else { repaired.entries[id] }
+    }
+}
+
+// The tree that the move leaves, if it's made with the ticked repairs or else with none.
+pub fn Preview.after(self, with_repairs: Bool) -> read Tree {
+  if with_repairs { @chosen } else { @moved }
 }
 
 // What was moved, or else the folder that it was merged into.
@@ -267,6 +295,33 @@ pub fn Preview.repaired_links(self) -> List<Id> {
 
   links = @moved.links().filter(link => @new_target(link) is not none)
   links.sorted_by(link => @moved.path(link))
+}
+
+pub fn Preview.repairs_made(self, with_repairs: Bool) -> List<Id> {
+  // They're just the links whose targets the move changes.
+  claim every link: Id {
+    result.has(link) == (@moved.is_link(link) and not is_kept(@moved, @after(with_repairs), link))
+  }
+
+  if with_repairs { @repaired_links().filter(link => not @skipped.has(link)) } else { [] }
+}
+
+pub fn Preview.links_left_astray(self, with_repairs: Bool) -> List<Id> {
+  claim every link: Id { result.has(link) == @strays_in(@after(with_repairs), link) }
+
+  @before.links().filter(link => @is_left_astray(link, with_repairs))
+}
+
+pub fn Preview.is_left_astray(self, link: Id, with_repairs: Bool) -> Bool {
+  claim result == @strays_in(@after(with_repairs), link)
+
+  if with_repairs and @skipped.is_empty() { return false }
+  repairs.is_astray(@before, @after(with_repairs), link)
+}
+
+// The link worked and isn't dropped, but in this tree it doesn't reach what it did.
+pub spec fn Preview.strays_in(self, tree: Tree, link: Id) -> Bool {
+  goal_of(@before, @moved, link) is some(goal) and leads_to(tree, link) != goal
 }
 
 // The other repaired links that this one goes through.

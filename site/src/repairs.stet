@@ -95,7 +95,7 @@ fn drop_needless(before: Tree, moved: Tree, edit tree: Tree) -> Bool {
   has_dropped
 }
 
-fn is_astray(before: Tree, tree: Tree, link: Id) -> Bool {
+pub fn is_astray(before: Tree, tree: Tree, link: Id) -> Bool {
   claim result == (goal_of(before, tree, link) is some(goal) and leads_to(tree, link) != goal)
 
   find_goal(before, tree, link) is some(goal) and destination(tree, link) != goal

@@ -1,4 +1,4 @@
-import ./helpers { tree_of }
+import ./helpers { id_of, tree_of }
 import ./moves
 
 test "the commands check the disk, make the folders, move, leave a link and then repair" {
@@ -48,4 +48,32 @@ test "a merge checks everything first, and then drops, moves and removes the emp
     "ln -sfT -- ../../etc/rc ./usr/bin/rc",
   ]
   expect commands(preview, false) == lines[..lines.size - 1]
+}
+
+test "a skipped link isn't retargeted, and is checked only if it's moved by name" {
+  tree = tree_of(["a/in -> ../f", "f", "u/b/", "mine -> a", "yours -> a"])
+  skipped = [id_of(tree, "/a/in"), id_of(tree, "/yours")]
+  expect commands(
+    Preview(tree, :move(moves.read(tree, "/a", "/u/c")), false, skipped: skipped),
+    true,
+  )
+    == [
+      "vacant ./u/c",
+      "present ./a",
+      "linked a ./mine",
+      "mv -T ./a ./u/c",
+      "ln -sfT -- u/c ./mine",
+    ]
+
+  merge = Preview(tree, :merge(merges.read(tree, "/a", "/u/b")), false, skipped: skipped)
+  expect commands(merge, true) == [
+    "only ./a /in/",
+    "folder ./u/b",
+    "vacant ./u/b/in",
+    "linked ../f ./a/in",
+    "linked a ./mine",
+    "mv -T ./a/in ./u/b/in",
+    "rmdir ./a",
+    "ln -sfT -- u/b ./mine",
+  ]
 }

@@ -1,0 +1,29 @@
+import ./helpers { lines_of, tree_of }
+
+fn skipping(lines: [Str], from: Str, to: Str, skipped: [Text]) -> History {
+  replay(tree_of(lines), [Request { from, to, leaves_link: false, with_repairs: true, skipped }])
+}
+
+fn counts(past: History) -> List<(Int, Int)> {
+  past.made.map(made => (made.repaired, made.left_astray))
+}
+
+test "a skipped link keeps its target, and still moves with its folder" {
+  past = skipping(["d/l -> ../f", "d/m -> ../f", "f"], "/d", "/x/y", ["/d/l"])
+  expect lines_of(past.tree) == ["/f", "/x/", "/x/y/", "/x/y/l -> ../f", "/x/y/m -> ../../f"]
+  expect counts(past) == [(1, 1)]
+}
+
+test "a link that needs a skipped repair is left astray too, even with its own made" {
+  past = skipping(["d/l -> ../f", "f", "top -> d/l", "way -> top"], "/d", "/x/y", ["/d/l"])
+  expect lines_of(past.tree)
+    == ["/f", "/top -> x/y/l", "/way -> top", "/x/", "/x/y/", "/x/y/l -> ../f"]
+  expect counts(past) == [(1, 3)]
+}
+
+test "a skipped path that names no repair changes nothing" {
+  lines = ["f", "l -> f", "lost -> gone"]
+  past = skipping(lines, "/f", "/g", ["/", "/f", "/lost", "/nothing", ""])
+  expect lines_of(past.tree) == ["/g", "/l -> g", "/lost -> gone"] and counts(past) == [(1, 0)]
+  expect past.script() == skipping(lines, "/f", "/g", []).script()
+}
