@@ -170,7 +170,15 @@ pub proof fn safe_move_touches_no_climber(preview: Preview, link: Id) {
   claim if preview.fate(link) returns _
       and preview.effects() returns effects
       and not effects.any(effect => preview.needs_attention(effect)) {
-    not preview.touches_climber(link) and not preview.is_repaired(link)
+    not preview.is_in_doubt(link) and not preview.is_repaired(link)
+  }
+}
+
+// Whatever is skipped, and with either button, a link that's left astray has a card on show.
+pub proof fn stray_link_needs_attention(preview: Preview, link: Id, with_repairs: Bool) {
+  require preview.before.is_link(link) and preview.strays_in(preview.after(with_repairs), link)
+  claim if preview.fate(link) returns _ and preview.effects() returns effects {
+    effects.any(effect => effect.link == link and preview.needs_attention(effect))
   }
 }
 
@@ -185,31 +193,44 @@ fn Preview.rank(self, effect: Effect) -> (Bool, Bool, Int, Text) {
   )
 }
 
-// Returns none for a link that the move has nothing to do with.
+// Returns none for a link that the move has nothing to do with. A link that has a repair keeps its
+// fate whatever is skipped. Any other goes by the move and the repairs that are chosen.
 fn Preview.fate(self, link: Id) -> Fate? {
   require @before.is_link(link)
   spec was = goal_of(@before, @moved, link)
   spec now = leads_to(@moved, link)
-  claim (result == :breaks) == (was is not none and now is none)
-  claim (result == :redirected) == (was is not none and now is not none and now != was)
-  claim if result == :may_break { now == was and (was is none or @touches_climber(link)) }
-  claim if result == :unharmed or result is none { now == was }
+  spec end = if now != was or @is_repaired(link) { now } else { leads_to(@chosen, link) }
+  claim (result == :breaks) == (was is not none and end is none)
+  claim (result == :redirected) == (was is not none and end is not none and end != was)
+  claim if result == :may_break { end == was and (was is none or @is_in_doubt(link)) }
+  claim if result == :unharmed or result is none { end == was }
   claim (result == :revived)
-    == (was is none and (now is not none or leads_to(@repaired, link) is not none))
+    == (was is none and (now is not none or leads_to(@chosen, link) is not none))
 
   // No link is repaired without being listed.
   claim if @is_repaired(link) { result is not none }
 
   // Nor is one left out or called unharmed, if that's only true where the top is the real root.
-  claim if @touches_climber(link) { result is not none and result != :unharmed }
+  claim if @touches_climber(@repaired, link) or @is_in_doubt(link) and not @is_repaired(link) {
+    result is not none and result != :unharmed
+  }
 
+  has_repair = @new_target(link) is not none
   match (find_goal(@before, @moved, link), destination(@moved, link)) {
     (some(_), none) => :breaks
-    (some(goal), some(end)) if goal != end => :redirected
+    (some(goal), some(reached)) if goal != reached => :redirected
+    (some(_), some(_)) if not has_repair and @is_left_astray(link, true) => if destination(
+      @chosen, link,
+    ) is none {
+      :breaks
+    } else {
+      :redirected
+    }
     (none, some(_)) => :revived
-    (none, none) if destination(@repaired, link) is not none => :revived
+    (none, none) if destination(@chosen, link) is not none => :revived
+    (_, _) if has_repair => if @climbs_with(@repaired, link) { :may_break } else { :unharmed }
     (_, _) if @assumes_real_root(link) => :may_break
-    (some(_), some(_)) => if @is_involved(link) { :unharmed } else { none }
+    (some(_), some(_)) => if @is_touched(@before, link) { :unharmed } else { none }
     (none, none) => if @seeks_elsewhere(link) { :may_break } else { none }
   }
 }
@@ -217,12 +238,19 @@ fn Preview.fate(self, link: Id) -> Fate? {
 // Whether what the move does to this link depends on the listing's top being the real root.
 pub fn Preview.assumes_real_root(self, link: Id) -> Bool {
   require @before.is_link(link)
-  claim result == @touches_climber(link)
+  claim result == @is_in_doubt(link)
+
+  @climbs_with(@repaired, link) or not @skipped.is_empty() and @climbs_with(@chosen, link)
+}
+
+fn Preview.climbs_with(self, after: Tree, link: Id) -> Bool {
+  require @before.is_link(link)
+  claim result == @touches_climber(after, link)
 
   heir = @moved.successor(link)
-  climbs_after = @repaired.is_link(heir) and resolve_link(@repaired, heir).climbs_out()
+  climbs_after = after.is_link(heir) and resolve_link(after, heir).climbs_out()
   (climbs_after or resolve_link(@before, link).climbs_out())
-    and (@is_touched(@before, link) or @is_touched(@moved, link) or @is_touched(@repaired, link))
+    and (@is_touched(@before, link) or @is_touched(@moved, link) or @is_touched(after, link))
 }
 
 // A trail starts at its own link, so this holds for a link that's moved.
@@ -239,11 +267,15 @@ fn Preview.carries(self, id: Id) -> Bool {
   @before.has(id) and @before.holds(@change.source(), id) or @is_dropped(id)
 }
 
-// The move touches this link, which climbs out before the move, or after it and its repairs. Once a
-// link is dropped, its name goes by the trail of its heir.
-pub spec fn Preview.touches_climber(self, link: Id) -> Bool {
-  (@meets_moved(@before, link) or @meets_moved(@moved, link) or @meets_moved(@repaired, link))
-    and (climbs_out(@before, link) or climbs_out(@repaired, @moved.successor(link)))
+pub spec fn Preview.is_in_doubt(self, link: Id) -> Bool {
+  @touches_climber(@repaired, link) or @touches_climber(@chosen, link)
+}
+
+// The move touches this link, which climbs out before the move, or after it and the repairs in
+// `after`. Once a link is dropped, its name goes by the trail of its heir.
+pub spec fn Preview.touches_climber(self, after: Tree, link: Id) -> Bool {
+  (@meets_moved(@before, link) or @meets_moved(@moved, link) or @meets_moved(after, link))
+    and (climbs_out(@before, link) or climbs_out(after, @moved.successor(link)))
 }
 
 // The link is moved, or its trail in this tree comes to something that is.
@@ -261,7 +293,7 @@ pub spec fn Preview.is_moved(self, id: Id) -> Bool {
 // may harm a link that seems broken, if it changes where that link looks.
 pub fn Preview.seeks_elsewhere(self, link: Id) -> Bool {
   was = @unlisted_goal(@before, link) else return false
-  @unlisted_goal(@moved, link) != was or @unlisted_goal(@repaired, link) != was
+  @unlisted_goal(@moved, link) != was or @unlisted_goal(@chosen, link) != was
 }
 
 // The path that a link is after when it meets a name that isn't listed. Its folder is spelled as it
@@ -271,10 +303,6 @@ fn Preview.unlisted_goal(self, tree: Tree, link: Id) -> List<Piece>? {
   :missing(folder, _) = trail.outcome else return none
   waiting = progress.after(tree, [Piece.name(tree.name(link))], trail.steps).waiting
   Route(@moved.path(@moved.successor(folder))).pieces + waiting.map(item => item.piece)
-}
-
-fn Preview.is_involved(self, link: Id) -> Bool {
-  @new_target(link) is not none or @is_touched(@before, link)
 }
 
 pub spec fn Preview.is_repaired(self, link: Id) -> Bool {

@@ -1,3 +1,4 @@
+import random
 import ./helpers {
   disk_around, id_of, lines_of, some_merges, some_moves, tangled_tree, tree_of, twinned_tree,
 }
@@ -104,7 +105,7 @@ fn made_on(disk: Tree, preview: Preview) -> Tree {
     }.apply(disk, leaves_link)
   }
 
-  for link in preview.repaired_links() {
+  for link in preview.repairs_made(true) {
     target = preview.repaired.target(link)
     after.retarget(
       id_of(disk, "/top{preview.before.path(link)}"),
@@ -267,6 +268,71 @@ test "a merge's harm is reported even if the top of the listing isn't the real r
           != after.successor(end) {
         expect preview.fate(link) is some(fate) and fate != :unharmed
         expect preview.assumes_real_root(link)
+      }
+    }
+  }
+}
+
+// The fate of each listed link, with these repairs skipped.
+fn fates_skipping(lines: [Str], from: Str, to: Str, paths: [Str]) -> List<Text> {
+  tree = tree_of(lines)
+  skipped = paths.map(path => id_of(tree, path))
+  preview = Preview(tree, :move(moves.read(tree, from, to)), false, skipped: skipped)
+  preview.effects().map(effect => {
+    stray = if preview.is_left_astray(effect.link, true) { " astray" } else { "" }
+    warning = if preview.assumes_real_root(effect.link) { " climbs" } else { "" }
+    "{tree.path(effect.link)} {effect.fate.name}{stray}{warning}"
+  })
+}
+
+test "a link that only a mix of repairs harms is labeled by that" {
+  // Once `in` lands elsewhere, `l` gets to /f only if `out` does so too.
+  lines = [
+    "a/d/in -> ../x", "a/d/out -> ../y", "a/d/l -> in/on", "a/x/on -> /f", "a/y/",
+    "b/x/on -> ../d/out/on", "b/y/on -> /f", "f",
+  ]
+  expect fates_skipping(lines, "/a/d", "/b", []).has("/a/d/l unharmed")
+  expect fates_skipping(lines, "/a/d", "/b", ["/a/d/in", "/a/d/out"]).has("/a/d/l unharmed")
+  expect fates_skipping(lines, "/a/d", "/b", ["/a/d/in"]).has("/a/d/l breaks astray")
+  expect fates_skipping(lines[..] + ["a/y/on"], "/a/d", "/b", ["/a/d/in"])
+    .has("/a/d/l redirected astray")
+}
+
+test "a link doesn't start working if that takes a skipped repair" {
+  lines = ["d/", "e/n", "p -> d", "q -> p/../n"]
+  expect fates_skipping(lines, "/d", "/e", []) == ["/p breaks", "/q revived"]
+  expect fates_skipping(lines, "/d", "/e", ["/p"]) == ["/p breaks astray", "/q may_break"]
+}
+
+test "a link is warned of if it climbs out because its repair is skipped" {
+  expect fates_skipping(["a/b/l -> ../x", "a/x"], "/a/b/l", "/l", ["/a/b/l"])
+    == ["/a/b/l breaks astray climbs"]
+}
+
+test "whatever is skipped, just those repairs are left out, and no harm goes unreported" (
+  seed: u64,
+  leaves_link: Bool,
+) {
+  var dice = random.new(seed)
+  start = twinned_tree(seed)
+  changes = some_moves(start, seed).map(move => (start, Change.move(move)))
+    + some_merges(start, seed).map(((tree, merge)) => (tree, Change.merge(merge)))
+  for (tree, change) in changes {
+    whole = Preview(tree, change, leaves_link)
+    skipped = whole.repaired_links().filter(_ => dice.below(2) == 0)
+    if skipped.is_empty() { continue }
+    (preview, disk) = (Preview(tree, change, leaves_link, skipped: skipped), disk_around(tree))
+    after = made_on(disk, preview)
+    for link in tree.links() {
+      if preview.is_dropped(link) { continue }
+      model = if skipped.has(link) { tree } else { whole.repaired }
+      expect preview.chosen.target(link) == model.target(link)
+      if whole.new_target(link) is not none { expect preview.fate(link) == whole.fate(link) }
+
+      real = under_top(disk, tree, link)
+      if destination(disk, real) is some(end) and destination(after, real) != after.successor(end) {
+        expect preview.fate(link) is some(fate) and preview.needs_attention(Effect { link, fate })
+        expect preview.is_left_astray(link, true) or preview.assumes_real_root(link)
       }
     }
   }
