@@ -29,6 +29,8 @@ h5 { color: var(--muted-foreground); font-size: 0.75rem; font-weight: 400; }
   font-size: 0.82rem;
 }
 
+.repair label { margin-inline-end: 0.6rem; font-size: inherit; white-space: nowrap; }
+
 ins {
   padding: 0.1rem 0.45rem;
   border-radius: 0.3rem;

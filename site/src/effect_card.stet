@@ -1,4 +1,5 @@
 // One link that a move matters to: where it led, where it would lead, and how to repair it.
+import ./draft
 import ./file_tree { Id, Tree }
 import ./preview { Effect, Preview }
 import ./resolver { resolve_link }
@@ -15,6 +16,9 @@ pub view EffectCard(preview: Preview, effect: Effect) {
   <article class="effect fate-{effect.fate.name}">
     <header>
       <span class="badge {effect.fate.tone}">{effect.fate.label}</span>
+      if preview.is_left_astray(effect.link, true) {
+        <span class="badge danger astray">"Left astray"</span>
+      }
       <h4><code>{@old_path}</code></h4>
       if @is_dropped {
         <span class="hint">"is dropped"</span>
@@ -50,17 +54,23 @@ pub view EffectCard(preview: Preview, effect: Effect) {
             or not preview.relies_on(effect.link).is_empty() {
           <Stage
             class="repaired"
-            title="With the repairs"
-            tree={preview.repaired}
+            title={
+              if preview.skipped.is_empty() {
+                "With the repairs"
+              } else {
+                "With the ticked repairs"
+              }
+            }
+            tree={preview.chosen}
             link={effect.link}
             shows_trail={@shows_trails}
           />
         }
-      } else if preview.repaired.is_link(@heir) {
+      } else if preview.chosen.is_link(@heir) {
         <Stage
           class="after"
           title="The link that takes its name"
-          tree={preview.repaired}
+          tree={preview.chosen}
           link={@heir}
           shows_trail={@shows_trails}
         />
@@ -84,17 +94,39 @@ view Stage(title: Str, tree: Tree, link: Id, shows_trail: Bool, ...div) {
 }
 
 view Repair(preview: Preview, link: Id) {
-  others = preview.relies_on(link).map(other => preview.before.path(other)).join(" and ")
+  is_skipped = preview.skipped.has(link)
+  old_target = preview.before.target(link).text
+  others = preview.relies_on(link)
+    .map(
+      other => preview.before.path(other)
+        + if preview.skipped.has(other) { " (skipped)" } else { "" }
+    )
+    .join(" and ")
 
   if preview.new_target(link) is some(target) {
     <p class="repair">
-      <strong>"New target"</strong>
-      <ins><code>{target}</code></ins>
-      <span class="hint">
-        "in place of " <del><code>{preview.before.target(link).text}</code></del>
-      </span>
-      if not others.is_empty() {
-        <span class="needs">"It also needs the repair to {others}."</span>
+      <label>
+        <input
+          type="checkbox"
+          aria-description={preview.before.path(link)}
+          checked={not is_skipped}
+          on.change={draft.set_repair(link, checked)}
+        />
+        "Repair this link"
+      </label>
+      if is_skipped {
+        <span class="skipped">
+          <strong>"The repair is skipped."</strong>
+          " It keeps its target "
+          <code>{old_target}</code>
+        </span>
+      } else {
+        <strong>"New target"</strong>
+        <ins><code>{target}</code></ins>
+        <span class="hint">"in place of " <del><code>{old_target}</code></del></span>
+        if not others.is_empty() {
+          <span class="needs">"It also needs the repair to {others}."</span>
+        }
       }
     </p>
   } else if not others.is_empty() {

@@ -1,9 +1,15 @@
 // The moves that have been made, and a script that makes them for real.
 import icons { Icon }
 import extra/code_view
+import ./draft
 import ./workspace
 
 pub view HistoryPanel() {
+  fn undo() {
+    workspace.undo()
+    draft.tick_every_box()
+  }
+
   if workspace.past.made.is_empty() {
     <p class="empty">
       "No move has been made yet. Each one is listed here, with a script to repeat it."
@@ -11,7 +17,7 @@ pub view HistoryPanel() {
   } else {
     <header class="section-head">
       <h3>"Made in the pretend tree"</h3>
-      <button class="small end" on.click={workspace.undo()}>
+      <button class="small end" on.click={undo()}>
         <Icon name={icons.undo_2}/>"Undo the last move"
       </button>
     </header>
@@ -37,12 +43,13 @@ view MadeList() {
       <li>
         <code>"{made.from} → {made.to}"</code>
         if made.is_merge { <span class="badge primary">"Merge"</span> " " }
+        if made.repaired > 0 or made.left_astray == 0 {
+          <span class="badge success">{made.repaired.with_noun("repair", "repairs")}</span> " "
+        }
         if made.left_astray > 0 {
           <span class="badge danger">
             "{made.left_astray.with_noun("link", "links")} left astray"
           </span>
-        } else {
-          <span class="badge success">{made.repaired.with_noun("repair", "repairs")}</span>
         }
       </li>
     }

@@ -21,5 +21,6 @@
 .tally dt { color: var(--muted-foreground); font-size: 0.82rem; }
 .tally dd { margin: 0; color: var(--tone); font-size: 1.9rem; font-weight: 700; line-height: 1.15; }
 .tally .zero dd { color: var(--muted-foreground); font-weight: 400; }
+.skips { flex-basis: 100%; max-width: none; margin: 0; text-align: end; }
 .unharmed { margin-top: 1rem; }
 @container (max-width: 30rem) { .tally { display: grid; flex-basis: 100%; grid-template-columns: 1fr 1fr; } }

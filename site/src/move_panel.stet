@@ -123,21 +123,31 @@ view Summary(preview: Preview) {
         </div>
       }
     </dl>
-    <Buttons repairs={preview.repaired_links().size} is_merge={preview.change is :merge(_)}/>
+    <Buttons preview={preview}/>
+    if not preview.skipped.is_empty() {
+      <p class="skips" role="status">
+        "Skipping {preview.skipped.size.with_noun("repair", "repairs")} leaves "
+        "{preview.links_left_astray(true).size.with_noun("link", "links")} astray."
+      </p>
+    }
   </div>
 }
 
-view Buttons(repairs: Int, is_merge: Bool) {
-  verb = if is_merge { "Merge" } else { "Move" }
+view Buttons(preview: Preview) {
+  live repairs = preview.repairs_made(true).size
+
+  verb = if preview.change is :merge(_) { "Merge" } else { "Move" }
 
   <div class="row">
-    if repairs == 0 {
+    if @repairs == 0 and preview.skipped.is_empty() {
       <button class="primary" on.click={draft.make(true)}>"Make the {verb.lower_ascii()}"</button>
     } else {
       <button on.click={draft.make(false)}>"{verb} without repairs"</button>
-      <button class="primary" on.click={draft.make(true)}>
-        "{verb} with {repairs.with_noun("repair", "repairs")}"
-      </button>
+      if @repairs > 0 {
+        <button class="primary" on.click={draft.make(true)}>
+          "{verb} with {@repairs.with_noun("repair", "repairs")}"
+        </button>
+      }
     }
   </div>
 }

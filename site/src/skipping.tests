@@ -1,0 +1,219 @@
+// Page tests of skipping a repair.
+import test_tabs { BrowserTab, css, open_blank_tab, open_tab }
+import ./helpers { commands_in }
+
+with test_tabs
+
+const app: List<Str> = [
+  "opt/app/run", "opt/app/doc/", "usr/bin/app -> /opt/app/run",
+  "usr/share/app -> ../../opt/app/doc", "home/ada/go -> /opt/app/run",
+]
+
+fn try_move(lines: [Str], from: Str, to: Str) -> BrowserTab {
+  tab = open_tab("/")
+  tab.click("Paste a listing")
+  tab.paste("Listing", lines.join("\n"))
+  tab.click("Explore it")
+  ask(tab, from, to)
+  tab
+}
+
+fn ask(tab: BrowserTab, from: Str, to: Str) {
+  tab.click("Try a move")
+  tab.type("Move", from)
+  tab.type("to", to)
+}
+
+fn toggle(tab: BrowserTab, link: Str) { tab.click(css(`[aria-description="` + link + `"]`)) }
+
+// How many boxes are ticked, and how many there are.
+fn boxes(tab: BrowserTab) -> (Int, Int) {
+  (tab.count(css(".effect input:checked")), tab.count(css(".effect input")))
+}
+
+fn cards(tab: BrowserTab) -> List<Text> { tab.texts(css(".effect .badge, .effect h4")) }
+fn buttons(tab: BrowserTab) -> List<Text> { tab.texts(css(".summary button")) }
+
+// The rows of the tree, below the root.
+fn rows(tab: BrowserTab) -> Text {
+  tab.texts(css(".tree-pane .name, .tree-pane .target"))[1..].join(" ")
+}
+
+test "unticking a box skips that repair, and ticking it brings the repair back" {
+  set_time_limit(2m)
+  tab = try_move(app, "/opt/app", "/usr/lib/app")
+  for _ in 0..2 {
+    expect cards(tab)
+      == ["Breaks", "/home/ada/go", "Breaks", "/usr/bin/app", "Breaks", "/usr/share/app"]
+    expect tab.texts(css(".effect label")) == List.filled(3, "Repair this link")
+    expect boxes(tab) == (3, 3) and tab.count(css(".skipped, .skips")) == 0
+    expect buttons(tab) == ["Move without repairs", "Move with 3 repairs"]
+
+    toggle(tab, "/home/ada/go")
+    expect cards(tab)[..4] == ["Breaks", "Left astray", "/home/ada/go", "Breaks"]
+    expect tab.texts(css(".skipped")) == ["The repair is skipped. It keeps its target /opt/app/run"]
+    expect tab.texts(css(".effect ins")) == ["/usr/lib/app/run", "../lib/app/doc"]
+    expect tab.texts(css(".effect .repaired p"))
+      == ["There's no “app” in /opt", "/usr/lib/app/run", "/usr/lib/app/doc"]
+    expect tab.texts(css(".skips")) == ["Skipping 1 repair leaves 1 link astray."]
+    expect boxes(tab) == (2, 3) and buttons(tab) == ["Move without repairs", "Move with 2 repairs"]
+
+    // The box keeps the focus.
+    tab.press("space")
+  }
+}
+
+test "a move with a skipped repair outlasts a reload, is built on, and takes one undo" {
+  set_time_limit(2m)
+  tab = try_move(app, "/opt/app", "/usr/lib/app")
+  listed = rows(tab)
+  toggle(tab, "/home/ada/go")
+  tab.click("Move with 2 repairs")
+  for _ in 0..2 {
+    expect rows(tab)
+      == "home ada go → /opt/app/run opt usr bin app → /usr/lib/app/run lib app doc run share app → ../lib/app/doc"
+    expect tab.texts(css(`.name[title="/home/ada/go"] ~ .badge`)) == ["broken"]
+    expect tab.texts(css(".made li > *"))
+      == ["/opt/app → /usr/lib/app", "2 repairs", "1 link left astray"]
+    tab.click(css("button[aria-label^=Copy]"))
+    expect commands_in(tab.copied() else "") == [
+      "vacant ./usr/lib/app",
+      "present ./opt/app",
+      "linked /opt/app/run ./usr/bin/app",
+      "linked ../../opt/app/doc ./usr/share/app",
+      "mkdir -p ./usr/lib",
+      "mv -T ./opt/app ./usr/lib/app",
+      "ln -sfT -- /usr/lib/app/run ./usr/bin/app",
+      "ln -sfT -- ../lib/app/doc ./usr/share/app",
+    ]
+    tab.reload()
+    tab.click("Moves made (1)")
+  }
+
+  ask(tab, "/usr/lib/app", "/opt/app")
+  expect cards(tab)
+    == ["Breaks", "/usr/bin/app", "Breaks", "/usr/share/app", "Starts working", "/home/ada/go"]
+  expect boxes(tab) == (2, 2) and tab.count(css(".fate-revived input")) == 0
+
+  tab.click("Moves made (1)")
+  tab.click("Undo the last move")
+  expect rows(tab) == listed
+}
+
+test "with every repair skipped, a move can only be made without repairs, and isn't safe" {
+  set_time_limit(2m)
+  tab = try_move(app, "/opt/app", "/usr/lib/app")
+  for link in ["/home/ada/go", "/usr/bin/app", "/usr/share/app"] { toggle(tab, link) }
+  expect buttons(tab) == ["Move without repairs"] and tab.count(css(".alert.success")) == 0
+  tab.type("to", "/srv/app")
+  expect boxes(tab) == (3, 3)
+}
+
+test "the button for no repairs makes none, whatever is ticked" {
+  tab = try_move(app, "/opt/app", "/usr/lib/app")
+  toggle(tab, "/home/ada/go")
+  tab.click("Move without repairs")
+  expect tab.texts(css(".made .badge")) == ["3 links left astray"] and tab.is_visible("3 broken")
+}
+
+test "a merge can skip a repair" {
+  set_time_limit(2m)
+  tab = try_move(
+    [
+      "bin/less",
+      "bin/rc -> ../etc/rc",
+      "usr/bin/",
+      "etc/rc",
+      "usr/etc/rc",
+      "etc/pager -> /bin/less",
+    ],
+    "/bin",
+    "/usr/bin",
+  )
+  tab.click("Merge the folders")
+  toggle(tab, "/bin/rc")
+  expect cards(tab) == ["Lands elsewhere", "Left astray", "/bin/rc", "Breaks", "/etc/pager"]
+  tab.click("Merge with 1 repair")
+  expect rows(tab) == "etc pager → /usr/bin/less rc usr bin less rc → ../etc/rc etc rc"
+  expect tab.texts(css(".made .badge")) == ["Merge", "1 repair", "1 link left astray"]
+  tab.click(css(`.name[title="/usr/bin/rc"]`))
+  expect tab.texts(css(".verdict h2")) == ["/usr/etc/rc"]
+}
+
+test "any change to the move or to the tree ticks every box, and nothing else does" {
+  set_time_limit(2m)
+  tab = try_move(["a/f", "b/", "c", "l -> a/f", "a/up -> ../c", "u/v/"], "/b", "/e")
+  tab.click("Make the move")
+  ask(tab, "/a", "/u/v")
+  for change in ["from", "to", "Leave a link behind", "Merge the folders", "undo"] {
+    toggle(tab, "/a/up")
+    tab.click(css(`.name[title="/a"]`))
+    tab.click("Follow a path")
+    tab.click("Try a move")
+    expect boxes(tab) == (1, 2)
+
+    // Each change is taken back, which mustn't bring back what was skipped.
+    match change {
+      "from" => for path in ["/a/", "/a"] { tab.type("Move", path) }
+      "to" => for path in ["/u", "/u/v"] { tab.type("to", path) }
+      "undo" => for label in ["Moves made (1)", "Undo the last move", "Try a move"] {
+        tab.click(label)
+      }
+      else => for _ in 0..2 { tab.click(change) }
+    }
+
+    expect boxes(tab) == (2, 2)
+  }
+}
+
+test "starting a move or loading a listing ticks every box" {
+  set_time_limit(2m)
+  tab = open_tab("/")
+  tab.click("Try a move")
+  tab.click("Bring the browser into /usr")
+  toggle(tab, "/usr/bin/aurora")
+  expect tab.texts(css(".skips")) == ["Skipping 1 repair leaves 5 links astray."]
+  tab.click("Bring the browser into /usr")
+  expect boxes(tab) == (4, 4)
+
+  toggle(tab, "/usr/bin/aurora")
+  for label in ["Paste a listing", "The current listing", "Explore it"] { tab.click(label) }
+  ask(tab, "/opt/aurora", "/usr/lib")
+  expect boxes(tab) == (4, 4)
+}
+
+test "a card says when it needs a skipped repair, and the counts are those of the move" {
+  tab = try_move(["d/l -> ../f", "f", "top -> d/l", "way -> top"], "/d", "/x/y")
+  toggle(tab, "/d/l")
+  expect tab.texts(css(".effect .needs")) == [
+    "It also needs the repair to /d/l (skipped).",
+    "It goes by way of the repair to /top and /d/l (skipped).",
+  ]
+  expect tab.texts(css(".effect .repaired p")) == List.filled(3, "There's no “f” in /x")
+  expect tab.count(css(".effect .astray")) == 3
+  expect tab.texts(css(".skips")) == ["Skipping 1 repair leaves 3 links astray."]
+  tab.click("Move with 1 repair")
+  expect tab.texts(css(".made .badge")) == ["1 repair", "3 links left astray"]
+}
+
+test "a link that only the other repairs harm keeps its label if it's skipped, and is counted" {
+  // The move leaves `l` at /f, by way of `in` landing elsewhere.
+  lines = [
+    "a/d/in -> ../x", "a/d/l -> ../y/on", "a/x/", "a/y/on -> /f", "b/x/on -> /f",
+    "b/y/on -> ../d/in/on", "f",
+  ]
+  tab = try_move(lines, "/a/d", "/b")
+  toggle(tab, "/a/d/l")
+  expect cards(tab)[..5] == ["Lands elsewhere", "/a/d/in", "Unharmed", "Left astray", "/a/d/l"]
+  tab.click("Move with 1 repair")
+  expect tab.texts(css(".made .badge")) == ["1 repair", "1 link left astray"]
+}
+
+test "a move that was saved before repairs could be skipped makes them all" {
+  move = `{"from":"/a","to":"/b","leaves_link":false,"with_repairs":true,"is_merge":false}`
+  tab = open_blank_tab()
+  tab.store(:local, "work", `{"listing":"a\nl -> a","moves":[` + move + "]}")
+  tab.visit("/")
+  tab.click("Moves made (1)")
+  expect tab.texts(css(".made li > *")) == ["/a → /b", "1 repair"] and rows(tab) == "b l → b"
+}
