@@ -297,12 +297,19 @@ class RealTree:
 
         self.check_shown(answer)
         retargeted, astray = changes(before, read_disk(self.top), move, place)
-        assert not (astray if move["with_repairs"] else retargeted), f"{context}\n{astray}\n{retargeted}"
+        assert is_as_asked(move, retargeted, astray), f"{context}\n{astray}\n{retargeted}"
         summary = {"from": source, "to": place, "repaired": len(retargeted), "left_astray": len(astray)}
         assert answer["made"][-1] == summary, f"{context}\n{answer['made'][-1]}\n{summary}"
         tally["links repaired"] += len(retargeted)
         tally["links left astray"] += len(astray)
         tally["links left behind"] += move["leaves_link"]
+
+
+def is_as_asked(move, retargeted, astray):
+    """All the repairs leave no link astray, and a repair that isn't asked for isn't made."""
+    if move.get("skipped"):
+        return set(retargeted).isdisjoint(move["skipped"])
+    return not (astray if move["with_repairs"] else retargeted)
 
 
 def changes(before, after, move, place):

@@ -11,7 +11,8 @@ import subprocess
 import tempfile
 
 from real_links import (
-    RealTree, ask, carried, dice, ending, grow_tree, identities, paths_in, read_disk, run_in, run_script,
+    RealTree, ask, carried, dice, ending, grow_tree, identities, is_as_asked, paths_in, read_disk, run_in,
+    run_script,
 )
 
 TREES = 400
@@ -158,7 +159,7 @@ def check_merge(tree, request, answer):
     worked = [link for link, end in old_endings.items() if end.startswith("/")]
     astray = [link for link in worked if ending(now(link)) != now(old_endings[link])]
     assert set(retargeted) <= set(worked), context
-    assert not (astray if request["with_repairs"] else retargeted), f"{context}\n{astray}\n{retargeted}"
+    assert is_as_asked(request, retargeted, astray), f"{context}\n{astray}\n{retargeted}"
     left_astray = len(set(astray) - set(dropped))
     summary = {"from": source, "to": destination, "repaired": len(retargeted), "left_astray": left_astray}
     assert answer["made"][-1] == summary, f"{context}\n{answer['made'][-1]}\n{summary}"

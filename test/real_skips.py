@@ -1,0 +1,114 @@
+#!/usr/bin/env python3
+"""Skips some of the repairs of moves and merges, and runs their scripts on random trees of real links.
+
+Each tree gets a merge and then two moves. Besides all that's checked of any move or merge, the disk
+has to be as it would be with every repair, but for the old targets of the skipped links.
+"""
+import os
+import shlex
+import subprocess
+import tempfile
+
+from real_links import RealTree, ask, carried, dice, paths_in, read_disk, run_in
+from real_merges import check_merge, grow_twins, random_merge
+
+TREES = 300
+CASES = [
+    "repairs skipped in moves",
+    "repairs skipped in merges",
+    "repairs made beside them",
+    "skipped links that moved",
+    "other links left astray",
+]
+tally = dict.fromkeys(CASES, 0)
+
+
+def repairs(tree, answer):
+    """Gives the links that the last move repairs, with where each one then is."""
+    if len(answer["made"]) == len(tree.moves):
+        return {}
+    made, (entries, links) = answer["made"][-1], read_disk(tree.top)
+    dropped = [link for link, _ in (answer.get("last_merge") or {"dropped": []})["dropped"]]
+    places = {link: carried(link, made["from"], made["to"]) for link in links if link not in dropped}
+    return {link: place for link, place in places.items() if answer["entries"][place] != entries[link]}
+
+
+def checks_of(link, answer):
+    lines = answer["script"].split("\n\n")[1].splitlines()
+    return [words for words in map(shlex.split, lines) if words[0] == "linked" and words[-1] == f".{link}"]
+
+
+def check_skips(tree, request, answer, with_all, with_none):
+    places, (old_entries, _) = repairs(tree, with_all), read_disk(tree.top)
+    skipped, is_merge = request["skipped"], request.get("is_merge")
+    (check_merge if is_merge else RealTree.check_move)(tree, request, answer)
+    if not skipped:
+        return
+
+    context = f"{tree.listing}{tree.moves}\n{answer['script']}"
+    expected = with_all["entries"] | {places[link]: old_entries[link] for link in skipped}
+    assert read_disk(tree.top)[0].items() <= expected.items(), context
+    for link in skipped:
+        assert checks_of(link, answer) == checks_of(link, with_none), context
+
+    tally[f"repairs skipped in {'merges' if is_merge else 'moves'}"] += len(skipped)
+    tally["repairs made beside them"] += len(places) - len(skipped)
+    tally["skipped links that moved"] += sum(places[link] != link for link in skipped)
+    tally["other links left astray"] += answer["made"][-1]["left_astray"] > len(skipped)
+
+
+def check_missing_home(scratch):
+    """A script gives the tree that the page shows, whether or not a skipped link is on the disk."""
+    listing = """opt/app/run
+        opt/app/doc/
+        usr/bin/app -> /opt/app/run
+        usr/share/app -> ../../opt/app/doc
+        home/ada/go -> /opt/app/run"""
+    move = {"from": "/opt/app", "to": "/usr/lib/app", "leaves_link": False, "with_repairs": True}
+    [answer] = ask([{"listing": listing, "moves": [move | {"skipped": ["/home/ada/go"]}], "sources": []}])
+    assert answer["entries"]["/home/ada/go"] == "link to /opt/app/run"
+    without_home = """mkdir -p opt/app/doc usr/bin usr/share; touch opt/app/run
+        ln -s /opt/app/run usr/bin/app; ln -s ../../opt/app/doc usr/share/app"""
+    for has_home in [True, False]:
+        top = tempfile.mkdtemp(dir=scratch)
+        home = "mkdir -p home/ada; ln -s /opt/app/run home/ada/go" if has_home else "true"
+        subprocess.run(["sh", "-ec", f"{without_home}; {home}"], cwd=top, check=True)
+        run_in(scratch, answer["script"], ROOT=top).check_returncode()
+        entries = {path.removeprefix(top): text for path, text in read_disk(top)[0].items()}
+        shown = {path: text for path, text in answer["entries"].items() if has_home or "/home" not in path}
+        assert {"/": "folder", **entries} == shown, entries
+
+
+def ask_each(trees, requests):
+    return ask([tree.question(more_moves=[request]) for tree, request in zip(trees, requests, strict=True)])
+
+
+def most_repairs(trees, is_merge):
+    """Most random moves need no repair, so this gives each tree the best of a few, with its answer."""
+    rounds = []
+    for _ in range(4):
+        requests = [random_merge(tree.top) if is_merge else tree.random_move() for tree in trees]
+        requests = [request | {"with_repairs": True} for request in requests]
+        rounds.append(zip(requests, ask_each(trees, requests)))
+    return [max(pairs, key=lambda pair: len(repairs(tree, pair[1]))) for tree, *pairs in zip(trees, *rounds)]
+
+
+def main(scratch):
+    trees = [RealTree(f"{scratch}/{number}/top", grow_twins) for number in range(TREES)]
+    for is_merge in [True, False, False]:
+        trees = [tree for tree in trees if paths_in(tree.top)]
+        requests, with_all = zip(*most_repairs(trees, is_merge))
+        with_none = ask_each(trees, [request | {"with_repairs": False} for request in requests])
+        for tree, request, answer in zip(trees, requests, with_all):
+            request["skipped"] = [link for link in repairs(tree, answer) if dice.random() < 0.5]
+        for case in zip(trees, requests, ask_each(trees, requests), with_all, with_none, strict=True):
+            check_skips(*case)
+
+    check_missing_home(scratch)
+    print(", ".join(f"{count} {what}" for what, count in tally.items()))
+    assert min(tally.values()) > TREES / 10, "some kind of case came up too seldom to show anything"
+
+
+if __name__ == "__main__":
+    with tempfile.TemporaryDirectory() as folder:
+        main(os.path.realpath(folder))
