@@ -145,6 +145,13 @@ fn make(before: Tree, request: Request) -> (Tree, Made)? {
       and identical(tree, shown.after(request.with_repairs))
   }
 
+  // A skipped link keeps its old target, even in work that another version saved.
+  claim every path in request.skipped {
+    if result is some((tree, _)) and entry_at(before, pieces_of(path)) is some(link) {
+      tree.entries[link].kind == before.entries[link].kind
+    }
+  }
+
   change = try saved_change(before, request)
   preview = Preview(before, change, request.leaves_link, skipped: request.skipped_links(before))
   (preview.after(request.with_repairs), record(preview, request.with_repairs))

@@ -412,9 +412,11 @@ pub fn Preview.link_left_behind(self) -> Id? {
     moves.is_left_behind(@before, source, @moved, link, @arrival())
   }
 
-  // It ends at what was moved, with the repairs or without, unless that's a link and so leads on.
+  // It ends at what was moved, whichever repairs are made, unless that's a link and so leads on.
   claim if result is some(link) and not @before.is_link(source) {
-    leads_to(@moved, link) == @arrival() and leads_to(@repaired, link) == @arrival()
+    leads_to(@moved, link) == @arrival()
+      and leads_to(@repaired, link) == @arrival()
+      and leads_to(@chosen, link) == @arrival()
   }
 
   spec last = @moved.entries.size - 1
@@ -425,10 +427,13 @@ pub fn Preview.link_left_behind(self) -> Id? {
   }
 
   prove if @leaves_link and not @before.is_link(source) {
-    leads_to(@moved, last) == @arrival() and leads_to(@repaired, last) == @arrival()
+    leads_to(@moved, last) == @arrival()
+      and leads_to(@repaired, last) == @arrival()
+      and leads_to(@chosen, last) == @arrival()
   } by {
     repairs.straight_link_arrives(@moved, @moved, last, @arrival())
     repairs.straight_link_arrives(@moved, @repaired, last, @arrival())
+    repairs.straight_link_arrives(@moved, @chosen, last, @arrival())
   }
 
   if @leaves_link { @moved.entries.size - 1 } else { none }
