@@ -61,16 +61,16 @@ pub view EffectCard(preview: Preview, effect: Effect) {
                 "With the ticked repairs"
               }
             }
-            tree={preview.chosen}
+            tree={preview.chosen()}
             link={effect.link}
             shows_trail={@shows_trails}
           />
         }
-      } else if preview.chosen.is_link(@heir) {
+      } else if preview.chosen().is_link(@heir) {
         <Stage
           class="after"
           title="The link that takes its name"
-          tree={preview.chosen}
+          tree={preview.chosen()}
           link={@heir}
           shows_trail={@shows_trails}
         />

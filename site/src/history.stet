@@ -154,7 +154,8 @@ fn make(before: Tree, request: Request) -> (Tree, Made)? {
 
   change = try saved_change(before, request)
   preview = Preview(before, change, request.leaves_link, skipped: request.skipped_links(before))
-  (preview.after(request.with_repairs), record(preview, request.with_repairs))
+  made = record(preview, request.with_repairs)
+  (preview.into_after(request.with_repairs), made)
 }
 
 fn saved_change(tree: Tree, request: Request) -> Change? {

@@ -40,7 +40,8 @@ pub spec fn Change.gives(self, before: Tree, leaves_link: Bool, moved: Tree) -> 
   }
 }
 
-// `moved` has none of the repairs, `repaired` has them all, and `chosen` has all but the skipped.
+// `moved` has none of the repairs, `repaired` has them all, and `mixed` has all but the skipped. A
+// large tree is slow to copy, so there's no `mixed` unless something is skipped.
 pub type Preview {
   pub readonly change: Change,
   pub readonly leaves_link: Bool,
@@ -48,7 +49,7 @@ pub type Preview {
   pub readonly before: Tree,
   pub readonly moved: Tree,
   pub readonly repaired: Tree,
-  pub readonly chosen: Tree,
+  pub readonly mixed: Tree?,
 }
   claim @change.fits(@before) and @change.gives(@before, @leaves_link, @moved)
   claim repairs.keeps_kinds(@before, @moved)
@@ -62,8 +63,8 @@ pub type Preview {
   claim repairs.differ_only_in_targets(@moved, @repaired)
   claim repairs.are_modest(@before, @moved, @repaired)
   // A skipped link is as the move alone leaves it, and every other repair is made.
-  claim is_mix(@moved, @repaired, @skipped, @chosen)
-  claim if @skipped.is_empty() { identical(@chosen, @repaired) }
+  claim if @mixed is some(tree) { is_mix(@moved, @repaired, @skipped, tree) }
+  claim (@mixed is none) == @skipped.is_empty()
 
 pub fn Preview.new(before: Tree, change: Change, leaves_link: Bool, skipped: [Id] = []) -> Preview {
   proved require change.fits(before)
@@ -87,15 +88,23 @@ pub fn Preview.new(before: Tree, change: Change, leaves_link: Bool, skipped: [Id
   }
 
   repaired = repairs.repair(before, moved)
-  var chosen = repaired
-  for index, link in skipped {
-    invariant is_mix(moved, repaired, skipped[..index], chosen)
-    invariant index > 0 or identical(chosen, repaired)
+  mixed = if skipped.is_empty() { none } else { some(mix(moved, repaired, skipped)) }
+  Preview { change, leaves_link, skipped, before, moved, repaired, mixed }
+}
 
-    if moved.is_link(link) { chosen.retarget(link, moved.target(link)) }
+fn mix(moved: Tree, repaired: Tree, skipped: [Id]) -> Tree {
+  proved require repairs.differ_only_in_targets(moved, repaired)
+  claim is_mix(moved, repaired, skipped, result)
+  claim never panics
+
+  var tree = repaired
+  for index, link in skipped {
+    invariant is_mix(moved, repaired, skipped[..index], tree)
+
+    if moved.is_link(link) { tree.retarget(link, moved.target(link)) }
   }
 
-  Preview { change, leaves_link, skipped, before, moved, repaired, chosen }
+  tree
 }
 
 pub spec fn is_mix(moved: Tree, repaired: Tree, skipped: [Id], chosen: Tree) -> Bool {
@@ -106,9 +115,28 @@ pub spec fn is_mix(moved: Tree, repaired: Tree, skipped: [Id], chosen: Tree) -> 
     }
 }
 
+// The moved tree, with the repairs that are ticked.
+pub fn Preview.chosen(self) -> read Tree {
+  claim is_mix(@moved, @repaired, @skipped, result)
+
+  if @mixed is some(tree) { tree } else { @repaired }
+}
+
 // The tree that the move leaves, if it's made with the ticked repairs or else with none.
 pub fn Preview.after(self, with_repairs: Bool) -> read Tree {
-  if with_repairs { @chosen } else { @moved }
+  claim if with_repairs { is_mix(@moved, @repaired, @skipped, result) }
+  claim if with_repairs and @skipped.is_empty() { identical(result, @repaired) }
+  claim if not with_repairs { identical(result, @moved) }
+
+  if with_repairs { @chosen() } else { @moved }
+}
+
+// The same tree, without the time that a copy would take.
+pub fn Preview.into_after(take self, with_repairs: Bool) -> Tree {
+  claim identical(result, old @after(with_repairs))
+
+  Preview { moved, repaired, mixed, .. } = take self
+  if with_repairs { mixed else repaired } else { moved }
 }
 
 // What was moved, or else the folder that it was merged into.
@@ -199,13 +227,13 @@ fn Preview.fate(self, link: Id) -> Fate? {
   require @before.is_link(link)
   spec was = goal_of(@before, @moved, link)
   spec now = leads_to(@moved, link)
-  spec end = if now != was or @is_repaired(link) { now } else { leads_to(@chosen, link) }
+  spec end = if now != was or @is_repaired(link) { now } else { leads_to(@chosen(), link) }
   claim (result == :breaks) == (was is not none and end is none)
   claim (result == :redirected) == (was is not none and end is not none and end != was)
   claim if result == :may_break { end == was and (was is none or @is_in_doubt(link)) }
   claim if result == :unharmed or result is none { end == was }
   claim (result == :revived)
-    == (was is none and (now is not none or leads_to(@chosen, link) is not none))
+    == (was is none and (now is not none or leads_to(@chosen(), link) is not none))
 
   // No link is repaired without being listed.
   claim if @is_repaired(link) { result is not none }
@@ -219,15 +247,12 @@ fn Preview.fate(self, link: Id) -> Fate? {
   match (find_goal(@before, @moved, link), destination(@moved, link)) {
     (some(_), none) => :breaks
     (some(goal), some(reached)) if goal != reached => :redirected
-    (some(_), some(_)) if not has_repair and @is_left_astray(link, true) => if destination(
-      @chosen, link,
-    ) is none {
-      :breaks
-    } else {
-      :redirected
+    (some(_), some(_)) if not has_repair and @is_left_astray(link, true) => {
+      end_with_mix = destination(@chosen(), link)
+      if end_with_mix is none { :breaks } else { :redirected }
     }
     (none, some(_)) => :revived
-    (none, none) if destination(@chosen, link) is not none => :revived
+    (none, none) if destination(@chosen(), link) is not none => :revived
     (_, _) if has_repair => if @climbs_with(@repaired, link) { :may_break } else { :unharmed }
     (_, _) if @assumes_real_root(link) => :may_break
     (some(_), some(_)) => if @is_touched(@before, link) { :unharmed } else { none }
@@ -240,7 +265,7 @@ pub fn Preview.assumes_real_root(self, link: Id) -> Bool {
   require @before.is_link(link)
   claim result == @is_in_doubt(link)
 
-  @climbs_with(@repaired, link) or not @skipped.is_empty() and @climbs_with(@chosen, link)
+  @climbs_with(@repaired, link) or not @skipped.is_empty() and @climbs_with(@chosen(), link)
 }
 
 fn Preview.climbs_with(self, after: Tree, link: Id) -> Bool {
@@ -268,7 +293,7 @@ fn Preview.carries(self, id: Id) -> Bool {
 }
 
 pub spec fn Preview.is_in_doubt(self, link: Id) -> Bool {
-  @touches_climber(@repaired, link) or @touches_climber(@chosen, link)
+  @touches_climber(@repaired, link) or @touches_climber(@chosen(), link)
 }
 
 // The move touches this link, which climbs out before the move, or after it and the repairs in
@@ -293,7 +318,7 @@ pub spec fn Preview.is_moved(self, id: Id) -> Bool {
 // may harm a link that seems broken, if it changes where that link looks.
 pub fn Preview.seeks_elsewhere(self, link: Id) -> Bool {
   was = @unlisted_goal(@before, link) else return false
-  @unlisted_goal(@moved, link) != was or @unlisted_goal(@chosen, link) != was
+  @unlisted_goal(@moved, link) != was or @unlisted_goal(@chosen(), link) != was
 }
 
 // The path that a link is after when it meets a name that isn't listed. Its folder is spelled as it
@@ -416,7 +441,7 @@ pub fn Preview.link_left_behind(self) -> Id? {
   claim if result is some(link) and not @before.is_link(source) {
     leads_to(@moved, link) == @arrival()
       and leads_to(@repaired, link) == @arrival()
-      and leads_to(@chosen, link) == @arrival()
+      and leads_to(@chosen(), link) == @arrival()
   }
 
   spec last = @moved.entries.size - 1
@@ -429,11 +454,11 @@ pub fn Preview.link_left_behind(self) -> Id? {
   prove if @leaves_link and not @before.is_link(source) {
     leads_to(@moved, last) == @arrival()
       and leads_to(@repaired, last) == @arrival()
-      and leads_to(@chosen, last) == @arrival()
+      and leads_to(@chosen(), last) == @arrival()
   } by {
     repairs.straight_link_arrives(@moved, @moved, last, @arrival())
     repairs.straight_link_arrives(@moved, @repaired, last, @arrival())
-    repairs.straight_link_arrives(@moved, @chosen, last, @arrival())
+    repairs.straight_link_arrives(@moved, @chosen(), last, @arrival())
   }
 
   if @leaves_link { @moved.entries.size - 1 } else { none }

@@ -326,7 +326,7 @@ test "whatever is skipped, just those repairs are left out, and no harm goes unr
     for link in tree.links() {
       if preview.is_dropped(link) { continue }
       model = if skipped.has(link) { tree } else { whole.repaired }
-      expect preview.chosen.target(link) == model.target(link)
+      expect preview.chosen().target(link) == model.target(link)
       if whole.new_target(link) is not none { expect preview.fate(link) == whole.fate(link) }
 
       real = under_top(disk, tree, link)
