@@ -17,7 +17,7 @@ To work on it:
 
 ## The rules
 
-The proofs are against a definition of what Linux does. `pieces_of` in `routes.stet` splits a path, `linux.stet` says where it leads, and `linux_steps.stet` says by which steps. The definition shares only the tree and its simple lookups with the code. Below, a move may be a merge, unless it's called ordinary. A target's pieces are proved to be those of its text, so all of this holds for the text that you copy.
+The proofs are against a definition of what Linux does. `pieces_of` in `routes.stet` splits a path, `linux.stet` says where it leads, and `linux_steps.stet` says by which steps. The definition shares only the tree and its simple lookups with the code. Below, a move may be a merge, unless it's called ordinary, and "the repairs" are all of them, with none skipped. A target's pieces are proved to be those of its text, so all of this holds for the text that you copy.
 
 | Rule | What's proved | Where the proof stops |
 |-|-|-|
@@ -30,19 +30,20 @@ The proofs are against a definition of what Linux does. `pieces_of` in `routes.s
 | A merge follows its four rules. | It takes the folders that the two paths name. The folders that are merged and the links that are dropped are just those that the rules give, and it finds just the conflicts that they give. Two folders that may be merged are refused only for a conflict. | Which sources are refused, the reasons, and that the page lists the conflicts, in order, are tested. |
 | A merge loses and replaces nothing. | Only the listed folders and dropped links go, and the source is among them. Everything else keeps its name and kind, and its folder or the one that this was merged into. A dropped link's name is taken by what it led to, or by another link to that. | That's in the pretend tree. What the script does on a disk is tested. |
 | With the repairs, a dropped link's name leads where that link did. | The name is there in the merged folder, and is or leads to that very entry. | |
-| A link left behind leads to what was moved. | It's there just when it's asked for, with a relative path straight to the entry, or to a merge's destination. It ends at that file or folder, with the repairs or without. | If what was moved is a link, it leads on through that one, which may be broken. |
-| No harm within the listing goes unreported. | A preview lists a link as breaking or landing elsewhere exactly when it does, and as starting to work exactly when the move or its repairs make it work. It lists every link that's repaired. A link that a merge drops is in that merge's own list instead. | The listing is taken for the whole disk. Which links to something unlisted "may break", which other unharmed links are listed, and the order, are tested. |
-| A move that touches a link which climbs out is never called safe. | A preview picks out just the touched links that climb out, before the move or after its repairs. It lists each, and never as unharmed, so the move doesn't count as safe. No other working link is labeled "May break". | That the page then shows the warning, and not the word "safe", is tested. So is that a trail climbs out just when it would leave a top that's only a folder. |
+| A link left behind leads to what was moved. | It's there just when it's asked for, with a relative path straight to the entry, or to a merge's destination. It ends at that file or folder, whichever repairs are made. | If what was moved is a link, it leads on through that one, which may be broken. |
+| No harm within the listing goes unreported. | A preview lists a link as breaking or landing elsewhere exactly when the move does that to it, or when the ticked repairs do and it has no repair of its own. It lists one as starting to work exactly when the move or the ticked repairs make it work. It lists every link that has a repair. Whatever is skipped, each link that's left astray is among those that need attention. A link that a merge drops is in that merge's own list instead. | The listing is taken for the whole disk. Which links to something unlisted "may break", which other unharmed links are listed, and the order, are tested. |
+| A move that touches a link which climbs out is never called safe. | A preview picks out just the touched links that climb out, before the move, after its repairs or after the ticked ones. It lists each, and the move doesn't count as safe. None is called unharmed, unless it has a repair and climbs out only because of what's skipped. No other working link is labeled "May break". | That the page then shows the warning, and not the word "safe", is tested. So is that a trail climbs out just when it would leave a top that's only a folder. |
 | Every proposed repair reaches the same file as before the move. | Repairs are found for every move that's accepted: the search ends, and can't panic, given memory and stack enough. With them, each link that used to work, and isn't dropped, reaches the very same entry, or the folder that this was merged into. They change nothing but links' targets, and each target stays relative or absolute. | That a new target still goes through the links that the old one named, and that no repair is needless, are tested. |
 | A link that was already broken is left alone. | Only a link that worked before the move ever gets a new target. | |
 | A card names the other repairs that it needs. | It names just the repaired links that its trail follows. If the link works with all the repairs, it reaches the same entry with only those and its own, whichever others are made. | |
-| The move that's made is the one that was previewed. | Added to the moves before it, it's never left out, gives the very tree that was previewed, and adds that preview's commands. | What those commands do is tested. |
+| A skipped link keeps its old target. | Once the move is made, each link that a skipped path names has the target that it had. Every other repair is made as proposed. A move that has a repair never counts as safe, whatever is skipped. | That's in the pretend tree. The script is tested, and so is that a box skips its own link, when the boxes are ticked again, and that a skipped link's card keeps its label. |
+| The move that's made is the one that was previewed. | Added to the moves before it, it's never left out, gives the very tree that was previewed, and adds that preview's counts and commands. The links that count as repaired are just those whose targets change, and those left astray are just the ones that no longer reach what they did. | What those commands do is tested, and so is that no link is counted twice. |
 
 **Only tested,** besides the last column: reading listings, the dialog's count of links that climb out, the map, the script and the counts beside it, saving and its notices, moves that an earlier version saved, and all that's drawn. So is the wiring in `workspace` and `draft`, which hands the proved functions what you typed and the tree on the screen. So is the definition's likeness to Linux.
 
 **Checked at run time:** that each entry which a listing adds to the tree is in a folder, and has a name that a path can spell. The proofs start from such a tree.
 
-`test/real_links.py` makes 1,000 random trees of real links, and lists them with `ls` (with `-F` and without), `find` and `tar`. It compares what was read with the disk, each link's ending with the kernel's, and the entry that a source moves with a real rename. Then it asks for up to four moves in a row, with and without repairs and links left behind. After each, it runs the whole script on the tree as it was listed, and compares the disk with what was asked for and with what the page shows. `test/real_listings.py` compares what was read with the disk for 600 more trees, which have awkward names and hard links, and are often listed in parts. `test/real_merges.py` gives 400 more a merge, a move and another merge. It compares the conflicts, merged folders and dropped links with a plain model that asks the kernel, and runs the scripts, also on trees that have changed. The real `tree` and `dpkg` aren't run, so their formats are tested on lines that the tests write.
+`test/real_links.py` makes 1,000 random trees of real links, and lists them with `ls` (with `-F` and without), `find` and `tar`. It compares what was read with the disk, each link's ending with the kernel's, and the entry that a source moves with a real rename. Then it asks for up to four moves in a row, with and without repairs and links left behind. After each, it runs the whole script on the tree as it was listed, and compares the disk with what was asked for and with what the page shows. `test/real_listings.py` compares what was read with the disk for 600 more trees, which have awkward names and hard links, and are often listed in parts. `test/real_merges.py` gives 400 more a merge, a move and another merge. It compares the conflicts, merged folders and dropped links with a plain model that asks the kernel, and runs the scripts, also on trees that have changed. `test/real_skips.py` gives 300 more a merge and two moves, skips about half of their repairs, and compares the disk with the page and with the same move made in full. The real `tree` and `dpkg` aren't run, so their formats are tested on lines that the tests write.
 
 Before each move, a script checks what that move touches: the source is there, the destination is free, no folder on the way is a link, and each link to be moved or repaired has the target that the page showed. It stops if any of that is false, with the earlier moves made. It doesn't check the rest of the tree. The test also runs each first move's script on a tree that has changed since it was listed.
 
@@ -95,7 +96,7 @@ These must always hold:
 
 Where the request for skipping left room:
 
-- The other repairs stay as they were proposed, and aren't worked out again to go round a skipped link. So a link that needs a skipped repair can be left astray too, even with its own repair made. It's then in both counts.
+- The other repairs stay as they were proposed, and aren't worked out again to go round a skipped link. So a link that needs a skipped repair can be left astray too, even with its own repair made. It's then in both counts. A dropped link's name goes astray if the link that takes it does, and only that link is counted.
 - While anything is skipped, the preview says how many links will be left astray, and so does the card of each. A card's last trail is the one with the ticked repairs.
 - A card that has a box keeps its label whatever is ticked, even if that's "Unharmed" and the card goes on to say that it's left astray. Any other link is labeled by the move and the ticked repairs. So it "Breaks" if only that mix breaks it, and no longer "Starts working" if that took a skipped repair.
 - A button or a drag that starts a move ticks every box, even if the paths are the same.
@@ -108,7 +109,7 @@ A trail **climbs out** when it takes `..` while standing at `/`, in its own text
 
 - The dialog says how many links climb out, and that the answers for them hold only if the top is the real root. It advises a whole path, and the listing can still be explored.
 - The trail has a short warning beside its verdict.
-- A move **touches** a link if it moves that link, or if the link's trail comes to something that's moved, before the move or after it, with the repairs or without. A touched link that climbs out, before the move or after the move and its repairs, is always in the preview, and its card says to check it by hand. It's "May break", unless it breaks, lands elsewhere or starts working. The move isn't called safe.
+- A move **touches** a link if it moves that link, or if the link's trail comes to something that's moved, before the move or after it, with all the repairs, the ticked ones or none. A touched link that climbs out, before the move or after the move and its repairs, is always in the preview, and its card says to check it by hand. It's "May break", unless it breaks, lands elsewhere or starts working. The move isn't called safe.
 
 The rule has limits:
 
@@ -155,7 +156,7 @@ The quotes that `ls` uses in a terminal are read, and so are the backslashes of 
 - **The listing and its moves are kept in the browser.** It has room for about 5 MB, which is some 80,000 lines of `ls -lAR`. Each of its tabs works by itself, and a reload brings back the work that was saved last. Whenever that isn't the work on the screen, because there was no room or another tab has saved since, a notice at the top says that a reload will lose it. The work goes on, and each move, undo or new listing tries to save it again. The page can't know that a browser will be killed, which can lose the last minute's saves with no notice.
 - **Saved moves keep their meaning,** even with a source such as `/bin/` or `run*` that an earlier version allowed. If one can't be made any more, it's left out with those after it, and a notice says how many.
 
-A listing of 27,000 lines took about a second to paste and another to open. A move that broke all of its 6,000 links took about a third of a second to preview, at each keystroke. Each move or undo replays all the moves before it, which took about four seconds for 40 moves in 60,000 lines. In 80,000 lines, a merge of 42,000 entries with 10,000 repairs took about a second to preview, as did moving that folder. Its script ran for two and a half minutes. A third of that was the check for unlisted names, which grows with the square of one folder's size.
+A listing of 27,000 lines took about a second to paste and another to open. A move that broke all of its 6,000 links took about a third of a second to preview, at each keystroke. Each move or undo replays all the moves before it, which took about four seconds for 40 moves in 60,000 lines. In 80,000 lines, a merge of 42,000 entries with 10,000 repairs took about a second to preview, as did moving that folder. Its script ran for two and a half minutes. A third of that was the check for unlisted names, which grows with the square of one folder's size. Ticking or unticking a box previews the move again, and takes about as long as a keystroke.
 
 ## The code
 
