@@ -31,7 +31,7 @@ The proofs are against a definition of what Linux does. `pieces_of` in `routes.s
 | A merge loses and replaces nothing. | Only the listed folders and dropped links go, and the source is among them. Everything else keeps its name and kind, and its folder or the one that this was merged into. A dropped link's name is taken by what it led to, or by another link to that. | That's in the pretend tree. What the script does on a disk is tested. |
 | With the repairs, a dropped link's name leads where that link did. | The name is there in the merged folder, and is or leads to that very entry. | |
 | A link left behind leads to what was moved. | It's there just when it's asked for, with a relative path straight to the entry, or to a merge's destination. It ends at that file or folder, whichever repairs are made. | If what was moved is a link, it leads on through that one, which may be broken. |
-| No harm within the listing goes unreported. | A preview lists a link as breaking or landing elsewhere exactly when the move does that to it, or when the ticked repairs do and it has no repair of its own. It lists one as starting to work exactly when the move or the ticked repairs make it work. It lists every link that has a repair. Whatever is skipped, each link that's left astray is among those that need attention. A link that a merge drops is in that merge's own list instead. | The listing is taken for the whole disk. Which links to something unlisted "may break", which other unharmed links are listed, and the order, are tested. |
+| No harm within the listing goes unreported. | A preview lists a link as breaking or landing elsewhere exactly when the move alone does that to it. If the move alone spares a link that has no repair of its own, it goes by the ticked repairs instead. It lists one as starting to work exactly when the move or the ticked repairs make it work. It lists every link that has a repair. Whatever is skipped, each link that's left astray is among those that need attention. A link that a merge drops is in that merge's own list instead. | The listing is taken for the whole disk. Which links to something unlisted "may break", which other unharmed links are listed, and the order, are tested. |
 | A move that touches a link which climbs out is never called safe. | A preview picks out just the touched links that climb out, before the move, after its repairs or after the ticked ones. It lists each, and the move doesn't count as safe. None is called unharmed, unless it has a repair and climbs out only because of what's skipped. No other working link is labeled "May break". | That the page then shows the warning, and not the word "safe", is tested. So is that a trail climbs out just when it would leave a top that's only a folder. |
 | Every proposed repair reaches the same file as before the move. | Repairs are found for every move that's accepted: the search ends, and can't panic, given memory and stack enough. With them, each link that used to work, and isn't dropped, reaches the very same entry, or the folder that this was merged into. They change nothing but links' targets, and each target stays relative or absolute. | That a new target still goes through the links that the old one named, and that no repair is needless, are tested. |
 | A link that was already broken is left alone. | Only a link that worked before the move ever gets a new target. | |

@@ -184,6 +184,10 @@ fn saved_source(tree: Tree, from: Str) -> Id? {
 }
 
 fn record(preview: Preview, with_repairs: Bool) -> Made {
+  // The counts are of the lists that the preview's button and its sentence on skipping go by.
+  claim result.repaired == preview.repairs_made(with_repairs).size
+  claim result.left_astray == preview.links_left_astray(with_repairs).size
+
   Made {
     from: preview.before.path(preview.change.source()),
     to: preview.moved.path(preview.arrival()),
