@@ -17,7 +17,15 @@ To work on it:
 
 ## The rules
 
-The proofs are against a definition of what Linux does. `pieces_of` in `routes.stet` splits a path, `linux.stet` says where it leads, and `linux_steps.stet` says by which steps. The definition shares only the tree and its simple lookups with the code. Below, a move may be a merge, unless it's called ordinary, and "the repairs" are all of them, with none skipped. A target's pieces are proved to be those of its text, so all of this holds for the text that you copy.
+The proofs are against a definition of what Linux does. `pieces_of` in `routes.stet` splits a path, `linux.stet` says where it leads, and `linux_steps.stet` says by which steps. The definition shares only the tree and its simple lookups with the code.
+
+Three limits apply to every rule:
+
+- **The proofs are about the pretend tree.** The script, and so all that happens on a real disk, is only tested.
+- **They take the listing for the whole disk.** A link to something unlisted counts as broken, though it may really work. That a move warns of such a link is only tested, and one that's said to start working may really be landing on another file.
+- **They cover the answers, and not how the page shows them.** The cards, the boxes, the warnings and the word "safe" are only tested.
+
+Below, a move may be a merge, unless it's called ordinary. "All the repairs" means that none is skipped. A link **climbs out** if its trail takes `..` at the top of the listing, and is **left astray** if it worked before a move and doesn't reach the same entry after it.
 
 | Rule | What's proved | Where the proof stops |
 |-|-|-|
@@ -25,27 +33,28 @@ The proofs are against a definition of what Linux does. `pieces_of` in `routes.s
 | A path that harmlessly crosses one link twice still resolves. | The same claim, since the definition only counts links, up to Linux's 40. | |
 | Loops are reported. | A trail is called a loop exactly when it meets a link that it's still following, before Linux would give up. That link would never end, however many hops it was allowed. An endless link is always reported, as a loop or as having too many links. | |
 | A trail explains each piece. | Its steps are just those of the definition, in order, up to where a loop first comes round. | Their sentences, and playing them back, are tested. |
-| An entry lists every link that passes through it. | The list has just the other links whose trails come to the entry or whose targets are read from it, and says "Ends here" of just those that do. Moving or retargeting the entry harms no other working link that's left off the list. | A looping link counts as far as its trail goes. Which of the other two labels a link gets, and the link that it comes by way of, are tested. |
+| An entry lists every link that passes through it. | The list has just the other links whose trails come to the entry, or whose targets are read from it. It says "Ends here" of just those that end there. Moving or retargeting the entry harms no working link that's left off the list. | A looping link counts as far as its trail goes. The choice between "Passes through" and "Starts here", and the link that it comes by way of, are tested. |
 | An ordinary move does what you asked. | It takes the entry that the source names, and puts it where the destination says, in any new folders that this needs. Nothing else changes, but for a link that you asked to leave. Nothing is lost or replaced, and no folder ends up inside itself. A destination is refused only if no such move goes there, or if it's spelled just as the source is. | Which sources are refused, and the reason that's given for any refusal, are tested. |
-| A merge follows its four rules. | It takes the folders that the two paths name. The folders that are merged and the links that are dropped are just those that the rules give, and it finds just the conflicts that they give. Two folders that may be merged are refused only for a conflict. | Which sources are refused, the reasons, and that the page lists the conflicts, in order, are tested. |
-| A merge loses and replaces nothing. | Only the listed folders and dropped links go, and the source is among them. Everything else keeps its name and kind, and its folder or the one that this was merged into. A dropped link's name is taken by what it led to, or by another link to that. | That's in the pretend tree. What the script does on a disk is tested. |
-| With the repairs, a dropped link's name leads where that link did. | The name is there in the merged folder, and is or leads to that very entry. | |
+| A merge follows the four rules under "Merges". | It takes the folders that the two paths name. The merged folders, the dropped links and the conflicts are just those that the rules give. Two folders that may be merged are refused only for a conflict. | Which sources are refused, the reasons, and that the page lists the conflicts, in order, are tested. |
+| A merge loses and replaces nothing. | Only the merged folders and dropped links that it lists go, and the source is among them. Everything else keeps its name and kind, and stays in its folder or the one that this was merged into. A dropped link's name is taken by what it led to, or by another link to that. | |
+| With all the repairs, a dropped link's name leads where that link did. | The name is there in the merged folder, and is or leads to that very entry. | If a repair is skipped, the name can go astray. |
 | A link left behind leads to what was moved. | It's there just when it's asked for, with a relative path straight to the entry, or to a merge's destination. It ends at that file or folder, whichever repairs are made. | If what was moved is a link, it leads on through that one, which may be broken. |
-| No harm within the listing goes unreported. | A preview lists a link as breaking or landing elsewhere exactly when the move alone does that to it. If the move alone spares a link that has no repair of its own, it goes by the ticked repairs instead. It lists one as starting to work exactly when the move or the ticked repairs make it work. It lists every link that has a repair. Whatever is skipped, each link that's left astray is among those that need attention. A link that a merge drops is in that merge's own list instead. | The listing is taken for the whole disk. Which links to something unlisted "may break", which other unharmed links are listed, and the order, are tested. |
-| A move that touches a link which climbs out is never called safe. | A preview picks out just the touched links that climb out, before the move, after its repairs or after the ticked ones. It lists each, and the move doesn't count as safe. None is called unharmed, unless it has a repair and climbs out only because of what's skipped. No other working link is labeled "May break". | That the page then shows the warning, and not the word "safe", is tested. So is that a trail climbs out just when it would leave a top that's only a folder. |
-| Every proposed repair reaches the same file as before the move. | Repairs are found for every move that's accepted: the search ends, and can't panic, given memory and stack enough. With them, each link that used to work, and isn't dropped, reaches the very same entry, or the folder that this was merged into. They change nothing but links' targets, and each target stays relative or absolute. | That a new target still goes through the links that the old one named, and that no repair is needless, are tested. |
+| No harm within the listing goes unreported. | Each link that's left astray is among those that need attention, whichever repairs are made. So is each link that has a repair. A link that a merge drops is in the merge's own list. | Which unharmed links are listed, and the order, are tested. |
+| A link's label says what happens to it. | It's "Breaks" or "Lands elsewhere" exactly when the move alone does that to it. A link that the move spares, and that has no repair, is judged with the ticked repairs made. A broken link is "Starts working" exactly when the move makes it work, alone or with the ticked repairs. | A link that has a repair is labeled by the move alone, so one that's "Unharmed" can be left astray if you skip that repair. |
+| A move that touches a link which climbs out is never called safe. | A preview picks out just the touched links that climb out before the move, or after it with all the repairs or the ticked ones. It lists each, and the move doesn't count as safe. None is labeled "Unharmed", unless it has a repair and climbs out only because something is skipped. Of the other working links that stay, none is labeled "May break". | That this finds the trails which leave a listed folder on a larger disk is tested. A link that climbs out and comes back in can be missed, as "Links that climb out" says. |
+| Every proposed repair reaches the same file as before the move. | With all the repairs, each link that worked, and isn't dropped, reaches the very same entry, or the folder that this was merged into. Repairs are found for every move that's accepted, given memory and stack enough. They change nothing but links' targets, and each target stays relative or absolute. | If you skip one, another repair that needs it can leave its link broken, or on another file. That a new target still goes through the links that the old one named, and that no repair is needless, are tested. |
 | A link that was already broken is left alone. | Only a link that worked before the move ever gets a new target. | |
 | A card names the other repairs that it needs. | It names just the repaired links that its trail follows. If the link works with all the repairs, it reaches the same entry with only those and its own, whichever others are made. | |
-| A skipped link keeps its old target. | Once the move is made, each link that a skipped path names has the target that it had. Every other repair is made as proposed. A move that has a repair never counts as safe, whatever is skipped. | That's in the pretend tree. The script is tested, and so is that a box skips its own link, when the boxes are ticked again, and that a skipped link's card keeps its label. |
-| The move that's made is the one that was previewed. | Added to the moves before it, it's never left out, gives the very tree that was previewed, and adds that preview's counts and commands. The links that count as repaired are just those whose targets change, and those left astray are just the ones that no longer reach what they did. | What those commands do is tested, and so is that no link is counted twice. |
+| A skipped link keeps its old target. | Once the move is made, each skipped link has the target that it had. Every other repair is made as proposed. A move that has a repair never counts as safe, whatever is skipped. | That a box skips its own link, when the boxes are ticked again, and that a skipped link's card keeps its label, are tested. |
+| The move that's made is the one that was previewed. | It's always added to the moves before it, and gives the very tree that was previewed. Its counts and its part of the script are worked out from that preview. The links that it counts as repaired are just those whose targets change, and it counts just the links that are left astray. | That neither count has a link twice is tested. |
 
-**Only tested,** besides the last column: reading listings, the dialog's count of links that climb out, the map, the script and the counts beside it, saving and its notices, moves that an earlier version saved, and all that's drawn. So is the wiring in `workspace` and `draft`, which hands the proved functions what you typed and the tree on the screen. So is the definition's likeness to Linux.
+**Also only tested:** reading listings, the dialog's count of links that climb out, the map, saving and its notices, and moves that an earlier version saved. So is the wiring in `workspace` and `draft`, which hands the proved functions what you typed and the tree on the screen. So is the definition's likeness to Linux.
 
 **Checked at run time:** that each entry which a listing adds to the tree is in a folder, and has a name that a path can spell. The proofs start from such a tree.
 
 `test/real_links.py` makes 1,000 random trees of real links, and lists them with `ls` (with `-F` and without), `find` and `tar`. It compares what was read with the disk, each link's ending with the kernel's, and the entry that a source moves with a real rename. Then it asks for up to four moves in a row, with and without repairs and links left behind. After each, it runs the whole script on the tree as it was listed, and compares the disk with what was asked for and with what the page shows. `test/real_listings.py` compares what was read with the disk for 600 more trees, which have awkward names and hard links, and are often listed in parts. `test/real_merges.py` gives 400 more a merge, a move and another merge. It compares the conflicts, merged folders and dropped links with a plain model that asks the kernel, and runs the scripts, also on trees that have changed. `test/real_skips.py` gives 300 more a merge and two moves, skips about half of their repairs, and compares the disk with the page and with the same move made in full. The real `tree` and `dpkg` aren't run, so their formats are tested on lines that the tests write.
 
-Before each move, a script checks what that move touches: the source is there, the destination is free, no folder on the way is a link, and each link to be moved or repaired has the target that the page showed. It stops if any of that is false, with the earlier moves made. It doesn't check the rest of the tree. The test also runs each first move's script on a tree that has changed since it was listed.
+Before each move, a script checks what that move touches: the source is there, the destination is free, no folder on the way is a link, and each link that it moves by name or repairs has the target that the page showed. It stops if any of that is false, with the earlier moves made. It doesn't check the rest of the tree, not even the other links inside a folder that it moves. The test also runs each first move's script on a tree that has changed since it was listed.
 
 A script is for running once, as the page says beside it, and a comment at its top. One of a single move refuses to run again. One of several can repeat a move that passes those checks again, as in a swap of two files that no link leads to. It leaves no file to show that it has run, since that could end up in a package.
 
