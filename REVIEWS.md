@@ -64,3 +64,88 @@ README.md doesn't name these two, and the dialog reports neither:
 
 - If one package has the file `usr/bin/vi` and another has a link of that name, the link wins. Two links that differ are reported.
 - A line of `ls -l` that's pasted under a `tree` listing is taken for a path, so its mode and date become a folder's name.
+
+## 2027-01-08, a second look, at 47a0e0c
+
+I found five more bugs, each seen with the released page in Chromium. The first three misread a listing, and the last two are small. I saw no proved rule fail. The three bugs above are still open.
+
+### What I tried
+
+- `ls -lAR` in each of the 43 languages that coreutils has here, and five of them again in their real locales. Also listings from two tools, pasted one after the other.
+- 160 merges of awkward names, with all of ASCII's punctuation, newlines and control characters. I copied each script with its button, and ran it under `dash` or `bash`. Seven stopped at a check and changed nothing, each for a name that README.md says is misread. The rest were right.
+- About 5,800 random clicks, keys, moves, reloads and changes of width, over all three tabs, the map and the tree, with no panic. Dragging rows with a real mouse, and Enter, Tab and Escape in a path's field.
+- A real listing of 133,000 lines, which took about 20 seconds to paste and open, and under a second to preview a move. A merge of 40,000 entries took two seconds to make, and one to copy its script.
+
+### Bugs, worst first
+
+**4. `ls -lAR` is misread if its dates are in some other styles, and a move that breaks a link can be called safe.**
+
+- Input: the real `ls -lAR`, under `LC_ALL=it_IT.UTF-8`, of a tree that has just been made, as a package's staging folder would be. Move `/opt/app` to `/srv/app`.
+
+      .:
+      totale 4
+      drwxr-xr-x 3 root root 4096  8 gen 13.58 opt
+
+      ./opt:
+      totale 4
+      drwxr-xr-x 3 root root 4096  8 gen 13.58 app
+      lrwxrwxrwx 1 root root    9  8 gen 13.58 run -> app/lib/x
+
+      ./opt/app:
+      totale 4
+      drwxr-xr-x 2 root root 4096  8 gen 13.58 lib
+
+      ./opt/app/lib:
+      totale 0
+      -rw-r--r-- 1 root root 0  8 gen 13.58 x
+
+- Right answer: `/opt/run` "Breaks", and gets `../srv/app/lib/x`, as it does from the English listing. Failing that, the lines are reported as left out. README.md says that `ls -lAR` is read, and has no limit on its language or dates.
+- What it did: the dialog said "2 folders, 10 files and 1 link", with no warning. Each whole line became a name, such as `/totale 4` and `/lrwxrwxrwx 1 root root    9  8 gen 13.58 run`. The move was called safe, its script ran to the end, and the real link was broken.
+- Czech, Swedish and Hungarian are misread in the same way. So is English with `--time-style=iso`, or with `-go`, if all the files are old.
+- In Vietnamese the time comes first, as in `9 13:58  8 Thg 1  run -> app/lib/x`. The dialog reports only the totals, and each recent entry gets the date in its name: `/opt/8 Thg 1  run`. The link is shown as broken, and gets "May break" and no repair.
+- With both old and recent files, Italian, Czech and Swedish lose the recent ones. Chinese (`zh_CN`), Korean, Polish, Lithuanian, Serbian and Basque lose the old ones. Those lines are at least reported.
+
+**5. A line of `find -ls` that has no slash goes under the last heading of an `ls` listing above it.**
+
+- Input: the real output of `ls -lAR etc; find bin usr -ls`, pasted together. Move `/usr/bin/vim` to `/usr/bin/vim.basic`.
+
+      etc:
+      total 4
+      drwxr-xr-x 2 root root 4096 Jan  8 13:56 alternatives
+
+      etc/alternatives:
+      total 0
+      lrwxrwxrwx 1 root root 13 Jan  8 13:56 editor -> ../../bin/vim
+        9979080      0 lrwxrwxrwx   1 root     root            7 Jan  8 13:56 bin -> usr/bin
+        9979057      4 drwxr-xr-x   3 root     root         4096 Jan  8 13:56 usr
+        9979071      4 drwxr-xr-x   2 root     root         4096 Jan  8 13:56 usr/bin
+        9979079      0 -rw-r--r--   1 root     root            0 Jan  8 13:56 usr/bin/vim
+
+- Right answer: `bin` is `/bin`, and `editor` "Breaks" and is repaired, as it is with a `$ ` prompt between the two. README.md says that long listings can be pasted one after another, and that it's "a name from `ls`" that goes under a heading.
+- What it did: with no warning, the tree got `/etc/alternatives/bin` and `/etc/alternatives/usr`, and no `/bin`. The move was called safe, its script ran to the end, and the real `editor` was broken.
+
+**6. `ls -lAFR` keeps its marks if a listing from `find -ls` is pasted with it.**
+
+- Input: make the executable `opt/app/run`, and `usr/bin/app -> ../../opt/app/run`. Paste the output of `ls -lAFR opt; find ./usr -ls`, with or without a prompt between.
+- Right answer: the file is `run`, and the link works, as it does with `tar -tv` in place of `find`. README.md says that a listing is marked "if any folder's own line ends in `/`", going by all the lines together, and here `app/` does.
+- What it did: with no warning, the file is `run*`, there's a folder `/app` that doesn't exist, and the link is marked broken. `/opt/app/run` can't be moved. Renaming `run*` is called safe, and moving `/opt/app` gives the link "May break" and no repair.
+
+**7. A card shows the wrong new target if a name has two spaces in a row.**
+
+- Input: `opt/my  app/run` and `usr/bin/app -> /opt/my  app/run`. Move `/opt` to `/srv`.
+- Right answer: the new target is `/srv/my  app/run`, as the script has it. SPEC.md says that every proposed repair reaches the same file.
+- What it did: the card shows `/srv/my app/run`, with one space, which leads nowhere. Selecting and copying it gives one space too.
+
+**8. Moving a file into a new folder of its own name is refused with a false reason.**
+
+- Input: list `etc/foo`, and move it to `/etc/foo/main.conf`.
+- Right answer: a refusal that says that the file `/etc/foo` is in the way, or isn't a folder.
+- What it did: it says "It's already there."
+
+### For the owner to decide
+
+README.md names or implies these gaps, and the review above doesn't list them. I tried each.
+
+- **Should a move be called safe while some link's trail leaves the listing?** It may come back in, as Debian's alternatives do. List only `usr`, where `usr/bin/editor -> ../../etc/alternatives/editor`, which leads back to `usr/bin/vim`. Renaming `vim` is called safe, and the script breaks the real `editor`.
+- **Should the script keep owners and modes, or the page say that it doesn't?** Only README.md says that permissions are ignored. Run by root, a repair made a user's link root's. Merging a folder of mode 700 into one of 755 left its private file in a folder that anyone can read, with no warning.
+- **Should a plain listing report lines that aren't paths?** `find: ‘./root’: Permission denied` becomes a folder and a file, so the dialog doesn't say that part of the tree is missing. A usual prompt, such as `ada@box:/$ find …`, becomes entries too.
