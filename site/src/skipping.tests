@@ -217,3 +217,56 @@ test "a move that was saved before repairs could be skipped makes them all" {
   tab.click("Moves made (1)")
   expect tab.texts(css(".made li > *")) == ["/a → /b", "1 repair"] and rows(tab) == "b l → b"
 }
+
+test "a ticked repair goes round a skipped link, and its card shows the target that's made" {
+  set_time_limit(2m)
+  lines = [
+    "opt/app/2.0/run",
+    "opt/app/current -> /opt/app/2.0",
+    "usr/bin/app -> /opt/app/current/run",
+  ]
+  tab = try_move(lines, "/opt/app", "/usr/lib/app")
+  for _ in 0..2 {
+    expect tab.texts(css(".effect ins")) == ["/usr/lib/app/2.0", "/usr/lib/app/current/run"]
+    expect tab.texts(css(".effect .needs")) == ["It also needs the repair to /opt/app/current."]
+    toggle(tab, "/opt/app/current")
+    expect tab.texts(css(".effect ins")) == ["/usr/lib/app/2.0/run"]
+    expect tab.count(css(".effect .needs")) == 0
+    expect cards(tab) == ["Breaks", "Left astray", "/opt/app/current", "Breaks", "/usr/bin/app"]
+    toggle(tab, "/opt/app/current")
+  }
+
+  toggle(tab, "/opt/app/current")
+  tab.click("Move with 1 repair")
+  for _ in 0..2 {
+    expect rows(tab)
+      == "opt usr bin app → /usr/lib/app/2.0/run lib app 2.0 run current → /opt/app/2.0"
+    expect tab.texts(css(".made .badge")) == ["1 repair", "1 link left astray"]
+    tab.click(css("button[aria-label^=Copy]"))
+    expect (tab.copied() else "").lines().last() == "ln -sfT -- /usr/lib/app/2.0/run ./usr/bin/app"
+    tab.reload()
+    tab.click("Moves made (1)")
+  }
+}
+
+const two_rcs: List<Str> = [
+  "bin/rc -> ../etc/rc", "sbin/start -> /bin/rc", "home/go -> /usr/rc", "usr/rc -> /opt/x", "opt/x",
+  "etc/rc", "usr/etc/rc",
+]
+
+test "a ticked repair doesn't follow a skipped link to another file" {
+  tab = try_move(two_rcs, "/bin", "/usr/bin")
+  toggle(tab, "/bin/rc")
+  expect tab.texts(css(".effect ins")) == ["/etc/rc"]
+  expect cards(tab) == ["Lands elsewhere", "Left astray", "/bin/rc", "Breaks", "/sbin/start"]
+  expect tab.texts(css(".skips")) == ["Skipping 1 repair leaves 1 link astray."]
+}
+
+test "a link that has no box gains none, and is reported if it's left astray" {
+  tab = try_move(two_rcs, "/opt", "/srv")
+  toggle(tab, "/usr/rc")
+  expect boxes(tab) == (0, 1)
+  expect cards(tab) == ["Breaks", "Left astray", "/usr/rc", "Breaks", "Left astray", "/home/go"]
+  expect tab.texts(css(".effect .needs")) == ["It goes by way of the repair to /usr/rc (skipped)."]
+  expect tab.texts(css(".skips")) == ["Skipping 1 repair leaves 2 links astray."]
+}
