@@ -306,9 +306,10 @@ class RealTree:
 
 
 def is_as_asked(move, retargeted, astray):
-    """All the repairs leave no link astray, and a repair that isn't asked for isn't made."""
+    """All the repairs leave no link astray, a repair that's made never leaves its own link astray,
+    and one that isn't asked for isn't made."""
     if move.get("skipped"):
-        return set(retargeted).isdisjoint(move["skipped"])
+        return set(retargeted).isdisjoint([*move["skipped"], *astray])
     return not (astray if move["with_repairs"] else retargeted)
 
 

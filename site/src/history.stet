@@ -6,6 +6,7 @@ import ./linux { entry_at }
 import ./merges
 import ./moves { Move, Refusal }
 import ./preview { Change, Preview }
+import ./repairs
 import ./resolver
 import ./routes { Route, pieces_of }
 import ./script
@@ -151,6 +152,9 @@ fn make(before: Tree, request: Request) -> (Tree, Made)? {
       tree.entries[link].kind == before.entries[link].kind
     }
   }
+
+  // And each repair that's made reaches the same entry as before, whatever is skipped.
+  claim if result is some((tree, _)) { repairs.new_targets_arrive(before, tree) }
 
   change = try saved_change(before, request)
   preview = Preview(before, change, request.leaves_link, skipped: request.skipped_links(before))

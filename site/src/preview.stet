@@ -65,6 +65,8 @@ pub type Preview {
   // A skipped link is as the move alone leaves it, and every other repair is made.
   claim if @mixed is some(tree) { is_mix(@moved, @repaired, @skipped, tree) }
   claim (@mixed is none) == @skipped.is_empty()
+  // Whatever is skipped, each repair that's made reaches the entry that its link did.
+  claim if @mixed is some(tree) { repairs.new_targets_arrive(@before, tree) }
 
 pub fn Preview.new(before: Tree, change: Change, leaves_link: Bool, skipped: [Id] = []) -> Preview {
   proved require change.fits(before)

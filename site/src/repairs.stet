@@ -120,6 +120,14 @@ pub spec fn has_none_astray(before: Tree, tree: Tree) -> Bool {
   }
 }
 
+// Each link that has been given another target reaches the very entry that it did before the move.
+pub spec fn new_targets_arrive(before: Tree, tree: Tree) -> Bool {
+  tree.entries.size >= before.entries.size and every link, entry in before.entries {
+    tree.entries[link].kind == entry.kind
+      or leads_to(before, link) is some(end) and leads_to(tree, link) == tree.successor(end)
+  }
+}
+
 pub spec fn differ_only_in_targets(moved: Tree, tree: Tree) -> Bool {
   tree.entries.size == moved.entries.size and every id, entry in moved.entries {
     if moved.is_link(id) {
