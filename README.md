@@ -42,17 +42,17 @@ Below, a move may be a merge, unless it's called ordinary. "All the repairs" mea
 | No harm within the listing goes unreported. | Each link that's left astray is among those that need attention, whichever repairs are made. So is each link that has a repair. A link that a merge drops is in the merge's own list. | Which unharmed links are listed, and the order, are tested. |
 | A link's label says what happens to it. | It's "Breaks" or "Lands elsewhere" exactly when the move alone does that to it. A link that the move spares, and that has no repair, is judged with the ticked repairs made. A broken link is "Starts working" exactly when the move makes it work, alone or with the ticked repairs. | A link that has a repair is labeled by the move alone, so one that's "Unharmed" can be left astray if you skip that repair. |
 | A move that touches a link which climbs out is never called safe. | A preview picks out just the touched links that climb out before the move, or after it with all the repairs or the ticked ones. It lists each, and the move doesn't count as safe. None is labeled "Unharmed", unless it has a repair and climbs out only because something is skipped. Of the other working links that stay, none is labeled "May break". | That this finds the trails which leave a listed folder on a larger disk is tested. A link that climbs out and comes back in can be missed, as "Links that climb out" says. |
-| Every proposed repair reaches the same file as before the move. | With all the repairs, each link that worked, and isn't dropped, reaches the very same entry, or the folder that this was merged into. Repairs are found for every move that's accepted, given memory and stack enough. They change nothing but links' targets, and each target stays relative or absolute. | If you skip one, another repair that needs it can leave its link broken, or on another file. That a new target still goes through the links that the old one named, and that no repair is needless, are tested. |
+| Every proposed repair reaches the same file as before the move. | Whatever is skipped, each ticked repair reaches the very same entry, or the folder that this was merged into. So does each repair in a move that's made or brought back. With all the repairs, so does each link that worked and isn't dropped. Repairs are found for every move that's accepted, given memory and stack enough. They change nothing but links' targets, and each target stays relative or absolute. | That a new target still goes through the links that the old one named, and that no repair is needless, are tested. |
 | A link that was already broken is left alone. | Only a link that worked before the move ever gets a new target. | |
-| A card names the other repairs that it needs. | It names just the repaired links that its trail follows. If the link works with all the repairs, it reaches the same entry with only those and its own, whichever others are made. | |
-| A skipped link keeps its old target. | Once the move is made, each skipped link has the target that it had. Every other repair is made as proposed. A move that has a repair never counts as safe, whatever is skipped. | That a box skips its own link, when the boxes are ticked again, and that a skipped link's card keeps its label, are tested. |
+| A card names the other repairs that it needs. | The links that are found for it are just those with boxes that its trail follows, with the ticked repairs made. If the link works then, it reaches the same entry with only their repairs and its own, whichever other ticked ones are made. | That a ticked card leaves the skipped ones out is tested. |
+| A skipped link keeps its old target. | Once the move is made, each skipped link has the target that it had, and so has each link with no box. Each ticked link has the target that was given for its card. A move that has a repair never counts as safe, whatever is skipped. | That a repair is only changed if its usual target would miss its file, that a box skips its own link, when the boxes are ticked again, and that a skipped link's card keeps its label, are tested. |
 | The move that's made is the one that was previewed. | It's always added to the moves before it, and gives the very tree that was previewed. Its counts and its part of the script are worked out from that preview. The links that it counts as repaired are just those whose targets change, and it counts just the links that are left astray. | That neither count has a link twice is tested. |
 
 **Also only tested:** reading listings, the dialog's count of links that climb out, the map, saving and its notices, and moves that an earlier version saved. So is the wiring in `workspace` and `draft`, which hands the proved functions what you typed and the tree on the screen. So is the definition's likeness to Linux.
 
 **Checked at run time:** that each entry which a listing adds to the tree is in a folder, and has a name that a path can spell. The proofs start from such a tree.
 
-`test/real_links.py` makes 1,000 random trees of real links, and lists them with `ls` (with `-F` and without), `find` and `tar`. It compares what was read with the disk, each link's ending with the kernel's, and the entry that a source moves with a real rename. Then it asks for up to four moves in a row, with and without repairs and links left behind. After each, it runs the whole script on the tree as it was listed, and compares the disk with what was asked for and with what the page shows. `test/real_listings.py` compares what was read with the disk for 600 more trees, which have awkward names and hard links, and are often listed in parts. `test/real_merges.py` gives 400 more a merge, a move and another merge. It compares the conflicts, merged folders and dropped links with a plain model that asks the kernel, and runs the scripts, also on trees that have changed. `test/real_skips.py` gives 300 more a merge and two moves, skips about half of their repairs, and compares the disk with the page and with the same move made in full. The real `tree` and `dpkg` aren't run, so their formats are tested on lines that the tests write.
+`test/real_links.py` makes 1,000 random trees of real links, and lists them with `ls` (with `-F` and without), `find` and `tar`. It compares what was read with the disk, each link's ending with the kernel's, and the entry that a source moves with a real rename. Then it asks for up to four moves in a row, with and without repairs and links left behind. After each, it runs the whole script on the tree as it was listed, and compares the disk with what was asked for and with what the page shows. `test/real_listings.py` compares what was read with the disk for 600 more trees, which have awkward names and hard links, and are often listed in parts. `test/real_merges.py` gives 400 more a merge, a move and another merge. It compares the conflicts, merged folders and dropped links with a plain model that asks the kernel, and runs the scripts, also on trees that have changed. `test/real_skips.py` gives 300 more a merge and two moves, skips about half of their repairs, and compares the disk with the page and with the same move made in full. It asks the kernel whether each repair that's made arrives, and whether each that was changed had to be. The real `tree` and `dpkg` aren't run, so their formats are tested on lines that the tests write.
 
 Before each move, a script checks what that move touches: the source is there, the destination is free, no folder on the way is a link, and each link that it moves by name or repairs has the target that the page showed. It stops if any of that is false, with the earlier moves made. It doesn't check the rest of the tree, not even the other links inside a folder that it moves. The test also runs each first move's script on a tree that has changed since it was listed.
 
@@ -92,21 +92,25 @@ Where the request for merges left room:
 
 Each card that has a new target has a box, "Repair this link", which is ticked at first. Unticking it skips that repair, in a move or a merge. The link keeps its old target, and still moves if the move carries it. Its card keeps its label, and says that the repair is skipped.
 
+- A ticked repair whose usual target would miss its file **goes round** the skipped link, and its card shows the target that will be made. It stays relative or absolute. The other repairs stay as they were proposed.
+- A link that has no box gains none, and is reported if it's left astray.
 - The main button counts the repairs that will be made. With none left, only the button for moving without repairs remains. Skipping never gets a move called safe.
 - Changing either path, "Leave a link behind" or "Merge the folders" ticks every box again. So does any change to the tree, such as an undo.
 - A link is **left astray** if it worked, isn't dropped, and doesn't reach the same entry once the move is made. If a move makes repairs and also leaves links astray, its line in "Moves made" gives both counts.
-- What was skipped is saved with the move, as the links' paths. Later moves build on the result, and one undo takes back the whole move.
+- What was skipped is saved with the move, as the links' paths. Later moves build on the result, and one undo takes back the whole move. The repairs aren't saved, but are worked out again at each reload.
 - The script doesn't retarget a skipped link, and checks it only where the move without repairs would.
 
 These must always hold:
 
+- Every repair that's made reaches the same file as before the move, whatever is skipped.
 - A skipped link keeps its old target, on the page and on disk.
 - The move that's made, its counts and its script are just what the preview showed when the button was pressed.
 
 Where the request for skipping left room:
 
-- The other repairs stay as they were proposed, and aren't worked out again to go round a skipped link. So a link that needs a skipped repair can be left astray too, even with its own repair made. It's then in both counts. A dropped link's name goes astray if the link that takes it does, and only that link is counted.
-- While anything is skipped, the preview says how many links will be left astray, and so does the card of each. A card's last trail is the one with the ticked repairs.
+- A repair also goes round a link with no box that's left astray. It still goes through the other links that it named, such as `current`, if they lead to a folder that holds what comes next.
+- A dropped link's name goes astray if the link that takes it does, and only that link is counted.
+- While anything is skipped, the preview says how many links will be left astray, and so does the card of each. A card's last trail is the one with the ticked repairs, and the repairs that it names are those on that trail.
 - A card that has a box keeps its label whatever is ticked, even if that's "Unharmed" and the card goes on to say that it's left astray. Any other link is labeled by the move and the ticked repairs. So it "Breaks" if only that mix breaks it, and no longer "Starts working" if that took a skipped repair.
 - A button or a drag that starts a move ticks every box, even if the paths are the same.
 

@@ -2,14 +2,15 @@
 """Skips some of the repairs of moves and merges, and runs their scripts on random trees of real links.
 
 Each tree gets a merge and then two moves. Besides all that's checked of any move or merge, the disk
-has to be as it would be with every repair, but for the old targets of the skipped links.
+has to be as it would be with every repair, but for the old targets of the skipped links, and for
+each repair whose proposed target the kernel finds to miss its file.
 """
 import os
 import shlex
 import subprocess
 import tempfile
 
-from real_links import RealTree, ask, carried, dice, paths_in, read_disk, run_in
+from real_links import RealTree, ask, carried, dice, ending, paths_in, read_disk, run_in
 from real_merges import check_merge, grow_twins, random_merge
 
 TREES = 300
@@ -17,10 +18,23 @@ CASES = [
     "repairs skipped in moves",
     "repairs skipped in merges",
     "repairs made beside them",
+    "repairs that went round them",
     "skipped links that moved",
     "other links left astray",
 ]
 tally = dict.fromkeys(CASES, 0)
+
+
+def grow_chains(top):
+    """Adds links that go by way of other links, since few repairs would need another by chance."""
+    paths = grow_twins(top)
+    working = [path for path in paths if os.path.islink(path) and ending(path).startswith(top)]
+    for number, link in enumerate(working):
+        names = sorted(os.listdir(link)) if os.path.isdir(link) else []
+        onward = dice.choice(["", *(f"/{name}" for name in names)])
+        os.symlink(dice.choice([link, os.path.relpath(link, top)]) + onward, f"{top}/via{number}")
+        paths.append(f"{top}/via{number}")
+    return paths
 
 
 def repairs(tree, answer):
@@ -38,6 +52,15 @@ def checks_of(link, answer):
     return [words for words in map(shlex.split, lines) if words[0] == "linked" and words[-1] == f".{link}"]
 
 
+def ending_with(link, text):
+    """Where a link would end if it were as this text describes it."""
+    os.rename(link, link + "~")
+    os.symlink(text.removeprefix("link to "), link)
+    end = ending(link)
+    os.rename(link + "~", link)
+    return end
+
+
 def check_skips(tree, request, answer, with_all, with_none):
     places, (old_entries, _) = repairs(tree, with_all), read_disk(tree.top)
     skipped, is_merge = request["skipped"], request.get("is_merge")
@@ -47,7 +70,11 @@ def check_skips(tree, request, answer, with_all, with_none):
 
     context = f"{tree.listing}{tree.moves}\n{answer['script']}"
     expected = with_all["entries"] | {places[link]: old_entries[link] for link in skipped}
-    assert read_disk(tree.top)[0].items() <= expected.items(), context
+    ticked = [place for link, place in places.items() if link not in skipped]
+    for path, text in read_disk(tree.top)[0].items() - expected.items():
+        assert path in ticked and ending(path) != ending_with(path, expected[path]), context
+        assert text.startswith("link to /") == expected[path].startswith("link to /"), context
+        tally["repairs that went round them"] += 1
     for link in skipped:
         assert checks_of(link, answer) == checks_of(link, with_none), context
 
@@ -79,6 +106,21 @@ def check_missing_home(scratch):
         assert {"/": "folder", **entries} == shown, entries
 
 
+def check_detour(scratch):
+    """A script gives the tree that the page shows, with a repair that goes round a skipped link."""
+    listing = "opt/app/2.0/run\nopt/app/current -> /opt/app/2.0\nusr/bin/app -> /opt/app/current/run"
+    move = {"from": "/opt/app", "to": "/usr/lib/app", "leaves_link": False, "with_repairs": True}
+    [answer] = ask([{"listing": listing, "moves": [move | {"skipped": ["/opt/app/current"]}], "sources": []}])
+    assert answer["endings"]["/usr/bin/app"] == "/usr/lib/app/2.0/run"
+    as_listed = """mkdir -p opt/app/2.0 usr/bin; touch opt/app/2.0/run
+        ln -s /opt/app/2.0 opt/app/current; ln -s /opt/app/current/run usr/bin/app"""
+    top = tempfile.mkdtemp(dir=scratch)
+    subprocess.run(["sh", "-ec", as_listed], cwd=top, check=True)
+    run_in(scratch, answer["script"], ROOT=top).check_returncode()
+    entries = {path.removeprefix(top): text for path, text in read_disk(top)[0].items()}
+    assert {"/": "folder", **entries} == answer["entries"], entries
+
+
 def ask_each(trees, requests):
     return ask([tree.question(more_moves=[request]) for tree, request in zip(trees, requests, strict=True)])
 
@@ -94,7 +136,7 @@ def most_repairs(trees, is_merge):
 
 
 def main(scratch):
-    trees = [RealTree(f"{scratch}/{number}/top", grow_twins) for number in range(TREES)]
+    trees = [RealTree(f"{scratch}/{number}/top", grow_chains) for number in range(TREES)]
     for is_merge in [True, False, False]:
         trees = [tree for tree in trees if paths_in(tree.top)]
         requests, with_all = zip(*most_repairs(trees, is_merge))
@@ -105,6 +147,7 @@ def main(scratch):
             check_skips(*case)
 
     check_missing_home(scratch)
+    check_detour(scratch)
     print(", ".join(f"{count} {what}" for what, count in tally.items()))
     assert min(tally.values()) > TREES / 10, "some kind of case came up too seldom to show anything"
 

@@ -50,8 +50,7 @@ pub view EffectCard(preview: Preview, effect: Effect) {
           link={effect.link}
           shows_trail={@shows_trails}
         />
-        if preview.new_target(effect.link) is not none
-            or not preview.relies_on(effect.link).is_empty() {
+        if preview.has_repair(effect.link) or not preview.relies_on(effect.link).is_empty() {
           <Stage
             class="repaired"
             title={
@@ -94,39 +93,41 @@ view Stage(title: Str, tree: Tree, link: Id, shows_trail: Bool, ...div) {
 }
 
 view Repair(preview: Preview, link: Id) {
-  is_skipped = preview.skipped.has(link)
   old_target = preview.before.target(link).text
+
+  // A ticked repair reaches its file, so it needs no skipped one, even if it passes that link.
   others = preview.relies_on(link)
+    .filter(other => not preview.has_repair(link) or not preview.skipped.has(other))
     .map(
       other => preview.before.path(other)
         + if preview.skipped.has(other) { " (skipped)" } else { "" }
     )
     .join(" and ")
 
-  if preview.new_target(link) is some(target) {
+  if preview.has_repair(link) {
     <p class="repair">
       <label>
         <input
           type="checkbox"
           aria-description={preview.before.path(link)}
-          checked={not is_skipped}
+          checked={not preview.skipped.has(link)}
           on.change={draft.set_repair(link, checked)}
         />
         "Repair this link"
       </label>
-      if is_skipped {
-        <span class="skipped">
-          <strong>"The repair is skipped."</strong>
-          " It keeps its target "
-          <code>{old_target}</code>
-        </span>
-      } else {
+      if preview.new_target(link) is some(target) {
         <strong>"New target"</strong>
         <ins><code>{target}</code></ins>
         <span class="hint">"in place of " <del><code>{old_target}</code></del></span>
         if not others.is_empty() {
           <span class="needs">"It also needs the repair to {others}."</span>
         }
+      } else {
+        <span class="skipped">
+          <strong>"The repair is skipped."</strong>
+          " It keeps its target "
+          <code>{old_target}</code>
+        </span>
       }
     </p>
   } else if not others.is_empty() {

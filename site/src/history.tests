@@ -14,11 +14,10 @@ test "a skipped link keeps its target, and still moves with its folder" {
   expect counts(past) == [(1, 1)]
 }
 
-test "a link that needs a skipped repair is left astray too, even with its own made" {
+test "a saved move's repair goes round a skipped link, and brings back the links that need it" {
   past = skipping(["d/l -> ../f", "f", "top -> d/l", "way -> top"], "/d", "/x/y", ["/d/l"])
-  expect lines_of(past.tree)
-    == ["/f", "/top -> x/y/l", "/way -> top", "/x/", "/x/y/", "/x/y/l -> ../f"]
-  expect counts(past) == [(1, 3)]
+  expect lines_of(past.tree) == ["/f", "/top -> f", "/way -> top", "/x/", "/x/y/", "/x/y/l -> ../f"]
+  expect counts(past) == [(1, 1)]
 }
 
 test "a skipped path that names no repair changes nothing" {

@@ -40,8 +40,9 @@ pub spec fn Change.gives(self, before: Tree, leaves_link: Bool, moved: Tree) -> 
   }
 }
 
-// `moved` has none of the repairs, `repaired` has them all, and `mixed` has all but the skipped. A
-// large tree is slow to copy, so there's no `mixed` unless something is skipped.
+// `moved` has none of the repairs, `repaired` has them all, and `mixed` has the ticked ones, which
+// go round the skipped. A large tree is slow to copy, so there's no `mixed` unless something is
+// skipped.
 pub type Preview {
   pub readonly change: Change,
   pub readonly leaves_link: Bool,
@@ -62,8 +63,7 @@ pub type Preview {
   }
   claim repairs.differ_only_in_targets(@moved, @repaired)
   claim repairs.are_modest(@before, @moved, @repaired)
-  // A skipped link is as the move alone leaves it, and every other repair is made.
-  claim if @mixed is some(tree) { is_mix(@moved, @repaired, @skipped, tree) }
+  claim if @mixed is some(tree) { is_mix(@before, @moved, @repaired, @skipped, tree) }
   claim (@mixed is none) == @skipped.is_empty()
   // Whatever is skipped, each repair that's made reaches the entry that its link did.
   claim if @mixed is some(tree) { repairs.new_targets_arrive(@before, tree) }
@@ -90,43 +90,64 @@ pub fn Preview.new(before: Tree, change: Change, leaves_link: Bool, skipped: [Id
   }
 
   repaired = repairs.repair(before, moved)
-  mixed = if skipped.is_empty() { none } else { some(mix(moved, repaired, skipped)) }
+  mixed = if skipped.is_empty() { none } else { some(mix(before, moved, repaired, skipped)) }
   Preview { change, leaves_link, skipped, before, moved, repaired, mixed }
 }
 
-fn mix(moved: Tree, repaired: Tree, skipped: [Id]) -> Tree {
+fn mix(before: Tree, moved: Tree, repaired: Tree, skipped: [Id]) -> Tree {
+  proved require repairs.keeps_kinds(before, moved)
   proved require repairs.differ_only_in_targets(moved, repaired)
-  claim is_mix(moved, repaired, skipped, result)
-  claim never panics
+    and repairs.are_modest(before, moved, repaired)
+  claim is_mix(before, moved, repaired, skipped, result)
+  claim never panics except ["deep recursion"]
 
   var tree = repaired
   for index, link in skipped {
-    invariant is_mix(moved, repaired, skipped[..index], tree)
+    invariant tree.entries.size == moved.entries.size and every id, entry in tree.entries {
+      entry == if skipped[..index].has(id) { moved.entries[id] } else { repaired.entries[id] }
+    }
 
     if moved.is_link(link) { tree.retarget(link, moved.target(link)) }
   }
 
-  tree
+  ticked = Set.of(moved.links().filter(link => tree.target(link) != moved.target(link)))
+  prove every id, entry in moved.entries {
+    ticked.has(id) == (not skipped.has(id) and repaired.entries[id] != entry)
+  }
+
+  chosen = repairs.repair_only(before, tree, ticked)
+  prove every link in ticked {
+    goal_of(before, moved, link) is some(goal) and goal_of(before, chosen, link) == goal
+  }
+
+  chosen
 }
 
-pub spec fn is_mix(moved: Tree, repaired: Tree, skipped: [Id], chosen: Tree) -> Bool {
-  chosen.entries.size == moved.entries.size
+// Each link whose repair is ticked reaches what it did, and stays relative or absolute. All else is
+// as the move alone leaves it, whether it's a skipped link or one that has no repair.
+pub spec fn is_mix(before: Tree, moved: Tree, repaired: Tree, skipped: [Id], chosen: Tree) -> Bool {
+  repairs.differ_only_in_targets(moved, chosen)
+    and repairs.are_modest(before, moved, chosen)
     and repaired.entries.size == moved.entries.size
-    and every id, entry in chosen.entries {
-      entry == if skipped.has(id) { moved.entries[id] } else { repaired.entries[id] }
+    and every id, entry in moved.entries {
+      if skipped.has(id) or repaired.entries[id] == entry {
+        chosen.entries[id] == entry
+      } else {
+        goal_of(before, moved, id) is some(goal) and leads_to(chosen, id) == goal
+      }
     }
 }
 
 // The moved tree, with the repairs that are ticked.
 pub fn Preview.chosen(self) -> read Tree {
-  claim is_mix(@moved, @repaired, @skipped, result)
+  claim is_mix(@before, @moved, @repaired, @skipped, result)
 
   if @mixed is some(tree) { tree } else { @repaired }
 }
 
 // The tree that the move leaves, if it's made with the ticked repairs or else with none.
 pub fn Preview.after(self, with_repairs: Bool) -> read Tree {
-  claim if with_repairs { is_mix(@moved, @repaired, @skipped, result) }
+  claim if with_repairs { is_mix(@before, @moved, @repaired, @skipped, result) }
   claim if with_repairs and @skipped.is_empty() { identical(result, @repaired) }
   claim if not with_repairs { identical(result, @moved) }
 
@@ -191,7 +212,7 @@ pub fn Preview.effects(self) -> List<Effect> {
 
 // A move is called safe if none of its effects needs attention.
 pub fn Preview.needs_attention(self, effect: Effect) -> Bool {
-  effect.fate != :unharmed or @new_target(effect.link) is not none
+  effect.fate != :unharmed or @has_repair(effect.link)
 }
 
 // A safe move has no repairs, so it's just as safe when it's made without them.
@@ -217,7 +238,7 @@ pub proof fn stray_link_needs_attention(preview: Preview, link: Id, with_repairs
 fn Preview.rank(self, effect: Effect) -> (Bool, Bool, Int, Text) {
   (
     effect.fate != :redirected,
-    @new_target(effect.link) is none,
+    not @has_repair(effect.link),
     Int(effect.fate),
     @before.path(effect.link),
   )
@@ -245,7 +266,7 @@ fn Preview.fate(self, link: Id) -> Fate? {
     result is not none and result != :unharmed
   }
 
-  has_repair = @new_target(link) is not none
+  has_repair = @has_repair(link)
   match (find_goal(@before, @moved, link), destination(@moved, link)) {
     (some(_), none) => :breaks
     (some(goal), some(reached)) if goal != reached => :redirected
@@ -336,19 +357,27 @@ pub spec fn Preview.is_repaired(self, link: Id) -> Bool {
   @moved.is_link(link) and not is_kept(@moved, @repaired, link)
 }
 
-pub fn Preview.new_target(self, link: Id) -> Text? {
-  claim (result is not none) == @is_repaired(link)
-  claim if result is some(text) { text == @repaired.target(link).text }
+// Whether the link's card has a box.
+pub fn Preview.has_repair(self, link: Id) -> Bool {
+  claim result == @is_repaired(link)
 
-  if not @moved.is_link(link) { return none }
-  target = @repaired.target(link)
-  if target == @moved.target(link) { none } else { target.text }
+  @moved.is_link(link) and @repaired.target(link) != @moved.target(link)
+}
+
+// The target that a ticked repair will give its link.
+pub fn Preview.new_target(self, link: Id) -> Text? {
+  claim (result is not none) == (@is_repaired(link) and not @skipped.has(link))
+  claim if result is some(text) {
+    text == @chosen().target(link).text and not @strays_in(@chosen(), link)
+  }
+
+  if @has_repair(link) and not @skipped.has(link) { @chosen().target(link).text } else { none }
 }
 
 pub fn Preview.repaired_links(self) -> List<Id> {
   claim every link: Id { result.has(link) == @is_repaired(link) }
 
-  links = @moved.links().filter(link => @new_target(link) is not none)
+  links = @moved.links().filter(link => @has_repair(link))
   links.sorted_by(link => @moved.path(link))
 }
 
@@ -358,7 +387,8 @@ pub fn Preview.repairs_made(self, with_repairs: Bool) -> List<Id> {
     result.has(link) == (@moved.is_link(link) and not is_kept(@moved, @after(with_repairs), link))
   }
 
-  if with_repairs { @repaired_links().filter(link => not @skipped.has(link)) } else { [] }
+  if not with_repairs { return [] }
+  @repaired_links().filter(link => @chosen().target(link) != @moved.target(link))
 }
 
 pub fn Preview.links_left_astray(self, with_repairs: Bool) -> List<Id> {
@@ -379,21 +409,21 @@ pub spec fn Preview.strays_in(self, tree: Tree, link: Id) -> Bool {
   goal_of(@before, @moved, link) is some(goal) and leads_to(tree, link) != goal
 }
 
-// The other repaired links that this one goes through.
+// The other links with boxes that this one goes through, once the ticked repairs are made.
 pub fn Preview.relies_on(self, link: Id) -> List<Id> {
-  require @repaired.is_link(link)
+  require @chosen().is_link(link)
   claim every other: Id {
-    result.has(other) == (other != link and @follows_repair(trail_of(@repaired, link), other))
+    result.has(other) == (other != link and @follows_repair(trail_of(@chosen(), link), other))
   }
 
   // They're all that it needs: once those and its own are made, no other repair matters to it.
   claim every tree: Tree {
-    if leads_to(@repaired, link) is not none and @has_repairs(tree, [link] + result) {
-      leads_to(tree, link) == leads_to(@repaired, link)
+    if leads_to(@chosen(), link) is not none and @has_repairs(tree, [link] + result) {
+      leads_to(tree, link) == leads_to(@chosen(), link)
     }
   }
 
-  steps = resolve_link(@repaired, link).steps
+  steps = resolve_link(@chosen(), link).steps
   var others = List<Id>()
   for index, step in steps {
     invariant every other: Id {
@@ -401,21 +431,21 @@ pub fn Preview.relies_on(self, link: Id) -> List<Id> {
     }
 
     if step.action is not :follow or step.at == link or others.has(step.at) { continue }
-    if @new_target(step.at) is not none { others.push(step.at) }
+    if @has_repair(step.at) { others.push(step.at) }
   }
 
   prove every tree: Tree {
-    if leads_to(@repaired, link) is not none and @has_repairs(tree, [link] + others) {
-      leads_to(tree, link) == leads_to(@repaired, link)
+    if leads_to(@chosen(), link) is not none and @has_repairs(tree, [link] + others) {
+      leads_to(tree, link) == leads_to(@chosen(), link)
     }
   } by {
-    prove linux_steps.gets_through(@repaired, steps)
+    prove linux_steps.gets_through(@chosen(), steps)
     prove every step in steps {
       step.at == link or others.has(step.at) or not @is_repaired(step.at)
     }
 
-    prove every step in steps { is_kept(@repaired, tree, step.at) }
-    linux_steps.needs_only_its_steps(@repaired, tree, link)
+    prove every step in steps { is_kept(@chosen(), tree, step.at) }
+    linux_steps.needs_only_its_steps(@chosen(), tree, link)
   }
 
   others
@@ -425,10 +455,10 @@ pub spec fn Preview.follows_repair(self, steps: [Step], link: Id) -> Bool {
   @is_repaired(link) and any step in steps { step.action is :follow and step.at == link }
 }
 
-// `tree` is the moved tree, with the repairs to these links, and perhaps with some of the others.
+// `tree` is the moved tree, with the ticked repairs to these links, and perhaps some of the others.
 pub spec fn Preview.has_repairs(self, tree: Tree, links: [Id]) -> Bool {
   every id in 0..@moved.entries.size {
-    is_kept(@repaired, tree, id) or is_kept(@moved, tree, id) and not links.has(id)
+    is_kept(@chosen(), tree, id) or is_kept(@moved, tree, id) and not links.has(id)
   }
 }
 

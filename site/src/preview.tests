@@ -106,7 +106,7 @@ fn made_on(disk: Tree, preview: Preview) -> Tree {
   }
 
   for link in preview.repairs_made(true) {
-    target = preview.repaired.target(link)
+    target = preview.chosen().target(link)
     after.retarget(
       id_of(disk, "/top{preview.before.path(link)}"),
       if target.is_absolute() { Route("/top{target.text}") } else { target },
@@ -309,6 +309,38 @@ test "a link is warned of if it climbs out because its repair is skipped" {
     == ["/a/b/l breaks astray climbs"]
 }
 
+// The new targets, in order of path, with these repairs skipped.
+fn targets_skipping(lines: [Str], from: Str, to: Str, paths: [Str]) -> List<Text> {
+  tree = tree_of(lines)
+  skipped = paths.map(path => id_of(tree, path))
+  preview = Preview(tree, :move(moves.read(tree, from, to)), false, skipped: skipped)
+  preview.repaired_links().filter_map(link => preview.new_target(link))
+}
+
+test "a repair goes round only the links that are astray" {
+  lines = [
+    "app/2/lib/z -> z.1",
+    "app/2/lib/z.1",
+    "app/2/so -> /app/2/lib",
+    "app/now -> /app/2",
+    "l -> app/now/so/z",
+  ]
+  expect targets_skipping(lines, "/app", "/x", [])[0] == "x/now/so/z"
+  expect targets_skipping(lines, "/app", "/x", ["/app/now"])[0] == "x/2/so/z"
+  expect targets_skipping(lines, "/app", "/x", ["/app/2/so"])[0] == "x/now/lib/z"
+  expect targets_skipping(lines, "/app", "/x", ["/app/now", "/app/2/so"]) == ["x/2/lib/z"]
+}
+
+test "a repair that goes round a link doesn't climb out of one that it named earlier" {
+  lines = ["app/now -> 2", "app/2/in -> /app/f", "app/f", "l -> app/now/in"]
+  expect targets_skipping(lines, "/app", "/x", ["/app/2/in"]) == ["x/f"]
+}
+
+test "a repair goes round a link that has no box, but not one whose own repair goes round" {
+  lines = ["a/f", "a/s -> /a/f", "a/t -> /a/s", "a/u -> s", "via_t -> a/t", "via_u -> a/u"]
+  expect targets_skipping(lines, "/a", "/b", ["/a/s"]) == ["/b/f", "b/t", "b/f"]
+}
+
 test "whatever is skipped, just those repairs are left out, and no harm goes unreported" (
   seed: u64,
   leaves_link: Bool,
@@ -326,8 +358,14 @@ test "whatever is skipped, just those repairs are left out, and no harm goes unr
     for link in tree.links() {
       if preview.is_dropped(link) { continue }
       model = if skipped.has(link) { tree } else { whole.repaired }
-      expect preview.chosen().target(link) == model.target(link)
-      if whole.new_target(link) is not none { expect preview.fate(link) == whole.fate(link) }
+      if preview.chosen().target(link) != model.target(link) {
+        // A ticked repair differs from its proposal only if that would leave it astray.
+        var as_proposed = copy preview.chosen()
+        as_proposed.retarget(link, model.target(link))
+        expect preview.new_target(link) is not none and repairs.is_astray(tree, as_proposed, link)
+      }
+
+      if whole.has_repair(link) { expect preview.fate(link) == whole.fate(link) }
 
       real = under_top(disk, tree, link)
       if destination(disk, real) is some(end) and destination(after, real) != after.successor(end) {

@@ -18,22 +18,36 @@ pub fn repair(before: Tree, moved: Tree) -> Tree {
   claim never panics except ["deep recursion"]
   claim terminates
 
+  repair_only(before, moved, Set.of(before.links()))
+}
+
+// Repairs any of these links that need it, and goes round any other link that's astray.
+pub fn repair_only(before: Tree, moved: Tree, links: Set<Id>) -> Tree {
+  proved require can_repair(before, moved, links)
+  claim every link in links { arrives(before, result, link) }
+  claim differ_only_in_targets(moved, result) and keeps_others(moved, result, links)
+  claim are_modest(before, moved, result)
+  claim never panics except ["deep recursion"]
+  claim terminates
+
   // A link is repaired after those that it goes through, which often leaves nothing to do for it.
   var tree = moved
   for link in simplest_first(before) {
-    invariant is_repairing(before, moved, tree)
+    invariant is_repairing(before, moved, links, tree)
 
-    if is_astray(before, tree, link) { tree.retarget(link, faithful_target(before, tree, link)) }
+    if links.has(link) and is_astray(before, tree, link) {
+      tree.retarget(link, faithful_target(before, tree, links, link))
+    }
   }
 
-  straighten(before, moved, edit tree)
-  if drop_needless(before, moved, edit tree) {
-    while drop_needless(before, moved, edit tree) {
+  straighten(before, moved, links, edit tree)
+  if drop_needless(before, moved, links, edit tree) {
+    while drop_needless(before, moved, links, edit tree) {
       decreases repair_count(moved, tree)
     }
 
     // A link with its old target back may take more hops, and so put another over the limit.
-    straighten(before, moved, edit tree)
+    straighten(before, moved, links, edit tree)
   }
 
   tree
@@ -41,14 +55,14 @@ pub fn repair(before: Tree, moved: Tree) -> Tree {
 
 // A target that goes through other links can still fail, as when it's one link over the limit. So
 // each link that's still astray gets a path that crosses none.
-fn straighten(before: Tree, moved: Tree, edit tree: Tree) {
-  proved require is_repairing(before, moved, tree)
-  claim is_repairing(before, moved, tree)
-  claim has_none_astray(before, tree)
+fn straighten(before: Tree, moved: Tree, links: Set<Id>, edit tree: Tree) {
+  proved require is_repairing(before, moved, links, tree)
+  claim is_repairing(before, moved, links, tree)
+  claim every link in links { arrives(before, tree, link) }
   claim never panics except ["deep recursion"]
 
   spec var unsettled: [Id] = before.links()
-  while before.links().first_where(link => is_astray(before, tree, link)) is some(link) {
+  while links.keys().first_where(link => is_astray(before, tree, link)) is some(link) {
     invariant every id in 0..before.entries.size {
       unsettled.has(id) or is_settled(before, moved, tree, id)
     }
@@ -64,9 +78,9 @@ fn straighten(before: Tree, moved: Tree, edit tree: Tree) {
 
 // A repair can bring back a link that has already had its own. This gives each such link its old
 // target again, and returns whether there were any.
-fn drop_needless(before: Tree, moved: Tree, edit tree: Tree) -> Bool {
-  proved require is_repairing(before, moved, tree)
-  claim is_repairing(before, moved, tree)
+fn drop_needless(before: Tree, moved: Tree, links: Set<Id>, edit tree: Tree) -> Bool {
+  proved require is_repairing(before, moved, links, tree)
+  claim is_repairing(before, moved, links, tree)
   claim if result {
     repair_count(moved, tree) < repair_count(moved, old tree)
   } else {
@@ -76,8 +90,8 @@ fn drop_needless(before: Tree, moved: Tree, edit tree: Tree) -> Bool {
   claim never panics except ["deep recursion"]
 
   var has_dropped = false
-  for link in before.links() {
-    invariant is_repairing(before, moved, tree)
+  for link in links {
+    invariant is_repairing(before, moved, links, tree)
 
     if not moved.has(link) or tree.target(link) == moved.target(link) { continue }
     spec with_repair = tree
@@ -115,9 +129,11 @@ pub fn find_goal(before: Tree, moved: Tree, link: Id) -> Id? {
 
 // Every link that led somewhere before the move leads to that very entry, repaired or not.
 pub spec fn has_none_astray(before: Tree, tree: Tree) -> Bool {
-  every link in 0..before.entries.size {
-    goal_of(before, tree, link) is none or leads_to(tree, link) == goal_of(before, tree, link)
-  }
+  every link in 0..before.entries.size { arrives(before, tree, link) }
+}
+
+pub spec fn arrives(before: Tree, tree: Tree, link: Id) -> Bool {
+  goal_of(before, tree, link) is none or leads_to(tree, link) == goal_of(before, tree, link)
 }
 
 // Each link that has been given another target reaches the very entry that it did before the move.
@@ -135,6 +151,17 @@ pub spec fn differ_only_in_targets(moved: Tree, tree: Tree) -> Bool {
     } else {
       tree.entries[id] == entry
     }
+  }
+}
+
+pub spec fn keeps_others(moved: Tree, tree: Tree, links: Set<Id>) -> Bool {
+  tree.entries.size == moved.entries.size
+    and every id, entry in moved.entries { links.has(id) or tree.entries[id] == entry }
+}
+
+pub spec fn can_repair(before: Tree, moved: Tree, links: Set<Id>) -> Bool {
+  has_successors(before, moved) and every link in links {
+    before.is_link(link) and moved.has(link) == moved.is_link(link)
   }
 }
 
@@ -175,13 +202,13 @@ fn simplest_first(tree: Tree) -> List<Id> {
 
 // A target that still goes through the links that the old one named, wherever it can. Those are
 // there for a reason: a repair that skipped `current -> 2.4` would stay behind at the next upgrade.
-fn faithful_target(before: Tree, tree: Tree, link: Id) -> Route {
+fn faithful_target(before: Tree, tree: Tree, links: Set<Id>, link: Id) -> Route {
   proved require before.is_link(link) and tree.has(link) and has_successors(before, tree)
   claim is_written_like(before.target(link), result.text)
   claim never panics except ["deep recursion"]
 
   var text = "", reached: Id? = none
-  for index, stop in stops(before, link) {
+  for index, stop in usable_stops(before, tree, links, link) {
     invariant if reached is some(folder) { before.has(folder) }
     invariant if index == 0 {
       text == "" and reached is none
@@ -211,6 +238,35 @@ fn goes_on_from(before: Tree, tree: Tree, folder: Id, stop: Id) -> Bool {
     or before.is_folder(folder)
       and tree.is_folder(from)
       and tree.path_from(from, to) == before.path_from(folder, stop)
+}
+
+// A link that's astray, and isn't among those being repaired, is no use as a stop. The stops ahead
+// of it still are, if they lead to a folder that holds the place where it led.
+fn usable_stops(before: Tree, tree: Tree, links: Set<Id>, link: Id) -> List<Id> {
+  require before.is_link(link)
+  claim every stop in result { before.has(stop) }
+  claim before.target(link).pieces.is_empty() or not result.is_empty()
+
+  all = stops(before, link)
+  var usable = List<Id>()
+  for index, stop in all {
+    heir = tree.successor(stop)
+    if not links.has(heir)
+        and is_astray(before, tree, heir)
+        and destination(before, stop) is some(end) {
+      if usable.last() is some(last)
+          and destination(before, last) is some(folder)
+          and not before.holds(folder, end) {
+        usable.clear()
+      }
+
+      if index == all.size - 1 { usable.push(end) }
+    } else {
+      usable.push(stop)
+    }
+  }
+
+  usable
 }
 
 // The links that a link's target names on its way, and then whatever it names at its end.

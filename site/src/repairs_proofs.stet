@@ -1,9 +1,10 @@
 // Why the search for repairs ends: a link that's been given a straight path never needs another.
 part of repairs
 
-spec fn is_repairing(before: Tree, moved: Tree, tree: Tree) -> Bool {
-  keeps_kinds(before, moved)
+spec fn is_repairing(before: Tree, moved: Tree, links: Set<Id>, tree: Tree) -> Bool {
+  can_repair(before, moved, links)
     and differ_only_in_targets(moved, tree)
+    and keeps_others(moved, tree, links)
     and are_modest(before, moved, tree)
 }
 
@@ -35,7 +36,7 @@ spec fn is_settled(before: Tree, moved: Tree, tree: Tree, link: Id) -> Bool {
 }
 
 proof fn settled_link_arrives(before: Tree, moved: Tree, tree: Tree, link: Id) {
-  require keeps_kinds(before, moved) and differ_only_in_targets(moved, tree)
+  require has_successors(before, moved) and differ_only_in_targets(moved, tree)
   claim if is_settled(before, moved, tree, link) and goal_of(before, moved, link) is some(goal) {
     leads_to(tree, link) == goal
   }

@@ -182,18 +182,15 @@ test "starting a move or loading a listing ticks every box" {
   expect boxes(tab) == (4, 4)
 }
 
-test "a card says when it needs a skipped repair, and the counts are those of the move" {
+test "a card names the repairs on its trail with the ticked ones, and the counts are the move's" {
   tab = try_move(["d/l -> ../f", "f", "top -> d/l", "way -> top"], "/d", "/x/y")
   toggle(tab, "/d/l")
-  expect tab.texts(css(".effect .needs")) == [
-    "It also needs the repair to /d/l (skipped).",
-    "It goes by way of the repair to /top and /d/l (skipped).",
-  ]
-  expect tab.texts(css(".effect .repaired p")) == List.filled(3, "There's no “f” in /x")
-  expect tab.count(css(".effect .astray")) == 3
-  expect tab.texts(css(".skips")) == ["Skipping 1 repair leaves 3 links astray."]
+  expect tab.texts(css(".effect .needs")) == ["It goes by way of the repair to /top."]
+  expect tab.texts(css(".effect .repaired p")) == ["There's no “f” in /x", "/f", "/f"]
+  expect tab.count(css(".effect .astray")) == 1
+  expect tab.texts(css(".skips")) == ["Skipping 1 repair leaves 1 link astray."]
   tab.click("Move with 1 repair")
-  expect tab.texts(css(".made .badge")) == ["1 repair", "3 links left astray"]
+  expect tab.texts(css(".made .badge")) == ["1 repair", "1 link left astray"]
 }
 
 test "a link that only the other repairs harm keeps its label if it's skipped, and is counted" {
