@@ -9,8 +9,9 @@ import shutil
 import subprocess
 import tempfile
 
-from real_links import ask, read_disk
+from real_links import ask, dice, read_disk
 
+TREES = 150
 TOOLS = ["ln", "mkdir", "mv", "readlink", "rm", "rmdir"]
 SHELLS = [shutil.which("dash"), shutil.which("bash")]
 TOOL_FOLDER = os.path.dirname(shutil.which("mv"))
@@ -76,7 +77,45 @@ def check_examples(scratch):
         check_finishes(scratch, lines, answer, PATH=os.environ["PATH"])
 
 
+def random_layout():
+    """Each tool is a file, or leads to one by way of links to files and to folders."""
+    lines = ["bin/coreutils", "etc/alternatives/", "lib -> usr/lib", "opt/notes", "usr/bin/", "usr/lib/cu/multi"]
+    for tool in TOOLS:
+        lines += dice.choice([
+            [f"bin/{tool}"],
+            [f"usr/bin/{tool}"],
+            [f"bin/{tool} -> coreutils"],
+            [f"bin/{tool}", f"usr/bin/{tool} -> ../../bin/{tool}"],
+            [f"bin/{tool} -> ../lib/cu/{tool}", f"usr/lib/cu/{tool}"],
+            [f"usr/bin/{tool} -> ../../etc/alternatives/{tool}", f"etc/alternatives/{tool} -> ../../lib/cu/multi"],
+        ])
+    return lines
+
+
+def random_move(shown):
+    folders = [path for path, text in shown.items() if text == "folder"]
+    options = {"leaves_link": dice.random() < 0.4, "with_repairs": dice.random() < 0.7}
+    if dice.random() < 0.4:
+        return move(dice.choice(folders), dice.choice(folders), is_merge=True, **options)
+    source = dice.choice(dice.choice([folders, list(shown)]))
+    return move(source, dice.choice(folders) + dice.choice(["/", "/new", "/new/deeper/"]), **options)
+
+
+def check_random(scratch):
+    cases = [(random_layout(), []) for _ in range(TREES)]
+    for _ in range(4):
+        for (_, moves), answer in zip(cases, ask_about(cases), strict=True):
+            moves.append(random_move(answer["entries"]))
+    answers = ask_about(cases)
+    for (lines, _), answer in zip(cases, answers, strict=True):
+        check_finishes(scratch, lines, answer)
+    made = sum(len(answer["made"]) for answer in answers)
+    print(made, "moves made among the tools")
+    assert made > 2 * TREES, "too many moves were refused to show anything"
+
+
 def main(scratch):
+    check_random(scratch)
     check_examples(scratch)
 
 
