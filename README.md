@@ -58,6 +58,11 @@ Before each move, a script checks what that move touches: the source is there, t
 
 A script is for running once, as the page says beside it, and a comment at its top. One of a single move refuses to run again. One of several can repeat a move that passes those checks again, as in a swap of two files that no link leads to. It leaves no file to show that it has run, since that could end up in a package.
 
+**A script never stops partway because it has moved its own tools.** Before anything else, it follows the way from the `PATH` to each of `ln`, `mkdir`, `mv`, `readlink`, `rm` and `rmdir`. If any of its moves changes something on that way, as a merge of `/bin` does, it runs spares of them. Those are in a folder `.spare-tools.N`, in `$TMPDIR` or `/tmp`, or failing that at the top of the tree. It removes that when it ends, unless it's killed. `test/real_tools.py` runs such scripts for 150 random layouts of the tools, under `dash` and `bash`.
+
+- It refuses, changes nothing, and says to run it from outside that system, if it needs spares and can't make any that run. So it does if a tool is a `#!` script whose interpreter it would move. It refuses even if that move comes last, and would have done no harm.
+- It can't see what a tool loads or runs in its turn. So a running system's libraries, such as `/lib`, must be moved or merged from outside that system, as the hint under the script says.
+
 ## Merges
 
 With "Merge the folders" on, the source is read as for any move, and must be a real folder. The destination must lead to a folder that exists, perhaps through links, and mustn't be the source or inside it. The source may be inside the destination.
@@ -78,8 +83,6 @@ These must always hold:
 - With the repairs, a dropped link's name in the destination leads where that link did.
 
 Before a merge changes anything, its script checks what it touches, as for any move. It also checks that each link to be dropped has the target that the page showed, that what takes its name is there, and that each folder to be emptied holds nothing unlisted, hidden names included. If not, it stops and names the path.
-
-The script moves one entry at a time, and goes on if that moves its own tools, as in a merge of `/bin`. It can't if it moves the libraries that they load, so a running system's `/lib` must be moved or merged from outside that system, as the hint under the script says.
 
 Where the request for merges left room:
 

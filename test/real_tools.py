@@ -2,19 +2,22 @@
 """Runs scripts that move the very tools that they run, as one for /bin does with ROOT=/.
 
 Each tree has its own tools, which are all that's on the PATH. Under dash and under bash, the script
-has to give the tree that the page shows, and to leave nothing else behind.
+has to give the tree that the page shows, and to leave nothing else behind. Only where no spares of
+the tools would work may it refuse, and then it has to change nothing.
 """
 import os
 import shutil
 import subprocess
 import tempfile
 
-from real_links import ask, dice, read_disk
+from real_links import ask, dice, identities, read_disk
 
 TREES = 150
 TOOLS = ["ln", "mkdir", "mv", "readlink", "rm", "rmdir"]
 SHELLS = [shutil.which("dash"), shutil.which("bash")]
 TOOL_FOLDER = os.path.dirname(shutil.which("mv"))
+ACTS_AS_TOOL = f'exec "{TOOL_FOLDER}/${{0##*/}}" "$@"\n'
+REFUSAL = "This script would move its own tools. Run it from outside that system.\n"
 REAL_TOOLS = ["usr/bin/", *(f"bin/{tool}" for tool in TOOLS)]
 ONE_PROGRAM = ["usr/bin/", "bin/coreutils", *(f"bin/{tool} -> coreutils" for tool in TOOLS if tool != "mkdir")]
 
@@ -37,7 +40,7 @@ def build(top, lines):
             shutil.copy(shutil.which(os.path.basename(path)), path)
         elif not path.endswith("/"):
             with open(path, "w") as program:
-                program.write(f'#!/bin/sh\nexec "{TOOL_FOLDER}/${{0##*/}}" "$@"\n')
+                program.write("#!/bin/sh\n" + ACTS_AS_TOOL)
             os.chmod(path, 0o755)
 
 
@@ -75,6 +78,46 @@ def check_examples(scratch):
         assert len(answer["made"]) == len(moves)
         check_finishes(scratch, lines, answer)
         check_finishes(scratch, lines, answer, PATH=os.environ["PATH"])
+
+
+def check_awkward_places(scratch):
+    """Spares aren't kept where they can't be, or where the script would move them too."""
+    lines, moves = [*ONE_PROGRAM, "tmp/", "a:b/"], [move("/tmp", "/usr", is_merge=True), MERGE_BIN]
+    [answer] = ask_about([(lines, moves)])
+    for folder in ["missing", "tmp", "a:b", "/dev/shm"]:  # The last is too far away for a hard link.
+        check_finishes(scratch, lines, answer, TMPDIR=folder)
+
+
+def check_other_harm(scratch):
+    """A tool can also be lost to a repair, or to a file of its name that arrives ahead of it."""
+    # On the disk, this link leads to the machine's own mv, and after its repair leads nowhere.
+    mv = shutil.which("mv")
+    repaired = [line.replace("bin/mv", f"bin/mv -> {mv}") for line in REAL_TOOLS] + [mv[1:]]
+    displaced = [*REAL_TOOLS, "opt/rmdir", "l -> opt/rmdir"]
+    answers = ask_about([
+        (repaired, [move(mv, "/gone"), move("/gone", "/far")]),
+        (displaced, [move("/opt/rmdir", "/usr/bin/ln")]),
+    ])
+    check_finishes(scratch, repaired, answers[0], PATH="bin")
+    check_finishes(scratch, displaced, answers[1])
+
+
+def check_refusals(scratch):
+    """A tool that needs something else in the tree would have a spare that doesn't work."""
+    lines = [*ONE_PROGRAM, "bin/real", "opt/notes"]
+    merge, harmless = ask_about([(lines, [MERGE_BIN]), (lines, [move("/opt", "/srv")])])
+    for shell in SHELLS:
+        for start in ["#!TOP/bin/real\n", '#!/bin/sh -e\n[ -e "${0%/*}/real" ]\n']:
+            top, temporary = tempfile.mkdtemp(dir=scratch), tempfile.mkdtemp(dir=scratch)
+            build(top, lines)
+            shutil.copy(SHELLS[0], f"{top}/bin/real")
+            with open(f"{top}/bin/coreutils", "w") as program:
+                program.write(start.replace("TOP", top) + ACTS_AS_TOOL)
+            before = identities(top)
+            done = run(shell, merge["script"], top, TMPDIR=temporary)
+            assert (done.returncode, done.stderr) == (1, REFUSAL), done.stderr
+            assert identities(top) == before and os.listdir(temporary) == []
+            run(shell, harmless["script"], top).check_returncode()
 
 
 def random_layout():
@@ -117,6 +160,9 @@ def check_random(scratch):
 def main(scratch):
     check_random(scratch)
     check_examples(scratch)
+    check_awkward_places(scratch)
+    check_other_harm(scratch)
+    check_refusals(scratch)
 
 
 if __name__ == "__main__":

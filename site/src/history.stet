@@ -68,6 +68,7 @@ pub data Made {
   repaired: Int,
   left_astray: Int,
   commands: List<Text>,
+  changed_paths: List<Text>,
 }
 
 pub data History { tree: Tree, made: List<Made> }
@@ -199,9 +200,14 @@ fn record(preview: Preview, with_repairs: Bool) -> Made {
     repaired: preview.repairs_made(with_repairs).size,
     left_astray: preview.links_left_astray(with_repairs).size,
     commands: script.commands(preview, with_repairs),
+    changed_paths: script.changed_paths(preview, with_repairs),
   }
 }
 
 pub fn History.script(self) -> Text {
-  script.write(@made.flat_map(made => made.commands), @made.any(made => made.is_merge))
+  script.write(
+    @made.flat_map(made => made.commands),
+    @made.flat_map(made => made.changed_paths),
+    @made.any(made => made.is_merge),
+  )
 }

@@ -24,12 +24,43 @@ const for_merges: List<Text> = [
   `folder() { present "$1"; [ -d "$1" ] || stop "$1 isn't a folder"; }`,
   `listed() { case $2 in */"${1##*/}"/*) ;; *) [ ! -e "$1" ] && [ ! -L "$1" ] || stop "$1 isn't in the listing" ;; esac; }`,
   `only() { folder "$1"; [ -r "$1" ] || stop "$1 can't be read"; for entry in "$1"/* "$1"/.[!.]* "$1"/..?*; do listed "$entry" "$2"; done; }`,
-  // The shell remembers where it found each tool, and a merge of /bin moves them.
-  `mv() { command mv "$@"; hash -r; }`,
 ]
 
-pub fn write(commands: [Text], has_merge: Bool) -> Text {
-  (opening + (if has_merge { for_merges } else { [] }) + [""] + commands).join("\n") + "\n"
+// These run before anything changes. Until something on the way to a tool is changed, that way is
+// the same as at the start, so it's enough to look for each move's paths on the disk as it is now.
+const for_own_tools: List<Text> = [
+  `tools='ln mkdir mv readlink rm rmdir'`,
+  // Whether the way to $1 comes to something that's changed. A relative $1 is read from $2.
+  `exposed() { case $1 in '') return 1 ;; /*) ;; *) set -- "${2-$PWD}/$1" ;; esac; changed "$1" || exposed "${1%/*}" || { [ -L "$1" ] && [ -e "$1" ] && exposed "$(readlink "$1")" "${1%/*}"; }; }`,
+  // A tool that's a script needs its interpreter, and so would its spare.
+  `interpreter_exposed() { read -r line < "$1" || return; case $line in '#!'*) set -- ${line#??}; exposed "${1-}" ;; *) false ;; esac; }`,
+  // Once it's hashed, a tool isn't displaced by one that a move puts earlier on the PATH.
+  `any_tool() { for tool in $tools; do hash "$tool" && "$1" "$(command -v "$tool")" && return; done 2>/dev/null; false; }`,
+  // A spare has its tool's name, since one program may act as whichever tool it's called as.
+  `spare() { from=$(command -v "$1" || command -pv "$1") && { ln -L "$from" "$spares/$1" || command -p cp "$from" "$spares/$1"; } && "$spares/$1" --version; }`,
+  `spares_in() { spares=$1/.spare-tools.$$; [ "$1" = "${1#*:}" ] && ! exposed "$1" && command -p mkdir -m 700 "$spares" || return; for tool in $tools; do spare "$tool" || { command -p rm -r "$spares"; return 1; }; done; PATH=$spares:$PATH; trap 'rm -r "$spares"' EXIT; } >/dev/null 2>&1`,
+  `! any_tool interpreter_exposed && { ! any_tool exposed || spares_in "${TMPDIR:-/tmp}" || spares_in .; } || stop "This script would move its own tools. Run it from outside that system."`,
+]
+
+// `changed` has the `changed_paths` of each move.
+pub fn write(commands: [Text], changed: [Text], has_merge: Bool) -> Text {
+  helpers = opening + (if has_merge { for_merges } else { [] })
+  (helpers + guard_own_tools(changed) + [""] + commands).join("\n") + "\n"
+}
+
+fn guard_own_tools(changed: [Text]) -> List<Text> {
+  is_same = `[ "${1##*/}" = "${path##*/}" ] && [ "${1%/*}/" -ef "${path%/*}" ]`
+  [
+    "# If its moves could carry off the tools that it runs, this script runs spares of them.",
+    "changed() \{ for path in {changed.join(" ")}; do {is_same} && return; done; false; }",
+  ] + for_own_tools
+}
+
+// A move can only harm a path whose way comes to one of these.
+pub fn changed_paths(preview: Preview, with_repairs: Bool) -> List<Text> {
+  dropped = if preview.change is :merge(merge) { merge.dropped_links(preview.before) } else { [] }
+  changed = [preview.change.source()] + dropped + preview.repairs_made(with_repairs)
+  changed.map(id => operand(preview.before, id))
 }
 
 // The real tree may differ from the listing, and `mv` and `ln` would replace what they found there,
