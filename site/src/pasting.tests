@@ -216,3 +216,46 @@ test "a link that goes no higher than the top gets no warning" {
   tab.type("Path", "{top}/bin/l")
   expect tab.texts(css(".verdict > *")) == ["Leads, in 1 hop, to the file", "{top}/lib/x"]
 }
+
+const ls_advice = "Run LC_ALL=C ls -lAR --time-style=long-iso instead, and paste that."
+
+test "lines of ls whose dates can't be read are reported, with what to run instead" {
+  set_time_limit(2m)
+  tab = paste_listing([])
+  for columns in [
+    "root root 5  8 gen 13.58",
+    "root root 5 13:58  8 Thg 1 ",
+    "5 Jan  1  2020",
+    "root root 5 2020-01-01 ",
+  ] {
+    lines = [
+      ".:", "drwxr-xr-x 3 {columns} opt", "", "./opt:", "drwxr-xr-x 2 {columns} app",
+      "lrwxrwxrwx 1 {columns} run -> app/x", "", "./opt/app:", "-rw-r--r-- 1 {columns} x",
+    ]
+    tab.type("Listing", lines.join("\n"))
+    expect tab.texts(css(".found")) == ["2 folders, 0 files and 0 links"]
+    expect tab.texts(css(".problems strong")) == ["4 lines will be left out"]
+    expect tab.texts(css(".problems p"))
+      == [2, 5, 6, 9].map(line => "Line {line}: Its date is in a style that can't be read.")
+        + [ls_advice]
+  }
+}
+
+test "the colors of ls are no part of a name" {
+  (start, reset) = ("1 root root 5 Jan  8 13:58", "\u{1b}[0m")
+  tab = paste_listing([
+    "drwxr-xr-x {start} {reset}\u{1b}[01;34mapp{reset}",
+    "lrwxrwxrwx {start} \u{1b}[01;36mrun{reset} -> \u{1b}[01;34mapp{reset}\u{1b}[K",
+  ])
+  expect tab.texts(css(".listing .alert")) == []
+  tab.click("Explore it")
+  expect tab.value("Path") == "/run" and tab.texts(css(".verdict h2")) == ["/app"]
+}
+
+test "the dialog says that ls -R won't do, and makes no names of it" {
+  tab = paste_listing([".:", "opt", "", "./opt:", "app", "run", "", "./opt/app:", "x"])
+  expect tab.texts(css(".problems strong")) == ["7 lines will be left out"]
+  expect tab.texts(css(".problems p"))[3..]
+    == ["Line 5: Plain ls -R shows no targets, so a long listing is needed.", ls_advice]
+  expect tab.is_disabled("Explore it")
+}
