@@ -1,0 +1,83 @@
+#!/usr/bin/env python3
+"""Lists random trees with the real ls, in many styles and in each language that it has here.
+
+Whatever the style, all that's read has to be on the disk, and all that isn't read has to be reported.
+The usual styles have to be read in full.
+"""
+import glob
+import os
+import subprocess
+import tempfile
+import time
+
+from real_links import ask, dice, paths_in, read_disk
+
+TREES = 1200
+NAMES = ["app", "my lib", "2020", "1.2", "10 Jan x", "c:", "total 0", "é"]
+SIZES = [0, 8, 2020, 123456]
+LANGUAGES = sorted(path.split("/")[-3] for path in glob.glob("/usr/share/locale/*/LC_TIME/coreutils.mo"))
+USUAL = [
+    "-l", "-n", "-g", "-lh", "-lis", "-lF", "-l --full-time", "-go --time-style=long-iso",
+    "-l --color=always", "-lF --color=always", "-l --hyperlink=always", "-l '--time-style=+%a %e %b %H:%M'",
+]
+# The last four stand in for languages that a machine may lack.
+OTHERS = [
+    "", "-F", "-C", "--color=always", "-go", "-gois", "-l --time-style=iso", "-go --time-style=iso",
+    "-l --time-style=+%s", "-l '--time-style=+%e %b %H.%M'", "-l '--time-style=+%Y %b %e'",
+    "-l '--time-style=+%H:%M %e Thg %-m '", "-n '--time-style=+%H:%M %e %b'",
+]
+
+
+def grow_tree(top):
+    folders = [top]
+    for _ in range(8):
+        path = os.path.join(dice.choice(folders), dice.choice(NAMES))
+        if os.path.lexists(path):
+            continue
+        kind = dice.choice(["folder", "file", "link"])
+        if kind == "folder":
+            os.mkdir(path)
+            folders.append(path)
+        elif kind == "file":
+            os.mknod(path)
+            os.truncate(path, dice.choice(SIZES))
+        else:
+            os.symlink(dice.choice(NAMES), path)
+    os.mkdir(f"{top}/empty")  # So that -F always shows.
+
+    ages = dice.choice([[0], [0, 400], [400]])
+    for path in paths_in(top):
+        date = time.time() - (dice.choice(ages) + dice.uniform(0, 100)) * 24 * 3600
+        os.utime(path, (date, date), follow_symlinks=False)
+
+
+def random_case(top):
+    grow_tree(top)
+    options, language = dice.choice(USUAL + OTHERS), dice.choice(["", dice.choice(LANGUAGES or [""])])
+    variables = {"PATH": os.environ["PATH"], "LC_ALL": "C.UTF-8", "LANGUAGE": language}
+    listing = subprocess.check_output(f"ls -AR {options}", shell=True, cwd=top, env=variables).decode()
+    return top, listing, options in USUAL and not language
+
+
+def is_read_safely(top, is_usual, answer):
+    on_disk = {path.removeprefix(top): text for path, text in read_disk(top)[0].items()} | {"/": "folder"}
+    missing = len(on_disk) - len(answer["entries"])
+    is_true = answer["entries"].items() <= on_disk.items() and answer["lines_left_out"] >= missing
+    return is_true and not (is_usual and answer["lines_left_out"])
+
+
+def main(scratch):
+    cases = [random_case(tempfile.mkdtemp(dir=scratch)) for _ in range(TREES)]
+    answers = ask([{"listing": listing, "moves": [], "sources": []} for _, listing, _ in cases])
+    misread = [
+        f"{listing}{answer['entries']}"
+        for (top, listing, is_usual), answer in zip(cases, answers, strict=True)
+        if not is_read_safely(top, is_usual, answer)
+    ]
+    assert not misread, f"{len(misread)} listings were misread, such as:\n{misread[0]}"
+    print(TREES, "listings read or reported, in", len(LANGUAGES) + 1, "languages")
+
+
+if __name__ == "__main__":
+    with tempfile.TemporaryDirectory() as folder:
+        main(os.path.realpath(folder))
