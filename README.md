@@ -52,7 +52,7 @@ Below, a move may be a merge, unless it's called ordinary. "All the repairs" mea
 
 **Checked at run time:** that each entry which a listing adds to the tree is in a folder, and has a name that a path can spell. The proofs start from such a tree.
 
-`test/real_links.py` makes 1,000 random trees of real links, and lists them with `ls` (with `-F` and without), `find` and `tar`. It compares what was read with the disk, each link's ending with the kernel's, and the entry that a source moves with a real rename. Then it asks for up to four moves in a row, with and without repairs and links left behind. After each, it runs the whole script on the tree as it was listed, and compares the disk with what was asked for and with what the page shows. `test/real_listings.py` compares what was read with the disk for 600 more trees, which have awkward names and hard links, and are often listed in parts. `test/real_merges.py` gives 400 more a merge, a move and another merge. It compares the conflicts, merged folders and dropped links with a plain model that asks the kernel, and runs the scripts, also on trees that have changed. `test/real_skips.py` gives 300 more a merge and two moves, skips about half of their repairs, and compares the disk with the page and with the same move made in full. It asks the kernel whether each repair that's made arrives, and whether each that was changed had to be. The real `tree` and `dpkg` aren't run, so their formats are tested on lines that the tests write.
+`test/real_links.py` makes 1,000 random trees of real links, and lists them with `ls` (with `-F` and without), `find` and `tar`. It compares what was read with the disk, each link's ending with the kernel's, and the entry that a source moves with a real rename. Then it asks for up to four moves in a row, with and without repairs and links left behind. After each, it runs the whole script on the tree as it was listed, and compares the disk with what was asked for and with what the page shows. `test/real_listings.py` compares what was read with the disk for 600 more trees, which have awkward names and hard links, and are often listed in parts. `test/real_styles.py` lists 1,200 in many styles and languages of `ls`, and checks that each entry is read rightly or reported. `test/real_merges.py` gives 400 more a merge, a move and another merge. It compares the conflicts, merged folders and dropped links with a plain model that asks the kernel, and runs the scripts, also on trees that have changed. `test/real_skips.py` gives 300 more a merge and two moves, skips about half of their repairs, and compares the disk with the page and with the same move made in full. It asks the kernel whether each repair that's made arrives, and whether each that was changed had to be. The real `tree` and `dpkg` aren't run, so their formats are tested on lines that the tests write.
 
 Before each move, a script checks what that move touches: the source is there, the destination is free, no folder on the way is a link, and each link that it moves by name or repairs has the target that the page showed. It stops if any of that is false, with the earlier moves made. It doesn't check the rest of the tree, not even the other links inside a folder that it moves. The test also runs each first move's script on a tree that has changed since it was listed.
 
@@ -133,6 +133,16 @@ The rule has limits:
 - A card warns of a link that climbs out with all the repairs, or with the ticked ones. It doesn't warn of one that would climb out only after "Move without repairs", until every box is unticked. A card that has a box gains such a warning without a change of label. A move that has repairs is never called safe.
 - A link that's left behind has no card. It climbs out only by way of a moved link that does, whose card warns.
 - Once a move is made, the list of moves and the script don't repeat its warnings.
+
+## Styles of `ls`
+
+A line with a mode is from a long listing, and its date is read if it ends with a time such as `13:58`, or with a year. Any other such line is left out, and the dialog reports it and says to run `LC_ALL=C ls -lAR --time-style=long-iso`. That goes for recent dates in Italian or Vietnamese, and for old ones with `-go` or `--time-style=iso`. The dialog reports all of a listing from plain `ls -R` in the same way, since it has no targets. The codes of `--color` and `--hyperlink` are dropped from any listing.
+
+The rule has limits:
+
+- In a line whose date can't be read, a name that holds a time or a year can pass for the end of the date. That's caught if the number before it is like `13.58`, `2020` or `2020-03-01`, and not in Hungarian's `2020 márc 1`, say. The listing's other such lines are still reported.
+- A time is taken to start its date if a day of the month comes after it, and none before. An owner that's a number, with a group that's a name, can pass for one before. A `--time-style` of your own can be misread if it goes on in any other way after the time or the year.
+- A listing is taken for `ls -R`'s if a paragraph starts with a name that ends in `:`, and goes on with only bare names. In a plain listing that's like that, put `./` before one of them.
 
 ## Marks in a listing
 

@@ -56,23 +56,25 @@ def random_case(top):
     options, language = dice.choice(USUAL + OTHERS), dice.choice(["", dice.choice(LANGUAGES or [""])])
     variables = {"PATH": os.environ["PATH"], "LC_ALL": "C.UTF-8", "LANGUAGE": language}
     listing = subprocess.check_output(f"ls -AR {options}", shell=True, cwd=top, env=variables).decode()
-    return top, listing, options in USUAL and not language
+    return top, listing, options, language
 
 
-def is_read_safely(top, is_usual, answer):
+def is_read_safely(top, options, language, answer):
     on_disk = {path.removeprefix(top): text for path, text in read_disk(top)[0].items()} | {"/": "folder"}
     missing = len(on_disk) - len(answer["entries"])
+    if options == "-C":  # It has several names on a line.
+        missing = min(missing, 1)
     is_true = answer["entries"].items() <= on_disk.items() and answer["lines_left_out"] >= missing
-    return is_true and not (is_usual and answer["lines_left_out"])
+    return is_true and not (options in USUAL and not language and answer["lines_left_out"])
 
 
 def main(scratch):
     cases = [random_case(tempfile.mkdtemp(dir=scratch)) for _ in range(TREES)]
-    answers = ask([{"listing": listing, "moves": [], "sources": []} for _, listing, _ in cases])
+    answers = ask([{"listing": listing, "moves": [], "sources": []} for _, listing, _, _ in cases])
     misread = [
         f"{listing}{answer['entries']}"
-        for (top, listing, is_usual), answer in zip(cases, answers, strict=True)
-        if not is_read_safely(top, is_usual, answer)
+        for (top, listing, options, language), answer in zip(cases, answers, strict=True)
+        if not is_read_safely(top, options, language, answer)
     ]
     assert not misread, f"{len(misread)} listings were misread, such as:\n{misread[0]}"
     print(TREES, "listings read or reported, in", len(LANGUAGES) + 1, "languages")

@@ -3,13 +3,40 @@ import ./quoting { read_quoted, unescape }
 
 // A `bare` path is a file, unless another line shows that it's a folder or a link.
 pub type Shape = folder | bare | link(target: Text)
-pub type Line = item(path: Text, shape: Shape) | filler | unreadable
+pub type Line = item(path: Text, shape: Shape) | filler | unreadable(Fault)
+
+pub table Fault | message: Str                                        | needs_other_ls: Bool {
+  stray         | "This isn't in the same format as the other lines." | false
+  odd_date      | "Its date is in a style that can't be read."        | true
+  names_only    | "Plain ls -R shows no targets, so a long listing is needed." | true
+}
 
 // Gives one answer for each line.
 pub fn read_lines(lines: [Str]) -> List<Line> {
   if is_drawn_tree(lines) { return read_drawn_tree(lines) }
-  if lines.any(line => long_line(line) is not none) { return read_long_listing(lines) }
-  lines.map(plain_line)
+  if lines.any(has_mode) { return read_long_listing(lines) }
+  read = lines.map(plain_line)
+  if not is_short_ls(lines) { return read }
+  read.map(line => if line is :filler { Line.filler } else { Line.unreadable(:names_only) })
+}
+
+// A name can end in a colon too, so a heading has to start a paragraph of nothing but bare names.
+fn is_short_ls(lines: [Str]) -> Bool {
+  for index, line in lines {
+    if not line.trim().ends_with(":") or plain_line(line) is not :item(_, :bare) { continue }
+    if index > 0 and plain_line(lines[index - 1]) is not :filler { continue }
+    below = lines[index + 1..]
+    size = below.find_where(other => plain_line(other) is :filler) else below.size
+    if size > 0 and below[..size].all(has_bare_names) { return true }
+  }
+
+  false
+}
+
+// With -F, a folder's name has a slash after it, and in a terminal a line has several names.
+fn has_bare_names(line: Str) -> Bool {
+  plain_line(line) is not :item(_, :link(_))
+    and line.words().list().all(word => not word.trim_suffix("/").has('/'))
 }
 
 fn is_drawn_tree(lines: [Str]) -> Bool { lines.any(line => branch(line) is not none) }
@@ -58,6 +85,8 @@ fn read_drawn_tree(lines: [Str]) -> List<Line> {
       if is_marked { without_marks(item(text)) } else { item(text) }
     } else if is_tally(text) {
       Line.filler
+    } else if has_mode(text) {
+      Line.unreadable(:stray)
     } else {
       plain_line(text)
     }
@@ -124,12 +153,16 @@ fn read_long_listing(lines: [Str]) -> List<Line> {
       is_whole = row.is_from_tar or path.has('/')
       whole_path = if is_whole { path } else { "{folder}/{path}" }
       read.push(if path == ".." { :filler } else { :item(whole_path, shape) })
+    } else if has_mode(text) {
+      read.push(:unreadable(:odd_date))
     } else if heading(text, lines.get(index + 1) else "") is some(path) {
       folder = path
       read.push(:item(folder, :folder))
     } else {
       if is_prompt(text) { folder = "" }
-      read.push(if plain_line(text) is :filler or is_total(text) { :filler } else { :unreadable })
+      read.push(
+        if plain_line(text) is :filler or is_total(text) { :filler } else { :unreadable(:stray) }
+      )
     }
   }
 
@@ -147,10 +180,19 @@ fn is_total(text: Str) -> Bool { text.starts_with("total ") }
 // A line of a long listing. Its text is all that comes after the date.
 type Row { words_before_mode: Size, mode: Str, is_from_tar: Bool, text: Str }
 
-fn long_line(line: Str) -> Row? {
-  if line.trim().starts_with("#") { return none }
-  words = line.words().list()
+// Whether a line is from a long listing, even if the rest of it can't be read.
+fn has_mode(line: Str) -> Bool { find_mode(line.words().list()) is not none }
+
+// A row of dashes is only a mode if some number comes after it.
+fn find_mode(words: [Str]) -> Size? {
+  if (try words.first()).starts_with("#") { return none }
   mode_at = try words.find_where(is_mode)
+  if words[mode_at..].any(word => word[0].is_digit()) { mode_at } else { none }
+}
+
+fn long_line(line: Str) -> Row? {
+  words = line.words().list()
+  mode_at = try find_mode(words)
   text = after_words(line, mode_at + try date_end(words[mode_at..]))
   if text.is_empty() { return none }
 
@@ -227,11 +269,20 @@ fn is_mode(word: Str) -> Bool {
 }
 
 // Counts the words from the mode to the end of the date, which is a time of day or a year. A size
-// can look like a year, but always comes before the seventh word.
+// can look like a year, but always comes before the seventh word. Returns none for a date that
+// seems to end earlier or later than that.
 fn date_end(words: [Str]) -> Int? {
   for index, word in words {
-    if index >= 6 and word.size == 4 and is_number(word) { return index + 1 }
+    if index >= 6 and word.size == 4 and is_number(word) {
+      return if has_ended_date(words[..index]) { none } else { index + 1 }
+    }
+
     if word.cut(':') is (hour, some(rest)) and is_number(hour) {
+      if has_ended_date(words[..index]) and not words[index - 1][0].is_digit() { return none }
+      if not has_day(words[..index]) and words.get(index + 1) is some(next) and is_day(next) {
+        return none
+      }
+
       has_zone = rest.has('.') and words.get(index + 1) is some(zone) and is_zone(zone)
       return index + if has_zone { 2 } else { 1 }
     }
@@ -239,6 +290,24 @@ fn date_end(words: [Str]) -> Int? {
 
   none
 }
+
+// Whether the last number so far is like 2020, 2020-03-01 or 13.58. What follows is then a name.
+fn has_ended_date(words: [Str]) -> Bool {
+  number = words.last_where(word => word[0].is_digit()) else return false
+  is_dotted_time = number.size == 5 and number[2] == '.' and is_number(number[3..])
+  is_dotted_time or number.size >= 4 and number.bytes[..4].all(c => c.is_digit())
+}
+
+// Whether the columns so far go on past the size to a day. In Vietnamese the time comes first.
+fn has_day(words: [Str]) -> Bool {
+  columns = words[min(2, words.size)..]
+  size_at = columns.find_where(word => word[0].is_digit()) else return false
+  date = columns[size_at + 1..]
+  date.any(word => not is_number(word))
+    and date.any(word => is_day(word) or word[0].is_digit() and not is_number(word))
+}
+
+fn is_day(word: Str) -> Bool { word.parse_digits(10) is some(1..=31) }
 
 fn is_zone(word: Str) -> Bool {
   word.size == 5 and word[0] is '+' | '-' and is_number(word[1..])

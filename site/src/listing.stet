@@ -1,25 +1,33 @@
 // Builds a tree from a pasted listing. A line that can't be used is left out and reported.
 import ./file_tree { Id, Kind, Tree, root }
 import ./formats { Shape }
+import ./quoting
 import ./routes { Route }
 
 pub data Problem { key line: Size, message: Text }
-pub data Reading { tree: Tree, problems: List<Problem>, may_miss_folders: Bool }
+
+pub data Reading {
+  tree: Tree,
+  problems: List<Problem>,
+  may_miss_folders: Bool,
+  needs_other_ls: Bool,
+}
 
 type Item { line: Size, names: List<Text>, shape: Shape }
 type Unusable { message: Text }
 
 pub fn read(text: Str) -> Reading {
-  lines = text.lines()
-  var items = List<Item>(), problems = List<Problem>()
+  plain = quoting.without_codes(text)
+  lines = plain.lines()
+  var items = List<Item>(), problems = List<Problem>(), needs_other_ls = false
   for index, line in formats.read_lines(lines) {
     match line {
       :item(path, shape) => items.push(Item { line: index + 1, names: names_in(path), shape })
       :filler => continue
-      :unreadable => problems.push(Problem {
-        line: index + 1,
-        message: "This isn't in the same format as the other lines.",
-      })
+      :unreadable(fault) => {
+        problems.push(Problem { line: index + 1, message: fault.message })
+        if fault.needs_other_ls { needs_other_ls = true }
+      }
     }
   }
 
@@ -41,6 +49,7 @@ pub fn read(text: Str) -> Reading {
     tree,
     problems: problems.sorted_by(problem => problem.line),
     may_miss_folders: formats.is_unmarked_tree(lines),
+    needs_other_ls,
   }
 }
 

@@ -112,6 +112,43 @@ test "a stray line in a long listing is reported" {
   expect lines_of(reading.tree) == ["/x"] and reading.problems.map(problem => problem.line) == [2]
 }
 
+test "a date is read in any language, if it ends with its time or its year" {
+  columns = each(
+    "root root 5  8 de gen.  14:31",
+    "root root 2020  1 Thg 3   2020",
+    "root root 5  8. 1. 14:31",
+    "0 0 2020  8. јан. у 14:31",
+    "5  1월  8일  14:31",
+    "root root 5 01-08 14:31",
+    "5 8 Jan 2027 14:31",
+    "root root 5 08 10月 2020",
+  )
+  name = each("f", "8 Jan f", "2019 taxes", "at 10:30 f")
+  expect entries("-rw-r--r-- 1 {columns} {name}") == ["/{name}"]
+}
+
+test "a time or a year in a name isn't taken for the end of a date that can't be read" {
+  columns = each("root root 5  8 gen 13.58", "5 Mar  1  2020", "root root 5 2020-03-01")
+  reading = read("-rw-r--r-- 1 {columns} {each("2019 taxes", "my 2019 taxes", "at 10:30 f")}")
+  expect lines_of(reading.tree) == [] and reading.problems.size == 1 and reading.needs_other_ls
+}
+
+test "a plain listing isn't taken for ls's because of a colon or a row of dashes" {
+  lines = each(
+    ["/c:"],
+    ["/c:", "/d/", "/d/f"],
+    ["/a", "/c:", "/d"],
+    ["/c:", "/l -> c:"],
+    ["/---------- a", "/b"],
+  )
+  expect entries(lines.map(line => line[1..]).join("\n")) == lines.map(line => "{line}")
+}
+
+test "a line of ls under a drawn tree is reported" {
+  reading = read(".\n└── f\n{ls_link} l -> f")
+  expect lines_of(reading.tree) == ["/f"] and reading.problems.map(problem => problem.line) == [3]
+}
+
 test "the output of tree is read" {
   lines = ["/opt", "├── app", "│   └── run -> ../tool", "└── tool", "", "2 directories, 2 files"]
   expect entries(lines.join("\n")) == ["/opt/", "/opt/app/", "/opt/app/run -> ../tool", "/opt/tool"]

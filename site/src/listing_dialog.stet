@@ -8,6 +8,7 @@ import ./survey { Survey }
 import ./workspace
 
 const find_command = `find . -type l -printf '%p -> %l\n' -o -type d -printf '%p/\n' -o -print`
+const ls_command = "LC_ALL=C ls -lAR --time-style=long-iso"
 const problems_shown = 4
 
 // The caller keeps the text, so that closing the dialog by accident doesn't lose it.
@@ -48,7 +49,7 @@ pub view ListingDialog(edit text: Text, on.close) {
         }
       </div>
     }
-    <Problems problems={@reading.problems}/>
+    <Problems problems={@reading.problems} needs_other_ls={@reading.needs_other_ls}/>
     if @reading.may_miss_folders {
       <p class="alert warning" role="status">
         <span>
@@ -82,7 +83,7 @@ view Help() {
   <code_view.Code text={find_command} language="sh" line_numbers={false} wrap={true}/>
 }
 
-view Problems(problems: [Problem]) {
+view Problems(problems: [Problem], needs_other_ls: Bool) {
   if problems.is_empty() { return }
 
   <div class="alert warning problems">
@@ -90,6 +91,9 @@ view Problems(problems: [Problem]) {
       <strong>"{problems.size.with_noun("line", "lines")} will be left out"</strong>
       for problem in problems[..min(problems.size, problems_shown)] {
         <p>"Line {problem.line}: {problem.message}"</p>
+      }
+      if needs_other_ls {
+        <p>"Run " <code>{ls_command}</code> " instead, and paste that."</p>
       }
     </div>
   </div>

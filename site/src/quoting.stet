@@ -1,4 +1,4 @@
-// Reads a name that a tool has put in quotes, or written with backslashes.
+// Reads a name that a tool has put in quotes, or written with backslashes or a terminal's codes.
 
 // `ls` quotes a name as a shell would read it, which can take several parts: 'caf'$'\303\251'.
 // Returns the name that starts the text, and what comes after it.
@@ -47,6 +47,30 @@ fn escape(bytes: [u8], has_letters: Bool) -> (u8, Int)? {
   if bytes.size < 4 { return none }
   (try u8.of(try bytes[1..4].parse_digits(8)), 4)
 }
+
+// Takes out the codes that `--color` and `--hyperlink` put round a name.
+pub fn without_codes(text: Str) -> Text {
+  var plain = ""
+  for index, part in text.split('\u{1b}').list() {
+    plain += if index == 0 { part } else { after_code(part) else "\u{1b}{part}" }
+  }
+
+  plain
+}
+
+const code_numbers = ascii_set("0123456789;")
+
+// What's left of the text after an escape character, if it starts with the rest of a code.
+fn after_code(text: Str) -> Str? {
+  if text.starts_with("]8;") { return text.cut('\u{7}').1 else "" }
+  if text.starts_with(`\`) { return text[1..] }
+  if not text.starts_with("[") { return none }
+  end = text.bytes.skip(1, code_numbers)
+  if text.get(end) is some('m' | 'K') { text[end + 1..] } else { none }
+}
+
+expect without_codes("\u{1b}]8;;file:///a\u{1b}\\a\u{1b}]8;;\u{1b}\\ \u{1b}[b\u{1b}")
+  == "a \u{1b}[b\u{1b}"
 
 expect read_quoted(`'it'\''s'$'\t' -> x`) == ("it's\t", " -> x")
 expect read_quoted(each("plain", "'open", "''")) is none
