@@ -259,3 +259,27 @@ test "the dialog says that ls -R won't do, and makes no names of it" {
     == ["Line 5: Plain ls -R shows no targets, so a long listing is needed.", ls_advice]
   expect tab.is_disabled("Explore it")
 }
+
+test "find -ls under ls -lAR isn't put under the last heading" {
+  tab = paste_listing([
+    "etc:",
+    "total 4",
+    "drwxr-xr-x 2 root root 4096 Jan  8 13:56 alternatives",
+    "",
+    "etc/alternatives:",
+    "total 0",
+    "lrwxrwxrwx 1 root root 13 Jan  8 13:56 editor -> ../../bin/vim",
+    "  9979080      0 lrwxrwxrwx   1 root     root            7 Jan  8 13:56 bin -> usr/bin",
+    "  9979057      4 drwxr-xr-x   3 root     root         4096 Jan  8 13:56 usr",
+    "  9979071      4 drwxr-xr-x   2 root     root         4096 Jan  8 13:56 usr/bin",
+    "  9979079      0 -rw-r--r--   1 root     root            0 Jan  8 13:56 usr/bin/vim",
+  ])
+  expect tab.texts(css(".listing .alert")) == []
+  tab.click("Explore it")
+  expect tab.texts(css(".tree-pane .name")).join(" ") == "/ bin etc alternatives editor usr bin vim"
+  tab.click("Try a move")
+  tab.type("Move", "/usr/bin/vim")
+  tab.type("to", "/usr/bin/vim.basic")
+  expect tab.texts(css(".effect .badge, .effect h4, .effect ins"))
+    == ["Breaks", "/etc/alternatives/editor", "../../bin/vim.basic"]
+}
