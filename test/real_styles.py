@@ -2,7 +2,7 @@
 """Lists random trees with the real ls, in many styles and in each language that it has here.
 
 Whatever the style, all that's read has to be on the disk, and all that isn't read has to be reported.
-The usual styles have to be read in full.
+The usual styles have to be read in full. So do listings that are pasted together with no prompt.
 """
 import glob
 import os
@@ -59,6 +59,20 @@ def random_case(top):
     return top, listing, options, language
 
 
+def joined_case(top):
+    """Each name at the top is listed by one tool or another, which is given it with no slash."""
+    grow_tree(top)
+    listing = ""
+    for name in dice.sample(sorted(os.listdir(top)), k=len(os.listdir(top))):
+        is_folder = os.path.isdir(f"{top}/{name}") and not os.path.islink(f"{top}/{name}")
+        listers = ['find "$0" -ls', 'find "$0" -ls', 'tar -cf - "$0" | tar -tvf -']
+        listers += ['ls -lAR "$0"', 'ls -liAR "$0"', 'ls -lisAR "$0"'] * is_folder
+        command = ["sh", "-c", dice.choice(listers), name]
+        listing += subprocess.check_output(command, cwd=top, env={"PATH": os.environ["PATH"]}).decode()
+        listing += dice.choice(["", "\n"])
+    return top, listing, "-l", ""
+
+
 def is_read_safely(top, options, language, answer):
     on_disk = {path.removeprefix(top): text for path, text in read_disk(top)[0].items()} | {"/": "folder"}
     missing = len(on_disk) - len(answer["entries"])
@@ -70,6 +84,7 @@ def is_read_safely(top, options, language, answer):
 
 def main(scratch):
     cases = [random_case(tempfile.mkdtemp(dir=scratch)) for _ in range(TREES)]
+    cases += [joined_case(tempfile.mkdtemp(dir=scratch)) for _ in range(TREES // 4)]
     answers = ask([{"listing": listing, "moves": [], "sources": []} for _, listing, _, _ in cases])
     misread = [
         f"{listing}{answer['entries']}"
@@ -77,7 +92,7 @@ def main(scratch):
         if not is_read_safely(top, options, language, answer)
     ]
     assert not misread, f"{len(misread)} listings were misread, such as:\n{misread[0]}"
-    print(TREES, "listings read or reported, in", len(LANGUAGES) + 1, "languages")
+    print(len(cases), "listings read or reported, in", len(LANGUAGES) + 1, "languages")
 
 
 if __name__ == "__main__":
