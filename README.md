@@ -52,7 +52,7 @@ Below, a move may be a merge, unless it's called ordinary. "All the repairs" mea
 
 **Checked at run time:** that each entry which a listing adds to the tree is in a folder, and has a name that a path can spell. The proofs start from such a tree.
 
-`test/real_links.py` makes 1,000 random trees of real links, and lists them with `ls` (with `-F` and without), `find` and `tar`. It compares what was read with the disk, each link's ending with the kernel's, and the entry that a source moves with a real rename. Then it asks for up to four moves in a row, with and without repairs and links left behind. After each, it runs the whole script on the tree as it was listed, and compares the disk with what was asked for and with what the page shows. `test/real_listings.py` compares what was read with the disk for 600 more trees, which have awkward names and hard links, and are often listed in parts. `test/real_styles.py` lists 1,200 in many styles and languages of `ls`, and checks that each entry is read rightly or reported. `test/real_merges.py` gives 400 more a merge, a move and another merge. It compares the conflicts, merged folders and dropped links with a plain model that asks the kernel, and runs the scripts, also on trees that have changed. `test/real_skips.py` gives 300 more a merge and two moves, skips about half of their repairs, and compares the disk with the page and with the same move made in full. It asks the kernel whether each repair that's made arrives, and whether each that was changed had to be. The real `tree` and `dpkg` aren't run, so their formats are tested on lines that the tests write.
+`test/real_links.py` makes 1,000 random trees of real links, and lists them with `ls` (with `-F` and without), `find` and `tar`. It compares what was read with the disk, each link's ending with the kernel's, and the entry that a source moves with a real rename. Then it asks for up to four moves in a row, with and without repairs and links left behind. After each, it runs the whole script on the tree as it was listed, and compares the disk with what was asked for and with what the page shows. `test/real_listings.py` compares what was read with the disk for 600 more trees, which have awkward names and hard links, and are often listed in parts. `test/real_styles.py` lists 1,200 in many styles and languages of `ls`, and checks that each entry is read rightly or reported. It also pastes 300 together from several tools, with no prompts. `test/real_merges.py` gives 400 more a merge, a move and another merge. It compares the conflicts, merged folders and dropped links with a plain model that asks the kernel, and runs the scripts, also on trees that have changed. `test/real_skips.py` gives 300 more a merge and two moves, skips about half of their repairs, and compares the disk with the page and with the same move made in full. It asks the kernel whether each repair that's made arrives, and whether each that was changed had to be. The real `tree` and `dpkg` aren't run, so their formats are tested on lines that the tests write.
 
 Before each move, a script checks what that move touches: the source is there, the destination is free, no folder on the way is a link, and each link that it moves by name or repairs has the target that the page showed. It stops if any of that is false, with the earlier moves made. It doesn't check the rest of the tree, not even the other links inside a folder that it moves. The test also runs each first move's script on a tree that has changed since it was listed.
 
@@ -176,7 +176,7 @@ The quotes that `ls` uses in a terminal are read, and so are the backslashes of 
 - **"The same file"** is the same entry, wherever it now is, as with an inode. A repair that named a dropped link names what took its place.
 - **A move is read as `mv` reads it,** but it makes any missing folders, never replaces a file, and merges two folders only if it's asked to. Like `mv`, it refuses a source that ends in `.` or `..`, or is a link with a slash after it.
 - **The top of the listing is `/`,** so a link to something that isn't listed is broken. Permissions and mounts are ignored, and each hard link counts as an entry of its own.
-- **Long listings can be pasted one after another.** A name from `ls` with no slash goes under the heading above it, unless a prompt that starts with `$ ` comes between. The rule on marks goes by all the lines together.
+- **Long listings can be pasted one after another.** A name from `ls` with no slash goes under the heading above it, unless a prompt that starts with `$ ` comes between, or a line of `find -ls`. That's known by the inode and the blocks before its mode, which the line above lacks, or pads less widely. So `find -ls` still needs the prompt after `ls -lis` if the last folder's total has six digits, and after an empty folder or `ls -lis` if its padding has been lost. The rule on marks goes by all the lines together.
 - **A link to something that isn't listed may work on the real disk,** as when it leads into another package. If a move changes where it looks, it's listed as "May break", and the move isn't called safe. It gets no repair, since none could be shown to reach a file. The page can't see where it would go after leaving the listing.
 - **More than 40 links in one path** count as broken, since Linux gives up there. That includes a loop which is too long to close within 40.
 - **The listing and its moves are kept in the browser.** It has room for about 5 MB, which is some 80,000 lines of `ls -lAR`. Each of its tabs works by itself, and a reload brings back the work that was saved last. Whenever that isn't the work on the screen, because there was no room or another tab has saved since, a notice at the top says that a reload will lose it. The work goes on, and each move, undo or new listing tries to save it again. The page can't know that a browser will be killed, which can lose the last minute's saves with no notice.

@@ -145,18 +145,22 @@ fn read_long_listing(lines: [Str]) -> List<Line> {
   is_marked = rows.any(row => row is some(it) and it.shows_marking())
     and not rows.any(row => row is some(it) and it.is_from_find())
 
-  var read = List<Line>(), folder = "", archived = Map<Text, Shape>()
+  // A line whose column of blocks is too wide for the `ls` above it is from `find -ls`.
+  var read = List<Line>(), folder = "", room_for_blocks = 0, archived = Map<Text, Shape>()
   for index, line in lines {
-    text = line.trim()
+    (text, next_line) = (line.trim(), lines.get(index + 1) else "")
     if rows[index] is some(row) and row.item(is_marked, archived) is :item(path, shape) {
+      if row.blocks_width > room_for_blocks { folder = "" }
+      if row.blocks_width == 0 { room_for_blocks = 0 }
       if row.is_from_tar { archived[path] = shape }
       is_whole = row.is_from_tar or path.has('/')
       whole_path = if is_whole { path } else { "{folder}/{path}" }
       read.push(if path == ".." { :filler } else { :item(whole_path, shape) })
     } else if has_mode(text) {
       read.push(:unreadable(:odd_date))
-    } else if heading(text, lines.get(index + 1) else "") is some(path) {
+    } else if heading(text, next_line) is some(path) {
       folder = path
+      room_for_blocks = widest_blocks(next_line)
       read.push(:item(folder, :folder))
     } else {
       if is_prompt(text) { folder = "" }
@@ -177,8 +181,12 @@ fn heading(text: Str, next_line: Str) -> Text? {
 
 fn is_total(text: Str) -> Bool { text.starts_with("total ") }
 
-// A line of a long listing. Its text is all that comes after the date.
-type Row { words_before_mode: Size, mode: Str, is_from_tar: Bool, text: Str }
+// `find -ls` pads its blocks to six characters. `ls -lis` only does if its total is as wide.
+fn widest_blocks(total_line: Str) -> Int { max(5, total_line.words().list().last()?.size else 0) }
+
+// A line of a long listing. Its text is all that comes after the date. `blocks_width` is 0 unless
+// it starts with an inode and a count of blocks.
+type Row { blocks_width: Int, mode: Str, is_from_tar: Bool, text: Str }
 
 // Whether a line is from a long listing, even if the rest of it can't be read.
 fn has_mode(line: Str) -> Bool { find_mode(line.words().list()) is not none }
@@ -198,7 +206,11 @@ fn long_line(line: Str) -> Row? {
 
   // `tar` has an owner or a 0 where the others count hard links.
   has_link_count = words[mode_at + 1].parse_digits(10) is some(count) and count > 0
-  Row { words_before_mode: mode_at, mode: words[mode_at], is_from_tar: not has_link_count, text }
+
+  // The blocks have a space on each side.
+  after_inode = line.trim_start()[words[0].size..]
+  blocks_width = if mode_at == 2 { after_inode.cut_text(words[mode_at]).0.size - 2 } else { 0 }
+  Row { blocks_width, mode: words[mode_at], is_from_tar: not has_link_count, text }
 }
 
 // `tar` puts a slash after a folder too.
@@ -211,7 +223,7 @@ fn Row.shows_marking(self) -> Bool {
 
 // `find -ls` has the same columns as `ls -lis`, but gives whole paths.
 fn Row.is_from_find(self) -> Bool {
-  @words_before_mode == 2 and @text.cut_text(" -> ").0.trim_suffix("/").has('/')
+  @blocks_width > 0 and @text.cut_text(" -> ").0.trim_suffix("/").has('/')
 }
 
 fn Row.fitting_mark(self) -> Str {

@@ -90,6 +90,17 @@ test "a whole path that's added below ls -lR isn't put under its last heading" {
   expect entries("/usr:\n{ls_link} l -> f\n{added}") == ["/bin -> usr", "/usr/", "/usr/l -> f"]
 }
 
+test "a name with no slash stays under its heading only if ls could have written its columns" {
+  (total, above, columns, entry) = each(
+    ("0", "", "71      0", "/l -> f"),
+    ("123456", "{ls_link} k -> f", "71 0", "/l -> f"),
+    ("12", "70 12 {ls_link} k -> f", "71      0", "/l -> f"),
+    ("12", "70 12 {ls_link} k -> f", "71 0", "/d/l -> f"),
+    ("123456", "", "71      0", "/d/l -> f"),
+  )
+  expect entries("d:\ntotal {total}\n{above}\n{columns} {ls_link} l -> f").last() == entry
+}
+
 test "a heading names a folder, even if it's empty or looks like a comment or a total" {
   name = each("#old", "total recall", "$ d")
   expect entries("empty:\ntotal 0\n\n{name}:\ntotal 0\n# A comment:\n{ls_link} l -> f")
