@@ -221,24 +221,21 @@ const ls_advice = "Run LC_ALL=C ls -lAR --time-style=long-iso instead, and paste
 
 test "lines of ls whose dates can't be read are reported, with what to run instead" {
   set_time_limit(2m)
-  tab = paste_listing([])
-  for columns in [
+  columns = each(
     "root root 5  8 gen 13.58",
     "root root 5 13:58  8 Thg 1 ",
     "5 Jan  1  2020",
     "root root 5 2020-01-01 ",
-  ] {
-    lines = [
-      ".:", "drwxr-xr-x 3 {columns} opt", "", "./opt:", "drwxr-xr-x 2 {columns} app",
-      "lrwxrwxrwx 1 {columns} run -> app/x", "", "./opt/app:", "-rw-r--r-- 1 {columns} x",
-    ]
-    tab.type("Listing", lines.join("\n"))
-    expect tab.texts(css(".found")) == ["2 folders, 0 files and 0 links"]
-    expect tab.texts(css(".problems strong")) == ["4 lines will be left out"]
-    expect tab.texts(css(".problems p"))
-      == [2, 5, 6, 9].map(line => "Line {line}: Its date is in a style that can't be read.")
-        + [ls_advice]
-  }
+  )
+  tab = paste_listing([
+    ".:", "drwxr-xr-x 3 {columns} opt", "", "./opt:", "drwxr-xr-x 2 {columns} app",
+    "lrwxrwxrwx 1 {columns} run -> app/x", "", "./opt/app:", "-rw-r--r-- 1 {columns} x",
+  ])
+  expect tab.texts(css(".found")) == ["2 folders, 0 files and 0 links"]
+  expect tab.texts(css(".problems strong")) == ["4 lines will be left out"]
+  expect tab.texts(css(".problems p"))
+    == [2, 5, 6, 9].map(line => "Line {line}: Its date is in a style that can't be read.")
+      + [ls_advice]
 }
 
 test "the colors of ls are no part of a name" {
