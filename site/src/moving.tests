@@ -322,3 +322,33 @@ test "the page and the copied script both say to run it once" {
   tab.click(css("button[aria-label^=Copy]"))
   expect (tab.copied() else "").starts_with("#!/bin/sh\n# {advice}\n")
 }
+
+test "a link that starts working is to be checked, unless it looks where it always did" {
+  tab = try_move(["srv/app/dict -> ../share/words", "usr/share/words"], "/srv/app", "/usr/app")
+  expect tab.texts(css(".effect .badge, .effect h4")) == ["Starts working", "/srv/app/dict"]
+  expect tab.count(css(".effect input")) == 0
+  expect tab.texts(css(".effect .repair > *")) == [
+    "Check by hand",
+    "It used to look for share in /srv, which isn't listed, and would now look somewhere else. If the real disk has that, this link may need a repair.",
+  ]
+
+  tab.type("Move", "/usr/share")
+  tab.type("to", "/srv/share")
+  expect tab.texts(css(".effect .badge, .effect h4")) == ["Starts working", "/srv/app/dict"]
+  expect tab.count(css(".effect .repair")) == 0
+}
+
+const safe = "is safe for the links in the listing: none breaks or lands elsewhere."
+
+test "a move that's called safe says how many links lead to something unlisted" {
+  (listing, doubt) = each(
+    ("usr/bin/vim", ""),
+    (
+      "usr/bin/vim\nusr/bin/editor -> /etc/alternatives/editor",
+      " But the page can't vouch for 1 link that leads to something unlisted.",
+    ),
+  )
+  tab = try_move([listing], "/usr/bin/vim", "/usr/bin/vim.basic")
+  expect tab.count(css(".effect")) == 0
+  expect tab.texts(css(".alert.success")) == ["This move {safe}{doubt}"]
+}
