@@ -139,7 +139,7 @@ view Repair(preview: Preview, link: Id) {
 }
 
 view Doubts(preview: Preview, effect: Effect) {
-  if effect.fate == :may_break and preview.seeks_elsewhere(effect.link) {
+  if preview.doubts_unlisted(effect) {
     <p class="repair">
       <strong>"Check by hand"</strong>
       <span>

@@ -1,7 +1,8 @@
 // Page tests of trying and making moves.
 import shlex { quote }
 import test_tabs { BrowserTab, css, open_tab }
-import ./helpers { commands_in }
+import ./helpers { commands_in, lines_of, tangled_tree }
+import ./resolver
 
 with test_tabs
 
@@ -351,4 +352,16 @@ test "a move that's called safe says how many links lead to something unlisted" 
   tab = try_move([listing], "/usr/bin/vim", "/usr/bin/vim.basic")
   expect tab.count(css(".effect")) == 0
   expect tab.texts(css(".alert.success")) == ["This move {safe}{doubt}"]
+}
+
+test "a safe move or merge counts each trail that stops at an unlisted name, and no other" {
+  set_time_limit(2m)
+  tree = tangled_tree(each(1, 2, 3))
+  count = tree.links().count(link => resolver.resolve_link(tree, link).outcome is :missing(_, _))
+  others = ["from/", "to/", "file", "loop -> loop", "odd -> file/", "out -> gone", "via -> out"]
+  tab = try_move(others[..] + lines_of(tree).map(line => line[..]), "/from", "/to")
+  doubt = "But the page can't vouch for {count + 2} links that lead to something unlisted."
+  expect tab.texts(css(".alert.success")) == ["This move {safe} {doubt}"]
+  tab.click("Merge the folders")
+  expect tab.texts(css(".alert.success")) == ["This merge {safe} {doubt}"]
 }

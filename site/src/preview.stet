@@ -337,9 +337,14 @@ pub spec fn Preview.is_moved(self, id: Id) -> Bool {
   @before.has(source) and @before.has(id) and @before.holds(source, id) or @is_dropped(id)
 }
 
+// Whether the card says to check by hand a link to something unlisted.
+pub fn Preview.doubts_unlisted(self, effect: Effect) -> Bool {
+  effect.fate == :may_break and @seeks_elsewhere(effect.link)
+}
+
 // What a listing lacks may still be on the real disk, as when it's in another package. So a move
 // may harm a link that seems broken, if it changes where that link looks.
-pub fn Preview.seeks_elsewhere(self, link: Id) -> Bool {
+fn Preview.seeks_elsewhere(self, link: Id) -> Bool {
   was = @unlisted_goal(@before, link) else return false
   @unlisted_goal(@moved, link) != was or @unlisted_goal(@chosen(), link) != was
 }

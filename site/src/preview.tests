@@ -77,8 +77,41 @@ test "harm to a link is reported even if the listing leaves out where it ends" (
         lines = lines_of(disk).filter(line => not line.starts_with(disk.path(unlisted)))
         listed = tree_of(lines.map(line => line[..]))
         asked = moves.read(listed, disk.path(move.entry), moved.path(move.entry))
-        fate = Preview(listed, :move(asked), leaves_link).fate(id_of(listed, disk.path(link)))
-        expect fate is not none and fate != :unharmed
+        (preview, id) = (Preview(listed, :move(asked), leaves_link), id_of(listed, disk.path(link)))
+        expect preview.fate(id) is some(fate)
+          and fate != :unharmed
+          and preview.doubts_unlisted(Effect { link: id, fate })
+      }
+    }
+  }
+}
+
+// The tree with a folder for each name that a link misses, if the link then ends in one of those.
+fn with_unlisted(tree: Tree, link: Id) -> Tree? {
+  var disk = tree
+  while resolve_link(disk, link).outcome is :missing(folder, name) {
+    _ = disk.add(folder, name, :folder)
+  }
+
+  if destination(disk, link) is some(end) and end >= tree.entries.size { disk } else { none }
+}
+
+test "a link that starts working is to be checked if the move could harm it on a fuller disk" (
+  seed: u64,
+  leaves_link: Bool,
+) {
+  listed = tangled_tree(seed)
+  for move in some_moves(listed, seed) {
+    preview = Preview(listed, :move(move), leaves_link)
+    for effect in preview.effects().filter(effect => effect.fate == :revived) {
+      link = effect.link
+      disk = with_unlisted(listed, link) else continue
+      if disk.child(move.folder, move.new_folders.first() else move.name) is none {
+        is_harmed = destination(move.apply(disk, leaves_link), link) != destination(disk, link)
+        expect preview.doubts_unlisted(effect) or not is_harmed
+      } else if not preview.is_touched(listed, link) {
+        // The move goes where the link has always looked.
+        expect not preview.doubts_unlisted(effect)
       }
     }
   }
