@@ -22,7 +22,7 @@ The proofs are against a definition of what Linux does. `pieces_of` in `routes.s
 Three limits apply to every rule:
 
 - **The proofs are about the pretend tree.** The script, and so all that happens on a real disk, is only tested.
-- **They take the listing for the whole disk.** A link to something unlisted counts as broken, though it may really work. That a move warns of such a link is only tested, and one that's said to start working may really be landing on another file.
+- **They take the listing for the whole disk.** A link to something unlisted counts as broken, though it may really work. That a move warns of such a link, and the count of those that a safe move can't vouch for, are only tested.
 - **They cover the answers, and not how the page shows them.** The cards, the boxes, the warnings and the word "safe" are only tested.
 
 Below, a move may be a merge, unless it's called ordinary. "All the repairs" means that none is skipped. A link **climbs out** if its trail takes `..` at the top of the listing, and is **left astray** if it worked before a move and doesn't reach the same entry after it.
@@ -177,7 +177,8 @@ The quotes that `ls` uses in a terminal are read, and so are the backslashes of 
 - **A move is read as `mv` reads it,** but it makes any missing folders, never replaces a file, and merges two folders only if it's asked to. Like `mv`, it refuses a source that ends in `.` or `..`, or is a link with a slash after it.
 - **The top of the listing is `/`,** so a link to something that isn't listed is broken. Permissions and mounts are ignored, and each hard link counts as an entry of its own.
 - **Long listings can be pasted one after another.** A name from `ls` with no slash goes under the heading above it, unless a prompt that starts with `$ ` comes between, or a line of `find -ls`. That's known by the inode and the blocks before its mode, which the line above lacks, or pads less widely. So `find -ls` still needs the prompt after `ls -lis` if the last folder's total has six digits, and after an empty folder or `ls -lis` if its padding has been lost. The rule on marks goes by all the lines together.
-- **A link to something that isn't listed may work on the real disk,** as when it leads into another package. If a move changes where it looks, it's listed as "May break", and the move isn't called safe. It gets no repair, since none could be shown to reach a file. The page can't see where it would go after leaving the listing.
+- **A link to something that isn't listed may work on the real disk,** as when it leads into another package. If a move changes where it looks, with the ticked repairs or with none, its card always says to check it by hand, and the move isn't called safe. It gets no repair, since none could be shown to reach a file. It's "May break", unless it now finds something. Then it "Starts working", and its card names the place where it used to look. One that starts working because something arrives where it always looked gets no warning, and for this a merged folder is the same place as before.
+- **Such a link may come back into the listing,** as through `/etc/alternatives`, and the page can't see that. So whenever it calls a move or a merge safe, it says how many links' trails stop at an unlisted name before the move, and that it can't vouch for them.
 - **More than 40 links in one path** count as broken, since Linux gives up there. That includes a loop which is too long to close within 40.
 - **The listing and its moves are kept in the browser.** It has room for about 5 MB, which is some 80,000 lines of `ls -lAR`. Each of its tabs works by itself, and a reload brings back the work that was saved last. Whenever that isn't the work on the screen, because there was no room or another tab has saved since, a notice at the top says that a reload will lose it. The work goes on, and each move, undo or new listing tries to save it again. The page can't know that a browser will be killed, which can lose the last minute's saves with no notice.
 - **Saved moves keep their meaning,** even with a source such as `/bin/` or `run*` that an earlier version allowed. If one can't be made any more, it's left out with those after it, and a notice says how many.

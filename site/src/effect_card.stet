@@ -143,8 +143,17 @@ view Doubts(preview: Preview, effect: Effect) {
     <p class="repair">
       <strong>"Check by hand"</strong>
       <span>
-        "Its target " <code>{preview.before.target(effect.link).text}</code>
-        " leads to something that isn't listed."
+        if effect.fate == :revived
+            and resolve_link(preview.before, effect.link).outcome is :missing(folder, name) {
+          "It used to look for "
+          <code>{name}</code>
+          " in "
+          <code>{preview.before.path(folder)}</code>
+          ". That isn't listed, and it would now look somewhere else."
+        } else {
+          "Its target " <code>{preview.before.target(effect.link).text}</code>
+          " leads to something that isn't listed."
+        }
         " If the real disk has that, this link may need a repair."
       </span>
     </p>

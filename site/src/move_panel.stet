@@ -78,8 +78,14 @@ view Report(preview: Preview) {
 
   <Summary preview={preview}/>
   if @changed.is_empty() {
+    // A trail that leaves the listing may come back in, to what's moved.
+    unlisted = workspace.links.unlisted_count()
     <p class="alert success">
       "This {noun} is safe for the links in the listing: none breaks or lands elsewhere."
+      if unlisted > 0 {
+        " But the page can't vouch for {unlisted.with_noun("link that leads", "links that lead")}"
+        " to something unlisted."
+      }
     </p>
   }
   if preview.change is :merge(merge) {

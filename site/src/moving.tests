@@ -330,7 +330,7 @@ test "a link that starts working is to be checked, unless it looks where it alwa
   expect tab.count(css(".effect input")) == 0
   expect tab.texts(css(".effect .repair > *")) == [
     "Check by hand",
-    "It used to look for share in /srv, which isn't listed, and would now look somewhere else. If the real disk has that, this link may need a repair.",
+    "It used to look for share in /srv. That isn't listed, and it would now look somewhere else. If the real disk has that, this link may need a repair.",
   ]
 
   tab.type("Move", "/usr/share")
@@ -358,8 +358,8 @@ test "a safe move or merge counts each trail that stops at an unlisted name, and
   set_time_limit(2m)
   tree = tangled_tree(each(1, 2, 3))
   count = tree.links().count(link => resolver.resolve_link(tree, link).outcome is :missing(_, _))
-  others = ["from/", "to/", "file", "loop -> loop", "odd -> file/", "out -> gone", "via -> out"]
-  tab = try_move(others[..] + lines_of(tree).map(line => line[..]), "/from", "/to")
+  others = ["here/", "there/", "file", "loop -> loop", "odd -> file/", "out -> gone", "via -> out"]
+  tab = try_move(others[..] + lines_of(tree).map(line => line[..]), "/here", "/there")
   doubt = "But the page can't vouch for {count + 2} links that lead to something unlisted."
   expect tab.texts(css(".alert.success")) == ["This move {safe} {doubt}"]
   tab.click("Merge the folders")

@@ -337,24 +337,42 @@ pub spec fn Preview.is_moved(self, id: Id) -> Bool {
   @before.has(source) and @before.has(id) and @before.holds(source, id) or @is_dropped(id)
 }
 
-// Whether the card says to check by hand a link to something unlisted.
+// Whether the card says to check by hand a link to something unlisted. What a listing lacks may
+// still be on the real disk, as when it's in another package. So a move may harm a link that seems
+// broken, if it changes where that link looks.
 pub fn Preview.doubts_unlisted(self, effect: Effect) -> Bool {
-  effect.fate == :may_break and @seeks_elsewhere(effect.link)
+  if effect.fate != :revived { return @seeks_elsewhere(effect.link) }
+  was = @unlisted_goal(@before, effect.link) else return false
+  not (@looks_for(@moved, effect.link, was) and @looks_for(@chosen(), effect.link, was))
 }
 
-// What a listing lacks may still be on the real disk, as when it's in another package. So a move
-// may harm a link that seems broken, if it changes where that link looks.
 fn Preview.seeks_elsewhere(self, link: Id) -> Bool {
   was = @unlisted_goal(@before, link) else return false
   @unlisted_goal(@moved, link) != was or @unlisted_goal(@chosen(), link) != was
 }
 
-// The path that a link is after when it meets a name that isn't listed. Its folder is spelled as it
-// is after the move, so that the answers for different trees can be compared.
+// The path that a link is after when it meets a name that isn't listed.
 fn Preview.unlisted_goal(self, tree: Tree, link: Id) -> List<Piece>? {
   trail = resolve_link(tree, link)
   :missing(folder, _) = trail.outcome else return none
-  waiting = progress.after(tree, [Piece.name(tree.name(link))], trail.steps).waiting
+  @path_ahead(tree, link, trail.steps, folder)
+}
+
+// Whether a link is ever after this path, and whether or not it finds something there.
+fn Preview.looks_for(self, tree: Tree, link: Id, goal: List<Piece>) -> Bool {
+  steps = resolve_link(tree, link).steps
+  for index in 1..steps.size {
+    if steps[index].action is not :walk(:name(_)) | :follow { continue }
+    if @path_ahead(tree, link, steps[..index], tree.parent(steps[index].at)) == goal { return true }
+  }
+
+  @unlisted_goal(tree, link) == goal
+}
+
+// The path that a link is after once these steps have brought it to this folder. The folder is
+// spelled as it is after the move, so that the answers for different trees can be compared.
+fn Preview.path_ahead(self, tree: Tree, link: Id, steps: [Step], folder: Id) -> List<Piece> {
+  waiting = progress.after(tree, [Piece.name(tree.name(link))], steps).waiting
   Route(@moved.path(@moved.successor(folder))).pieces + waiting.map(item => item.piece)
 }
 

@@ -86,6 +86,26 @@ test "harm to a link is reported even if the listing leaves out where it ends" (
   }
 }
 
+fn revived_in_doubt(lines: [Str], from: Str, to: Str) -> List<Bool> {
+  preview = preview_of(lines, from, to)
+  preview.effects()
+    .filter(effect => effect.fate == :revived)
+    .map(effect => preview.doubts_unlisted(effect))
+}
+
+test "a link that starts working is in doubt only if it looks somewhere else" {
+  // What arrives is in a new folder, or is a link that leads on only with its repair.
+  expect revived_in_doubt(["l -> a/b/f", "f"], "/f", "/a/b/f") == [false]
+  expect revived_in_doubt(["l -> a/to/f", "a/", "d/f", "to -> d"], "/to", "/a") == [false]
+
+  // It never missed a name.
+  expect revived_in_doubt(["a/l -> f/x", "a/f", "b/f/x"], "/a/l", "/b") == [false]
+
+  // A link on its way is what moves, or it finds the same name for another piece of its target.
+  expect revived_in_doubt(["d/", "e/n", "p -> d", "q -> p/../n"], "/d", "/e") == [true]
+  expect revived_in_doubt(["l -> d/l", "d/d/l"], "/l", "/d") == [true]
+}
+
 // The tree with a folder for each name that a link misses, if the link then ends in one of those.
 fn with_unlisted(tree: Tree, link: Id) -> Tree? {
   var disk = tree

@@ -54,6 +54,10 @@ pub fn Survey.count(self, health: Health) -> Int {
 
 pub fn Survey.climber_count(self) -> Int { @trails.count((_, trail) => trail.climbs_out()) }
 
+pub fn Survey.unlisted_count(self) -> Int {
+  @trails.count((_, trail) => trail.outcome is :missing(_, _))
+}
+
 pub fn Survey.longest_chain(self) -> Id? { @trails.keys().max_by(link => @trails[link].links_met) }
 
 pub table Visit | label: Str {
