@@ -88,6 +88,17 @@ def check_awkward_places(scratch):
         check_finishes(scratch, lines, answer, TMPDIR=folder)
 
 
+def check_spellings(scratch):
+    """The tools are seen to be in the tree, however its top is spelled."""
+    [answer] = ask_about([(ONE_PROGRAM, [MERGE_BIN])])
+    for shell in SHELLS:
+        top = tempfile.mkdtemp(dir=scratch, prefix="a [b]* \\t")
+        build(top, ONE_PROGRAM)
+        os.symlink(top, f"{top} link")
+        run(shell, answer["script"], top, ROOT=f"/{top} link/").check_returncode()
+        assert entries(top) == answer["entries"]
+
+
 def check_other_harm(scratch):
     """A tool can also be lost to a repair, or to a file of its name that arrives ahead of it."""
     # On the disk, this link leads to the machine's own mv, and after its repair leads nowhere.
@@ -161,6 +172,7 @@ def main(scratch):
     check_random(scratch)
     check_examples(scratch)
     check_awkward_places(scratch)
+    check_spellings(scratch)
     check_other_harm(scratch)
     check_refusals(scratch)
 

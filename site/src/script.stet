@@ -30,6 +30,8 @@ const for_merges: List<Text> = [
 // the same as at the start, so it's enough to look for each move's paths on the disk as it is now.
 const for_own_tools: List<Text> = [
   `tools='ln mkdir mv readlink rm rmdir'`,
+  `real() (cd -P -- "/.$1/" && printf %s "${PWD%/}/")`,
+  `changed() { top=$(real "$PWD"); at=$(real "${1%/*}")${1##*/}; [ "$at" != "${at#"$top"}" ] && case $changes in *"// ./${at#"$top"} //"*) ;; *) false ;; esac; }`,
   // Whether the way to $1 comes to something that's changed. A relative $1 is read from $2.
   `exposed() { case $1 in '') return 1 ;; /*) ;; *) set -- "${2-$PWD}/$1" ;; esac; changed "$1" || exposed "${1%/*}" || { [ -L "$1" ] && [ -e "$1" ] && exposed "$(readlink "$1")" "${1%/*}"; }; }`,
   // A tool that's a script needs its interpreter, and so would its spare.
@@ -48,11 +50,11 @@ pub fn write(commands: [Text], changed: [Text], has_merge: Bool) -> Text {
   (helpers + guard_own_tools(changed) + [""] + commands).join("\n") + "\n"
 }
 
+// No path has two slashes in a row. They're all in one word, since bash is slow with a long list.
 fn guard_own_tools(changed: [Text]) -> List<Text> {
-  is_same = `[ "${1##*/}" = "${path##*/}" ] && [ "${1%/*}/" -ef "${path%/*}" ]`
   [
     "# If its moves could carry off the tools that it runs, this script runs spares of them.",
-    "changed() \{ for path in {changed.join(" ")}; do {is_same} && return; done; false; }",
+    "changes={quote("// {changed.join(" // ")} //")}",
   ] + for_own_tools
 }
 
@@ -60,7 +62,7 @@ fn guard_own_tools(changed: [Text]) -> List<Text> {
 pub fn changed_paths(preview: Preview, with_repairs: Bool) -> List<Text> {
   dropped = if preview.change is :merge(merge) { merge.dropped_links(preview.before) } else { [] }
   changed = [preview.change.source()] + dropped + preview.repairs_made(with_repairs)
-  changed.map(id => operand(preview.before, id))
+  changed.map(id => ".{preview.before.path(id)}")
 }
 
 // The real tree may differ from the listing, and `mv` and `ln` would replace what they found there,
