@@ -3,4 +3,5 @@
 .listing > :global(*) { flex: none; max-width: none; margin: 0; }
 code { font-weight: 600; white-space: nowrap; }
 .problems p { margin: 0.15rem 0 0; overflow-wrap: anywhere; }
+.problems code { white-space: normal; }
 .found { margin-inline-end: auto; color: var(--muted-foreground); }
