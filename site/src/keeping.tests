@@ -104,6 +104,11 @@ test "saved moves that can't be made any more don't go unmentioned" {
   expect notices(tab) == []
 }
 
+test "work that's saved with a listing that was misread still opens, and says what's lost" {
+  tab = open_saved(".:\nopt\nf", [("/f", "/g")])
+  expect names(tab) == ["/"] and notices(tab) == ["1 saved move couldn't be brought back."]
+}
+
 // Each listing here has one file, and each move adds to its name, so the names tell all the work.
 fn names(tab: BrowserTab) -> List<Text> { tab.texts(css(".tree-pane .name")) }
 
