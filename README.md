@@ -141,7 +141,7 @@ A line with a mode is from a long listing, and its date is read if it ends with 
 The rule has limits:
 
 - In a line whose date can't be read, a name that holds a time or a year can pass for the end of the date. That's caught if the number before it is like `13.58`, `2020` or `2020-03-01`, and not in Hungarian's `2020 márc 1`, say. The listing's other such lines are still reported.
-- A time is taken to start its date if a day of the month comes after it, and none before. An owner that's a number, with a group that's a name, can pass for one before. A `--time-style` of your own can be misread if it goes on in any other way after the time or the year.
+- A time is taken to start its date if a day of the month and two more words come after it, and no day before. An owner that's a number, with a group that's a name, can pass for one before. A `--time-style` of your own can be misread if it goes on in any other way after the time or the year.
 - A listing is taken for `ls -R`'s if a paragraph starts with a name that ends in `:`, and goes on with only bare names. In a plain listing that's like that, put `./` before one of them.
 
 ## Marks in a listing

@@ -291,7 +291,7 @@ fn date_end(words: [Str]) -> Int? {
 
     if word.cut(':') is (hour, some(rest)) and is_number(hour) {
       if has_ended_date(words[..index]) and not words[index - 1][0].is_digit() { return none }
-      if not has_day(words[..index]) and words.get(index + 1) is some(next) and is_day(next) {
+      if words[index + 1..] is [day, _, _, ..] and is_day(day) and not has_day(words[..index]) {
         return none
       }
 

@@ -138,6 +138,11 @@ test "a date is read in any language, if it ends with its time or its year" {
   expect entries("-rw-r--r-- 1 {columns} {name}") == ["/{name}"]
 }
 
+test "a time starts its date only if there's room after it for a day, a month and a name" {
+  expect entries("-rw-r--r-- 1 root root 5 14:31 01 intro") == ["/01 intro"]
+  expect read("-rw-r--r-- 1 root root 5 14:31  8 Jan intro").needs_other_ls
+}
+
 test "a time or a year in a name isn't taken for the end of a date that can't be read" {
   columns = each("root root 5  8 gen 13.58", "5 Mar  1  2020", "root root 5 2020-03-01")
   reading = read("-rw-r--r-- 1 {columns} {each("2019 taxes", "my 2019 taxes", "at 10:30 f")}")
