@@ -183,7 +183,7 @@ The quotes that `ls` uses in a terminal are read, and so are the backslashes of 
 - **The listing and its moves are kept in the browser.** It has room for about 5 MB, which is some 80,000 lines of `ls -lAR`. Each of its tabs works by itself, and a reload brings back the work that was saved last. Whenever that isn't the work on the screen, because there was no room or another tab has saved since, a notice at the top says that a reload will lose it. The work goes on, and each move, undo or new listing tries to save it again. The page can't know that a browser will be killed, which can lose the last minute's saves with no notice.
 - **Saved moves keep their meaning,** even with a source such as `/bin/` or `run*` that an earlier version allowed. If one can't be made any more, it's left out with those after it, and a notice says how many.
 
-A listing of 27,000 lines took about a second to paste and another to open. A move that broke all of its 6,000 links took about a third of a second to preview, at each keystroke. Each move or undo replays all the moves before it, which took about four seconds for 40 moves in 60,000 lines. In 80,000 lines, a merge of 42,000 entries with 10,000 repairs took about a second to preview, as did moving that folder. Its script ran for two and a half minutes. A third of that was the check for unlisted names, which grows with the square of one folder's size. Ticking or unticking a box previews the move again, and takes about as long as a keystroke.
+A listing of 27,000 lines took about a second to paste and another to open. A move that broke all of its 6,000 links took about a third of a second to preview, at each keystroke. Each move or undo replays all the moves before it, which took about four seconds for 40 moves in 60,000 lines. In 80,000 lines, a merge of 42,000 entries with 10,000 repairs took about a second to preview, as did moving that folder. Its script ran for two and a half minutes. A third of that was the check for unlisted names, which grows with the square of one folder's size. Ticking or unticking a box previews the move again. That takes about as long as a keystroke, or twice as long if thousands of repairs go round the skipped link.
 
 ## The code
 
