@@ -31,7 +31,9 @@ const for_merges: List<Text> = [
 const for_own_tools: List<Text> = [
   `tools='ln mkdir mv readlink rm rmdir'`,
   `real() (cd -P -- "/.$1/" && printf %s "${PWD%/}/")`,
-  `changed() { top=$(real "$PWD"); at=$(real "${1%/*}")${1##*/}; [ "$at" != "${at#"$top"}" ] && case $changes in *"// ./${at#"$top"} //"*) ;; *) false ;; esac; }`,
+  `top=$(real "$PWD")`,
+  // The name alone rules out most paths, and is quicker to try.
+  `changed() { case $changes in *"/${1##*/} //"*) ;; *) return 1 ;; esac; at=$(real "${1%/*}")${1##*/}; [ "$at" != "${at#"$top"}" ] && case $changes in *"// ./${at#"$top"} //"*) ;; *) false ;; esac; }`,
   // Whether the way to $1 comes to something that's changed. A relative $1 is read from $2.
   `exposed() { case $1 in '') return 1 ;; /*) ;; *) set -- "${2-$PWD}/$1" ;; esac; changed "$1" || exposed "${1%/*}" || { [ -L "$1" ] && [ -e "$1" ] && exposed "$(readlink "$1")" "${1%/*}"; }; }`,
   // A tool that's a script needs its interpreter, and so would its spare.
