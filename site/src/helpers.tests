@@ -39,12 +39,6 @@ pub fn disk_around(tree: Tree) -> Tree {
   listing.read((outside + inside).join("\n")).tree
 }
 
-// What a script does, after its opening lines.
-pub fn commands_in(script: Str) -> List<Text> {
-  (_, some(commands)) = script.cut_text("\n\n") else panic("this isn't a script: {script}")
-  commands.lines().map(line => "{line}")
-}
-
 // Three names are few enough that targets often collide, loop and cross each other.
 const names: List<Text> = ["a", "b", "c"]
 

@@ -1,26 +1,21 @@
 // Page tests of what a reload keeps, and of what the page says about that.
 import json
 import random
-import test_tabs { BrowserTab, css, open_blank_tab, open_tab }
-import ./helpers { commands_in }
+import test_tabs { BrowserTab, css, open_tab }
 import ./history { Request }
+import ./page_helpers { copy_commands, explore, make_move, open_saved }
 import ./workspace { Work }
 
 with test_tabs
 
-fn explore(tab: BrowserTab, listing: Str) {
-  tab.click("Paste a listing")
-  tab.paste("Listing", listing)
-  tab.click("Explore it")
+fn open_saved_moves(listing: Str, moves: [(Str, Str)]) -> BrowserTab {
+  requests = moves.map(((from, to)) => Request { from, to, leaves_link: false, with_repairs: true })
+  tab = open_saved(json.encode(Work { listing, moves: requests }))
+  tab.click(css("[role=tab]:last-child"))
+  tab
 }
 
-fn make_move(tab: BrowserTab, from: Str, to: Str) {
-  tab.click("Try a move")
-  tab.type("Move", from)
-  tab.type("to", to)
-  tab.click(css(".summary .primary"))
-}
-
+fn names(tab: BrowserTab) -> List<Text> { tab.texts(css(".tree-pane .name")) }
 fn notices(tab: BrowserTab) -> List<Text> { tab.texts(css(".unkept strong")) }
 
 const listing_notice = "This listing isn't kept, so a reload will lose it and any moves made in it."
@@ -30,19 +25,18 @@ test "a listing that's too large to keep says so in each tab, until work is kept
   tab = open_tab("/")
 
   // The browser keeps about 5 MB. Comments get past that without a tree that's slow to draw.
-  explore(tab, "f\nl -> f\n" + "# {"x".repeat(1000)}\n".repeat(7000))
+  explore(tab, ["f", "l -> f", "# {"x".repeat(1000)}\n".repeat(7000)])
   for mode in ["Follow a path", "Try a move", "Moves made"] {
     tab.click(mode)
     expect notices(tab) == [listing_notice]
   }
 
   make_move(tab, "/f", "/g")
-  tab.click(css("button[aria-label^=Copy]"))
-  expect commands_in(tab.copied() else "")
+  expect copy_commands(tab)
     == ["vacant ./g", "present ./f", "linked f ./l", "mv -T ./f ./g", "ln -sfT -- g ./l"]
   expect notices(tab) == [listing_notice]
 
-  explore(tab, "a -> b")
+  explore(tab, ["a -> b"])
   expect notices(tab) == [] and not tab.screen().contains("saved")
   tab.reload()
   expect names(tab) == ["/", "a"] and notices(tab) == []
@@ -68,36 +62,27 @@ test "a move or an undo that isn't kept says so, until a later one is" {
 
 test "a tab that slept through another's save has the notice when it's shown again" {
   tab = open_tab("/")
-  explore(tab, "a")
+  explore(tab, ["a"])
   tab.hide()
   tab.store(:local, "work", `{"listing":"b","moves":[]}`, is_heard: false)
   tab.show()
   expect notices(tab) == [listing_notice]
 }
 
-fn open_saved(listing: Str, moves: [(Str, Str)]) -> BrowserTab {
-  requests = moves.map(((from, to)) => Request { from, to, leaves_link: false, with_repairs: true })
-  tab = open_blank_tab()
-  tab.store(:local, "work", json.encode(Work { listing, moves: requests }))
-  tab.visit("/")
-  tab.click(css("[role=tab]:last-child"))
-  tab
-}
-
 test "a saved move keeps its meaning, though its source would now be refused" {
-  tab = open_saved("bin -> usr/bin\nusr/bin/vim", [("/bin/", "/opt"), ("/opt/.", "/srv")])
+  tab = open_saved_moves("bin -> usr/bin\nusr/bin/vim", [("/bin/", "/opt"), ("/opt/.", "/srv")])
   expect tab.texts(css(".made code")) == ["/usr/bin → /opt", "/opt → /srv"]
 }
 
 const marked_listing = "├── d/\n├── f\n└── run*"
 
 test "a saved move keeps its meaning, though its source has a mark" {
-  tab = open_saved(marked_listing, [("/run*", "/d"), ("/d/run*", "/go")])
+  tab = open_saved_moves(marked_listing, [("/run*", "/d"), ("/d/run*", "/go")])
   expect tab.texts(css(".made code")) == ["/run → /d/run", "/d/run → /go"] and notices(tab) == []
 }
 
 test "saved moves that can't be made any more don't go unmentioned" {
-  tab = open_saved(marked_listing, [("/d", "/e"), ("/f", "/run"), ("/e", "/g")])
+  tab = open_saved_moves(marked_listing, [("/d", "/e"), ("/f", "/run"), ("/e", "/g")])
   expect tab.texts(css(".made code")) == ["/d → /e"]
   expect notices(tab) == ["2 saved moves couldn't be brought back."]
   make_move(tab, "/e", "/g")
@@ -105,18 +90,16 @@ test "saved moves that can't be made any more don't go unmentioned" {
 }
 
 test "work that's saved with a listing that was misread still opens, and says what's lost" {
-  tab = open_saved(".:\nopt\nf", [("/f", "/g")])
+  tab = open_saved_moves(".:\nopt\nf", [("/f", "/g")])
   expect names(tab) == ["/"] and notices(tab) == ["1 saved move couldn't be brought back."]
 }
 
 // Each listing here has one file, and each move adds to its name, so the names tell all the work.
-fn names(tab: BrowserTab) -> List<Text> { tab.texts(css(".tree-pane .name")) }
-
 type Step = explore | move | undo | fill_storage | free_storage | erase_storage | reload
 
 fn take_step(tab: BrowserTab, step: Step, listing: Str) {
   match step {
-    :explore => explore(tab, listing)
+    :explore => explore(tab, [listing])
     :move => if names(tab) is [_, file] { make_move(tab, "/{file}", "/{file}x") }
     :undo => {
       tab.click(css("[role=tab]:last-child"))
@@ -133,7 +116,7 @@ test "in two tabs at once, each has a notice exactly when a reload would change 
   set_time_limit(4m)
   var dice = random.new(each(1, 2, 3))
   (tabs, witness) = ([open_tab("/"), open_tab("/")], open_tab("/"))
-  for tab in tabs { explore(tab, "a") }
+  for tab in tabs { explore(tab, ["a"]) }
 
   var steps = Step.all[..] + Step.all + [:explore, :move, :move, :move, :undo]
   dice.shuffle(edit steps)

@@ -1,40 +1,14 @@
 // Page tests of trying and making merges.
-import test_tabs { BrowserTab, css, open_blank_tab, open_tab }
-import ./helpers { commands_in }
+import test_tabs { css, open_tab }
+import ./page_helpers {
+  cards, copy_commands, is_called_safe, open_merge, open_saved, rows, type_merge, type_move,
+}
 
 with test_tabs
 
-fn try_merge(lines: [Str], from: Str, to: Str) -> BrowserTab {
-  tab = open_tab("/")
-  tab.click("Paste a listing")
-  tab.paste("Listing", lines.join("\n"))
-  tab.click("Explore it")
-  ask_to_merge(tab, from, to)
-  tab
-}
-
-fn ask_to_merge(tab: BrowserTab, from: Str, to: Str) {
-  tab.click("Try a move")
-  expect not tab.is_checked("Merge the folders")
-  tab.click("Merge the folders")
-  tab.type("Move", from)
-  tab.type("to", to)
-}
-
-fn cards(tab: BrowserTab) -> List<Text> {
-  tab.texts(css(".effect .badge, .effect h4, .effect ins"))
-}
-
-fn is_called_safe(tab: BrowserTab) -> Bool { tab.count(css(".alert.success")) > 0 }
-
-// The rows of the tree, below the root.
-fn rows(tab: BrowserTab) -> List<Text> {
-  tab.texts(css(".tree-pane .name, .tree-pane .target"))[1..]
-}
-
 test "a link to the destination's file is dropped, and a link left behind makes the merge safe" {
   set_time_limit(2m)
-  tab = try_merge(
+  tab = open_merge(
     [
       "bin -> usr/bin", "usr/bin/ip", "usr/sbin/ip -> /bin/ip", "usr/sbin/agetty",
       "usr/sbin/getty -> agetty", "etc/net -> /usr/sbin/ip",
@@ -64,7 +38,7 @@ test "a link to the destination's file is dropped, and a link left behind makes 
 
 test "a merge is one move, which outlasts a reload, is built on, and takes one undo" {
   set_time_limit(2m)
-  tab = try_merge(
+  tab = open_merge(
     ["bin/less", "usr/bin/less -> /bin/less", "bin/rc -> ../etc/rc", "etc/rc", "usr/etc/rc"],
     "/bin",
     "/usr/bin",
@@ -85,12 +59,9 @@ test "a merge is one move, which outlasts a reload, is built on, and takes one u
     tab.click("Moves made (1)")
   }
 
-  tab.click("Try a move")
-  tab.type("Move", "/bin/less")
-  tab.type("to", "/etc")
+  type_move(tab, "/bin/less", "/etc")
   tab.click("Make the move")
-  tab.click(css("button[aria-label^=Copy]"))
-  expect commands_in(tab.copied() else "").last() == "mv -T ./usr/bin/less ./etc/less"
+  expect copy_commands(tab).last() == "mv -T ./usr/bin/less ./etc/less"
   tab.click("Undo the last move")
   tab.click("Undo the last move")
   expect rows(tab) == listed
@@ -98,7 +69,7 @@ test "a merge is one move, which outlasts a reload, is built on, and takes one u
 
 test "a merge can be made without its repairs" {
   set_time_limit(2m)
-  tab = try_merge(["a/doc/x", "b/doc/y", "b/doc/see -> x", "p -> a/doc", "q -> b/doc"], "/a", "/b")
+  tab = open_merge(["a/doc/x", "b/doc/y", "b/doc/see -> x", "p -> a/doc", "q -> b/doc"], "/a", "/b")
   expect tab.texts(css(".merged td code")) == ["/a", "/b", "/a/doc", "/b/doc"]
   expect cards(tab) == ["Breaks", "/p", "b/doc", "Starts working", "/b/doc/see"]
   expect tab.count(css(".dropped")) == 0
@@ -112,7 +83,7 @@ test "either side's link can be dropped for the other's" {
     "opt/v", "etc/vi -> /opt/v", "a/vi -> /etc/vi", "b/vi -> ../a/vi", "a/ed -> /opt/v",
     "b/ed -> ../opt/v",
   ]
-  tab = try_merge(lines, "/a", "/b")
+  tab = open_merge(lines, "/a", "/b")
   expect tab.texts(css(".dropped td")) == [
     "/a/ed link to /opt/v",
     "/b/ed link to ../opt/v",
@@ -125,7 +96,7 @@ test "either side's link can be dropped for the other's" {
 test "each conflict is listed, and the merge can be made once they're set aside" {
   set_time_limit(2m)
   lines = ["a/f", "b/f", "a/d/g/", "b/d/g", "a/l -> gone", "b/l -> gone", "a/ok"]
-  tab = try_merge(lines, "/a", "/b")
+  tab = open_merge(lines, "/a", "/b")
   expect tab.texts(css(".alert")) == ["This merge can't be made, because of 3 conflicts."]
   expect tab.texts(css(".conflicts .side")) == [
     "/a/d/g folder", "/b/d/g file", "/a/f file", "/b/f file", "/a/l link to gone",
@@ -138,7 +109,7 @@ test "each conflict is listed, and the merge can be made once they're set aside"
     expect tab.value("Move") == path and not tab.is_checked("Merge the folders")
     tab.type("to", "/aside/")
     tab.click("Make the move")
-    ask_to_merge(tab, "/a", "/b")
+    type_merge(tab, "/a", "/b")
   }
 
   expect tab.texts(css(".plan"))
@@ -149,7 +120,7 @@ test "a long list of conflicts is in pages, in order of path" {
   set_time_limit(2m)
   names = List.filled_by(30, n => n.zero_pad(2))
   lines = names.reversed().flat_map(name => ["u/a/{name}", "{name}"]) + ["u/a/u/"]
-  tab = try_merge(lines.map(line => line[..]), "/u/a", "/")
+  tab = open_merge(lines.map(line => line[..]), "/u/a", "/")
   first_page = tab.texts(css(".conflicts td:first-child code"))
   tab.click("Next page")
   expect first_page + tab.texts(css(".conflicts td:first-child code"))
@@ -159,7 +130,7 @@ test "a long list of conflicts is in pages, in order of path" {
 
 test "a merge that's refused says why" {
   set_time_limit(2m)
-  tab = try_merge(["usr/local/bin/t", "usr/local/local/", "usr/bin/u"], "/usr/local", "/usr")
+  tab = open_merge(["usr/local/bin/t", "usr/local/local/", "usr/bin/u"], "/usr/local", "/usr")
   expect tab.texts(css(".conflicts .side"))
     == ["/usr/local/local folder", "/usr/local folder, the source itself"]
   into_itself = "A folder can't be merged into itself, or into one that's inside it."
@@ -176,12 +147,12 @@ test "a merge that's refused says why" {
 }
 
 test "a merge isn't called safe if a moved link then climbs out" {
-  tab = try_merge(["x", "a/", "b/c/l -> ../../x"], "/b/c", "/a")
+  tab = open_merge(["x", "a/", "b/c/l -> ../../x"], "/b/c", "/a")
   expect cards(tab) == ["May break", "/b/c/l"] and not is_called_safe(tab)
 }
 
 test "a merge isn't called safe if it drops a link on the word of a trail that climbs out" {
-  tab = try_merge(["x", "a/f -> ../../b/f", "b/f", "a/l -> /x", "b/l -> ../../x"], "/a", "/b")
+  tab = open_merge(["x", "a/f -> ../../b/f", "b/f", "a/l -> /x", "b/l -> ../../x"], "/a", "/b")
   expect cards(tab) == ["May break", "/a/f", "May break", "/a/l"] and not is_called_safe(tab)
   expect tab.texts(css(".effect header .hint")) == ["is dropped", "is dropped"]
   expect tab.texts(css(".effect h5")) == ["Before", "Before", "The link that takes its name"]
@@ -215,9 +186,7 @@ test "an example has a merge, after which the merged folder is still centered" {
 
 test "a move that was saved before there were merges is still an ordinary one" {
   move = `{"from":"/a","to":"/b","leaves_link":false,"with_repairs":true}`
-  tab = open_blank_tab()
-  tab.store(:local, "work", `{"listing":"a/x\nb/y","moves":[` + move + "]}")
-  tab.visit("/")
+  tab = open_saved(`{"listing":"a/x\nb/y","moves":[` + move + "]}")
   tab.click("Moves made (1)")
   expect tab.texts(css(".made li > *")) == ["/a → /b/a", "0 repairs"]
 }

@@ -1,7 +1,10 @@
 // Page tests of trying and making moves.
 import shlex { quote }
-import test_tabs { BrowserTab, css, open_tab }
-import ./helpers { commands_in, lines_of, tangled_tree }
+import test_tabs { css, open_tab }
+import ./helpers { lines_of, tangled_tree }
+import ./page_helpers {
+  cards, copy_commands, copy_script, is_called_safe, open_listing, open_move, type_move,
+}
 import ./resolver
 
 with test_tabs
@@ -40,9 +43,7 @@ test "a link left behind saves the links that come in, but not those that go out
 
 test "a repair says so when it needs another" {
   tab = open_tab("/")
-  tab.click("Try a move")
-  tab.type("Move", "/usr/lib/libz.so.1")
-  tab.type("to", "/opt/z/")
+  type_move(tab, "/usr/lib/libz.so.1", "/opt/z/")
   expect tab.texts(css(".plan"))
     == ["The link /usr/lib/libz.so.1 would become /opt/z/libz.so.1, in a new folder."]
   expect tab.texts(css(".effect ins"))
@@ -71,8 +72,7 @@ test "a move with its repairs leaves each link at the same file, and gives a scr
   tab.click("Bring the browser into /usr")
   tab.double_click("Move with 4 repairs")
   expect tab.texts(css(".made li > *")) == ["/opt/aurora → /usr/lib/aurora", "4 repairs"]
-  tab.click(css("button[aria-label^=Copy]"))
-  expect commands_in(tab.copied() else "") == [
+  expect copy_commands(tab) == [
     "vacant ./usr/lib/aurora",
     "present ./opt/aurora",
     "linked ../../opt/aurora/current/aurora-bin ./usr/bin/aurora",
@@ -158,8 +158,7 @@ test "a move that leaves a link and skips the repairs does just that, and so doe
   expect tab.texts(css(".effect del")) == ["../../openssl/libssl.so", "../../../usr/share/hunspell"]
   tab.click("Move without repairs")
   expect tab.is_visible("28 links") and tab.is_visible("2 links left astray")
-  tab.click(css("button[aria-label^=Copy]"))
-  expect commands_in(tab.copied() else "")[3..] == ["ln -sfT -- ../usr/lib/aurora ./opt/aurora"]
+  expect copy_commands(tab)[3..] == ["ln -sfT -- ../usr/lib/aurora ./opt/aurora"]
 }
 
 test "a source is refused if it's a link with a slash after it, or ends in a dot or two" {
@@ -190,26 +189,19 @@ test "a source is refused if it's a link with a slash after it, or ends in a dot
   expect tab.texts(selected) == []
 }
 
-fn open_listing(lines: [Str]) -> BrowserTab {
-  tab = open_tab("/")
-  tab.click("Paste a listing")
-  tab.paste("Listing", lines.join("\n"))
-  tab.click("Explore it")
-  tab.click("Try a move")
-  tab
-}
-
 test "a card names each repair that it needs, however deep, and no other" {
-  tab = open_listing([
-    "d/in -> ../lib",
-    "d/other -> ../lib",
-    "d/z",
-    "lib/z -> ../d/z",
-    "top -> d/in/z",
-    "way -> top",
-  ])
-  tab.type("Move", "/d")
-  tab.type("to", "/x/y")
+  tab = open_move(
+    [
+      "d/in -> ../lib",
+      "d/other -> ../lib",
+      "d/z",
+      "lib/z -> ../d/z",
+      "top -> d/in/z",
+      "way -> top",
+    ],
+    "/d",
+    "/x/y",
+  )
   expect tab.texts(css(".effect .needs")) == [
     "It also needs the repair to /d/in and /lib/z.",
     "It goes by way of the repair to /top and /d/in and /lib/z.",
@@ -225,16 +217,13 @@ test "the move that's made is the one that was previewed, however it's spelled" 
     ("/to//sub/", "/to/..", "/d/sub", "/sub", "sub/new/run sub/run*"),
     ("/to", "/to/", "/to", "/d/to", "."),
   ] {
-    tab.click("Try a move")
-    tab.type("Move", from)
-    tab.type("to", to)
+    type_move(tab, from, to)
     expect tab.texts(css(".plan code")) == [source, place]
     expect tab.texts(css(".effect ins")).join(" ") == targets
     tab.click(css(".summary .primary"))
     expect tab.texts(css(".made code")).last() == "{source} → {place}"
 
-    tab.click(css("button[aria-label^=Copy]"))
-    script = tab.copied() else ""
+    script = copy_script(tab)
     (_, some(repairs)) = script.cut_text("mv -T {quote(".{source}")} {quote(".{place}")}\n")
       else panic("the script doesn't have the move")
     written = repairs.lines().map(line => line.words().list()[3].replace("'", ""))
@@ -243,32 +232,27 @@ test "the move that's made is the one that was previewed, however it's spelled" 
 }
 
 test "a move isn't called safe if it changes where a link to something unlisted looks" {
-  tab = open_listing(["usr/lib/app/dict -> ../../share/hunspell", "usr/lib/app/sh -> /bin/sh"])
-  tab.type("Move", "/usr/lib/app")
-  tab.type("to", "/opt/app")
-  expect tab.texts(css(".alert.success")) == []
+  tab = open_move(
+    ["usr/lib/app/dict -> ../../share/hunspell", "usr/lib/app/sh -> /bin/sh"],
+    "/usr/lib/app",
+    "/opt/app",
+  )
+  expect not is_called_safe(tab)
   expect tab.texts(css(".tally dd")) == ["0", "0", "1", "0", "0"]
-  expect tab.texts(css(".effect .badge, .effect h4")) == ["May break", "/usr/lib/app/dict"]
+  expect cards(tab) == ["May break", "/usr/lib/app/dict"]
   expect tab.texts(css(".effect .stages p"))
     == ["There's no “share” in /usr", "There's no “share” in /"]
   expect tab.texts(css(".effect .repair strong")) == ["Check by hand"]
 
   tab.type("to", "/usr/share/app")
-  expect tab.count(css(".alert.success")) == 1 and tab.count(css(".effect")) == 0
-}
-
-fn try_move(lines: [Str], from: Str, to: Str) -> BrowserTab {
-  tab = open_listing(lines)
-  tab.type("Move", from)
-  tab.type("to", to)
-  tab
+  expect is_called_safe(tab) and tab.count(css(".effect")) == 0
 }
 
 test "a move isn't called safe if it moves a link that climbs out" {
-  tab = try_move(["./yaml2obj -> ../lib/llvm-14/bin/yaml2obj"], "/yaml2obj", "/llvm/")
-  expect tab.texts(css(".alert.success")) == []
+  tab = open_move(["./yaml2obj -> ../lib/llvm-14/bin/yaml2obj"], "/yaml2obj", "/llvm/")
+  expect not is_called_safe(tab)
   expect tab.texts(css(".tally dd")) == ["0", "0", "1", "0", "0"]
-  expect tab.texts(css(".effect .badge, .effect h4, .effect ins")) == ["May break", "/yaml2obj"]
+  expect cards(tab) == ["May break", "/yaml2obj"]
   expect tab.texts(css(".tree-pane .badge")) == ["May break"]
   expect tab.texts(css(".effect .repair > *")) == [
     "Check by hand",
@@ -277,34 +261,33 @@ test "a move isn't called safe if it moves a link that climbs out" {
 }
 
 test "a link may break if it only climbs out after the move" {
-  tab = try_move(["lib/x", "bin/l -> ../lib/x"], "/bin/l", "/l")
-  expect tab.texts(css(".effect .badge, .effect h4, .effect ins")) == ["May break", "/bin/l"]
-  expect tab.count(css(".effect .climbs-out")) == 1 and tab.count(css(".alert.success")) == 0
+  tab = open_move(["lib/x", "bin/l -> ../lib/x"], "/bin/l", "/l")
+  expect cards(tab) == ["May break", "/bin/l"]
+  expect tab.count(css(".effect .climbs-out")) == 1 and not is_called_safe(tab)
 }
 
 test "a link that breaks and climbs out keeps its label and its repair, and gets a warning" {
-  tab = try_move(["lib/", "shared -> ../lib"], "/lib", "/lib64")
-  expect tab.texts(css(".effect .badge, .effect h4, .effect ins")) == ["Breaks", "/shared", "lib64"]
+  tab = open_move(["lib/", "shared -> ../lib"], "/lib", "/lib64")
+  expect cards(tab) == ["Breaks", "/shared", "lib64"]
   expect tab.count(css(".effect .climbs-out")) == 1
 }
 
 test "a card gives both reasons if its link climbs out and would look for something else" {
-  tab = try_move(["far -> ../x"], "/far", "/a/b/")
+  tab = open_move(["far -> ../x"], "/far", "/a/b/")
   expect tab.texts(css(".effect .badge")) == ["May break"]
   expect tab.texts(css(".effect .repair strong")) == ["Check by hand", "Check by hand"]
   expect tab.count(css(".effect .climbs-out")) == 1
 }
 
 test "a move is safe if it doesn't touch the link that climbs out" {
-  tab = try_move(["a", "far -> ../x"], "/a", "/b")
-  expect tab.count(css(".alert.success")) == 1 and tab.count(css(".effect")) == 0
+  tab = open_move(["a", "far -> ../x"], "/a", "/b")
+  expect is_called_safe(tab) and tab.count(css(".effect")) == 0
 }
 
 test "a move in a folder that's listed by its whole path gets no warning" {
   lines = ["/opt/app/lib/x", "/opt/app/bin/l -> ../lib/x"]
-  tab = try_move(lines, "/opt/app/bin/l", "/opt/app/l")
-  expect tab.texts(css(".effect .badge, .effect h4, .effect ins"))
-    == ["Breaks", "/opt/app/bin/l", "lib/x"]
+  tab = open_move(lines, "/opt/app/bin/l", "/opt/app/l")
+  expect cards(tab) == ["Breaks", "/opt/app/bin/l", "lib/x"]
   expect tab.count(css(".climbs-out")) == 0
 }
 
@@ -312,30 +295,26 @@ test "the page and the copied script both say to run it once" {
   set_time_limit(2m)
   tab = open_listing(["a", "b"])
   for (from, to) in [("/a", "/t"), ("/b", "/a"), ("/t", "/b")] {
-    tab.click("Try a move")
-    tab.type("Move", from)
-    tab.type("to", to)
+    type_move(tab, from, to)
     tab.click("Make the move")
   }
 
   advice = "Run this script only once. A second run can undo or repeat its moves."
   expect tab.texts(css(".once")) == [advice]
-  tab.click(css("button[aria-label^=Copy]"))
-  expect (tab.copied() else "").starts_with("#!/bin/sh\n# {advice}\n")
+  expect copy_script(tab).starts_with("#!/bin/sh\n# {advice}\n")
 }
 
 test "a link that starts working is to be checked, unless it looks where it always did" {
-  tab = try_move(["srv/app/dict -> ../share/words", "usr/share/words"], "/srv/app", "/usr/app")
-  expect tab.texts(css(".effect .badge, .effect h4")) == ["Starts working", "/srv/app/dict"]
+  tab = open_move(["srv/app/dict -> ../share/words", "usr/share/words"], "/srv/app", "/usr/app")
+  expect cards(tab) == ["Starts working", "/srv/app/dict"]
   expect tab.count(css(".effect input")) == 0
   expect tab.texts(css(".effect .repair > *")) == [
     "Check by hand",
     "It used to look for share in /srv. That isn't listed, and it would now look somewhere else. If the real disk has that, this link may need a repair.",
   ]
 
-  tab.type("Move", "/usr/share")
-  tab.type("to", "/srv/share")
-  expect tab.texts(css(".effect .badge, .effect h4")) == ["Starts working", "/srv/app/dict"]
+  type_move(tab, "/usr/share", "/srv/share")
+  expect cards(tab) == ["Starts working", "/srv/app/dict"]
   expect tab.count(css(".effect .repair")) == 0
 }
 
@@ -349,7 +328,7 @@ test "a move that's called safe says how many links lead to something unlisted" 
       " But the page can't vouch for 1 link that leads to something unlisted.",
     ),
   )
-  tab = try_move([listing], "/usr/bin/vim", "/usr/bin/vim.basic")
+  tab = open_move([listing], "/usr/bin/vim", "/usr/bin/vim.basic")
   expect tab.count(css(".effect")) == 0
   expect tab.texts(css(".alert.success")) == ["This move {safe}{doubt}"]
 }
@@ -359,7 +338,7 @@ test "a safe move or merge counts each trail that stops at an unlisted name, and
   tree = tangled_tree(each(1, 2, 3))
   count = tree.links().count(link => resolver.resolve_link(tree, link).outcome is :missing(_, _))
   others = ["here/", "there/", "file", "loop -> loop", "odd -> file/", "out -> gone", "via -> out"]
-  tab = try_move(others[..] + lines_of(tree).map(line => line[..]), "/here", "/there")
+  tab = open_move(others[..] + lines_of(tree).map(line => line[..]), "/here", "/there")
   doubt = "But the page can't vouch for {count + 2} links that lead to something unlisted."
   expect tab.texts(css(".alert.success")) == ["This move {safe} {doubt}"]
   tab.click("Merge the folders")

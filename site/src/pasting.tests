@@ -1,5 +1,6 @@
 // Page tests of bringing a listing of one's own.
-import test_tabs { BrowserTab, css, open_tab, wait }
+import test_tabs { css, open_tab, wait }
+import ./page_helpers { cards, copy_commands, explore, open_dialog, open_listing, type_move }
 
 with test_tabs
 
@@ -47,9 +48,7 @@ test "a new listing warns that it clears the moves, and does" {
 test "a listing that the browser can't save can still be explored" {
   tab = open_tab("/")
   tab.set_storage_full(true)
-  tab.click("Paste a listing")
-  tab.type("Listing", "only/files")
-  tab.click("Explore it")
+  explore(tab, ["only/files"])
   expect tab.is_visible("0 links") and tab.value("Path") == "/"
 }
 
@@ -57,18 +56,13 @@ test "a half-played trail starts over with a new listing, even at the same path"
   tab = open_tab("/")
   tab.click("Play")
   wait(8s)
-  tab.click("Paste a listing")
-  tab.type("Listing", "bin/aurora -> .")
-  tab.click("Explore it")
+  explore(tab, ["bin/aurora -> ."])
   expect tab.value("Path") == "/bin/aurora" and tab.is_visible("5 steps")
 }
 
 test "in a larger listing, every link can still be reached" {
   set_time_limit(2m)
-  tab = open_tab("/")
-  tab.click("Paste a listing")
-  tab.paste("Listing", List.filled_by(1200, n => "p{n}/doc -> ../doc").join("\n") + "\ndoc")
-  tab.click("Explore it")
+  tab = open_listing([List.filled_by(1200, n => "p{n}/doc -> ../doc").join("\n"), "doc"])
   tab.type("Path", "/doc")
   expect tab.texts(css(".visitors .count")) == ["1,200"]
   expect tab.has_text(css(".map figcaption"), "The list below has 1,195 more links.")
@@ -84,13 +78,8 @@ test "in a larger listing, every link can still be reached" {
 }
 
 test "a filter opens the folders of a large tree, to show what it found" {
-  tab = open_tab("/")
-  tab.click("Paste a listing")
-  tab.paste(
-    "Listing",
-    List.filled_by(200, n => "d/{n}").join("\n") + "\na -> b\nb -> d\nd/bad -> x",
-  )
-  tab.click("Explore it")
+  files = List.filled_by(200, n => "d/{n}").join("\n")
+  tab = open_listing([files, "a -> b", "b -> d", "d/bad -> x"])
   expect tab.texts(css(".tree-pane .name")) == ["/", "a", "b", "d"]
   tab.click("1 broken")
   expect tab.texts(css(".tree-pane .name")) == ["/", "d", "bad"]
@@ -107,29 +96,22 @@ test "a listing from ls -F gets a repair that reaches the real file" {
     "lrwxrwxrwx 1 root root 17 Jan  8 07:50 app -> ../../opt/app/run*",
     "lrwxrwxrwx 1 root root  3 Jan  8 07:50 start -> app*",
   ]
-  tab = open_tab("/")
-  tab.click("Paste a listing")
-  tab.paste("Listing", lines.join("\n"))
+  tab = open_dialog(lines)
   expect tab.texts(css(".found")) == ["4 folders, 1 file and 2 links"]
   expect tab.texts(css(".listing .alert")) == []
   tab.click("Explore it")
   expect tab.value("Path") == "/usr/bin/start"
   expect tab.texts(css(".verdict > *")) == ["Leads, in 2 hops, to the file", "/opt/app/run"]
 
-  tab.click("Try a move")
-  tab.type("Move", "/opt/app")
-  tab.type("to", "/usr/lib/app")
+  type_move(tab, "/opt/app", "/usr/lib/app")
   expect tab.texts(css(".tally dd")) == ["2", "0", "0", "0"]
   expect tab.texts(css(".effect ins")) == ["../lib/app/run"]
   tab.click("Move with 1 repair")
-  tab.click(css("button[aria-label^=Copy]"))
-  expect (tab.copied() else "").lines().last() == "ln -sfT -- ../lib/app/run ./usr/bin/app"
+  expect copy_commands(tab).last() == "ln -sfT -- ../lib/app/run ./usr/bin/app"
 }
 
 test "a listing from tree -F has its empty folders, and no marks in its names" {
-  tab = open_tab("/")
-  tab.click("Paste a listing")
-  tab.paste("Listing", "./\n├── lib/\n├── lib64 -> lib/\n├── z -> z.so*\n└── z.so*")
+  tab = open_dialog(["./", "├── lib/", "├── lib64 -> lib/", "├── z -> z.so*", "└── z.so*"])
   expect tab.texts(css(".listing .alert")) == []
   tab.click("Explore it")
   tab.type("Path", "/lib64")
@@ -137,30 +119,19 @@ test "a listing from tree -F has its empty folders, and no marks in its names" {
   tab.type("Path", "/z")
   expect tab.texts(css(".verdict > *")) == ["Leads, in 1 hop, to the file", "/z.so"]
 
-  tab.click("Try a move")
-  tab.type("Move", "/z.so")
-  tab.type("to", "/lib")
+  type_move(tab, "/z.so", "/lib")
   expect tab.texts(css(".effect.fate-breaks h4")) == ["/z"]
   expect tab.texts(css(".effect ins")) == ["lib/z.so"]
 }
 
 test "a listing from plain tree gets a note on empty folders, and can still be explored" {
-  tab = open_tab("/")
-  tab.click("Paste a listing")
-  tab.paste("Listing", ".\n├── lib\n├── lib64 -> lib/\n└── z.so")
+  tab = open_dialog([".", "├── lib", "├── lib64 -> lib/", "└── z.so"])
   expect tab.texts(css(".listing .alert")) == [
     "Empty folders will be taken for files, since plain tree draws them alike. A listing from tree -F avoids that.",
   ]
   tab.click("Explore it")
   tab.type("Path", "/lib")
   expect tab.texts(css(".verdict > *")) == ["Goes straight to the file", "/lib"]
-}
-
-fn paste_listing(lines: [Str]) -> BrowserTab {
-  tab = open_tab("/")
-  tab.click("Paste a listing")
-  tab.paste("Listing", lines.join("\n"))
-  tab
 }
 
 test "the dialog counts the links that climb out, and the listing can still be explored" {
@@ -183,7 +154,7 @@ const trail_warning =
   "It climbs above the top of the listing, so this holds only if that's the real root."
 
 test "a link that climbs out ends inside the listing, with a warning" {
-  tab = paste_listing(["lib/", "shared -> ../lib"])
+  tab = open_dialog(["lib/", "shared -> ../lib"])
   tab.click("Explore it")
   tab.type("Path", "/shared")
   expect tab.texts(css(".verdict > *")) == ["Leads, in 1 hop, to the folder", "/lib", trail_warning]
@@ -192,7 +163,7 @@ test "a link that climbs out ends inside the listing, with a warning" {
 }
 
 test "a trail climbs out in its own text, or in the target of any link that it follows" {
-  tab = paste_listing(["x", "up -> ..", "via -> up/x"])
+  tab = open_dialog(["x", "up -> ..", "via -> up/x"])
   expect tab.texts(css(".listing .alert")) == [
     "2 links climb above the top of this listing. The answers for them hold only if that top is the real root. List a folder by its whole path, as find /opt/app … does.",
   ]
@@ -210,7 +181,7 @@ test "a trail climbs out in its own text, or in the target of any link that it f
 
 test "a link that goes no higher than the top gets no warning" {
   top = each("", "/opt/app")
-  tab = paste_listing(["{top}/lib/x", "{top}/bin/l -> ../lib/x"])
+  tab = open_dialog(["{top}/lib/x", "{top}/bin/l -> ../lib/x"])
   expect tab.texts(css(".listing .alert")) == []
   tab.click("Explore it")
   tab.type("Path", "{top}/bin/l")
@@ -227,7 +198,7 @@ test "lines of ls whose dates can't be read are reported, with what to run inste
     "5 Jan  1  2020",
     "root root 5 2020-01-01 ",
   )
-  tab = paste_listing([
+  tab = open_dialog([
     ".:", "drwxr-xr-x 3 {columns} opt", "", "./opt:", "drwxr-xr-x 2 {columns} app",
     "lrwxrwxrwx 1 {columns} run -> app/x", "", "./opt/app:", "-rw-r--r-- 1 {columns} x",
   ])
@@ -240,7 +211,7 @@ test "lines of ls whose dates can't be read are reported, with what to run inste
 
 test "the colors of ls are no part of a name" {
   (start, reset) = ("1 root root 5 Jan  8 13:58", "\u{1b}[0m")
-  tab = paste_listing([
+  tab = open_dialog([
     "drwxr-xr-x {start} {reset}\u{1b}[01;34mapp{reset}",
     "lrwxrwxrwx {start} \u{1b}[01;36mrun{reset} -> \u{1b}[01;34mapp{reset}\u{1b}[K",
   ])
@@ -250,7 +221,7 @@ test "the colors of ls are no part of a name" {
 }
 
 test "the dialog says that ls -R won't do, and makes no names of it" {
-  tab = paste_listing([".:", "opt", "", "./opt:", "app", "run", "", "./opt/app:", "x"])
+  tab = open_dialog([".:", "opt", "", "./opt:", "app", "run", "", "./opt/app:", "x"])
   expect tab.texts(css(".problems strong")) == ["7 lines will be left out"]
   expect tab.texts(css(".problems p"))[3..]
     == ["Line 5: Plain ls -R shows no targets, so a long listing is needed.", ls_advice]
@@ -258,7 +229,7 @@ test "the dialog says that ls -R won't do, and makes no names of it" {
 }
 
 test "find -ls under ls -lAR isn't put under the last heading" {
-  tab = paste_listing([
+  tab = open_dialog([
     "etc:",
     "total 4",
     "drwxr-xr-x 2 root root 4096 Jan  8 13:56 alternatives",
@@ -274,9 +245,6 @@ test "find -ls under ls -lAR isn't put under the last heading" {
   expect tab.texts(css(".listing .alert")) == []
   tab.click("Explore it")
   expect tab.texts(css(".tree-pane .name")).join(" ") == "/ bin etc alternatives editor usr bin vim"
-  tab.click("Try a move")
-  tab.type("Move", "/usr/bin/vim")
-  tab.type("to", "/usr/bin/vim.basic")
-  expect tab.texts(css(".effect .badge, .effect h4, .effect ins"))
-    == ["Breaks", "/etc/alternatives/editor", "../../bin/vim.basic"]
+  type_move(tab, "/usr/bin/vim", "/usr/bin/vim.basic")
+  expect cards(tab) == ["Breaks", "/etc/alternatives/editor", "../../bin/vim.basic"]
 }

@@ -3,9 +3,10 @@ import ./helpers {
   disk_around, id_of, lines_of, some_merges, some_moves, tangled_tree, tree_of, twinned_tree,
 }
 
-fn preview_of(lines: [Str], from: Str, to: Str) -> Preview {
+fn preview_of(lines: [Str], from: Str, to: Str, skipping: [Str] = []) -> Preview {
   tree = tree_of(lines)
-  Preview(tree, :move(moves.read(tree, from, to)), false)
+  skipped = skipping.map(path => id_of(tree, path))
+  Preview(tree, :move(moves.read(tree, from, to)), false, skipped: skipped)
 }
 
 test "each link gets its fate, and those that aren't involved are left out" {
@@ -328,13 +329,11 @@ test "a merge's harm is reported even if the top of the listing isn't the real r
 
 // The fate of each listed link, with these repairs skipped.
 fn fates_skipping(lines: [Str], from: Str, to: Str, paths: [Str]) -> List<Text> {
-  tree = tree_of(lines)
-  skipped = paths.map(path => id_of(tree, path))
-  preview = Preview(tree, :move(moves.read(tree, from, to)), false, skipped: skipped)
+  preview = preview_of(lines, from, to, skipping: paths)
   preview.effects().map(effect => {
     stray = if preview.is_left_astray(effect.link, true) { " astray" } else { "" }
     warning = if preview.assumes_real_root(effect.link) { " climbs" } else { "" }
-    "{tree.path(effect.link)} {effect.fate.name}{stray}{warning}"
+    "{preview.before.path(effect.link)} {effect.fate.name}{stray}{warning}"
   })
 }
 
@@ -364,9 +363,7 @@ test "a link is warned of if it climbs out because its repair is skipped" {
 
 // The new targets, in order of path, with these repairs skipped.
 fn targets_skipping(lines: [Str], from: Str, to: Str, paths: [Str]) -> List<Text> {
-  tree = tree_of(lines)
-  skipped = paths.map(path => id_of(tree, path))
-  preview = Preview(tree, :move(moves.read(tree, from, to)), false, skipped: skipped)
+  preview = preview_of(lines, from, to, skipping: paths)
   preview.repaired_links().filter_map(link => preview.new_target(link))
 }
 
