@@ -1,4 +1,5 @@
 import test_tabs { css, open_tab, wait }
+import ./page_helpers { open_listing }
 
 with test_tabs
 
@@ -85,6 +86,19 @@ test "a link that's crossed twice resolves, and a loop is reported" {
   expect tab.texts(css(".verdict > *"))
     == ["Goes round in a loop", "/usr/lib/libGL.so leads back to itself"]
   expect tab.texts(css(".trail .stop .piece")) == ["libGL.so"]
+}
+
+test "a chain of 40 links resolves, and one of 41 is broken but is no loop" {
+  chain = List.filled_by(40, n => "l{n + 2} -> l{n + 1}").join("\n")
+  tab = open_listing(["f", "l1 -> f", chain])
+  tab.type("Path", "/l40")
+  expect tab.texts(css(".verdict > *")) == ["Leads, in 40 hops, to the file", "/f"]
+  expect tab.texts(css(".map .note")) == ["36 more hops"]
+  tab.type("Path", "/l41")
+  expect tab.texts(css(".verdict > *"))
+    == ["Crosses too many links", "Linux gives up after 40 links"]
+  expect tab.texts(css(".tree-pane .segmented button"))
+    == ["All", "41 links", "1 broken", "0 looping"]
 }
 
 test "a path can be typed, completed or left blank" {

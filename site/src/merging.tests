@@ -146,6 +146,17 @@ test "a merge that's refused says why" {
   }
 }
 
+test "a link can't be merged, and a file can't be merged into or replaced" {
+  tab = open_merge(["usr/sbin/a", "usr/bin/b", "sbin -> usr/sbin"], "/sbin", "/usr/bin")
+  expect tab.texts(css(".alert")) == ["Only a real folder can be merged, and /sbin is a link."]
+  type_move(tab, "/usr/sbin", "/usr/bin/b")
+  expect tab.texts(css(".alert"))
+    == ["That destination can't be reached. /usr/bin/b is a file, and not a folder."]
+  tab.click("Merge the folders")
+  expect tab.texts(css(".alert"))
+    == ["The file /usr/bin/b is in the way, and a move here never replaces or merges anything."]
+}
+
 test "a merge isn't called safe if a moved link then climbs out" {
   tab = open_merge(["x", "a/", "b/c/l -> ../../x"], "/b/c", "/a")
   expect cards(tab) == ["May break", "/b/c/l"] and not is_called_safe(tab)

@@ -9,6 +9,38 @@ import ./resolver
 
 with test_tabs
 
+test "the example in README.md goes as it's shown" {
+  tab = open_listing([
+    "opt/app/2.0/run",
+    "opt/app/current -> 2.0",
+    "opt/app/conf -> ../etc/app",
+    "opt/etc/app",
+    "usr/etc/app",
+    "usr/bin/app -> ../../opt/app/current/run",
+  ])
+  tab.type("Path", "/usr/bin/app")
+  expect tab.texts(css(".verdict > *")) == ["Leads, in 2 hops, to the file", "/opt/app/2.0/run"]
+
+  type_move(tab, "/opt/app", "/usr/app")
+  tab.click(css(".unharmed summary"))
+  expect cards(tab) == [
+    "Lands elsewhere", "/opt/app/conf", "../../opt/etc/app", "Breaks", "/usr/bin/app",
+    "../app/current/run", "Unharmed", "/opt/app/current",
+  ]
+  expect tab.texts(css(".effect.fate-redirected .after p")) == ["/usr/etc/app"]
+
+  tab.click("Move with 2 repairs")
+  expect copy_commands(tab) == [
+    "vacant ./usr/app",
+    "present ./opt/app",
+    "linked ../etc/app ./opt/app/conf",
+    "linked ../../opt/app/current/run ./usr/bin/app",
+    "mv -T ./opt/app ./usr/app",
+    "ln -sfT -- ../../opt/etc/app ./usr/app/conf",
+    "ln -sfT -- ../app/current/run ./usr/bin/app",
+  ]
+}
+
 test "a move shows which links break or land elsewhere, and their new targets" {
   tab = open_tab("/")
   tab.click("Try a move")
@@ -229,6 +261,18 @@ test "the move that's made is the one that was previewed, however it's spelled" 
     written = repairs.lines().map(line => line.words().list()[3].replace("'", ""))
     expect written.join(" ") == targets
   }
+}
+
+test "a space beside a typed path is dropped, unless it's part of a name" {
+  lines = [
+    "-rw-r--r-- 1 root root 0 Jan  8 07:05 a",
+    "-rw-r--r-- 1 root root 0 Jan  8 07:05 'a '",
+    "lrwxrwxrwx 1 root root 2 Jan  8 07:05 l -> 'a '",
+  ]
+  tab = open_move(lines, "/a ", "/b")
+  expect cards(tab) == ["Breaks", "/l", "b"] and not is_called_safe(tab)
+  tab.type("Move", " /a")
+  expect cards(tab) == [] and is_called_safe(tab)
 }
 
 test "a move isn't called safe if it changes where a link to something unlisted looks" {

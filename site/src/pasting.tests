@@ -248,3 +248,37 @@ test "find -ls under ls -lAR isn't put under the last heading" {
   type_move(tab, "/usr/bin/vim", "/usr/bin/vim.basic")
   expect cards(tab) == ["Breaks", "/etc/alternatives/editor", "../../bin/vim.basic"]
 }
+
+test "find -ls is read from the top between two listings of ls, with no prompts" {
+  // This is the output of `ls -lAR etc; find bin usr -ls; ls -lAR opt`.
+  tab = open_dialog([
+    "etc:",
+    "total 0",
+    "lrwxrwxrwx 1 root root 10 Jan  8 15:26 vi -> ../bin/vim",
+    "  9978323      0 lrwxrwxrwx   1 root     root            7 Jan  8 15:26 bin -> usr/bin",
+    "  9978211      4 drwxr-xr-x   3 root     root         4096 Jan  8 15:26 usr",
+    "  9978260      4 drwxr-xr-x   2 root     root         4096 Jan  8 15:26 usr/bin",
+    "  9978307      0 -rw-r--r--   1 root     root            0 Jan  8 15:26 usr/bin/vim",
+    "opt:",
+    "total 0",
+    "lrwxrwxrwx 1 root root 9 Jan  8 15:26 ed -> ../etc/vi",
+  ])
+  expect tab.texts(css(".listing .alert")) == []
+  expect tab.texts(css(".found")) == ["4 folders, 1 file and 3 links"]
+  tab.click("Explore it")
+  tab.type("Path", "/opt/ed")
+  expect tab.texts(css(".verdict > *")) == ["Leads, in 3 hops, to the file", "/usr/bin/vim"]
+}
+
+test "the lines of rpm -qlv are read, even with a size that looks like a year" {
+  tab = open_dialog([
+    "drwxr-xr-x    2 root     root                        0 Mar  1  2024 /usr/lib/app",
+    "-rwxr-xr-x    1 root     root                     2024 Mar  1  2024 /usr/lib/app/run",
+    "lrwxrwxrwx    1 root     root                       14 Mar  1  2024 /usr/bin/app -> ../lib/app/run",
+  ])
+  expect tab.texts(css(".listing .alert")) == []
+  expect tab.texts(css(".found")) == ["4 folders, 1 file and 1 link"]
+  tab.click("Explore it")
+  tab.type("Path", "/usr/bin/app")
+  expect tab.texts(css(".verdict > *")) == ["Leads, in 1 hop, to the file", "/usr/lib/app/run"]
+}

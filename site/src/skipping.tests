@@ -1,7 +1,8 @@
 // Page tests of skipping a repair.
 import test_tabs { BrowserTab, css, open_tab }
 import ./page_helpers {
-  cards, copy_commands, is_called_safe, open_move, open_saved, rows, toggle_repair, type_move,
+  cards, copy_commands, is_called_safe, open_merge, open_move, open_saved, rows, toggle_repair,
+  type_move,
 }
 
 with test_tabs
@@ -121,6 +122,28 @@ test "a merge can skip a repair" {
   expect tab.texts(css(".made .badge")) == ["Merge", "1 repair", "1 link left astray"]
   tab.click(css(`.name[title="/usr/bin/rc"]`))
   expect tab.texts(css(".verdict h2")) == ["/usr/etc/rc"]
+}
+
+test "a merge's repair goes round a skipped link, and a link that may break isn't counted" {
+  set_time_limit(2m)
+  lines = [
+    "a/2.0/run",
+    "a/current -> ../a/2.0",
+    "a/dict -> ../a/words",
+    "b/",
+    "bin/app -> ../a/current/run",
+  ]
+  tab = open_merge(lines, "/a", "/b")
+  expect cards(tab) == [
+    "Breaks", "/a/current", "2.0", "Breaks", "/bin/app", "../b/current/run", "May break", "/a/dict",
+  ]
+  expect boxes(tab) == (2, 2) and tab.count(css(".fate-may_break input")) == 0
+  expect tab.texts(css(".fate-may_break .repair strong")) == ["Check by hand"]
+
+  toggle_repair(tab, "/a/current")
+  expect tab.texts(css(".effect ins")) == ["../b/2.0/run"]
+  tab.click("Merge with 1 repair")
+  expect tab.texts(css(".made .badge")) == ["Merge", "1 repair", "1 link left astray"]
 }
 
 test "any change to the move or to the tree ticks every box, and nothing else does" {
