@@ -1,4 +1,4 @@
-// Gives the page's answers to test/real_links.py, as JSON.
+// Gives the page's answers to the scripts in test/, as JSON. They ask through test/helpers/page.py.
 import io
 import json { Json }
 import /site/src/file_tree { Kind, Tree }

@@ -1,11 +1,12 @@
 #!/usr/bin/env python3
 """Lists random trees of awkward names with the real tools, and compares what's read with the disk."""
 import os
-import random
 import subprocess
 import tempfile
 
-from real_links import ask, read_disk
+from helpers.chance import dice
+from helpers.disk import read_disk
+from helpers.page import ask
 
 TREES = 600
 PARTS = [*"aé→ \t\n\r\a\b\f\v\x1b\\'\"$#:+-", " -> ", "|-- ", "total ", "\\t", "\\040", os.fsdecode(b"\xe9")]
@@ -24,7 +25,6 @@ LISTERS = {
     'tar --format=pax --no-unquote -cf - -- "$@" | tar --full-time -tvf -':
         lambda name: name == name.strip(" ") and " -> " not in name,
 }
-dice = random.Random(1)
 
 
 def random_name(can_spell):
@@ -32,7 +32,7 @@ def random_name(can_spell):
     return name if can_spell(name) else random_name(can_spell)
 
 
-def grow_tree(top, can_spell):
+def grow_awkward_names(top, can_spell):
     """Adds to a folder, and returns the new names in it."""
     folders, others, old_names = [top], [], set(os.listdir(top))
     for _ in range(12):
@@ -64,7 +64,7 @@ def random_listing(top):
     """A tree is listed whole, or else in parts that are pasted together, each by its own tool."""
     listers, listing = dice.choices(list(LISTERS), k=dice.randint(1, 3)), ""
     for lister in listers:
-        names = grow_tree(top, LISTERS[lister])
+        names = grow_awkward_names(top, LISTERS[lister])
         listing += list_tree(top, lister, ["."] if len(listers) == 1 else names)
     return listing
 

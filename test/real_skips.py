@@ -10,8 +10,13 @@ import shlex
 import subprocess
 import tempfile
 
-from real_links import RealTree, ask, carried, dice, ending, paths_in, read_disk, run_in
-from real_merges import check_merge, grow_twins, random_merge
+from helpers.chance import check_tally, dice, tally
+from helpers.disk import ending, paths_in, read_disk
+from helpers.merges import check_merge, random_merge
+from helpers.moves import RealTree, carried
+from helpers.page import ask
+from helpers.scripts import run_in
+from helpers.tangles import grow_twins
 
 TREES = 300
 CASES = [
@@ -22,7 +27,6 @@ CASES = [
     "skipped links that moved",
     "other links left astray",
 ]
-tally = dict.fromkeys(CASES, 0)
 
 
 def grow_chains(top):
@@ -148,8 +152,7 @@ def main(scratch):
 
     check_missing_home(scratch)
     check_detour(scratch)
-    print(", ".join(f"{count} {what}" for what, count in tally.items()))
-    assert min(tally.values()) > TREES / 10, "some kind of case came up too seldom to show anything"
+    check_tally(CASES, more_than=TREES / 10)
 
 
 if __name__ == "__main__":

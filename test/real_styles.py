@@ -10,7 +10,9 @@ import subprocess
 import tempfile
 import time
 
-from real_links import ask, dice, paths_in, read_disk
+from helpers.chance import dice
+from helpers.disk import paths_in, read_disk
+from helpers.page import ask
 
 TREES = 1200
 NAMES = ["app", "my lib", "2020", "1.2", "10 Jan x", "c:", "total 0", "é"]
@@ -28,7 +30,8 @@ OTHERS = [
 ]
 
 
-def grow_tree(top):
+def grow_dated_tree(top):
+    """Fills a folder with recent and old entries, whose names and sizes can pass for parts of a date."""
     folders = [top]
     for _ in range(8):
         path = os.path.join(dice.choice(folders), dice.choice(NAMES))
@@ -52,7 +55,7 @@ def grow_tree(top):
 
 
 def random_case(top):
-    grow_tree(top)
+    grow_dated_tree(top)
     options, language = dice.choice(USUAL + OTHERS), dice.choice(["", dice.choice(LANGUAGES or [""])])
     variables = {"PATH": os.environ["PATH"], "LC_ALL": "C.UTF-8", "LANGUAGE": language}
     listing = subprocess.check_output(f"ls -AR {options}", shell=True, cwd=top, env=variables).decode()
@@ -61,7 +64,7 @@ def random_case(top):
 
 def joined_case(top):
     """Each name at the top is listed by one tool or another, which is given it with no slash."""
-    grow_tree(top)
+    grow_dated_tree(top)
     listing = ""
     for name in dice.sample(sorted(os.listdir(top)), k=len(os.listdir(top))):
         is_folder = os.path.isdir(f"{top}/{name}") and not os.path.islink(f"{top}/{name}")

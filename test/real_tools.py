@@ -10,7 +10,9 @@ import shutil
 import subprocess
 import tempfile
 
-from real_links import ask, dice, identities, read_disk
+from helpers.chance import dice
+from helpers.disk import identities, read_disk
+from helpers.page import ask
 
 TREES = 150
 TOOLS = ["ln", "mkdir", "mv", "readlink", "rm", "rmdir"]

@@ -1,0 +1,1 @@
+"""What the scripts in test/ share. No script imports another."""
