@@ -8,13 +8,12 @@ tree as it was listed, and has to leave on the disk what was asked for, and what
 The first move's script is also run on a tree that has changed since, where it has to do no harm.
 """
 import os
-import subprocess
 import tempfile
 
 from helpers.chance import check_tally
-from helpers.disk import ending, identities, read_disk
-from helpers.moves import RealTree
-from helpers.page import ask
+from helpers.disk import ending, identities, lay_out, read_disk
+from helpers.moves import RealTree, ask_each
+from helpers.page import ask, ask_one, move
 from helpers.scripts import run_in
 
 TREES = 1000
@@ -32,8 +31,7 @@ CASES = [
 
 def check_guards(scratch):
     """A script changes nothing without ROOT, or if something that wasn't listed is in the way."""
-    move = {"from": "/file", "to": "/place", "leaves_link": False, "with_repairs": True}
-    [answer] = ask([{"listing": "file\nlink -> file", "moves": [move], "sources": []}])
+    answer = ask_one("file\nlink -> file", move("/file", "/place"))
     top = f"{scratch}/guarded"
     os.mkdir(top)
     os.mknod(f"{top}/file")
@@ -55,8 +53,7 @@ def check_guards(scratch):
 
 def check_surprises(scratch):
     """A script changes nothing if what it would touch isn't as it was listed."""
-    move = {"from": "/lib/file", "to": "/run/file", "leaves_link": False, "with_repairs": True}
-    [answer] = ask([{"listing": "lib/file\nlink -> lib/file", "moves": [move], "sources": []}])
+    answer = ask_one("lib/file\nlink -> lib/file", move("/lib/file", "/run/file"))
     as_listed = "mkdir -p outside top/lib; cd top; touch lib/file; ln -s lib/file link"
     for surprise, complaint in [
         ("rm link; echo precious > link", "./link isn't a link to lib/file"),
@@ -65,8 +62,7 @@ def check_surprises(scratch):
         ("mv lib ../outside; ln -s ../outside/lib lib", "./lib is a link"),
         ("rm lib/file", "./lib/file is missing"),
     ]:
-        folder = tempfile.mkdtemp(dir=scratch)
-        subprocess.run(["sh", "-ec", f"{as_listed}; {surprise}"], cwd=folder, check=True)
+        folder = lay_out(scratch, as_listed, surprise)
         before = read_disk(folder)
         run = run_in(folder, answer["script"], ROOT="top")
         assert read_disk(folder) == before, f"the script went ahead after: {surprise}"
@@ -75,21 +71,17 @@ def check_surprises(scratch):
 
 def check_root(scratch):
     """ROOT names the folder that it does for the kernel, whatever the shell's cd would make of it."""
-    move = {"from": "/file", "to": "/place", "leaves_link": False, "with_repairs": True}
-    [answer] = ask([{"listing": "file", "moves": [move], "sources": []}])
+    answer = ask_one("file", move("/file", "/place"))
     twins = "mkdir -p top other/top; touch top/file other/top/file; ln -s ../top other/link"
     for variables in [{"ROOT": "top", "CDPATH": "other"}, {"ROOT": "other/link/../top"}]:
-        folder = tempfile.mkdtemp(dir=scratch)
-        subprocess.run(["sh", "-ec", twins], cwd=folder, check=True)
+        folder = lay_out(scratch, twins)
         run_in(folder, answer["script"], **variables).check_returncode()
         assert [os.listdir(f"{folder}/{top}") for top in ["top", "other/top"]] == [["place"], ["file"]], variables
 
 
 def check_swap(scratch):
     """Run once, a script that swaps two files does so, and leaves nothing else in the tree."""
-    steps = [("/a", "/t"), ("/b", "/a"), ("/t", "/b")]
-    moves = [{"from": source, "to": to, "leaves_link": False, "with_repairs": True} for source, to in steps]
-    [answer] = ask([{"listing": "a\nb", "moves": moves, "sources": []}])
+    answer = ask_one("a\nb", move("/a", "/t"), move("/b", "/a"), move("/t", "/b"))
     top = tempfile.mkdtemp(dir=scratch)
     a, b = f"{top}/a", f"{top}/b"
     os.mknod(a)
@@ -111,10 +103,9 @@ def main(scratch):
 
     for count in TREES_BY_ROUND:
         trees = trees[:count]
-        moves = [tree.random_move() for tree in trees]
-        answers = ask([tree.question(more_moves=[move]) for tree, move in zip(trees, moves)])
-        for tree, move, answer in zip(trees, moves, answers, strict=True):
-            tree.check_move(move, answer)
+        requests = [tree.random_move() for tree in trees]
+        for tree, request, answer in zip(trees, requests, ask_each(trees, requests), strict=True):
+            tree.check_move(request, answer)
 
     check_guards(scratch)
     check_surprises(scratch)

@@ -5,8 +5,8 @@ import subprocess
 import tempfile
 
 from helpers.chance import dice
-from helpers.disk import read_disk
-from helpers.page import ask
+from helpers.disk import entries_from
+from helpers.page import ask, question
 
 TREES = 600
 PARTS = [*"aé→ \t\n\r\a\b\f\v\x1b\\'\"$#:+-", " -> ", "|-- ", "total ", "\\t", "\\040", os.fsdecode(b"\xe9")]
@@ -75,9 +75,9 @@ def is_utf8(text):
 
 def check_reading(top, listing, answer):
     """Every entry is read exactly, unless it isn't UTF-8. Then it's left out, and that's reported."""
-    on_disk = {path.removeprefix(top): text for path, text in read_disk(top)[0].items()}
+    on_disk = entries_from(top)
     readable = {path: text for path, text in on_disk.items() if is_utf8(path + text)}
-    misread = answer["entries"].items() ^ {"/": "folder", **readable}.items()
+    misread = answer["entries"].items() ^ readable.items()
     assert not misread, f"{misread}\n{listing}"
     assert (answer["lines_left_out"] == 0) == (readable == on_disk), listing
 
@@ -85,7 +85,7 @@ def check_reading(top, listing, answer):
 with tempfile.TemporaryDirectory() as scratch:
     tops = [tempfile.mkdtemp(dir=scratch) for _ in range(TREES)]
     listings = [random_listing(top) for top in tops]
-    answers = ask([{"listing": listing, "moves": [], "sources": []} for listing in listings])
+    answers = ask([question(listing) for listing in listings])
     for case in zip(tops, listings, answers, strict=True):
         check_reading(*case)
     print(sum(len(answer["entries"]) - 1 for answer in answers), "entries read")

@@ -7,14 +7,13 @@ tree that the page shows, with nothing lost, and has to do no harm on a tree tha
 """
 import os
 import shutil
-import subprocess
 import tempfile
 
 from helpers.chance import check_tally
-from helpers.disk import identities, paths_in, read_disk
+from helpers.disk import entries_from, identities, lay_out, paths_in
 from helpers.merges import check_merge, random_merge
-from helpers.moves import RealTree
-from helpers.page import ask
+from helpers.moves import RealTree, ask_each
+from helpers.page import ask_one, merge
 from helpers.scripts import run_in
 from helpers.tangles import grow_twins
 
@@ -36,8 +35,7 @@ CASES = [
 def check_surprises(scratch):
     """A script gives the tree that the page shows, or changes nothing if the disk isn't as listed."""
     listing = "bin/less\nusr/bin/less -> /bin/less\nbin/rc -> ../etc/rc\netc/rc\nusr/etc/rc"
-    merge = {"from": "/bin", "to": "/usr/bin", "leaves_link": True, "with_repairs": True, "is_merge": True}
-    [answer] = ask([{"listing": listing, "moves": [merge], "sources": []}])
+    answer = ask_one(listing, merge("/bin", "/usr/bin", leaves_link=True))
     as_listed = """mkdir -p bin etc usr/bin usr/etc; touch bin/less etc/rc usr/etc/rc
         ln -s /bin/less usr/bin/less; ln -s ../etc/rc bin/rc"""
     for surprise, complaint in [
@@ -51,16 +49,14 @@ def check_surprises(scratch):
         ("rm -r usr/bin; touch usr/bin", "./usr/bin isn't a folder"),
         ("rm -r bin; ln -s usr/bin bin", "./bin is a link"),
     ]:
-        top = tempfile.mkdtemp(dir=scratch)
-        subprocess.run(["sh", "-ec", f"{as_listed}; {surprise}"], cwd=top, check=True)
+        top = lay_out(scratch, as_listed, surprise)
         before = identities(top)
         run = run_in(scratch, answer["script"], ROOT=top)
         if complaint:
             assert identities(top) == before, f"the script went ahead after: {surprise}"
             assert (run.returncode, run.stderr) == (1, complaint + "\n"), run.stderr
         else:
-            entries = {path.removeprefix(top): text for path, text in read_disk(top)[0].items()}
-            assert run.returncode == 0 and {"/": "folder", **entries} == answer["entries"], run.stderr
+            assert run.returncode == 0 and entries_from(top) == answer["entries"], run.stderr
             assert identities(top)[f"{top}/usr/bin/less"] == before[f"{top}/bin/less"]
 
 
@@ -68,8 +64,7 @@ def check_own_tools(scratch):
     """A script finishes though it moves the very tools that it runs, as in /bin with ROOT=/."""
     tools = ["ln", "mv", "readlink", "rm", "rmdir", "sh"]
     listing = "\n".join(["usr/bin/", *(f"bin/{tool}" for tool in tools)])
-    merge = {"from": "/bin", "to": "/usr/bin", "leaves_link": True, "with_repairs": True, "is_merge": True}
-    [answer] = ask([{"listing": listing, "moves": [merge], "sources": []}])
+    answer = ask_one(listing, merge("/bin", "/usr/bin", leaves_link=True))
     top = tempfile.mkdtemp(dir=scratch)
     os.makedirs(f"{top}/usr/bin")
     os.mkdir(f"{top}/bin")
@@ -84,8 +79,7 @@ def main(scratch):
     for is_merge in [True, False, True]:
         trees = [tree for tree in trees if paths_in(tree.top)]
         requests = [random_merge(tree.top) if is_merge else tree.random_move() for tree in trees]
-        answers = ask([tree.question(more_moves=[request]) for tree, request in zip(trees, requests)])
-        for tree, request, answer in zip(trees, requests, answers, strict=True):
+        for tree, request, answer in zip(trees, requests, ask_each(trees, requests), strict=True):
             (check_merge if is_merge else RealTree.check_move)(tree, request, answer)
 
     check_surprises(scratch)

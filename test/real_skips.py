@@ -7,14 +7,13 @@ each repair whose proposed target the kernel finds to miss its file.
 """
 import os
 import shlex
-import subprocess
 import tempfile
 
 from helpers.chance import check_tally, dice, tally
-from helpers.disk import ending, paths_in, read_disk
+from helpers.disk import ending, entries_from, lay_out, paths_in, read_disk
 from helpers.merges import check_merge, random_merge
-from helpers.moves import RealTree, carried
-from helpers.page import ask
+from helpers.moves import RealTree, ask_each, carried
+from helpers.page import ask_one, move
 from helpers.scripts import run_in
 from helpers.tangles import grow_twins
 
@@ -95,38 +94,28 @@ def check_missing_home(scratch):
         usr/bin/app -> /opt/app/run
         usr/share/app -> ../../opt/app/doc
         home/ada/go -> /opt/app/run"""
-    move = {"from": "/opt/app", "to": "/usr/lib/app", "leaves_link": False, "with_repairs": True}
-    [answer] = ask([{"listing": listing, "moves": [move | {"skipped": ["/home/ada/go"]}], "sources": []}])
+    answer = ask_one(listing, move("/opt/app", "/usr/lib/app", skipped=["/home/ada/go"]))
     assert answer["entries"]["/home/ada/go"] == "link to /opt/app/run"
     without_home = """mkdir -p opt/app/doc usr/bin usr/share; touch opt/app/run
         ln -s /opt/app/run usr/bin/app; ln -s ../../opt/app/doc usr/share/app"""
     for has_home in [True, False]:
-        top = tempfile.mkdtemp(dir=scratch)
         home = "mkdir -p home/ada; ln -s /opt/app/run home/ada/go" if has_home else "true"
-        subprocess.run(["sh", "-ec", f"{without_home}; {home}"], cwd=top, check=True)
+        top = lay_out(scratch, without_home, home)
         run_in(scratch, answer["script"], ROOT=top).check_returncode()
-        entries = {path.removeprefix(top): text for path, text in read_disk(top)[0].items()}
         shown = {path: text for path, text in answer["entries"].items() if has_home or "/home" not in path}
-        assert {"/": "folder", **entries} == shown, entries
+        assert entries_from(top) == shown, entries_from(top)
 
 
 def check_detour(scratch):
     """A script gives the tree that the page shows, with a repair that goes round a skipped link."""
     listing = "opt/app/2.0/run\nopt/app/current -> /opt/app/2.0\nusr/bin/app -> /opt/app/current/run"
-    move = {"from": "/opt/app", "to": "/usr/lib/app", "leaves_link": False, "with_repairs": True}
-    [answer] = ask([{"listing": listing, "moves": [move | {"skipped": ["/opt/app/current"]}], "sources": []}])
+    answer = ask_one(listing, move("/opt/app", "/usr/lib/app", skipped=["/opt/app/current"]))
     assert answer["endings"]["/usr/bin/app"] == "/usr/lib/app/2.0/run"
     as_listed = """mkdir -p opt/app/2.0 usr/bin; touch opt/app/2.0/run
         ln -s /opt/app/2.0 opt/app/current; ln -s /opt/app/current/run usr/bin/app"""
-    top = tempfile.mkdtemp(dir=scratch)
-    subprocess.run(["sh", "-ec", as_listed], cwd=top, check=True)
+    top = lay_out(scratch, as_listed)
     run_in(scratch, answer["script"], ROOT=top).check_returncode()
-    entries = {path.removeprefix(top): text for path, text in read_disk(top)[0].items()}
-    assert {"/": "folder", **entries} == answer["entries"], entries
-
-
-def ask_each(trees, requests):
-    return ask([tree.question(more_moves=[request]) for tree, request in zip(trees, requests, strict=True)])
+    assert entries_from(top) == answer["entries"], entries_from(top)
 
 
 def most_repairs(trees, is_merge):

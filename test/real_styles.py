@@ -11,8 +11,8 @@ import tempfile
 import time
 
 from helpers.chance import dice
-from helpers.disk import paths_in, read_disk
-from helpers.page import ask
+from helpers.disk import entries_from, paths_in
+from helpers.page import ask, question
 
 TREES = 1200
 NAMES = ["app", "my lib", "2020", "1.2", "10 Jan x", "c:", "total 0", "é"]
@@ -77,7 +77,7 @@ def joined_case(top):
 
 
 def is_read_safely(top, options, language, answer):
-    on_disk = {path.removeprefix(top): text for path, text in read_disk(top)[0].items()} | {"/": "folder"}
+    on_disk = entries_from(top)
     missing = len(on_disk) - len(answer["entries"])
     if options == "-C":  # It has several names on a line.
         missing = min(missing, 1)
@@ -88,7 +88,7 @@ def is_read_safely(top, options, language, answer):
 def main(scratch):
     cases = [random_case(tempfile.mkdtemp(dir=scratch)) for _ in range(TREES)]
     cases += [joined_case(tempfile.mkdtemp(dir=scratch)) for _ in range(TREES // 4)]
-    answers = ask([{"listing": listing, "moves": [], "sources": []} for _, listing, _, _ in cases])
+    answers = ask([question(listing) for _, listing, _, _ in cases])
     misread = [
         f"{listing}{answer['entries']}"
         for (top, listing, options, language), answer in zip(cases, answers, strict=True)

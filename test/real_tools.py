@@ -11,8 +11,8 @@ import subprocess
 import tempfile
 
 from helpers.chance import dice
-from helpers.disk import identities, read_disk
-from helpers.page import ask
+from helpers.disk import entries_from, identities
+from helpers.page import ask, merge, move, question
 
 TREES = 150
 TOOLS = ["ln", "mkdir", "mv", "readlink", "rm", "rmdir"]
@@ -22,13 +22,7 @@ ACTS_AS_TOOL = f'exec "{TOOL_FOLDER}/${{0##*/}}" "$@"\n'
 REFUSAL = "This script would move its own tools. Run it from outside that system.\n"
 REAL_TOOLS = ["usr/bin/", *(f"bin/{tool}" for tool in TOOLS)]
 ONE_PROGRAM = ["usr/bin/", "bin/coreutils", *(f"bin/{tool} -> coreutils" for tool in TOOLS if tool != "mkdir")]
-
-
-def move(source, to, **options):
-    return {"from": source, "to": to, "leaves_link": False, "with_repairs": True} | options
-
-
-MERGE_BIN = move("/bin", "/usr/bin", is_merge=True, leaves_link=True)
+MERGE_BIN = merge("/bin", "/usr/bin", leaves_link=True)
 
 
 def build(top, lines):
@@ -46,10 +40,6 @@ def build(top, lines):
             os.chmod(path, 0o755)
 
 
-def entries(top):
-    return {"/": "folder"} | {path.removeprefix(top): text for path, text in read_disk(top)[0].items()}
-
-
 def run(shell, script, top, **variables):
     variables = {"ROOT": top, "PATH": f"{top}/usr/bin:{top}/bin"} | variables
     return subprocess.run([shell, "-c", script], env=variables, capture_output=True, text=True)
@@ -62,12 +52,12 @@ def check_finishes(scratch, lines, answer, **variables):
         done = run(shell, answer["script"], top, **{"TMPDIR": temporary} | variables)
         context = f"{shell} {lines}\n{answer['script']}{done.stderr}"
         assert (done.returncode, done.stderr) == (0, ""), context
-        assert entries(top) == answer["entries"] and os.listdir(temporary) == [], context
+        assert entries_from(top) == answer["entries"] and os.listdir(temporary) == [], context
         shutil.rmtree(top)
 
 
 def ask_about(cases):
-    return ask([{"listing": "\n".join(lines), "moves": moves, "sources": []} for lines, moves in cases])
+    return ask([question("\n".join(lines), moves) for lines, moves in cases])
 
 
 def check_examples(scratch):
@@ -84,7 +74,7 @@ def check_examples(scratch):
 
 def check_awkward_places(scratch):
     """Spares aren't kept where they can't be, or where the script would move them too."""
-    lines, moves = [*ONE_PROGRAM, "tmp/", "a:b/"], [move("/tmp", "/usr", is_merge=True), MERGE_BIN]
+    lines, moves = [*ONE_PROGRAM, "tmp/", "a:b/"], [merge("/tmp", "/usr"), MERGE_BIN]
     [answer] = ask_about([(lines, moves)])
     for folder in ["missing", "tmp", "a:b", "/dev/shm"]:  # The last is too far away for a hard link.
         check_finishes(scratch, lines, answer, TMPDIR=folder)
@@ -98,7 +88,7 @@ def check_spellings(scratch):
         build(top, ONE_PROGRAM)
         os.symlink(top, f"{top} link")
         run(shell, answer["script"], top, ROOT=f"/{top} link/").check_returncode()
-        assert entries(top) == answer["entries"]
+        assert entries_from(top) == answer["entries"]
 
 
 def check_other_harm(scratch):
@@ -152,7 +142,7 @@ def random_move(shown):
     folders = [path for path, text in shown.items() if text == "folder"]
     options = {"leaves_link": dice.random() < 0.4, "with_repairs": dice.random() < 0.7}
     if dice.random() < 0.4:
-        return move(dice.choice(folders), dice.choice(folders), is_merge=True, **options)
+        return merge(dice.choice(folders), dice.choice(folders), **options)
     source = dice.choice(dice.choice([folders, list(shown)]))
     return move(source, dice.choice(folders) + dice.choice(["/", "/new", "/new/deeper/"]), **options)
 

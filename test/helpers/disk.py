@@ -1,6 +1,15 @@
-"""Reads what's really on the disk."""
+"""Lays out real trees, and reads what's really on the disk."""
 import errno
 import os
+import subprocess
+import tempfile
+
+
+def lay_out(scratch, *commands):
+    """Gives a new folder, in which these commands of the shell have been run."""
+    folder = tempfile.mkdtemp(dir=scratch)
+    subprocess.run(["sh", "-ec", "\n".join(commands)], cwd=folder, check=True)
+    return folder
 
 
 def description(path):
@@ -27,6 +36,11 @@ def read_disk(top):
     paths = paths_in(top)
     endings = {path: ending(path) for path in paths if os.path.islink(path)}
     return {path: description(path) for path in paths}, endings
+
+
+def entries_from(top):
+    """Gives what each path is as the page would, for a listing whose root is this folder."""
+    return {"/": "folder"} | {path.removeprefix(top): description(path) for path in paths_in(top)}
 
 
 def identities(top):

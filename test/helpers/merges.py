@@ -1,6 +1,7 @@
 """A plain model of a merge that asks the real kernel, and the check of the page against it."""
 import os
 
+from . import page
 from .chance import dice, tally
 from .disk import ending, identities, is_real_folder, paths_in, read_disk
 from .moves import carried, is_as_asked
@@ -58,13 +59,9 @@ def random_merge(top):
     if dice.random() < 0.9:
         paths, places = list(filter(is_real_folder, paths)) or paths, list(filter(os.path.isdir, places))
     requests = [
-        {
-            "from": dice.choice(paths),
-            "to": dice.choice(places),
-            "leaves_link": dice.random() < 0.4,
-            "with_repairs": dice.random() < 0.6,
-            "is_merge": True,
-        }
+        page.merge(
+            dice.choice(paths), dice.choice(places), leaves_link=dice.random() < 0.4, with_repairs=dice.random() < 0.6
+        )
         for _ in range(dice.choice([1, 60, 60, 60]))
     ]
     return max(requests, key=interest)

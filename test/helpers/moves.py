@@ -2,6 +2,7 @@
 import os
 import shutil
 
+from . import page
 from .chance import dice, tally
 from .disk import identities, paths_in, read_disk
 from .scripts import operands, run_script
@@ -51,7 +52,7 @@ class RealTree:
         self.moves, self.renames = [], []  # A folder that a merge empties is renamed to None.
 
     def question(self, more_moves=(), sources=()):
-        return {"listing": self.listing, "moves": [*self.moves, *more_moves], "sources": sources}
+        return page.question(self.listing, [*self.moves, *more_moves], sources)
 
     def random_move(self):
         """Any move but one that a link would take out of the tree, where nothing may be touched."""
@@ -64,8 +65,7 @@ class RealTree:
             return self.random_move()
         if place is None and dice.random() < 0.8:  # Or else most moves would be refused.
             return self.random_move()
-        leaves_link, with_repairs = dice.random() < 0.3, dice.random() < 0.6
-        return {"from": source, "to": to, "leaves_link": leaves_link, "with_repairs": with_repairs}
+        return page.move(source, to, leaves_link=dice.random() < 0.3, with_repairs=dice.random() < 0.6)
 
     def check_shown(self, answer):
         entries, endings = read_disk(self.top)
@@ -167,6 +167,11 @@ class RealTree:
         tally["links repaired"] += len(retargeted)
         tally["links left astray"] += len(astray)
         tally["links left behind"] += move["leaves_link"]
+
+
+def ask_each(trees, requests):
+    """Gives the page's answer for each tree, with its request added to the moves that it has had."""
+    return page.ask([tree.question(more_moves=[request]) for tree, request in zip(trees, requests, strict=True)])
 
 
 def is_as_asked(move, retargeted, astray):
