@@ -6,7 +6,6 @@ conflicts, folders and dropped links that the model finds on the disk. Its scrip
 tree that the page shows, with nothing lost, and has to do no harm on a tree that has changed.
 """
 import os
-import shutil
 import tempfile
 
 from helpers.chance import check_tally
@@ -60,20 +59,6 @@ def check_surprises(scratch):
             assert identities(top)[f"{top}/usr/bin/less"] == before[f"{top}/bin/less"]
 
 
-def check_own_tools(scratch):
-    """A script finishes though it moves the very tools that it runs, as in /bin with ROOT=/."""
-    tools = ["ln", "mv", "readlink", "rm", "rmdir", "sh"]
-    listing = "\n".join(["usr/bin/", *(f"bin/{tool}" for tool in tools)])
-    answer = ask_one(listing, merge("/bin", "/usr/bin", leaves_link=True))
-    top = tempfile.mkdtemp(dir=scratch)
-    os.makedirs(f"{top}/usr/bin")
-    os.mkdir(f"{top}/bin")
-    for tool in tools:
-        shutil.copy(shutil.which(tool), f"{top}/bin/{tool}")
-    run = run_in(scratch, answer["script"], ROOT=top, PATH=f"{top}/usr/bin:{top}/bin")
-    assert run.returncode == 0 and sorted(os.listdir(f"{top}/usr/bin")) == tools, run.stderr
-
-
 def main(scratch):
     trees = [RealTree(f"{scratch}/{number}/top", grow_twins) for number in range(TREES)]
     for is_merge in [True, False, True]:
@@ -83,7 +68,6 @@ def main(scratch):
             (check_merge if is_merge else RealTree.check_move)(tree, request, answer)
 
     check_surprises(scratch)
-    check_own_tools(scratch)
     check_tally(CASES, more_than=TREES / 10)
 
 

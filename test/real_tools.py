@@ -72,6 +72,32 @@ def check_examples(scratch):
         check_finishes(scratch, lines, answer, PATH=os.environ["PATH"])
 
 
+def check_own_shell(scratch):
+    """A script finishes though it moves the shell that's running it."""
+    [answer] = ask_about([([*REAL_TOOLS, "bin/sh"], [MERGE_BIN])])
+    for shell in SHELLS:
+        top = tempfile.mkdtemp(dir=scratch)
+        build(top, REAL_TOOLS)
+        shutil.copy(shell, f"{top}/bin/sh")
+        done = run(f"{top}/bin/sh", answer["script"], top)
+        assert (done.returncode, done.stderr) == (0, ""), done.stderr
+        assert entries_from(top) == answer["entries"]
+
+
+def check_stop(scratch):
+    """A script that stops at a later move keeps the earlier ones, and still removes its spares."""
+    first, second = move("/bin/mv", "/usr/bin/mv"), move("/opt/x", "/opt/y")
+    listed, on_disk = [*REAL_TOOLS, "opt/x"], [*REAL_TOOLS, "opt/"]
+    both, only_first = ask_about([(listed, [first, second]), (on_disk, [first])])
+    assert only_first["entries"]["/usr/bin/mv"] == "file"
+    for shell in SHELLS:
+        top, temporary = tempfile.mkdtemp(dir=scratch), tempfile.mkdtemp(dir=scratch)
+        build(top, on_disk)
+        done = run(shell, both["script"], top, TMPDIR=temporary)
+        assert (done.returncode, done.stderr) == (1, "./opt/x is missing\n"), done.stderr
+        assert entries_from(top) == only_first["entries"] and os.listdir(temporary) == []
+
+
 def check_awkward_places(scratch):
     """Spares aren't kept where they can't be, or where the script would move them too."""
     lines, moves = [*ONE_PROGRAM, "tmp/", "a:b/"], [merge("/tmp", "/usr"), MERGE_BIN]
@@ -163,6 +189,8 @@ def check_random(scratch):
 def main(scratch):
     check_random(scratch)
     check_examples(scratch)
+    check_own_shell(scratch)
+    check_stop(scratch)
     check_awkward_places(scratch)
     check_spellings(scratch)
     check_other_harm(scratch)
