@@ -50,7 +50,7 @@ pub view EffectCard(preview: Preview, effect: Effect) {
           link={effect.link}
           shows_trail={@shows_trails}
         />
-        if preview.has_repair(effect.link) or not preview.relies_on(effect.link).is_empty() {
+        if preview.offers_repair(effect.link) or not preview.relies_on(effect.link).is_empty() {
           <Stage
             class="repaired"
             title={
@@ -60,16 +60,16 @@ pub view EffectCard(preview: Preview, effect: Effect) {
                 "With the ticked repairs"
               }
             }
-            tree={preview.chosen()}
+            tree={preview.ticked()}
             link={effect.link}
             shows_trail={@shows_trails}
           />
         }
-      } else if preview.chosen().is_link(@heir) {
+      } else if preview.ticked().is_link(@heir) {
         <Stage
           class="after"
           title="The link that takes its name"
-          tree={preview.chosen()}
+          tree={preview.ticked()}
           link={@heir}
           shows_trail={@shows_trails}
         />
@@ -97,14 +97,14 @@ view Repair(preview: Preview, link: Id) {
 
   // A ticked repair reaches its file, so it needs no skipped one, even if it passes that link.
   others = preview.relies_on(link)
-    .filter(other => not preview.has_repair(link) or not preview.skipped.has(other))
+    .filter(other => not preview.offers_repair(link) or not preview.skipped.has(other))
     .map(
       other => preview.before.path(other)
         + if preview.skipped.has(other) { " (skipped)" } else { "" }
     )
     .join(" and ")
 
-  if preview.has_repair(link) {
+  if preview.offers_repair(link) {
     <p class="repair">
       <label>
         <input
@@ -139,7 +139,7 @@ view Repair(preview: Preview, link: Id) {
 }
 
 view Doubts(preview: Preview, effect: Effect) {
-  if preview.doubts_unlisted(effect) {
+  if preview.warns_of_unlisted(effect) {
     <p class="repair">
       <strong>"Check by hand"</strong>
       <span>
@@ -158,7 +158,7 @@ view Doubts(preview: Preview, effect: Effect) {
       </span>
     </p>
   }
-  if preview.assumes_real_root(effect.link) {
+  if preview.warns_of_climbing(effect.link) {
     <p class="repair climbs-out">
       <strong>"Check by hand"</strong>
       <span>

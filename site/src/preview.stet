@@ -40,9 +40,9 @@ pub spec fn Change.gives(self, before: Tree, leaves_link: Bool, moved: Tree) -> 
   }
 }
 
-// `moved` has none of the repairs, `repaired` has them all, and `mixed` has the ticked ones, which
-// go round the skipped. A large tree is slow to copy, so there's no `mixed` unless something is
-// skipped.
+// `moved` has none of the repairs, `repaired` has them all, and `ticked()` has the ticked ones,
+// which go round the skipped. A large tree is slow to copy, so that last one is only stored if
+// something is skipped.
 pub type Preview {
   pub readonly change: Change,
   pub readonly leaves_link: Bool,
@@ -50,7 +50,7 @@ pub type Preview {
   pub readonly before: Tree,
   pub readonly moved: Tree,
   pub readonly repaired: Tree,
-  pub readonly mixed: Tree?,
+  pub readonly stored_ticked: Tree?,
 }
   claim @change.fits(@before) and @change.gives(@before, @leaves_link, @moved)
   claim repairs.keeps_kinds(@before, @moved)
@@ -63,10 +63,12 @@ pub type Preview {
   }
   claim repairs.differ_only_in_targets(@moved, @repaired)
   claim repairs.are_modest(@before, @moved, @repaired)
-  claim if @mixed is some(tree) { is_mix(@before, @moved, @repaired, @skipped, tree) }
-  claim (@mixed is none) == @skipped.is_empty()
+  claim if @stored_ticked is some(tree) {
+    is_ticked_tree(@before, @moved, @repaired, @skipped, tree)
+  }
+  claim (@stored_ticked is none) == @skipped.is_empty()
   // Whatever is skipped, each repair that's made reaches the entry that its link did.
-  claim if @mixed is some(tree) { repairs.new_targets_arrive(@before, tree) }
+  claim if @stored_ticked is some(tree) { repairs.new_targets_arrive(@before, tree) }
 
 pub fn Preview.new(before: Tree, change: Change, leaves_link: Bool, skipped: [Id] = []) -> Preview {
   proved require change.fits(before)
@@ -90,15 +92,20 @@ pub fn Preview.new(before: Tree, change: Change, leaves_link: Bool, skipped: [Id
   }
 
   repaired = repairs.repair(before, moved)
-  mixed = if skipped.is_empty() { none } else { some(mix(before, moved, repaired, skipped)) }
-  Preview { change, leaves_link, skipped, before, moved, repaired, mixed }
+  stored_ticked = if skipped.is_empty() {
+    none
+  } else {
+    some(ticked_tree(before, moved, repaired, skipped))
+  }
+
+  Preview { change, leaves_link, skipped, before, moved, repaired, stored_ticked }
 }
 
-fn mix(before: Tree, moved: Tree, repaired: Tree, skipped: [Id]) -> Tree {
+fn ticked_tree(before: Tree, moved: Tree, repaired: Tree, skipped: [Id]) -> Tree {
   proved require repairs.keeps_kinds(before, moved)
   proved require repairs.differ_only_in_targets(moved, repaired)
     and repairs.are_modest(before, moved, repaired)
-  claim is_mix(before, moved, repaired, skipped, result)
+  claim is_ticked_tree(before, moved, repaired, skipped, result)
   claim never panics except ["deep recursion"]
 
   var tree = repaired
@@ -110,56 +117,62 @@ fn mix(before: Tree, moved: Tree, repaired: Tree, skipped: [Id]) -> Tree {
     if moved.is_link(link) { tree.retarget(link, moved.target(link)) }
   }
 
-  ticked = Set.of(moved.links().filter(link => tree.target(link) != moved.target(link)))
+  ticked_links = Set.of(moved.links().filter(link => tree.target(link) != moved.target(link)))
   prove every id, entry in moved.entries {
-    ticked.has(id) == (not skipped.has(id) and repaired.entries[id] != entry)
+    ticked_links.has(id) == (not skipped.has(id) and repaired.entries[id] != entry)
   }
 
-  chosen = repairs.repair_only(before, tree, ticked)
-  prove every link in ticked {
-    goal_of(before, moved, link) is some(goal) and goal_of(before, chosen, link) == goal
+  ticked = repairs.repair_only(before, tree, ticked_links)
+  prove every link in ticked_links {
+    goal_of(before, moved, link) is some(goal) and goal_of(before, ticked, link) == goal
   }
 
-  chosen
+  ticked
 }
 
 // Each link whose repair is ticked reaches what it did, and stays relative or absolute. All else is
 // as the move alone leaves it, whether it's a skipped link or one that has no repair.
-pub spec fn is_mix(before: Tree, moved: Tree, repaired: Tree, skipped: [Id], chosen: Tree) -> Bool {
-  repairs.differ_only_in_targets(moved, chosen)
-    and repairs.are_modest(before, moved, chosen)
+pub spec fn is_ticked_tree(
+  before: Tree,
+  moved: Tree,
+  repaired: Tree,
+  skipped: [Id],
+  ticked: Tree,
+) -> Bool {
+  repairs.differ_only_in_targets(moved, ticked)
+    and repairs.are_modest(before, moved, ticked)
     and repaired.entries.size == moved.entries.size
     and every id, entry in moved.entries {
       if skipped.has(id) or repaired.entries[id] == entry {
-        chosen.entries[id] == entry
+        ticked.entries[id] == entry
       } else {
-        goal_of(before, moved, id) is some(goal) and leads_to(chosen, id) == goal
+        goal_of(before, moved, id) is some(goal) and leads_to(ticked, id) == goal
       }
     }
 }
 
 // The moved tree, with the repairs that are ticked.
-pub fn Preview.chosen(self) -> read Tree {
-  claim is_mix(@before, @moved, @repaired, @skipped, result)
+pub fn Preview.ticked(self) -> read Tree {
+  claim is_ticked_tree(@before, @moved, @repaired, @skipped, result)
 
-  if @mixed is some(tree) { tree } else { @repaired }
+  if @stored_ticked is some(tree) { tree } else { @repaired }
 }
 
 // The tree that the move leaves, if it's made with the ticked repairs or else with none.
 pub fn Preview.after(self, with_repairs: Bool) -> read Tree {
-  claim if with_repairs { is_mix(@before, @moved, @repaired, @skipped, result) }
+  claim if with_repairs { is_ticked_tree(@before, @moved, @repaired, @skipped, result) }
   claim if with_repairs and @skipped.is_empty() { identical(result, @repaired) }
   claim if not with_repairs { identical(result, @moved) }
 
-  if with_repairs { @chosen() } else { @moved }
+  if with_repairs { @ticked() } else { @moved }
 }
 
 // The same tree, without the time that a copy would take.
 pub fn Preview.into_after(take self, with_repairs: Bool) -> Tree {
   claim identical(result, old @after(with_repairs))
 
-  Preview { moved, repaired, mixed, .. } = take self
-  if with_repairs { mixed else repaired } else { moved }
+  Preview { moved, repaired, stored_ticked, .. } = take self
+  if with_repairs { stored_ticked else repaired } else { moved }
 }
 
 // What was moved, or else the folder that it was merged into.
@@ -212,7 +225,7 @@ pub fn Preview.effects(self) -> List<Effect> {
 
 // A move is called safe if none of its effects needs attention.
 pub fn Preview.needs_attention(self, effect: Effect) -> Bool {
-  effect.fate != :unharmed or @has_repair(effect.link)
+  effect.fate != :unharmed or @offers_repair(effect.link)
 }
 
 // A safe move has no repairs, so it's just as safe when it's made without them.
@@ -221,7 +234,7 @@ pub proof fn safe_move_touches_no_climber(preview: Preview, link: Id) {
   claim if preview.fate(link) returns _
       and preview.effects() returns effects
       and not effects.any(effect => preview.needs_attention(effect)) {
-    not preview.is_in_doubt(link) and not preview.is_repaired(link)
+    not preview.is_touched_climber(link) and not preview.is_offered_repair(link)
   }
 }
 
@@ -238,62 +251,68 @@ pub proof fn stray_link_needs_attention(preview: Preview, link: Id, with_repairs
 fn Preview.rank(self, effect: Effect) -> (Bool, Bool, Int, Text) {
   (
     effect.fate != :redirected,
-    not @has_repair(effect.link),
+    not @offers_repair(effect.link),
     Int(effect.fate),
     @before.path(effect.link),
   )
 }
 
 // Returns none for a link that the move has nothing to do with. A link that has a repair keeps its
-// fate whatever is skipped. Any other goes by the move and the repairs that are chosen.
+// fate whatever is skipped. Any other goes by the move and the repairs that are ticked.
 fn Preview.fate(self, link: Id) -> Fate? {
   require @before.is_link(link)
   spec was = goal_of(@before, @moved, link)
   spec now = leads_to(@moved, link)
-  spec end = if now != was or @is_repaired(link) { now } else { leads_to(@chosen(), link) }
+  spec end = if now != was or @is_offered_repair(link) { now } else { leads_to(@ticked(), link) }
   claim (result == :breaks) == (was is not none and end is none)
   claim (result == :redirected) == (was is not none and end is not none and end != was)
-  claim if result == :may_break { end == was and (was is none or @is_in_doubt(link)) }
+  claim if result == :may_break { end == was and (was is none or @is_touched_climber(link)) }
   claim if result == :unharmed or result is none { end == was }
   claim (result == :revived)
-    == (was is none and (now is not none or leads_to(@chosen(), link) is not none))
+    == (was is none and (now is not none or leads_to(@ticked(), link) is not none))
 
   // No link is repaired without being listed.
-  claim if @is_repaired(link) { result is not none }
+  claim if @is_offered_repair(link) { result is not none }
 
   // Nor is one left out or called unharmed, if that's only true where the top is the real root.
-  claim if @touches_climber(@repaired, link) or @is_in_doubt(link) and not @is_repaired(link) {
+  claim if @is_touched_climber_with(@repaired, link)
+      or @is_touched_climber(link) and not @is_offered_repair(link) {
     result is not none and result != :unharmed
   }
 
-  has_repair = @has_repair(link)
+  offers_repair = @offers_repair(link)
   match (find_goal(@before, @moved, link), destination(@moved, link)) {
     (some(_), none) => :breaks
     (some(goal), some(reached)) if goal != reached => :redirected
-    (some(_), some(_)) if not has_repair and @is_left_astray(link, true) => {
-      end_with_mix = destination(@chosen(), link)
-      if end_with_mix is none { :breaks } else { :redirected }
+    (some(_), some(_)) if not offers_repair and @is_left_astray(link, true) => {
+      end_with_ticked = destination(@ticked(), link)
+      if end_with_ticked is none { :breaks } else { :redirected }
     }
     (none, some(_)) => :revived
-    (none, none) if destination(@chosen(), link) is not none => :revived
-    (_, _) if has_repair => if @climbs_with(@repaired, link) { :may_break } else { :unharmed }
-    (_, _) if @assumes_real_root(link) => :may_break
+    (none, none) if destination(@ticked(), link) is not none => :revived
+    (_, _) if offers_repair => if @warns_of_climbing_with(@repaired, link) {
+      :may_break
+    } else {
+      :unharmed
+    }
+    (_, _) if @warns_of_climbing(link) => :may_break
     (some(_), some(_)) => if @is_touched(@before, link) { :unharmed } else { none }
     (none, none) => if @seeks_elsewhere(link) { :may_break } else { none }
   }
 }
 
 // Whether what the move does to this link depends on the listing's top being the real root.
-pub fn Preview.assumes_real_root(self, link: Id) -> Bool {
+pub fn Preview.warns_of_climbing(self, link: Id) -> Bool {
   require @before.is_link(link)
-  claim result == @is_in_doubt(link)
+  claim result == @is_touched_climber(link)
 
-  @climbs_with(@repaired, link) or not @skipped.is_empty() and @climbs_with(@chosen(), link)
+  @warns_of_climbing_with(@repaired, link)
+    or not @skipped.is_empty() and @warns_of_climbing_with(@ticked(), link)
 }
 
-fn Preview.climbs_with(self, after: Tree, link: Id) -> Bool {
+fn Preview.warns_of_climbing_with(self, after: Tree, link: Id) -> Bool {
   require @before.is_link(link)
-  claim result == @touches_climber(after, link)
+  claim result == @is_touched_climber_with(after, link)
 
   heir = @moved.successor(link)
   climbs_after = after.is_link(heir) and resolve_link(after, heir).climbs_out()
@@ -315,13 +334,13 @@ fn Preview.carries(self, id: Id) -> Bool {
   @before.has(id) and @before.holds(@change.source(), id) or @is_dropped(id)
 }
 
-pub spec fn Preview.is_in_doubt(self, link: Id) -> Bool {
-  @touches_climber(@repaired, link) or @touches_climber(@chosen(), link)
+pub spec fn Preview.is_touched_climber(self, link: Id) -> Bool {
+  @is_touched_climber_with(@repaired, link) or @is_touched_climber_with(@ticked(), link)
 }
 
 // The move touches this link, which climbs out before the move, or after it and the repairs in
 // `after`. Once a link is dropped, its name goes by the trail of its heir.
-pub spec fn Preview.touches_climber(self, after: Tree, link: Id) -> Bool {
+pub spec fn Preview.is_touched_climber_with(self, after: Tree, link: Id) -> Bool {
   (@meets_moved(@before, link) or @meets_moved(@moved, link) or @meets_moved(after, link))
     and (climbs_out(@before, link) or climbs_out(after, @moved.successor(link)))
 }
@@ -340,15 +359,15 @@ pub spec fn Preview.is_moved(self, id: Id) -> Bool {
 // Whether the card says to check by hand a link to something unlisted. What a listing lacks may
 // still be on the real disk, as when it's in another package. So a move may harm a link that seems
 // broken, if it changes where that link looks.
-pub fn Preview.doubts_unlisted(self, effect: Effect) -> Bool {
+pub fn Preview.warns_of_unlisted(self, effect: Effect) -> Bool {
   if effect.fate != :revived { return @seeks_elsewhere(effect.link) }
   was = @unlisted_goal(@before, effect.link) else return false
-  not (@looks_for(@moved, effect.link, was) and @looks_for(@chosen(), effect.link, was))
+  not (@looks_for(@moved, effect.link, was) and @looks_for(@ticked(), effect.link, was))
 }
 
 fn Preview.seeks_elsewhere(self, link: Id) -> Bool {
   was = @unlisted_goal(@before, link) else return false
-  @unlisted_goal(@moved, link) != was or @unlisted_goal(@chosen(), link) != was
+  @unlisted_goal(@moved, link) != was or @unlisted_goal(@ticked(), link) != was
 }
 
 // The path that a link is after when it meets a name that isn't listed.
@@ -376,31 +395,31 @@ fn Preview.path_ahead(self, tree: Tree, link: Id, steps: [Step], folder: Id) -> 
   Route(@moved.path(@moved.successor(folder))).pieces + waiting.map(item => item.piece)
 }
 
-pub spec fn Preview.is_repaired(self, link: Id) -> Bool {
+pub spec fn Preview.is_offered_repair(self, link: Id) -> Bool {
   @moved.is_link(link) and not is_kept(@moved, @repaired, link)
 }
 
 // Whether the link's card has a box.
-pub fn Preview.has_repair(self, link: Id) -> Bool {
-  claim result == @is_repaired(link)
+pub fn Preview.offers_repair(self, link: Id) -> Bool {
+  claim result == @is_offered_repair(link)
 
   @moved.is_link(link) and @repaired.target(link) != @moved.target(link)
 }
 
 // The target that a ticked repair will give its link.
 pub fn Preview.new_target(self, link: Id) -> Text? {
-  claim (result is not none) == (@is_repaired(link) and not @skipped.has(link))
+  claim (result is not none) == (@is_offered_repair(link) and not @skipped.has(link))
   claim if result is some(text) {
-    text == @chosen().target(link).text and not @strays_in(@chosen(), link)
+    text == @ticked().target(link).text and not @strays_in(@ticked(), link)
   }
 
-  if @has_repair(link) and not @skipped.has(link) { @chosen().target(link).text } else { none }
+  if @offers_repair(link) and not @skipped.has(link) { @ticked().target(link).text } else { none }
 }
 
-pub fn Preview.repaired_links(self) -> List<Id> {
-  claim every link: Id { result.has(link) == @is_repaired(link) }
+pub fn Preview.repairs_offered(self) -> List<Id> {
+  claim every link: Id { result.has(link) == @is_offered_repair(link) }
 
-  links = @moved.links().filter(link => @has_repair(link))
+  links = @moved.links().filter(link => @offers_repair(link))
   links.sorted_by(link => @moved.path(link))
 }
 
@@ -411,7 +430,7 @@ pub fn Preview.repairs_made(self, with_repairs: Bool) -> List<Id> {
   }
 
   if not with_repairs { return [] }
-  @repaired_links().filter(link => @chosen().target(link) != @moved.target(link))
+  @repairs_offered().filter(link => @ticked().target(link) != @moved.target(link))
 }
 
 pub fn Preview.links_left_astray(self, with_repairs: Bool) -> List<Id> {
@@ -434,19 +453,19 @@ pub spec fn Preview.strays_in(self, tree: Tree, link: Id) -> Bool {
 
 // The other links with boxes that this one goes through, once the ticked repairs are made.
 pub fn Preview.relies_on(self, link: Id) -> List<Id> {
-  require @chosen().is_link(link)
+  require @ticked().is_link(link)
   claim every other: Id {
-    result.has(other) == (other != link and @follows_repair(trail_of(@chosen(), link), other))
+    result.has(other) == (other != link and @follows_repair(trail_of(@ticked(), link), other))
   }
 
   // They're all that it needs: once those and its own are made, no other repair matters to it.
   claim every tree: Tree {
-    if leads_to(@chosen(), link) is not none and @has_repairs(tree, [link] + result) {
-      leads_to(tree, link) == leads_to(@chosen(), link)
+    if leads_to(@ticked(), link) is not none and @has_ticked_targets(tree, [link] + result) {
+      leads_to(tree, link) == leads_to(@ticked(), link)
     }
   }
 
-  steps = resolve_link(@chosen(), link).steps
+  steps = resolve_link(@ticked(), link).steps
   var others = List<Id>()
   for index, step in steps {
     invariant every other: Id {
@@ -454,34 +473,34 @@ pub fn Preview.relies_on(self, link: Id) -> List<Id> {
     }
 
     if step.action is not :follow or step.at == link or others.has(step.at) { continue }
-    if @has_repair(step.at) { others.push(step.at) }
+    if @offers_repair(step.at) { others.push(step.at) }
   }
 
   prove every tree: Tree {
-    if leads_to(@chosen(), link) is not none and @has_repairs(tree, [link] + others) {
-      leads_to(tree, link) == leads_to(@chosen(), link)
+    if leads_to(@ticked(), link) is not none and @has_ticked_targets(tree, [link] + others) {
+      leads_to(tree, link) == leads_to(@ticked(), link)
     }
   } by {
-    prove linux_steps.gets_through(@chosen(), steps)
+    prove linux_steps.gets_through(@ticked(), steps)
     prove every step in steps {
-      step.at == link or others.has(step.at) or not @is_repaired(step.at)
+      step.at == link or others.has(step.at) or not @is_offered_repair(step.at)
     }
 
-    prove every step in steps { is_kept(@chosen(), tree, step.at) }
-    linux_steps.needs_only_its_steps(@chosen(), tree, link)
+    prove every step in steps { is_kept(@ticked(), tree, step.at) }
+    linux_steps.needs_only_its_steps(@ticked(), tree, link)
   }
 
   others
 }
 
 pub spec fn Preview.follows_repair(self, steps: [Step], link: Id) -> Bool {
-  @is_repaired(link) and any step in steps { step.action is :follow and step.at == link }
+  @is_offered_repair(link) and any step in steps { step.action is :follow and step.at == link }
 }
 
 // `tree` is the moved tree, with the ticked repairs to these links, and perhaps some of the others.
-pub spec fn Preview.has_repairs(self, tree: Tree, links: [Id]) -> Bool {
+pub spec fn Preview.has_ticked_targets(self, tree: Tree, links: [Id]) -> Bool {
   every id in 0..@moved.entries.size {
-    is_kept(@chosen(), tree, id) or is_kept(@moved, tree, id) and not links.has(id)
+    is_kept(@ticked(), tree, id) or is_kept(@moved, tree, id) and not links.has(id)
   }
 }
 
@@ -496,7 +515,7 @@ pub fn Preview.link_left_behind(self) -> Id? {
   claim if result is some(link) and not @before.is_link(source) {
     leads_to(@moved, link) == @arrival()
       and leads_to(@repaired, link) == @arrival()
-      and leads_to(@chosen(), link) == @arrival()
+      and leads_to(@ticked(), link) == @arrival()
   }
 
   spec last = @moved.entries.size - 1
@@ -509,11 +528,11 @@ pub fn Preview.link_left_behind(self) -> Id? {
   prove if @leaves_link and not @before.is_link(source) {
     leads_to(@moved, last) == @arrival()
       and leads_to(@repaired, last) == @arrival()
-      and leads_to(@chosen(), last) == @arrival()
+      and leads_to(@ticked(), last) == @arrival()
   } by {
     repairs.straight_link_arrives(@moved, @moved, last, @arrival())
     repairs.straight_link_arrives(@moved, @repaired, last, @arrival())
-    repairs.straight_link_arrives(@moved, @chosen(), last, @arrival())
+    repairs.straight_link_arrives(@moved, @ticked(), last, @arrival())
   }
 
   if @leaves_link { @moved.entries.size - 1 } else { none }

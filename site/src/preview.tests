@@ -30,7 +30,7 @@ test "each link gets its fate, and those that aren't involved are left out" {
       "/hopeful revived",
       "/a/bin/inner unharmed",
     ]
-  expect preview.repaired_links().map(link => preview.new_target(link) else "")
+  expect preview.repairs_offered().map(link => preview.new_target(link) else "")
     == ["../../a/only_a", "../../a/both"]
 }
 
@@ -46,7 +46,7 @@ test "no link is repaired without being listed" (seed: u64, leaves_link: Bool) {
   for move in some_moves(tree, seed) {
     preview = Preview(tree, :move(move), leaves_link)
     listed = preview.effects().map(effect => effect.link)
-    expect preview.repaired_links().all(link => listed.has(link))
+    expect preview.repairs_offered().all(link => listed.has(link))
     expect (preview.link_left_behind() is not none) == leaves_link
     if preview.link_left_behind() is some(link) {
       way = Route("{tree.path(tree.parent(move.entry))}/{preview.moved.target(link).text}")
@@ -81,30 +81,30 @@ test "harm to a link is reported even if the listing leaves out where it ends" (
         (preview, id) = (Preview(listed, :move(asked), leaves_link), id_of(listed, disk.path(link)))
         expect preview.fate(id) is some(fate)
           and fate != :unharmed
-          and preview.doubts_unlisted(Effect { link: id, fate })
+          and preview.warns_of_unlisted(Effect { link: id, fate })
       }
     }
   }
 }
 
-fn revived_in_doubt(lines: [Str], from: Str, to: Str) -> List<Bool> {
+fn warnings_of_revived(lines: [Str], from: Str, to: Str) -> List<Bool> {
   preview = preview_of(lines, from, to)
   preview.effects()
     .filter(effect => effect.fate == :revived)
-    .map(effect => preview.doubts_unlisted(effect))
+    .map(effect => preview.warns_of_unlisted(effect))
 }
 
-test "a link that starts working is in doubt only if it looks somewhere else" {
+test "a link that starts working is warned of only if it looks somewhere else" {
   // What arrives is in a new folder, or is a link that leads on only with its repair.
-  expect revived_in_doubt(["l -> a/b/f", "f"], "/f", "/a/b/f") == [false]
-  expect revived_in_doubt(["l -> a/to/f", "a/", "d/f", "to -> d"], "/to", "/a") == [false]
+  expect warnings_of_revived(["l -> a/b/f", "f"], "/f", "/a/b/f") == [false]
+  expect warnings_of_revived(["l -> a/to/f", "a/", "d/f", "to -> d"], "/to", "/a") == [false]
 
   // It never missed a name.
-  expect revived_in_doubt(["a/l -> f/x", "a/f", "b/f/x"], "/a/l", "/b") == [false]
+  expect warnings_of_revived(["a/l -> f/x", "a/f", "b/f/x"], "/a/l", "/b") == [false]
 
   // A link on its way is what moves, or it finds the same name for another piece of its target.
-  expect revived_in_doubt(["d/", "e/n", "p -> d", "q -> p/../n"], "/d", "/e") == [true]
-  expect revived_in_doubt(["l -> d/l", "d/d/l"], "/l", "/d") == [true]
+  expect warnings_of_revived(["d/", "e/n", "p -> d", "q -> p/../n"], "/d", "/e") == [true]
+  expect warnings_of_revived(["l -> d/l", "d/d/l"], "/l", "/d") == [true]
 }
 
 // The tree with a folder for each name that a link misses, if the link then ends in one of those.
@@ -129,10 +129,10 @@ test "a link that starts working is to be checked if the move could harm it on a
       disk = with_unlisted(listed, link) else continue
       if disk.child(move.folder, move.new_folders.first() else move.name) is none {
         is_harmed = destination(move.apply(disk, leaves_link), link) != destination(disk, link)
-        expect preview.doubts_unlisted(effect) or not is_harmed
+        expect preview.warns_of_unlisted(effect) or not is_harmed
       } else if not preview.is_touched(listed, link) {
         // The move goes where the link has always looked.
-        expect not preview.doubts_unlisted(effect)
+        expect not preview.warns_of_unlisted(effect)
       }
     }
   }
@@ -160,7 +160,7 @@ fn made_on(disk: Tree, preview: Preview) -> Tree {
   }
 
   for link in preview.repairs_made(true) {
-    target = preview.chosen().target(link)
+    target = preview.ticked().target(link)
     after.retarget(
       id_of(disk, "/top{preview.before.path(link)}"),
       if target.is_absolute() { Route("/top{target.text}") } else { target },
@@ -183,7 +183,7 @@ test "harm to a link is reported even if the top of the listing isn't the real r
       real = id_of(disk, "/top{listed.path(link)}")
       if destination(disk, real) is some(end) and destination(after, real) != end {
         expect preview.fate(link) is some(fate) and fate != :unharmed
-        expect preview.assumes_real_root(link)
+        expect preview.warns_of_climbing(link)
       }
     }
   }
@@ -192,7 +192,7 @@ test "harm to a link is reported even if the top of the listing isn't the real r
 fn warned_of(lines: [Str], from: Str, to: Str) -> List<Text> {
   preview = preview_of(lines, from, to)
   preview.effects()
-    .filter(effect => preview.assumes_real_root(effect.link))
+    .filter(effect => preview.warns_of_climbing(effect.link))
     .map(effect => "{preview.before.path(effect.link)} {effect.fate.name}")
 }
 
@@ -219,7 +219,7 @@ test "a link left behind climbs out only by way of a moved link that's warned of
     preview = Preview(tree, :move(move), true)
     link = preview.link_left_behind() else panic("a link was asked for")
     if resolve_link(preview.repaired, link).climbs_out() {
-      expect tree.is_link(move.entry) and preview.assumes_real_root(move.entry)
+      expect tree.is_link(move.entry) and preview.warns_of_climbing(move.entry)
     }
   }
 }
@@ -230,7 +230,7 @@ fn merge_effects(lines: [Str], from: Str, to: Str, leaves_link: Bool = false) ->
   preview = Preview(tree, :merge(merges.read(tree, from, to)), leaves_link)
   preview.effects().map(effect => {
     repair = preview.new_target(effect.link).map(target => " -> {target}") else ""
-    warning = if preview.assumes_real_root(effect.link) { " climbs" } else { "" }
+    warning = if preview.warns_of_climbing(effect.link) { " climbs" } else { "" }
     "{tree.path(effect.link)} {effect.fate.name}{repair}{warning}"
   })
 }
@@ -321,7 +321,7 @@ test "a merge's harm is reported even if the top of the listing isn't the real r
       if (if after.is_link(heir) { destination(after, heir) } else { heir })
           != after.successor(end) {
         expect preview.fate(link) is some(fate) and fate != :unharmed
-        expect preview.assumes_real_root(link)
+        expect preview.warns_of_climbing(link)
       }
     }
   }
@@ -332,12 +332,12 @@ fn fates_skipping(lines: [Str], from: Str, to: Str, paths: [Str]) -> List<Text> 
   preview = preview_of(lines, from, to, skipping: paths)
   preview.effects().map(effect => {
     stray = if preview.is_left_astray(effect.link, true) { " astray" } else { "" }
-    warning = if preview.assumes_real_root(effect.link) { " climbs" } else { "" }
+    warning = if preview.warns_of_climbing(effect.link) { " climbs" } else { "" }
     "{preview.before.path(effect.link)} {effect.fate.name}{stray}{warning}"
   })
 }
 
-test "a link that only a mix of repairs harms is labeled by that" {
+test "a link that only the ticked repairs harm is labeled by that" {
   // Once `in` lands elsewhere, `l` gets to /f only if `out` does so too.
   lines = [
     "a/d/in -> ../x", "a/d/out -> ../y", "a/d/l -> in/on", "a/x/on -> /f", "a/y/",
@@ -364,7 +364,7 @@ test "a link is warned of if it climbs out because its repair is skipped" {
 // The new targets, in order of path, with these repairs skipped.
 fn targets_skipping(lines: [Str], from: Str, to: Str, paths: [Str]) -> List<Text> {
   preview = preview_of(lines, from, to, skipping: paths)
-  preview.repaired_links().filter_map(link => preview.new_target(link))
+  preview.repairs_offered().filter_map(link => preview.new_target(link))
 }
 
 test "a repair goes round only the links that are astray" {
@@ -401,26 +401,26 @@ test "whatever is skipped, just those repairs are left out, and no harm goes unr
     + some_merges(start, seed).map(((tree, merge)) => (tree, Change.merge(merge)))
   for (tree, change) in changes {
     whole = Preview(tree, change, leaves_link)
-    skipped = whole.repaired_links().filter(_ => dice.below(2) == 0)
+    skipped = whole.repairs_offered().filter(_ => dice.below(2) == 0)
     if skipped.is_empty() { continue }
     (preview, disk) = (Preview(tree, change, leaves_link, skipped: skipped), disk_around(tree))
     after = made_on(disk, preview)
     for link in tree.links() {
       if preview.is_dropped(link) { continue }
       model = if skipped.has(link) { tree } else { whole.repaired }
-      if preview.chosen().target(link) != model.target(link) {
+      if preview.ticked().target(link) != model.target(link) {
         // A ticked repair differs from its proposal only if that would leave it astray.
-        var as_proposed = copy preview.chosen()
+        var as_proposed = copy preview.ticked()
         as_proposed.retarget(link, model.target(link))
         expect preview.new_target(link) is not none and repairs.is_astray(tree, as_proposed, link)
       }
 
-      if whole.has_repair(link) { expect preview.fate(link) == whole.fate(link) }
+      if whole.offers_repair(link) { expect preview.fate(link) == whole.fate(link) }
 
       real = under_top(disk, tree, link)
       if destination(disk, real) is some(end) and destination(after, real) != after.successor(end) {
         expect preview.fate(link) is some(fate) and preview.needs_attention(Effect { link, fate })
-        expect preview.is_left_astray(link, true) or preview.assumes_real_root(link)
+        expect preview.is_left_astray(link, true) or preview.warns_of_climbing(link)
       }
     }
   }

@@ -79,7 +79,7 @@ pub fn commands(preview: Preview, with_repairs: Bool) -> List<Text> {
   touched = Set.of(own.touched + repaired_links).keys()
   var lines = own.checks + touched.map(id => entry_check(preview.before, id)) + own.changes
   if preview.link_left_behind() is some(link) { lines.push(link_command(preview.moved, link)) }
-  lines + repaired_links.map(link => link_command(preview.chosen(), link))
+  lines + repaired_links.map(link => link_command(preview.ticked(), link))
 }
 
 // What's particular to a move or to a merge. `touched` has the entries that must be as listed.
