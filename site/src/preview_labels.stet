@@ -69,25 +69,45 @@ fn Preview.fate(self, link: Id) -> Fate? {
     result is not none and result != :unharmed
   }
 
-  offers_repair = @offers_repair(link)
-  match (find_goal(@before, @moved, link), destination(@moved, link)) {
-    (some(_), none) => :breaks
-    (some(goal), some(reached)) if goal != reached => :redirected
-    (some(_), some(_)) if not offers_repair and @is_left_astray(link, true) => {
-      end_with_ticked = destination(@ticked(), link)
-      if end_with_ticked is none { :breaks } else { :redirected }
-    }
-    (none, some(_)) => :revived
-    (none, none) if destination(@ticked(), link) is not none => :revived
-    (_, _) if offers_repair => if @warns_of_climbing_with(@repaired, link) {
-      :may_break
-    } else {
-      :unharmed
-    }
-    (_, _) if @warns_of_climbing(link) => :may_break
-    (some(_), some(_)) => if @is_touched(@before, link) { :unharmed } else { none }
-    (none, none) => if @seeks_elsewhere(link) { :may_break } else { none }
+  if find_goal(@before, @moved, link) is some(goal) {
+    @fate_of_working(link, goal)
+  } else {
+    @fate_of_broken_or_dropped(link)
   }
+}
+
+fn Preview.fate_of_working(self, link: Id, goal: Id) -> Fate? {
+  // The move's own harm comes first, since it's done if the move is made without repairs.
+  if harm(goal, destination(@moved, link)) is some(fate) { return fate }
+
+  // The move spares this link, but other links' repairs would harm it, so it has one too. Its label
+  // mustn't change as boxes are unticked, and so goes by the tree that has all the repairs.
+  if @offers_repair(link) {
+    return if @warns_of_climbing_with(@repaired, link) { :may_break } else { :unharmed }
+  }
+
+  // Some of the repairs can harm a link that all of them, or none, would spare.
+  if @is_left_astray(link, true) { return harm(goal, destination(@ticked(), link)) }
+
+  // It reaches its goal in the listing, which says little if it climbs out on the way.
+  if @warns_of_climbing(link) { return :may_break }
+  if @is_touched(@before, link) { :unharmed } else { none }
+}
+
+// Such a link has no goal, so it gets no repair, and can't be shown to be harmed.
+fn Preview.fate_of_broken_or_dropped(self, link: Id) -> Fate? {
+  // Either button may be pressed, so it's enough for one of them to make it work.
+  if destination(@moved, link) is not none or destination(@ticked(), link) is not none {
+    return :revived
+  }
+
+  // On the real disk, it may lead somewhere that the listing doesn't show.
+  if @warns_of_climbing(link) or @seeks_elsewhere(link) { :may_break } else { none }
+}
+
+fn harm(goal: Id, reached: Id?) -> Fate? {
+  if reached is none { return :breaks }
+  if reached == goal { none } else { :redirected }
 }
 
 // A move is called safe if none of its effects needs attention.
