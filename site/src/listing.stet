@@ -1,8 +1,12 @@
 // Builds a tree from a pasted listing. A line that can't be used is left out and reported.
 import ./file_tree { Id, Kind, Tree, root }
-import ./formats { Shape }
+import ./formats { Line, Shape }
+import ./long_format
+import ./long_rows
+import ./plain_format
 import ./quoting
 import ./routes { Route }
+import ./tree_format
 
 pub data Problem { key line: Size, message: Text }
 
@@ -20,7 +24,7 @@ pub fn read(text: Str) -> Reading {
   plain = quoting.without_codes(text)
   lines = plain.lines()
   var items = List<Item>(), problems = List<Problem>(), needs_other_ls = false
-  for index, line in formats.read_lines(lines) {
+  for index, line in read_lines(lines) {
     match line {
       :item(path, shape) => items.push(Item { line: index + 1, names: names_in(path), shape })
       :filler => continue
@@ -48,9 +52,15 @@ pub fn read(text: Str) -> Reading {
   Reading {
     tree,
     problems: problems.sorted_by(problem => problem.line),
-    may_miss_folders: formats.is_unmarked_tree(lines),
+    may_miss_folders: tree_format.is_unmarked_tree(lines),
     needs_other_ls,
   }
+}
+
+// Gives one answer for each line.
+fn read_lines(lines: [Str]) -> List<Line> {
+  if tree_format.is_drawn_tree(lines) { return tree_format.read(lines) }
+  if lines.any(long_rows.has_mode) { long_format.read(lines) } else { plain_format.read(lines) }
 }
 
 fn names_in(path: Str) -> List<Text> {
