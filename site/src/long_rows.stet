@@ -1,11 +1,35 @@
 // Reads one line of a long listing, going by that line alone.
-import ./formats { Line, Shape, without_mark }
+import ./formats { Shape, without_mark }
 import ./long_dates { date_end }
 import ./quoting { read_quoted, unescape }
 
-// A line of a long listing. Its text is all that comes after the date. `blocks_width` is 0 unless
-// it starts with an inode and a count of blocks.
-pub data Row { blocks_width: Int, mode: Str, is_from_tar: Bool, text: Str }
+pub type Width = Int where it > 0
+
+// Its text is all that comes after the date. Only `find -ls` and `ls -lis` have a column of blocks,
+// between the inode and the mode.
+pub data Row { blocks_width: Width?, mode: Str, is_from_tar: Bool, text: Str }
+
+pub fn read(line: Str) -> Row? {
+  words = line.words().list()
+  mode_at = try find_mode(words)
+  text = after_words(line, mode_at + try date_end(words[mode_at..]))
+  if text.is_empty() { return none }
+
+  // `tar` has an owner or a 0 where the others count hard links.
+  has_link_count = words[mode_at + 1].parse_digits(10) is some(count) and count > 0
+  Row {
+    blocks_width: blocks_width(line, words[..mode_at], words[mode_at]),
+    mode: words[mode_at],
+    is_from_tar: not has_link_count,
+    text,
+  }
+}
+
+// The width counts the padding, but not the space on each side of the column.
+fn blocks_width(line: Str, before_mode: [Str], mode: Str) -> Width? {
+  [inode, _] = before_mode else return none
+  Width.of(line.trim_start()[inode.size..].cut_text(mode).0.size - 2)
+}
 
 // Whether a line is from a long listing, even if the rest of it can't be read.
 pub fn has_mode(line: Str) -> Bool { find_mode(line.words().list()) is not none }
@@ -21,21 +45,6 @@ fn is_mode(word: Str) -> Bool {
   10 <= word.size <= 11
     and "-dlhcbps".has(word[0])
     and word.bytes[1..10].all(c => "-rwxsStT".has(c))
-}
-
-pub fn long_line(line: Str) -> Row? {
-  words = line.words().list()
-  mode_at = try find_mode(words)
-  text = after_words(line, mode_at + try date_end(words[mode_at..]))
-  if text.is_empty() { return none }
-
-  // `tar` has an owner or a 0 where the others count hard links.
-  has_link_count = words[mode_at + 1].parse_digits(10) is some(count) and count > 0
-
-  // The blocks have a space on each side.
-  after_inode = line.trim_start()[words[0].size..]
-  blocks_width = if mode_at == 2 { after_inode.cut_text(words[mode_at]).0.size - 2 } else { 0 }
-  Row { blocks_width, mode: words[mode_at], is_from_tar: not has_link_count, text }
 }
 
 fn after_words(line: Str, count: Int) -> Str {
@@ -59,9 +68,10 @@ pub fn Row.shows_marking(self) -> Bool {
     and @text.ends_with(@fitting_mark())
 }
 
-// `find -ls` has the same columns as `ls -lis`, but gives whole paths.
-pub fn Row.is_from_find(self) -> Bool {
-  @blocks_width > 0 and @text.cut_text(" -> ").0.trim_suffix("/").has('/')
+// `find -ls` has the same columns as `ls -lis`, but gives whole paths. This misses a path that
+// has no slash, which `Heading.is_ended_by` looks out for.
+pub fn Row.has_path_from_find(self) -> Bool {
+  @blocks_width is not none and @text.cut_text(" -> ").0.trim_suffix("/").has('/')
 }
 
 fn Row.fitting_mark(self) -> Str {
@@ -74,21 +84,21 @@ fn Row.fitting_mark(self) -> Str {
   }
 }
 
-// A mark stands outside any quotes, so it comes off first.
-pub fn Row.item(self, is_marked: Bool, archived: Map<Text, Shape>) -> Line {
+// The path, and what it is. A mark stands outside any quotes, so it comes off first.
+pub fn Row.entry(self, is_marked: Bool, archived: Map<Text, Shape>) -> (Text, Shape) {
   text = if is_marked { @text.trim_suffix(@fitting_mark()) } else { @text }
   match @mode[0] {
-    'd' => :item(@decode(text), :folder)
+    'd' => (@decode(text), :folder)
     'l' => {
       (path, target) = @cut_at_arrow()
-      :item(@decode(path), :link(@decode(if is_marked { without_mark(target) } else { target })))
+      (@decode(path), :link(@decode(if is_marked { without_mark(target) } else { target })))
     }
     'h' => {
       // A hard link is whatever its original is, which may be a symbolic link.
       (path, original) = text.cut_text(" link to ")
-      :item(@decode(path), archived.get(@decode(original else "")) else :bare)
+      (@decode(path), archived.get(@decode(original else "")) else :bare)
     }
-    else => :item(@decode(text), :bare)
+    else => (@decode(text), :bare)
   }
 }
 
@@ -104,7 +114,7 @@ fn Row.cut_at_arrow(self) -> (Str, Str) {
 
 // `tar` never quotes. Nor does `find`, but a row that looks like its may be from `ls -lis`.
 fn Row.decode(self, text: Str) -> Text {
-  if @is_from_tar { unescape(text) } else { unquote(text, has_letters: @is_from_find()) }
+  if @is_from_tar { unescape(text) } else { unquote(text, has_letters: @has_path_from_find()) }
 }
 
 // `ls` quotes an awkward name in a terminal. Elsewhere it prints a name such as `dir\new` as it is.
