@@ -26,3 +26,13 @@ test "a skipped path that names no repair changes nothing" {
   expect lines_of(past.tree) == ["/g", "/l -> g", "/lost -> gone"] and counts(past) == [(1, 0)]
   expect past.script() == skipping(lines, "/f", "/g", []).script()
 }
+
+const expected_script: Str = embed "shell/expected.txt"
+
+test "a whole script is as expected, and only one with a merge has the checks for that" {
+  tree = tree_of(["a/f", "b/", "l -> a/f"])
+  merge = Request { from: "/a", to: "/b", leaves_link: false, with_repairs: true, is_merge: true }
+  move = Request { from: "/b/f", to: "/g", leaves_link: false, with_repairs: true }
+  expect replay(tree, [merge, move]).script() == expected_script
+  expect not replay(tree, [Request { ..merge, is_merge: false }]).script().contains("only()")
+}
