@@ -9,7 +9,7 @@ import ./preview { Change, Preview }
 import ./repairs
 import ./resolver
 import ./routes { Route, pieces_of }
-import ./script
+import ./script { Section }
 
 pub data Request {
   from: Text,
@@ -67,8 +67,7 @@ pub data Made {
   is_merge: Bool,
   repaired: Int,
   left_astray: Int,
-  commands: List<Text>,
-  changed_paths: List<Text>,
+  section: Section,
 }
 
 pub data History { tree: Tree, made: List<Made> }
@@ -199,15 +198,8 @@ fn record(preview: Preview, with_repairs: Bool) -> Made {
     is_merge: preview.change is :merge(_),
     repaired: preview.repairs_made(with_repairs).size,
     left_astray: preview.links_left_astray(with_repairs).size,
-    commands: script.commands(preview, with_repairs),
-    changed_paths: script.changed_paths(preview, with_repairs),
+    section: script.section(preview, with_repairs),
   }
 }
 
-pub fn History.script(self) -> Text {
-  script.write(
-    @made.flat_map(made => made.commands),
-    @made.flat_map(made => made.changed_paths),
-    @made.any(made => made.is_merge),
-  )
-}
+pub fn History.script(self) -> Text { script.write(@made.map(made => made.section)) }
