@@ -50,7 +50,7 @@ pub view EffectCard(preview: Preview, effect: Effect) {
           link={effect.link}
           shows_trail={@shows_trails}
         />
-        if preview.offers_repair(effect.link) or not preview.relies_on(effect.link).is_empty() {
+        if preview.offers_repair(effect.link) or not preview.repairs_named(effect.link).is_empty() {
           <Stage
             class="repaired"
             title={
@@ -94,10 +94,7 @@ view Stage(title: Str, tree: Tree, link: Id, shows_trail: Bool, ...div) {
 
 view Repair(preview: Preview, link: Id) {
   old_target = preview.before.target(link).text
-
-  // A ticked repair reaches its file, so it needs no skipped one, even if it passes that link.
-  others = preview.relies_on(link)
-    .filter(other => not preview.offers_repair(link) or not preview.skipped.has(other))
+  others = preview.repairs_named(link)
     .map(
       other => preview.before.path(other)
         + if preview.skipped.has(other) { " (skipped)" } else { "" }

@@ -425,3 +425,19 @@ test "whatever is skipped, just those repairs are left out, and no harm goes unr
     }
   }
 }
+
+test "a card names a skipped repair on its way only if it has no box of its own" {
+  // `in` is skipped and lands in another folder, but `..` comes back from that to the same place.
+  lines = [
+    "a/d/in -> ../x",
+    "a/x/",
+    "b/x/",
+    "f",
+    "boxed -> a/d/in/../../f",
+    "a/d/plain -> in/../../f",
+  ]
+  preview = preview_of(lines, "/a/d", "/b", skipping: ["/a/d/in"])
+  (boxed, plain) = (id_of(preview.before, "/boxed"), id_of(preview.before, "/a/d/plain"))
+  expect preview.relies_on(boxed) == preview.skipped and preview.repairs_named(boxed) == []
+  expect preview.repairs_named(plain) == preview.skipped
+}

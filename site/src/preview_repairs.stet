@@ -57,6 +57,15 @@ pub spec fn Preview.strays_in(self, tree: Tree, link: Id) -> Bool {
   goal_of(@before, @moved, link) is some(goal) and leads_to(tree, link) != goal
 }
 
+// The other links whose repairs this one's card names. A ticked repair reaches its file, so it
+// needs no skipped one, even if it passes that link.
+pub fn Preview.repairs_named(self, link: Id) -> List<Id> {
+  require @ticked().is_link(link)
+
+  others = @relies_on(link)
+  if @offers_repair(link) { others.filter(other => not @skipped.has(other)) } else { others }
+}
+
 // The other links with boxes that this one goes through, once the ticked repairs are made.
 pub fn Preview.relies_on(self, link: Id) -> List<Id> {
   require @ticked().is_link(link)
