@@ -7,19 +7,23 @@ import ./workspace
 
 pub type Attempt = unfinished | refused(Refusal) | ready(Preview)
 
-pub var from = ""
-pub var to = ""
-pub var leaves_link = false
-pub var is_merge = false
-var skipped: List<Text> = []
+pub data Form { from: Text = "", to: Text = "", leaves_link: Bool = false, is_merge: Bool = false }
+
+// What's skipped is chosen for one move in one tree, and doesn't outlast a change to either. So
+// only `set_form` changes the form, and the skips say which version of the tree they're for.
+data Skips { paths: List<Text> = [], tree_version: Int = 0 }
+
+pub var form = Form {}
+var skips = Skips {}
+live skipped: List<Text> = if @skips.tree_version == workspace.version { @skips.paths } else { [] }
 
 // The one request that's both previewed and made.
 live request = Request {
-  from: workspace.tidy(@from),
-  to: workspace.tidy(@to),
-  leaves_link: @leaves_link,
+  from: workspace.tidy(@form.from),
+  to: workspace.tidy(@form.to),
+  leaves_link: @form.leaves_link,
   with_repairs: true,
-  is_merge: @is_merge,
+  is_merge: @form.is_merge,
   skipped: @skipped,
 }
 
@@ -28,38 +32,32 @@ pub live attempt = attempt_move(workspace.tree, @request)
 pub live effects = if @attempt is :ready(ready) { ready.effects() } else { [] }
 pub live fates = Map.of(@effects, effect => (effect.link, effect.fate))
 
-pub fn set_from(text: Str) {
-  if text != @from { tick_every_box() }
-  @from = text
+fn set_form(new_form: Form) {
+  @form = new_form
+  @skips = Skips {}
 }
 
-pub fn set_to(text: Str) {
-  if text != @to { tick_every_box() }
-  @to = text
+pub fn set_from(from: Str) {
+  if from != @form.from { set_form(Form { ..@form, from }) }
 }
 
-pub fn set_leaves_link(is_on: Bool) {
-  tick_every_box()
-  @leaves_link = is_on
+pub fn set_to(to: Str) {
+  if to != @form.to { set_form(Form { ..@form, to }) }
 }
 
-pub fn set_is_merge(is_on: Bool) {
-  tick_every_box()
-  @is_merge = is_on
-}
+pub fn set_leaves_link(leaves_link: Bool) { set_form(Form { ..@form, leaves_link }) }
+pub fn set_is_merge(is_merge: Bool) { set_form(Form { ..@form, is_merge }) }
+pub fn clear() { set_form(Form {}) }
 
 pub fn set_repair(link: Id, is_on: Bool) {
   path = workspace.tree.path(link)
-  @skipped.retain(other => other != path)
-  if not is_on { @skipped.push(path) }
+  var paths = @skipped.filter(other => other != path)
+  if not is_on { paths.push(path) }
+  @skips = Skips { paths, tree_version: workspace.version }
 }
 
-// What's skipped is chosen for one move in one tree, and doesn't outlast a change to either.
-pub fn tick_every_box() { @skipped = [] }
-
-pub fn start(old_path: Str, new_path: Str, as_merge: Bool = false) {
-  (@from, @to, @leaves_link, @is_merge) = (old_path, new_path, false, as_merge)
-  tick_every_box()
+pub fn start(from: Str, to: Str, as_merge: Bool = false) {
+  set_form(Form { from, to, is_merge: as_merge })
   workspace.show(:move)
 }
 
@@ -68,11 +66,6 @@ pub fn make(with_repairs: Bool) {
   workspace.make(Request { ..@request, with_repairs })
   clear()
   workspace.show(:history)
-}
-
-pub fn clear() {
-  (@from, @to, @leaves_link, @is_merge) = ("", "", false, false)
-  tick_every_box()
 }
 
 fn find_source(tree: Tree, path: Str) -> Id? {

@@ -1,15 +1,9 @@
 // The moves that have been made, and a script that makes them for real.
 import icons { Icon }
 import extra/code_view
-import ./draft
 import ./workspace
 
 pub view HistoryPanel() {
-  fn undo() {
-    workspace.undo()
-    draft.tick_every_box()
-  }
-
   if workspace.past.made.is_empty() {
     <p class="empty">
       "No move has been made yet. Each one is listed here, with a script to repeat it."
@@ -17,7 +11,7 @@ pub view HistoryPanel() {
   } else {
     <header class="section-head">
       <h3>"Made in the pretend tree"</h3>
-      <button class="small end" on.click={undo()}>
+      <button class="small end" on.click={workspace.undo()}>
         <Icon name={icons.undo_2}/>"Undo the last move"
       </button>
     </header>

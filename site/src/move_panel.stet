@@ -11,27 +11,33 @@ pub view MovePanel() {
   <div class="fields">
     <PathField
       label="Move"
-      placeholder={if draft.is_merge { "a folder" } else { "a file, folder or link" }}
-      text={draft.from}
+      placeholder={if draft.form.is_merge { "a folder" } else { "a file, folder or link" }}
+      text={draft.form.from}
       on.change={draft.set_from(value)}
     />
     <PathField
       label="to"
-      placeholder={if draft.is_merge { "a folder that exists" } else { "a folder, or a new path" }}
-      text={draft.to}
+      placeholder={
+        if draft.form.is_merge { "a folder that exists" } else { "a folder, or a new path" }
+      }
+      text={draft.form.to}
       on.change={draft.set_to(value)}
     />
     <div class="row">
       <label>
         <input
           type="checkbox"
-          checked={draft.leaves_link}
+          checked={draft.form.leaves_link}
           on.change={draft.set_leaves_link(checked)}
         />
         "Leave a link behind"
       </label>
       <label>
-        <input type="checkbox" checked={draft.is_merge} on.change={draft.set_is_merge(checked)}/>
+        <input
+          type="checkbox"
+          checked={draft.form.is_merge}
+          on.change={draft.set_is_merge(checked)}
+        />
         "Merge the folders"
       </label>
     </div>
@@ -60,7 +66,9 @@ view Ideas() {
       <button
         class="small"
         aria-pressed={
-          draft.from == idea.from and draft.to == idea.to and draft.is_merge == idea.is_merge
+          draft.form.from == idea.from
+            and draft.form.to == idea.to
+            and draft.form.is_merge == idea.is_merge
         }
         on.click={draft.start(idea.from, idea.to, as_merge: idea.is_merge)}
       >

@@ -25,6 +25,9 @@ live saved = storage.slot("work", first_work, shows_notice: false)
 pub var work: Work = @saved.value
 pub var listings_loaded = 0
 
+// It goes up at each change to the work, and so to the tree.
+pub var version = 0
+
 // What a reload would bring back, whichever tab saved it. A slot holds on to a value that it has
 // failed to save, so this is a second one, which is only ever read.
 live kept = storage.slot("work", first_work)
@@ -65,7 +68,7 @@ pub fn follow(text: Str) {
 
 pub fn load(text: Str) {
   @work = Work { listing: text }
-  @saved.set(@work)
+  note_change()
   @listings_loaded += 1
   follow(first_path())
 }
@@ -84,9 +87,14 @@ fn moves_made() -> List<Request> { @work.moves[..@past.made.size] }
 fn set_moves(moves: [Request]) {
   was_centered = copy @centered
   @work.moves = moves
-  @saved.set(@work)
+  note_change()
   id = @tree.successor(was_centered else return)
   if @tree.has(id) and @centered != id { @path = @tree.path(id) }
+}
+
+fn note_change() {
+  @version += 1
+  @saved.set(@work)
 }
 
 // Something worth seeing: an example's first idea, or else the link with the longest chain.
