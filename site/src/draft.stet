@@ -1,6 +1,7 @@
 // The move that's being tried. The tree doesn't change until it's made.
 import ./file_tree { Id, Tree }
 import ./history { Request }
+import ./lookup { without_stray_spaces }
 import ./moves { Refusal }
 import ./preview { Preview }
 import ./workspace
@@ -19,8 +20,8 @@ live skipped: List<Text> = if @skips.tree_version == workspace.version { @skips.
 
 // The one request that's both previewed and made.
 live request = Request {
-  from: workspace.tidy(@form.from),
-  to: workspace.tidy(@form.to),
+  from: without_stray_spaces(workspace.tree, @form.from),
+  to: without_stray_spaces(workspace.tree, @form.to),
   leaves_link: @form.leaves_link,
   with_repairs: true,
   is_merge: @form.is_merge,

@@ -3,12 +3,12 @@ import json { Json }
 import ./file_tree { Id, Tree }
 import ./formats
 import ./linux { entry_at }
+import ./lookup { entry_named }
 import ./merges
 import ./moves { Move, Refusal }
 import ./preview { Change, Preview }
 import ./repairs
-import ./resolver
-import ./routes { Route, pieces_of }
+import ./routes { pieces_of }
 import ./script { Section }
 
 pub data Request {
@@ -41,7 +41,7 @@ fn Request.skipped_links(self, tree: Tree) -> List<Id> {
     result.has(id) == (any path in @skipped { entry_at(tree, pieces_of(path)) == id })
   }
 
-  @skipped.filter_map(path => resolver.locate(tree, Route(path).pieces).destination())
+  @skipped.filter_map(path => entry_named(tree, path))
 }
 
 pub fn Request.read(self, tree: Tree) -> Change fails Refusal {
@@ -180,11 +180,7 @@ fn saved_move(tree: Tree, request: Request) -> Move? {
 // Saved work can have sources that a new move can't, such as `/bin/` for the folder that a link
 // leads to, or `run*` with its listing's mark. Each goes on meaning the entry that it moved.
 fn saved_source(tree: Tree, from: Str) -> Id? {
-  for path in [from, formats.without_mark(from)] {
-    if resolver.locate(tree, Route(path).pieces) is :arrives(id) { return id }
-  }
-
-  none
+  entry_named(tree, from) else entry_named(tree, formats.without_mark(from))
 }
 
 fn record(preview: Preview, with_repairs: Bool) -> Made {

@@ -5,6 +5,7 @@ import extra/viewers/trees
 import ./draft
 import ./entry_views { HealthBadge, KindIcon }
 import ./file_tree { Id, Tree, root }
+import ./lookup { entry_named }
 import ./survey { Survey }
 import ./workspace
 
@@ -53,7 +54,7 @@ fn pick(path: Str) {
 }
 
 view Row(path: Str) {
-  id = workspace.entry_at(path) else return
+  id = entry_named(workspace.tree, path) else return
   entry = workspace.tree.entries[id]
 
   <span class="entry">

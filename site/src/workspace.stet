@@ -5,6 +5,7 @@ import ./examples
 import ./file_tree { Id }
 import ./history { Request }
 import ./listing
+import ./lookup { entry_named, without_stray_spaces }
 import ./resolver
 import ./routes { Route }
 import ./survey { Survey }
@@ -53,9 +54,9 @@ pub live links = Survey(@tree)
 pub var mode = Mode.follow
 pub var path: Text = first_path()
 
-pub live route = Route(tidy(@path))
+pub live route = Route(without_stray_spaces(@tree, @path))
 pub live trail = resolver.resolve(@tree, @route.pieces)
-pub live centered = resolver.locate(@tree, @route.pieces).destination()
+pub live centered = entry_named(@tree, @route.text)
 pub live visitors = if @centered is some(entry) { @links.visitors(@tree, entry) } else { [] }
 
 pub fn show(chosen: Mode) { @mode = chosen }
@@ -101,11 +102,4 @@ fn note_change() {
 fn first_path() -> Text {
   if @example is some(shown) and @work.moves.is_empty() { return shown.paths[0].path }
   @tree.path(@links.longest_chain() else file_tree.root)
-}
-
-pub fn entry_at(text: Str) -> Id? { resolver.locate(@tree, Route(text).pieces).destination() }
-
-// Spaces round a path are dropped, unless they really are part of a name.
-pub fn tidy(text: Str) -> Text {
-  if entry_at(text) is none { text.trim() } else { text }
 }
