@@ -10,7 +10,7 @@ The first move's script is also run on a tree that has changed since, where it h
 import os
 import tempfile
 
-from helpers.chance import check_tally
+from helpers.chance import PARTS, check_tally, run_in_parts
 from helpers.disk import ending, identities, lay_out, read_disk
 from helpers.moves import RealTree, ask_each
 from helpers.page import ask, ask_one, move
@@ -95,18 +95,21 @@ def broken_link(path):
     os.symlink("nowhere", path)
 
 
-def main(scratch):
-    trees = [RealTree(f"{scratch}/{number}/top") for number in range(TREES)]
+def check_random(scratch):
+    trees = [RealTree(f"{scratch}/{number}/top") for number in range(TREES // PARTS)]
     answers = ask([tree.question(sources=tree.sources) for tree in trees])
     for tree, answer in zip(trees, answers, strict=True):
         tree.check_reading(answer, f"{scratch}/spare")
 
     for count in TREES_BY_ROUND:
-        trees = trees[:count]
+        trees = trees[:count // PARTS]
         requests = [tree.random_move() for tree in trees]
         for tree, request, answer in zip(trees, requests, ask_each(trees, requests), strict=True):
             tree.check_move(request, answer)
 
+
+def main(scratch):
+    run_in_parts(check_random)
     check_guards(scratch)
     check_surprises(scratch)
     check_root(scratch)

@@ -8,7 +8,7 @@ tree that the page shows, with nothing lost, and has to do no harm on a tree tha
 import os
 import tempfile
 
-from helpers.chance import check_tally
+from helpers.chance import PARTS, check_tally, run_in_parts
 from helpers.disk import entries_from, identities, lay_out, paths_in
 from helpers.merges import check_merge, random_merge
 from helpers.moves import RealTree, ask_each
@@ -59,14 +59,17 @@ def check_surprises(scratch):
             assert identities(top)[f"{top}/usr/bin/less"] == before[f"{top}/bin/less"]
 
 
-def main(scratch):
-    trees = [RealTree(f"{scratch}/{number}/top", grow_twins) for number in range(TREES)]
+def check_random(scratch):
+    trees = [RealTree(f"{scratch}/{number}/top", grow_twins) for number in range(TREES // PARTS)]
     for is_merge in [True, False, True]:
         trees = [tree for tree in trees if paths_in(tree.top)]
         requests = [random_merge(tree.top) if is_merge else tree.random_move() for tree in trees]
         for tree, request, answer in zip(trees, requests, ask_each(trees, requests), strict=True):
             (check_merge if is_merge else RealTree.check_move)(tree, request, answer)
 
+
+def main(scratch):
+    run_in_parts(check_random)
     check_surprises(scratch)
     check_tally(CASES, more_than=TREES / 10)
 

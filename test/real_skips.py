@@ -9,7 +9,7 @@ import os
 import shlex
 import tempfile
 
-from helpers.chance import check_tally, dice, tally
+from helpers.chance import PARTS, check_tally, dice, run_in_parts, tally
 from helpers.disk import ending, entries_from, lay_out, paths_in, read_disk
 from helpers.merges import check_merge, random_merge
 from helpers.moves import RealTree, ask_each, carried
@@ -128,8 +128,8 @@ def most_repairs(trees, is_merge):
     return [max(pairs, key=lambda pair: len(repairs(tree, pair[1]))) for tree, *pairs in zip(trees, *rounds)]
 
 
-def main(scratch):
-    trees = [RealTree(f"{scratch}/{number}/top", grow_chains) for number in range(TREES)]
+def check_random(scratch):
+    trees = [RealTree(f"{scratch}/{number}/top", grow_chains) for number in range(TREES // PARTS)]
     for is_merge in [True, False, False]:
         trees = [tree for tree in trees if paths_in(tree.top)]
         requests, with_all = zip(*most_repairs(trees, is_merge))
@@ -139,6 +139,9 @@ def main(scratch):
         for case in zip(trees, requests, ask_each(trees, requests), with_all, with_none, strict=True):
             check_skips(*case)
 
+
+def main(scratch):
+    run_in_parts(check_random)
     check_missing_home(scratch)
     check_detour(scratch)
     check_tally(CASES, more_than=TREES / 10)
